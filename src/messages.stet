@@ -1,0 +1,63 @@
+// Reads the hosts' messages. Each is a line such as `2027-01-05T10:00:00Z web-1 start v2`.
+import time
+
+// Names are stored once, in the Journal, and everything else refers to them by number.
+pub type Host = distinct Int
+pub type Release = distinct Int
+
+pub type Kind = start | stop | heartbeat
+pub data Message { at: Moment, host: Host, kind: Kind, release: Release }
+
+pub table Problem | message: Str {
+  not_utf8        | "the line isn't UTF-8"
+  wrong_shape     | "expected TIME HOST start|stop|heartbeat RELEASE"
+  bad_time        | "expected a time such as 2027-01-05T10:00:00Z"
+  bad_kind        | "expected start, stop or heartbeat after the host"
+  bad_name        | "a name can't hold a control character"
+}
+
+// Numbers names in the order in which they're first seen.
+type Names { texts: List<Text> = [], numbers: Map<Text, Int> = Map() }
+
+fn Names.number(edit self, name: Str) -> Int {
+  if @numbers.get(name) is some(known) { return known }
+  if name.chars.any(c => c.is_unsafe_to_print()) { fail Problem.bad_name }
+  @numbers[name] = @texts.size
+  @texts.push(name)
+  @texts.size - 1
+}
+
+// Collects lines, which may come in any order.
+pub type Reader { messages: List<Message>, hosts: Names, releases: Names }
+
+pub fn Reader.new() -> Reader { Reader { messages: [], hosts: Names {}, releases: Names {} } }
+
+pub fn Reader.add_line(edit self, line: [u8]) {
+  text = line.utf8() else fail Problem.not_utf8
+  if text.is_blank() or text.trim_start().starts_with("#") { return }
+  [time_word, host_name, kind_word, release_name] =
+    text.words().list() else fail Problem.wrong_shape
+  at = time.parse(time_word) else fail Problem.bad_time
+  kind = Kind.from_name(kind_word) else fail Problem.bad_kind
+  host = Host(@hosts.number(host_name))
+  release = Release(@releases.number(release_name))
+  @messages.push(Message { at, host, kind, release })
+}
+
+// At least one message, in time order. Those with the same time are in the order they were read.
+pub type Journal { pub readonly messages: List<Message>, hosts: List<Text>, releases: List<Text> }
+  where messages.size > 0
+
+// Returns none if no line held a message.
+pub fn Reader.finish(take self) -> Journal? {
+  var messages = take @messages
+  messages.sort_by_int(message => message.at.micros())
+  if messages.is_empty() { return none }
+  Journal { messages, hosts: @hosts.texts, releases: @releases.texts }
+}
+
+pub fn Journal.first_at(self) -> Moment { @messages[0].at }
+pub fn Journal.last_at(self) -> Moment { @messages[@messages.size - 1].at }
+pub fn Journal.host_count(self) -> Size { @hosts.size }
+pub fn Journal.host_name(self, host: Host) -> Str { @hosts[Int(host)] }
+pub fn Journal.release_name(self, release: Release) -> Str { @releases[Int(release)] }
