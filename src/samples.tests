@@ -1,0 +1,58 @@
+// Short ways to write logs in tests. Times are whole minutes after `noon`.
+import time
+import ./messages { Journal, Kind }
+
+pub fn minute(minutes: Int) -> Moment { Moment.from_seconds(1_799_150_400) + 1m * minutes }
+pub fn minutes_of(at: Moment) -> Int { (at - minute(0)) / 1m }
+
+// Expands a script such as "0 a,b start v1; 5 a stop v1" into a log.
+pub fn log_text(script: Str) -> Text {
+  var text = ""
+  for entry in script.split(';') {
+    [minutes, hosts, kind, release] = entry.words().list() else panic("bad entry: {entry}")
+    at = time.Timestamp.of(minute(minutes.to_int() else panic("bad minutes: {entry}")))
+    for host in hosts.split(',') { text.add("{at} {host} {kind} {release}\n") }
+  }
+
+  text
+}
+
+pub fn journal_of(script: Str) -> Journal {
+  var reader = messages.Reader.new()
+  for line in log_text(script).lines() {
+    reader.add_line(line) catch _ { panic("bad line: {line}") }
+  }
+
+  reader.finish() else panic("a script has a message")
+}
+
+// Generated logs have few hosts and releases, and waits on both sides of each default limit.
+pub type HostName = a | b | c | d
+pub type ReleaseName = v1 | v2 | v3
+
+pub table Wait | minutes: Int {
+  same_time    | 0
+  one          | 1
+  five         | 5
+  ten          | 10
+  twenty       | 20
+  hour         | 60
+}
+
+pub data Line { wait: Wait, host: HostName, kind: Kind, release: ReleaseName }
+pub data Said { minutes: Int, host: HostName, kind: Kind, release: ReleaseName }
+
+// Every generated log begins with the same message, so that none is empty.
+pub fn timed(lines: [Line]) -> List<Said> {
+  var log: List<Said> = [Said { minutes: 0, host: :a, kind: :start, release: :v1 }], minutes = 0
+  for line in lines {
+    minutes += line.wait.minutes
+    log.push(Said { minutes, host: line.host, kind: line.kind, release: line.release })
+  }
+
+  log
+}
+
+pub fn script_of(log: [Said]) -> Text {
+  log.map(said => "{said.minutes} {said.host} {said.kind} {said.release}").join("; ")
+}
