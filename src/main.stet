@@ -2,14 +2,32 @@
 import cli
 import io
 import system
+import time { Timestamp }
+import ./history
 import ./messages { Journal }
+import ./snapshot { Snapshot }
+
+type Wait = Duration where it > 0s, "must be more than zero"
 
 // Rebuilds what a fleet was running from lines of `TIME HOST start|stop|heartbeat RELEASE`.
-data Options { files: List<cli.File> }
+data Options {
+  silence: Wait = 5m,  // a host that's silent for this long is unknown
+  command: Command,
+}
 
-Options is cli.Cli { files as "FILE" }
+type Command =
+  | at(time: Moment, files: List<cli.File>, AtOptions)  // show the releases running at one time
 
-type Failure = bad_line(place: Text, problem: messages.Problem) | no_messages
+data AtOptions {
+  hosts: Bool,  // name the hosts
+}
+
+Options is cli.Cli { command as "COMMAND" }
+
+type Failure =
+  | bad_line(place: Text, problem: messages.Problem)
+  | no_messages
+  | outside_log(first: Moment, last: Moment)
 
 fn read_lines(edit reader: messages.Reader, name: Str, take input: io.Reader) {
   var line_number = 0
@@ -27,26 +45,41 @@ fn read_journal(files: [cli.File]) -> Journal {
   reader.finish() else fail Failure.no_messages
 }
 
-fn run(options: Options) {
-  journal = read_journal(options.files)
-  Console.print("{journal.messages.size} messages from {journal.host_count()} hosts")
+// The log says nothing about other times, and an empty fleet would be a false answer.
+fn check_overlaps_log(journal: Journal, from: Moment, to: Moment) {
+  if to < journal.first_at() or from > journal.last_at() {
+    fail Failure.outside_log(journal.first_at(), journal.last_at())
+  }
+}
+
+fn report(options: Options) -> Text {
+  match options.command {
+    :at(moment, files, at_options) => {
+      journal = read_journal(files)
+      check_overlaps_log(journal, moment, moment)
+      changes = history.replay(journal, options.silence).changes
+      Snapshot.of(journal, changes, moment).describe(at_options.hosts)
+    }
+  }
 }
 
 fn Failure.message(self) -> Text {
   match self {
     :bad_line(place, problem) => "{place}: {problem.message}"
     :no_messages => "the log has no messages"
+    :outside_log(first, last) => "the log only covers {Timestamp.of(first)} to {Timestamp.of(last)}"
   }
 }
 
 fn main() -> u8 {
   options = cli.read<Options>("what-ran") catch e { return cli.report(e) }
-  run(options) catch e {
+  text = report(options) catch e {
     return match e {
       Failure(failure) => io.report(1, "what-ran: {system.unquoted_line(failure.message())}")
       io.Error(reason) => io.report(2, "what-ran: {reason}")
     }
   }
 
+  io.with_stdout(add => add(text)) catch e { return io.report(3, "what-ran: output was lost: {e}") }
   0
 }

@@ -1,14 +1,15 @@
 // These tests run the real main on a simulated machine.
 import server/scenarios { CommandResult, run_command }
+import ./samples { log_text }
 
 fn with_tool(scene: fn()) {
   scenarios.run(
     main,
     autostart: false,
     files: [
-      ("a.log", "2027-01-05T10:00:00Z a start v1\n2027-01-05T10:02:00Z a start v2\n"),
-      ("b.log", "2027-01-05T10:01:00Z b heartbeat v1\r\n"),
-      ("bad.log", "# a note\n2027-01-05T10:01:00Z b v1\n"),
+      ("a.log", "2027-01-05T12:00:00Z a start v1\n2027-01-05T12:02:00Z a start v2\n"),
+      ("b.log", "2027-01-05T12:01:00Z b heartbeat v1\r\n"),
+      ("bad.log", "# a note\n2027-01-05T12:01:00Z b v1\n"),
     ],
     scene,
   )
@@ -18,19 +19,51 @@ fn refusal(exit_code: u8, message: Str) -> CommandResult {
   CommandResult { exit_code, stderr: "what-ran: {message}\n" }
 }
 
+// Runs a command that has to succeed, and returns its lines.
+fn lines_of(arguments: Str, script: Str? = none) -> List<Text> {
+  result = run_command(arguments, input: if script is some(given) { log_text(given) } else { "" })
+  expect result.exit_code == 0 and result.stderr == ""
+  result.stdout.lines().map(line => copy line)
+}
+
 test "several files are read as one log" with scenarios {
   with_tool(() => {
-    expect run_command("a.log b.log") == CommandResult { stdout: "3 messages from 2 hosts\n" }
+    expect lines_of("at 2027-01-05T12:02:00Z a.log b.log")
+      == ["At 2027-01-05T12:02:00Z: 2 live hosts", "  v1  1  50%", "  v2  1  50%"]
+  })
+}
+
+test "at names the hosts, and counts silent ones as unknown" with scenarios {
+  script = "0 d,e start v1; 1 e stop v1; 8 c,a start v2; 8 b start v1; 9 a stop v2"
+  with_tool(() => {
+    expect lines_of("at 2027-01-05T13:08:00+01:00 --hosts", script) == [
+      "At 2027-01-05T12:08:00Z: 4 live hosts",
+      "  v2                2  50%  a, c",
+      "  v1                1  25%  b",
+      "  unknown (silent)  1  25%  d (last on v1)",
+    ]
+    expect lines_of("at 2027-01-05T12:08:00Z --silence 1h", script)
+      == ["At 2027-01-05T12:08:00Z: 4 live hosts", "  v1  2  50%", "  v2  2  50%"]
+    expect lines_of("at 2027-01-05T12:01:00Z", "0 a start v1; 1 a stop v1")
+      == ["At 2027-01-05T12:01:00Z: 0 live hosts"]
+  })
+}
+
+test "a time that the log doesn't cover gets no answer" with scenarios {
+  with_tool(() => {
+    expect run_command("at {each("2027-01-05T11:59:59Z", "2027-01-05T12:02:01Z")} a.log")
+      == refusal(1, "the log only covers 2027-01-05T12:00:00Z to 2027-01-05T12:02:00Z")
   })
 }
 
 test "a log that can't be read gets no answer" with scenarios {
+  command = "at 2027-01-05T12:00:00Z"
   with_tool(() => {
-    expect run_command("a.log bad.log")
+    expect run_command("{command} a.log bad.log")
       == refusal(1, "bad.log:2: expected TIME HOST start|stop|heartbeat RELEASE")
-    expect run_command("", input: "noon a start v1")
+    expect run_command(command, input: "noon a start v1")
       == refusal(1, "standard input:1: expected a time such as 2027-01-05T10:00:00Z")
-    expect run_command("") == refusal(1, "the log has no messages")
-    expect run_command("x") == refusal(2, "\"x\": no such file or folder")
+    expect run_command(command) == refusal(1, "the log has no messages")
+    expect run_command("{command} x") == refusal(2, "\"x\": no such file or folder")
   })
 }

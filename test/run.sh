@@ -3,7 +3,7 @@
 set -eu
 
 code=0
-echo 'noon a start v1' | "$PROGRAM" > out 2> err || code=$?
+echo 'noon a start v1' | "$PROGRAM" at 2027-01-05T12:00:00Z > out 2> err || code=$?
 test "$code" = 1
 test ! -s out
 grep -q 'standard input:1: expected a time' err

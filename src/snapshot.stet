@@ -1,0 +1,75 @@
+// The report on one moment: which releases were running, and on which hosts.
+import time { Timestamp }
+import unicode
+import ./fleet { Fleet }
+import ./history { Change }
+import ./messages { Journal }
+
+pub data Serving { release: Text, count: Int, hosts: List<Text> }
+pub data Silent { host: Text, last_release: Text }
+
+// Releases are listed from the most hosts to the fewest, and hosts by name.
+pub data Snapshot {
+  at: Timestamp,
+  live: Int,
+  releases: List<Serving>,
+  unknown: Int,
+  unknown_hosts: List<Silent>,
+}
+
+pub fn Snapshot.of(journal: Journal, changes: [Change], at: Moment) -> Snapshot {
+  fleet = Fleet.at(changes, at)
+  var running = Map<messages.Release, List<Text>>(), silent = List<Silent>()
+  for host, state in fleet.states {
+    name = journal.host_name(host)
+    match state {
+      :running(release) => running.get_or_insert(release, []).push(name)
+      :silent(last) => silent.push(Silent { host: name, last_release: journal.release_name(last) })
+      :stopped(_) => {}
+    }
+  }
+
+  releases = fleet.counts.map((release, count) => {
+    Serving { release: journal.release_name(release), count, hosts: running[release].sorted() }
+  })
+
+  Snapshot {
+    at: Timestamp.of(at),
+    live: fleet.live,
+    releases: releases.sorted_by(serving => (-serving.count, serving.release[..])),
+    unknown: fleet.unknown,
+    unknown_hosts: silent.sorted_by(each => each.host[..]),
+  }
+}
+
+// A release can't have this name, since it has a space.
+const unknown_label = "unknown (silent)"
+
+pub fn Snapshot.describe(self, lists_hosts: Bool) -> Text {
+  var rows = @releases.map(serving => @row(serving.release, serving.count, serving.hosts))
+  if @unknown > 0 {
+    names = @unknown_hosts.map(silent => "{silent.host} (last on {silent.last_release})")
+    rows.push(@row(unknown_label, @unknown, names))
+  }
+
+  if not lists_hosts {
+    for edit row in rows { _ = row.pop() }
+  }
+
+  heading = "At {@at}: {@live.with_noun("live host", "live hosts")}\n"
+  heading + unicode.format_table(rows, [:left, :right, :right])
+}
+
+fn Snapshot.row(self, label: Str, count: Int, hosts: [Text]) -> List<Text> {
+  ["  {label}", "{count}", percent(count, @live), hosts.join(", ")]
+}
+
+// One host in a large fleet still matters, so a share is never rounded to none or to all.
+fn percent(count: Int, total: Int) -> Text {
+  if count * 100 < total { return "<1%" }
+  if count < total and count * 100 > total * 99 { return ">99%" }
+  "{(count * 100 + total / 2) / total}%"
+}
+
+expect percent(1, 3) == "33%" and percent(2, 3) == "67%" and percent(3, 3) == "100%"
+expect percent(1, 1000) == "<1%" and percent(999, 1000) == ">99%"
