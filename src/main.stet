@@ -6,6 +6,7 @@ import time { Timestamp }
 import ./history
 import ./messages { Journal }
 import ./snapshot { Snapshot }
+import ./timeline
 
 type Wait = Duration where it > 0s, "must be more than zero"
 
@@ -17,6 +18,12 @@ data Options {
 
 type Command =
   | at(time: Moment, files: List<cli.File>, AtOptions)  // show the releases running at one time
+  | timeline(files: List<cli.File>, Period)             // show each change in the mix of releases
+
+data Period {
+  from: Moment?,  // begin at this time
+  to: Moment?,    // end at this time
+} where not (from is some(first) and to is some(last) and first > last), "--from is after --to"
 
 data AtOptions {
   hosts: Bool,  // name the hosts
@@ -59,6 +66,14 @@ fn report(options: Options) -> Text {
       check_overlaps_log(journal, moment, moment)
       changes = history.replay(journal, options.silence).changes
       Snapshot.of(journal, changes, moment).describe(at_options.hosts)
+    }
+    :timeline(files, period) => {
+      journal = read_journal(files)
+      from = max(period.from else journal.first_at(), journal.first_at())
+      to = period.to else journal.last_at()
+      check_overlaps_log(journal, from, to)
+      changes = history.replay(journal, options.silence).changes
+      timeline.describe(timeline.mixes(journal, changes, from, to))
     }
   }
 }

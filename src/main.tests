@@ -49,9 +49,39 @@ test "at names the hosts, and counts silent ones as unknown" with scenarios {
   })
 }
 
+test "the timeline has a row for each different mix" with scenarios {
+  script = "0 a,b start v1; 1 a stop v1; 1 a start v1; 2 a stop v1; 3 a start v2; 6 a stop v2"
+  with_tool(() => {
+    expect lines_of("timeline --from 2020-01-01T00:00:00Z", script) == [
+      "TIME                  LIVE  UNKNOWN  RELEASES",
+      "2027-01-05T12:00:00Z     2        0  v1: 2",
+      "2027-01-05T12:02:00Z     1        0  v1: 1",
+      "2027-01-05T12:03:00Z     2        0  v1: 1, v2: 1",
+      "2027-01-05T12:05:00Z     2        1  v2: 1",
+      "2027-01-05T12:06:00Z     1        1",
+    ]
+    expect lines_of("timeline --from 2027-01-05T12:02:30Z --to 2027-01-05T12:03:00Z", script) == [
+      "TIME                  LIVE  UNKNOWN  RELEASES",
+      "2027-01-05T12:02:30Z     1        0  v1: 1",
+      "2027-01-05T12:03:00Z     2        0  v1: 1, v2: 1",
+    ]
+  })
+}
+
+test "wrong options are refused" with scenarios {
+  with_tool(() => {
+    backwards = run_command("timeline --from 2027-01-05T12:01:00Z --to 2027-01-05T12:00:00Z a.log")
+    expect backwards.exit_code == 2 and backwards.stderr.contains("--from is after --to")
+    no_wait = run_command("timeline --silence 0s a.log")
+    expect no_wait.exit_code == 2 and no_wait.stderr.contains("must be more than zero")
+  })
+}
+
 test "a time that the log doesn't cover gets no answer" with scenarios {
   with_tool(() => {
     expect run_command("at {each("2027-01-05T11:59:59Z", "2027-01-05T12:02:01Z")} a.log")
+      == refusal(1, "the log only covers 2027-01-05T12:00:00Z to 2027-01-05T12:02:00Z")
+    expect run_command("timeline {each("--to 2027-01-04", "--from 2027-01-06")}T00:00:00Z a.log")
       == refusal(1, "the log only covers 2027-01-05T12:00:00Z to 2027-01-05T12:02:00Z")
   })
 }

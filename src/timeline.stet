@@ -1,0 +1,48 @@
+// The report on how the mix of releases changed over time.
+import time { Timestamp }
+import unicode
+import ./fleet { Fleet }
+import ./history { Change }
+import ./messages { Journal }
+
+pub data Share { release: Text, count: Int }
+
+// The mix from `at` until the next one. Releases are in the order in which the log first ran them.
+pub data Mix { at: Timestamp, live: Int, unknown: Int, releases: List<Share> }
+
+fn Mix.of(journal: Journal, fleet: Fleet, at: Moment, ranks: Map<messages.Release, Int>) -> Mix {
+  releases = fleet.counts.keys().sorted_by(release => ranks[release]).map(release => {
+    Share { release: journal.release_name(release), count: fleet.counts[release] }
+  })
+
+  Mix { at: Timestamp.of(at), live: fleet.live, unknown: fleet.unknown, releases }
+}
+
+// The mix at `from`, and then each different one up to and including `to`.
+pub fn mixes(journal: Journal, changes: [Change], from: Moment, to: Moment) -> List<Mix> {
+  var ranks = Map<messages.Release, Int>()
+  for position, change in changes { _ = ranks.get_or_insert(change.after.release(), position) }
+
+  var fleet = Fleet.at(changes, from)
+  var mixes: List<Mix> = [Mix.of(journal, fleet, from, ranks)]
+  for together in changes.chunks_by(change => change.at) {
+    at = together[0].at
+    if not from < at <= to { continue }
+    for change in together { fleet.set(change.host, change.after) }
+    mix = Mix.of(journal, fleet, at, ranks)
+    last = mixes[mixes.size - 1]
+    if mix.unknown != last.unknown or mix.releases != last.releases { mixes.push(mix) }
+  }
+
+  mixes
+}
+
+pub fn describe(mixes: [Mix]) -> Text {
+  var rows: List<List<Text>> = [["TIME", "LIVE", "UNKNOWN", "RELEASES"]]
+  for mix in mixes {
+    shares = mix.releases.map(share => "{share.release}: {share.count}")
+    rows.push(["{mix.at}", "{mix.live}", "{mix.unknown}", shares.join(", ")])
+  }
+
+  unicode.format_table(rows, [:left, :right, :right])
+}
