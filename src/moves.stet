@@ -1,0 +1,126 @@
+// Tells replacements apart from restarts, and from hosts that only join or leave.
+import ./history { Change }
+import ./messages { Release }
+
+pub type Kind =
+  | restart(Release)
+  | join(Release)
+  | leave(Release)
+  | replace(from: Release, to: Release)
+
+// A replacement is dated `at` the start of the new release. It `began` earlier if the old one
+// stopped first.
+pub data Move { at: Moment, began: Moment, kind: Kind }
+
+// What it means when a host that last ran `last` comes up on `release`, after being down for
+// `away`.
+fn comeback(last: Release, release: Release, away: Duration, window: Duration) -> Kind {
+  // Coming back on the same release is a restart, however long it took.
+  claim (result is :restart(_)) == (last == release)
+
+  if last == release { return :restart(release) }
+  if away <= window { :replace(last, release) } else { :join(release) }
+}
+
+// The moves that each host makes by itself. A stop is a leave until the host's return explains it.
+fn own_moves(changes: [Change], roll_call_end: Moment, window: Duration) -> List<Move> {
+  var moves = List<Move?>(), leaves = Map<messages.Host, (Int, Moment)>()
+  for change in changes {
+    at = change.at
+    match (change.before, change.after) {
+      (_, :silent(_)) => {}
+      (_, :stopped(release)) => {
+        leaves[change.host] = (moves.size, at)
+        moves.push(Move { at, began: at, kind: :leave(release) })
+      }
+      (none, :running(release)) => if change.is_start or at > roll_call_end {
+        moves.push(Move { at, began: at, kind: :join(release) })
+      }
+      (some(:stopped(last)), :running(release)) => {
+        (position, stopped_at) = leaves[change.host]
+        kind = comeback(last, release, at - stopped_at, window)
+        if kind is :join(_) {
+          moves.push(Move { at, began: at, kind })
+        } else {
+          moves[position] = none
+          moves.push(Move { at, began: stopped_at, kind })
+        }
+      }
+      (some(live), :running(release)) => if change.is_start or live.release() != release {
+        moves.push(Move { at, began: at, kind: comeback(live.release(), release, 0s, window) })
+      }
+    }
+  }
+
+  moves.filter_map(move => move)
+}
+
+// The positions of joins, or of leaves, that have no partner yet, oldest first. Each is in two
+// queues, so one that was taken from the other queue is skipped when it reaches the front.
+type Waiting {
+  all: Deque<Int> = Deque(),
+  by_release: Map<Release, Deque<Int>> = Map(),
+  taken: Set<Int> = Set(),
+}
+
+fn Waiting.add(edit self, position: Int, release: Release) {
+  @all.push_back(position)
+  @by_release.get_or_insert(release, Deque()).push_back(position)
+}
+
+// A partner on the same release comes first, so that routine host turnover in a mixed fleet isn't
+// taken for a rollout.
+fn Waiting.take_partner(edit self, moves: [Move], release: Release, since: Moment) -> Int? {
+  take_oldest(edit @by_release.get_or_insert(release, Deque()), edit @taken, moves, since)
+    else take_oldest(edit @all, edit @taken, moves, since)
+}
+
+fn take_oldest(edit queue: Deque<Int>, edit taken: Set<Int>, moves: [Move], since: Moment) -> Int? {
+  loop {
+    position = try queue.pop_front()
+    if moves[position].at >= since and not taken.has(position) {
+      taken.add(position)
+      return position
+    }
+  }
+}
+
+// Returns (join, leave) pairs of positions, for hosts that came and went at about the same time.
+fn find_swaps(moves: [Move], window: Duration) -> List<(Int, Int)> {
+  var joins = Waiting {}, leaves = Waiting {}, swaps = List<(Int, Int)>()
+  for position, move in moves {
+    match move.kind {
+      :join(release) => match leaves.take_partner(moves, release, move.at - window) {
+        some(leave) => swaps.push((position, leave))
+        none => joins.add(position, release)
+      }
+      :leave(release) => match joins.take_partner(moves, release, move.at - window) {
+        some(join) => swaps.push((join, position))
+        none => leaves.add(position, release)
+      }
+      :restart(_) | :replace(_, _) => {}
+    }
+  }
+
+  swaps
+}
+
+// Returns the moves in time order. A host whose first message is a heartbeat, no later than
+// `roll_call_end`, was running before the log began, and so didn't join.
+pub fn find(changes: [Change], roll_call_end: Moment, window: Duration) -> List<Move> {
+  var moves = own_moves(changes, roll_call_end, window), explained = Set<Int>()
+  for (join, leave) in find_swaps(moves, window) {
+    (:join(to), :leave(from)) = (moves[join].kind, moves[leave].kind) else panic("not a swap")
+    if from == to { continue }
+    moves[join].kind = :replace(from, to)
+    moves[join].began = min(moves[join].at, moves[leave].at)
+    explained.add(leave)
+  }
+
+  var kept = List<Move>()
+  for position, move in moves {
+    if not explained.has(position) { kept.push(move) }
+  }
+
+  kept
+}

@@ -1,0 +1,60 @@
+import ./samples { journal_of, minute, minutes_of }
+
+// Hosts a and b are on v1 when the log begins.
+fn moves_of(script: Str) -> List<Text> {
+  journal = journal_of("0 a,b heartbeat v1; {script}")
+  find(history.replay(journal, 5m).changes, minute(5), 15m).map(move => {
+    what = match move.kind {
+      :restart(release) => "restart {journal.release_name(release)}"
+      :join(release) => "join {journal.release_name(release)}"
+      :leave(release) => "leave {journal.release_name(release)}"
+      :replace(from, to) => "{journal.release_name(from)} to {journal.release_name(to)}"
+    }
+
+    "{minutes_of(move.began)}-{minutes_of(move.at)} {what}"
+  })
+}
+
+test "a host that comes back on its release has restarted" {
+  expect moves_of("10 a stop v1; 11 a start v1") == ["10-11 restart v1"]
+  expect moves_of("10 a stop v1; 900 a start v1") == ["10-900 restart v1"]
+  expect moves_of("10 a start v1") == ["10-10 restart v1"]
+  expect moves_of("10 a heartbeat v1").is_empty()
+}
+
+test "a restart's stop is never paired with another host's start" {
+  expect moves_of("10 a stop v1; 11 c start v2; 90 a start v1")
+    == ["11-11 join v2", "10-90 restart v1"]
+}
+
+test "a host that comes back on another release was replaced, unless it was long gone" {
+  expect moves_of("10 a stop v1; 25 a start v2") == ["10-25 v1 to v2"]
+  expect moves_of("10 a stop v1; 26 a start v2") == ["10-10 leave v1", "26-26 join v2"]
+  expect moves_of("10 a heartbeat v2") == ["10-10 v1 to v2"]
+}
+
+test "a new host replaces one that stops just before or after it starts" {
+  expect moves_of("10 a stop v1; 25 c start v2") == ["10-25 v1 to v2"]
+  expect moves_of("10 c start v2; 25 a stop v1") == ["10-10 v1 to v2"]
+  expect moves_of("10 c start v2; 26 a stop v1") == ["10-10 join v2", "26-26 leave v1"]
+}
+
+test "a host that stops is replaced only once" {
+  expect moves_of("10 a stop v1; 11 c,d start v2") == ["10-11 v1 to v2", "11-11 join v2"]
+  expect moves_of("10 a stop v1; 11 c start v2; 12 d start v1")
+    == ["10-11 v1 to v2", "12-12 join v1"]
+}
+
+test "turnover in a mixed fleet replaces nothing" {
+  expect moves_of("0 c heartbeat v2; 10 a stop v1; 10 c stop v2; 11 d start v2; 11 e start v1")
+    == ["10-10 leave v1", "10-10 leave v2", "11-11 join v2", "11-11 join v1"]
+}
+
+test "a quick rollback on new hosts isn't mistaken for turnover" {
+  expect moves_of("10 c start v2; 11 a stop v1; 12 d start v1; 13 c stop v2")
+    == ["10-10 v1 to v2", "12-12 v2 to v1"]
+}
+
+test "a first heartbeat is a join only after every host has had time to report" {
+  expect moves_of("5 c heartbeat v1; 6 d heartbeat v1") == ["6-6 join v1"]
+}
