@@ -1,0 +1,139 @@
+// Groups moves into rollouts. A rollout is one attempt to bring a release into the fleet.
+import ./census { Census, just_before }
+import ./messages { Release }
+import ./moves { Move }
+
+pub table Action | is_forward: Bool {
+  replaced       | true   // A host on an old release gave way to one on the new.
+  added          | true   // A host on the new release came up beside the old ones.
+  reverted       | false  // A host on the new release gave way to one on an old release.
+  withdrawn      | false  // A host that was beside the old ones went away.
+}
+
+// The times are those of the step's move.
+pub data Step { at: Moment, began: Moment, action: Action }
+
+pub data Rollout {
+  release: Release,
+  replaces: List<Release>,
+  steps: List<Step>,  // In time order, and the first goes forward.
+  has_replaced: Bool = false,
+  // When a later rollout began to bring back one of this one's releases. What those do from then on
+  // is that rollout's story.
+  closed_at: Moment? = none,
+}
+
+pub fn Rollout.began(self) -> Moment { @steps[0].at }
+pub fn Rollout.last_step(self) -> Step { @steps[@steps.size - 1] }
+
+fn Rollout.record(edit self, move: Move, action: Action) {
+  @steps.push(Step { at: move.at, began: move.began, action })
+}
+
+type Grouping {
+  window: Duration,
+  rollouts: List<Rollout> = [],
+  open: Map<Release, Int> = Map(),  // The position of the rollout of each release, until it closes.
+  replacers: Map<Release, List<Int>> = Map(),  // For each replaced release, who it would close.
+}
+
+fn Grouping.add(edit self, census: Census, move: Move) {
+  // A restart neither begins a rollout nor changes one.
+  claim if move.kind is :restart(_) { identical(self, old self) }
+
+  // Nor does a rollout begin when the fleet shrinks, or grows on a release that it already has.
+  claim if move.kind is :leave(_) { @rollouts.size == old @rollouts.size }
+  claim if move.kind is :join(release) and census.was_recently_held(release, move.at, @window) {
+    @rollouts.size == old @rollouts.size
+  }
+
+  match move.kind {
+    :restart(_) => {}
+    :join(release) => @add_join(census, move, release)
+    :leave(release) => if @open.get(release) is some(position) {
+      edit rollout = @rollouts[position]
+      if rollout.stands_beside(census, move.at) { rollout.record(move, :withdrawn) }
+    }
+    :replace(from, to) => @add_replacement(census, move, from, to)
+  }
+}
+
+fn Grouping.add_replacement(edit self, census: Census, move: Move, from: Release, to: Release) {
+  if @open.get(from) is some(undone) and @rollouts[undone].replaces.has(to) {
+    return @rollouts[undone].record(move, :reverted)
+  }
+
+  position = @under_way(census, to, move.at) else @begin(to, move.at)
+  @note_replaced(position, from)
+  @rollouts[position].has_replaced = true
+  @rollouts[position].record(move, :replaced)
+}
+
+// A host that replaces nobody is growth, unless it brings a new release to run beside the old, as a
+// canary or the second half of a blue-green pair does.
+fn Grouping.add_join(edit self, census: Census, move: Move, release: Release) {
+  if @under_way(census, release, move.at) is some(position) {
+    edit rollout = @rollouts[position]
+    if rollout.is_filling(census, move.at, @window) { rollout.record(move, :added) }
+    return
+  }
+
+  // A new host on a release that was replaced is a straggler from a stale image.
+  if census.was_recently_held(release, move.at, @window) or @replacers.has(release) { return }
+  incumbent = census.incumbent(move.at) else return
+  if incumbent == release { return }
+  position = @begin(release, move.at)
+  @note_replaced(position, incumbent)
+  @rollouts[position].record(move, :added)
+}
+
+// Whether the new release has only been added, and the old ones are still at least as many.
+fn Rollout.stands_beside(self, census: Census, at: Moment) -> Bool {
+  not @has_replaced
+    and census.count(@replaces, at).held() >= census.count([@release], just_before(at)).held()
+}
+
+// Whether one more host on the new release is part of the rollout. If the old hosts were all
+// stopped beforehand, there's no size to fill up to, and hosts count for as long as they keep
+// coming.
+fn Rollout.is_filling(self, census: Census, at: Moment, window: Duration) -> Bool {
+  if @has_replaced { return false }
+  if census.count(@replaces, @began()).held() == 0 { return at - @last_step().at <= window }
+  census.count(@replaces, at).held() > census.count([@release], just_before(at)).held()
+}
+
+// Once a release has been out of the fleet for a while, bringing it back is a new attempt.
+fn Grouping.under_way(self, census: Census, release: Release, at: Moment) -> Int? {
+  position = try @open.get(release)
+  is_active = at - @rollouts[position].last_step().at <= @window
+  if is_active or census.was_recently_held(release, at, @window) { position } else { none }
+}
+
+// Returns the new rollout's position. The caller records its first step.
+fn Grouping.begin(edit self, release: Release, at: Moment) -> Int {
+  if @open.get(release) is some(attempt) { @close(attempt, at) }
+  for replacer in @replacers.swap_remove(release) else [] { @close(replacer, at) }
+  @open[release] = @rollouts.size
+  @rollouts.push(Rollout { release, replaces: [], steps: [] })
+  @rollouts.size - 1
+}
+
+fn Grouping.close(edit self, position: Int, at: Moment) {
+  edit rollout = @rollouts[position]
+  if rollout.closed_at is not none { return }
+  rollout.closed_at = at
+  _ = @open.swap_remove(rollout.release)
+}
+
+fn Grouping.note_replaced(edit self, position: Int, release: Release) {
+  if @rollouts[position].replaces.has(release) { return }
+  @rollouts[position].replaces.push(release)
+  @replacers.get_or_insert(release, []).push(position)
+}
+
+// Returns the rollouts in the order in which they began.
+pub fn group(moves: [Move], census: Census, window: Duration) -> List<Rollout> {
+  var grouping = Grouping { window }
+  for move in moves { grouping.add(census, move) }
+  grouping.rollouts
+}

@@ -1,0 +1,76 @@
+import ./samples { journal_of, minute, minutes_of }
+import ./history
+
+fn rollouts_of(script: Str) -> List<Text> {
+  journal = journal_of(script)
+  changes = history.replay(journal, 24h).changes
+  group(moves.find(changes, minute(5), 15m), Census.of(changes), 15m).map(rollout => {
+    replaces = rollout.replaces.map(release => journal.release_name(release)).join("+")
+    steps = rollout.steps.map(step => "{minutes_of(step.at)} {step.action}").join(", ")
+    "{replaces} to {journal.release_name(rollout.release)}: {steps}"
+  })
+}
+
+// Hosts a, b and c are on v1 when the log begins.
+fn from_v1(script: Str) -> List<Text> { rollouts_of("0 a,b,c start v1; {script}") }
+
+test "restarts, growth, turnover and scaling to zero begin nothing" {
+  expect from_v1("10 a stop v1; 11 a start v1; 20 d start v1; 21 b stop v1").is_empty()
+  expect from_v1("10 a,b,c stop v1; 600 d start v1").is_empty()
+  expect from_v1("0 d heartbeat v2; 60 e start v2; 120 a stop v1; 120 d start v2").is_empty()
+}
+
+test "replacements are one rollout, however far apart, and growth between them is left out" {
+  expect from_v1("10 a start v2; 100 d start v2; 200 e start v1; 900 b stop v1; 901 f start v2")
+    == ["v1 to v2: 10 replaced, 901 replaced"]
+}
+
+test "a rollback belongs to its rollout, and a later retry is a new one" {
+  expect from_v1("10 a start v2; 20 a start v1; 60 b start v2")
+    == ["v1 to v2: 10 replaced, 20 reverted", "v1 to v2: 60 replaced"]
+  expect from_v1("10 a start v2; 20 a start v1; 35 b start v2")
+    == ["v1 to v2: 10 replaced, 20 reverted, 35 replaced"]
+}
+
+test "a rollout can replace several releases, and run beside another" {
+  expect from_v1("10 a start v2; 20 a start v3; 30 b start v2; 40 c start v3")
+    == ["v1 to v2: 10 replaced, 30 replaced", "v2+v1 to v3: 20 replaced, 40 replaced"]
+}
+
+test "going back two releases is a rollout of its own" {
+  expect rollouts_of("0 a start v1; 10 a start v2; 20 a start v3; 30 a start v1")
+    == ["v1 to v2: 10 replaced", "v2 to v3: 20 replaced", "v3 to v1: 30 replaced"]
+}
+
+test "a canary that's added and removed is a rollout" {
+  expect from_v1("10 d start v2; 12 d stop v2") == ["v1 to v2: 10 added, 12 withdrawn"]
+}
+
+test "a second pool counts until it matches the first" {
+  expect from_v1("10 d start v2; 40 e,f start v2; 50 g start v2; 90 a,b stop v1; 200 g stop v2")
+    == ["v1 to v2: 10 added, 40 added, 40 added"]
+}
+
+test "a fleet that's stopped and started again on a new release had a rollout" {
+  expect from_v1("10 a,b,c stop v1; 60 a start v2; 61 b,c start v2; 200 d start v2")
+    == ["v1 to v2: 60 added, 61 added, 61 added"]
+}
+
+test "a new host on a replaced release begins nothing" {
+  expect from_v1("10 a,b,c start v2; 100 d start v1").size == 1
+}
+
+test "hosts that only restart begin nothing, even in a mixed fleet" (lines: List<samples.Line>) {
+  var script = "0 a,c heartbeat v1; 0 b,d heartbeat v2"
+  for said in samples.timed(lines) {
+    release = if said.host is :a | :c { "v1" } else { "v2" }
+    script.add("; {said.minutes} {said.host} {said.kind} {release}")
+  }
+
+  expect rollouts_of(script).is_empty()
+}
+
+test "a fleet on one release has no rollouts" (lines: List<samples.Line>) {
+  log = samples.timed(lines).map(said => samples.Said { ..said, release: :v1 })
+  expect rollouts_of(samples.script_of(log)).is_empty()
+}
