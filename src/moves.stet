@@ -9,8 +9,8 @@ pub type Kind =
   | replace(from: Release, to: Release)
 
 // A replacement is dated `at` the start of the new release. It `began` earlier if the old one
-// stopped first.
-pub data Move { at: Moment, began: Moment, kind: Kind }
+// stopped first, and `ended` later if the old one stopped last.
+pub data Move { at: Moment, began: Moment, ended: Moment, kind: Kind }
 
 // What it means when a host that last ran `last` comes up on `release`, after being down for
 // `away`.
@@ -31,23 +31,28 @@ fn own_moves(changes: [Change], roll_call_end: Moment, window: Duration) -> List
       (_, :silent(_)) => {}
       (_, :stopped(release)) => {
         leaves[change.host] = (moves.size, at)
-        moves.push(Move { at, began: at, kind: :leave(release) })
+        moves.push(Move { at, began: at, ended: at, kind: :leave(release) })
       }
       (none, :running(release)) => if change.is_start or at > roll_call_end {
-        moves.push(Move { at, began: at, kind: :join(release) })
+        moves.push(Move { at, began: at, ended: at, kind: :join(release) })
       }
       (some(:stopped(last)), :running(release)) => {
         (position, stopped_at) = leaves[change.host]
         kind = comeback(last, release, at - stopped_at, window)
         if kind is :join(_) {
-          moves.push(Move { at, began: at, kind })
+          moves.push(Move { at, began: at, ended: at, kind })
         } else {
           moves[position] = none
-          moves.push(Move { at, began: stopped_at, kind })
+          moves.push(Move { at, began: stopped_at, ended: at, kind })
         }
       }
       (some(live), :running(release)) => if change.is_start or live.release() != release {
-        moves.push(Move { at, began: at, kind: comeback(live.release(), release, 0s, window) })
+        moves.push(Move {
+          at,
+          began: at,
+          ended: at,
+          kind: comeback(live.release(), release, 0s, window),
+        })
       }
     }
   }
@@ -114,6 +119,7 @@ pub fn find(changes: [Change], roll_call_end: Moment, window: Duration) -> List<
     if from == to { continue }
     moves[join].kind = :replace(from, to)
     moves[join].began = min(moves[join].at, moves[leave].at)
+    moves[join].ended = max(moves[join].at, moves[leave].at)
     explained.add(leave)
   }
 

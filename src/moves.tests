@@ -11,7 +11,7 @@ fn moves_of(script: Str) -> List<Text> {
       :replace(from, to) => "{journal.release_name(from)} to {journal.release_name(to)}"
     }
 
-    "{minutes_of(move.began)}-{minutes_of(move.at)} {what}"
+    "{minutes_of(move.began)}-{minutes_of(move.ended)} {what}"
   })
 }
 
@@ -35,7 +35,7 @@ test "a host that comes back on another release was replaced, unless it was long
 
 test "a new host replaces one that stops just before or after it starts" {
   expect moves_of("10 a stop v1; 25 c start v2") == ["10-25 v1 to v2"]
-  expect moves_of("10 c start v2; 25 a stop v1") == ["10-10 v1 to v2"]
+  expect moves_of("10 c start v2; 25 a stop v1") == ["10-25 v1 to v2"]
   expect moves_of("10 c start v2; 26 a stop v1") == ["10-10 join v2", "26-26 leave v1"]
 }
 
@@ -52,7 +52,7 @@ test "turnover in a mixed fleet replaces nothing" {
 
 test "a quick rollback on new hosts isn't mistaken for turnover" {
   expect moves_of("10 c start v2; 11 a stop v1; 12 d start v1; 13 c stop v2")
-    == ["10-10 v1 to v2", "12-12 v2 to v1"]
+    == ["10-11 v1 to v2", "12-13 v2 to v1"]
 }
 
 test "a first heartbeat is a join only after every host has had time to report" {

@@ -11,7 +11,7 @@ pub table Action | is_forward: Bool {
 }
 
 // The times are those of the step's move.
-pub data Step { at: Moment, began: Moment, action: Action }
+pub data Step { at: Moment, began: Moment, ended: Moment, action: Action }
 
 pub data Rollout {
   release: Release,
@@ -27,7 +27,7 @@ pub fn Rollout.began(self) -> Moment { @steps[0].at }
 pub fn Rollout.last_step(self) -> Step { @steps[@steps.size - 1] }
 
 fn Rollout.record(edit self, move: Move, action: Action) {
-  @steps.push(Step { at: move.at, began: move.began, action })
+  @steps.push(Step { at: move.at, began: move.began, ended: move.ended, action })
 }
 
 type Grouping {
