@@ -1,0 +1,49 @@
+import ./fleet { Fleet }
+import ./history
+import ./moves
+import ./samples { journal_of, minute, minutes_of }
+import ./messages
+
+fn overlap_of(script: Str, silence: Duration) -> Overlap {
+  journal = journal_of(script)
+  changes = history.replay(journal, silence).changes
+  census = Census.of(changes)
+  rollout = rollouts.group(moves.find(changes, minute(5), 15m), census, 15m)[0]
+  Course.of(rollout, census, journal.last_at()).overlap()
+}
+
+test "time with only one side running isn't overlap" {
+  script = "0 a,b start v1; 10 a start v2; 20 b start v2; 100 a start v1; 103 b start v1"
+  expect overlap_of(script, 24h) == Overlap { known: 13m, possible: 13m }
+  expect overlap_of("0 a start v1; 10 a stop v1; 11 a start v2; 20 a heartbeat v2", 24h)
+    == Overlap { known: 0s, possible: 0s }
+}
+
+test "a silent host only makes overlap possible" {
+  expect overlap_of("0 a,b start v1; 1 a start v2; 5 a heartbeat v2; 9 a heartbeat v2", 5m)
+    == Overlap { known: 4m, possible: 8m }
+}
+
+test "overlap agrees with a count of the minutes" (lines: List<samples.Line>) {
+  journal = journal_of(samples.script_of(samples.timed(lines.first_items(20))))
+  changes = history.replay(journal, 5m).changes
+  census = Census.of(changes)
+  for rollout in rollouts.group(moves.find(changes, minute(5), 15m), census, 15m) {
+    var expected = Overlap { known: 0s, possible: 0s }
+    for minutes in minutes_of(rollout.began())..minutes_of(
+      rollout.closed_at else journal.last_at()
+    ) {
+      fleet = Fleet.at(changes, minute(minutes))
+      reported = fleet.counts.keys()
+      held = fleet.states.values().filter(state => state.is_live()).map(state => state.release())
+      if has_both_sides(rollout, reported) { expected.known += 1m }
+      if has_both_sides(rollout, held) { expected.possible += 1m }
+    }
+
+    expect Course.of(rollout, census, journal.last_at()).overlap() == expected
+  }
+}
+
+fn has_both_sides(rollout: Rollout, releases: [messages.Release]) -> Bool {
+  releases.has(rollout.release) and rollout.replaces.any(release => releases.has(release))
+}
