@@ -8,8 +8,8 @@ pub data Headcount { running: Int = 0, silent: Int = 0 }
 // The hosts that may be serving the release.
 pub fn Headcount.held(self) -> Int { @running + @silent }
 
-// A release's headcount from `at` until its next level.
-data Level { at: Moment, count: Headcount }
+// A release's headcount from `at` until its next level, and how many hosts came up on it at `at`.
+data Level { at: Moment, count: Headcount, came_up: Int = 0 }
 
 // An unbroken time for which a live host's last report named one release.
 pub data Stay { host: Host, from: Moment, until: Moment?, silent_since: Moment? }
@@ -44,6 +44,7 @@ pub fn Census.of(changes: [Change]) -> Census {
     edit record = records.get_or_insert(after.release(), Record {})
     if not after.is_live() { continue }
     record.count(at, after, 1)
+    if after is :running(_) { record.levels[record.levels.size - 1].came_up += 1 }
     if not is_same_stay {
       open_stays[host] = record.stays.size
       record.stays.push(Stay { host, from: at, until: none, silent_since: none })
@@ -73,6 +74,15 @@ pub fn Census.count(self, releases: [Release], at: Moment) -> Headcount {
   }
 
   total
+}
+
+// Like `count`, but if no host is left running, it counts those that came up and left again at
+// `at`.
+pub fn Census.fleeting_count(self, releases: [Release], at: Moment) -> Headcount {
+  count = @count(releases, at)
+  if count.running > 0 { return count }
+  levels = releases.filter_map(release => @level(release, at)).filter(level => level.at == at)
+  Headcount { ..count, running: levels.sum(level => level.came_up) }
 }
 
 // Whether any host had the release at some time in the `window` before `at`.

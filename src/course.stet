@@ -1,6 +1,6 @@
 // How many hosts were on each side of a rollout as it went, and so how long both sides ran
 // together.
-import ./census { Census, Headcount, just_before }
+import ./census { Census, Headcount }
 import ./rollouts { Rollout }
 
 // The hosts on the new release and on the replaced ones, from `at` until the next phase.
@@ -12,19 +12,28 @@ pub data Course { phases: List<Phase>, end: Moment }
 
 pub fn Course.of(rollout: Rollout, census: Census, log_end: Moment) -> Course {
   began = rollout.began()
-  last = if rollout.closed_at is some(closed_at) { just_before(closed_at) } else { log_end }
+  last = rollout.last_moment(log_end)
   var times: List<Moment> = [began]
   times.append(census.change_times(rollout.release, began, last))
   for release in rollout.replaces { times.append(census.change_times(release, began, last)) }
   times.sort()
   times.dedup()
-  phases = times.map(at => {
-    Phase {
+  var phases = List<Phase>()
+  for at in times {
+    new = [rollout.release]
+    phase = Phase { at, new: census.count(new, at), replaced: census.count(rollout.replaces, at) }
+
+    // A host that starts and crashes within one tick of the clock has still reported its release,
+    // so it gets a phase of no length.
+    fleeting = Phase {
       at,
-      new: census.count([rollout.release], at),
-      replaced: census.count(rollout.replaces, at),
+      new: census.fleeting_count(new, at),
+      replaced: census.fleeting_count(rollout.replaces, at),
     }
-  })
+
+    if fleeting != phase { phases.push(fleeting) }
+    phases.push(phase)
+  }
 
   Course { phases, end: rollout.closed_at else log_end }
 }

@@ -26,6 +26,11 @@ pub data Rollout {
 pub fn Rollout.began(self) -> Moment { @steps[0].at }
 pub fn Rollout.last_step(self) -> Step { @steps[@steps.size - 1] }
 
+// The last moment that belongs to this rollout's story.
+pub fn Rollout.last_moment(self, log_end: Moment) -> Moment {
+  if @closed_at is some(closed_at) { just_before(closed_at) } else { log_end }
+}
+
 fn Rollout.record(edit self, move: Move, action: Action) {
   @steps.push(Step { at: move.at, began: move.began, ended: move.ended, action })
 }

@@ -1,0 +1,129 @@
+import ./samples { ReleaseName, journal_of, minute, minutes_of }
+
+// Hosts a, b and c are on v1 when the log begins. These logs have few heartbeats, so hosts are
+// allowed a long silence.
+fn accounts_of(script: Str, silence: Duration = 24h) -> List<Account> {
+  analyze(journal_of("0 a,b,c start v1; {script}"), Limits { silence }).accounts
+}
+
+fn outcomes_of(script: Str, silence: Duration = 24h) -> List<Text> {
+  accounts_of(script, silence)
+    .map(each => "{each.verdict.outcome} {minutes_of(each.verdict.since)}")
+}
+
+test "a rollout is complete when the last old host is replaced or retired" {
+  expect outcomes_of("10 a,b start v2; 20 c stop v1; 21 c start v2") == ["complete 21"]
+  expect outcomes_of("10 a,b start v2; 90 c stop v1") == ["complete 90"]
+  expect outcomes_of("10 d,e,f start v2; 90 a,b,c stop v1; 200 d,e,f stop v2") == ["complete 90"]
+  expect outcomes_of("10 a,b,c start v2; 20 a,b,c start v3") == ["complete 10", "complete 20"]
+}
+
+test "a host that comes back on the old release takes completion away" {
+  expect outcomes_of("5 c stop v1; 10 a,b start v2; 500 c start v1") == ["paused 10"]
+  expect outcomes_of("5 c stop v1; 10 a,b start v2; 50 a,b start v3; 500 c start v1")
+    == ["superseded 50", "complete 50"]
+}
+
+test "a report counts even if the host moves on in the same instant" {
+  expect outcomes_of("10 a,b,c start v2; 90 d start v1; 90 d stop v1") == ["complete 90"]
+  expect outcomes_of("1 a start v2; 10 a start v1; 20 a start v2; 20 a start v1") == ["reversed 20"]
+}
+
+test "a host that went silent on the old release leaves it unconfirmed" {
+  expect outcomes_of("1 a,b start v2; 9 a,b heartbeat v2", 5m) == ["unconfirmed 5"]
+  expect outcomes_of("1 a,b start v2; 9 c heartbeat v1", 5m) == ["in_progress 1"]
+  expect outcomes_of("1 a,b start v2; 9 c stop v1", 5m) == ["complete 9"]
+}
+
+test "a rollout that the log's end cuts short" {
+  expect outcomes_of("10 a start v2; 60 b heartbeat v1") == ["on_trial 10"]
+  expect outcomes_of("10 a,b start v2; 39 c heartbeat v1") == ["in_progress 10"]
+  expect outcomes_of("10 a,b start v2; 40 c heartbeat v1") == ["paused 10"]
+}
+
+test "a rollout is reversed when the new release is gone again" {
+  expect outcomes_of("10 a,b,c start v2; 500 a,b,c start v1") == ["reversed 500"]
+  expect outcomes_of("10 a start v2; 40 a stop v2") == ["reversed 40"]
+  expect outcomes_of("10 a,b,c start v2; 20 a,b start v1") == ["partly_reversed 20"]
+  expect outcomes_of("10 d,e,f start v2; 11 a,b,c stop v1; 50 a,b,c start v1; 51 d,e,f stop v2")
+    == ["reversed 51"]
+}
+
+test "a reversed rollout stays reversed when a later one succeeds" {
+  expect outcomes_of("10 a start v2; 20 a start v1; 60 a,b,c start {each("v2", "v3")}")
+    == ["reversed 20", "complete 60"]
+}
+
+test "a crashed host doesn't turn a rollback into a success" {
+  expect outcomes_of("1 a,b start v2; 2 a start v1; 60 a,c stop v1", 5m) == ["partly_reversed 2"]
+}
+
+test "a rollout is superseded when another takes over" {
+  expect outcomes_of("10 a,b start v2; 60 c stop v1; 61 c start v3; 62 a,b start v3")
+    == ["superseded 60", "complete 62"]
+  expect outcomes_of("10 a start v2; 60 a start v3; 61 b,c start v3")
+    == ["superseded 60", "complete 61"]
+}
+
+test "a failed trial supersedes nothing" {
+  expect outcomes_of("10 a,b start v2; 60 a start v3; 70 a start v2")
+    == ["paused 10", "reversed 70"]
+}
+
+test "bringing an old release back on purpose leaves its replacement complete" {
+  expect outcomes_of("10 a,b,c start v2; 50 a,b,c start v3; 90 a,b,c start v1")
+    == ["complete 10", "complete 50", "complete 90"]
+}
+
+test "shutting the fleet down isn't a reversal" {
+  expect outcomes_of("10 a start v2; 60 a stop v2; 61 b,c stop v1") == ["abandoned 60"]
+}
+
+// This reads the log's own lines, and none of the program's counts.
+fn expect_sound(log: [samples.Said], silence: Duration) {
+  journal = journal_of(samples.script_of(log))
+  accounts = analyze(journal, Limits { silence }).accounts
+  for account in accounts {
+    Account { rollout, verdict, .. } = account
+    expect not rollout.replaces.is_empty() and not rollout.replaces.has(rollout.release)
+    expect log.any(said => {
+      minute(said.minutes) == rollout.began()
+        and said.kind != :stop
+        and said.release.name == journal.release_name(rollout.release)
+    })
+
+    gone = match verdict.outcome {
+      :complete | :unconfirmed => rollout.replaces
+      :reversed => [rollout.release]
+      else => continue
+    }
+
+    for said in log {
+      at = minute(said.minutes)
+      if said.kind == :stop or at <= verdict.since { continue }
+      if not gone.any(release => journal.release_name(release) == said.release.name) { continue }
+      expect accounts.any(later => {
+        verdict.since <= later.rollout.began() <= at
+          and (rollout.replaces.has(later.rollout.release)
+            or later.rollout.release == rollout.release)
+      })
+    }
+  }
+}
+
+test "no host reports a release that's said to be gone, until a rollout brings one back" (
+  lines: List<samples.Line>,
+) {
+  expect_sound(samples.timed(lines), each(5m, 24h))
+}
+
+// Random lines seldom finish a rollout, so these come after one.
+test "no host reports a release that's said to be gone, whatever follows a rollout" (
+  lines: List<samples.Line>,
+) {
+  finished = samples.HostName.all.flat_map(host => {
+    [ReleaseName.v1, :v2].map(release => samples.Line { wait: :one, host, kind: :start, release })
+  })
+
+  expect_sound(samples.timed(finished + lines), each(5m, 24h))
+}

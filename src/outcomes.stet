@@ -1,0 +1,95 @@
+// Decides how a rollout turned out.
+import ./census { just_before }
+import ./course { Phase }
+import ./limits { Limits }
+import ./rollouts { Step }
+
+pub table Outcome | title: Str {
+  complete        | "complete"  // No live host is left on a replaced release.
+  unconfirmed     | "unconfirmed"  // None reports one, but some went silent on one.
+  reversed        | "reversed"  // The new release is gone, and the old carried on.
+  partly_reversed | "partly reversed"  // The last step went back, and left hosts on the new release.
+  superseded      | "superseded"  // Another rollout took over before this one finished.
+  abandoned       | "abandoned"  // Both sides were shut down before it finished.
+  on_trial        | "on trial"  // The log ends after the trial.
+  in_progress     | "in progress"  // The log ends soon after a step.
+  paused          | "paused"  // The log ends in a pause.
+}
+
+pub data Verdict { outcome: Outcome, since: Moment }
+
+pub data Evidence {
+  phases: List<Phase>,
+  last_step: Step,
+  takeover: Moment?,  // When another rollout took over, after the last step.
+  is_only_trial: Bool,
+  log_end: Moment,
+}
+
+pub fn judge(evidence: Evidence, limits: Limits) -> Verdict {
+  // A rollout isn't complete while any host reports a replaced release, or is silent on one.
+  claim if result.outcome == :complete {
+    any first in 0..evidence.phases.size {
+      evidence.phases[first].at <= result.since and every later in first..evidence.phases.size {
+        evidence.phases[later].replaced.running == 0 and evidence.phases[later].replaced.silent == 0
+      }
+    }
+  }
+
+  Evidence { phases, last_step, takeover, .. } = evidence
+  went_back = not last_step.action.is_forward
+  cleared =
+    settled_from(phases, phase => phase.replaced.running == 0 and phase.replaced.silent == 0)
+  if evidence.finished_at(cleared) is some(since) { return Verdict { outcome: :complete, since } }
+
+  unreported = settled_from(phases, phase => phase.replaced.running == 0)
+  if not went_back and evidence.finished_at(unreported) is some(since) {
+    return Verdict { outcome: :unconfirmed, since }
+  }
+
+  if evidence.withdrawn_at() is some(since) {
+    is_reversed = went_back or evidence.has_old_carried_on(since, limits.window)
+    return Verdict { outcome: if is_reversed { :reversed } else { :abandoned }, since }
+  }
+
+  since = last_step.ended
+  if went_back { return Verdict { outcome: :partly_reversed, since } }
+  if takeover is some(at) { return Verdict { outcome: :superseded, since: at } }
+  if evidence.is_only_trial { return Verdict { outcome: :on_trial, since } }
+  Verdict {
+    outcome: if evidence.log_end - since < limits.pause { :in_progress } else { :paused },
+    since,
+  }
+}
+
+// The position from which `holds` is true of every phase, or the size if it's false of the last.
+inline fn settled_from(phases: [Phase], holds: fn(Phase) -> Bool) -> Int {
+  (phases.find_last_where(phase => not holds(phase)) else -1) + 1
+}
+
+// When the rollout finished, given that the old side was gone from the phase at `clear` on. It
+// didn't if the new side was gone by then too, or if another rollout had taken over.
+fn Evidence.finished_at(self, clear: Int) -> Moment? {
+  // After a step back, a host that crashed on the new release doesn't make it the winner.
+  serving = try @phases[clear..].first_where(phase => {
+    phase.new.running > 0 or (phase.new.silent > 0 and @last_step.action.is_forward)
+  })
+
+  if @takeover is some(takeover) and takeover <= serving.at { return none }
+  max(serving.at, @last_step.at)
+}
+
+// When the new release left the fleet for good, unless it was another rollout that removed it.
+fn Evidence.withdrawn_at(self) -> Moment? {
+  gone = try @phases.get(settled_from(@phases, phase => phase.new.held() == 0))
+  takeover = @takeover else return gone.at
+  is_own_doing = gone.at < takeover or (gone.at == takeover and not @last_step.action.is_forward)
+  if is_own_doing { gone.at } else { none }
+}
+
+// If the whole fleet is shut down, one side stops first by chance, and that's not a reversal.
+fn Evidence.has_old_carried_on(self, withdrawn_at: Moment, window: Duration) -> Bool {
+  var later = withdrawn_at + window
+  if @takeover is some(takeover) { later = min(later, just_before(takeover)) }
+  @phases.last_where(phase => phase.at <= later) is some(phase) and phase.replaced.held() > 0
+}
