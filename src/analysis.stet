@@ -7,10 +7,21 @@ import ./messages { Journal, Release }
 import ./moves { Move }
 import ./outcomes { Evidence, Verdict }
 import ./rollouts { Rollout }
+import ./stragglers { Straggler }
 import ./waves { Wave }
 
-pub data Account { rollout: Rollout, waves: List<Wave>, verdict: Verdict, overlap: Overlap }
-pub data Analysis { accounts: List<Account> }
+pub data Account {
+  rollout: Rollout,
+  waves: List<Wave>,
+  verdict: Verdict,
+  overlap: Overlap,
+  stragglers: List<Straggler>,
+}
+
+// The moves that were no part of a rollout.
+pub data Routine { restarts: Int, joined: Int, left: Int }
+
+pub data Analysis { accounts: List<Account>, routine: Routine, ignored_stops: Int }
 
 pub fn analyze(journal: Journal, limits: Limits) -> Analysis {
   history = history.replay(journal, limits.silence)
@@ -30,10 +41,22 @@ pub fn analyze(journal: Journal, limits: Limits) -> Analysis {
       log_end,
     }
 
-    Account { rollout, waves, verdict: outcomes.judge(evidence, limits), overlap: course.overlap() }
+    verdict = outcomes.judge(evidence, limits)
+    stragglers = stragglers.find(rollout, verdict.outcome, evidence.takeover, census, log_end)
+    Account { rollout, waves, verdict, overlap: course.overlap(), stragglers }
   })
 
-  Analysis { accounts }
+  Analysis { accounts, routine: Routine.of(moves, all), ignored_stops: history.ignored_stops }
+}
+
+fn Routine.of(moves: [Move], all: [Rollout]) -> Routine {
+  added = all.sum(rollout => rollout.steps.count(step => step.action == :added))
+  withdrawn = all.sum(rollout => rollout.steps.count(step => step.action == :withdrawn))
+  Routine {
+    restarts: moves.count(move => move.kind is :restart(_)),
+    joined: moves.count(move => move.kind is :join(_)) - added,
+    left: moves.count(move => move.kind is :leave(_)) - withdrawn,
+  }
 }
 
 // The positions of the rollouts that replace each release. One that was rolled all the way back

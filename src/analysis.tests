@@ -79,6 +79,41 @@ test "shutting the fleet down isn't a reversal" {
   expect outcomes_of("10 a start v2; 60 a stop v2; 61 b,c stop v1") == ["abandoned 60"]
 }
 
+// The first rollout's stragglers.
+fn stragglers_of(script: Str, silence: Duration = 24h) -> List<Text> {
+  journal = journal_of("0 a,b,c start v1; {script}")
+  analyze(journal, Limits { silence }).accounts[0].stragglers.map(straggler => {
+    var text = "{journal.host_name(straggler.stay.host)} {journal.release_name(straggler.release)}"
+    if straggler.stay.silent_since is some(since) { text.add(" silent {minutes_of(since)}") }
+    if straggler.stay.until is some(until) { text.add(" until {minutes_of(until)}") }
+    text
+  })
+}
+
+test "stragglers are the hosts that never got the update, and weren't retired" {
+  expect stragglers_of("1 d start v1; 10 a,b start v2; 50 d stop v1; 60 c start v1") == ["c v1"]
+  expect stragglers_of("1 a,b start v2; 9 a,b heartbeat v2", 5m) == ["c v1 silent 5"]
+  expect stragglers_of(
+    "10 a,b start v2; 60 a,b start v3; 70 c stop v1; 71 c start v1; 80 c start v3"
+  ) == ["c v1 until 80"]
+}
+
+test "a rollback's stragglers are on the new release" {
+  expect stragglers_of("10 a,b start v2; 20 a start v1") == ["b v2"]
+}
+
+test "a rollout that's under way has no stragglers yet" {
+  expect stragglers_of("10 a start v2; 60 b heartbeat v1").is_empty()
+  expect stragglers_of("10 a,b start v2").is_empty()
+}
+
+test "moves outside rollouts are counted as routine" {
+  script =
+    "0 a,b heartbeat v1; 10 a start v1; 20 c start v1; 30 d start v2; 40 d stop v2; 90 b stop v1"
+  expect analyze(journal_of(script), Limits {}).routine
+    == Routine { restarts: 1, joined: 1, left: 1 }
+}
+
 // This reads the log's own lines, and none of the program's counts.
 fn expect_sound(log: [samples.Said], silence: Duration) {
   journal = journal_of(samples.script_of(log))
@@ -91,6 +126,8 @@ fn expect_sound(log: [samples.Said], silence: Duration) {
         and said.kind != :stop
         and said.release.name == journal.release_name(rollout.release)
     })
+
+    if verdict.outcome == :paused { expect not account.stragglers.is_empty() }
 
     gone = match verdict.outcome {
       :complete | :unconfirmed => rollout.replaces
