@@ -9,3 +9,5 @@ pub data Limits {
   pause: Duration = 30m,    // A lull this long is a pause.
   trial: Percent = 10,      // A first wave that reaches at most this share of the hosts is a trial.
 }
+
+pub const usual = Limits {}

@@ -3,8 +3,11 @@ import cli
 import io
 import system
 import time { Timestamp }
+import ./analysis
 import ./history
+import ./limits { Limits, Percent }
 import ./messages { Journal }
+import ./report { Report }
 import ./snapshot { Snapshot }
 import ./timeline
 
@@ -12,13 +15,21 @@ type Wait = Duration where it > 0s, "must be more than zero"
 
 // Rebuilds what a fleet was running from lines of `TIME HOST start|stop|heartbeat RELEASE`.
 data Options {
-  silence: Wait = 5m,  // a host that's silent for this long is unknown
+  silence: Wait = limits.usual.silence,  // a host that's silent for this long is unknown
   command: Command,
 }
 
 type Command =
+  | rollouts(files: List<cli.File>, Grouping)           // describe each rollout
   | at(time: Moment, files: List<cli.File>, AtOptions)  // show the releases running at one time
   | timeline(files: List<cli.File>, Period)             // show each change in the mix of releases
+
+data Grouping {
+  window: Wait = limits.usual.window,      // a stop and a start this close can be one replacement
+  wave_gap: Wait = limits.usual.wave_gap,  // a lull this long ends a wave
+  pause: Wait = limits.usual.pause,        // a lull this long is a pause
+  trial: Percent = limits.usual.trial,     // a first wave up to this percent of hosts is a trial
+}
 
 data Period {
   from: Moment?,  // begin at this time
@@ -59,8 +70,13 @@ fn check_overlaps_log(journal: Journal, from: Moment, to: Moment) {
   }
 }
 
-fn report(options: Options) -> Text {
+fn answer(options: Options) -> Text {
   match options.command {
+    :rollouts(files, Grouping { window, wave_gap, pause, trial }) => {
+      journal = read_journal(files)
+      chosen = Limits { silence: options.silence, window, wave_gap, pause, trial }
+      Report.of(journal, analysis.analyze(journal, chosen)).describe()
+    }
     :at(moment, files, at_options) => {
       journal = read_journal(files)
       check_overlaps_log(journal, moment, moment)
@@ -88,7 +104,7 @@ fn Failure.message(self) -> Text {
 
 fn main() -> u8 {
   options = cli.read<Options>("what-ran") catch e { return cli.report(e) }
-  text = report(options) catch e {
+  text = answer(options) catch e {
     return match e {
       Failure(failure) => io.report(1, "what-ran: {system.unquoted_line(failure.message())}")
       io.Error(reason) => io.report(2, "what-ran: {reason}")

@@ -68,6 +68,54 @@ test "the timeline has a row for each different mix" with scenarios {
   })
 }
 
+test "a rollout with a trial, a pause and a straggler" with scenarios {
+  script = "0 a,b,c,d heartbeat v1; 10 a start v2; 11 a stop v1; 50 b stop v1; 51 e start v2; "
+    + "53 c start v2; 70 f start v2; 90 d start v1"
+  with_tool(() => {
+    expect lines_of("rollouts --silence 1d", script) == [
+      "2027-01-05T12:00:00Z to 2027-01-05T13:30:00Z: 11 messages from 6 hosts",
+      "Outside rollouts: 1 restart, 1 host joined, 0 hosts left",
+      "Ignored: 1 stop of a release that the host wasn't on",
+      "",
+      "Rollout 1: v1 -> v2, paused since 2027-01-05T12:53:00Z",
+      "  wave 1  2027-01-05T12:10:00Z     0s  1 replaced (trial)  1 of 4 on v2",
+      "  pause   2027-01-05T12:10:00Z  40m0s",
+      "  wave 2  2027-01-05T12:50:00Z   3m0s  2 replaced          3 of 4 on v2",
+      "  Old and new ran together for 1h20m0s",
+      "  Straggler: d still reports v1",
+    ]
+  })
+}
+
+test "a canary that's withdrawn, and a rollout that a silent host leaves in doubt" with scenarios {
+  script = "0 a,b start v1; 1 c start v2; 2 c stop v2; 30 a start v3; 34 a heartbeat v3"
+  with_tool(() => {
+    expect lines_of("rollouts", script)[3..] == [
+      "Rollout 1: v1 -> v2, reversed since 2027-01-05T12:02:00Z",
+      "  wave 1  2027-01-05T12:01:00Z  0s  1 added (trial)  1 of 3 on v2",
+      "  wave 2  2027-01-05T12:02:00Z  0s  1 withdrawn      0 of 2 on v2",
+      "  Old and new ran together for 1m0s",
+      "",
+      "Rollout 2: v1 -> v3, unconfirmed since 2027-01-05T12:30:00Z",
+      "  wave 1  2027-01-05T12:30:00Z  0s  1 replaced  1 of 2 on v3",
+      "  Old and new ran together for 0s, or 4m0s if silent hosts kept serving",
+      "  Straggler: b last reported v1, and is unknown since 2027-01-05T12:05:00Z",
+    ]
+  })
+}
+
+test "each option changes how a rollout is read" with scenarios {
+  script = "0 a,b,c,d start v1; 10 a,b stop v1; 12 a,b start v2; 22 c,d start v2"
+  with_tool(() => {
+    expect lines_of("rollouts", script)[4].contains("2 replaced  2 of 4")
+    expect lines_of("rollouts --window 1m", script)[4].contains("2 added")
+    expect lines_of("rollouts --wave-gap 11m", script)[4].contains("4 replaced")
+    expect lines_of("rollouts --trial 50", script)[4].contains("(trial)")
+    expect lines_of("rollouts --pause 10m", script)[5].starts_with("  pause")
+    expect lines_of("rollouts b.log")[3] == "No rollouts."
+  })
+}
+
 test "wrong options are refused" with scenarios {
   with_tool(() => {
     backwards = run_command("timeline --from 2027-01-05T12:01:00Z --to 2027-01-05T12:00:00Z a.log")
@@ -87,7 +135,7 @@ test "a time that the log doesn't cover gets no answer" with scenarios {
 }
 
 test "a log that can't be read gets no answer" with scenarios {
-  command = "at 2027-01-05T12:00:00Z"
+  command = each("rollouts", "timeline", "at 2027-01-05T12:00:00Z")
   with_tool(() => {
     expect run_command("{command} a.log bad.log")
       == refusal(1, "bad.log:2: expected TIME HOST start|stop|heartbeat RELEASE")
