@@ -1,6 +1,7 @@
 // The command line: reads the logs, and prints the report that was asked for.
 import cli
 import io
+import json
 import system
 import time { Timestamp }
 import ./analysis
@@ -16,6 +17,7 @@ type Wait = Duration where it > 0s, "must be more than zero"
 // Rebuilds what a fleet was running from lines of `TIME HOST start|stop|heartbeat RELEASE`.
 data Options {
   silence: Wait = limits.usual.silence,  // a host that's silent for this long is unknown
+  json: Bool,                            // print JSON
   command: Command,
 }
 
@@ -75,13 +77,15 @@ fn answer(options: Options) -> Text {
     :rollouts(files, Grouping { window, wave_gap, pause, trial }) => {
       journal = read_journal(files)
       chosen = Limits { silence: options.silence, window, wave_gap, pause, trial }
-      Report.of(journal, analysis.analyze(journal, chosen)).describe()
+      report = Report.of(journal, analysis.analyze(journal, chosen))
+      if options.json { json.encode(report) + "\n" } else { report.describe() }
     }
     :at(moment, files, at_options) => {
       journal = read_journal(files)
       check_overlaps_log(journal, moment, moment)
       changes = history.replay(journal, options.silence).changes
-      Snapshot.of(journal, changes, moment).describe(at_options.hosts)
+      snapshot = Snapshot.of(journal, changes, moment)
+      if options.json { json.encode(snapshot) + "\n" } else { snapshot.describe(at_options.hosts) }
     }
     :timeline(files, period) => {
       journal = read_journal(files)
@@ -89,7 +93,8 @@ fn answer(options: Options) -> Text {
       to = period.to else journal.last_at()
       check_overlaps_log(journal, from, to)
       changes = history.replay(journal, options.silence).changes
-      timeline.describe(timeline.mixes(journal, changes, from, to))
+      mixes = timeline.mixes(journal, changes, from, to)
+      if options.json { json.encode(mixes) + "\n" } else { timeline.describe(mixes) }
     }
   }
 }

@@ -116,6 +116,29 @@ test "each option changes how a rollout is read" with scenarios {
   })
 }
 
+test "each command can print JSON" with scenarios {
+  script = "0 a,b start v1; 1 a start v2; 6 a heartbeat v2"
+  with_tool(() => {
+    expect lines_of("at 2027-01-05T12:06:00Z --json", script) == [
+      `{"at":"2027-01-05T12:06:00Z","live":2,"releases":[{"release":"v2","count":1,"hosts":["a"]}],`
+        + `"unknown":1,"unknown_hosts":[{"host":"b","last_release":"v1"}]}`,
+    ]
+    expect lines_of("timeline --json --from 2027-01-05T12:05:00Z", script) == [
+      `[{"at":"2027-01-05T12:05:00Z","live":2,"unknown":1,"releases":[{"release":"v2","count":1}]}]`,
+    ]
+    expect lines_of("rollouts --json", script) == [
+      `{"from":"2027-01-05T12:00:00Z","to":"2027-01-05T12:06:00Z","messages":4,"hosts":2,`
+        + `"ignored_stops":0,"routine":{"restarts":0,"joined":2,"left":0},"rollouts":[{`
+        + `"release":"v2","replaces":["v1"],"outcome":"unconfirmed",`
+        + `"outcome_since":"2027-01-05T12:05:00Z","waves":[{"began":"2027-01-05T12:01:00Z",`
+        + `"ended":"2027-01-05T12:01:00Z","direction":"forward","swapped":1,"beside":0,`
+        + `"on_new":1,"on_old":1,"is_trial":true}],"together_seconds":240,`
+        + `"possibly_together_seconds":300,"stragglers":[{"host":"b","release":"v1",`
+        + `"silent_since":"2027-01-05T12:05:00Z"}]}]}`,
+    ]
+  })
+}
+
 test "wrong options are refused" with scenarios {
   with_tool(() => {
     backwards = run_command("timeline --from 2027-01-05T12:01:00Z --to 2027-01-05T12:00:00Z a.log")

@@ -1,4 +1,5 @@
 // The report on rollouts, with names in place of numbers.
+import json { Json }
 import time { Seconds, Timestamp, format_duration }
 import unicode
 import ./analysis { Account, Analysis, Routine }
@@ -14,6 +15,8 @@ pub data Report {
   routine: Routine,
   rollouts: List<Rollout>,
 }
+
+Report is Json
 
 pub data Rollout {
   release: Text,

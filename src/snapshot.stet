@@ -1,4 +1,5 @@
 // The report on one moment: which releases were running, and on which hosts.
+import json { Json }
 import time { Timestamp }
 import unicode
 import ./fleet { Fleet }
@@ -16,6 +17,8 @@ pub data Snapshot {
   unknown: Int,
   unknown_hosts: List<Silent>,
 }
+
+Snapshot is Json
 
 pub fn Snapshot.of(journal: Journal, changes: [Change], at: Moment) -> Snapshot {
   fleet = Fleet.at(changes, at)

@@ -1,4 +1,5 @@
 // The report on how the mix of releases changed over time.
+import json { Json }
 import time { Timestamp }
 import unicode
 import ./fleet { Fleet }
@@ -9,6 +10,8 @@ pub data Share { release: Text, count: Int }
 
 // The mix from `at` until the next one. Releases are in the order in which the log first ran them.
 pub data Mix { at: Timestamp, live: Int, unknown: Int, releases: List<Share> }
+
+Mix is Json
 
 fn Mix.of(journal: Journal, fleet: Fleet, at: Moment, ranks: Map<messages.Release, Int>) -> Mix {
   releases = fleet.counts.keys().sorted_by(release => ranks[release]).map(release => {
