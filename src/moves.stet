@@ -91,9 +91,10 @@ fn take_oldest(edit queue: Deque<Int>, edit taken: Set<Int>, moves: [Move], sinc
 }
 
 // Returns (join, leave) pairs of positions, for hosts that came and went at about the same time.
-fn find_swaps(moves: [Move], window: Duration) -> List<(Int, Int)> {
+fn find_swaps(moves: [Move], paired: Set<Int>, window: Duration) -> List<(Int, Int)> {
   var joins = Waiting {}, leaves = Waiting {}, swaps = List<(Int, Int)>()
   for position, move in moves {
+    if paired.has(position) { continue }
     match move.kind {
       :join(release) => match leaves.take_partner(moves, release, move.at - window) {
         some(leave) => swaps.push((position, leave))
@@ -110,17 +111,43 @@ fn find_swaps(moves: [Move], window: Duration) -> List<(Int, Int)> {
   swaps
 }
 
+// The times of the replacements so far, in order, for each (from, to).
+type Traffic { times: Map<(Release, Release), List<Moment>> }
+
+fn Traffic.of(moves: [Move]) -> Traffic {
+  var times = Map<(Release, Release), List<Moment>>()
+  for move in moves {
+    if move.kind is :replace(from, to) { times.get_or_insert((from, to), []).push(move.at) }
+  }
+
+  Traffic { times }
+}
+
+fn Traffic.has_any(self, from: Release, to: Release, after: Moment, before: Moment) -> Bool {
+  times = @times.get((from, to)) else return false
+  times.get(times.partition_point(at => at <= after)) is some(next) and next < before
+}
+
 // Returns the moves in time order. A host whose first message is a heartbeat, no later than
 // `roll_call_end`, was running before the log began, and so didn't join.
 pub fn find(changes: [Change], roll_call_end: Moment, window: Duration) -> List<Move> {
-  var moves = own_moves(changes, roll_call_end, window), explained = Set<Int>()
-  for (join, leave) in find_swaps(moves, window) {
-    (:join(to), :leave(from)) = (moves[join].kind, moves[leave].kind) else panic("not a swap")
-    if from == to { continue }
-    moves[join].kind = :replace(from, to)
-    moves[join].began = min(moves[join].at, moves[leave].at)
-    moves[join].ended = max(moves[join].at, moves[leave].at)
-    explained.add(leave)
+  var moves = own_moves(changes, roll_call_end, window), paired = Set<Int>(), explained = Set<Int>()
+
+  // Close pairs go first, so that an autoscaler's earlier move can't steal half of a real swap.
+  for reach in [window / 64, window / 16, window / 4, window] {
+    traffic = Traffic.of(moves)
+    for (join, leave) in find_swaps(moves, paired, reach) {
+      paired.extend([join, leave])
+      (:join(to), :leave(from)) = (moves[join].kind, moves[leave].kind) else panic("not a swap")
+      at = moves[join].at
+      began = min(at, moves[leave].at)
+      ended = max(at, moves[leave].at)
+
+      // If the fleet was moving the other way in between, the pair is a coincidence.
+      if from == to or traffic.has_any(from: to, to: from, after: began, before: ended) { continue }
+      moves[join] = Move { at, began, ended, kind: :replace(from, to) }
+      explained.add(leave)
+    }
   }
 
   var kept = List<Move>()

@@ -55,6 +55,16 @@ test "a quick rollback on new hosts isn't mistaken for turnover" {
     == ["10-11 v1 to v2", "12-13 v2 to v1"]
 }
 
+test "earlier growth doesn't steal half of a swap" {
+  expect moves_of("10 c start v1; 20 d start v2; 20 a stop v1")
+    == ["10-10 join v1", "20-20 v1 to v2"]
+}
+
+test "growth and shrinking on either side of a forward step aren't a step back" {
+  expect moves_of("10 c start v1; 15 a start v2; 20 a stop v2")
+    == ["10-10 join v1", "15-15 v1 to v2", "20-20 leave v2"]
+}
+
 test "a first heartbeat is a join only after every host has had time to report" {
   expect moves_of("5 c heartbeat v1; 6 d heartbeat v1") == ["6-6 join v1"]
 }
