@@ -31,7 +31,7 @@ pub fn analyze(journal: Journal, limits: Limits) -> Analysis {
   log_end = journal.last_at()
   replacers = lasting_replacers(all, census, log_end)
   accounts = all.map(rollout => {
-    course = Course.of(rollout, census, log_end)
+    course = Course.of(rollout, census, log_end, limits.window)
     waves = waves.find(rollout, census, log_end, limits)
     evidence = Evidence {
       phases: course.phases,

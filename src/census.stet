@@ -8,6 +8,11 @@ pub data Headcount { running: Int = 0, silent: Int = 0 }
 // The hosts that may be serving the release.
 pub fn Headcount.held(self) -> Int { @running + @silent }
 
+pub fn Headcount.add(edit self, other: Headcount) {
+  @running += other.running
+  @silent += other.silent
+}
+
 // A release's headcount from `at` until its next level, and how many hosts came up on it at `at`.
 data Level { at: Moment, count: Headcount, came_up: Int = 0 }
 
@@ -68,21 +73,10 @@ fn Census.level(self, release: Release, at: Moment) -> Level? {
 pub fn Census.count(self, releases: [Release], at: Moment) -> Headcount {
   var total = Headcount {}
   for release in releases {
-    level = @level(release, at) else continue
-    total.running += level.count.running
-    total.silent += level.count.silent
+    if @level(release, at) is some(level) { total.add(level.count) }
   }
 
   total
-}
-
-// Like `count`, but if no host is left running, it counts those that came up and left again at
-// `at`.
-pub fn Census.fleeting_count(self, releases: [Release], at: Moment) -> Headcount {
-  count = @count(releases, at)
-  if count.running > 0 { return count }
-  levels = releases.filter_map(release => @level(release, at)).filter(level => level.at == at)
-  Headcount { ..count, running: levels.sum(level => level.came_up) }
 }
 
 // Whether any host had the release at some time in the `window` before `at`.
@@ -99,11 +93,36 @@ pub fn Census.incumbent(self, at: Moment) -> Release? {
   release
 }
 
-// The times after `from`, up to and including `to`, at which the release's headcount may change.
-pub fn Census.change_times(self, release: Release, from: Moment, to: Moment) -> List<Moment> {
+// What happened to a release's headcount at one time. `by` is the net change.
+pub data Shift { at: Moment, release: Release, by: Headcount, came_up: Int }
+
+// The release's shifts from `from` to `to`, including both.
+pub fn Census.shifts(self, release: Release, from: Moment, to: Moment) -> List<Shift> {
+  levels = @records[release].levels
+  var shifts = List<Shift>(), before = @count([release], just_before(from))
+  for level in levels[levels.partition_point(each => each.at < from)..] {
+    Level { at, count, came_up } = level
+    if at > to { break }
+    by = Headcount { running: count.running - before.running, silent: count.silent - before.silent }
+    shifts.push(Shift { at, release, by, came_up })
+    before = count
+  }
+
+  shifts
+}
+
+// When the release's last host left it, if it has none at `at`.
+pub fn Census.gone_since(self, release: Release, at: Moment) -> Moment? {
+  level = try @level(release, at)
+  if level.count.held() == 0 { level.at } else { none }
+}
+
+// The first time, at or after `from`, at which some host is running the release.
+pub fn Census.next_running(self, release: Release, from: Moment) -> Moment? {
+  if @count([release], from).running > 0 { return from }
   levels = @records[release].levels
   later = levels[levels.partition_point(level => level.at <= from)..]
-  later[..later.partition_point(level => level.at <= to)].map(level => level.at)
+  later.first_where(level => level.count.running > 0)?.at
 }
 
 pub fn Census.stays(self, release: Release) -> [Stay] { @records[release].stays }

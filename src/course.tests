@@ -9,7 +9,7 @@ fn overlap_of(script: Str, silence: Duration) -> Overlap {
   changes = history.replay(journal, silence).changes
   census = Census.of(changes)
   rollout = rollouts.group(moves.find(changes, minute(5), 15m), census, 15m)[0]
-  Course.of(rollout, census, journal.last_at()).overlap()
+  Course.of(rollout, census, journal.last_at(), 15m).overlap()
 }
 
 test "time with only one side running isn't overlap" {
@@ -40,7 +40,7 @@ test "overlap agrees with a count of the minutes" (lines: List<samples.Line>) {
       if has_both_sides(rollout, held) { expected.possible += 1m }
     }
 
-    expect Course.of(rollout, census, journal.last_at()).overlap() == expected
+    expect Course.of(rollout, census, journal.last_at(), 15m).overlap() == expected
   }
 }
 

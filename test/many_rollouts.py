@@ -1,0 +1,39 @@
+#!/usr/bin/env python3
+# Runs the built program on logs with thousands of rollouts. If the work for each rollout grew with
+# the whole log, these would take minutes.
+import collections
+import datetime
+import json
+import os
+import subprocess
+
+
+def line(minute, host, kind, release):
+    at = datetime.datetime(2027, 1, 5) + datetime.timedelta(minutes=minute)
+    return f"{at.isoformat()}Z web-{host} {kind} {release}\n"
+
+
+def count_outcomes(lines):
+    command = [os.environ["PROGRAM"], "rollouts", "--json", "--silence", "24h"]
+    log = "".join(lines).encode()
+    done = subprocess.run(command, input=log, check=True, stdout=subprocess.PIPE, timeout=50)
+    return collections.Counter(each["outcome"] for each in json.loads(done.stdout)["rollouts"])
+
+
+def failed_trials(count):
+    for hour in range(count):
+        for host in range(50):
+            yield line(hour * 60 + host, host, "start", "v1")
+        yield line(hour * 60 + 50, 0, "start", f"trial-{hour}")
+        yield line(hour * 60 + 55, 0, "start", "v1")
+
+
+def successes(count):
+    for hour in range(count + 1):
+        for host in range(50):
+            yield line(hour * 60 + host // 10, host, "start", f"v{hour}")
+
+
+for make_log, outcome in [(failed_trials, "reversed"), (successes, "complete")]:
+    outcomes = count_outcomes(make_log(5000))
+    assert outcomes == {outcome: 5000}, f"{make_log.__name__}: {outcomes}"
