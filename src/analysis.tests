@@ -65,6 +65,11 @@ test "a rollout is superseded when another takes over" {
     == ["superseded 60", "complete 61"]
 }
 
+test "a takeover begins with its first stop, even if another host is replaced sooner" {
+  expect outcomes_of("10 a,b start v2; 60 c stop v1; 62 a,b start v3; 65 c start v3")
+    == ["superseded 60", "complete 65"]
+}
+
 test "a failed trial supersedes nothing" {
   expect outcomes_of("10 a,b start v2; 60 a start v3; 70 a start v2")
     == ["paused 10", "reversed 70"]
