@@ -70,6 +70,16 @@ test "a takeover begins with its first stop, even if another host is replaced so
     == ["superseded 60", "complete 65"]
 }
 
+test "a rollout that replaces its own last host is complete, though the next has begun" {
+  expect outcomes_of("10 a,b start v2; 12 a stop v2; 14 c start v2; 16 a,b,c start v3")
+    == ["complete 14", "complete 16"]
+}
+
+test "a rollout isn't superseded before its own last step" {
+  expect outcomes_of("10 a start v2; 12 a stop v2; 14 b start v2; 16 a start v3")[0]
+    == "superseded 14"
+}
+
 test "a failed trial supersedes nothing" {
   expect outcomes_of("10 a,b start v2; 60 a start v3; 70 a start v2")
     == ["paused 10", "reversed 70"]
@@ -132,6 +142,7 @@ fn expect_sound(log: [samples.Said], silence: Duration) {
         and said.release.name == journal.release_name(rollout.release)
     })
 
+    expect verdict.since >= rollout.began()
     if verdict.outcome == :paused { expect not account.stragglers.is_empty() }
 
     gone = match verdict.outcome {

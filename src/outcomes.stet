@@ -54,7 +54,10 @@ pub fn judge(evidence: Evidence, limits: Limits) -> Verdict {
 
   since = last_step.ended
   if went_back { return Verdict { outcome: :partly_reversed, since } }
-  if takeover is some(at) { return Verdict { outcome: :superseded, since: at } }
+  if takeover is some(at) {
+    return Verdict { outcome: :superseded, since: max(at, last_step.at) }
+  }
+
   if evidence.is_only_trial { return Verdict { outcome: :on_trial, since } }
   Verdict {
     outcome: if evidence.log_end - since < limits.pause { :in_progress } else { :paused },
@@ -68,14 +71,15 @@ inline fn settled_from(phases: [Phase], holds: fn(Phase) -> Bool) -> Int {
 }
 
 // When the rollout finished, given that the old side was gone from the phase at `clear` on. It
-// didn't if the new side was gone by then too, or if another rollout had taken over.
+// didn't if the new side was gone by then too, or if another rollout took over and did the rest.
 fn Evidence.finished_at(self, clear: Int) -> Moment? {
   // After a step back, a host that crashed on the new release doesn't make it the winner.
   serving = try @phases[clear..].first_where(phase => {
     phase.new.running > 0 or (phase.new.silent > 0 and @last_step.action.is_forward)
   })
 
-  if @takeover is some(takeover) and takeover <= serving.at { return none }
+  had_hosts_left = serving.at > @last_step.ended
+  if had_hosts_left and @takeover is some(takeover) and takeover <= serving.at { return none }
   max(serving.at, @last_step.at)
 }
 
