@@ -12,3 +12,18 @@
 4. Adding hosts on a release that's already running never begins a rollout, unless they take the place of hosts on another.
 5. A rollout isn't complete while any host still reports the release it replaced.
 6. A line that can't be read is never skipped: the command names it, and gives no answer.
+
+## Other rules
+- Messages with the same time keep the order in which they were read. Duplicates aren't removed, so a repeated start is a restart.
+- A name with a control character is refused.
+- Time ends at the last message. A host is counted only from its first message, so the log's first minutes can miss hosts.
+- A host whose first message is a heartbeat, within `--silence` of the log's start, was already running. It didn't join.
+- A stop of a release that the host isn't on is ignored, and `rollouts` says how many were. It's usually the old process ending late.
+- A host that comes back on its release has restarted, however long it was away. On another release, it was replaced if it's back within `--window`, and otherwise it left and joined.
+- One host's stop and another's start pair up within `--window`. Close pairs go first, and among those, pairs on one release, which are turnover. A pair isn't a replacement if the fleet moved the other way between its halves.
+- A new host on a release that the fleet hasn't had within `--window` begins a rollout against the commonest release, as a canary or a blue-green pool does. Added hosts count until they match the old ones. But a new host on a release that was replaced is a straggler.
+- Trying a release again, after it has been gone for longer than `--window`, is a new rollout. So is going back past the release that the last rollout replaced.
+- Completion is judged on the whole rest of the log, so a host that comes back on the old release takes it away. But once a later rollout brings back either side's release, what that release does is the later rollout's story.
+- A rollout that was rolled all the way back supersedes nothing.
+- A change of direction begins a wave. The quiet between a finished rollout and its rollback isn't a pause.
+- Stragglers are the hosts left on the old release by an unconfirmed, superseded or paused rollout, or on the new one by a partly reversed one.
