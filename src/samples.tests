@@ -5,12 +5,17 @@ import ./messages { Journal, Kind }
 pub fn minute(minutes: Int) -> Moment { Moment.from_seconds(1_799_150_400) + 1m * minutes }
 pub fn minutes_of(at: Moment) -> Int { (at - minute(0)) / 1m }
 
+// A script's time is a number of minutes, or a time on that day's clock, such as 09:30.
+fn time_of(word: Str) -> Moment? {
+  if word.has(':') { time.parse("2027-01-05T{word}:00Z") } else { minute(try word.to_int()) }
+}
+
 // Expands a script such as "0 a,b start v1; 5 a stop v1" into a log.
 pub fn log_text(script: Str) -> Text {
   var text = ""
   for entry in script.split(';') {
-    [minutes, hosts, kind, release] = entry.words().list() else panic("bad entry: {entry}")
-    at = time.Timestamp.of(minute(minutes.to_int() else panic("bad minutes: {entry}")))
+    [when, hosts, kind, release] = entry.words().list() else panic("bad entry: {entry}")
+    at = time.Timestamp.of(time_of(when) else panic("bad time: {entry}"))
     for host in hosts.split(',') { text.add("{at} {host} {kind} {release}\n") }
   }
 
