@@ -1,0 +1,81 @@
+// Checks what's reported when new hosts bring back a replaced release, against a slow model.
+import ./analysis
+import ./fleet { Fleet }
+import ./history
+import ./limits { Limits }
+import ./messages { Journal, Release }
+import ./moves
+import ./report { Report }
+import ./samples { journal_of, minute, minutes_of }
+
+// Hosts a and e go from v1 to v2 to v3. From then on a speaks of v3, and the others of `pool`.
+fn journal_with(pool: Str, lines: [samples.Line]) -> Journal {
+  var script = "0 a,e start v1; 10 a,e start v2; 20 a,e start v3", minutes = 20
+  for line in lines.first_items(14) {
+    minutes += line.wait.minutes
+    script.add("; {minutes} {line.host} {line.kind} {if line.host == :a { "v3" } else { pool }}")
+  }
+
+  journal_of(script)
+}
+
+fn holds(fleet: Fleet, release: Release) -> Bool {
+  fleet.states.any((_, state) => state.is_live() and state.release() == release)
+}
+
+fn leads(fleet: Fleet, release: Release) -> Bool {
+  running = fleet.counts.get(release) else return false
+  fleet.counts.all((other, count) => other == release or count < running)
+}
+
+// The rule in README.md, with a window of 15 minutes. There's a fleet for each minute of the log.
+fn pool_takes_over(fleets: [Fleet], release: Release, joined: Int) -> Bool {
+  if fleets[joined - 16..joined].any(fleet => holds(fleet, release)) { return false }
+  for minutes in joined..fleets.size {
+    if not holds(fleets[minutes], release) { break }
+    if fleets[minutes..].first_items(16).all(fleet => leads(fleet, release)) { return true }
+  }
+
+  false
+}
+
+// When v1 should be rolled out again: at the first host that replaces another, or is such a pool's.
+fn expected_return(journal: Journal, limits: Limits) -> Moment? {
+  v1 = journal.messages[0].release
+  changes = history.replay(journal, limits.silence).changes
+  fleets =
+    List.filled_by(minutes_of(journal.last_at()) + 1, each => Fleet.at(changes, minute(each)))
+  moves.find(changes, minute(0) + limits.silence, limits.window)
+    .first_where(move => {
+      match move.kind {
+        :replace(_, to) => to == v1
+        :join(release) =>
+          move.at > minute(0) and pool_takes_over(fleets, release, minutes_of(move.at))
+        :restart(_) | :leave(_) => false
+      }
+    })?.at
+}
+
+// What the report says from its third rollout on.
+fn later_rollouts(journal: Journal, limits: Limits) -> Text {
+  whole = Report.of(journal, analysis.analyze(journal, limits))
+  Report { ..whole, rollouts: whole.rollouts[2..] }.describe()
+}
+
+fn third_began(journal: Journal, limits: Limits) -> Moment? {
+  analysis.analyze(journal, limits).accounts.get(2)?.rollout.began()
+}
+
+test "a replaced release is rolled out again just when its new hosts take over" (
+  lines: List<samples.Line>,
+) {
+  limits = Limits { silence: each(15m, 24h) }
+  returning = journal_with("v1", lines)
+  began = third_began(returning, limits)
+  expect began == expected_return(returning, limits)
+
+  renamed = journal_with("v4", lines)
+  if began is not none and began == third_began(renamed, limits) {
+    expect later_rollouts(returning, limits) == later_rollouts(renamed, limits).replace("v4", "v1")
+  }
+}
