@@ -1,19 +1,19 @@
 # Notes
 
 ## Open questions
-- **What does a message look like?** SPEC.md gives no format. It's a line of `TIME HOST KIND RELEASE`.
-- **What makes a host unknown?** Here it's silence: a host that hasn't stopped, and hasn't been heard from for a while. It stays live until it says that it stopped, since it may still be serving.
-- **Is a rollback a rollout of its own?** Here it isn't. It reverses the rollout that it undoes, however much later it comes.
+- **Has a pool's release left the fleet if it's only gone for a moment?** Here it has. So if a pool's first host restarts before the second is up, the pool is taken for stragglers.
 
 ## Rules that must always hold
 1. At every moment, the counts by release plus unknown equal the live hosts.
 2. A host is counted under the release that it last reported, and as unknown once that report is stale.
 3. Restarting on the same release never begins a rollout.
 4. Adding hosts on a release that's already running never begins a rollout, unless they take the place of hosts on another.
-5. A rollout isn't complete while any host still reports the release it replaced.
+5. A rollout isn't complete while any host still reports the release it replaced, until a later rollout brings that release back.
 6. A line that can't be read is never skipped: the command names it, and gives no answer.
 
 ## Other rules
+- An unknown host is a live one that has gone silent. It stays live until it says that it stopped, since it may still be serving.
+- A rollback isn't a rollout of its own. It reverses the rollout that it undoes, however much later it comes.
 - Messages with the same time keep the order in which they were read. Duplicates aren't removed, so a repeated start is a restart.
 - A name with a control character is refused.
 - Time ends at the last message. A host is counted only from its first message, so the log's first minutes can miss hosts.
@@ -21,7 +21,7 @@
 - A stop of a release that the host isn't on is ignored, and `rollouts` says how many were. It's usually the old process ending late.
 - A host that comes back on its release has restarted, however long it was away. On another release, it was replaced if it's back within `--window`, and otherwise it left and joined.
 - One host's stop and another's start pair up within `--window`. Close pairs go first, and among those, pairs on one release, which are turnover. A pair isn't a replacement if the fleet moved the other way between its halves.
-- A new host on a release that the fleet hasn't had within `--window` begins a rollout against the commonest release, as a canary or a blue-green pool does. Added hosts count until they match the old ones. But a new host on a release that was replaced is a straggler.
+- A new host on a release that the fleet hasn't had within `--window` begins a rollout against the commonest release, as a canary or a blue-green pool does. Added hosts count until they match the old ones. README.md has the rule for a release that was replaced. There, a pool goes back just one release if the rollout of the commonest release, when its first host joins, replaced the pool's.
 - Trying a release again, after it has been gone for longer than `--window`, is a new rollout. So is going back past the release that the last rollout replaced.
 - Completion is judged on the whole rest of the log, so a host that comes back on the old release takes it away. But once a later rollout brings back either side's release, what that release does is the later rollout's story.
 - A rollout that was rolled all the way back supersedes nothing.

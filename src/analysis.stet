@@ -28,7 +28,7 @@ pub fn analyze(journal: Journal, limits: Limits) -> Analysis {
   history = history.replay(journal, limits.silence)
   census = Census.of(history.changes)
   moves = moves.find(history.changes, journal.first_at() + limits.silence, limits.window)
-  all = rollouts.group(moves, census, limits.window)
+  all = rollouts.group(history.changes, moves, census, limits.window)
   log_end = journal.last_at()
   takeovers = Takeovers.of(all, census, log_end)
   accounts = all.map(rollout => {

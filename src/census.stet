@@ -14,7 +14,8 @@ pub fn Headcount.add(edit self, other: Headcount) {
 }
 
 // A release's headcount from `at` until its next level, and how many hosts came up on it at `at`.
-data Level { at: Moment, count: Headcount, came_up: Int = 0 }
+// It has had hosts without a break since `arrived_at`.
+data Level { at: Moment, count: Headcount, arrived_at: Moment, came_up: Int = 0 }
 
 // An unbroken time for which a live host's last report named one release.
 pub data Stay { host: Host, from: Moment, until: Moment?, silent_since: Moment? }
@@ -27,7 +28,8 @@ pub type Census { records: Map<Release, Record> }
 fn Record.count(edit self, at: Moment, state: State, by: Int) {
   last = @levels.last()
   if last?.at != at {
-    @levels.push(Level { at, count: last?.count else Headcount {} })
+    arrived_at = if last is some(level) and level.count.held() > 0 { level.arrived_at } else { at }
+    @levels.push(Level { at, count: last?.count else Headcount {}, arrived_at })
   }
 
   edit count = @levels[@levels.size - 1].count
@@ -101,7 +103,7 @@ pub fn Census.shifts(self, release: Release, from: Moment, to: Moment) -> List<S
   levels = @records[release].levels
   var shifts = List<Shift>(), before = @count([release], just_before(from))
   for level in levels[levels.partition_point(each => each.at < from)..] {
-    Level { at, count, came_up } = level
+    Level { at, count, came_up, .. } = level
     if at > to { break }
     by = Headcount { running: count.running - before.running, silent: count.silent - before.silent }
     shifts.push(Shift { at, release, by, came_up })
@@ -115,6 +117,12 @@ pub fn Census.shifts(self, release: Release, from: Moment, to: Moment) -> List<S
 pub fn Census.gone_since(self, release: Release, at: Moment) -> Moment? {
   level = try @level(release, at)
   if level.count.held() == 0 { level.at } else { none }
+}
+
+// When the release last came into the fleet, if it has hosts at `at`.
+pub fn Census.held_since(self, release: Release, at: Moment) -> Moment? {
+  level = try @level(release, at)
+  if level.count.held() > 0 { level.arrived_at } else { none }
 }
 
 // The first time, at or after `from`, at which some host is running the release.

@@ -8,7 +8,7 @@ fn overlap_of(script: Str, silence: Duration) -> Overlap {
   journal = journal_of(script)
   changes = history.replay(journal, silence).changes
   census = Census.of(changes)
-  rollout = rollouts.group(moves.find(changes, minute(5), 15m), census, 15m)[0]
+  rollout = rollouts.group(changes, moves.find(changes, minute(5), 15m), census, 15m)[0]
   Course.of(rollout, census, journal.last_at(), 15m).overlap()
 }
 
@@ -28,7 +28,7 @@ test "overlap agrees with a count of the minutes" (lines: List<samples.Line>) {
   journal = journal_of(samples.script_of(samples.timed(lines.first_items(20))))
   changes = history.replay(journal, 5m).changes
   census = Census.of(changes)
-  for rollout in rollouts.group(moves.find(changes, minute(5), 15m), census, 15m) {
+  for rollout in rollouts.group(changes, moves.find(changes, minute(5), 15m), census, 15m) {
     var expected = Overlap { known: 0s, possible: 0s }
     for minutes in minutes_of(rollout.began())..minutes_of(
       rollout.closed_at else journal.last_at()

@@ -1,5 +1,7 @@
 // Groups moves into rollouts. A rollout is one attempt to bring a release into the fleet.
 import ./census { Census, just_before }
+import ./history { Change }
+import ./leads { Arrival }
 import ./messages { Release }
 import ./moves { Move }
 
@@ -37,6 +39,7 @@ fn Rollout.record(edit self, move: Move, action: Action) {
 
 type Grouping {
   window: Duration,
+  winners: Set<Arrival>,  // Those that went on to lead the fleet, until their first host joins.
   rollouts: List<Rollout> = [],
   open: Map<Release, Int> = Map(),  // The position of the rollout of each release, until it closes.
   replacers: Map<Release, List<Int>> = Map(),  // For each replaced release, who it would close.
@@ -64,9 +67,7 @@ fn Grouping.add(edit self, census: Census, move: Move) {
 }
 
 fn Grouping.add_replacement(edit self, census: Census, move: Move, from: Release, to: Release) {
-  if @open.get(from) is some(undone) and @rollouts[undone].replaces.has(to) {
-    return @rollouts[undone].record(move, :reverted)
-  }
+  if @undone_by(from, to) is some(undone) { return @rollouts[undone].record(move, :reverted) }
 
   position = @under_way(census, to, move.at) else @begin(to, move.at)
   @note_replaced(position, from)
@@ -83,10 +84,14 @@ fn Grouping.add_join(edit self, census: Census, move: Move, release: Release) {
     return
   }
 
-  // A new host on a release that was replaced is a straggler from a stale image.
-  if census.was_recently_held(release, move.at, @window) or @replacers.has(release) { return }
+  if census.was_recently_held(release, move.at, @window) { return }
+
+  // A new host on a release that was replaced is a straggler from a stale image, unless that
+  // release goes on to lead the fleet.
+  is_winner = @winners.swap_remove(Arrival { release, at: move.at })
+  if @replacers.has(release) and not is_winner { return }
   incumbent = census.incumbent(move.at) else return
-  if incumbent == release { return }
+  if incumbent == release or @undone_by(from: incumbent, to: release) is not none { return }
   position = @begin(release, move.at)
   @note_replaced(position, incumbent)
   @rollouts[position].record(move, :added)
@@ -105,6 +110,12 @@ fn Rollout.is_filling(self, census: Census, at: Moment, window: Duration) -> Boo
   if @has_replaced { return false }
   if census.count(@replaces, @began()).held() == 0 { return at - @last_step().at <= window }
   census.count(@replaces, at).held() > census.count([@release], just_before(at)).held()
+}
+
+// Going back just one release undoes a rollout, and doesn't begin one.
+fn Grouping.undone_by(self, from: Release, to: Release) -> Int? {
+  position = try @open.get(from)
+  if @rollouts[position].replaces.has(to) { position } else { none }
 }
 
 // Once a release has been out of the fleet for a while, bringing it back is a new attempt.
@@ -137,8 +148,8 @@ fn Grouping.note_replaced(edit self, position: Int, release: Release) {
 }
 
 // Returns the rollouts in the order in which they began.
-pub fn group(moves: [Move], census: Census, window: Duration) -> List<Rollout> {
-  var grouping = Grouping { window }
+pub fn group(changes: [Change], moves: [Move], census: Census, window: Duration) -> List<Rollout> {
+  var grouping = Grouping { window, winners: leads.winning_arrivals(changes, census, window) }
   for move in moves { grouping.add(census, move) }
   grouping.rollouts
 }

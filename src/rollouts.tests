@@ -1,10 +1,9 @@
 import ./samples { journal_of, minute, minutes_of }
-import ./history
 
 fn rollouts_of(script: Str) -> List<Text> {
   journal = journal_of(script)
   changes = history.replay(journal, 24h).changes
-  group(moves.find(changes, minute(5), 15m), Census.of(changes), 15m).map(rollout => {
+  group(changes, moves.find(changes, minute(5), 15m), Census.of(changes), 15m).map(rollout => {
     replaces = rollout.replaces.map(release => journal.release_name(release)).join("+")
     steps = rollout.steps.map(step => "{minutes_of(step.at)} {step.action}").join(", ")
     "{replaces} to {journal.release_name(rollout.release)}: {steps}"
@@ -58,6 +57,26 @@ test "a fleet that's stopped and started again on a new release had a rollout" {
 
 test "a new host on a replaced release begins nothing" {
   expect from_v1("10 a,b,c start v2; 100 d start v1").size == 1
+}
+
+// Hosts a, b and c have gone from v1 to v2 to v3. Returns the rollouts after those two.
+fn from_v3(script: Str) -> List<Text> {
+  copy from_v1("10 a,b,c start v2; 20 a,b,c start v3; {script}")[2..]
+}
+
+test "a pool on a replaced release that takes the lead is a rollout from its first host" {
+  expect from_v3("100 d start v1; 140 e,f start v1; 200 a stop v3")
+    == ["v3 to v1: 100 added, 140 added, 140 added"]
+  expect from_v3("50 d start v1; 60 d stop v1; 100 e start v1; 200 a,b,c stop v3")
+    == ["v3 to v1: 100 added"]
+}
+
+test "a pool that goes back just one release begins nothing" {
+  expect from_v3("100 d,e,f start v2; 200 a,b,c stop v3").is_empty()
+}
+
+test "old hosts that restart on a replaced release begin nothing, even if it takes the lead" {
+  expect from_v1("1 b,c stop v1; 20 a start v2; 30 a start v3; 100 b,c start v1").size == 2
 }
 
 test "hosts that only restart begin nothing, even in a mixed fleet" (lines: List<samples.Line>) {

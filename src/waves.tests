@@ -7,7 +7,7 @@ fn waves_of(script: Str, limits: Limits = Limits {}) -> List<Text> {
   journal = journal_of("0 a,b,c,d,e,f start v1; {script}")
   changes = history.replay(journal, 24h).changes
   census = Census.of(changes)
-  rollout = rollouts.group(moves.find(changes, minute(5), 15m), census, 15m)[0]
+  rollout = rollouts.group(changes, moves.find(changes, minute(5), 15m), census, 15m)[0]
   find(rollout, census, journal.last_at(), limits).map(wave => {
     var text = "{minutes_of(wave.began)}-{minutes_of(wave.ended)} {wave.on_new}/{wave.on_old}"
     if not wave.is_forward { text.add(" back") }
