@@ -147,6 +147,55 @@ test "a stale host that only leads while the others restart is a straggler" with
   })
 }
 
+test "a finished rollout doesn't pause before a new pool rolls it back" with scenarios {
+  script = "09:00 a,b heartbeat v1; 10:00 c,d start v2; 11:00 a,b stop v1; 13:00 e,f start v1; "
+    + "14:00 c,d stop v2"
+  with_tool(() => {
+    expect lines_of("rollouts --silence 1d", script) == [
+      "2027-01-05T09:00:00Z to 2027-01-05T14:00:00Z: 10 messages from 6 hosts",
+      "Outside rollouts: 0 restarts, 2 hosts joined, 2 hosts left",
+      "",
+      "Rollout 1: v1 -> v2, reversed since 2027-01-05T14:00:00Z",
+      "  wave 1  2027-01-05T10:00:00Z  0s  2 added      2 of 4 on v2",
+      "  wave 2  2027-01-05T14:00:00Z  0s  2 withdrawn  0 of 2 on v2",
+      "  Old and new ran together for 2h0m0s",
+    ]
+  })
+}
+
+test "a finished rollout doesn't pause before its old hosts roll it back" with scenarios {
+  script = "09:00 a,b heartbeat v1; 10:00 c,d start v2; 11:00 a,b stop v1; 13:00 a,b start v1; "
+    + "14:00 c,d stop v2"
+  with_tool(() => {
+    expect lines_of("rollouts --silence 1d", script) == [
+      "2027-01-05T09:00:00Z to 2027-01-05T14:00:00Z: 10 messages from 4 hosts",
+      "Outside rollouts: 2 restarts, 0 hosts joined, 0 hosts left",
+      "",
+      "Rollout 1: v1 -> v2, reversed since 2027-01-05T14:00:00Z",
+      "  wave 1  2027-01-05T10:00:00Z  0s  2 added      2 of 4 on v2",
+      "  wave 2  2027-01-05T14:00:00Z  0s  2 withdrawn  0 of 2 on v2",
+      "  Old and new ran together for 2h0m0s",
+    ]
+  })
+}
+
+test "an old release that's only away for the window leaves a pause a pause" with scenarios {
+  script = "09:00 a heartbeat v1; 10:00 c start v2; 11:00 a stop v1; 11:15 a start v1; "
+    + "12:00 c stop v2"
+  with_tool(() => {
+    expect lines_of("rollouts --silence 1d", script) == [
+      "2027-01-05T09:00:00Z to 2027-01-05T12:00:00Z: 5 messages from 2 hosts",
+      "Outside rollouts: 1 restart, 0 hosts joined, 0 hosts left",
+      "",
+      "Rollout 1: v1 -> v2, reversed since 2027-01-05T12:00:00Z",
+      "  wave 1  2027-01-05T10:00:00Z      0s  1 added (trial)  1 of 2 on v2",
+      "  pause   2027-01-05T10:00:00Z  2h0m0s",
+      "  wave 2  2027-01-05T12:00:00Z      0s  1 withdrawn      0 of 1 on v2",
+      "  Old and new ran together for 1h45m0s",
+    ]
+  })
+}
+
 test "each option changes how a rollout is read" with scenarios {
   script = "0 a,b,c,d start v1; 10 a,b stop v1; 12 a,b start v2; 22 c,d start v2"
   with_tool(() => {
