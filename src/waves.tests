@@ -1,4 +1,7 @@
+import ./analysis
+import ./fleet { Fleet }
 import ./history
+import ./messages { Release }
 import ./moves
 import ./samples { journal_of, minute, minutes_of }
 
@@ -44,4 +47,63 @@ test "a change of direction begins a wave" {
 
 test "a finished rollout doesn't pause before its rollback" {
   expect waves_of("10 a,b,c,d,e,f start v2; 600 a start v1") == ["10-10 6/0", "600-600 5/1 back"]
+}
+
+fn is_held(fleet: Fleet, releases: [Release]) -> Bool {
+  fleet.states.any((_, state) => state.is_live() and releases.has(state.release()))
+}
+
+// A slow model of the rule, which walks through the lull a minute at a time.
+fn is_pause(changes: [history.Change], rollout: Rollout, from: Int, to: Int) -> Bool {
+  if to - from < 30 { return false }
+  var minutes_gone = 0
+  for minutes in from..to {
+    fleet = Fleet.at(changes, minute(minutes))
+    has_old = is_held(fleet, rollout.replaces)
+    if minutes == from + 29 and not (has_old and is_held(fleet, [rollout.release])) { return false }
+    old_came_up = changes.any(change => {
+      change.at == minute(minutes)
+        and change.after is :running(release)
+        and rollout.replaces.has(release)
+    })
+
+    if old_came_up { minutes_gone = 0 }
+    if not has_old { minutes_gone += 1 }
+    if minutes_gone > 15 { return false }
+  }
+
+  true
+}
+
+fn expect_true_pauses(script: Str, silence: Duration) {
+  journal = journal_of(script)
+  changes = history.replay(journal, silence).changes
+  for account in analysis.analyze(journal, Limits { silence }).accounts {
+    for position, wave in account.waves {
+      next = account.waves.get(position + 1) else break
+      paused = is_pause(changes, account.rollout, minutes_of(wave.ended), minutes_of(next.began))
+      expect wave.pause == if paused { next.began - wave.ended } else { none }
+    }
+  }
+}
+
+test "a lull is a pause just when the rollout was unfinished" (lines: List<samples.Line>) {
+  expect_true_pauses(samples.script_of(samples.timed(lines.first_items(20))), each(5m, 24h))
+}
+
+// Random lines seldom finish a rollout and bring the old release back. Here a pool on v2 comes up,
+// hosts on v1 come and go, and then the pool is withdrawn.
+test "a lull is a pause just when the rollout was unfinished, whatever the old hosts do" (
+  lines: List<samples.Line>,
+) {
+  var script = "0 a start v1; 0 e start v1; 1 e stop v1; 20 f start v2", minutes = 40
+  for line in lines.first_items(10) {
+    minutes += line.wait.minutes
+    host = if line.host == :d { "e" } else { "a" }
+    script.add("; {minutes} {host} {line.kind} v1")
+  }
+
+  old_host = each("a", "g")
+  script.add("; {minutes + 20} {old_host} start v1; {minutes + 40} f stop v2")
+  expect_true_pauses(script, each(5m, 24h))
 }
