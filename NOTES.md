@@ -2,6 +2,7 @@
 
 ## Open questions
 - **Has a pool's release left the fleet if it's only gone for a moment?** Here it has. So if a pool's first host restarts before the second is up, the pool is taken for stragglers.
+- **What's the outcome of a finished rollout whose rollback the log cuts short?** If old hosts are back and no new one has gone yet, it's "paused", since they look just like stragglers.
 
 ## Rules that must always hold
 1. At every moment, the counts by release plus unknown equal the live hosts.
@@ -10,6 +11,7 @@
 4. Adding hosts on a release that's already running never begins a rollout, unless they take the place of hosts on another.
 5. A rollout isn't complete while any host still reports the release it replaced, until a later rollout brings that release back.
 6. A line that can't be read is never skipped: the command names it, and gives no answer.
+7. A rollout that had finished is never shown as pausing before its rollback.
 
 ## Other rules
 - An unknown host is a live one that has gone silent. It stays live until it says that it stopped, since it may still be serving.
@@ -25,5 +27,6 @@
 - Trying a release again, after it has been gone for longer than `--window`, is a new rollout. So is going back past the release that the last rollout replaced.
 - Completion is judged on the whole rest of the log, so a host that comes back on the old release takes it away. But once a later rollout brings back either side's release, what that release does is the later rollout's story.
 - A rollout that was rolled all the way back supersedes nothing.
-- A change of direction begins a wave. The quiet between a finished rollout and its rollback isn't a pause.
+- A change of direction begins a wave.
+- A lull between waves is no pause if, during it, the replaced releases had no live host for longer than `--window` at a stretch. That's what rule 7 means by finished. Nor is it one if either side has no live host at the moment that it reaches `--pause`.
 - Stragglers are the hosts left on the old release by an unconfirmed, superseded or paused rollout, or on the new one by a partly reversed one.

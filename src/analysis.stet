@@ -33,7 +33,7 @@ pub fn analyze(journal: Journal, limits: Limits) -> Analysis {
   takeovers = Takeovers.of(all, census, log_end)
   accounts = all.map(rollout => {
     course = Course.of(rollout, census, log_end, limits.window)
-    waves = waves.find(rollout, census, log_end, limits)
+    waves = waves.find(rollout, course, census, log_end, limits)
     evidence = Evidence {
       phases: course.phases,
       last_step: rollout.last_step(),

@@ -62,6 +62,19 @@ fn last_telling_moment(rollout: Rollout, census: Census, last: Moment, window: D
   min(outlived else last, last)
 }
 
+// The longest stretch, from `from` to `to`, for which no live host was on a replaced release.
+pub fn Course.longest_without_old(self, from: Moment, to: Moment) -> Duration {
+  var longest = 0s, last_held = from
+  for position in @phases.partition_point(phase => phase.at <= from) - 1..@phases.size {
+    if @phases[position].at >= to { break }
+    until = min(@phases.get(position + 1)?.at else to, to)
+    if @phases[position].replaced.held() > 0 { last_held = until }
+    longest = max(longest, until - last_held)
+  }
+
+  longest
+}
+
 pub data Overlap {
   known: Duration,     // Hosts on both sides were reporting.
   possible: Duration,  // The same, if silent hosts were still serving what they last reported.

@@ -1,5 +1,6 @@
 // Splits a rollout's steps into waves, and marks its trial and its pauses.
 import ./census { Census, just_before }
+import ./course { Course }
 import ./limits { Limits }
 import ./rollouts { Rollout, Step }
 
@@ -48,12 +49,17 @@ fn Wave.is_small(self, percent: limits.Percent) -> Bool {
   @on_old > 0 and (hosts == 1 or hosts * 100 <= (@on_new + @on_old) * percent)
 }
 
-// The quiet time between a finished rollout and its rollback isn't a pause.
-fn is_unfinished(rollout: Rollout, census: Census, at: Moment) -> Bool {
+fn has_both_sides(rollout: Rollout, census: Census, at: Moment) -> Bool {
   census.count(rollout.replaces, at).held() > 0 and census.count([rollout.release], at).held() > 0
 }
 
-pub fn find(rollout: Rollout, census: Census, log_end: Moment, limits: Limits) -> List<Wave> {
+pub fn find(
+  rollout: Rollout,
+  course: Course,
+  census: Census,
+  log_end: Moment,
+  limits: Limits,
+) -> List<Wave> {
   var waves = split(rollout.steps, limits.wave_gap)
   for position in 0..waves.size {
     next_began = waves.get(position + 1)?.began
@@ -67,7 +73,11 @@ pub fn find(rollout: Rollout, census: Census, log_end: Moment, limits: Limits) -
 
     lull = (next_began else continue) - wave.ended
     paused_at = just_before(wave.ended + limits.pause)
-    if lull >= limits.pause and is_unfinished(rollout, census, paused_at) { wave.pause = lull }
+    if lull < limits.pause or not has_both_sides(rollout, census, paused_at) { continue }
+
+    // The quiet time between a finished rollout and its rollback isn't a pause.
+    had_finished = course.longest_without_old(wave.ended, wave.ended + lull) > limits.window
+    if not had_finished { wave.pause = lull }
   }
 
   waves

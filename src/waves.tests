@@ -11,7 +11,8 @@ fn waves_of(script: Str, limits: Limits = Limits {}) -> List<Text> {
   changes = history.replay(journal, 24h).changes
   census = Census.of(changes)
   rollout = rollouts.group(changes, moves.find(changes, minute(5), 15m), census, 15m)[0]
-  find(rollout, census, journal.last_at(), limits).map(wave => {
+  course = Course.of(rollout, census, journal.last_at(), 15m)
+  find(rollout, course, census, journal.last_at(), limits).map(wave => {
     var text = "{minutes_of(wave.began)}-{minutes_of(wave.ended)} {wave.on_new}/{wave.on_old}"
     if not wave.is_forward { text.add(" back") }
     if wave.is_trial { text.add(" trial") }
@@ -47,6 +48,19 @@ test "a change of direction begins a wave" {
 
 test "a finished rollout doesn't pause before its rollback" {
   expect waves_of("10 a,b,c,d,e,f start v2; 600 a start v1") == ["10-10 6/0", "600-600 5/1 back"]
+}
+
+test "the old release has to be gone for longer than the window at one stretch" {
+  script = "1 c,d,e,f stop v1; 20 g,h start v2; 60 a,b stop v1"
+  expect waves_of("{script}; 76 a,b start v1; 200 g,h stop v2")[0] == "20-20 2/2"
+  expect waves_of("{script}; 70 a start v1; 71 a stop v1; 81 a,b start v1; 200 g,h stop v2")[0]
+    == "20-20 2/2 pause 180"
+}
+
+test "only the part of that stretch that's in the lull counts" {
+  script = "1 a,b,c,d,e,f stop v1; 60 g start v2"
+  expect waves_of("{script}; 75 a start v1; 200 g stop v2")[0] == "60-60 1/0 pause 140"
+  expect waves_of("{script}; 76 a start v1; 200 g stop v2")[0] == "60-60 1/0"
 }
 
 fn is_held(fleet: Fleet, releases: [Release]) -> Bool {
