@@ -122,6 +122,36 @@ test "a rollout that's under way has no stragglers yet" {
   expect stragglers_of("10 a,b start v2").is_empty()
 }
 
+test "a trial keeps its stragglers if it isn't superseded" {
+  expect stragglers_of("1 a start v2; 9 a heartbeat v2", 5m) == ["b v1 silent 5", "c v1 silent 5"]
+}
+
+// What becomes of a host on v1, when a gets v2 at minute 10 and v3 at minute 100.
+type Fate = v2_with_a | v2_later | v3_with_a | v3_later | never_updated | retired
+
+test "a superseded rollout's stragglers are the hosts it missed, once it's past its trial" {
+  fates = [("b", each(Fate.all)), ("c", each(Fate.all))]
+  var script = "0 d start v1; 10 a start v2; 100 a start v3; 200 a heartbeat v3"
+  var missed = List<Text>()
+  for (host, fate) in fates {
+    script += match fate {
+      :v2_with_a => "; 10 {host} start v2"
+      :v2_later => "; 50 {host} start v2"
+      :v3_with_a => "; 100 {host} start v3"
+      :v3_later => "; 150 {host} start v3"
+      :never_updated => ""
+      :retired => "; 70 {host} stop v1"
+    }
+
+    if fate is :v3_with_a | :v3_later | :never_updated { missed.push(host) }
+  }
+
+  is_past_trial = fates.any(((_, fate)) => fate is :v2_with_a | :v2_later)
+  expect outcomes_of(script)[0] == "superseded 100"
+  expect stragglers_of(script).map(text => copy text.cut(' ').0)
+    == if is_past_trial { missed + ["d"] } else { [] }
+}
+
 test "moves outside rollouts are counted as routine" {
   script =
     "0 a,b heartbeat v1; 10 a start v1; 20 c start v1; 30 d start v2; 40 d stop v2; 90 b stop v1"
