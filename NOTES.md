@@ -29,4 +29,4 @@
 - A rollout that was rolled all the way back supersedes nothing.
 - A change of direction begins a wave.
 - A lull between waves is no pause if, during it, the replaced releases had no live host for longer than `--window` at a stretch. That's what rule 7 means by finished. Nor is it one if either side has no live host at the moment that it reaches `--pause`.
-- Stragglers are the hosts left on the old release by an unconfirmed, superseded or paused rollout, or on the new one by a partly reversed one.
+- Stragglers are the hosts left on the old release by an unconfirmed, superseded or paused rollout, or on the new one by a partly reversed one. A superseded rollout whose only wave was a trial has none.

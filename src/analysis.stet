@@ -43,7 +43,7 @@ pub fn analyze(journal: Journal, limits: Limits) -> Analysis {
     }
 
     verdict = outcomes.judge(evidence, limits)
-    stragglers = stragglers.find(rollout, verdict.outcome, evidence.takeover, census, log_end)
+    stragglers = stragglers.find(rollout, verdict.outcome, evidence, census)
     Account { rollout, waves, verdict, overlap: course.overlap(), stragglers }
   })
 

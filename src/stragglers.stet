@@ -1,15 +1,17 @@
 // Finds the hosts that a rollout, or its rollback, left behind.
 import ./census { Census, Stay }
 import ./messages { Release }
-import ./outcomes { Outcome }
+import ./outcomes { Evidence, Outcome }
 import ./rollouts { Rollout }
 
 // A host's last stay on a release that it should have left.
 pub data Straggler { release: Release, stay: Stay }
 
-// Hosts aren't left behind by a rollout that's still going, or that has nobody left to move.
-fn unwanted_releases(rollout: Rollout, outcome: Outcome) -> List<Release> {
+// Hosts aren't left behind by a rollout that's still going, or that has nobody left to move. Nor
+// are they by a trial that was superseded, since they weren't due to get it.
+fn unwanted_releases(rollout: Rollout, outcome: Outcome, is_only_trial: Bool) -> List<Release> {
   match outcome {
+    :superseded if is_only_trial => []
     :unconfirmed | :superseded | :paused => rollout.replaces
     :partly_reversed => [rollout.release]
     :complete | :reversed | :abandoned | :on_trial | :in_progress => []
@@ -20,12 +22,12 @@ fn unwanted_releases(rollout: Rollout, outcome: Outcome) -> List<Release> {
 pub fn find(
   rollout: Rollout,
   outcome: Outcome,
-  takeover: Moment?,
+  evidence: Evidence,
   census: Census,
-  log_end: Moment,
 ) -> List<Straggler> {
+  Evidence { takeover, is_only_trial, log_end, .. } = evidence
   var latest = Map<messages.Host, Straggler>()
-  for release in unwanted_releases(rollout, outcome) {
+  for release in unwanted_releases(rollout, outcome, is_only_trial) {
     for stay in census.stays(release) {
       if stay.from > rollout.last_moment(log_end) { break }
       if stay.until is some(until) and not (takeover is some(at) and at <= until) { continue }
