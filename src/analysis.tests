@@ -113,6 +113,14 @@ test "stragglers are the hosts that never got the update, and weren't retired" {
   ) == ["c v1 until 80"]
 }
 
+test "a stale host takes completion away, though a later rollout brought another release back" {
+  script = "10 a,b,c start v2; 50 a,b,c start v3; 90 a,b,c start v4; "
+    + each("130 a,b,c start v2", "130 d,e,f start v2; 160 a,b,c stop v4")
+  expect outcomes_of("{script}; 200 g start v1")[0] == "superseded 50"
+  expect stragglers_of("{script}; 200 g start v1") == ["g v1"]
+  expect outcomes_of("{script}; 200 g,h,i,j start v1")[0] == "complete 10"
+}
+
 test "a rollback's stragglers are on the new release" {
   expect stragglers_of("10 a,b start v2; 20 a start v1") == ["b v2"]
 }
