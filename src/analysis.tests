@@ -218,3 +218,30 @@ test "no host reports a release that's said to be gone, whatever follows a rollo
 
   expect_sound(samples.timed(finished + lines), each(5m, 24h))
 }
+
+// Each history brings back one release of a complete rollout, which has to answer for the others.
+test "no host reports a release that a complete rollout replaced, until that one is brought back" (
+  lines: List<samples.Line>,
+) {
+  var script = "0 a,b start v1; " + each(
+    "10 a,b start v2; 30 a,b start v3; 50 a,b start v4; 70 a,b start v2",
+    "10 a,b start v2; 30 a,b start v3; 50 a,b start v4; 70 e,f,g start v2",
+    "10 a start v2; 30 a,b start v3; 50 a,b start v4; 70 a,b start v1",
+  )
+  for said in samples.timed(lines)[1..] {
+    script.add("; {said.minutes + 90} {said.host} {said.kind} {said.release}")
+  }
+
+  journal = journal_of(script)
+  accounts = analyze(journal, Limits { silence: each(5m, 24h) }).accounts
+  for account in accounts.filter(each => each.verdict.outcome == :complete) {
+    for message in journal.messages {
+      if message.kind == :stop or message.at <= account.verdict.since { continue }
+      if not account.rollout.replaces.has(message.release) { continue }
+      expect accounts.any(later => {
+        later.rollout.release == message.release
+          and account.verdict.since <= later.rollout.began() <= message.at
+      })
+    }
+  }
+}
