@@ -25,7 +25,7 @@
 - One host's stop and another's start pair up within `--window`. Close pairs go first, and among those, pairs on one release, which are turnover. A pair isn't a replacement if the fleet moved the other way between its halves.
 - A new host on a release that the fleet hasn't had within `--window` begins a rollout against the commonest release, as a canary or a blue-green pool does. Added hosts count until they match the old ones. README.md has the rule for a release that was replaced. There, a pool goes back just one release if the rollout of the commonest release, when its first host joins, replaced the pool's.
 - Trying a release again, after it has been gone for longer than `--window`, is a new rollout. So is going back past the release that the last rollout replaced.
-- Completion is judged on the whole rest of the log, so a host that comes back on the old release takes it away. But once a later rollout brings back either side's release, what that release does is the later rollout's story.
+- Completion is judged on the whole rest of the log, so a host that comes back on the old release takes it away. But once a later rollout brings back either side's release, what that release does is the later rollout's story. A host on another of the replaced releases still takes completion away, and leaves the rollout superseded.
 - A rollout that was rolled all the way back supersedes nothing.
 - A change of direction begins a wave.
 - A lull between waves is no pause if, during it, the replaced releases had no live host for longer than `--window` at a stretch. That's what rule 7 means by finished. Nor is it one if either side has no live host at the moment that it reaches `--pause`.

@@ -42,8 +42,15 @@ pub fn analyze(journal: Journal, limits: Limits) -> Analysis {
       log_end,
     }
 
-    verdict = outcomes.judge(evidence, limits)
-    stragglers = stragglers.find(rollout, verdict.outcome, evidence, census)
+    // The course ends when the rollout is closed, but a later host can still take completion away.
+    var verdict = outcomes.judge(evidence, limits)
+    is_spoiled = verdict.outcome == :complete and stragglers.has_latecomer(rollout, census, log_end)
+    if is_spoiled {
+      verdict = evidence.superseded() else panic("closing a rollout is a takeover")
+    }
+
+    stragglers =
+      stragglers.find(rollout, verdict.outcome, evidence, census, with_latecomers: is_spoiled)
     Account { rollout, waves, verdict, overlap: course.overlap(), stragglers }
   })
 

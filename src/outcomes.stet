@@ -36,7 +36,7 @@ pub fn judge(evidence: Evidence, limits: Limits) -> Verdict {
     }
   }
 
-  Evidence { phases, last_step, takeover, .. } = evidence
+  Evidence { phases, last_step, .. } = evidence
   went_back = not last_step.action.is_forward
   cleared =
     settled_from(phases, phase => phase.replaced.running == 0 and phase.replaced.silent == 0)
@@ -54,15 +54,17 @@ pub fn judge(evidence: Evidence, limits: Limits) -> Verdict {
 
   since = last_step.ended
   if went_back { return Verdict { outcome: :partly_reversed, since } }
-  if takeover is some(at) {
-    return Verdict { outcome: :superseded, since: max(at, last_step.at) }
-  }
-
+  if evidence.superseded() is some(verdict) { return verdict }
   if evidence.is_only_trial { return Verdict { outcome: :on_trial, since } }
   Verdict {
     outcome: if evidence.log_end - since < limits.pause { :in_progress } else { :paused },
     since,
   }
+}
+
+// The verdict on an unfinished rollout, if another took over from it.
+pub fn Evidence.superseded(self) -> Verdict? {
+  Verdict { outcome: :superseded, since: max(try @takeover, @last_step.at) }
 }
 
 // The position from which `holds` is true of every phase, or the size if it's false of the last.

@@ -23,6 +23,7 @@ pub data Rollout {
   // When a later rollout began to bring back one of this one's releases. What those do from then on
   // is that rollout's story.
   closed_at: Moment? = none,
+  brought_back: Map<Release, Moment> = Map(),  // When that first happened to each replaced release.
 }
 
 pub fn Rollout.began(self) -> Moment { @steps[0].at }
@@ -31,6 +32,11 @@ pub fn Rollout.last_step(self) -> Step { @steps[@steps.size - 1] }
 // The last moment that belongs to this rollout's story.
 pub fn Rollout.last_moment(self, log_end: Moment) -> Moment {
   if @closed_at is some(closed_at) { just_before(closed_at) } else { log_end }
+}
+
+// The last moment before a later rollout brought back this replaced release.
+pub fn Rollout.last_moment_of(self, release: Release, log_end: Moment) -> Moment {
+  if @brought_back.get(release) is some(at) { just_before(at) } else { log_end }
 }
 
 fn Rollout.record(edit self, move: Move, action: Action) {
@@ -128,7 +134,11 @@ fn Grouping.under_way(self, census: Census, release: Release, at: Moment) -> Int
 // Returns the new rollout's position. The caller records its first step.
 fn Grouping.begin(edit self, release: Release, at: Moment) -> Int {
   if @open.get(release) is some(attempt) { @close(attempt, at) }
-  for replacer in @replacers.swap_remove(release) else [] { @close(replacer, at) }
+  for replacer in @replacers.swap_remove(release) else [] {
+    @rollouts[replacer].brought_back[release] = at
+    @close(replacer, at)
+  }
+
   @open[release] = @rollouts.size
   @rollouts.push(Rollout { release, replaces: [], steps: [] })
   @rollouts.size - 1

@@ -18,18 +18,36 @@ fn unwanted_releases(rollout: Rollout, outcome: Outcome, is_only_trial: Bool) ->
   }
 }
 
+// Whether, after the rollout was closed, a host came up on a replaced release that no rollout had
+// brought back.
+pub fn has_latecomer(rollout: Rollout, census: Census, log_end: Moment) -> Bool {
+  closed_at = rollout.closed_at else return false
+  rollout.replaces.any(release => {
+    stays = census.stays(release)
+    stays.get(stays.partition_point(stay => stay.from < closed_at)) is some(next)
+      and next.from <= rollout.last_moment_of(release, log_end)
+  })
+}
+
 // The hosts on those releases at the log's end or, if another rollout took over, at any time since.
 pub fn find(
   rollout: Rollout,
   outcome: Outcome,
   evidence: Evidence,
   census: Census,
+  with_latecomers: Bool,
 ) -> List<Straggler> {
   Evidence { takeover, is_only_trial, log_end, .. } = evidence
   var latest = Map<messages.Host, Straggler>()
   for release in unwanted_releases(rollout, outcome, is_only_trial) {
+    last = if with_latecomers {
+      rollout.last_moment_of(release, log_end)
+    } else {
+      rollout.last_moment(log_end)
+    }
+
     for stay in census.stays(release) {
-      if stay.from > rollout.last_moment(log_end) { break }
+      if stay.from > last { break }
       if stay.until is some(until) and not (takeover is some(at) and at <= until) { continue }
       if latest.get(stay.host) is some(other) and other.stay.from > stay.from { continue }
       latest[stay.host] = Straggler { release, stay }
