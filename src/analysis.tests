@@ -90,6 +90,12 @@ test "bringing an old release back on purpose leaves its replacement complete" {
     == ["complete 10", "complete 50", "complete 90"]
 }
 
+test "a pool that goes back one release reverses its rollout, though the next had been tried" {
+  script = "10 a,b,c start v2; 50 a start v3; 100 d,e,f start v1; 160 a stop v3; 160 b,c stop v2"
+  expect outcomes_of(script) == ["reversed 160", "abandoned 160"]
+  expect stragglers_of(script).is_empty()
+}
+
 test "shutting the fleet down isn't a reversal" {
   expect outcomes_of("10 a start v2; 60 a stop v2; 61 b,c stop v1") == ["abandoned 60"]
 }
