@@ -5,6 +5,7 @@ import ./history
 import ./limits { Limits }
 import ./messages { Journal, Release }
 import ./moves
+import ./outcomes
 import ./report { Report }
 import ./samples { journal_of, minute, minutes_of }
 
@@ -78,4 +79,28 @@ test "a replaced release is rolled out again just when its new hosts take over" 
   if began is not none and began == third_began(renamed, limits) {
     expect later_rollouts(returning, limits) == later_rollouts(renamed, limits).replace("v4", "v1")
   }
+}
+
+test "a pool that goes back one release and takes over is a reversal, whatever was tried before" {
+  trial = each(
+    "50 a heartbeat v2",
+    "50 a start v3",
+    "50 a start v3; 70 a stop v3",
+    "50 a start v3; 70 a start v2",
+    "50 a start v3; 130 a start v2",
+    "50 x start v3",
+    "50 x start v3; 70 x stop v3",
+    "50 x start v3; 159 x stop v3",
+    "50 x start v3; 161 x stop v3",
+  )
+
+  pool = each("100 d,e start v1", "100 d,e,f,g start v1", "100 d start v1; 130 e start v1")
+  journal = journal_of(
+    "0 a,b,c start v1; 10 a,b,c start v2; {trial}; {pool}; 160 a,b,c stop v2; 200 d heartbeat v1"
+  )
+
+  accounts = analysis.analyze(journal, Limits { silence: 24h }).accounts
+  expect accounts[0].verdict == outcomes.Verdict { outcome: :reversed, since: minute(160) }
+  expect accounts[0].stragglers.is_empty()
+  expect accounts.all(account => journal.release_name(account.rollout.release) != "v1")
 }
