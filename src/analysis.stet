@@ -37,13 +37,15 @@ pub fn analyze(journal: Journal, limits: Limits) -> Analysis {
     evidence = Evidence {
       phases: course.phases,
       last_step: rollout.last_step(),
-      takeover: takeovers.after(rollout),
+      takeover: takeovers.after(rollout, rollout.last_step().at),
       is_only_trial: waves.size == 1 and waves[0].is_trial,
       log_end,
     }
 
+    var verdict =
+      pool_reversal(rollout, evidence, takeovers, limits) else outcomes.judge(evidence, limits)
+
     // The course ends when the rollout is closed, but a later host can still take completion away.
-    var verdict = outcomes.judge(evidence, limits)
     is_spoiled = verdict.outcome == :complete and stragglers.has_latecomer(rollout, census, log_end)
     if is_spoiled {
       verdict = evidence.superseded() else panic("closing a rollout is a takeover")
@@ -55,6 +57,19 @@ pub fn analyze(journal: Journal, limits: Limits) -> Analysis {
   })
 
   Analysis { accounts, routine: Routine.of(moves, all), ignored_stops: history.ignored_stops }
+}
+
+// A pool that goes back on a rollout reverses it, even if another rollout had begun to take over.
+fn pool_reversal(
+  rollout: Rollout,
+  evidence: Evidence,
+  takeovers: Takeovers,
+  limits: Limits,
+) -> Verdict? {
+  since = max(try rollout.undoing_pool_at, evidence.last_step.at)
+  verdict =
+    outcomes.judge(Evidence { ..evidence, takeover: takeovers.after(rollout, since) }, limits)
+  if verdict.outcome == :reversed { verdict } else { none }
 }
 
 fn Routine.of(moves: [Move], all: [Rollout]) -> Routine {

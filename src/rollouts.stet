@@ -24,6 +24,8 @@ pub data Rollout {
   // is that rollout's story.
   closed_at: Moment? = none,
   brought_back: Map<Release, Moment> = Map(),  // When that first happened to each replaced release.
+  // When a pool last came up on a replaced release, and went on to lead the fleet. That's no step.
+  undoing_pool_at: Moment? = none,
 }
 
 pub fn Rollout.began(self) -> Moment { @steps[0].at }
@@ -97,7 +99,12 @@ fn Grouping.add_join(edit self, census: Census, move: Move, release: Release) {
   is_winner = @winners.swap_remove(Arrival { release, at: move.at })
   if @replacers.has(release) and not is_winner { return }
   incumbent = census.incumbent(move.at) else return
-  if incumbent == release or @undone_by(from: incumbent, to: release) is not none { return }
+  if incumbent == release { return }
+  if @undone_by(from: incumbent, to: release) is some(undone) {
+    @rollouts[undone].undoing_pool_at = move.at
+    return
+  }
+
   position = @begin(release, move.at)
   @note_replaced(position, incumbent)
   @rollouts[position].record(move, :added)

@@ -42,13 +42,13 @@ fn put_in_order(edit advances: List<Advance>) {
   }
 }
 
-// When, after this rollout's last step, another first moved to replace any of its releases.
-pub fn Takeovers.after(self, rollout: Rollout) -> Moment? {
+// When, after `since`, another rollout first moved to replace any of this one's releases.
+pub fn Takeovers.after(self, rollout: Rollout, since: Moment) -> Moment? {
   var times = List<Moment>()
   if rollout.closed_at is some(closed_at) { times.push(closed_at) }
   for release in rollout.replaces + [rollout.release] {
     advances = @against.get(release) else continue
-    next = advances.partition_point(advance => advance.at <= rollout.last_step().at)
+    next = advances.partition_point(advance => advance.at <= since)
     if advances.get(next) is some(advance) { times.push(advance.first_began) }
   }
 
