@@ -34,6 +34,16 @@ def successes(count):
             yield line(hour * 60 + host // 10, host, "start", f"v{hour}")
 
 
-for make_log, outcome in [(failed_trials, "reversed"), (successes, "complete")]:
+# Each pool goes back two releases.
+def returning_pools(count):
+    for hour in range(count + 1):
+        for host in range(50):
+            yield line(hour * 60, f"{hour}-{host}", "start", f"v{hour % 3}")
+            if hour > 0:
+                yield line(hour * 60 + 30, f"{hour - 1}-{host}", "stop", f"v{(hour - 1) % 3}")
+
+
+logs = [(failed_trials, "reversed"), (successes, "complete"), (returning_pools, "complete")]
+for make_log, outcome in logs:
     outcomes = count_outcomes(make_log(5000))
     assert outcomes == {outcome: 5000}, f"{make_log.__name__}: {outcomes}"
