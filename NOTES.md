@@ -17,6 +17,7 @@
 - An unknown host is a live one that has gone silent. It stays live until it says that it stopped, since it may still be serving.
 - A rollback isn't a rollout of its own. It reverses the rollout that it undoes, however much later it comes.
 - Messages with the same time keep the order in which they were read. Duplicates aren't removed, so a repeated start is a restart.
+- A host that starts and stops in the same instant has still had its release.
 - A name with a control character is refused.
 - Time ends at the last message. A host is counted only from its first message, so the log's first minutes can miss hosts.
 - A host whose first message is a heartbeat, within `--silence` of the log's start, was already running. It didn't join.
@@ -24,7 +25,7 @@
 - A host that comes back on its release has restarted, however long it was away. On another release, it was replaced if it's back within `--window`, and otherwise it left and joined.
 - One host's stop and another's start pair up within `--window`. Close pairs go first, and among those, pairs on one release, which are turnover. A pair isn't a replacement if the fleet moved the other way between its halves.
 - A new host on a release that the fleet hasn't had within `--window` begins a rollout against the commonest release, as a canary or a blue-green pool does. Added hosts count until they match the old ones. README.md has the rule for a release that was replaced. There, a pool goes back just one release if the rollout of the commonest release, when its first host joins, replaced the pool's. If it takes over, it reverses that rollout even if a later one had begun, so long as that one takes no step forward after the pool comes.
-- Trying a release again, after it has been gone for longer than `--window`, is a new rollout. So is going back past the release that the last rollout replaced.
+- Trying a release again, after it has been gone for longer than `--window`, is a new rollout. So is replacing a host's release with one from further back than its rollout replaced.
 - Completion is judged on the whole rest of the log, so a host that comes back on the old release takes it away. But once a later rollout brings back either side's release, what that release does is the later rollout's story. A host on another of the replaced releases still takes completion away, and leaves the rollout superseded.
 - A rollout that was rolled all the way back supersedes nothing.
 - A change of direction begins a wave.

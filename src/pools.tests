@@ -7,6 +7,7 @@ import ./messages { Journal, Release }
 import ./moves
 import ./outcomes
 import ./report { Report }
+import ./rollouts
 import ./samples { journal_of, minute, minutes_of }
 
 // Hosts a and e go from v1 to v2 to v3. From then on a speaks of v3, and the others of `pool`.
@@ -30,7 +31,13 @@ fn leads(fleet: Fleet, release: Release) -> Bool {
 }
 
 // The rule in README.md, with a window of 15 minutes. There's a fleet for each minute of the log.
-fn pool_takes_over(fleets: [Fleet], release: Release, joined: Int) -> Bool {
+fn pool_takes_over(journal: Journal, fleets: [Fleet], release: Release, joined: Int) -> Bool {
+  // A host that starts and stops in one instant is in none of the fleets, but it had the release.
+  was_reported = journal.messages.any(said => {
+    said.release == release and said.kind != :stop and joined - 15 <= minutes_of(said.at) < joined
+  })
+
+  if was_reported { return false }
   if fleets[joined - 16..joined].any(fleet => holds(fleet, release)) { return false }
   for minutes in joined..fleets.size {
     if not holds(fleets[minutes], release) { break }
@@ -51,7 +58,7 @@ fn expected_return(journal: Journal, limits: Limits) -> Moment? {
       match move.kind {
         :replace(_, to) => to == v1
         :join(release) =>
-          move.at > minute(0) and pool_takes_over(fleets, release, minutes_of(move.at))
+          move.at > minute(0) and pool_takes_over(journal, fleets, release, minutes_of(move.at))
         :restart(_) | :leave(_) => false
       }
     })?.at
@@ -63,8 +70,8 @@ fn later_rollouts(journal: Journal, limits: Limits) -> Text {
   Report { ..whole, rollouts: whole.rollouts[2..] }.describe()
 }
 
-fn third_began(journal: Journal, limits: Limits) -> Moment? {
-  analysis.analyze(journal, limits).accounts.get(2)?.rollout.began()
+fn third_rollouts_first_step(journal: Journal, limits: Limits) -> rollouts.Step? {
+  analysis.analyze(journal, limits).accounts.get(2).map(account => account.rollout.steps[0])
 }
 
 test "a replaced release is rolled out again just when its new hosts take over" (
@@ -72,11 +79,11 @@ test "a replaced release is rolled out again just when its new hosts take over" 
 ) {
   limits = Limits { silence: each(15m, 24h) }
   returning = journal_with("v1", lines)
-  began = third_began(returning, limits)
-  expect began == expected_return(returning, limits)
+  first = third_rollouts_first_step(returning, limits)
+  expect first?.at == expected_return(returning, limits)
 
   renamed = journal_with("v4", lines)
-  if began is not none and began == third_began(renamed, limits) {
+  if first is not none and first == third_rollouts_first_step(renamed, limits) {
     expect later_rollouts(returning, limits) == later_rollouts(renamed, limits).replace("v4", "v1")
   }
 }

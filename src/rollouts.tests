@@ -71,6 +71,16 @@ test "a pool on a replaced release that takes the lead is a rollout from its fir
     == ["v3 to v1: 100 added"]
 }
 
+test "a pool begins nothing if a host had its release within the window, even for an instant" {
+  script = "50 d start v1; 50 d stop v1"
+  expect from_v3("{script}; 65 e start v1; 200 a,b,c stop v3").is_empty()
+  expect from_v3("{script}; 66 e start v1; 200 a,b,c stop v3") == ["v3 to v1: 66 added"]
+}
+
+test "a host that's no such pool's isn't counted in a rollout that begins in the same instant" {
+  expect from_v3("20 d start v1; 20 a start v1") == ["v3 to v1: 20 replaced"]
+}
+
 test "a pool that goes back just one release begins nothing" {
   expect from_v3("100 d,e,f start v2; 200 a,b,c stop v3").is_empty()
 }
