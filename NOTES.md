@@ -3,6 +3,8 @@
 ## Open questions
 - **Has a pool's release left the fleet if it's only gone for a moment?** Here it has. So if a pool's first host restarts before the second is up, the pool is taken for stragglers.
 - **What's the outcome of a finished rollout whose rollback the log cuts short?** If old hosts are back and no new one has gone yet, it's "paused", since they look just like stragglers.
+- **Should a long `--silence` also lengthen the time in which a host counts as already running?** Here it does. So with `--silence 1d`, a pool is taken for growth if the log lacks the start of one of its hosts.
+- **Does rule 4 or the pool rule win when a stale host's release grows into the lead?** The pool rule does. The rollout is dated from the stale host, whose release wasn't running then.
 
 ## Rules that must always hold
 1. At every moment, the counts by release plus unknown equal the live hosts.
@@ -20,7 +22,7 @@
 - A host that starts and stops in the same instant has still had its release.
 - A name with a control character is refused.
 - Time ends at the last message. A host is counted only from its first message, so the log's first minutes can miss hosts.
-- A host whose first message is a heartbeat, within `--silence` of the log's start, was already running. It didn't join.
+- A host whose first message is a heartbeat or a stop, within `--silence` of the log's start, was already running. It didn't join, and for rule 4 its release was running from the start.
 - A stop of a release that the host isn't on is ignored, and `rollouts` says how many were. It's usually the old process ending late.
 - A host that comes back on its release has restarted, however long it was away. On another release, it was replaced if it's back within `--window`, and otherwise it left and joined.
 - One host's stop and another's start pair up within `--window`. Close pairs go first, and among those, pairs on one release, which are turnover. A pair isn't a replacement if the fleet moved the other way between its halves.

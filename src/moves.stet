@@ -10,7 +10,41 @@ pub type Kind =
 
 // A replacement is dated `at` the start of the new release. It `began` earlier if the old one
 // stopped first, and `ended` later if the old one stopped last.
-pub data Move { at: Moment, began: Moment, ended: Moment, kind: Kind }
+pub data Move {
+  at: Moment,
+  began: Moment,
+  ended: Moment,
+  kind: Kind,
+  is_familiar: Bool = false,  // It's a join, on a release that was sighted within the window.
+}
+
+// The latest time at which a message shows that some host had each release. This knows two things
+// that headcounts don't: who was running before they first reported, and the order in one instant.
+type Sightings { latest: Map<Release, Moment> }
+
+// Whether this is the first message of a host that was running before the log began.
+fn answers_roll_call(change: Change, roll_call_end: Moment) -> Bool {
+  change.before is none and not change.is_start and change.at <= roll_call_end
+}
+
+fn Sightings.of_roll_call(changes: [Change], roll_call_end: Moment) -> Sightings {
+  var sightings = Sightings { latest: Map() }
+  for change in changes {
+    if answers_roll_call(change, roll_call_end) { sightings.add(change.after.release(), change.at) }
+  }
+
+  sightings
+}
+
+fn Sightings.add(edit self, release: Release, at: Moment) {
+  edit latest = @latest.get_or_insert(release, at)
+  latest = max(latest, at)
+}
+
+fn Sightings.join(self, release: Release, at: Moment, window: Duration) -> Move {
+  is_familiar = @latest.get(release) is some(seen) and at - seen <= window
+  Move { at, began: at, ended: at, kind: :join(release), is_familiar }
+}
 
 // What it means when a host that last ran `last` comes up on `release`, after being down for
 // `away`.
@@ -25,6 +59,7 @@ fn comeback(last: Release, release: Release, away: Duration, window: Duration) -
 // The moves that each host makes by itself. A stop is a leave until the host's return explains it.
 fn own_moves(changes: [Change], roll_call_end: Moment, window: Duration) -> List<Move> {
   var moves = List<Move?>(), leaves = Map<messages.Host, (Int, Moment)>()
+  var sightings = Sightings.of_roll_call(changes, roll_call_end)
   for change in changes {
     at = change.at
     match (change.before, change.after) {
@@ -33,14 +68,14 @@ fn own_moves(changes: [Change], roll_call_end: Moment, window: Duration) -> List
         leaves[change.host] = (moves.size, at)
         moves.push(Move { at, began: at, ended: at, kind: :leave(release) })
       }
-      (none, :running(release)) => if change.is_start or at > roll_call_end {
-        moves.push(Move { at, began: at, ended: at, kind: :join(release) })
+      (none, :running(release)) => if not answers_roll_call(change, roll_call_end) {
+        moves.push(sightings.join(release, at, window))
       }
       (some(:stopped(last)), :running(release)) => {
         (position, stopped_at) = leaves[change.host]
         kind = comeback(last, release, at - stopped_at, window)
         if kind is :join(_) {
-          moves.push(Move { at, began: at, ended: at, kind })
+          moves.push(sightings.join(release, at, window))
         } else {
           moves[position] = none
           moves.push(Move { at, began: stopped_at, ended: at, kind })
@@ -55,6 +90,8 @@ fn own_moves(changes: [Change], roll_call_end: Moment, window: Duration) -> List
         })
       }
     }
+
+    if change.after is :running(release) { sightings.add(release, at) }
   }
 
   moves.filter_map(move => move)
@@ -128,7 +165,7 @@ fn Traffic.has_any(self, from: Release, to: Release, after: Moment, before: Mome
   times.get(times.partition_point(at => at <= after)) is some(next) and next < before
 }
 
-// Returns the moves in time order. A host whose first message is a heartbeat, no later than
+// Returns the moves in time order. A host whose first message isn't a start, and is no later than
 // `roll_call_end`, was running before the log began, and so didn't join.
 pub fn find(changes: [Change], roll_call_end: Moment, window: Duration) -> List<Move> {
   var moves = own_moves(changes, roll_call_end, window), paired = Set<Int>(), explained = Set<Int>()

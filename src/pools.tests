@@ -6,6 +6,7 @@ import ./limits { Limits }
 import ./messages { Journal, Release }
 import ./moves
 import ./outcomes
+import ./plain_log
 import ./report { Report }
 import ./rollouts
 import ./samples { journal_of, minute, minutes_of }
@@ -47,6 +48,17 @@ fn pool_takes_over(journal: Journal, fleets: [Fleet], release: Release, joined: 
   false
 }
 
+// Whether the release was on a host that none of the earlier fleets has: one that had yet to
+// report, or that restarted in this same instant.
+fn was_uncounted(journal: Journal, limits: Limits, release: Release, at: Moment) -> Bool {
+  said = journal.messages
+  first = said.find_where(each => each.at == at and each.release == release and each.kind != :stop)
+    else panic("a join has a message")
+  said[..first].any(earlier => earlier.host == said[first].host and earlier.release == release)
+    or plain_log.roll_call(journal, limits.silence)
+      .any(each => each.release == release and each.at >= at - 15m)
+}
+
 // When v1 should be rolled out again: at the first host that replaces another, or is such a pool's.
 fn expected_return(journal: Journal, limits: Limits) -> Moment? {
   v1 = journal.messages[0].release
@@ -57,8 +69,9 @@ fn expected_return(journal: Journal, limits: Limits) -> Moment? {
     .first_where(move => {
       match move.kind {
         :replace(_, to) => to == v1
-        :join(release) =>
-          move.at > minute(0) and pool_takes_over(journal, fleets, release, minutes_of(move.at))
+        :join(release) => move.at > minute(0)
+          and not was_uncounted(journal, limits, release, move.at)
+          and pool_takes_over(journal, fleets, release, minutes_of(move.at))
         :restart(_) | :leave(_) => false
       }
     })?.at

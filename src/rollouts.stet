@@ -59,6 +59,7 @@ fn Grouping.add(edit self, census: Census, move: Move) {
 
   // Nor does a rollout begin when the fleet shrinks, or grows on a release that it already has.
   claim if move.kind is :leave(_) { @rollouts.size == old @rollouts.size }
+  claim if move.kind is :join(_) and move.is_familiar { @rollouts.size == old @rollouts.size }
   claim if move.kind is :join(release) and census.was_recently_held(release, move.at, @window) {
     @rollouts.size == old @rollouts.size
   }
@@ -92,7 +93,7 @@ fn Grouping.add_join(edit self, census: Census, move: Move, release: Release) {
     return
   }
 
-  if census.was_recently_held(release, move.at, @window) { return }
+  if move.is_familiar or census.was_recently_held(release, move.at, @window) { return }
 
   // A new host on a release that was replaced is a straggler from a stale image, unless that
   // release goes on to lead the fleet.

@@ -61,3 +61,27 @@ pub fn timed(lines: [Line]) -> List<Said> {
 pub fn script_of(log: [Said]) -> Text {
   log.map(said => "{said.minutes} {said.host} {said.kind} {said.release}").join("; ")
 }
+
+// Random lines seldom get far through a rollout, so they can follow one of these.
+pub const openings: List<Text> = [
+  "0 a start v1",
+  "0 a,b heartbeat v1; 0 c heartbeat v2",
+  "0 a,b,e start v1; 10 a start v2",
+  "0 a,b,e start v1; 10 a,b start v2",
+  "0 a,b start v1; 10 a,b start v2",
+  "0 a,b start v1; 10 c,d start v2",
+  "0 a,b,c start v1; 10 a,b start v2; 30 a start v3",
+  "0 a,b start v1; 10 a,b start v2; 30 a,b start v3; 50 a,b start v4; 70 a,b start v2",
+  "0 a,b,c start v1; 10 a,b start v2; 30 a,b start v3; 50 a,b start v4; 70 a,b start v2",
+]
+
+// The script, followed by the lines.
+pub fn continued(script: Str, lines: [Line]) -> Text {
+  var whole = copy script, minutes = minutes_of(journal_of(script).last_at())
+  for line in lines {
+    minutes += line.wait.minutes
+    whole.add("; {minutes} {line.host} {line.kind} {line.release}")
+  }
+
+  whole
+}

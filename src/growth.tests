@@ -1,0 +1,112 @@
+// Checks, against the log's own lines, that neither restarts nor growth begin a rollout.
+import ./analysis
+import ./limits { Limits }
+import ./messages { Journal }
+import ./plain_log
+import ./samples { journal_of, minutes_of }
+
+fn beginnings(script: Str, silence: Duration = 5m) -> List<Text> {
+  journal = journal_of(script)
+  analysis.analyze(journal, Limits { silence }).accounts.map(account => {
+    "{minutes_of(account.rollout.began())} {journal.release_name(account.rollout.release)}"
+  })
+}
+
+test "a release is already running if a host that has yet to report was on it" {
+  expect beginnings("09:00 a heartbeat v2; 09:01 c start v1; 09:02 b heartbeat v1").is_empty()
+  first_word = "{each(0..=5)} b {each("heartbeat", "stop")} v1"
+  expect beginnings("0 a heartbeat v2; 2 c start v1; {first_word}").is_empty()
+}
+
+test "a canary in the log's first minutes is still a rollout" {
+  later = each("2 b heartbeat v1", "2 b start v2", "2 c heartbeat v2", "6 b heartbeat v2")
+  expect beginnings("0 a heartbeat v1; 1 c start v2; {later}") == ["1 v2"]
+}
+
+test "a release that stopped as the log began is new again after the window" {
+  expect beginnings("0 a heartbeat v1; 1 b stop v2; 16 c start v2").is_empty()
+  expect beginnings("0 a heartbeat v1; 1 b stop v2; 17 c start v2") == ["17 v2"]
+}
+
+test "a release is already running if a host restarted on it earlier in the same instant" {
+  script = "0 a heartbeat v1; 0 b heartbeat v2; 10 b stop v2"
+  expect beginnings("{script}; 60 b,c start v2").is_empty()
+  expect beginnings("{script}; 60 c,b start v2") == ["60 v2"]
+}
+
+// Whether rules 3 and 4 of NOTES.md let the message at `position` begin a rollout.
+fn may_begin(journal: Journal, limits: Limits, position: Int) -> Bool {
+  said = journal.messages[position]
+  if said.kind == :stop { return false }
+  if plain_log.last_words(journal.messages[..position]).get(said.host) is some(last) {
+    if last.release == said.release { return false }
+    if last.kind != :stop { return true }
+  }
+
+  may_take_a_place = journal.messages.any(other => {
+    other.kind == :stop
+      and other.release != said.release
+      and said.at - limits.window <= other.at <= said.at + limits.window
+  })
+
+  may_take_a_place or not plain_log.was_running(journal, limits.silence, said.release, position)
+}
+
+test "a rollout begins with a host that brings a release, or takes another's place" (
+  lines: List<samples.Line>,
+) {
+  journal = journal_of(samples.continued(each(samples.openings), lines))
+  limits = Limits { silence: each(5m, 24h) }
+  for account in analysis.analyze(journal, limits).accounts {
+    var has_cause = false
+    for position, said in journal.messages {
+      if said.at != account.rollout.began() or said.release != account.rollout.release { continue }
+      if may_begin(journal, limits, position) { has_cause = true }
+    }
+
+    expect has_cause
+  }
+}
+
+// Each host starts once on its own release, and after that only reports or restarts.
+fn growth(lines: [samples.Line], from_minute: Int) -> Text {
+  var script = "", minutes = from_minute
+  for line in lines {
+    minutes += line.wait.minutes
+    host = "{line.host}-{line.release}"
+    kind = if script.contains(host) { line.kind } else { messages.Kind.start }
+    script.add("; {minutes} {host} {kind} {line.release}")
+    if kind == :stop { script.add("; {minutes + 1} {host} start {line.release}") }
+  }
+
+  script
+}
+
+test "a mixed fleet that grows as the log begins has no rollouts" (lines: List<samples.Line>) {
+  late = each(0, 1, 5)
+  script = "0 x heartbeat v1{growth(lines, 0)}; {late} y heartbeat v2; 5 z heartbeat v3"
+  expect beginnings(script).is_empty()
+}
+
+test "a mixed fleet that grows after a rollout has no more of them" (lines: List<samples.Line>) {
+  // Each of these leaves v1, v2 and v3 running.
+  script = "0 a,b,c,d heartbeat v1; " + each(
+    "0 e heartbeat v3; 10 a,b start v2",
+    "10 a,b start v2; 50 a start v3",
+    "10 a,b,c start v2; 20 a start v1; 50 b start v3",
+    "10 e start v2; 50 f start v3",
+    "1 d stop v1; 10 a,b,c start v2; 20 a,b,c start v3; 50 d start v1; 50 f start v2",
+  )
+
+  silence = each(5m, 24h)
+  expect beginnings(script, silence)[0] == "10 v2"
+  expect beginnings(script + growth(lines, 50), silence) == beginnings(script, silence)
+}
+
+// README.md's rule for a pool. The rollout begins with the first host, whose release wasn't
+// running.
+test "growth can show that a host on a replaced release was the first of a pool" {
+  script = "0 a,b start v1; 10 a,b start v2; 20 a,b start v3; 50 c start v1"
+  expect beginnings(script, 24h) == ["10 v2", "20 v3"]
+  expect beginnings("{script}; 90 d,e start v1", 24h) == ["10 v2", "20 v3", "50 v1"]
+}
