@@ -30,6 +30,7 @@
 - Trying a release again, after it has been gone for longer than `--window`, is a new rollout. So is replacing a host's release with one from further back than its rollout replaced.
 - Completion is judged on the whole rest of the log, so a host that comes back on the old release takes it away. But once a later rollout brings back either side's release, what that release does is the later rollout's story. A host on another of the replaced releases still takes completion away, and leaves the rollout superseded.
 - A rollout that was rolled all the way back supersedes nothing.
-- A change of direction begins a wave.
+- Steps go into waves in the order in which they began, which for a swap is the earlier of its stop and its start. A change of direction begins a wave, so a wave with a slow swap can overlap the next. A first wave that goes back is no trial.
+- A pause overlaps no wave. In JSON it's on the wave that was the last to end before it.
 - A lull between waves is no pause if, during it, the replaced releases had no live host for longer than `--window` at a stretch. That's what rule 7 means by finished. Nor is it one if either side has no live host at the moment that it reaches `--pause`.
 - Stragglers are the hosts left on the old release by an unconfirmed, superseded or paused rollout, or on the new one by a partly reversed one. A superseded rollout whose only wave was a trial has none.

@@ -239,6 +239,34 @@ test "a superseded rollout that got past its trial keeps its stragglers" with sc
   })
 }
 
+test "a slow step back comes before the quick step that overtook it" with scenarios {
+  script = "09:00 a,b heartbeat v1; 09:10 c start v2; 11:15 c stop v2; 11:16 b start v2; "
+    + "11:26 c start v1"
+  with_tool(() => {
+    expect lines_of("rollouts --silence 1d", script)[3..] == [
+      "Rollout 1: v1 -> v2, partly reversed since 2027-01-05T11:26:00Z",
+      "  wave 1  2027-01-05T09:10:00Z      0s  1 added (trial)  1 of 3 on v2",
+      "  pause   2027-01-05T09:10:00Z  2h5m0s",
+      "  wave 2  2027-01-05T11:15:00Z   11m0s  1 reverted       1 of 3 on v2",
+      "  wave 3  2027-01-05T11:16:00Z      0s  1 replaced       1 of 2 on v2",
+      "  Old and new ran together for 2h15m0s",
+      "  Straggler: b still reports v2",
+    ]
+  })
+}
+
+test "a pause is printed after all the waves that came before it" with scenarios {
+  script = "0 a,b,c start v1; 10 a,d start v2; 10 a start v1; 25 b stop v1; 60 a,c start v2"
+  with_tool(() => {
+    expect lines_of("rollouts --silence 1d", script)[4..8] == [
+      "  wave 1  2027-01-05T12:10:00Z  15m0s  2 replaced  1 of 3 on v2",
+      "  wave 2  2027-01-05T12:10:00Z     0s  1 reverted  1 of 4 on v2",
+      "  pause   2027-01-05T12:25:00Z  35m0s",
+      "  wave 3  2027-01-05T13:00:00Z     0s  2 replaced  3 of 3 on v2",
+    ]
+  })
+}
+
 test "each option changes how a rollout is read" with scenarios {
   script = "0 a,b,c,d start v1; 10 a,b stop v1; 12 a,b start v2; 22 c,d start v2"
   with_tool(() => {

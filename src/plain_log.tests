@@ -12,6 +12,13 @@ pub fn last_words(messages: [Message]) -> Map<Host, Message> {
   last
 }
 
+// The last report of each host that's live, after every message up to and including `at`.
+pub fn live_at(journal: Journal, at: Moment) -> List<Message> {
+  last_words(journal.messages.filter(said => said.at <= at))
+    .values()
+    .filter(said => said.kind != :stop)
+}
+
 // The first messages that show a host to have been running when the log began.
 pub fn roll_call(journal: Journal, silence: Duration) -> List<Message> {
   var first = Map<Host, Message>()

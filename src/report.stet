@@ -105,14 +105,17 @@ pub fn Report.describe(self) -> Text {
 
 fn Rollout.describe(self) -> Text {
   var text = "{@replaces.join(", ")} -> {@release}, {@outcome.title} since {@outcome_since}\n"
-  var rows = List<List<Text>>()
+  var rows = List<List<Text>>(), next_pause: (Timestamp, Seconds)? = none
   for position, wave in @waves {
+    if next_pause is some((from, pause)) and from.moment() < wave.began.moment() {
+      rows.push(["  pause", "{from}", format_duration(pause)])
+      next_pause = none
+    }
+
     length = format_duration(wave.ended.moment() - wave.began.moment())
     share = "{wave.on_new} of {wave.on_new + wave.on_old} on {@release}"
     rows.push(["  wave {position + 1}", "{wave.began}", length, wave.describe(), share])
-    if wave.pause_seconds is some(pause) {
-      rows.push(["  pause", "{wave.ended}", format_duration(pause)])
-    }
+    if wave.pause_seconds is some(pause) { next_pause = (wave.ended, pause) }
   }
 
   text.add(unicode.format_table(rows, [:left, :left, :right]))

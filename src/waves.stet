@@ -4,7 +4,7 @@ import ./course { Course }
 import ./limits { Limits }
 import ./rollouts { Rollout, Step }
 
-// Steps in one direction, with no lull between them.
+// Steps in one direction, with no lull between them. A slow swap can outlast the next wave.
 pub data Wave {
   began: Moment,
   ended: Moment,
@@ -14,7 +14,7 @@ pub data Wave {
   on_new: Int = 0,   // When the wave ended, the hosts that had last reported the new release,
   on_old: Int = 0,   // and those that had last reported a replaced one.
   is_trial: Bool = false,
-  pause: Duration? = none,  // The lull before the next wave, if it was a pause.
+  pause: Duration? = none,  // The lull that began when this wave ended, if it was a pause.
 }
 
 fn Wave.takes(self, step: Step, gap: Duration) -> Bool {
@@ -25,8 +25,10 @@ fn split(steps: [Step], gap: Duration) -> List<Wave> {
   // Every step is counted in exactly one wave.
   claim result.sum(wave => wave.swapped + wave.beside) == steps.size
 
-  var waves = List<Wave>()
-  for step in steps {
+  // Steps are dated by the new release's start, but a swap may have begun well before that.
+  var in_order = copy steps, waves = List<Wave>()
+  in_order.sort_by_int(step => step.began.micros())
+  for step in in_order {
     if not (waves.last() is some(last) and last.takes(step, gap)) {
       waves.push(Wave { began: step.began, ended: step.ended, is_forward: step.action.is_forward })
     }
@@ -53,6 +55,22 @@ fn has_both_sides(rollout: Rollout, census: Census, at: Moment) -> Bool {
   census.count(rollout.replaces, at).held() > 0 and census.count([rollout.release], at).held() > 0
 }
 
+// Whether a time with no wave under way was a pause.
+fn is_paused(
+  rollout: Rollout,
+  course: Course,
+  census: Census,
+  from: Moment,
+  to: Moment,
+  limits: Limits,
+) -> Bool {
+  if to - from < limits.pause { return false }
+
+  // The quiet time between a finished rollout and its rollback isn't a pause.
+  has_both_sides(rollout, census, just_before(from + limits.pause))
+    and course.longest_without_old(from, to) <= limits.window
+}
+
 pub fn find(
   rollout: Rollout,
   course: Course,
@@ -60,25 +78,21 @@ pub fn find(
   log_end: Moment,
   limits: Limits,
 ) -> List<Wave> {
-  var waves = split(rollout.steps, limits.wave_gap)
+  var waves = split(rollout.steps, limits.wave_gap), last_to_end = 0
   for position in 0..waves.size {
-    next_began = waves.get(position + 1)?.began
-    edit wave = waves[position]
-    wave.on_new = census.count([rollout.release], wave.ended).held()
-    wave.on_old = census.count(rollout.replaces, wave.ended).held()
+    quiet_from = waves[last_to_end].ended
+    Wave { began, ended, .. } = waves[position]
+    if quiet_from < began and is_paused(rollout, course, census, quiet_from, began, limits) {
+      waves[last_to_end].pause = began - quiet_from
+    }
 
-    // A wave that the log's end cut short may only look small.
-    is_over = next_began is not none or log_end - wave.ended >= limits.wave_gap
-    wave.is_trial = position == 0 and is_over and wave.is_small(limits.trial)
-
-    lull = (next_began else continue) - wave.ended
-    paused_at = just_before(wave.ended + limits.pause)
-    if lull < limits.pause or not has_both_sides(rollout, census, paused_at) { continue }
-
-    // The quiet time between a finished rollout and its rollback isn't a pause.
-    had_finished = course.longest_without_old(wave.ended, wave.ended + lull) > limits.window
-    if not had_finished { wave.pause = lull }
+    if ended >= quiet_from { last_to_end = position }
+    waves[position].on_new = census.count([rollout.release], ended).held()
+    waves[position].on_old = census.count(rollout.replaces, ended).held()
   }
 
+  // A wave that the log's end cut short may only look small.
+  is_over = waves.size > 1 or log_end - waves[0].ended >= limits.wave_gap
+  waves[0].is_trial = is_over and waves[0].is_forward and waves[0].is_small(limits.trial)
   waves
 }

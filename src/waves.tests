@@ -3,6 +3,7 @@ import ./fleet { Fleet }
 import ./history
 import ./messages { Release }
 import ./moves
+import ./plain_log
 import ./samples { journal_of, minute, minutes_of }
 
 // Hosts a to f are on v1 when the log begins.
@@ -63,6 +64,85 @@ test "only the part of that stretch that's in the lull counts" {
   expect waves_of("{script}; 76 a start v1; 200 g stop v2")[0] == "60-60 1/0"
 }
 
+test "a slow swap joins the waves that it spans" {
+  expect waves_of("10 a start v2; 11 b stop v1; 20 c start v2; 22 b start v2") == ["10-22 3/3"]
+  expect waves_of("8 b stop v1; 10 a start v2; 20 c start v2; 22 b start v2") == ["8-22 3/3"]
+}
+
+test "a pause begins when the last of the waves before it ends" {
+  expect waves_of("10 a,g start v2; 10 a start v1; 25 b stop v1; 60 c start v2")
+    == ["10-25 1/5 pause 35", "10-10 1/6 back", "60-60 2/4"]
+  expect waves_of("10 a,g start v2; 10 a start v1; 25 b stop v1; 54 c start v2")
+    == ["10-25 1/5", "10-10 1/6 back", "54-54 2/4"]
+}
+
+test "a first wave that goes back is no trial" {
+  expect waves_of("0 g heartbeat v2; 10 g stop v2; 11 a start v2; 12 g start v1")
+    == ["10-12 1/6 back", "11-11 1/5"]
+}
+
+// The waves' times and sizes, made by taking the earliest step that's left until there are none.
+fn plain_waves(steps: [Step], gap: Duration) -> List<Wave> {
+  var left = copy steps, groups = List<List<Step>>()
+  while left.find_min_by(step => step.began) is some(earliest) {
+    step = left.remove(earliest)
+    is_close = groups.last() is some(group) and group.any(other => {
+      other.action.is_forward == step.action.is_forward and step.began < other.ended + gap
+    })
+
+    if is_close { groups[groups.size - 1].push(step) } else { groups.push([step]) }
+  }
+
+  groups.map(group => Wave {
+    began: group[0].began,
+    ended: group.map(step => step.ended).sorted()[group.size - 1],
+    is_forward: group[0].action.is_forward,
+    swapped: group.count(step => step.action is :replaced | :reverted),
+    beside: group.count(step => step.action is :added | :withdrawn),
+  })
+}
+
+// In the second, a swap can outlast a pause.
+const wave_limits: List<Limits> = [
+  Limits {},
+  Limits { silence: 24h, window: 1h, wave_gap: 10m, pause: 10m, trial: 50 },
+]
+
+test "waves begin at each lull or turn, and a small first one is a trial" (
+  lines: List<samples.Line>,
+) {
+  journal = journal_of(samples.continued(each(samples.openings), lines))
+  chosen = each(wave_limits)
+  for account in analysis.analyze(journal, chosen).accounts {
+    var expected = plain_waves(account.rollout.steps, chosen.wave_gap)
+    for edit wave in expected {
+      live = plain_log.live_at(journal, wave.ended)
+      wave.on_new = live.count(said => said.release == account.rollout.release)
+      wave.on_old = live.count(said => account.rollout.replaces.has(said.release))
+    }
+
+    first = expected[0]
+    moved = first.swapped + first.beside
+    is_small = moved == 1 or moved <= (first.on_new + first.on_old) * chosen.trial / 100
+    is_over = expected.size > 1 or first.ended + chosen.wave_gap <= journal.last_at()
+    expected[0].is_trial = first.is_forward and first.on_old > 0 and is_small and is_over
+    expect account.waves.map(wave => Wave { ..wave, pause: none }) == expected
+  }
+}
+
+test "waves come in time order, and none is under way during a pause" (lines: List<samples.Line>) {
+  journal = journal_of(samples.continued(each(samples.openings), lines))
+  for account in analysis.analyze(journal, each(wave_limits)).accounts {
+    expect account.waves.map(wave => wave.began).is_sorted()
+    for wave in account.waves {
+      pause = wave.pause else continue
+      expect account.waves.all(
+        other => other.ended <= wave.ended or other.began >= wave.ended + pause
+      )
+    }
+  }
+}
+
 fn is_held(fleet: Fleet, releases: [Release]) -> Bool {
   fleet.states.any((_, state) => state.is_live() and releases.has(state.release()))
 }
@@ -89,14 +169,23 @@ fn is_pause(changes: [history.Change], rollout: Rollout, from: Int, to: Int) -> 
   true
 }
 
+// When the next wave begins, if the one at `position` is the last to end before it.
+fn lull_end(waves: [Wave], position: Int) -> Moment? {
+  ended = waves[position].ended
+  next = try waves.find_where(wave => wave.began > ended)
+  if waves[..position].any(wave => wave.ended > ended) { return none }
+  if waves[position + 1..next].any(wave => wave.ended >= ended) { return none }
+  waves[next].began
+}
+
 fn expect_true_pauses(script: Str, silence: Duration) {
   journal = journal_of(script)
   changes = history.replay(journal, silence).changes
   for account in analysis.analyze(journal, Limits { silence }).accounts {
     for position, wave in account.waves {
-      next = account.waves.get(position + 1) else break
-      paused = is_pause(changes, account.rollout, minutes_of(wave.ended), minutes_of(next.began))
-      expect wave.pause == if paused { next.began - wave.ended } else { none }
+      until = lull_end(account.waves, position) else wave.ended
+      paused = is_pause(changes, account.rollout, minutes_of(wave.ended), minutes_of(until))
+      expect wave.pause == if paused { until - wave.ended } else { none }
     }
   }
 }
