@@ -1,0 +1,46 @@
+// Checks each verdict that says a release is gone against the hosts' last reports.
+import ./analysis { Account }
+import ./limits { Limits }
+import ./messages { Journal, Release }
+import ./plain_log
+import ./samples { journal_of }
+
+// Whether one of the `later` rollouts had brought the release back by `at`.
+pub fn is_back(later: [Account], release: Release, at: Moment) -> Bool {
+  later.any(account => account.rollout.release == release and account.rollout.began() <= at)
+}
+
+// The times from `since` on at which some host's last report may change.
+fn times_from(journal: Journal, since: Moment) -> List<Moment> {
+  [since] + journal.messages.map(said => said.at).filter(at => at > since)
+}
+
+test "once a rollout is complete, no live host's last report names a release that it replaced" (
+  lines: List<samples.Line>,
+) {
+  journal = journal_of(samples.continued(each(samples.openings), lines))
+  accounts = analysis.analyze(journal, Limits { silence: each(5m, 24h) }).accounts
+  for position, account in accounts {
+    if account.verdict.outcome != :complete { continue }
+    for at in times_from(journal, account.verdict.since) {
+      expect plain_log.live_at(journal, at).all(said => {
+        not account.rollout.replaces.has(said.release)
+          or is_back(accounts[position + 1..], said.release, at)
+      })
+    }
+  }
+}
+
+// A program that called nothing complete would pass the test above.
+test "a lone rollout is complete if it ends with hosts on its release, and none on a replaced one" (
+  lines: List<samples.Line>,
+) {
+  journal = journal_of(samples.continued(each(samples.openings), lines))
+  [account] = analysis.analyze(journal, Limits { silence: 24h }).accounts else return
+  live = plain_log.live_at(journal, journal.last_at())
+  has_new =
+    live.any(said => said.release == account.rollout.release and journal.last_at() - said.at < 24h)
+  if has_new and not live.any(said => account.rollout.replaces.has(said.release)) {
+    expect account.verdict.outcome == :complete
+  }
+}
