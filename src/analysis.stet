@@ -46,13 +46,12 @@ pub fn analyze(journal: Journal, limits: Limits) -> Analysis {
       pool_reversal(rollout, evidence, takeovers, limits) else outcomes.judge(evidence, limits)
 
     // The course ends when the rollout is closed, but a later host can still take completion away.
-    is_spoiled = verdict.outcome == :complete and stragglers.has_latecomer(rollout, census, log_end)
-    if is_spoiled {
+    looks_finished = verdict.outcome is :complete | :unconfirmed
+    if looks_finished and stragglers.has_latecomer(rollout, census, log_end) {
       verdict = evidence.superseded() else panic("closing a rollout is a takeover")
     }
 
-    stragglers =
-      stragglers.find(rollout, verdict.outcome, evidence, census, with_latecomers: is_spoiled)
+    stragglers = stragglers.find(rollout, verdict.outcome, evidence, census)
     Account { rollout, waves, verdict, overlap: course.overlap(), stragglers }
   })
 

@@ -127,6 +127,13 @@ test "a stale host takes completion away, though a later rollout brought another
   expect outcomes_of("{script}; 200 g,h,i,j start v1")[0] == "complete 10"
 }
 
+test "a stale host is named beside those that were missed, though another release came back" {
+  script = "10 a,b start v2; 50 a,b start v3; 90 a,b start v4; 130 a,b start v2; 200 g start v1"
+  expect stragglers_of(script) == ["c v1", "g v1"]
+  expect stragglers_of(script, 5m) == ["c v1 silent 5", "g v1"]
+  expect outcomes_of(script, each(5m, 24h))[0] == "superseded 50"
+}
+
 test "a rollback's stragglers are on the new release" {
   expect stragglers_of("10 a,b start v2; 20 a start v1") == ["b v2"]
 }

@@ -133,4 +133,11 @@ pub fn Census.next_running(self, release: Release, from: Moment) -> Moment? {
   later.first_where(level => level.count.running > 0)?.at
 }
 
+// Whether any host came up on the release from `from` to `to`, including both.
+pub fn Census.has_come_up(self, release: Release, from: Moment, to: Moment) -> Bool {
+  levels = @records[release].levels
+  later = levels[levels.partition_point(level => level.at < from)..]
+  later.first_where(level => level.came_up > 0) is some(next) and next.at <= to
+}
+
 pub fn Census.stays(self, release: Release) -> [Stay] { @records[release].stays }

@@ -6,13 +6,21 @@ import ./plain_log
 import ./samples { journal_of }
 
 // Whether one of the `later` rollouts had brought the release back by `at`.
-pub fn is_back(later: [Account], release: Release, at: Moment) -> Bool {
+fn is_back(later: [Account], release: Release, at: Moment) -> Bool {
   later.any(account => account.rollout.release == release and account.rollout.began() <= at)
 }
 
 // The times from `since` on at which some host's last report may change.
 fn times_from(journal: Journal, since: Moment) -> List<Moment> {
   [since] + journal.messages.map(said => said.at).filter(at => at > since)
+}
+
+// The last reports of the live hosts on a release that the first of these rollouts replaced, and
+// none of the others had brought back.
+pub fn left_behind(journal: Journal, accounts: [Account], at: Moment) -> List<messages.Message> {
+  plain_log.live_at(journal, at).filter(said => {
+    accounts[0].rollout.replaces.has(said.release) and not is_back(accounts[1..], said.release, at)
+  })
 }
 
 test "once a rollout is complete, no live host's last report names a release that it replaced" (
@@ -23,10 +31,7 @@ test "once a rollout is complete, no live host's last report names a release tha
   for position, account in accounts {
     if account.verdict.outcome != :complete { continue }
     for at in times_from(journal, account.verdict.since) {
-      expect plain_log.live_at(journal, at).all(said => {
-        not account.rollout.replaces.has(said.release)
-          or is_back(accounts[position + 1..], said.release, at)
-      })
+      expect left_behind(journal, accounts[position..], at).is_empty()
     }
   }
 }
@@ -42,5 +47,18 @@ test "a lone rollout is complete if it ends with hosts on its release, and none 
     live.any(said => said.release == account.rollout.release and journal.last_at() - said.at < 24h)
   if has_new and not live.any(said => account.rollout.replaces.has(said.release)) {
     expect account.verdict.outcome == :complete
+  }
+}
+
+test "once a rollout is unconfirmed, every host on a release that it replaced is silent" (
+  lines: List<samples.Line>,
+) {
+  journal = journal_of(samples.continued(each(samples.openings), lines))
+  accounts = analysis.analyze(journal, Limits { silence: 5m }).accounts
+  for position, account in accounts {
+    if account.verdict.outcome != :unconfirmed { continue }
+    for at in times_from(journal, account.verdict.since) {
+      expect left_behind(journal, accounts[position..], at).all(said => at - said.at >= 5m)
+    }
   }
 }

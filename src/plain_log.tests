@@ -1,4 +1,5 @@
 // A slow, plain reading of a log's own lines. It shares no code with the stages that it checks.
+import ./census { Stay }
 import ./messages { Host, Journal, Message, Release }
 
 // Each host's last message, leaving out stops of a release that it isn't on.
@@ -31,4 +32,28 @@ pub fn was_running(journal: Journal, silence: Duration, release: Release, positi
   heard = last_words(journal.messages[..position])
   heard.any((_, said) => said.kind != :stop and said.release == release)
     or roll_call(journal, silence).any(said => said.release == release and not heard.has(said.host))
+}
+
+// Each unbroken time for which a host was on the release, host by host.
+pub fn stays(journal: Journal, silence: Duration, release: Release) -> List<Stay> {
+  var stays = List<Stay>()
+  for host in last_words(journal.messages).keys() {
+    var reports = List<Moment>()
+    for said in journal.messages.filter(each => each.host == host) {
+      is_stop = said.kind == :stop
+      if said.release == release and not is_stop { reports.push(said.at) }
+      has_left = is_stop == (said.release == release)
+      if has_left and reports.last() is some(last) {
+        silent_since: Moment? = if last + silence < said.at { last + silence } else { none }
+        stays.push(Stay { host, from: reports[0], until: said.at, silent_since })
+        reports.clear()
+      }
+    }
+
+    stale_at = (reports.last() else continue) + silence
+    silent_since: Moment? = if stale_at <= journal.last_at() { stale_at } else { none }
+    stays.push(Stay { host, from: reports[0], until: none, silent_since })
+  }
+
+  stays
 }

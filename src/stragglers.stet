@@ -23,9 +23,7 @@ fn unwanted_releases(rollout: Rollout, outcome: Outcome, is_only_trial: Bool) ->
 pub fn has_latecomer(rollout: Rollout, census: Census, log_end: Moment) -> Bool {
   closed_at = rollout.closed_at else return false
   rollout.replaces.any(release => {
-    stays = census.stays(release)
-    stays.get(stays.partition_point(stay => stay.from < closed_at)) is some(next)
-      and next.from <= rollout.last_moment_of(release, log_end)
+    census.has_come_up(release, closed_at, rollout.last_moment_of(release, log_end))
   })
 }
 
@@ -35,15 +33,14 @@ pub fn find(
   outcome: Outcome,
   evidence: Evidence,
   census: Census,
-  with_latecomers: Bool,
 ) -> List<Straggler> {
   Evidence { takeover, is_only_trial, log_end, .. } = evidence
   var latest = Map<messages.Host, Straggler>()
   for release in unwanted_releases(rollout, outcome, is_only_trial) {
-    last = if with_latecomers {
-      rollout.last_moment_of(release, log_end)
-    } else {
+    last = if release == rollout.release {
       rollout.last_moment(log_end)
+    } else {
+      rollout.last_moment_of(release, log_end)
     }
 
     for stay in census.stays(release) {

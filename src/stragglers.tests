@@ -1,0 +1,87 @@
+import ./analysis { Account }
+import ./completion { left_behind }
+import ./limits { Limits }
+import ./messages { Journal }
+import ./plain_log
+import ./samples { journal_of }
+
+// Whether the hosts that are still on a replaced release were due to leave it.
+fn has_missed_hosts(account: Account) -> Bool {
+  is_past_trial = account.waves.any(wave => not wave.is_trial)
+  outcome = account.verdict.outcome
+  outcome is :paused | :unconfirmed or (outcome == :superseded and is_past_trial)
+}
+
+test "a host that's left on a replaced release is always named" (lines: List<samples.Line>) {
+  journal = journal_of(samples.continued(each(samples.openings), lines))
+  accounts = analysis.analyze(journal, Limits { silence: each(5m, 24h) }).accounts
+  for position, account in accounts {
+    if not has_missed_hosts(account) { continue }
+    for said in left_behind(journal, accounts[position..], journal.last_at()) {
+      expect account.stragglers.any(named => {
+        named.stay.host == said.host and named.release == said.release and named.stay.until is none
+      })
+    }
+  }
+}
+
+// When another rollout first moved against this one's releases, after its last step.
+fn plain_takeover(journal: Journal, all: [Rollout], rollout: Rollout) -> Moment? {
+  var times = [rollout.closed_at].filter_map(at => at)
+  for other in all {
+    is_rival = other.replaces.any(each => each == rollout.release or rollout.replaces.has(each))
+    has_hosts = plain_log.live_at(journal, other.last_moment(journal.last_at()))
+      .any(said => said.release == other.release)
+    if not (is_rival and (has_hosts or other.last_step().action.is_forward)) { continue }
+    for step in other.steps {
+      if step.action.is_forward and step.at > rollout.last_step().at { times.push(step.began) }
+    }
+  }
+
+  times.min()
+}
+
+// The stays that make a host one of the rollout's stragglers.
+fn straggling(
+  journal: Journal,
+  silence: Duration,
+  all: [Rollout],
+  account: Account,
+) -> List<Straggler> {
+  rollout = account.rollout
+  var watched = List<(Release, Moment)>(), found = List<Straggler>()
+  if account.verdict.outcome == :partly_reversed {
+    watched = [(rollout.release, rollout.last_moment(journal.last_at()))]
+  } else if has_missed_hosts(account) {
+    watched = rollout.replaces.map(each => (each, rollout.last_moment_of(each, journal.last_at())))
+  }
+
+  takeover = plain_takeover(journal, all, rollout)
+  for (release, last) in watched {
+    for stay in plain_log.stays(journal, silence, release) {
+      left_in_time = stay.until is some(until) and not (takeover is some(at) and at <= until)
+      if stay.from <= last and not left_in_time { found.push(Straggler { release, stay }) }
+    }
+  }
+
+  found
+}
+
+test "each straggler is named once, with its last stay as the log tells it" (
+  lines: List<samples.Line>,
+) {
+  journal = journal_of(samples.continued(each(samples.openings), lines))
+  silence = each(5m, 24h)
+  accounts = analysis.analyze(journal, Limits { silence }).accounts
+  for account in accounts {
+    expected = straggling(journal, silence, accounts.map(other => other.rollout), account)
+    hosts = account.stragglers.map(named => named.stay.host)
+    expect hosts.sorted() == Set.of(expected.map(each => each.stay.host)).keys().sorted()
+    for named in account.stragglers {
+      expect expected.has(named)
+      expect expected.all(
+        each => each.stay.host != named.stay.host or each.stay.from <= named.stay.from
+      )
+    }
+  }
+}
