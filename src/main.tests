@@ -1,5 +1,6 @@
 // These tests run the real main on a simulated machine.
 import server/scenarios { CommandResult, run_command }
+import ./plain_log
 import ./samples { log_text }
 
 fn with_tool(scene: fn()) {
@@ -65,6 +66,63 @@ test "the timeline has a row for each different mix" with scenarios {
       "2027-01-05T12:02:30Z     1        0  v1: 1",
       "2027-01-05T12:03:00Z     2        0  v1: 1, v2: 1",
     ]
+  })
+}
+
+// The numbers that the log's own lines give, under each release's name, "unknown" and "live".
+fn true_counts(script: Str, at: Moment) -> Map<Text, Int> {
+  journal = samples.journal_of(script)
+  var counts = totals(0, 0)
+  for said in plain_log.live_at(journal, at) {
+    counts.increment("live")
+    counts.increment(if at - said.at < 5m { journal.release_name(said.release) } else { "unknown" })
+  }
+
+  counts
+}
+
+fn totals(live: Int, unknown: Int) -> Map<Text, Int> {
+  Map.of_pairs([("live", live), ("unknown", unknown)])
+}
+
+fn number(word: Str) -> Int {
+  word.trim_suffix(",").to_int() else panic("not a number: {word}")
+}
+
+fn counts_in_snapshot(lines: [Text]) -> Map<Text, Int> {
+  var counts = totals(number(lines[0].words().list()[2]), 0)
+  for line in lines[1..] {
+    words = line.words().list()
+    counts.get_or_insert(words[0], 0) += number(words[words.size - 2])
+  }
+
+  counts
+}
+
+fn counts_in_timeline(row: Str) -> Map<Text, Int> {
+  words = row.words().list()
+  var counts = totals(number(words[1]), number(words[2]))
+  for share in words[3..].chunks(2) {
+    counts.get_or_insert(share[0].trim_suffix(":"), 0) += number(share[1])
+  }
+
+  counts
+}
+
+test "the numbers that at and timeline print are the log's" (lines: List<samples.Line>, asked: u16)
+    with scenarios {
+  log = samples.timed(lines)
+  script = samples.script_of(log)
+  at = samples.minute(Int(asked) % (log[log.size - 1].minutes + 1))
+  expected = true_counts(script, at)
+  with_tool(() => {
+    expect counts_in_snapshot(lines_of("at {at}", script)) == expected
+    rows = lines_of("timeline --to {at}", script)[1..]
+    expect counts_in_timeline(rows[rows.size - 1]) == expected
+    for row in rows {
+      from = time.parse(row.cut(' ').0) else panic("a row begins with a time")
+      expect counts_in_timeline(row) == true_counts(script, from)
+    }
   })
 }
 

@@ -93,7 +93,7 @@ fn Grouping.add_join(edit self, census: Census, move: Move, release: Release) {
     return
   }
 
-  if move.is_familiar or census.was_recently_held(release, move.at, @window) { return }
+  if census.was_recently_held(release, move.at, @window) or move.is_familiar { return }
 
   // A new host on a release that was replaced is a straggler from a stale image, unless that
   // release goes on to lead the fleet.

@@ -10,21 +10,35 @@ pub data Serving { release: Text, count: Int, hosts: List<Text> }
 pub data Silent { host: Text, last_release: Text }
 
 // Releases are listed from the most hosts to the fewest, and hosts by name.
-pub data Snapshot {
-  at: Timestamp,
-  live: Int,
-  releases: List<Serving>,
-  unknown: Int,
-  unknown_hosts: List<Silent>,
+pub type Snapshot {
+  pub readonly at: Timestamp,
+  pub readonly live: Int,
+  pub readonly releases: List<Serving>,
+  pub readonly unknown: Int,
+  pub readonly unknown_hosts: List<Silent>,
 }
+  // The counts by release plus unknown equal the live hosts.
+  claim @releases.sum(serving => serving.count) + @unknown == @live
 
-Snapshot is Json
+  // Each count is of just the hosts that are named with it.
+  claim @unknown == @unknown_hosts.size
+  claim every serving in @releases { serving.count == serving.hosts.size }
+
+pub Snapshot is Json
 
 pub fn Snapshot.of(journal: Journal, changes: [Change], at: Moment) -> Snapshot {
   fleet = Fleet.at(changes, at)
   var running = Map<messages.Release, List<Text>>(), silent = List<Silent>()
-  for host, state in fleet.states {
-    name = journal.host_name(host)
+  hosts = fleet.states.keys()
+  states = fleet.states.values()
+  for position, state in states {
+    invariant silent.size == states[..position].count(each => each is :silent(_))
+    invariant every release: messages.Release {
+      (running.get(release)?.size else 0)
+        == states[..position].count(each => each == :running(release))
+    }
+
+    name = journal.host_name(hosts[position])
     match state {
       :running(release) => running.get_or_insert(release, []).push(name)
       :silent(last) => silent.push(Silent { host: name, last_release: journal.release_name(last) })
@@ -49,6 +63,14 @@ pub fn Snapshot.of(journal: Journal, changes: [Change], at: Moment) -> Snapshot 
 const unknown_label = "unknown (silent)"
 
 pub fn Snapshot.describe(self, lists_hosts: Bool) -> Text {
+  heading = "At {@at}: {@live.with_noun("live host", "live hosts")}\n"
+  heading + unicode.format_table(@rows(lists_hosts), [:left, :right, :right])
+}
+
+fn Snapshot.rows(self, lists_hosts: Bool) -> List<List<Text>> {
+  // The numbers that are written in the second column add up to the live hosts.
+  claim result.sum(row => count_in(row)) == @live
+
   var rows = @releases.map(serving => @row(serving.release, serving.count, serving.hosts))
   if @unknown > 0 {
     names = @unknown_hosts.map(silent => "{silent.host} (last on {silent.last_release})")
@@ -59,8 +81,11 @@ pub fn Snapshot.describe(self, lists_hosts: Bool) -> Text {
     for edit row in rows { _ = row.pop() }
   }
 
-  heading = "At {@at}: {@live.with_noun("live host", "live hosts")}\n"
-  heading + unicode.format_table(rows, [:left, :right, :right])
+  rows
+}
+
+spec fn count_in(row: [Text]) -> Int {
+  if row.size > 1 { parsed_int(row[1]) else 0 } else { 0 }
 }
 
 fn Snapshot.row(self, label: Str, count: Int, hosts: [Text]) -> List<Text> {

@@ -9,9 +9,16 @@ import ./messages { Journal }
 pub data Share { release: Text, count: Int }
 
 // The mix from `at` until the next one. Releases are in the order in which the log first ran them.
-pub data Mix { at: Timestamp, live: Int, unknown: Int, releases: List<Share> }
+pub type Mix {
+  pub readonly at: Timestamp,
+  pub readonly live: Int,
+  pub readonly unknown: Int,
+  pub readonly releases: List<Share>,
+}
+  // The counts by release plus unknown equal the live hosts.
+  claim @releases.sum(share => share.count) + @unknown == @live
 
-Mix is Json
+pub Mix is Json
 
 fn Mix.of(journal: Journal, fleet: Fleet, at: Moment, ranks: Map<messages.Release, Int>) -> Mix {
   releases = fleet.counts.keys().sorted_by(release => ranks[release]).map(release => {
