@@ -25,6 +25,15 @@ fn state_after(before: State?, message: Message) -> State? {
   // A host's own report is always believed, and only a stop takes it out of the fleet.
   claim if message.kind != :stop { result == State.running(message.release) }
 
+  // A stop does take it out, unless the host is on another release, when it's ignored.
+  claim if message.kind == :stop {
+    if before is none or before?.release() == message.release {
+      result == State.stopped(message.release)
+    } else {
+      result is none
+    }
+  }
+
   if message.kind != :stop { return :running(message.release) }
   if before is some(state) and state.release() != message.release { return none }
   :stopped(message.release)
