@@ -50,10 +50,13 @@ fn count_out(edit counts: Map<Release, Int>, release: Release) {
 
 // The fleet after every change up to and including `moment`.
 pub fn Fleet.at(changes: [Change], moment: Moment) -> Fleet {
+  claim every host: Host {
+    result.states.get(host) == history.state_at(changes, host, moment)
+  }
+
   var fleet = Fleet.new()
   for change in changes {
-    if change.at > moment { break }
-    fleet.set(change.host, change.after)
+    if change.at <= moment { fleet.set(change.host, change.after) }
   }
 
   fleet

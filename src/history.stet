@@ -1,6 +1,8 @@
 // Works out each host's state over time from its messages.
 import ./messages { Host, Journal, Message, Release }
 
+part proofs/history
+
 // Each state holds the release that the host last named. A silent host is live, but nobody knows
 // what it's running.
 pub type State = running(Release) | silent(Release) | stopped(Release)
@@ -18,6 +20,45 @@ pub data Change { at: Moment, host: Host, before: State?, after: State, is_start
 
 // The changes are in time order.
 pub data History { changes: List<Change>, ignored_stops: Int }
+
+// The host's last message up to and including `at`, leaving out stops of a release that it isn't
+// on.
+pub spec fn last_word(log: [Message], host: Host, at: Moment) -> Message? {
+  last = try log.last()
+  earlier = last_word(log[..log.size - 1], host, at)
+  is_stray = last.kind == :stop and earlier is some(said) and said.release != last.release
+  if last.host == host and last.at <= at and not is_stray { last } else { earlier }
+}
+
+// The host's state by the log's own lines. This is rule 2 of NOTES.md.
+pub spec fn reported_state(log: [Message], silence: Duration, host: Host, at: Moment) -> State? {
+  said = try last_word(log, host, at)
+  if said.kind == :stop { return :stopped(said.release) }
+  if at - said.at < silence { :running(said.release) } else { :silent(said.release) }
+}
+
+// The host's state after every change up to and including `at`.
+pub spec fn state_at(changes: [Change], host: Host, at: Moment) -> State? {
+  last = try changes.last()
+  if last.host == host and last.at <= at { return last.after }
+  state_at(changes[..changes.size - 1], host, at)
+}
+
+pub spec fn latest_state(changes: [Change], host: Host) -> State? {
+  last = try changes.last()
+  if last.host == host { last.after } else { latest_state(changes[..changes.size - 1], host) }
+}
+
+// The changes are in time order, each begins where its host's last one ended, and a host only goes
+// silent on the release that it was running.
+pub spec fn is_consistent(changes: [Change]) -> Bool {
+  last = changes.last() else return true
+  earlier = changes[..changes.size - 1]
+  is_consistent(earlier)
+    and every change in earlier { change.at <= last.at }
+    and last.before == latest_state(earlier, last.host)
+    and (last.after is not :silent(_) or last.before == State.running(last.after.release()))
+}
 
 // Returns none for a stop of a release that the host isn't on. That's usually the old process,
 // ending after the new one has started, and it says nothing about the host.
@@ -49,47 +90,101 @@ type Replay {
   history: History = History { changes: [], ignored_stops: 0 },
 }
 
-fn Replay.hear(edit self, position: Int, message: Message) {
-  before = @hosts.get(message.host)?.state
-  after = state_after(before, message) else {
-    @history.ignored_stops += 1
-    return
+// Takes in the message that comes after those in `heard`.
+fn Replay.hear(edit self, heard: [Message], message: Message) {
+  proved require @follows(heard, message.at)
+  proved require every said in heard { said.at <= message.at }
+  proved require every position in @fresh_from..heard.size {
+    message.at - heard[position].at <= @silence
   }
 
-  @hosts[message.host] = Heard { state: after, position }
-  is_start = message.kind == :start
-  if is_start or before != after {
-    @history.changes.push(Change { at: message.at, host: message.host, before, after, is_start })
+  claim @follows(heard + [message], message.at) and @silence == old @silence
+
+  before = @hosts.get(message.host)?.state
+  if state_after(before, message) is some(after) {
+    @hosts[message.host] = Heard { state: after, position: heard.size }
+    is_start = message.kind == :start
+    if is_start or before != after {
+      @history.changes.push(Change { at: message.at, host: message.host, before, after, is_start })
+    }
+  } else {
+    @history.ignored_stops += 1
+  }
+
+  prove is_consistent(@history.changes)
+  prove every host: Host { @knows(heard + [message], host) } by {
+    prove (old self).knows(heard, host)
+  }
+
+  prove every host: Host {
+    every at: Moment { @agrees(heard + [message], host, at) }
+  } by {
+    prove (old self).knows(heard, host) and (old self).agrees(heard, host, at)
+    state_after_last_change(old @history.changes, host, at)
   }
 }
 
-// Silences the hosts whose last report goes stale before `limit`. Reports go stale in the order in
-// which they came, so the journal itself is the queue of timers.
-fn Replay.expire_before(edit self, heard: [Message], limit: Moment) {
-  while heard.get(@fresh_from) is some(message) and message.at + @silence < limit {
-    edit last = @hosts.get(message.host) else panic("a host's first message is never ignored")
-    if last.position == @fresh_from and last.state is :running(release) {
-      last.state = :silent(release)
-      @history.changes.push(Change {
-        at: message.at + @silence,
-        host: message.host,
-        before: :running(release),
-        after: :silent(release),
-      })
-    }
+// Silences the host of the oldest fresh message, unless it has spoken since.
+fn Replay.expire_oldest(edit self, heard: [Message], now: ProofOnly<Moment>) {
+  proved require @follows(heard, now) and messages.is_in_order(heard)
+  proved require @fresh_from < heard.size and now - heard[@fresh_from].at >= @silence
+  claim @follows(heard, now) and @silence == old @silence
 
-    @fresh_from += 1
+  message = heard[@fresh_from]
+  edit last = @hosts.get(message.host) else panic("a host's first message is never ignored")
+  if last.position == @fresh_from and last.state is :running(release) {
+    last.state = :silent(release)
+    @history.changes.push(Change {
+      at: message.at + @silence,
+      host: message.host,
+      before: :running(release),
+      after: :silent(release),
+    })
+  }
+
+  @fresh_from += 1
+}
+
+// Silences the hosts whose last report is too old by `now`. Reports go stale in the order in
+// which they came, so the journal itself is the queue of timers.
+fn Replay.expire(edit self, heard: [Message], now: Moment, older_than: Duration) {
+  proved require @follows(heard, now)
+    and messages.is_in_order(heard)
+    and older_than >= @silence - 1us
+  claim @follows(heard, now) and @silence == old @silence
+  claim every position in @fresh_from..heard.size { now - heard[position].at <= older_than }
+
+  while heard.get(@fresh_from) is some(message) and now - message.at > older_than {
+    @expire_oldest(heard, proof_only(now))
   }
 }
 
 // A host goes silent when it hasn't been heard from for `silence`. Time ends at the last message.
 pub fn replay(journal: Journal, silence: Duration) -> History {
-  var state = Replay { silence }
-  for position, message in journal.messages {
-    state.expire_before(journal.messages[..position], message.at)
-    state.hear(position, message)
+  require silence > 0s
+  claim is_consistent(result.changes)
+
+  // A host is on the release that it last reported, and is silent once that report is stale.
+  claim every host: Host {
+    every at: Moment {
+      if at <= journal.last_at() {
+        state_at(result.changes, host, at) == reported_state(journal.messages, silence, host, at)
+      }
+    }
   }
 
-  state.expire_before(journal.messages, journal.last_at() + 1us)
+  log = journal.messages
+  var state = Replay { silence }
+  for position, message in log {
+    invariant state.follows(log[..position], log[max(position - 1, 0)].at)
+
+    state.expire(log[..position], message.at, older_than: silence)
+    state.hear(log[..position], message)
+  }
+
+  // No more messages can come in the last instant, so a report that's just due goes stale too.
+  prove log[..log.size] == log
+  state.expire(log, journal.last_at(), older_than: silence - 1us)
+
   state.history
 }

@@ -47,6 +47,13 @@ pub fn Reader.add_line(edit self, line: [u8]) {
 // At least one message, in time order. Those with the same time are in the order they were read.
 pub type Journal { pub readonly messages: List<Message>, hosts: List<Text>, releases: List<Text> }
   where messages.size > 0
+  claim is_in_order(@messages)
+
+pub spec fn is_in_order(log: [Message]) -> Bool {
+  every later in 0..log.size {
+    every earlier in 0..later { log[earlier].at <= log[later].at }
+  }
+}
 
 // Returns none if no line held a message.
 pub fn Reader.finish(take self) -> Journal? {
