@@ -2,6 +2,8 @@
 import ./history { Change, State }
 import ./messages { Host, Release }
 
+part proofs/census
+
 // The hosts that report a release, and the silent ones that last did.
 pub data Headcount { running: Int = 0, silent: Int = 0 }
 
@@ -22,57 +24,135 @@ pub data Stay { host: Host, from: Moment, until: Moment?, silent_since: Moment? 
 
 // Both lists are in time order.
 type Record { levels: List<Level> = [], stays: List<Stay> = [] }
+  claim is_rising(@levels)
 
 pub type Census { records: Map<Release, Record> }
 
+spec fn states_at(changes: [Change], at: Moment) -> SpecMap<Host, State> {
+  claim every host: Host { result.get(host) == history.state_at(changes, host, at) }
+
+  last = changes.last() else return SpecMap<Host, State>()
+  earlier = states_at(changes[..changes.size - 1], at)
+  if last.at <= at { earlier.with_entry(last.host, last.after) } else { earlier }
+}
+
+// How many hosts are in the state, after every change up to and including `at`.
+pub spec fn hosts_in(changes: [Change], state: State, at: Moment) -> Int {
+  states_at(changes, at).entry_list().count(entry => entry.value == state)
+}
+
+// The headcount of the last level up to and including `at`.
+spec fn count_at(levels: [Level], at: Moment) -> Headcount {
+  last = levels.last() else return Headcount {}
+  if last.at <= at { last.count } else { count_at(levels[..levels.size - 1], at) }
+}
+
+spec fn Census.levels(self, release: Release) -> [Level] {
+  if @records.get(release) is some(record) { record.levels } else { [] }
+}
+
+pub spec fn Census.headcount(self, release: Release, at: Moment) -> Headcount {
+  count_at(@levels(release), at)
+}
+
+// Every headcount is a true count of the hosts' states.
+pub spec fn Census.is_true_to(self, changes: [Change]) -> Bool {
+  every release: Release {
+    every at: Moment {
+      @headcount(release, at).running == hosts_in(changes, :running(release), at)
+        and @headcount(release, at).silent == hosts_in(changes, :silent(release), at)
+    }
+  }
+}
+
 fn Record.count(edit self, at: Moment, state: State, by: Int) {
+  proved require every level in @levels { level.at <= at }
+  claim every level in @levels { level.at <= at }
+  claim every time: Moment {
+    count_at(@levels, time).running
+        == count_at(old @levels, time).running
+          + (if at <= time and state is :running(_) { by } else { 0 })
+      and count_at(@levels, time).silent
+        == count_at(old @levels, time).silent
+          + (if at <= time and state is not :running(_) { by } else { 0 })
+  }
+
   last = @levels.last()
   if last?.at != at {
     arrived_at = if last is some(level) and level.count.held() > 0 { level.arrived_at } else { at }
     @levels.push(Level { at, count: last?.count else Headcount {}, arrived_at })
   }
 
-  edit count = @levels[@levels.size - 1].count
-  if state is :running(_) { count.running += by } else { count.silent += by }
+  edit level = @levels[@levels.size - 1]
+  if state is :running(_) { level.count.running += by } else { level.count.silent += by }
+  if state is :running(_) and by > 0 { level.came_up += by }
+}
+
+// `open_stays` has the position of each live host's stay.
+fn Census.add(edit self, edit open_stays: Map<Host, Int>, change: Change) {
+  proved require @ends_by(change.at)
+  claim @ends_by(change.at)
+  claim every release: Release {
+    every at: Moment {
+      @headcount(release, at).running
+          == (old self).headcount(release, at).running + gain(change, :running(release), at)
+        and @headcount(release, at).silent
+          == (old self).headcount(release, at).silent + gain(change, :silent(release), at)
+    }
+  }
+
+  Change { at, host, after, .. } = change
+  var is_same_stay = false
+  if change.before is some(before) and before.is_live() {
+    edit record = @records[before.release()]
+    record.count(at, before, -1)
+    is_same_stay = after.is_live() and after.release() == before.release()
+    if not is_same_stay { record.stays[open_stays[host]].until = at }
+  }
+
+  edit record = @records.get_or_insert(after.release(), Record {})
+  if not after.is_live() { return }
+  record.count(at, after, 1)
+  if not is_same_stay {
+    open_stays[host] = record.stays.size
+    record.stays.push(Stay { host, from: at, until: none, silent_since: none })
+  }
+
+  record.stays[open_stays[host]].silent_since = if after is :silent(_) { at } else { none }
 }
 
 pub fn Census.of(changes: [Change]) -> Census {
-  var records = Map<Release, Record>(), open_stays = Map<Host, Int>()
-  for change in changes {
-    Change { at, host, after, .. } = change
-    var is_same_stay = false
-    if change.before is some(before) and before.is_live() {
-      edit record = records[before.release()]
-      record.count(at, before, -1)
-      is_same_stay = after.is_live() and after.release() == before.release()
-      if not is_same_stay { record.stays[open_stays[host]].until = at }
-    }
+  proved require history.is_consistent(changes)
+  claim result.is_true_to(changes)
 
-    edit record = records.get_or_insert(after.release(), Record {})
-    if not after.is_live() { continue }
-    record.count(at, after, 1)
-    if after is :running(_) { record.levels[record.levels.size - 1].came_up += 1 }
-    if not is_same_stay {
-      open_stays[host] = record.stays.size
-      record.stays.push(Stay { host, from: at, until: none, silent_since: none })
-    }
+  var census = Census { records: Map() }, open_stays = Map<Host, Int>()
+  for position, change in changes {
+    invariant census.is_true_to(changes[..position])
 
-    record.stays[open_stays[host]].silent_since = if after is :silent(_) { at } else { none }
+    census.add(edit open_stays, change)
+    proof one_more_change(changes, position)
   }
 
-  Census { records }
+  census
 }
 
 // The last moment before `at`. Times are kept to the microsecond.
 pub fn just_before(at: Moment) -> Moment { at - 1us }
 
 fn Census.level(self, release: Release, at: Moment) -> Level? {
+  claim (result?.count else Headcount {}) == @headcount(release, at)
+
   levels = @records[release].levels
-  levels.get(levels.partition_point(level => level.at <= at) - 1)
+  reached = levels.partition_point(level => level.at <= at)
+  proof level_in_force(levels, reached, at)
+  levels.get(reached - 1)
 }
 
 // The hosts on any of these releases, after every change up to and including `at`.
 pub fn Census.count(self, releases: [Release], at: Moment) -> Headcount {
+  claim result.running == releases.sum(release => @headcount(release, at).running)
+  claim result.silent == releases.sum(release => @headcount(release, at).silent)
+
   var total = Headcount {}
   for release in releases {
     if @level(release, at) is some(level) { total.add(level.count) }

@@ -35,7 +35,7 @@ spec fn Replay.agrees(self, heard: [Message], host: Host, at: Moment) -> Bool {
   (is_right or is_overdue) and (at < said.at or last_word(heard, host, at) == said)
 }
 
-proof fn state_after_last_change(changes: [Change], host: Host, at: Moment) {
+pub proof fn state_after_last_change(changes: [Change], host: Host, at: Moment) {
   claim if every change in changes { change.at <= at } {
     state_at(changes, host, at) == latest_state(changes, host)
   }
