@@ -55,6 +55,19 @@ pub spec fn Census.headcount(self, release: Release, at: Moment) -> Headcount {
   count_at(@levels(release), at)
 }
 
+// The live hosts on any of these releases.
+pub spec fn Census.held(self, releases: [Release], at: Moment) -> Int {
+  releases.sum(release => @headcount(release, at).running + @headcount(release, at).silent)
+}
+
+pub spec fn Census.is_never_negative(self) -> Bool {
+  every release: Release {
+    every at: Moment {
+      @headcount(release, at).running >= 0 and @headcount(release, at).silent >= 0
+    }
+  }
+}
+
 // Every headcount is a true count of the hosts' states.
 pub spec fn Census.is_true_to(self, changes: [Change]) -> Bool {
   every release: Release {
@@ -123,7 +136,7 @@ fn Census.add(edit self, edit open_stays: Map<Host, Int>, change: Change) {
 
 pub fn Census.of(changes: [Change]) -> Census {
   proved require history.is_consistent(changes)
-  claim result.is_true_to(changes)
+  claim result.is_true_to(changes) and result.is_never_negative()
 
   var census = Census { records: Map() }, open_stays = Map<Host, Int>()
   for position, change in changes {
@@ -178,16 +191,61 @@ pub fn Census.incumbent(self, at: Moment) -> Release? {
 // What happened to a release's headcount at one time. `by` is the net change.
 pub data Shift { at: Moment, release: Release, by: Headcount, came_up: Int }
 
+pub spec fn Shift.gain_by(self, at: Moment) -> Int {
+  if @at <= at { @by.running + @by.silent } else { 0 }
+}
+
 // The release's shifts from `from` to `to`, including both.
 pub fn Census.shifts(self, release: Release, from: Moment, to: Moment) -> List<Shift> {
+  claim every shift in result { shift.release == release and from <= shift.at <= to }
+  claim every at: Moment {
+    if from <= at <= to {
+      @held([release], just_before(from)) + result.sum(shift => shift.gain_by(at))
+        == @held([release], at)
+    }
+  }
+
   levels = @records[release].levels
+  first = levels.partition_point(level => level.at < from)
+  end = max(first, levels.partition_point(level => level.at <= to))
   var shifts = List<Shift>(), before = @count([release], just_before(from))
-  for level in levels[levels.partition_point(each => each.at < from)..] {
-    Level { at, count, came_up, .. } = level
-    if at > to { break }
+  spec start = before.running + before.silent
+  prove start == @held([release], just_before(from))
+  prove every at: Moment {
+    if from <= at and (first == levels.size or at < levels[first].at) {
+      count_at(levels, at) == before
+    }
+  } by {
+    level_in_force(levels, first, at)
+    level_in_force(levels, first, just_before(from))
+  }
+
+  for position in first..end {
+    invariant every shift in shifts { shift.release == release and from <= shift.at <= to }
+    invariant every at: Moment {
+      if position == first or levels[position - 1].at <= at {
+        start + shifts.sum(shift => shift.gain_by(at)) == before.running + before.silent
+      }
+    }
+
+    invariant every at: Moment {
+      if from <= at and (position == levels.size or at < levels[position].at) {
+        start + shifts.sum(shift => shift.gain_by(at))
+          == count_at(levels, at).running + count_at(levels, at).silent
+      }
+    }
+
+    Level { at, count, came_up, .. } = levels[position]
     by = Headcount { running: count.running - before.running, silent: count.silent - before.silent }
     shifts.push(Shift { at, release, by, came_up })
     before = count
+    prove every time: Moment {
+      if at <= time and (position + 1 == levels.size or time < levels[position + 1].at) {
+        count_at(levels, time) == count
+      }
+    } by {
+      level_in_force(levels, position + 1, time)
+    }
   }
 
   shifts
@@ -207,8 +265,14 @@ pub fn Census.held_since(self, release: Release, at: Moment) -> Moment? {
 
 // The first time, at or after `from`, at which some host is running the release.
 pub fn Census.next_running(self, release: Release, from: Moment) -> Moment? {
+  claim if result is some(at) { from <= at and @headcount(release, at).running > 0 }
+
   if @count([release], from).running > 0 { return from }
   levels = @records[release].levels
+  prove every position, level in levels { count_at(levels, level.at) == level.count } by {
+    level_in_force(levels, position + 1, level.at)
+  }
+
   later = levels[levels.partition_point(level => level.at <= from)..]
   later.first_where(level => level.count.running > 0)?.at
 }

@@ -28,13 +28,7 @@ pub data Evidence {
 
 pub fn judge(evidence: Evidence, limits: Limits) -> Verdict {
   // A rollout isn't complete while any host reports a replaced release, or is silent on one.
-  claim if result.outcome == :complete {
-    any first in 0..evidence.phases.size {
-      evidence.phases[first].at <= result.since and every later in first..evidence.phases.size {
-        evidence.phases[later].replaced.running == 0 and evidence.phases[later].replaced.silent == 0
-      }
-    }
-  }
+  claim if result.outcome == :complete { course.is_clear_by(evidence.phases, result.since) }
 
   Evidence { phases, last_step, .. } = evidence
   went_back = not last_step.action.is_forward
