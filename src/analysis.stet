@@ -1,9 +1,9 @@
 // Puts the stages together: from a journal to an account of each rollout.
-import ./census { Census }
+import ./census { Census, nobody_if_none_held }
 import ./course { Course, Overlap }
-import ./history
+import ./history { Change, History }
 import ./limits { Limits }
-import ./messages { Journal, Release }
+import ./messages { Host, Journal, Release }
 import ./moves { Move }
 import ./outcomes { Evidence, Verdict }
 import ./rollouts { Rollout }
@@ -24,38 +24,103 @@ pub data Routine { restarts: Int, joined: Int, left: Int }
 
 pub data Analysis { accounts: List<Account>, routine: Routine, ignored_stops: Int }
 
+// By the log's own lines, the host is live and its last report names the release.
+spec fn reports(journal: Journal, host: Host, release: Release, at: Moment) -> Bool {
+  history.last_word(journal.messages, host, at) is some(said)
+    and said.kind != :stop
+    and said.release == release
+}
+
 pub fn analyze(journal: Journal, limits: Limits) -> Analysis {
-  history = history.replay(journal, limits.silence)
-  census = Census.of(history.changes)
-  moves = moves.find(history.changes, journal.first_at() + limits.silence, limits.window)
-  all = rollouts.group(history.changes, moves, census, limits.window)
+  // A rollout isn't complete while any host reports a release that it replaced, or is silent on
+  // one, until that release is brought back.
+  claim every account in result.accounts {
+    every release in account.rollout.replaces {
+      every at: Moment {
+        if account.says_gone(release, at, journal.last_at()) {
+          every host: Host { not reports(journal, host, release, at) }
+        }
+      }
+    }
+  }
+
+  History { changes, ignored_stops } = history.replay(journal, limits.silence)
+  census = Census.of(changes)
+  moves = moves.find(changes, journal.first_at() + limits.silence, limits.window)
+  all = rollouts.group(changes, moves, census, limits.window)
   log_end = journal.last_at()
   takeovers = Takeovers.of(all, census, log_end)
-  accounts = all.map(rollout => {
-    course = Course.of(rollout, census, log_end, limits.window)
-    waves = waves.find(rollout, course, census, log_end, limits)
-    evidence = Evidence {
-      phases: course.phases,
-      last_step: rollout.last_step(),
-      takeover: takeovers.after(rollout, rollout.last_step().at),
-      is_only_trial: waves.size == 1 and waves[0].is_trial,
-      log_end,
+  counted: ProofOnly<List<Change>> = proof_only(changes)
+  accounts = all.map(rollout => Account.of(rollout, census, takeovers, log_end, limits, counted))
+  Analysis { accounts, routine: Routine.of(moves, all), ignored_stops }
+}
+
+// Whether the rollout is said to be complete at `at`, and still answers for this replaced release.
+spec fn Account.says_gone(self, release: Release, at: Moment, log_end: Moment) -> Bool {
+  @verdict.outcome == :complete
+    and @verdict.since <= at <= log_end
+    and not (@rollout.brought_back.get(release) is some(back) and back <= at)
+}
+
+spec fn Account.is_true_to(self, changes: [Change], log_end: Moment) -> Bool {
+  every release in @rollout.replaces {
+    every at: Moment {
+      every host: Host {
+        not (@says_gone(release, at, log_end) and history.has_release(changes, host, release, at))
+      }
     }
+  }
+}
 
-    var verdict =
-      pool_reversal(rollout, evidence, takeovers, limits) else outcomes.judge(evidence, limits)
+fn Account.of(
+  rollout: Rollout,
+  census: Census,
+  takeovers: Takeovers,
+  log_end: Moment,
+  limits: Limits,
+  changes: ProofOnly<List<Change>>,
+) -> Account {
+  proved require history.is_consistent(changes) and census.is_true_to(changes)
+  proved require census.is_never_negative() and census.marks_arrivals(changes)
+  claim identical(result.rollout, rollout) and result.is_true_to(changes, log_end)
 
-    // The course ends when the rollout is closed, but a later host can still take completion away.
-    looks_finished = verdict.outcome is :complete | :unconfirmed
-    if looks_finished and stragglers.has_latecomer(rollout, census, log_end) {
-      verdict = evidence.superseded() else panic("closing a rollout is a takeover")
+  course = Course.of(rollout, census, log_end, limits.window)
+  waves = waves.find(rollout, course, census, log_end, limits)
+  evidence = Evidence {
+    phases: course.phases,
+    last_step: rollout.last_step(),
+    takeover: takeovers.after(rollout, rollout.last_step().at),
+    is_only_trial: waves.size == 1 and waves[0].is_trial,
+    log_end,
+  }
+
+  var verdict =
+    pool_reversal(rollout, evidence, takeovers, limits) else outcomes.judge(evidence, limits)
+
+  // The course ends when the rollout is closed, but a later host can still take completion away.
+  looks_finished = verdict.outcome is :complete | :unconfirmed
+  if looks_finished and stragglers.has_latecomer(rollout, census, log_end) {
+    verdict = evidence.superseded() else panic("closing a rollout is a takeover")
+  }
+
+  stragglers = stragglers.find(rollout, verdict.outcome, evidence, census)
+  account = Account { rollout, waves, verdict, overlap: course.overlap(), stragglers }
+
+  spec watched_to = max(rollout.began(), rollout.last_moment(log_end))
+  prove every release in rollout.replaces {
+    every at: Moment {
+      every host: Host {
+        if account.says_gone(release, at, log_end) {
+          not history.has_release(changes, host, release, at)
+        }
+      }
     }
+  } by {
+    nobody_if_none_held(census, changes, rollout.replaces, release, host, min(at, watched_to))
+    history.stays_without(changes, host, release, min(at, watched_to), at)
+  }
 
-    stragglers = stragglers.find(rollout, verdict.outcome, evidence, census)
-    Account { rollout, waves, verdict, overlap: course.overlap(), stragglers }
-  })
-
-  Analysis { accounts, routine: Routine.of(moves, all), ignored_stops: history.ignored_stops }
+  account
 }
 
 // A pool that goes back on a rollout reverses it, even if another rollout had begun to take over.

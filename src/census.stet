@@ -17,7 +17,7 @@ pub fn Headcount.add(edit self, other: Headcount) {
 
 // A release's headcount from `at` until its next level, and how many hosts came up on it at `at`.
 // It has had hosts without a break since `arrived_at`.
-data Level { at: Moment, count: Headcount, arrived_at: Moment, came_up: Int = 0 }
+data Level { at: Moment, count: Headcount, arrived_at: Moment, came_up: Size = 0 }
 
 // An unbroken time for which a live host's last report named one release.
 pub data Stay { host: Host, from: Moment, until: Moment?, silent_since: Moment? }
@@ -78,9 +78,21 @@ pub spec fn Census.is_true_to(self, changes: [Change]) -> Bool {
   }
 }
 
+// Each time that a host came up on a release is marked in that release's levels.
+pub spec fn Census.marks_arrivals(self, changes: [Change]) -> Bool {
+  every change in changes {
+    if change.after is :running(release) { came_up_at(@levels(release), change.at) }
+  }
+}
+
 fn Record.count(edit self, at: Moment, state: State, by: Int) {
   proved require every level in @levels { level.at <= at }
   claim every level in @levels { level.at <= at }
+  claim if state is :running(_) and by > 0 { came_up_at(@levels, at) }
+  claim every time: Moment {
+    if came_up_at(old @levels, time) { came_up_at(@levels, time) }
+  }
+
   claim every time: Moment {
     count_at(@levels, time).running
         == count_at(old @levels, time).running
@@ -105,6 +117,13 @@ fn Record.count(edit self, at: Moment, state: State, by: Int) {
 fn Census.add(edit self, edit open_stays: Map<Host, Int>, change: Change) {
   proved require @ends_by(change.at)
   claim @ends_by(change.at)
+  claim if change.after is :running(release) { came_up_at(@levels(release), change.at) }
+  claim every release: Release {
+    every at: Moment {
+      if came_up_at((old self).levels(release), at) { came_up_at(@levels(release), at) }
+    }
+  }
+
   claim every release: Release {
     every at: Moment {
       @headcount(release, at).running
@@ -136,7 +155,7 @@ fn Census.add(edit self, edit open_stays: Map<Host, Int>, change: Change) {
 
 pub fn Census.of(changes: [Change]) -> Census {
   proved require history.is_consistent(changes)
-  claim result.is_true_to(changes) and result.is_never_negative()
+  claim result.is_true_to(changes) and result.is_never_negative() and result.marks_arrivals(changes)
 
   var census = Census { records: Map() }, open_stays = Map<Host, Int>()
   for position, change in changes {
@@ -279,6 +298,8 @@ pub fn Census.next_running(self, release: Release, from: Moment) -> Moment? {
 
 // Whether any host came up on the release from `from` to `to`, including both.
 pub fn Census.has_come_up(self, release: Release, from: Moment, to: Moment) -> Bool {
+  claim result or every at: Moment { not (from <= at <= to and came_up_at(@levels(release), at)) }
+
   levels = @records[release].levels
   later = levels[levels.partition_point(level => level.at < from)..]
   later.first_where(level => level.came_up > 0) is some(next) and next.at <= to

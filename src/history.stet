@@ -44,6 +44,10 @@ pub spec fn state_at(changes: [Change], host: Host, at: Moment) -> State? {
   state_at(changes[..changes.size - 1], host, at)
 }
 
+pub spec fn has_release(changes: [Change], host: Host, release: Release, at: Moment) -> Bool {
+  state_at(changes, host, at) is some(:running(held) | :silent(held)) and held == release
+}
+
 pub spec fn latest_state(changes: [Change], host: Host) -> State? {
   last = try changes.last()
   if last.host == host { last.after } else { latest_state(changes[..changes.size - 1], host) }

@@ -7,6 +7,10 @@ spec fn is_rising(levels: [Level]) -> Bool {
   }
 }
 
+spec fn came_up_at(levels: [Level], at: Moment) -> Bool {
+  any level in levels { level.at == at and level.came_up > 0 }
+}
+
 spec fn Census.ends_by(self, at: Moment) -> Bool {
   every release: Release {
     every level in @levels(release) { level.at <= at }
@@ -59,4 +63,18 @@ proof fn level_in_force(levels: [Level], size: Int, at: Moment) {
   claim count_at(levels, at) == if size == 0 { Headcount {} } else { levels[size - 1].count }
 
   if size < levels.size { level_in_force(levels[..levels.size - 1], size, at) }
+}
+
+pub proof fn nobody_if_none_held(
+  census: Census,
+  changes: [Change],
+  releases: [Release],
+  release: Release,
+  host: Host,
+  at: Moment,
+) {
+  require census.is_true_to(changes), releases.has(release), census.held(releases, at) <= 0
+  claim not history.has_release(changes, host, release, at)
+
+  prove census.headcount(release, at).running + census.headcount(release, at).silent == 0
 }

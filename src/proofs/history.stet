@@ -40,3 +40,24 @@ pub proof fn state_after_last_change(changes: [Change], host: Host, at: Moment) 
     state_at(changes, host, at) == latest_state(changes, host)
   }
 }
+
+// A host can only get a release by coming up on it.
+pub proof fn stays_without(
+  changes: [Change],
+  host: Host,
+  release: Release,
+  from: Moment,
+  to: Moment,
+) {
+  require is_consistent(changes), from <= to
+  require every change in changes {
+    not (from < change.at <= to and change.after == :running(release))
+  }
+
+  claim if has_release(changes, host, release, to) { has_release(changes, host, release, from) }
+
+  if changes.size > 0 {
+    stays_without(changes[..changes.size - 1], host, release, from, to)
+    state_after_last_change(changes[..changes.size - 1], host, to)
+  }
+}
