@@ -44,6 +44,9 @@ pub fn analyze(journal: Journal, limits: Limits) -> Analysis {
     }
   }
 
+  // And it only counts as brought back once a later rollout of it has begun.
+  claim rollouts.returns_are_real(result.accounts.map(account => account.rollout))
+
   History { changes, ignored_stops } = history.replay(journal, limits.silence)
   census = Census.of(changes)
   moves = moves.find(changes, journal.first_at() + limits.silence, limits.window)

@@ -52,6 +52,27 @@ type Grouping {
   open: Map<Release, Int> = Map(),  // The position of the rollout of each release, until it closes.
   replacers: Map<Release, List<Int>> = Map(),  // For each replaced release, who it would close.
 }
+  claim every rollout in @rollouts { rollout.steps.size > 0 }
+  claim returns_are_real(@rollouts)
+  claim every _, positions in @replacers {
+    every position in positions { position < @rollouts.size }
+  }
+
+// Whether one of the rollouts after `position` began to bring in the release at `at`.
+pub spec fn begins_after(all: [Rollout], position: Int, release: Release, at: Moment) -> Bool {
+  any later in 0..all.size {
+    position < later and all[later].release == release and all[later].steps.first()?.at == at
+  }
+}
+
+// A release only counts as brought back from the moment that a later rollout of it begins.
+pub spec fn returns_are_real(all: [Rollout]) -> Bool {
+  every position, rollout in all {
+    every release: Release {
+      if rollout.brought_back.get(release) is some(at) { begins_after(all, position, release, at) }
+    }
+  }
+}
 
 fn Grouping.add(edit self, census: Census, move: Move) {
   // A restart neither begins a rollout nor changes one.
@@ -78,10 +99,11 @@ fn Grouping.add(edit self, census: Census, move: Move) {
 fn Grouping.add_replacement(edit self, census: Census, move: Move, from: Release, to: Release) {
   if @undone_by(from, to) is some(undone) { return @rollouts[undone].record(move, :reverted) }
 
-  position = @under_way(census, to, move.at) else @begin(to, move.at)
+  under_way = @under_way(census, to, move.at)
+  if under_way is some(ongoing) { @rollouts[ongoing].record(move, :replaced) }
+  position = under_way else @begin(to, move, :replaced)
   @note_replaced(position, from)
   @rollouts[position].has_replaced = true
-  @rollouts[position].record(move, :replaced)
 }
 
 // A host that replaces nobody is growth, unless it brings a new release to run beside the old, as a
@@ -106,9 +128,8 @@ fn Grouping.add_join(edit self, census: Census, move: Move, release: Release) {
     return
   }
 
-  position = @begin(release, move.at)
+  position = @begin(release, move, :added)
   @note_replaced(position, incumbent)
-  @rollouts[position].record(move, :added)
 }
 
 // Whether the new release has only been added, and the old ones are still at least as many.
@@ -139,17 +160,25 @@ fn Grouping.under_way(self, census: Census, release: Release, at: Moment) -> Int
   if is_active or census.was_recently_held(release, at, @window) { position } else { none }
 }
 
-// Returns the new rollout's position. The caller records its first step.
-fn Grouping.begin(edit self, release: Release, at: Moment) -> Int {
-  if @open.get(release) is some(attempt) { @close(attempt, at) }
-  for replacer in @replacers.swap_remove(release) else [] {
-    @rollouts[replacer].brought_back[release] = at
-    @close(replacer, at)
+// Begins a rollout with the move as its first step, and returns its position.
+fn Grouping.begin(edit self, release: Release, move: Move, action: Action) -> Int {
+  replacers = @replacers.swap_remove(release) else []
+  position = @rollouts.size
+  var rollout = Rollout { release, replaces: [], steps: [] }
+  rollout.record(move, action)
+  @rollouts.push(rollout)
+
+  if @open.get(release) is some(attempt) { @close(attempt, move.at) }
+  for replacer in replacers {
+    invariant @rollouts[position].release == release
+      and @rollouts[position].steps.first()?.at == move.at
+
+    @rollouts[replacer].brought_back[release] = move.at
+    @close(replacer, move.at)
   }
 
-  @open[release] = @rollouts.size
-  @rollouts.push(Rollout { release, replaces: [], steps: [] })
-  @rollouts.size - 1
+  @open[release] = position
+  position
 }
 
 fn Grouping.close(edit self, position: Int, at: Moment) {
@@ -167,6 +196,8 @@ fn Grouping.note_replaced(edit self, position: Int, release: Release) {
 
 // Returns the rollouts in the order in which they began.
 pub fn group(changes: [Change], moves: [Move], census: Census, window: Duration) -> List<Rollout> {
+  claim returns_are_real(result)
+
   var grouping = Grouping { window, winners: leads.winning_arrivals(changes, census, window) }
   for move in moves { grouping.add(census, move) }
   grouping.rollouts
