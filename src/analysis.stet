@@ -47,10 +47,31 @@ pub fn analyze(journal: Journal, limits: Limits) -> Analysis {
   // And it only counts as brought back once a later rollout of it has begun.
   claim rollouts.returns_are_real(result.accounts.map(account => account.rollout))
 
+  // Unless a rollout begins with a replacement, no host had its release just before it.
+  claim every account in result.accounts {
+    every at: Moment {
+      if account.rollout.is_added_after(at) and at <= journal.last_at() {
+        every host: Host { not reports(journal, host, account.rollout.release, at) }
+      }
+    }
+  }
+
   History { changes, ignored_stops } = history.replay(journal, limits.silence)
   census = Census.of(changes)
   moves = moves.find(changes, journal.first_at() + limits.silence, limits.window)
   all = rollouts.group(changes, moves, census, limits.window)
+  prove every rollout in all {
+    every at: Moment {
+      every host: Host {
+        if rollout.is_added_after(at) {
+          not history.has_release(changes, host, rollout.release, at)
+        }
+      }
+    }
+  } by {
+    nobody_if_none_held(census, changes, [rollout.release], rollout.release, host, at)
+  }
+
   log_end = journal.last_at()
   takeovers = Takeovers.of(all, census, log_end)
   counted: ProofOnly<List<Change>> = proof_only(changes)

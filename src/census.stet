@@ -195,6 +195,8 @@ pub fn Census.count(self, releases: [Release], at: Moment) -> Headcount {
 
 // Whether any host had the release at some time in the `window` before `at`.
 pub fn Census.was_recently_held(self, release: Release, at: Moment, window: Duration) -> Bool {
+  claim if @held([release], just_before(at)) > 0 { result }
+
   level = @level(release, just_before(at)) else return false
   level.count.held() > 0 or at - level.at <= window
 }

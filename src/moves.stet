@@ -27,7 +27,33 @@ fn answers_roll_call(change: Change, roll_call_end: Moment) -> Bool {
   change.before is none and not change.is_start and change.at <= roll_call_end
 }
 
+// If the move is a join, it's familiar wherever a host that had yet to report was on its release.
+pub spec fn heeds_roll_call(
+  move: Move,
+  changes: [Change],
+  roll_call_end: Moment,
+  window: Duration,
+) -> Bool {
+  move.is_familiar or every change in changes {
+    not (change.before is none
+      and not change.is_start
+      and change.at <= roll_call_end
+      and move.kind == :join(change.after.release())
+      and move.at - change.at <= window)
+  }
+}
+
+spec fn Sightings.has_roll_call(self, changes: [Change], roll_call_end: Moment) -> Bool {
+  every change in changes {
+    if answers_roll_call(change, roll_call_end) {
+      @latest.get(change.after.release()) is some(seen) and seen >= change.at
+    }
+  }
+}
+
 fn Sightings.of_roll_call(changes: [Change], roll_call_end: Moment) -> Sightings {
+  claim result.has_roll_call(changes, roll_call_end)
+
   var sightings = Sightings { latest: Map() }
   for change in changes {
     if answers_roll_call(change, roll_call_end) { sightings.add(change.after.release(), change.at) }
@@ -58,9 +84,17 @@ fn comeback(last: Release, release: Release, away: Duration, window: Duration) -
 
 // The moves that each host makes by itself. A stop is a leave until the host's return explains it.
 fn own_moves(changes: [Change], roll_call_end: Moment, window: Duration) -> List<Move> {
+  require window > 0s
+  claim every move in result { heeds_roll_call(move, changes, roll_call_end, window) }
+
   var moves = List<Move?>(), leaves = Map<messages.Host, (Int, Moment)>()
   var sightings = Sightings.of_roll_call(changes, roll_call_end)
   for change in changes {
+    invariant sightings.has_roll_call(changes, roll_call_end)
+    invariant every entry in moves {
+      if entry is some(move) { heeds_roll_call(move, changes, roll_call_end, window) }
+    }
+
     at = change.at
     match (change.before, change.after) {
       (_, :silent(_)) => {}
@@ -168,6 +202,8 @@ fn Traffic.has_any(self, from: Release, to: Release, after: Moment, before: Mome
 // Returns the moves in time order. A host whose first message isn't a start, and is no later than
 // `roll_call_end`, was running before the log began, and so didn't join.
 pub fn find(changes: [Change], roll_call_end: Moment, window: Duration) -> List<Move> {
+  claim every move in result { heeds_roll_call(move, changes, roll_call_end, window) }
+
   var moves = own_moves(changes, roll_call_end, window), paired = Set<Int>(), explained = Set<Int>()
 
   // Close pairs go first, so that an autoscaler's earlier move can't steal half of a real swap.

@@ -74,6 +74,23 @@ pub spec fn returns_are_real(all: [Rollout]) -> Bool {
   }
 }
 
+// A rollout begins with a replacement, or with a host on a release that wasn't running.
+pub spec fn Rollout.is_begun_by(self, move: Move, census: Census) -> Bool {
+  first = @steps.first() else return false
+  first.at == move.at and match move.kind {
+    :replace(_, to) => to == @release and first.action == :replaced
+    :join(release) => release == @release
+      and not move.is_familiar
+      and census.held([release], just_before(move.at)) <= 0
+    :restart(_) | :leave(_) => false
+  }
+}
+
+// Whether `at` is the last moment before the rollout began, and it began without replacing a host.
+pub spec fn Rollout.is_added_after(self, at: Moment) -> Bool {
+  @steps.first() is some(first) and first.action != :replaced and at == first.at - 1us
+}
+
 fn Grouping.add(edit self, census: Census, move: Move) {
   // A restart neither begins a rollout nor changes one.
   claim if move.kind is :restart(_) { identical(self, old self) }
@@ -83,6 +100,14 @@ fn Grouping.add(edit self, census: Census, move: Move) {
   claim if move.kind is :join(_) and move.is_familiar { @rollouts.size == old @rollouts.size }
   claim if move.kind is :join(release) and census.was_recently_held(release, move.at, @window) {
     @rollouts.size == old @rollouts.size
+  }
+
+  claim every position, rollout in @rollouts {
+    if (old @rollouts).get(position) is some(was) {
+      rollout.release == was.release and rollout.steps.first() == was.steps.first()
+    } else {
+      rollout.is_begun_by(move, census)
+    }
   }
 
   match move.kind {
@@ -197,6 +222,9 @@ fn Grouping.note_replaced(edit self, position: Int, release: Release) {
 // Returns the rollouts in the order in which they began.
 pub fn group(changes: [Change], moves: [Move], census: Census, window: Duration) -> List<Rollout> {
   claim returns_are_real(result)
+  claim every rollout in result {
+    any move in moves { rollout.is_begun_by(move, census) }
+  }
 
   var grouping = Grouping { window, winners: leads.winning_arrivals(changes, census, window) }
   for move in moves { grouping.add(census, move) }
