@@ -21,20 +21,42 @@ fn Wave.takes(self, step: Step, gap: Duration) -> Bool {
   step.action.is_forward == @is_forward and step.began - @ended < gap
 }
 
+spec fn are_in_order(waves: [Wave]) -> Bool {
+  every later in 0..waves.size {
+    every earlier in 0..later { waves[earlier].began <= waves[later].began }
+  }
+}
+
+// No wave is under way during a pause.
+spec fn pauses_are_quiet(waves: [Wave]) -> Bool {
+  every wave in waves {
+    if wave.pause is some(pause) {
+      every other in waves {
+        other.ended <= wave.ended or other.began - wave.ended >= pause
+      }
+    }
+  }
+}
+
 fn split(steps: [Step], gap: Duration) -> List<Wave> {
   // Every step is counted in exactly one wave.
   claim result.sum(wave => wave.swapped + wave.beside) == steps.size
+  claim are_in_order(result) and every wave in result { wave.pause is none }
 
   // Steps are dated by the new release's start, but a swap may have begun well before that.
   var in_order = copy steps, waves = List<Wave>()
   in_order.sort_by_int(step => step.began.micros())
-  for step in in_order {
+  for position, step in in_order {
+    invariant are_in_order(waves)
+    invariant every wave in waves {
+      position == in_order.size or wave.began <= in_order[position].began
+    }
+
     if not (waves.last() is some(last) and last.takes(step, gap)) {
       waves.push(Wave { began: step.began, ended: step.ended, is_forward: step.action.is_forward })
     }
 
     edit wave = waves[waves.size - 1]
-    wave.began = min(wave.began, step.began)
     wave.ended = max(wave.ended, step.ended)
     match step.action {
       :replaced | :reverted => wave.swapped += 1
@@ -78,8 +100,13 @@ pub fn find(
   log_end: Moment,
   limits: Limits,
 ) -> List<Wave> {
+  claim are_in_order(result) and pauses_are_quiet(result)
+
   var waves = split(rollout.steps, limits.wave_gap), last_to_end = 0
   for position in 0..waves.size {
+    invariant are_in_order(waves) and pauses_are_quiet(waves)
+    invariant every earlier in 0..position { waves[earlier].ended <= waves[last_to_end].ended }
+
     quiet_from = waves[last_to_end].ended
     Wave { began, ended, .. } = waves[position]
     if quiet_from < began and is_paused(rollout, course, census, quiet_from, began, limits) {
