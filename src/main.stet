@@ -73,6 +73,9 @@ fn check_overlaps_log(journal: Journal, from: Moment, to: Moment) {
 }
 
 fn answer(options: Options) -> Text {
+  // There's no answer if any line was refused.
+  claim if succeeds { messages.Reader.add_line never failed }
+
   match options.command {
     :rollouts(files, Grouping { window, wave_gap, pause, trial }) => {
       journal = read_journal(files)

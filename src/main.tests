@@ -378,6 +378,21 @@ test "a time that the log doesn't cover gets no answer" with scenarios {
   })
 }
 
+test "a bad line is named wherever it is, even past the time that's asked for" (
+  lines: List<samples.Line>,
+  place: u8,
+) with scenarios {
+  var log = log_text(samples.script_of(samples.timed(lines))).lines().map(line => copy line)
+  position = Int(place) % (log.size + 1)
+  log.insert(position, "2030-01-01T00:00:00Z a crash v1")
+  with_tool(() => {
+    expect run_command("at 2027-01-05T12:00:00Z", input: log.join("\n")) == refusal(
+      1,
+      "standard input:{position + 1}: expected start, stop or heartbeat after the host",
+    )
+  })
+}
+
 test "a log that can't be read gets no answer" with scenarios {
   command = each("rollouts", "timeline", "at 2027-01-05T12:00:00Z")
   with_tool(() => {

@@ -33,6 +33,15 @@ pub type Reader { messages: List<Message>, hosts: Names, releases: Names }
 pub fn Reader.new() -> Reader { Reader { messages: [], hosts: Names {}, releases: Names {} } }
 
 pub fn Reader.add_line(edit self, line: [u8]) {
+  // A line is refused or adds one message, unless it's blank or a comment.
+  claim (old @messages).is_prefix_of(@messages)
+  claim if succeeds {
+    line.utf8() is some(text)
+      and @messages.size
+        == old @messages.size
+          + (if text.is_blank() or text.trim_start().starts_with("#") { 0 } else { 1 })
+  }
+
   text = line.utf8() else fail Problem.not_utf8
   if text.is_blank() or text.trim_start().starts_with("#") { return }
   [time_word, host_name, kind_word, release_name] =
@@ -57,6 +66,12 @@ pub spec fn is_in_order(log: [Message]) -> Bool {
 
 // Returns none if no line held a message.
 pub fn Reader.finish(take self) -> Journal? {
+  claim if result is some(journal) {
+    is_permutation(journal.messages, old @messages)
+  } else {
+    (old @messages).is_empty()
+  }
+
   var messages = take @messages
   messages.sort_by_int(message => message.at.micros())
   if messages.is_empty() { return none }
