@@ -50,9 +50,22 @@ pub fn mixes(journal: Journal, changes: [Change], from: Moment, to: Moment) -> L
 pub fn describe(mixes: [Mix]) -> Text {
   var rows: List<List<Text>> = [["TIME", "LIVE", "UNKNOWN", "RELEASES"]]
   for mix in mixes {
-    shares = mix.releases.map(share => "{share.release}: {share.count}")
-    rows.push(["{mix.at}", "{mix.live}", "{mix.unknown}", shares.join(", ")])
+    (live, unknown, shares) = mix.cells()
+    rows.push(["{mix.at}", live, unknown, shares.join(", ")])
   }
 
   unicode.format_table(rows, [:left, :right, :right])
+}
+
+// The live hosts, the unknown ones, and each release with its count.
+fn Mix.cells(self) -> (Text, Text, List<Text>) {
+  // The numbers add up as they're written.
+  claim result.2.sum(share => last_number(share)) + last_number(result.1) == last_number(result.0)
+
+  prove every share in @releases { last_number("{share.release}: {share.count}") == share.count }
+  ("{@live}", "{@unknown}", @releases.map(share => "{share.release}: {share.count}"))
+}
+
+spec fn last_number(text: [u8]) -> Int {
+  parsed_int(text[(text.find_last_where(byte => byte == ' ') else -1) + 1..]) else 0
 }
