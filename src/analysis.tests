@@ -90,6 +90,12 @@ test "bringing an old release back on purpose leaves its replacement complete" {
     == ["complete 10", "complete 50", "complete 90"]
 }
 
+test "going back from a second trial leaves the rollout before the trials as it was" {
+  script = "10 a,b,c start v2; 50 a start v3; 90 a start v4; 130 a start v2"
+  expect outcomes_of(script) == ["complete 10", "superseded 90", "complete 90", "complete 130"]
+  expect outcomes_of("{script}; 200 a,b,c start v4")[0] == "complete 10"
+}
+
 test "a pool that goes back one release reverses its rollout, though the next had been tried" {
   script = "10 a,b,c start v2; 50 a start v3; 100 d,e,f start v1; 160 a stop v3; 160 b,c stop v2"
   expect outcomes_of(script) == ["reversed 160", "abandoned 160"]
