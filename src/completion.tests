@@ -62,3 +62,21 @@ test "once a rollout is unconfirmed, every host on a release that it replaced is
     }
   }
 }
+
+// Whatever follows is built on v2, since it's the only release that's left.
+test "a finished rollout's story doesn't change unless the release that it replaced is back" (
+  lines: List<samples.Line>,
+) {
+  finished = "0 a,b,c,d start v1; 10 a,b,c,d start v2"
+  var script = copy finished, minutes = 30
+  for line in lines {
+    minutes += line.wait.minutes
+    script.add("; {minutes} {line.host} {line.kind} v{Int(line.release) + 2}")
+  }
+
+  limits = Limits { silence: each(5m, 24h) }
+  was = analysis.analyze(journal_of(finished), limits).accounts[0]
+  now = analysis.analyze(journal_of(script), limits).accounts[0]
+  expect now.rollout.replaces == was.rollout.replaces and now.waves == was.waves
+  expect now.verdict == was.verdict and now.overlap == was.overlap
+}
