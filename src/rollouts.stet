@@ -124,9 +124,10 @@ fn Grouping.add(edit self, census: Census, move: Move) {
 fn Grouping.add_replacement(edit self, census: Census, move: Move, from: Release, to: Release) {
   if @undone_by(from, to) is some(undone) { return @rollouts[undone].record(move, :reverted) }
 
-  under_way = @under_way(census, to, move.at)
-  if under_way is some(ongoing) { @rollouts[ongoing].record(move, :replaced) }
-  position = under_way else @begin(to, move, :replaced)
+  var continued = @under_way(census, to, move.at)
+  if continued is some(ongoing) and @comes_after(from, ongoing) { continued = none }
+  if continued is some(ongoing) { @rollouts[ongoing].record(move, :replaced) }
+  position = continued else @begin(to, move, :replaced)
   @note_replaced(position, from)
   @rollouts[position].has_replaced = true
 }
@@ -176,6 +177,18 @@ fn Rollout.is_filling(self, census: Census, at: Moment, window: Duration) -> Boo
 fn Grouping.undone_by(self, from: Release, to: Release) -> Int? {
   position = try @open.get(from)
   if @rollouts[position].replaces.has(to) { position } else { none }
+}
+
+// Whether later rollouts led from the release of the one at `position` to this release. Leaving it
+// is then a way back, and no step of that rollout.
+fn Grouping.comes_after(self, release: Release, position: Int) -> Bool {
+  if @rollouts[position].replaces.has(release) { return false }
+  var successors = Set.of([@rollouts[position].release])
+  for later in @rollouts[position + 1..] {
+    if later.replaces.any(each => successors.has(each)) { successors.add(later.release) }
+  }
+
+  successors.has(release)
 }
 
 // Once a release has been out of the fleet for a while, bringing it back is a new attempt.
