@@ -102,6 +102,17 @@ test "a pool that goes back one release reverses its rollout, though the next ha
   expect stragglers_of(script).is_empty()
 }
 
+test "a pool that gives way to the next isn't reversed, though it left a straggler" {
+  script = "60 d,e,f start v2; 120 a,b stop v1; 180 g,h,i start v3; 240 d,e stop v2; 242 f stop v2"
+  expect outcomes_of(script) == ["superseded 180", "complete 242"]
+  expect stragglers_of(script) == ["c v1"]
+}
+
+test "a pool that shrinks isn't going back to old hosts that have gone silent" {
+  script = "10 d,e,f start v2; 30 d,e,f heartbeat v2; 50 f stop v2"
+  expect outcomes_of(script, 25m) == ["unconfirmed 25"]
+}
+
 test "shutting the fleet down isn't a reversal" {
   expect outcomes_of("10 a start v2; 60 a stop v2; 61 b,c stop v1") == ["abandoned 60"]
 }
