@@ -1,0 +1,37 @@
+// Checks each rollout's steps against the log's own lines. The other slow models rely on them.
+import ./analysis
+import ./limits { Limits }
+import ./messages { Journal, Release }
+import ./plain_log
+import ./samples { journal_of }
+
+// Each has a pool on v2 that replaced no host.
+const pools: List<Text> = [
+  "0 a,b start v1; 30 c start v2",
+  "0 a,b start v1; 30 c,d start v2",
+  "0 a,b start v1; 30 c,d start v2; 50 a stop v1",
+  "0 a,b start v1; 30 c,d start v2; 50 a stop v1; 70 e,f start v3",
+]
+
+// The hosts on these releases that had been heard from within `silence`.
+fn heard_on(journal: Journal, releases: [Release], at: Moment, silence: Duration) -> Int {
+  plain_log.live_at(journal, at)
+    .count(said => releases.has(said.release) and at - said.at < silence)
+}
+
+test "a host is only withdrawn if old hosts are there to take its place" (
+  lines: List<samples.Line>,
+) {
+  journal = journal_of(samples.continued(each(pools), lines))
+  silence = each(5m, 25m, 24h)
+  all = analysis.analyze(journal, Limits { silence }).accounts.map(account => account.rollout)
+  for position, rollout in all {
+    for step in rollout.steps.filter(each => each.action == :withdrawn) {
+      expect heard_on(journal, rollout.replaces, step.at, 999h) > 0
+      old_hosts = heard_on(journal, rollout.replaces, step.at, silence)
+      for rival in all[position..].filter(each => each.began() < step.at) {
+        expect heard_on(journal, [rival.release], step.at - 1us, silence) <= old_hosts
+      }
+    }
+  }
+}
