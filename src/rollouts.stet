@@ -114,8 +114,7 @@ fn Grouping.add(edit self, census: Census, move: Move) {
     :restart(_) => {}
     :join(release) => @add_join(census, move, release)
     :leave(release) => if @open.get(release) is some(position) {
-      edit rollout = @rollouts[position]
-      if rollout.stands_beside(census, move.at) { rollout.record(move, :withdrawn) }
+      if @stands_beside(census, position, move.at) { @rollouts[position].record(move, :withdrawn) }
     }
     :replace(from, to) => @add_replacement(census, move, from, to)
   }
@@ -158,10 +157,15 @@ fn Grouping.add_join(edit self, census: Census, move: Move, release: Release) {
   @note_replaced(position, incumbent)
 }
 
-// Whether the new release has only been added, and the old ones are still at least as many.
-fn Rollout.stands_beside(self, census: Census, at: Moment) -> Bool {
-  not @has_replaced
-    and census.count(@replaces, at).held() >= census.count([@release], just_before(at)).held()
+// Whether the rollout has only added hosts, and one that leaves gives way to the old ones. It
+// doesn't if they're outnumbered, by this rollout's release or by a later one's.
+fn Grouping.stands_beside(self, census: Census, position: Int, at: Moment) -> Bool {
+  if @rollouts[position].has_replaced { return false }
+  old_hosts = census.count(@rollouts[position].replaces, at)
+  old_hosts.held() > 0 and @rollouts[position..].all(rival => {
+    hosts = census.count([rival.release], just_before(at))
+    hosts.running <= old_hosts.running and hosts.held() <= old_hosts.held()
+  })
 }
 
 // Whether one more host on the new release is part of the rollout. If the old hosts were all
