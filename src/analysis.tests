@@ -113,6 +113,13 @@ test "a pool that shrinks isn't going back to old hosts that have gone silent" {
   expect outcomes_of(script, 25m) == ["unconfirmed 25"]
 }
 
+test "a canary that moves to a new host is still on trial" {
+  turnover = each("120 e start v2; 121 d stop v2", "120 d stop v2; 121 e start v2")
+  script = "60 d start v2; {turnover}; 200 e heartbeat v2"
+  expect outcomes_of(script) == ["on_trial 60"]
+  expect stragglers_of(script).is_empty()
+}
+
 test "shutting the fleet down isn't a reversal" {
   expect outcomes_of("10 a start v2; 60 a stop v2; 61 b,c stop v1") == ["abandoned 60"]
 }
