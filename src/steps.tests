@@ -2,8 +2,10 @@
 import ./analysis
 import ./limits { Limits }
 import ./messages { Journal, Release }
+import ./outcomes
 import ./plain_log
 import ./samples { journal_of }
+import ./waves
 
 // Each has a pool on v2 that replaced no host.
 const pools: List<Text> = [
@@ -33,5 +35,32 @@ test "a host is only withdrawn if old hosts are there to take its place" (
         expect heard_on(journal, [rival.release], step.at - 1us, silence) <= old_hosts
       }
     }
+  }
+}
+
+// The report on each rollout, but for its stragglers' names.
+fn stories(script: Str, silence: Duration) -> List<(List<waves.Wave>, outcomes.Verdict)> {
+  analysis.analyze(journal_of(script), Limits { silence }).accounts
+    .map(account => (account.waves, account.verdict))
+}
+
+test "swapping a host for a new one on its release tells the same story as restarting it" (
+  lines: List<samples.Line>,
+) {
+  script = samples.continued(each(pools + samples.openings), lines.first_items(12))
+  journal = journal_of(script)
+  at = samples.minutes_of(journal.last_at()) + 60
+  silence = each(5m, 24h)
+  for said in plain_log.live_at(journal, journal.last_at()) {
+    host = journal.host_name(said.host)
+    release = journal.release_name(said.release)
+    stop = "{at} {host} stop {release}"
+    for away in [0, 15] {
+      expect stories("{script}; {stop}; {at + away} new start {release}", silence)
+        == stories("{script}; {stop}; {at + away} {host} start {release}", silence)
+    }
+
+    expect stories("{script}; {at} new start {release}; {stop}", silence)
+      == stories("{script}; {at} {host} start {release}", silence)
   }
 }
