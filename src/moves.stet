@@ -16,6 +16,8 @@ pub data Move {
   ended: Moment,
   kind: Kind,
   is_familiar: Bool = false,  // It's a join, on a release that was sighted within the window.
+  is_brief: Bool = false,     // It's a leave, by a host that got its release within the window.
+  is_turnover: Bool = false,  // It's a join or a leave, and another host made up for it.
 }
 
 // The latest time at which a message shows that some host had each release. This knows two things
@@ -89,6 +91,7 @@ fn own_moves(changes: [Change], roll_call_end: Moment, window: Duration) -> List
 
   var moves = List<Move?>(), leaves = Map<messages.Host, (Int, Moment)>()
   var sightings = Sightings.of_roll_call(changes, roll_call_end)
+  var arrivals = Map<messages.Host, Moment>()  // When each host got the release that it's on.
   for change in changes {
     invariant sightings.has_roll_call(changes, roll_call_end)
     invariant every entry in moves {
@@ -100,7 +103,8 @@ fn own_moves(changes: [Change], roll_call_end: Moment, window: Duration) -> List
       (_, :silent(_)) => {}
       (_, :stopped(release)) => {
         leaves[change.host] = (moves.size, at)
-        moves.push(Move { at, began: at, ended: at, kind: :leave(release) })
+        is_brief = arrivals.get(change.host) is some(since) and at - since <= window
+        moves.push(Move { at, began: at, ended: at, kind: :leave(release), is_brief })
       }
       (none, :running(release)) => if not answers_roll_call(change, roll_call_end) {
         moves.push(sightings.join(release, at, window))
@@ -125,7 +129,10 @@ fn own_moves(changes: [Change], roll_call_end: Moment, window: Duration) -> List
       }
     }
 
-    if change.after is :running(release) { sightings.add(release, at) }
+    if change.after is :running(release) {
+      sightings.add(release, at)
+      if change.before?.release() != release { arrivals[change.host] = at }
+    }
   }
 
   moves.filter_map(move => move)
@@ -212,12 +219,20 @@ pub fn find(changes: [Change], roll_call_end: Moment, window: Duration) -> List<
     for (join, leave) in find_swaps(moves, paired, reach) {
       paired.extend([join, leave])
       (:join(to), :leave(from)) = (moves[join].kind, moves[leave].kind) else panic("not a swap")
+      if from == to {
+        // Hosts that come and soon go again were tried and withdrawn, and nobody stood in for them.
+        is_turnover = leave < join or not moves[leave].is_brief
+        moves[join].is_turnover = is_turnover
+        moves[leave].is_turnover = is_turnover
+        continue
+      }
+
       at = moves[join].at
       began = min(at, moves[leave].at)
       ended = max(at, moves[leave].at)
 
       // If the fleet was moving the other way in between, the pair is a coincidence.
-      if from == to or traffic.has_any(from: to, to: from, after: began, before: ended) { continue }
+      if traffic.has_any(from: to, to: from, after: began, before: ended) { continue }
       moves[join] = Move { at, began, ended, kind: :replace(from, to) }
       explained.add(leave)
     }

@@ -113,7 +113,7 @@ fn Grouping.add(edit self, census: Census, move: Move) {
   match move.kind {
     :restart(_) => {}
     :join(release) => @add_join(census, move, release)
-    :leave(release) => if @open.get(release) is some(position) {
+    :leave(release) => if not move.is_turnover and @open.get(release) is some(position) {
       if @stands_beside(census, position, move.at) { @rollouts[position].record(move, :withdrawn) }
     }
     :replace(from, to) => @add_replacement(census, move, from, to)
@@ -136,7 +136,8 @@ fn Grouping.add_replacement(edit self, census: Census, move: Move, from: Release
 fn Grouping.add_join(edit self, census: Census, move: Move, release: Release) {
   if @under_way(census, release, move.at) is some(position) {
     edit rollout = @rollouts[position]
-    if rollout.is_filling(census, move.at, @window) { rollout.record(move, :added) }
+    is_step = not move.is_turnover and rollout.is_filling(census, move.at, @window)
+    if is_step { rollout.record(move, :added) }
     return
   }
 
