@@ -120,6 +120,17 @@ test "a canary that moves to a new host is still on trial" {
   expect stragglers_of(script).is_empty()
 }
 
+test "a rollback reverses its rollout, though the fleet was down for a while in between" {
+  back = "140 {each("a,b,c", "d,e,f")} start v1; 200 g start v1"
+  expect outcomes_of("60 a,b,c start v2; 120 a,b,c stop v2; {back}") == ["reversed 120"]
+}
+
+test "a rollout that finished before the fleet went down isn't abandoned for a stale host" {
+  script = "60 a,b,c start v2; 120 a,b,c stop v2; 140 a,b,c start v3; 200 g start v1"
+  expect outcomes_of(script) == ["superseded 140", "complete 140"]
+  expect stragglers_of(script) == ["g v1"]
+}
+
 test "shutting the fleet down isn't a reversal" {
   expect outcomes_of("10 a start v2; 60 a stop v2; 61 b,c stop v1") == ["abandoned 60"]
 }
