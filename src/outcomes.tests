@@ -1,0 +1,48 @@
+// Checks the outcomes of rollouts whose release is gone against the log's own lines.
+import ./analysis { Account }
+import ./messages { Journal }
+import ./plain_log
+import ./samples { journal_of, minutes_of }
+
+// The script, and then every live host stops. Returns the minute at which they do.
+fn shut_down(script: Str) -> (Text, Int) {
+  journal = journal_of(script)
+  at = minutes_of(journal.last_at()) + 60
+  var whole = copy script
+  for said in plain_log.live_at(journal, journal.last_at()) {
+    whole.add("; {at} {journal.host_name(said.host)} stop {journal.release_name(said.release)}")
+  }
+
+  (whole, at)
+}
+
+test "a lone rollout is reversed if the fleet ends up on the release that it replaced" (
+  lines: List<samples.Line>,
+) {
+  (script, at) = shut_down(samples.continued(each(samples.openings), lines.first_items(6)))
+  back = at + each(0, 15, 16, 600)
+  journal = journal_of("{script}; {back} {each("a", "x")} start v1; {back + 60} y start v1")
+  [account] = analysis.analyze(journal, Limits { silence: each(5m, 24h) }).accounts else return
+  if account.rollout.replaces.any(release => journal.release_name(release) == "v1") {
+    expect account.verdict.outcome == :reversed
+  }
+}
+
+// Whether a host was on a replaced release as the instant `at` began, or during it.
+fn had_old_hosts(journal: Journal, account: Account, at: Moment) -> Bool {
+  during = journal.messages.filter(said => said.at == at and said.kind != :stop)
+  (plain_log.live_at(journal, at - 1us) + during).any(
+    said => account.rollout.replaces.has(said.release)
+  )
+}
+
+test "a rollout is only abandoned if it was unfinished when its last host went" (
+  lines: List<samples.Line>,
+) {
+  (script, at) = shut_down(each(samples.openings))
+  journal = journal_of(samples.continued("{script}; {at + each(0, 20)} x start v5", lines))
+  for account in analysis.analyze(journal, Limits { silence: each(5m, 24h) }).accounts {
+    if account.verdict.outcome != :abandoned { continue }
+    expect had_old_hosts(journal, account, account.verdict.since)
+  }
+}
