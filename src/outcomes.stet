@@ -7,7 +7,7 @@ import ./rollouts { Step }
 pub table Outcome | title: Str {
   complete        | "complete"  // No live host is left on a replaced release.
   unconfirmed     | "unconfirmed"  // None reports one, but some went silent on one.
-  reversed        | "reversed"  // The new release is gone, and the old carried on.
+  reversed        | "reversed"  // The new release is gone, and the old carried on or came back.
   partly_reversed | "partly reversed"  // The last step went back, and left hosts on the new release.
   superseded      | "superseded"  // Another rollout took over before this one finished.
   abandoned       | "abandoned"  // Both sides were shut down before it finished.
@@ -42,8 +42,12 @@ pub fn judge(evidence: Evidence, limits: Limits) -> Verdict {
   }
 
   if evidence.withdrawn_at() is some(since) {
-    is_reversed = went_back or evidence.has_old_carried_on(since, limits.window)
-    return Verdict { outcome: if is_reversed { :reversed } else { :abandoned }, since }
+    // If the whole fleet is shut down, one side stops first by chance, and that's not a reversal.
+    was_unfinished = evidence.has_old_between(just_before(since), since)
+    settled = if was_unfinished { since + limits.window } else { since }
+    is_reversed = went_back or evidence.has_old_carried_on(settled)
+    if is_reversed { return Verdict { outcome: :reversed, since } }
+    if was_unfinished { return Verdict { outcome: :abandoned, since } }
   }
 
   since = last_step.ended
@@ -87,9 +91,13 @@ fn Evidence.withdrawn_at(self) -> Moment? {
   if is_own_doing { gone.at } else { none }
 }
 
-// If the whole fleet is shut down, one side stops first by chance, and that's not a reversal.
-fn Evidence.has_old_carried_on(self, withdrawn_at: Moment, window: Duration) -> Bool {
-  var later = withdrawn_at + window
-  if @takeover is some(takeover) { later = min(later, just_before(takeover)) }
-  @phases.last_where(phase => phase.at <= later) is some(phase) and phase.replaced.held() > 0
+// Whether the old side has hosts at `from` or later, up to the moment before any takeover.
+fn Evidence.has_old_carried_on(self, from: Moment) -> Bool {
+  takeover = @takeover else return @has_old_between(from, max(from, @log_end))
+  @has_old_between(min(from, just_before(takeover)), just_before(takeover))
+}
+
+fn Evidence.has_old_between(self, from: Moment, to: Moment) -> Bool {
+  first = @phases.find_last_where(phase => phase.at <= from) else 0
+  @phases[first..].any(phase => phase.at <= to and phase.replaced.held() > 0)
 }
