@@ -85,6 +85,13 @@ test "a failed trial supersedes nothing" {
     == ["paused 10", "reversed 70"]
 }
 
+test "nor does a trial that fails by its host stopping" {
+  script = "10 a,b start v2; 60 a start v3; 70 a stop v3"
+  expect outcomes_of("{script}; 120 c heartbeat v1") == ["paused 10", "reversed 70"]
+  expect outcomes_of("{script}; 120 c stop v1") == ["complete 120", "reversed 70"]
+  expect stragglers_of("{script}; 120 c stop v1").is_empty()
+}
+
 test "bringing an old release back on purpose leaves its replacement complete" {
   expect outcomes_of("10 a,b,c start v2; 50 a,b,c start v3; 90 a,b,c start v1")
     == ["complete 10", "complete 50", "complete 90"]
