@@ -46,3 +46,27 @@ test "a rollout is only abandoned if it was unfinished when its last host went" 
     expect had_old_hosts(journal, account, account.verdict.since)
   }
 }
+
+// Each is a way for trials of later releases to go, while v2 has yet to reach c.
+const trials: List<Text> = [
+  "30 a start v4",
+  "30 a start v4; 50 a start v2",
+  "30 a start v4; 50 a stop v4",
+  "30 x start v4; 50 x stop v4",
+  "30 a start v4; 50 b start v5; 70 a stop v4; 90 b stop v5",
+  "30 a,b start v4; 50 x start v2; 70 a,b stop v4",
+]
+
+test "a rollout is only superseded by one that wasn't itself reversed" (lines: List<samples.Line>) {
+  script = "0 a,b,c,e start v1; 10 a,b,e start v2; {each(trials)}"
+  journal = journal_of(samples.continued(script, lines.first_items(6)))
+  accounts = analysis.analyze(journal, Limits { silence: each(5m, 24h) }).accounts
+  for account in accounts {
+    // Bringing back a release closes a rollout, however that turns out.
+    if account.verdict.outcome != :superseded or account.rollout.closed_at is not none { continue }
+    expect accounts.any(other => {
+      other.verdict.outcome != :reversed
+        and other.rollout.last_step().at > account.rollout.last_step().at
+    })
+  }
+}

@@ -25,14 +25,13 @@ test "a host that's left on a replaced release is always named" (lines: List<sam
   }
 }
 
-// When another rollout first moved against this one's releases, after its last step.
-fn plain_takeover(journal: Journal, all: [Rollout], rollout: Rollout) -> Moment? {
+// When a rollout that wasn't reversed first moved against this one's releases, after its last step.
+fn plain_takeover(all: [Account], rollout: Rollout) -> Moment? {
   var times = [rollout.closed_at].filter_map(at => at)
-  for other in all {
+  for account in all {
+    other = account.rollout
     is_rival = other.replaces.any(each => each == rollout.release or rollout.replaces.has(each))
-    has_hosts = plain_log.live_at(journal, other.last_moment(journal.last_at()))
-      .any(said => said.release == other.release)
-    if not (is_rival and (has_hosts or other.last_step().action.is_forward)) { continue }
+    if not is_rival or account.verdict.outcome == :reversed { continue }
     for step in other.steps {
       if step.action.is_forward and step.at > rollout.last_step().at { times.push(step.began) }
     }
@@ -45,7 +44,7 @@ fn plain_takeover(journal: Journal, all: [Rollout], rollout: Rollout) -> Moment?
 fn straggling(
   journal: Journal,
   silence: Duration,
-  all: [Rollout],
+  all: [Account],
   account: Account,
 ) -> List<Straggler> {
   rollout = account.rollout
@@ -56,7 +55,7 @@ fn straggling(
     watched = rollout.replaces.map(each => (each, rollout.last_moment_of(each, journal.last_at())))
   }
 
-  takeover = plain_takeover(journal, all, rollout)
+  takeover = plain_takeover(all, rollout)
   for (release, last) in watched {
     for stay in plain_log.stays(journal, silence, release) {
       left_in_time = stay.until is some(until) and not (takeover is some(at) and at <= until)
@@ -74,7 +73,7 @@ test "each straggler is named once, with its last stay as the log tells it" (
   silence = each(5m, 24h)
   accounts = analysis.analyze(journal, Limits { silence }).accounts
   for account in accounts {
-    expected = straggling(journal, silence, accounts.map(other => other.rollout), account)
+    expected = straggling(journal, silence, accounts, account)
     hosts = account.stragglers.map(named => named.stay.host)
     expect hosts.sorted() == Set.of(expected.map(each => each.stay.host)).keys().sorted()
     for named in account.stragglers {
