@@ -72,11 +72,42 @@ pub fn analyze(journal: Journal, limits: Limits) -> Analysis {
     nobody_if_none_held(census, changes, [rollout.release], rollout.release, host, at)
   }
 
-  log_end = journal.last_at()
-  takeovers = Takeovers.of(all, census, log_end)
-  counted: ProofOnly<List<Change>> = proof_only(changes)
-  accounts = all.map(rollout => Account.of(rollout, census, takeovers, log_end, limits, counted))
+  accounts = accounts_for(all, census, journal.last_at(), limits, proof_only(changes))
   Analysis { accounts, routine: Routine.of(moves, all), ignored_stops }
+}
+
+// A reversed rollout takes over from nothing, and only later steps can take over from a rollout. So
+// those that moved last are judged first.
+fn accounts_for(
+  all: [Rollout],
+  census: Census,
+  log_end: Moment,
+  limits: Limits,
+  changes: ProofOnly<List<Change>>,
+) -> List<Account> {
+  proved require history.is_consistent(changes) and census.is_true_to(changes)
+  proved require census.is_never_negative() and census.marks_arrivals(changes)
+  claim result.size == all.size
+  claim every position, account in result {
+    identical(account.rollout, all[position]) and account.is_true_to(changes, log_end)
+  }
+
+  var positions = List.filled_by(all.size, position => position)
+  positions.sort_by_int(position => -all[position].last_step().at.micros())
+  var takeovers = Takeovers.new(), accounts = Map<Int, Account>()
+  for position in positions {
+    invariant every judged, account in accounts {
+      0 <= judged < all.size
+        and identical(account.rollout, all[judged])
+        and account.is_true_to(changes, log_end)
+    }
+
+    account = Account.of(all[position], census, takeovers, log_end, limits, changes)
+    if account.verdict.outcome != :reversed { takeovers.add(all[position]) }
+    accounts[position] = account
+  }
+
+  List.filled_by(all.size, position => accounts[position])
 }
 
 // Whether the rollout is said to be complete at `at`, and still answers for this replaced release.
