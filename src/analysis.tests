@@ -41,6 +41,14 @@ test "a rollout that the log's end cuts short" {
   expect outcomes_of("10 a,b start v2; 40 c heartbeat v1") == ["paused 10"]
 }
 
+test "a rollout is moving until its slowest swap is over" {
+  script = "10 d start v2; 12 a start v2; 24 b stop v1"
+  expect outcomes_of("{script}; 53 c heartbeat v1") == ["in_progress 24"]
+  expect outcomes_of("{script}; 54 c heartbeat v1") == ["paused 24"]
+  expect outcomes_of("10 d start v2; 12 a,c start v2; 20 a start v3; 24 b stop v1")[0]
+    == "complete 24"
+}
+
 test "a rollout is reversed when the new release is gone again" {
   expect outcomes_of("10 a,b,c start v2; 500 a,b,c start v1") == ["reversed 500"]
   expect outcomes_of("10 a start v2; 40 a stop v2") == ["reversed 40"]
