@@ -1,4 +1,4 @@
-// Checks the outcomes of rollouts whose release is gone against the log's own lines.
+// Checks the choice among the outcomes, on generated logs.
 import ./analysis { Account }
 import ./messages { Journal }
 import ./plain_log
@@ -68,5 +68,21 @@ test "a rollout is only superseded by one that wasn't itself reversed" (lines: L
       other.verdict.outcome != :reversed
         and other.rollout.last_step().at > account.rollout.last_step().at
     })
+  }
+}
+
+test "a rollout that the log leaves hanging is dated from the end of its waves" (
+  lines: List<samples.Line>,
+) {
+  slow_swap = "0 a,b,e start v1; 10 d start v2; 12 a start v2; 24 b stop v1"
+  journal = journal_of(samples.continued(each(samples.openings + [slow_swap]), lines))
+  limits = Limits { silence: each(5m, 24h) }
+  for account in analysis.analyze(journal, limits).accounts {
+    Verdict { outcome, since } = account.verdict
+    if outcome is not :on_trial | :in_progress | :paused | :partly_reversed { continue }
+    expect since == account.waves.map(wave => wave.ended).max()
+    if outcome is :in_progress | :paused {
+      expect (outcome == :paused) == (journal.last_at() - since >= limits.pause)
+    }
   }
 }
