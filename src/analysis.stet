@@ -144,6 +144,7 @@ fn Account.of(
   evidence = Evidence {
     phases: course.phases,
     last_step: rollout.last_step(),
+    quiet_from: waves.map(wave => wave.ended).max() else panic("a rollout has a wave"),
     takeover: takeovers.after(rollout, rollout.last_step().at),
     is_only_trial: waves.size == 1 and waves[0].is_trial,
     log_end,

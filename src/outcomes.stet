@@ -21,7 +21,8 @@ pub data Verdict { outcome: Outcome, since: Moment }
 pub data Evidence {
   phases: List<Phase>,
   last_step: Step,
-  takeover: Moment?,  // When another rollout took over, after the last step.
+  quiet_from: Moment,  // When every step was over. A slow swap can outlast the last step.
+  takeover: Moment?,   // When another rollout took over, after the last step.
   is_only_trial: Bool,
   log_end: Moment,
 }
@@ -50,7 +51,7 @@ pub fn judge(evidence: Evidence, limits: Limits) -> Verdict {
     if was_unfinished { return Verdict { outcome: :abandoned, since } }
   }
 
-  since = last_step.ended
+  since = evidence.quiet_from
   if went_back { return Verdict { outcome: :partly_reversed, since } }
   if evidence.superseded() is some(verdict) { return verdict }
   if evidence.is_only_trial { return Verdict { outcome: :on_trial, since } }
@@ -78,7 +79,7 @@ fn Evidence.finished_at(self, clear: Int) -> Moment? {
     phase.new.running > 0 or (phase.new.silent > 0 and @last_step.action.is_forward)
   })
 
-  had_hosts_left = serving.at > @last_step.ended
+  had_hosts_left = serving.at > @quiet_from
   if had_hosts_left and @takeover is some(takeover) and takeover <= serving.at { return none }
   max(serving.at, @last_step.at)
 }
