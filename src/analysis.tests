@@ -193,6 +193,12 @@ test "a rollout that's under way has no stragglers yet" {
   expect stragglers_of("10 a,b start v2").is_empty()
 }
 
+test "a rollout that's well along when the log begins isn't on trial" {
+  script = "0 d,e,f,g heartbeat v2; 10 a start v2; 200 b heartbeat v1"
+  expect outcomes_of(script) == ["paused 10"]
+  expect stragglers_of(script) == ["b v1", "c v1"]
+}
+
 test "a trial keeps its stragglers if it isn't superseded" {
   expect stragglers_of("1 a start v2; 9 a heartbeat v2", 5m) == ["b v1 silent 5", "c v1 silent 5"]
 }
