@@ -130,6 +130,18 @@ test "waves begin at each lull or turn, and a small first one is a trial" (
   }
 }
 
+test "after a trial, only a few hosts have its release" (lines: List<samples.Line>) {
+  journal = journal_of(samples.continued(each(samples.openings), lines))
+  chosen = each(wave_limits)
+  for account in analysis.analyze(journal, chosen).accounts {
+    for wave in account.waves.filter(each => each.is_trial) {
+      live = plain_log.live_at(journal, wave.ended)
+      reached = live.count(said => said.release == account.rollout.release)
+      expect reached <= 1 or reached * 100 <= live.size * chosen.trial
+    }
+  }
+}
+
 test "waves come in time order, and none is under way during a pause" (lines: List<samples.Line>) {
   journal = journal_of(samples.continued(each(samples.openings), lines))
   for account in analysis.analyze(journal, each(wave_limits)).accounts {
