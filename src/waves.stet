@@ -68,8 +68,9 @@ fn split(steps: [Step], gap: Duration) -> List<Wave> {
 }
 
 // One host is small enough for a trial in a fleet of any size, as long as it isn't the only one.
+// Hosts that had the release by other means count too.
 fn Wave.is_small(self, percent: limits.Percent) -> Bool {
-  hosts = @swapped + @beside
+  hosts = max(@swapped + @beside, @on_new)
   @on_old > 0 and (hosts == 1 or hosts * 100 <= (@on_new + @on_old) * percent)
 }
 

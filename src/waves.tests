@@ -122,8 +122,8 @@ test "waves begin at each lull or turn, and a small first one is a trial" (
     }
 
     first = expected[0]
-    moved = first.swapped + first.beside
-    is_small = moved == 1 or moved <= (first.on_new + first.on_old) * chosen.trial / 100
+    most = max(1, (first.on_new + first.on_old) * chosen.trial / 100)
+    is_small = first.swapped + first.beside <= most and first.on_new <= most
     is_over = expected.size > 1 or first.ended + chosen.wave_gap <= journal.last_at()
     expected[0].is_trial = first.is_forward and first.on_old > 0 and is_small and is_over
     expect account.waves.map(wave => Wave { ..wave, pause: none }) == expected
