@@ -50,6 +50,11 @@ test "a second pool counts until it matches the first" {
     == ["v1 to v2: 10 added, 40 added, 40 added"]
 }
 
+test "a second pool counts, though an old host happens to stop as it comes up" {
+  expect from_v1("55 a stop v1; 60 d start v2; 61 e,f start v2")
+    == ["v1 to v2: 60 replaced, 61 added, 61 added"]
+}
+
 test "a fleet that's stopped and started again on a new release had a rollout" {
   expect from_v1("10 a,b,c stop v1; 60 a start v2; 61 b,c start v2; 200 d start v2")
     == ["v1 to v2: 60 added, 61 added, 61 added"]
