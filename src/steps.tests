@@ -64,3 +64,19 @@ test "swapping a host for a new one on its release tells the same story as resta
       == stories("{script}; {at} {host} start {release}", silence)
   }
 }
+
+test "a pool's waves count all of its hosts, whenever an old host happens to stop" {
+  size = each(3, 5)
+  spacing = each(0, 1, 5)
+  var script = "0 a,b,c,d,e,f heartbeat v1; {each(40..=100)} a stop v1; 200 b heartbeat v1"
+  for host in 0..size { script.add("; {60 + host * spacing} new-{host} start v2") }
+  [(pool_waves, _)] = stories(script, 24h) else panic("a pool is one rollout")
+  expect pool_waves.sum(wave => wave.swapped + wave.beside) == size
+}
+
+test "growth during a rolling update is no part of it" {
+  var script = "0 a,b,c,d,e,f heartbeat v1; {each(61..=100)} new start v2; 200 f heartbeat v1"
+  for position, host in ["a", "b", "c"] { script.add("; {60 + position * 5} {host} start v2") }
+  [(update_waves, _)] = stories(script, 24h) else panic("an update is one rollout")
+  expect update_waves.sum(wave => wave.swapped + wave.beside) == 3
+}
