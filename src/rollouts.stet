@@ -1,6 +1,7 @@
 // Groups moves into rollouts. A rollout is one attempt to bring a release into the fleet.
 import ./census { Census, just_before }
 import ./history { Change }
+import ./influx { Influx }
 import ./leads { Arrival }
 import ./messages { Release }
 import ./moves { Move }
@@ -18,8 +19,8 @@ pub data Step { at: Moment, began: Moment, ended: Moment, action: Action }
 pub data Rollout {
   release: Release,
   replaces: List<Release>,
-  steps: List<Step>,  // In time order, and the first goes forward.
-  has_replaced: Bool = false,
+  steps: List<Step>,         // In time order, and the first goes forward.
+  is_rolling: Bool = false,  // It has replaced a host, other than by chance as a pool came up.
   // When a later rollout began to bring back one of this one's releases. What those do from then on
   // is that rollout's story.
   closed_at: Moment? = none,
@@ -48,6 +49,7 @@ fn Rollout.record(edit self, move: Move, action: Action) {
 type Grouping {
   window: Duration,
   winners: Set<Arrival>,  // Those that went on to lead the fleet, until their first host joins.
+  influx: Influx,
   rollouts: List<Rollout> = [],
   open: Map<Release, Int> = Map(),  // The position of the rollout of each release, until it closes.
   replacers: Map<Release, List<Int>> = Map(),  // For each replaced release, who it would close.
@@ -128,7 +130,7 @@ fn Grouping.add_replacement(edit self, census: Census, move: Move, from: Release
   if continued is some(ongoing) { @rollouts[ongoing].record(move, :replaced) }
   position = continued else @begin(to, move, :replaced)
   @note_replaced(position, from)
-  @rollouts[position].has_replaced = true
+  if not @influx.is_pool(to, move.at, @window) { @rollouts[position].is_rolling = true }
 }
 
 // A host that replaces nobody is growth, unless it brings a new release to run beside the old, as a
@@ -158,10 +160,10 @@ fn Grouping.add_join(edit self, census: Census, move: Move, release: Release) {
   @note_replaced(position, incumbent)
 }
 
-// Whether the rollout has only added hosts, and one that leaves gives way to the old ones. It
+// Whether the rollout isn't rolling, and a host that leaves gives way to the old ones. It
 // doesn't if they're outnumbered, by this rollout's release or by a later one's.
 fn Grouping.stands_beside(self, census: Census, position: Int, at: Moment) -> Bool {
-  if @rollouts[position].has_replaced { return false }
+  if @rollouts[position].is_rolling { return false }
   old_hosts = census.count(@rollouts[position].replaces, at)
   old_hosts.held() > 0 and @rollouts[position..].all(rival => {
     hosts = census.count([rival.release], just_before(at))
@@ -173,7 +175,7 @@ fn Grouping.stands_beside(self, census: Census, position: Int, at: Moment) -> Bo
 // stopped beforehand, there's no size to fill up to, and hosts count for as long as they keep
 // coming.
 fn Rollout.is_filling(self, census: Census, at: Moment, window: Duration) -> Bool {
-  if @has_replaced { return false }
+  if @is_rolling { return false }
   if census.count(@replaces, @began()).held() == 0 { return at - @last_step().at <= window }
   census.count(@replaces, at).held() > census.count([@release], just_before(at)).held()
 }
@@ -244,7 +246,8 @@ pub fn group(changes: [Change], moves: [Move], census: Census, window: Duration)
     any move in moves { rollout.is_begun_by(move, census) }
   }
 
-  var grouping = Grouping { window, winners: leads.winning_arrivals(changes, census, window) }
+  winners = leads.winning_arrivals(changes, census, window)
+  var grouping = Grouping { window, winners, influx: Influx.of(moves) }
   for move in moves { grouping.add(census, move) }
   grouping.rollouts
 }
