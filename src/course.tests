@@ -24,6 +24,12 @@ test "a silent host only makes overlap possible" {
     == Overlap { known: 4m, possible: 8m }
 }
 
+test "old and new go on running together when one host goes back to either" {
+  back = each("120 a start v1", "90 a start v4; 120 a start v2")
+  script = "0 a,b,c start v1; 10 a,b start v2; 60 a start v3; {back}; 600 b heartbeat v2"
+  expect overlap_of(script, 24h) == Overlap { known: 590m, possible: 590m }
+}
+
 test "overlap agrees with a count of the minutes" (lines: List<samples.Line>) {
   journal = journal_of(samples.script_of(samples.timed(lines.first_items(20))))
   changes = history.replay(journal, 5m).changes
