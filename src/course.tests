@@ -30,24 +30,37 @@ test "old and new go on running together when one host goes back to either" {
   expect overlap_of(script, 24h) == Overlap { known: 590m, possible: 590m }
 }
 
-test "overlap agrees with a count of the minutes" (lines: List<samples.Line>) {
-  journal = journal_of(samples.script_of(samples.timed(lines.first_items(20))))
+// Once a rollout is closed, its two sides only count until they first part.
+fn expect_true_overlap(script: Str) {
+  journal = journal_of(script)
   changes = history.replay(journal, 5m).changes
   census = Census.of(changes)
   for rollout in rollouts.group(changes, moves.find(changes, minute(5), 15m), census, 15m) {
     var expected = Overlap { known: 0s, possible: 0s }
-    for minutes in minutes_of(rollout.began())..minutes_of(
-      rollout.closed_at else journal.last_at()
-    ) {
+    for minutes in minutes_of(rollout.began())..minutes_of(journal.last_at()) {
       fleet = Fleet.at(changes, minute(minutes))
       reported = fleet.counts.keys()
       held = fleet.states.values().filter(state => state.is_live()).map(state => state.release())
       if has_both_sides(rollout, reported) { expected.known += 1m }
-      if has_both_sides(rollout, held) { expected.possible += 1m }
+      if has_both_sides(rollout, held) {
+        expected.possible += 1m
+      } else if rollout.closed_at is some(closed_at) and closed_at <= minute(minutes + 1) {
+        break
+      }
     }
 
     expect Course.of(rollout, census, journal.last_at(), 15m).overlap() == expected
   }
+}
+
+test "overlap agrees with a count of the minutes" (lines: List<samples.Line>) {
+  expect_true_overlap(samples.script_of(samples.timed(lines.first_items(20))))
+}
+
+test "overlap agrees with a count of the minutes, whatever follows a rollout" (
+  lines: List<samples.Line>,
+) {
+  expect_true_overlap(samples.continued(each(samples.openings), lines.first_items(8)))
 }
 
 fn has_both_sides(rollout: Rollout, releases: [messages.Release]) -> Bool {
