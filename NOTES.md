@@ -30,6 +30,7 @@
 - A host that leaves is withdrawn, which is a step back, only if its rollout isn't rolling and the old hosts are at least as many as that release has, and as any later rollout's has. That goes both for live hosts and for those that are reporting.
 - Trying a release again, after it has been gone for longer than `--window`, is a new rollout. So is replacing a host's release with one from further back than its rollout replaced.
 - Completion is judged on the whole rest of the log, so a host that comes back on the old release takes it away. But once a later rollout brings back either side's release, what that release does is the later rollout's story. A host that reports another of the replaced releases still counts: it leaves a complete or unconfirmed rollout superseded, and can be its straggler.
+- Once a later rollout brings back either side's release, the time together only goes on until a side first has no live host.
 - A reversed rollout supersedes nothing, whether its hosts went back or just stopped, unless it brought back one of the other's releases.
 - Steps go into waves in the order in which they began, which for a swap is the earlier of its stop and its start. A change of direction begins a wave, so a wave with a slow swap can overlap the next. A first wave that goes back is no trial.
 - A pause overlaps no wave. In JSON it's on the wave that was the last to end before it.

@@ -9,10 +9,16 @@ part proofs/course
 // The hosts on the new release and on the replaced ones, from `at` until the next phase.
 pub data Phase { at: Moment, new: Headcount, replaced: Headcount }
 
-// The phases from a rollout's first step to `end`, which is the log's end unless the rollout was
-// closed. So the course goes on after the rollout looks finished, and shows a host that comes back.
-// Only once the new release is gone for good are later phases left out.
-pub data Course { phases: List<Phase>, end: Moment }
+fn Phase.has_both_sides(self) -> Bool { @new.held() > 0 and @replaced.held() > 0 }
+
+// The phases go from a rollout's first step to the log's end, or until the rollout was closed. So
+// the course goes on after the rollout looks finished, and shows a host that comes back. Only once
+// the new release is gone for good are later phases left out.
+pub data Course {
+  phases: List<Phase>,
+  lingering: List<Phase>,  // If it was closed with hosts on both sides, the phases until they part.
+  log_end: Moment,
+}
 
 // From a phase that begins by `at`, no phase has a host on a replaced release.
 pub spec fn is_clear_by(phases: [Phase], at: Moment) -> Bool {
@@ -43,7 +49,20 @@ pub fn Course.of(rollout: Rollout, census: Census, log_end: Moment, window: Dura
     none_once_clear(phases, census.held(rollout.replaces, just_before(began)), min(at, last))
   }
 
-  Course { phases, end: rollout.closed_at else log_end }
+  lingers = phases.last() is some(phase) and phase.has_both_sides()
+  lingering = if lingers { phases_after_closing(rollout, census, log_end) } else { [] }
+  Course { phases, lingering, log_end }
+}
+
+// These end with the first phase in which a side has no hosts.
+fn phases_after_closing(rollout: Rollout, census: Census, log_end: Moment) -> List<Phase> {
+  closed_at = rollout.closed_at else return []
+  var phases = phases_between(rollout, census, closed_at, log_end)
+  if phases.find_where(phase => not phase.has_both_sides()) is some(parted) {
+    phases.truncate(parted + 1)
+  }
+
+  phases
 }
 
 fn phases_between(rollout: Rollout, census: Census, from: Moment, to: Moment) -> List<Phase> {
@@ -175,10 +194,11 @@ pub data Overlap {
 
 pub fn Course.overlap(self) -> Overlap {
   var overlap = Overlap { known: 0s, possible: 0s }
-  for position, phase in @phases {
-    length = (@phases.get(position + 1)?.at else @end) - phase.at
+  phases = @phases + @lingering
+  for position, phase in phases {
+    length = (phases.get(position + 1)?.at else @log_end) - phase.at
     if phase.new.running > 0 and phase.replaced.running > 0 { overlap.known += length }
-    if phase.new.held() > 0 and phase.replaced.held() > 0 { overlap.possible += length }
+    if phase.has_both_sides() { overlap.possible += length }
   }
 
   overlap
