@@ -65,6 +65,13 @@ test "growth and shrinking on either side of a forward step aren't a step back" 
     == ["10-10 join v1", "15-15 v1 to v2", "20-20 leave v2"]
 }
 
+test "a new host doesn't replace one that got its release after it" {
+  expect moves_of("10 c start v1; 11 a start v2; 12 a start v3; 13 a stop v3")
+    == ["10-10 join v1", "11-11 v1 to v2", "12-12 v2 to v3", "13-13 leave v3"]
+  expect moves_of("10 c start v1; 10 c heartbeat v2; 10 c stop v2")
+    == ["10-10 join v1", "10-10 v1 to v2", "10-10 leave v2"]
+}
+
 test "a first heartbeat is a join only after every host has had time to report" {
   expect moves_of("5 c heartbeat v1; 6 d heartbeat v1") == ["6-6 join v1"]
 }
