@@ -1,3 +1,4 @@
+import ./plain_log
 import ./samples { journal_of, minute, minutes_of }
 
 // Hosts a and b are on v1 when the log begins.
@@ -74,4 +75,39 @@ test "a new host doesn't replace one that got its release after it" {
 
 test "a first heartbeat is a join only after every host has had time to report" {
   expect moves_of("5 c heartbeat v1; 6 d heartbeat v1") == ["6-6 join v1"]
+}
+
+// Whether, as the message at `position` came, a host had the release or had just stopped on it. A
+// host whose first message is a stop had it for all that the log knows.
+fn was_there_to_replace(journal: messages.Journal, release: Release, position: Int) -> Bool {
+  log = journal.messages
+  for each_position, said in log {
+    if said.kind != :stop or said.release != release { continue }
+    if each_position < position and log[position].at - said.at <= 15m { return true }
+    if not log[..each_position].any(earlier => earlier.host == said.host) { return true }
+  }
+
+  plain_log.was_running(journal, 5m, release, position)
+}
+
+test "a replacement's old release was there before its new host started" (
+  lines: List<samples.Line>,
+) {
+  opening = each(
+    "0 a start v1",
+    "0 a heartbeat v1; 30 b start v1; 30 b start v2",
+    "0 a heartbeat v1; 30 b start v1; 31 a start v2; 32 a start v3",
+  )
+
+  journal = journal_of(samples.continued(opening, lines))
+  for move in find(history.replay(journal, 5m).changes, minute(5), 15m) {
+    :replace(from, to) = move.kind else continue
+    var is_borne_out = false
+    for position, said in journal.messages {
+      if said.at != move.at or said.release != to or said.kind == :stop { continue }
+      if was_there_to_replace(journal, from, position) { is_borne_out = true }
+    }
+
+    expect is_borne_out
+  }
 }
