@@ -16,8 +16,14 @@ pub data Move {
   ended: Moment,
   kind: Kind,
   is_familiar: Bool = false,  // It's a join, on a release that was sighted within the window.
-  is_brief: Bool = false,     // It's a leave, by a host that got its release within the window.
   is_turnover: Bool = false,  // It's a join or a leave, and another host made up for it.
+  // For a join or a leave, the position of the change in which the host came up on the release.
+  // There's none for a host that already had it when the log first heard from it.
+  arrival: Int? = none,
+}
+
+fn Move.arrived_after(self, other: Move) -> Bool {
+  @arrival is some(own) and other.arrival is some(theirs) and own > theirs
 }
 
 // The latest time at which a message shows that some host had each release. This knows two things
@@ -69,9 +75,9 @@ fn Sightings.add(edit self, release: Release, at: Moment) {
   latest = max(latest, at)
 }
 
-fn Sightings.join(self, release: Release, at: Moment, window: Duration) -> Move {
+fn Sightings.join(self, release: Release, at: Moment, arrival: Int, window: Duration) -> Move {
   is_familiar = @latest.get(release) is some(seen) and at - seen <= window
-  Move { at, began: at, ended: at, kind: :join(release), is_familiar }
+  Move { at, began: at, ended: at, kind: :join(release), is_familiar, arrival }
 }
 
 // What it means when a host that last ran `last` comes up on `release`, after being down for
@@ -91,8 +97,8 @@ fn own_moves(changes: [Change], roll_call_end: Moment, window: Duration) -> List
 
   var moves = List<Move?>(), leaves = Map<messages.Host, (Int, Moment)>()
   var sightings = Sightings.of_roll_call(changes, roll_call_end)
-  var arrivals = Map<messages.Host, Moment>()  // When each host got the release that it's on.
-  for change in changes {
+  var arrivals = Map<messages.Host, Int>()
+  for index, change in changes {
     invariant sightings.has_roll_call(changes, roll_call_end)
     invariant every entry in moves {
       if entry is some(move) { heeds_roll_call(move, changes, roll_call_end, window) }
@@ -103,23 +109,26 @@ fn own_moves(changes: [Change], roll_call_end: Moment, window: Duration) -> List
       (_, :silent(_)) => {}
       (_, :stopped(release)) => {
         leaves[change.host] = (moves.size, at)
-        is_brief = arrivals.get(change.host) is some(since) and at - since <= window
-        moves.push(Move { at, began: at, ended: at, kind: :leave(release), is_brief })
+        arrival = arrivals.get(change.host)
+        moves.push(Move { at, began: at, ended: at, kind: :leave(release), arrival })
       }
       (none, :running(release)) => if not answers_roll_call(change, roll_call_end) {
-        moves.push(sightings.join(release, at, window))
+        arrivals[change.host] = index
+        moves.push(sightings.join(release, at, index, window))
       }
       (some(:stopped(last)), :running(release)) => {
         (position, stopped_at) = leaves[change.host]
         kind = comeback(last, release, at - stopped_at, window)
+        if last != release or at - stopped_at > window { arrivals[change.host] = index }
         if kind is :join(_) {
-          moves.push(sightings.join(release, at, window))
+          moves.push(sightings.join(release, at, index, window))
         } else {
           moves[position] = none
           moves.push(Move { at, began: stopped_at, ended: at, kind })
         }
       }
       (some(live), :running(release)) => if change.is_start or live.release() != release {
+        if live.release() != release { arrivals[change.host] = index }
         moves.push(Move {
           at,
           began: at,
@@ -129,10 +138,7 @@ fn own_moves(changes: [Change], roll_call_end: Moment, window: Duration) -> List
       }
     }
 
-    if change.after is :running(release) {
-      sightings.add(release, at)
-      if change.before?.release() != release { arrivals[change.host] = at }
-    }
+    if change.after is :running(release) { sightings.add(release, at) }
   }
 
   moves.filter_map(move => move)
@@ -221,7 +227,9 @@ pub fn find(changes: [Change], roll_call_end: Moment, window: Duration) -> List<
       (:join(to), :leave(from)) = (moves[join].kind, moves[leave].kind) else panic("not a swap")
       if from == to {
         // Hosts that come and soon go again were tried and withdrawn, and nobody stood in for them.
-        is_turnover = leave < join or not moves[leave].is_brief
+        is_brief =
+          moves[leave].arrival is some(came) and moves[leave].at - changes[came].at <= window
+        is_turnover = leave < join or not is_brief
         moves[join].is_turnover = is_turnover
         moves[leave].is_turnover = is_turnover
         continue
@@ -231,7 +239,9 @@ pub fn find(changes: [Change], roll_call_end: Moment, window: Duration) -> List<
       began = min(at, moves[leave].at)
       ended = max(at, moves[leave].at)
 
-      // If the fleet was moving the other way in between, the pair is a coincidence.
+      // The pair is a coincidence if the old host wasn't there yet when the new one started, or if
+      // the fleet was moving the other way in between.
+      if moves[leave].arrived_after(moves[join]) { continue }
       if traffic.has_any(from: to, to: from, after: began, before: ended) { continue }
       moves[join] = Move { at, began, ended, kind: :replace(from, to) }
       explained.add(leave)
