@@ -117,6 +117,12 @@ test "a pool that goes back one release reverses its rollout, though the next ha
   expect stragglers_of(script).is_empty()
 }
 
+test "a pool that goes back and takes over isn't a pause, though the new hosts never said stop" {
+  script = "10 a,b,c start v2; 60 d,e,f start v1; 80 d,e,f heartbeat v1"
+  expect outcomes_of(script, 25m) == ["partly_reversed 60"]
+  expect stragglers_of(script, 25m) == ["a v2 silent 35", "b v2 silent 35", "c v2 silent 35"]
+}
+
 test "a pool that gives way to the next isn't reversed, though it left a straggler" {
   script = "60 d,e,f start v2; 120 a,b stop v1; 180 g,h,i start v3; 240 d,e stop v2; 242 f stop v2"
   expect outcomes_of(script) == ["superseded 180", "complete 242"]
