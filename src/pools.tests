@@ -124,3 +124,36 @@ test "a pool that goes back one release and takes over is a reversal, whatever w
   expect accounts[0].stragglers.is_empty()
   expect accounts.all(account => journal.release_name(account.rollout.release) != "v1")
 }
+
+// What becomes of a host on v2, once a pool has come up on v1.
+type Fate = stops | crashes | keeps_reporting
+
+test "a pool that goes back one release and takes over is a reversal, whoever is left behind" {
+  fates = [("a", each(Fate.all)), ("b", each(Fate.all))]
+  trial = each("", "; 50 x start v3; 170 x stop v3", "; 50 x start v3")
+  next = each("", "; 190 d,e,f start v4")
+  var script = "0 a,b start v1; 10 a,b start v2; 90 a,b heartbeat v2; 100 d,e,f start v1"
+  script += "{trial}; 170 d,e,f heartbeat v1{next}"
+  var left = List<Text>()
+  for (host, fate) in fates {
+    script += match fate {
+      :stops => "; 160 {host} stop v2"
+      :crashes => ""
+      :keeps_reporting => "; 170 {host} heartbeat v2"
+    }
+
+    if fate != :stops { left.push(host) }
+  }
+
+  journal = journal_of(script)
+  account = analysis.analyze(journal, Limits { silence: 90m }).accounts[0]
+  expect account.verdict.outcome == if left.is_empty() { :reversed } else { :partly_reversed }
+  expect account.stragglers.map(named => copy journal.host_name(named.stay.host)).sorted() == left
+}
+
+test "a stale host that only led during an outage is still a straggler" {
+  script = "0 a,b start v1; 10 a,b start v2; 50 c start v1; 100 a,b stop v2; 200 a,b start v2"
+  journal = journal_of(script)
+  account = analysis.analyze(journal, Limits { silence: 24h }).accounts[0]
+  expect account.stragglers.map(named => journal.host_name(named.stay.host)) == ["c"]
+}
