@@ -141,7 +141,7 @@ fn Account.of(
 
   course = Course.of(rollout, census, log_end, limits.window)
   waves = waves.find(rollout, course, census, log_end, limits)
-  evidence = Evidence {
+  by_steps = Evidence {
     phases: course.phases,
     last_step: rollout.last_step(),
     quiet_from: waves.map(wave => wave.ended).max() else panic("a rollout has a wave"),
@@ -150,8 +150,8 @@ fn Account.of(
     log_end,
   }
 
-  var verdict =
-    pool_reversal(rollout, evidence, takeovers, limits) else outcomes.judge(evidence, limits)
+  evidence = pool_reversal(rollout, by_steps, takeovers, limits) else by_steps
+  var verdict = outcomes.judge(evidence, limits)
 
   // The course ends when the rollout is closed, but a later host can still take completion away.
   looks_finished = verdict.outcome is :complete | :unconfirmed
@@ -180,16 +180,21 @@ fn Account.of(
 }
 
 // A pool that goes back on a rollout reverses it, even if another rollout had begun to take over.
+// Returns the evidence for that, if it's so.
 fn pool_reversal(
   rollout: Rollout,
   evidence: Evidence,
   takeovers: Takeovers,
   limits: Limits,
-) -> Verdict? {
-  since = max(try rollout.undoing_pool_at, evidence.last_step.at)
-  verdict =
-    outcomes.judge(Evidence { ..evidence, takeover: takeovers.after(rollout, since) }, limits)
-  if verdict.outcome == :reversed { verdict } else { none }
+) -> Evidence? {
+  pool_at = try rollout.undoing_pool_at
+  takeover = takeovers.after(rollout, max(pool_at, evidence.last_step.at))
+  with_pool = Evidence { ..evidence, takeover, pool_at }
+  match outcomes.judge(with_pool, limits).outcome {
+    :reversed => with_pool
+    :partly_reversed if evidence.last_step.action.is_forward => with_pool
+    else => none
+  }
 }
 
 fn Routine.of(moves: [Move], all: [Rollout]) -> Routine {

@@ -8,7 +8,7 @@ pub table Outcome | title: Str {
   complete        | "complete"  // No live host is left on a replaced release.
   unconfirmed     | "unconfirmed"  // None reports one, but some went silent on one.
   reversed        | "reversed"  // The new release is gone, and the old carried on or came back.
-  partly_reversed | "partly reversed"  // The last step went back, and left hosts on the new release.
+  partly_reversed | "partly reversed"  // A step or a pool went back, and left hosts on the new one.
   superseded      | "superseded"  // Another rollout took over before this one finished.
   abandoned       | "abandoned"  // Both sides were shut down before it finished.
   on_trial        | "on trial"  // The log ends after the trial.
@@ -21,8 +21,9 @@ pub data Verdict { outcome: Outcome, since: Moment }
 pub data Evidence {
   phases: List<Phase>,
   last_step: Step,
-  quiet_from: Moment,  // When every step was over. A slow swap can outlast the last step.
-  takeover: Moment?,   // When another rollout took over, after the last step.
+  quiet_from: Moment,       // When every step was over. A slow swap can outlast the last step.
+  takeover: Moment?,        // When another rollout took over, after the last step.
+  pool_at: Moment? = none,  // When a pool came up on a replaced release, and went on to lead.
   is_only_trial: Bool,
   log_end: Moment,
 }
@@ -53,6 +54,10 @@ pub fn judge(evidence: Evidence, limits: Limits) -> Verdict {
 
   since = evidence.quiet_from
   if went_back { return Verdict { outcome: :partly_reversed, since } }
+  if evidence.pool_at is some(pool_at) and pool_at >= last_step.at and evidence.does_old_lead() {
+    return Verdict { outcome: :partly_reversed, since: max(since, pool_at) }
+  }
+
   if evidence.superseded() is some(verdict) { return verdict }
   if evidence.is_only_trial { return Verdict { outcome: :on_trial, since } }
   Verdict {
@@ -90,6 +95,13 @@ fn Evidence.withdrawn_at(self) -> Moment? {
   takeover = @takeover else return gone.at
   is_own_doing = gone.at < takeover or (gone.at == takeover and not @last_step.action.is_forward)
   if is_own_doing { gone.at } else { none }
+}
+
+// Whether the old side has more running hosts than the new, just before any takeover or at the end.
+fn Evidence.does_old_lead(self) -> Bool {
+  until = if @takeover is some(takeover) { just_before(takeover) } else { @log_end }
+  @phases.last_where(phase => phase.at <= until) is some(phase)
+    and phase.replaced.running > phase.new.running
 }
 
 // Whether the old side has hosts at `from` or later, up to the moment before any takeover.

@@ -80,7 +80,12 @@ test "a rollout that the log leaves hanging is dated from the end of its waves" 
   for account in analysis.analyze(journal, limits).accounts {
     Verdict { outcome, since } = account.verdict
     if outcome is not :on_trial | :in_progress | :paused | :partly_reversed { continue }
-    expect since == account.waves.map(wave => wave.ended).max()
+    var ends = account.waves.map(wave => wave.ended)
+    if outcome == :partly_reversed and account.rollout.last_step().action.is_forward {
+      ends.push(account.rollout.undoing_pool_at else panic("only a pool goes back without a step"))
+    }
+
+    expect since == ends.max()
     if outcome is :in_progress | :paused {
       expect (outcome == :paused) == (journal.last_at() - since >= limits.pause)
     }

@@ -25,15 +25,15 @@ test "a host that's left on a replaced release is always named" (lines: List<sam
   }
 }
 
-// When a rollout that wasn't reversed first moved against this one's releases, after its last step.
-fn plain_takeover(all: [Account], rollout: Rollout) -> Moment? {
+// When a rollout that wasn't reversed first moved against this one's releases, after `since`.
+fn plain_takeover(all: [Account], rollout: Rollout, since: Moment) -> Moment? {
   var times = [rollout.closed_at].filter_map(at => at)
   for account in all {
     other = account.rollout
     is_rival = other.replaces.any(each => each == rollout.release or rollout.replaces.has(each))
     if not is_rival or account.verdict.outcome == :reversed { continue }
     for step in other.steps {
-      if step.action.is_forward and step.at > rollout.last_step().at { times.push(step.began) }
+      if step.action.is_forward and step.at > since { times.push(step.began) }
     }
   }
 
@@ -49,13 +49,18 @@ fn straggling(
 ) -> List<Straggler> {
   rollout = account.rollout
   var watched = List<(Release, Moment)>(), found = List<Straggler>()
+  var moved_at = rollout.last_step().at
   if account.verdict.outcome == :partly_reversed {
+    if rollout.last_step().action.is_forward {
+      moved_at = rollout.undoing_pool_at else panic("only a pool goes back without a step")
+    }
+
     watched = [(rollout.release, rollout.last_moment(journal.last_at()))]
   } else if has_missed_hosts(account) {
     watched = rollout.replaces.map(each => (each, rollout.last_moment_of(each, journal.last_at())))
   }
 
-  takeover = plain_takeover(all, rollout)
+  takeover = plain_takeover(all, rollout, moved_at)
   for (release, last) in watched {
     for stay in plain_log.stays(journal, silence, release) {
       left_in_time = stay.until is some(until) and not (takeover is some(at) and at <= until)
