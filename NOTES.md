@@ -1,10 +1,16 @@
 # Notes
 
 ## Open questions
-- **Has a pool's release left the fleet if it's only gone for a moment?** Here it has. So if a pool's first host restarts before the second is up, the pool is taken for stragglers.
-- **What's the outcome of a finished rollout whose rollback the log cuts short?** If old hosts are back and no new one has gone yet, it's "paused", since they look just like stragglers.
-- **Should a long `--silence` also lengthen the time in which a host counts as already running?** Here it does. So with `--silence 1d`, a pool is taken for growth if the log lacks the start of one of its hosts.
+- **Has a pool's release left the fleet if it's only gone for a moment?** Here it has. So if a pool's first host restarts before the second is up, the pool is taken for stragglers, and its rollout is missing. The alternative is to forgive a gap of up to `--window`.
+- **What's the outcome of a finished rollout whose rollback the log cuts short?** If the old hosts that are back don't yet outnumber the new ones that are running, it's "paused", since they look just like stragglers. That's at odds with rule 7. The alternative is "partly reversed", which would make stragglers of the whole fleet for one stale host.
+- **Should a long `--silence` also lengthen the time in which a host counts as already running?** Here it does. So with `--silence 1d`, a pool is taken for growth if the log lacks the start of one of its hosts, and its rollout is missing. The alternative is a short time of its own.
 - **Does rule 4 or the pool rule win when a stale host's release grows into the lead?** The pool rule does. The rollout is dated from the stale host, whose release wasn't running then.
+- **If a host tries v3 and then v4, and goes back to v2, which the rest never left, is that a rollout?** Here it is: "v3 -> v4" and "v4 -> v2" are both complete, and giving v4 to everyone later reverses the second. The alternative is to call both trials reversed, and the later one a new rollout.
+- **Should a host that died without a stop ever leave the fleet?** Here it never does. So whenever the others have all stopped for longer than `--window`, its release is the commonest, and the next start is a rollout against it, even on the release that just stopped. The alternative is to compare with the last release that was running.
+- **Should answers about the log's first minutes carry a warning, or count the hosts that report later?** Here they do neither. `at` can show part of the fleet as all of it, and a canary that starts then can be missed, or be set against a minor release and called complete.
+- **Is a heartbeat from the old process, after the new one's start, a step back?** Here it is, by rule 2, so one host can make a trial and a reversal. The alternative is to ignore it, like that process's stop.
+- **If a stopped host comes back on its release days later, was it replaced in the meantime?** Here it only restarted. So a rolling update that's undone by starting the old hosts again looks like a pool, and its waves count about half of its hosts. The alternative is to pair its stop like any other.
+- **Should one stale host and one scaling down, within `--window`, begin a rollout?** Here they do, as a trial of the stale release. The alternative is to ask that it take the lead, as a pool has to.
 
 ## Rules that must always hold
 1. At every moment, the counts by release plus unknown equal the live hosts.
@@ -18,7 +24,7 @@
 ## Other rules
 - An unknown host is a live one that has gone silent. It stays live until it says that it stopped, since it may still be serving.
 - A rollback isn't a rollout of its own. It reverses the rollout that it undoes, however much later it comes.
-- Messages with the same time keep the order in which they were read. Duplicates aren't removed, so a repeated start is a restart.
+- Times are kept to the microsecond. Messages with the same time keep the order in which they were read. Duplicates aren't removed, so a repeated start is a restart.
 - A host that starts and stops in the same instant has still had its release.
 - A name with a control character is refused.
 - Time ends at the last message. A host is counted only from its first message, so the log's first minutes can miss hosts.
@@ -26,11 +32,12 @@
 - A stop of a release that the host isn't on is ignored, and `rollouts` says how many were. It's usually the old process ending late.
 - A host that comes back on its release has restarted, however long it was away. On another release, it was replaced if it's back within `--window`, and otherwise it left and joined.
 - One host's stop and another's start pair up within `--window`. Close pairs go first, and among those, pairs on one release, which are turnover. Turnover is no step of a rollout that's under way, unless the start came first and the host that stops had itself come within `--window`. A pair isn't a replacement if the host that stops only came up on its release after the other's start, or if the fleet moved the other way between its halves.
-- A new host on a release that the fleet hasn't had within `--window` begins a rollout against the commonest release, as a canary or a blue-green pool does. Added hosts count until they match the old ones, or the rollout is rolling. It's rolling once it has replaced a host, unless most of the hosts that got its release within `--window` of that one replaced nobody. README.md has the rule for a release that was replaced. There, a pool goes back just one release if the rollout of the commonest release, when its first host joins, replaced the pool's. If it takes over, it reverses that rollout even if a later one had begun, so long as that one takes no step forward after the pool comes.
+- A new host on a release that the fleet hasn't had within `--window` begins a rollout against the commonest release, as a canary or a blue-green pool does. Added hosts count until they match the old ones, or the rollout is rolling. It's rolling once it has replaced a host, unless most of the hosts that got its release within `--window` of that one replaced nobody. README.md has the rule for a release that was replaced. There, a pool goes back just one release if the rollout of the commonest release, when its first host joins, replaced the pool's. If it takes over, it reverses that rollout even if a later one had begun, so long as that one takes no step forward after the pool comes. While hosts are left on the new release, running or silent, the rollout is partly reversed, if the old side still has more running hosts at the log's end or when another rollout takes over.
 - A host that leaves is withdrawn, which is a step back, only if its rollout isn't rolling and the old hosts are at least as many as that release has, and as any later rollout's has. That goes both for live hosts and for those that are reporting.
-- Trying a release again, after it has been gone for longer than `--window`, is a new rollout. So is replacing a host's release with one from further back than its rollout replaced.
+- Trying a release again, after it has been gone for longer than `--window`, is a new rollout. So is replacing a host's release with one from further back than its rollout replaced, even if other hosts still run that one.
 - Completion is judged on the whole rest of the log, so a host that comes back on the old release takes it away. But once a later rollout brings back either side's release, what that release does is the later rollout's story. A host that reports another of the replaced releases still counts: it leaves a complete or unconfirmed rollout superseded, and can be its straggler.
 - Once a later rollout brings back either side's release, the time together only goes on until a side first has no live host.
+- Once the new release is gone, the rollout is reversed if an old one has hosts at any time before another rollout takes over. If it was unfinished, that has to be at least `--window` later, and otherwise it's abandoned.
 - A reversed rollout supersedes nothing, whether its hosts went back or just stopped, unless it brought back one of the other's releases.
 - Steps go into waves in the order in which they began, which for a swap is the earlier of its stop and its start. A change of direction begins a wave, so a wave with a slow swap can overlap the next. A first wave that goes back is no trial.
 - A pause overlaps no wave. In JSON it's on the wave that was the last to end before it.
