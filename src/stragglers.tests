@@ -25,6 +25,17 @@ test "a host that's left on a replaced release is always named" (lines: List<sam
   }
 }
 
+// The second rollout replaces v1 and v2, and both are still running.
+const two_left_behind = "0 a,b,c start v1; 10 d,e start v2; 20 a,d start v3"
+
+test "a host that changes release twice in one instant straggles on the one that it kept" {
+  journal = journal_of("{two_left_behind}; 50 b start v2; 50 b start v1")
+  account = analysis.analyze(journal, Limits { silence: 24h }).accounts[1]
+  expect account.stragglers.any(named => {
+    journal.host_name(named.stay.host) == "b" and journal.release_name(named.release) == "v1"
+  })
+}
+
 // When a rollout that wasn't reversed first moved against this one's releases, after `since`.
 fn plain_takeover(all: [Account], rollout: Rollout, since: Moment) -> Moment? {
   var times = [rollout.closed_at].filter_map(at => at)
