@@ -85,7 +85,10 @@ fn straggling(
 test "each straggler is named once, with its last stay as the log tells it" (
   lines: List<samples.Line>,
 ) {
-  journal = journal_of(samples.continued(each(samples.openings), lines))
+  flickers = ["v1; 50 b start v2", "v2; 50 b start v1"].map(
+    releases => "{two_left_behind}; 50 b start {releases}"
+  )
+  journal = journal_of(samples.continued(each(samples.openings + flickers), lines))
   silence = each(5m, 24h)
   accounts = analysis.analyze(journal, Limits { silence }).accounts
   for account in accounts {
@@ -94,9 +97,9 @@ test "each straggler is named once, with its last stay as the log tells it" (
     expect hosts.sorted() == Set.of(expected.map(each => each.stay.host)).keys().sorted()
     for named in account.stragglers {
       expect expected.has(named)
-      expect expected.all(
-        each => each.stay.host != named.stay.host or each.stay.from <= named.stay.from
-      )
+      for other in expected.filter(each => each.stay.host == named.stay.host and each != named) {
+        expect other.stay.until is some(until) and until <= named.stay.from
+      }
     }
   }
 }
