@@ -22,6 +22,8 @@ data Level { at: Moment, count: Headcount, arrived_at: Moment, came_up: Size = 0
 // An unbroken time for which a live host's last report named one release.
 pub data Stay { host: Host, from: Moment, until: Moment?, silent_since: Moment? }
 
+pub fn Stay.is_over_by(self, at: Moment) -> Bool { @until is some(until) and until <= at }
+
 // Both lists are in time order.
 type Record { levels: List<Level> = [], stays: List<Stay> = [] }
   claim is_rising(@levels)

@@ -46,7 +46,7 @@ pub fn find(
     for stay in census.stays(release) {
       if stay.from > last { break }
       if stay.until is some(until) and not (takeover is some(at) and at <= until) { continue }
-      if latest.get(stay.host) is some(other) and other.stay.from > stay.from { continue }
+      if latest.get(stay.host) is some(other) and stay.is_over_by(other.stay.from) { continue }
       latest[stay.host] = Straggler { release, stay }
     }
   }
