@@ -325,6 +325,30 @@ test "a pause is printed after all the waves that came before it" with scenarios
   })
 }
 
+test "a canary that tries a release and its fix, and goes back, is reversed twice" with scenarios {
+  script = "09:00 a,b,c heartbeat v2; 10:00 a start v3; 10:20 a start v4; 10:40 a start v2; "
+    + "13:00 a,b,c start v4"
+  with_tool(() => {
+    expect lines_of("rollouts --silence 1d", script) == [
+      "2027-01-05T09:00:00Z to 2027-01-05T13:00:00Z: 9 messages from 3 hosts",
+      "Outside rollouts: 0 restarts, 0 hosts joined, 0 hosts left",
+      "",
+      "Rollout 1: v2 -> v3, reversed since 2027-01-05T10:20:00Z",
+      "  wave 1  2027-01-05T10:00:00Z  0s  1 replaced (trial)  1 of 3 on v3",
+      "  Old and new ran together for 20m0s",
+      "",
+      "Rollout 2: v3, v2 -> v4, reversed since 2027-01-05T10:40:00Z",
+      "  wave 1  2027-01-05T10:20:00Z  0s  1 replaced (trial)  1 of 3 on v4",
+      "  wave 2  2027-01-05T10:40:00Z  0s  1 reverted          0 of 3 on v4",
+      "  Old and new ran together for 20m0s",
+      "",
+      "Rollout 3: v2 -> v4, complete since 2027-01-05T13:00:00Z",
+      "  wave 1  2027-01-05T13:00:00Z  0s  3 replaced  3 of 3 on v4",
+      "  Old and new ran together for 0s",
+    ]
+  })
+}
+
 test "each option changes how a rollout is read" with scenarios {
   script = "0 a,b,c,d start v1; 10 a,b stop v1; 12 a,b start v2; 22 c,d start v2"
   with_tool(() => {
