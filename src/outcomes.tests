@@ -91,3 +91,41 @@ test "a rollout that the log leaves hanging is dated from the end of its waves" 
     }
   }
 }
+
+// How a host gets another release.
+type Swap = in_place | stop_first | new_host_first
+data Attempt { wait: samples.Wait, swap: Swap }
+
+test "however many releases the canaries try, each is reversed if the fleet never got it" (
+  attempts: List<Attempt>,
+  first: Attempt,
+  back: Attempt,
+) {
+  tried = [first] + attempts.first_items(4)
+  var canaries = each("a", "a,b"), release = "v1", minutes = 30
+  var script = "0 a,b,c,d,e heartbeat v1"
+  for position, attempt in tried + [back] {
+    minutes += 3 + attempt.wait.minutes
+    next = if position < tried.size { "trial-{position}" } else { "v1" }
+    stop = "{canaries} stop {release}"
+    if attempt.swap == :new_host_first {
+      canaries = canaries.split(',').map(host => "{host}-new").join(",")
+    }
+
+    start = "{canaries} start {next}"
+    script += match attempt.swap {
+      :in_place => "; {minutes} {start}"
+      :stop_first => "; {minutes} {stop}; {minutes + 1} {start}"
+      :new_host_first => "; {minutes} {start}; {minutes + 1} {stop}"
+    }
+
+    release = next
+  }
+
+  // Later, the whole fleet gets one of those releases.
+  everyone = "{canaries},c,d,e" + if canaries.has(',') { "" } else { ",b" }
+  script += "; {minutes + 60} {everyone} start trial-{each(0..tried.size)}"
+  accounts = analysis.analyze(journal_of(script), Limits { silence: 24h }).accounts
+  expect accounts.map(account => account.verdict.outcome)
+    == List.filled(tried.size, Outcome.reversed) + [Outcome.complete]
+}

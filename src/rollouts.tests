@@ -1,3 +1,4 @@
+import ./plain_log
 import ./samples { journal_of, minute, minutes_of }
 
 fn rollouts_of(script: Str) -> List<Text> {
@@ -107,4 +108,40 @@ test "hosts that only restart begin nothing, even in a mixed fleet" (lines: List
 test "a fleet on one release has no rollouts" (lines: List<samples.Line>) {
   log = samples.timed(lines).map(said => samples.Said { ..said, release: :v1 })
   expect rollouts_of(samples.script_of(log)).is_empty()
+}
+
+// The hosts that were reporting the release just before `at`, by the log's own lines.
+fn heard_on(journal: messages.Journal, silence: Duration, release: Release, at: Moment) -> Int {
+  plain_log.live_at(journal, at - 1us)
+    .count(said => said.release == release and at - said.at <= silence)
+}
+
+test "a rollout begins by replacing its host's release, and the commoner ones that that replaced" (
+  lines: List<samples.Line>,
+) {
+  trials: List<Text> = [
+    "0 a,b,c,d start v4; 10 a start v5",
+    "0 a,b,c start v4; 0 d,e,f start v5; 10 a,d start v6",
+    "0 a,b,c start v1; 10 a,b,c start v2; 20 b,c start v3; 30 b,c start v1",
+  ]
+
+  journal = journal_of(samples.continued(each(samples.openings + trials), lines))
+  silence = each(5m, 24h)
+  changes = history.replay(journal, silence).changes
+  census = Census.of(changes)
+  all_moves = moves.find(changes, minute(0) + silence, 15m)
+  winners = leads.winning_arrivals(changes, census, 15m)
+  var grouping = Grouping { window: 15m, winners, influx: Influx.of(all_moves) }
+  for move in all_moves {
+    earlier = grouping.rollouts
+    grouping.add(census, move)
+    begun = grouping.rollouts.get(earlier.size) else continue
+    :replace(from, to) = move.kind else continue
+    before_host = earlier.last_where(rollout => rollout.release == from)?.replaces else []
+    on_hosts_release = heard_on(journal, silence, from, move.began)
+    expect begun.replaces
+      == [from] + before_host.filter(release => {
+        release != to and heard_on(journal, silence, release, move.began) > on_hosts_release
+      })
+  }
 }
