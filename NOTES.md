@@ -5,7 +5,6 @@
 - **What's the outcome of a finished rollout whose rollback the log cuts short?** If the old hosts that are back don't yet outnumber the new ones that are running, it's "paused", since they look just like stragglers. That's at odds with rule 7. The alternative is "partly reversed", which would make stragglers of the whole fleet for one stale host.
 - **Should a long `--silence` also lengthen the time in which a host counts as already running?** Here it does. So with `--silence 1d`, a pool is taken for growth if the log lacks the start of one of its hosts, and its rollout is missing. The alternative is a short time of its own.
 - **Does rule 4 or the pool rule win when a stale host's release grows into the lead?** The pool rule does. The rollout is dated from the stale host, whose release wasn't running then.
-- **If a host tries v3 and then v4, and goes back to v2, which the rest never left, is that a rollout?** Here it is: "v3 -> v4" and "v4 -> v2" are both complete, and giving v4 to everyone later reverses the second. The alternative is to call both trials reversed, and the later one a new rollout.
 - **Should a host that died without a stop ever leave the fleet?** Here it never does. So whenever the others have all stopped for longer than `--window`, its release is the commonest, and the next start is a rollout against it, even on the release that just stopped. The alternative is to compare with the last release that was running.
 - **Should answers about the log's first minutes carry a warning, or count the hosts that report later?** Here they do neither. `at` can show part of the fleet as all of it, and a canary that starts then can be missed, or be set against a minor release and called complete.
 - **Is a heartbeat from the old process, after the new one's start, a step back?** Here it is, by rule 2, so one host can make a trial and a reversal. The alternative is to ignore it, like that process's stop.
@@ -33,6 +32,7 @@
 - A host that comes back on its release has restarted, however long it was away. On another release, it was replaced if it's back within `--window`, and otherwise it left and joined.
 - One host's stop and another's start pair up within `--window`. Close pairs go first, and among those, pairs on one release, which are turnover. Turnover is no step of a rollout that's under way, unless the start came first and the host that stops had itself come within `--window`. A pair isn't a replacement if the host that stops only came up on its release after the other's start, or if the fleet moved the other way between its halves.
 - A new host on a release that the fleet hasn't had within `--window` begins a rollout against the commonest release, as a canary or a blue-green pool does. Added hosts count until they match the old ones, or the rollout is rolling. It's rolling once it has replaced a host, unless most of the hosts that got its release within `--window` of that one replaced nobody. README.md has the rule for a release that was replaced. There, a pool goes back just one release if the rollout of the commonest release, when its first host joins, replaced the pool's. If it takes over, it reverses that rollout even if a later one had begun, so long as that one takes no step forward after the pool comes. While hosts are left on the new release, running or silent, the rollout is partly reversed, if the old side still has more running hosts at the log's end or when another rollout takes over.
+- A rollout that begins by replacing a host's release also replaces any other release which that release's last rollout replaced, if it had more running hosts than the host's release just before the instant in which the swap began. Those are listed after the host's release.
 - A host that leaves is withdrawn, which is a step back, only if its rollout isn't rolling and the old hosts are at least as many as that release has, and as any later rollout's has. That goes both for live hosts and for those that are reporting.
 - Trying a release again, after it has been gone for longer than `--window`, is a new rollout. So is replacing a host's release with one from further back than its rollout replaced, even if other hosts still run that one.
 - Completion is judged on the whole rest of the log, so a host that comes back on the old release takes it away. But once a later rollout brings back either side's release, what that release does is the later rollout's story. A host that reports another of the replaced releases still counts: it leaves a complete or unconfirmed rollout superseded, and can be its straggler.

@@ -107,7 +107,7 @@ test "bringing an old release back on purpose leaves its replacement complete" {
 
 test "going back from a second trial leaves the rollout before the trials as it was" {
   script = "10 a,b,c start v2; 50 a start v3; 90 a start v4; 130 a start v2"
-  expect outcomes_of(script) == ["complete 10", "superseded 90", "complete 90", "complete 130"]
+  expect outcomes_of(script) == ["complete 10", "reversed 90", "reversed 130"]
   expect outcomes_of("{script}; 200 a,b,c start v4")[0] == "complete 10"
 }
 

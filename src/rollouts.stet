@@ -51,7 +51,7 @@ type Grouping {
   winners: Set<Arrival>,  // Those that went on to lead the fleet, until their first host joins.
   influx: Influx,
   rollouts: List<Rollout> = [],
-  open: Map<Release, Int> = Map(),  // The position of the rollout of each release, until it closes.
+  latest: Map<Release, Int> = Map(),           // The position of the last rollout of each release.
   replacers: Map<Release, List<Int>> = Map(),  // For each replaced release, who it would close.
 }
   claim every rollout in @rollouts { rollout.steps.size > 0 }
@@ -115,7 +115,7 @@ fn Grouping.add(edit self, census: Census, move: Move) {
   match move.kind {
     :restart(_) => {}
     :join(release) => @add_join(census, move, release)
-    :leave(release) => if not move.is_turnover and @open.get(release) is some(position) {
+    :leave(release) => if not move.is_turnover and @open(release) is some(position) {
       if @stands_beside(census, position, move.at) { @rollouts[position].record(move, :withdrawn) }
     }
     :replace(from, to) => @add_replacement(census, move, from, to)
@@ -130,7 +130,21 @@ fn Grouping.add_replacement(edit self, census: Census, move: Move, from: Release
   if continued is some(ongoing) { @rollouts[ongoing].record(move, :replaced) }
   position = continued else @begin(to, move, :replaced)
   @note_replaced(position, from)
+  if continued is none {
+    for release in @yet_to_displace(census, from, just_before(move.began)) {
+      if release != to { @note_replaced(position, release) }
+    }
+  }
+
   if not @influx.is_pool(to, move.at, @window) { @rollouts[position].is_rolling = true }
+}
+
+// The releases that this one's rollout replaced, and that have more running hosts than it at `at`.
+// Whatever comes next is up against them too, as a trial's fix is against the rest of the fleet.
+fn Grouping.yet_to_displace(self, census: Census, release: Release, at: Moment) -> List<Release> {
+  position = @latest.get(release) else return []
+  running = census.count([release], at).running
+  @rollouts[position].replaces.filter(each => census.count([each], at).running > running)
 }
 
 // A host that replaces nobody is growth, unless it brings a new release to run beside the old, as a
@@ -180,9 +194,15 @@ fn Rollout.is_filling(self, census: Census, at: Moment, window: Duration) -> Boo
   census.count(@replaces, at).held() > census.count([@release], just_before(at)).held()
 }
 
+// The position of the release's rollout, until it closes.
+fn Grouping.open(self, release: Release) -> Int? {
+  position = try @latest.get(release)
+  if @rollouts[position].closed_at is none { position } else { none }
+}
+
 // Going back just one release undoes a rollout, and doesn't begin one.
 fn Grouping.undone_by(self, from: Release, to: Release) -> Int? {
-  position = try @open.get(from)
+  position = try @open(from)
   if @rollouts[position].replaces.has(to) { position } else { none }
 }
 
@@ -200,7 +220,7 @@ fn Grouping.comes_after(self, release: Release, position: Int) -> Bool {
 
 // Once a release has been out of the fleet for a while, bringing it back is a new attempt.
 fn Grouping.under_way(self, census: Census, release: Release, at: Moment) -> Int? {
-  position = try @open.get(release)
+  position = try @open(release)
   is_active = at - @rollouts[position].last_step().at <= @window
   if is_active or census.was_recently_held(release, at, @window) { position } else { none }
 }
@@ -213,7 +233,7 @@ fn Grouping.begin(edit self, release: Release, move: Move, action: Action) -> In
   rollout.record(move, action)
   @rollouts.push(rollout)
 
-  if @open.get(release) is some(attempt) { @close(attempt, move.at) }
+  if @open(release) is some(attempt) { @close(attempt, move.at) }
   for replacer in replacers {
     invariant @rollouts[position].release == release
       and @rollouts[position].steps.first()?.at == move.at
@@ -222,15 +242,13 @@ fn Grouping.begin(edit self, release: Release, move: Move, action: Action) -> In
     @close(replacer, move.at)
   }
 
-  @open[release] = position
+  @latest[release] = position
   position
 }
 
 fn Grouping.close(edit self, position: Int, at: Moment) {
   edit rollout = @rollouts[position]
-  if rollout.closed_at is not none { return }
-  rollout.closed_at = at
-  _ = @open.swap_remove(rollout.release)
+  if rollout.closed_at is none { rollout.closed_at = at }
 }
 
 fn Grouping.note_replaced(edit self, position: Int, release: Release) {

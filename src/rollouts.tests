@@ -37,6 +37,18 @@ test "a rollout can replace several releases, and run beside another" {
     == ["v1 to v2: 10 replaced, 30 replaced", "v2+v1 to v3: 20 replaced, 40 replaced"]
 }
 
+test "a trial's fix also replaces the fleet's release, if that had more hosts before the swap" {
+  expect from_v1("10 a start v2; 20 a start v3")[1] == "v2+v1 to v3: 20 replaced"
+  expect from_v1("1 d start v1; 10 a,b start v2; 20 a stop v2; 25 a start v3")[1]
+    == "v2 to v3: 25 replaced"
+}
+
+test "it does so even after a later rollout has brought the fleet's release back" {
+  script = "10 a,b,c start v2; 20 b,c start v3; 30 b,c start v1"
+  expect from_v1("{script}; 60 a start v4; 70 a start v1")[3]
+    == "v2+v1 to v4: 60 replaced, 70 reverted"
+}
+
 test "going back two releases is a rollout of its own" {
   expect rollouts_of("0 a start v1; 10 a start v2; 20 a start v3; 30 a start v1")
     == ["v1 to v2: 10 replaced", "v2 to v3: 20 replaced", "v3 to v1: 30 replaced"]
@@ -84,7 +96,7 @@ test "a pool begins nothing if a host had its release within the window, even fo
 }
 
 test "a host that's no such pool's isn't counted in a rollout that begins in the same instant" {
-  expect from_v3("20 d start v1; 20 a start v1") == ["v3 to v1: 20 replaced"]
+  expect from_v3("20 d start v1; 20 a start v1") == ["v3+v2 to v1: 20 replaced"]
 }
 
 test "a pool that goes back just one release begins nothing" {

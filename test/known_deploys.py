@@ -13,6 +13,7 @@ OUTCOMES = {
     "all at once": "complete",
     "trial, then the rest": "complete",
     "failed trial": "reversed",
+    "failed trial and fix": "reversed",
     "stopped canary": "reversed",
     "rollback": "reversed",
 }
@@ -84,6 +85,10 @@ class Fleet:
         if plan in ["trial, then the rest", "failed trial"]:
             self.move(self.on(old)[:1], new, self.rng.choice(STYLES[:2]))
             self.idle()
+        if plan == "failed trial and fix":
+            for before, after in [(old, new), (new, f"{new}-fix"), (f"{new}-fix", old)]:
+                self.move(self.on(before)[:1], after, self.rng.choice(STYLES[:2]))
+                self.idle()
         if plan in ["all at once", "trial, then the rest", "rollback"]:
             self.move(self.on(old), new, self.rng.choice(STYLES))
             self.idle()
@@ -104,6 +109,8 @@ for seed in range(1000):
         plan = fleet.rng.choice(list(OUTCOMES))
         fleet.deploy(plan, stable, release)
         expected.append((release, [stable], OUTCOMES[plan]))
+        if plan == "failed trial and fix":
+            expected.append((f"{release}-fix", [release, stable], "reversed"))
         if OUTCOMES[plan] == "complete":
             stable = release
     fleet.say(fleet.on(stable)[0], "heartbeat")
