@@ -129,3 +129,52 @@ test "however many releases the canaries try, each is reversed if the fleet neve
   expect accounts.map(account => account.verdict.outcome)
     == List.filled(tried.size, Outcome.reversed) + [Outcome.complete]
 }
+
+// The last minute at which a replaced release was back, after more than `window` minutes without
+// any since the waves ended. This walks through the log's own lines a minute at a time.
+fn last_comeback(journal: Journal, account: Account, window: Int) -> Int? {
+  waves_end = account.waves.map(wave => minutes_of(wave.ended)).sorted()[account.waves.size - 1]
+  var last_seen = waves_end, comeback: Int? = none
+  for minutes in waves_end + 1..=minutes_of(journal.last_at()) {
+    if not had_old_hosts(journal, account, samples.minute(minutes)) { continue }
+    was_away = not plain_log.live_at(journal, samples.minute(minutes) - 1us)
+      .any(said => account.rollout.replaces.has(said.release))
+    if was_away and minutes - last_seen > window { comeback = minutes }
+    last_seen = minutes
+  }
+
+  comeback
+}
+
+fn expect_true_ending(script: Str) {
+  journal = journal_of(script)
+  window = each(15, 20)
+  limits = Limits { silence: each(5m, 24h), window: 1m * window }
+  for account in analysis.analyze(journal, limits).accounts {
+    Verdict { outcome, since } = account.verdict
+    is_back = outcome.name == "old_release_back"
+    if not is_back and outcome is not :on_trial | :in_progress | :paused { continue }
+    expect last_comeback(journal, account, window) == if is_back { minutes_of(since) } else { none }
+  }
+}
+
+test "a rollout that the log leaves hanging had finished just when its old release is back" (
+  lines: List<samples.Line>,
+) {
+  expect_true_ending(samples.continued(each(samples.openings), lines.first_items(8)))
+}
+
+// Random lines seldom clear the old release and bring it back. Here only its hosts come and go.
+test "a rollout had finished just when its old release is back, whatever the old hosts do" (
+  lines: List<samples.Line>,
+) {
+  opening = each(
+    "0 a start v1; 20 x start v2; 40 a stop v1",
+    "0 a,b start v1; 20 x,y start v2; 40 a,b stop v1",
+    "0 a,b start v1; 20 a,b start v2",
+    "0 a,b start v1; 1 a,b stop v1; 30 x start v2; 40 y start v2",
+  )
+
+  on_v1 = lines.first_items(10).map(line => samples.Line { ..line, release: :v1 })
+  expect_true_ending(samples.continued(opening, on_v1))
+}
