@@ -2,7 +2,6 @@
 
 ## Open questions
 - **Has a pool's release left the fleet if it's only gone for a moment?** Here it has. So if a pool's first host restarts before the second is up, the pool is taken for stragglers, and its rollout is missing. The alternative is to forgive a gap of up to `--window`.
-- **What's the outcome of a finished rollout whose rollback the log cuts short?** If the old hosts that are back don't yet outnumber the new ones that are running, it's "paused", since they look just like stragglers. That's at odds with rule 7. The alternative is "partly reversed", which would make stragglers of the whole fleet for one stale host.
 - **Should a long `--silence` also lengthen the time in which a host counts as already running?** Here it does. So with `--silence 1d`, a pool is taken for growth if the log lacks the start of one of its hosts, and its rollout is missing. The alternative is a short time of its own.
 - **Does rule 4 or the pool rule win when a stale host's release grows into the lead?** The pool rule does. The rollout is dated from the stale host, whose release wasn't running then.
 - **Should a host that died without a stop ever leave the fleet?** Here it never does. So whenever the others have all stopped for longer than `--window`, its release is the commonest, and the next start is a rollout against it, even on the release that just stopped. The alternative is to compare with the last release that was running.
@@ -18,7 +17,7 @@
 4. Adding hosts on a release that's already running never begins a rollout, unless they take the place of hosts on another.
 5. A rollout isn't complete while any host still reports the release it replaced, until a later rollout brings that release back.
 6. A line that can't be read is never skipped: the command names it, and gives no answer.
-7. A rollout that had finished is never shown as pausing before its rollback.
+7. A rollout that had finished is never shown as pausing or paused before its rollback.
 
 ## Other rules
 - An unknown host is a live one that has gone silent. It stays live until it says that it stopped, since it may still be serving.
@@ -41,5 +40,5 @@
 - A reversed rollout supersedes nothing, whether its hosts went back or just stopped, unless it brought back one of the other's releases.
 - Steps go into waves in the order in which they began, which for a swap is the earlier of its stop and its start. A change of direction begins a wave, so a wave with a slow swap can overlap the next. A first wave that goes back is no trial.
 - A pause overlaps no wave. In JSON it's on the wave that was the last to end before it.
-- A lull between waves is no pause if, during it, the replaced releases had no live host for longer than `--window` at a stretch. That's what rule 7 means by finished. Nor is it one if either side has no live host at the moment that it reaches `--pause`.
-- Stragglers are the hosts left on the old release by an unconfirmed, superseded or paused rollout, or on the new one by a partly reversed one. A superseded rollout whose only wave was a trial has none.
+- A lull between waves is no pause if, during it, the replaced releases had no live host for longer than `--window` at a stretch. That's what rule 7 means by finished, there and after the last wave. Nor is it one if either side has no live host at the moment that it reaches `--pause`.
+- Stragglers are the hosts left on the old release by an unconfirmed, superseded or paused rollout or one whose old release is back, or on the new one by a partly reversed one. A superseded rollout whose only wave was a trial has none.

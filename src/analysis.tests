@@ -19,9 +19,29 @@ test "a rollout is complete when the last old host is replaced or retired" {
 }
 
 test "a host that comes back on the old release takes completion away" {
-  expect outcomes_of("5 c stop v1; 10 a,b start v2; 500 c start v1") == ["paused 10"]
+  expect outcomes_of("5 c stop v1; 10 a,b start v2; 500 c start v1") == ["old_release_back 500"]
   expect outcomes_of("5 c stop v1; 10 a,b start v2; 50 a,b start v3; 500 c start v1")
     == ["superseded 50", "complete 50"]
+}
+
+test "an old release is back from the end of the last time that it was gone for over the window" {
+  script = "10 d,e start v2; 40 a,b,c stop v1"
+  expect outcomes_of("{script}; 55 a start v1") == ["paused 10"]
+  expect outcomes_of("{script}; 56 a start v1") == ["old_release_back 56"]
+  expect outcomes_of("{script}; 56 a start v1; 60 a stop v1; 75 a start v1")
+    == ["old_release_back 56"]
+  expect outcomes_of("{script}; 56 a start v1; 60 a stop v1; 76 a start v1")
+    == ["old_release_back 76"]
+}
+
+test "nor is a rollout on trial or in progress once its old release is back" {
+  expect outcomes_of("10 d start v2; 40 a,b,c stop v1; 60 a start v1") == ["old_release_back 60"]
+  expect stragglers_of("10 d start v2; 40 a,b,c stop v1; 60 a start v1") == ["a v1"]
+  expect outcomes_of("10 a,b,c start v2; 26 d start v1") == ["old_release_back 26"]
+}
+
+test "only the time since the waves ended shows that a rollout had finished" {
+  expect outcomes_of("10 a,b,c stop v1; 40 d,e start v2; 55 a start v1") == ["in_progress 40"]
 }
 
 test "a report counts even if the host moves on in the same instant" {
@@ -256,7 +276,7 @@ fn expect_sound(log: [samples.Said], silence: Duration) {
     })
 
     expect verdict.since >= rollout.began()
-    if verdict.outcome == :paused { expect not account.stragglers.is_empty() }
+    if verdict.outcome is :paused | :old_release_back { expect not account.stragglers.is_empty() }
 
     gone = match verdict.outcome {
       :complete | :unconfirmed => rollout.replaces

@@ -174,17 +174,18 @@ fn last_telling_moment(rollout: Rollout, census: Census, last: Moment, window: D
   min(outlived else last, last)
 }
 
-// The longest stretch, from `from` to `to`, for which no live host was on a replaced release.
-pub fn Course.longest_without_old(self, from: Moment, to: Moment) -> Duration {
-  var longest = 0s, last_held = from
-  for position in @phases.partition_point(phase => phase.at <= from) - 1..@phases.size {
-    if @phases[position].at >= to { break }
-    until = min(@phases.get(position + 1)?.at else to, to)
-    if @phases[position].replaced.held() > 0 { last_held = until }
-    longest = max(longest, until - last_held)
+// A rollout has finished while no live host is on a replaced release for longer than `window` at a
+// stretch. Returns the end of the last such stretch, counting only the time from `from` to `to`.
+pub fn finished_until(phases: [Phase], from: Moment, to: Moment, window: Duration) -> Moment? {
+  var finished: Moment? = none, last_held = from
+  for position in phases.partition_point(phase => phase.at <= from) - 1..phases.size {
+    if phases[position].at >= to { break }
+    until = min(phases.get(position + 1)?.at else to, to)
+    if phases[position].replaced.held() > 0 { last_held = until }
+    if until - last_held > window { finished = until }
   }
 
-  longest
+  finished
 }
 
 pub data Overlap {

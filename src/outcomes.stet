@@ -4,16 +4,17 @@ import ./course { Phase }
 import ./limits { Limits }
 import ./rollouts { Step }
 
-pub table Outcome | title: Str {
-  complete        | "complete"  // No live host is left on a replaced release.
-  unconfirmed     | "unconfirmed"  // None reports one, but some went silent on one.
-  reversed        | "reversed"  // The new release is gone, and the old carried on or came back.
-  partly_reversed | "partly reversed"  // A step or a pool went back, and left hosts on the new one.
-  superseded      | "superseded"  // Another rollout took over before this one finished.
-  abandoned       | "abandoned"  // Both sides were shut down before it finished.
-  on_trial        | "on trial"  // The log ends after the trial.
-  in_progress     | "in progress"  // The log ends soon after a step.
-  paused          | "paused"  // The log ends in a pause.
+pub table Outcome  | title: Str {
+  complete         | "complete"  // No live host is left on a replaced release.
+  unconfirmed      | "unconfirmed"  // None reports one, but some went silent on one.
+  reversed         | "reversed"  // The new release is gone, and the old carried on or came back.
+  partly_reversed  | "partly reversed"  // A step or a pool went back, leaving hosts on the new one.
+  superseded       | "superseded"  // Another rollout took over before this one finished.
+  abandoned        | "abandoned"  // Both sides were shut down before it finished.
+  old_release_back | "old release back"  // It had finished, and a replaced release has hosts again.
+  on_trial         | "on trial"  // The log ends after the trial.
+  in_progress      | "in progress"  // The log ends soon after a step.
+  paused           | "paused"  // The log ends in a pause.
 }
 
 pub data Verdict { outcome: Outcome, since: Moment }
@@ -59,6 +60,10 @@ pub fn judge(evidence: Evidence, limits: Limits) -> Verdict {
   }
 
   if evidence.superseded() is some(verdict) { return verdict }
+  if course.finished_until(phases, since, evidence.log_end, limits.window) is some(back_at) {
+    return Verdict { outcome: :old_release_back, since: back_at }
+  }
+
   if evidence.is_only_trial { return Verdict { outcome: :on_trial, since } }
   Verdict {
     outcome: if evidence.log_end - since < limits.pause { :in_progress } else { :paused },

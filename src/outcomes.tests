@@ -152,7 +152,7 @@ fn expect_true_ending(script: Str) {
   limits = Limits { silence: each(5m, 24h), window: 1m * window }
   for account in analysis.analyze(journal, limits).accounts {
     Verdict { outcome, since } = account.verdict
-    is_back = outcome.name == "old_release_back"
+    is_back = outcome == :old_release_back
     if not is_back and outcome is not :on_trial | :in_progress | :paused { continue }
     expect last_comeback(journal, account, window) == if is_back { minutes_of(since) } else { none }
   }

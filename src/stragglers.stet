@@ -12,7 +12,7 @@ pub data Straggler { release: Release, stay: Stay }
 fn unwanted_releases(rollout: Rollout, outcome: Outcome, is_only_trial: Bool) -> List<Release> {
   match outcome {
     :superseded if is_only_trial => []
-    :unconfirmed | :superseded | :paused => rollout.replaces
+    :unconfirmed | :superseded | :old_release_back | :paused => rollout.replaces
     :partly_reversed => [rollout.release]
     :complete | :reversed | :abandoned | :on_trial | :in_progress => []
   }

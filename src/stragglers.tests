@@ -9,7 +9,8 @@ import ./samples { journal_of }
 fn has_missed_hosts(account: Account) -> Bool {
   is_past_trial = account.waves.any(wave => not wave.is_trial)
   outcome = account.verdict.outcome
-  outcome is :paused | :unconfirmed or (outcome == :superseded and is_past_trial)
+  outcome is :paused | :old_release_back | :unconfirmed
+    or (outcome == :superseded and is_past_trial)
 }
 
 test "a host that's left on a replaced release is always named" (lines: List<samples.Line>) {

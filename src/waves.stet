@@ -1,6 +1,6 @@
 // Splits a rollout's steps into waves, and marks its trial and its pauses.
 import ./census { Census, just_before }
-import ./course { Course }
+import ./course { Course, finished_until }
 import ./limits { Limits }
 import ./rollouts { Rollout, Step }
 
@@ -91,7 +91,7 @@ fn is_paused(
 
   // The quiet time between a finished rollout and its rollback isn't a pause.
   has_both_sides(rollout, census, just_before(from + limits.pause))
-    and course.longest_without_old(from, to) <= limits.window
+    and finished_until(course.phases, from, to, limits.window) is none
 }
 
 pub fn find(
