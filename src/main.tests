@@ -368,6 +368,30 @@ test "a finished rollout isn't paused when its old release is back" with scenari
   })
 }
 
+test "a pool that goes back two releases is a rollout, though its first host restarts"
+    with scenarios {
+  script = "09:00 a,b heartbeat v1; 10:00 a,b start v2; 11:00 a,b start v3; 13:00 c start v1; "
+    + "13:01 c stop v1; 13:02 c start v1; 13:03 d start v1; 14:00 a,b stop v3"
+  with_tool(() => {
+    expect lines_of("rollouts --silence 1d", script) == [
+      "2027-01-05T09:00:00Z to 2027-01-05T14:00:00Z: 12 messages from 4 hosts",
+      "Outside rollouts: 1 restart, 0 hosts joined, 2 hosts left",
+      "",
+      "Rollout 1: v1 -> v2, complete since 2027-01-05T10:00:00Z",
+      "  wave 1  2027-01-05T10:00:00Z  0s  2 replaced  2 of 2 on v2",
+      "  Old and new ran together for 0s",
+      "",
+      "Rollout 2: v2 -> v3, complete since 2027-01-05T11:00:00Z",
+      "  wave 1  2027-01-05T11:00:00Z  0s  2 replaced  2 of 2 on v3",
+      "  Old and new ran together for 0s",
+      "",
+      "Rollout 3: v3 -> v1, complete since 2027-01-05T14:00:00Z",
+      "  wave 1  2027-01-05T13:00:00Z  3m0s  2 added  2 of 4 on v1",
+      "  Old and new ran together for 59m0s",
+    ]
+  })
+}
+
 test "each option changes how a rollout is read" with scenarios {
   script = "0 a,b,c,d start v1; 10 a,b stop v1; 12 a,b start v2; 22 c,d start v2"
   with_tool(() => {
