@@ -31,17 +31,24 @@ fn leads(fleet: Fleet, release: Release) -> Bool {
   fleet.counts.all((other, count) => other == release or count < running)
 }
 
+// A host that starts and stops in one instant is in none of the fleets, but it had the release.
+fn is_reported(journal: Journal, release: Release, from: Int, to: Int) -> Bool {
+  journal.messages.any(said => {
+    said.release == release and said.kind != :stop and from <= minutes_of(said.at) < to
+  })
+}
+
+// Whether, as this minute begins, the release has had no live host for longer than 15 minutes.
+fn has_left(journal: Journal, fleets: [Fleet], release: Release, minutes: Int) -> Bool {
+  not is_reported(journal, release, minutes - 15, minutes)
+    and not fleets[minutes - 16..minutes].any(fleet => holds(fleet, release))
+}
+
 // The rule in README.md, with a window of 15 minutes. There's a fleet for each minute of the log.
 fn pool_takes_over(journal: Journal, fleets: [Fleet], release: Release, joined: Int) -> Bool {
-  // A host that starts and stops in one instant is in none of the fleets, but it had the release.
-  was_reported = journal.messages.any(said => {
-    said.release == release and said.kind != :stop and joined - 15 <= minutes_of(said.at) < joined
-  })
-
-  if was_reported { return false }
-  if fleets[joined - 16..joined].any(fleet => holds(fleet, release)) { return false }
+  if not has_left(journal, fleets, release, joined) { return false }
   for minutes in joined..fleets.size {
-    if not holds(fleets[minutes], release) { break }
+    if minutes > joined and has_left(journal, fleets, release, minutes) { break }
     if fleets[minutes..].first_items(16).all(fleet => leads(fleet, release)) { return true }
   }
 
@@ -123,6 +130,28 @@ test "a pool that goes back one release and takes over is a reversal, whatever w
   expect accounts[0].verdict == outcomes.Verdict { outcome: :reversed, since: minute(160) }
   expect accounts[0].stragglers.is_empty()
   expect accounts.all(account => journal.release_name(account.rollout.release) != "v1")
+}
+
+test "a pool's rollback is found, however often its first host is down for up to the window" (
+  outages: List<(samples.Wait, samples.Wait)>,
+) {
+  pool = each("v1", "v2")
+  before = "0 a,b start v1; 10 a,b start v2; 20 a,b start v3; 100 c start {pool}"
+  var restarts = "", minutes = 100
+  for (up, down) in outages.first_items(4) {
+    minutes += up.minutes
+    restarts.add("; {minutes} c stop {pool}")
+    minutes += min(down.minutes, 15)
+    restarts.add("; {minutes} c start {pool}")
+  }
+
+  after = "{minutes + 1} d,e start {pool}; {minutes + 60} {each("a", "a,b")} stop v3"
+  [steady, restarted] = ["", restarts].map(between => {
+    analysis.analyze(journal_of("{before}{between}; {after}"), Limits { silence: 24h }).accounts
+      .map(account => (account.rollout.began(), account.verdict, account.stragglers.size))
+  }) else panic("two logs were read")
+
+  expect restarted == steady
 }
 
 // What becomes of a host on v2, once a pool has come up on v1.
