@@ -1,7 +1,6 @@
 # Notes
 
 ## Open questions
-- **Has a pool's release left the fleet if it's only gone for a moment?** Here it has. So if a pool's first host restarts before the second is up, the pool is taken for stragglers, and its rollout is missing. The alternative is to forgive a gap of up to `--window`.
 - **Should a long `--silence` also lengthen the time in which a host counts as already running?** Here it does. So with `--silence 1d`, a pool is taken for growth if the log lacks the start of one of its hosts, and its rollout is missing. The alternative is a short time of its own.
 - **Does rule 4 or the pool rule win when a stale host's release grows into the lead?** The pool rule does. The rollout is dated from the stale host, whose release wasn't running then.
 - **Should a host that died without a stop ever leave the fleet?** Here it never does. So whenever the others have all stopped for longer than `--window`, its release is the commonest, and the next start is a rollout against it, even on the release that just stopped. The alternative is to compare with the last release that was running.

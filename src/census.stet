@@ -16,8 +16,7 @@ pub fn Headcount.add(edit self, other: Headcount) {
 }
 
 // A release's headcount from `at` until its next level, and how many hosts came up on it at `at`.
-// It has had hosts without a break since `arrived_at`.
-data Level { at: Moment, count: Headcount, arrived_at: Moment, came_up: Size = 0 }
+data Level { at: Moment, count: Headcount, came_up: Size = 0 }
 
 // An unbroken time for which a live host's last report named one release.
 pub data Stay { host: Host, from: Moment, until: Moment?, silent_since: Moment? }
@@ -106,8 +105,7 @@ fn Record.count(edit self, at: Moment, state: State, by: Int) {
 
   last = @levels.last()
   if last?.at != at {
-    arrived_at = if last is some(level) and level.count.held() > 0 { level.arrived_at } else { at }
-    @levels.push(Level { at, count: last?.count else Headcount {}, arrived_at })
+    @levels.push(Level { at, count: last?.count else Headcount {} })
   }
 
   edit level = @levels[@levels.size - 1]
@@ -278,12 +276,6 @@ pub fn Census.shifts(self, release: Release, from: Moment, to: Moment) -> List<S
 pub fn Census.gone_since(self, release: Release, at: Moment) -> Moment? {
   level = try @level(release, at)
   if level.count.held() == 0 { level.at } else { none }
-}
-
-// When the release last came into the fleet, if it has hosts at `at`.
-pub fn Census.held_since(self, release: Release, at: Moment) -> Moment? {
-  level = try @level(release, at)
-  if level.count.held() > 0 { level.arrived_at } else { none }
 }
 
 // The first time, at or after `from`, at which some host is running the release.

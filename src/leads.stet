@@ -4,7 +4,7 @@ import ./census { Census }
 import ./history { Change }
 import ./messages { Release }
 
-// A release that had no hosts gained some.
+// A release that no host had had within the window gained some.
 pub data Arrival { release: Release, at: Moment }
 
 // How many releases there are, and the sum of their numbers, which names one that's alone.
@@ -35,29 +35,29 @@ fn Ranking.leader(self) -> Release? {
   if top.size == 1 { Release(top.sum) } else { none }
 }
 
-// The arrivals after which the release, without leaving the fleet, took the lead and kept it for
-// longer than `window` or to the log's end.
+// The arrivals after which the release, without being gone for longer than `window`, took the lead
+// and kept it for longer than `window` or to the log's end.
 pub fn winning_arrivals(changes: [Change], census: Census, window: Duration) -> Set<Arrival> {
-  var ranking = Ranking {}, winners = Set<Arrival>(), lead: (Release, Moment)? = none
+  var ranking = Ranking {}, arrived = Map<Release, Moment>(), winners = Set<Arrival>()
+  var lead: (Arrival, Moment)? = none
   for position, change in changes {
     if change.before is some(:running(release)) { ranking.remove_host(release) }
-    if change.after is :running(release) { ranking.add_host(release) }
+    if change.after is :running(release) {
+      ranking.add_host(release)
+      if not census.was_recently_held(release, change.at, window) { arrived[release] = change.at }
+    }
 
     // Changes with the same time count as one.
     if changes.get(position + 1)?.at == change.at { continue }
     leader = ranking.leader()
-    if lead is some((release, since)) {
-      if leader == release { continue }
-      if change.at - since > window { winners.add(Arrival.before(census, release, since)) }
+    if lead is some((arrival, since)) {
+      if leader == arrival.release { continue }
+      if change.at - since > window { winners.add(arrival) }
     }
 
-    lead = leader.map(release => (release, change.at))
+    lead = leader.map(release => (Arrival { release, at: arrived[release] }, change.at))
   }
 
-  if lead is some((release, since)) { winners.add(Arrival.before(census, release, since)) }
+  if lead is some((arrival, _)) { winners.add(arrival) }
   winners
-}
-
-fn Arrival.before(census: Census, release: Release, led_at: Moment) -> Arrival {
-  Arrival { release, at: census.held_since(release, led_at) else panic("a leader has hosts") }
 }

@@ -27,8 +27,9 @@ test "a tie with any release is no lead" {
   expect wins_of("10 c,d,e start v2; 10 f,g,h start v3; 90 a,b stop v1").is_empty()
 }
 
-test "a release that leaves the fleet has to arrive again" {
-  expect wins_of("10 c start v2; 20 c stop v2; 21 d,e,f start v2") == [21]
+test "a release that's gone for longer than the window has to arrive again" {
+  expect wins_of("10 c start v2; 20 c stop v2; 36 d,e,f start v2") == [36]
+  expect wins_of("10 c start v2; 20 c stop v2; {each(21, 35)} d,e,f start v2") == [10]
   expect wins_of("10 c start v2; 20 c stop v2; 20 d,e,f start v2") == [10]
 }
 

@@ -89,10 +89,17 @@ test "a pool on a replaced release that takes the lead is a rollout from its fir
     == ["v3 to v1: 100 added"]
 }
 
-test "a pool begins nothing if a host had its release within the window, even for an instant" {
+test "a new host that had a pool's release within the window, even for an instant, was its first" {
   script = "50 d start v1; 50 d stop v1"
-  expect from_v3("{script}; 65 e start v1; 200 a,b,c stop v3").is_empty()
+  expect from_v3("{script}; 65 e start v1; 200 a,b,c stop v3")
+    == ["v3 to v1: 50 added, 50 withdrawn, 65 added"]
   expect from_v3("{script}; 66 e start v1; 200 a,b,c stop v3") == ["v3 to v1: 66 added"]
+}
+
+test "a pool begins nothing if an old host had its release within the window, even for an instant" {
+  script = "1 c stop v1; 20 a,b start v2; 30 a,b start v3; 50 c start v1; 50 c stop v1"
+  expect from_v1("{script}; 65 e start v1; 200 a,b stop v3")[2..].is_empty()
+  expect from_v1("{script}; 66 e start v1; 200 a,b stop v3")[2..] == ["v3 to v1: 66 added"]
 }
 
 test "a host that's no such pool's isn't counted in a rollout that begins in the same instant" {
