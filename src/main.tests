@@ -392,6 +392,33 @@ test "a pool that goes back two releases is a rollout, though its first host res
   })
 }
 
+test "a pool is a rollout, though the log lacks the start of one of its hosts" with scenarios {
+  script = "09:00 a,b heartbeat v1; 10:00 c,d start v2; 10:01 e heartbeat v2; 11:00 a,b stop v1"
+  with_tool(() => {
+    expect lines_of("rollouts --silence 1d", script) == [
+      "2027-01-05T09:00:00Z to 2027-01-05T11:00:00Z: 7 messages from 5 hosts",
+      "Outside rollouts: 0 restarts, 0 hosts joined, 2 hosts left",
+      "",
+      "Rollout 1: v1 -> v2, complete since 2027-01-05T11:00:00Z",
+      "  wave 1  2027-01-05T10:00:00Z  0s  2 added  2 of 4 on v2",
+      "  Old and new ran together for 1h0m0s",
+    ]
+  })
+}
+
+test "a pool is growth if a host first reports its release within the log's first window"
+    with scenarios {
+  script = "09:00 a,b heartbeat v1; 09:10 c,d start v2; 09:15 e heartbeat v2; 11:00 a,b stop v1"
+  with_tool(() => {
+    expect lines_of("rollouts --silence 1d", script) == [
+      "2027-01-05T09:00:00Z to 2027-01-05T11:00:00Z: 7 messages from 5 hosts",
+      "Outside rollouts: 0 restarts, 2 hosts joined, 2 hosts left",
+      "",
+      "No rollouts.",
+    ]
+  })
+}
+
 test "each option changes how a rollout is read" with scenarios {
   script = "0 a,b,c,d start v1; 10 a,b stop v1; 12 a,b start v2; 22 c,d start v2"
   with_tool(() => {
