@@ -28,6 +28,24 @@ test "a release that stopped as the log began is new again after the window" {
   expect beginnings("0 a heartbeat v1; 1 b stop v2; 17 c start v2") == ["17 v2"]
 }
 
+test "a late first report hides a pool just when it's within both limits of the log's start" {
+  silence = each(5, 15, 20, 1440)
+  window = each(10, 15, 30)
+  heard = each(4, 5, 6, 10, 11, 15, 16, 20, 21, 30, 31, 61, 600)
+  pool = heard - each(0, 1, 4)
+  journal =
+    journal_of("0 a,b heartbeat v1; {pool} c,d start v2; {heard} e {each("heartbeat", "stop")} v2")
+
+  found = analysis.analyze(journal, Limits { silence: 1m * silence, window: 1m * window })
+  expect found.accounts.map(account => minutes_of(account.rollout.began()))
+    == if heard <= silence and heard <= window { [] } else { [pool] }
+}
+
+test "a host that's first heard from within the silence didn't join, whatever the window" {
+  journal = journal_of("0 a heartbeat v1; {each(15, 16, 60)} b heartbeat v1; 61 c heartbeat v1")
+  expect analysis.analyze(journal, Limits { silence: 1h }).routine.joined == 1
+}
+
 test "a release is already running if a host restarted on it earlier in the same instant" {
   script = "0 a heartbeat v1; 0 b heartbeat v2; 10 b stop v2"
   expect beginnings("{script}; 60 b,c start v2").is_empty()
@@ -49,7 +67,7 @@ fn may_begin(journal: Journal, limits: Limits, position: Int) -> Bool {
       and said.at - limits.window <= other.at <= said.at + limits.window
   })
 
-  may_take_a_place or not plain_log.was_running(journal, limits.silence, said.release, position)
+  may_take_a_place or not plain_log.was_running(journal, limits, said.release, position)
 }
 
 test "a rollout begins with a host that brings a release, or takes another's place" (
@@ -66,6 +84,14 @@ test "a rollout begins with a host that brings a release, or takes another's pla
 
     expect has_cause
   }
+}
+
+test "a release that first starts after the log's first window is rolled out, whatever follows" (
+  lines: List<samples.Line>,
+) {
+  at = each(16, 60)
+  script = samples.continued("0 x,y heartbeat v0; {at} z start v1", lines)
+  expect beginnings(script, each(5m, 1h, 24h)).has("{at} v1")
 }
 
 // Each host starts once on its own release, and after that only reports or restarts.

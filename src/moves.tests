@@ -1,3 +1,4 @@
+import ./limits { Limits }
 import ./plain_log
 import ./samples { journal_of, minute, minutes_of }
 
@@ -87,7 +88,7 @@ fn was_there_to_replace(journal: messages.Journal, release: Release, position: I
     if not log[..each_position].any(earlier => earlier.host == said.host) { return true }
   }
 
-  plain_log.was_running(journal, 5m, release, position)
+  plain_log.was_running(journal, Limits {}, release, position)
 }
 
 test "a replacement's old release was there before its new host started" (

@@ -1,5 +1,6 @@
 // A slow, plain reading of a log's own lines. It shares no code with the stages that it checks.
 import ./census { Stay }
+import ./limits { Limits }
 import ./messages { Host, Journal, Message, Release }
 
 // Each host's last message, leaving out stops of a release that it isn't on.
@@ -20,18 +21,21 @@ pub fn live_at(journal: Journal, at: Moment) -> List<Message> {
     .filter(said => said.kind != :stop)
 }
 
-// The first messages that show a host to have been running when the log began.
-pub fn roll_call(journal: Journal, silence: Duration) -> List<Message> {
+// The first messages that show a release to have been running when the log began.
+pub fn roll_call(journal: Journal, limits: Limits) -> List<Message> {
   var first = Map<Host, Message>()
   for message in journal.messages { _ = first.get_or_insert(message.host, message) }
-  first.values().filter(said => said.kind != :start and said.at <= journal.first_at() + silence)
+  first.values().filter(said => {
+    waited = said.at - journal.first_at()
+    said.kind != :start and waited <= limits.silence and waited <= limits.window
+  })
 }
 
 // Whether some host had the release just before the message at `position`.
-pub fn was_running(journal: Journal, silence: Duration, release: Release, position: Int) -> Bool {
+pub fn was_running(journal: Journal, limits: Limits, release: Release, position: Int) -> Bool {
   heard = last_words(journal.messages[..position])
   heard.any((_, said) => said.kind != :stop and said.release == release)
-    or roll_call(journal, silence).any(said => said.release == release and not heard.has(said.host))
+    or roll_call(journal, limits).any(said => said.release == release and not heard.has(said.host))
 }
 
 // Each unbroken time for which a host was on the release, host by host.

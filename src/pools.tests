@@ -62,7 +62,7 @@ fn was_uncounted(journal: Journal, limits: Limits, release: Release, at: Moment)
   first = said.find_where(each => each.at == at and each.release == release and each.kind != :stop)
     else panic("a join has a message")
   said[..first].any(earlier => earlier.host == said[first].host and earlier.release == release)
-    or plain_log.roll_call(journal, limits.silence)
+    or plain_log.roll_call(journal, limits)
       .any(each => each.release == release and each.at >= at - 15m)
 }
 
