@@ -1,7 +1,6 @@
 # Notes
 
 ## Open questions
-- **Should a long `--silence` also lengthen the time in which a host counts as already running?** Here it does. So with `--silence 1d`, a pool is taken for growth if the log lacks the start of one of its hosts, and its rollout is missing. The alternative is a short time of its own.
 - **Does rule 4 or the pool rule win when a stale host's release grows into the lead?** The pool rule does. The rollout is dated from the stale host, whose release wasn't running then.
 - **Should a host that died without a stop ever leave the fleet?** Here it never does. So whenever the others have all stopped for longer than `--window`, its release is the commonest, and the next start is a rollout against it, even on the release that just stopped. The alternative is to compare with the last release that was running.
 - **Should answers about the log's first minutes carry a warning, or count the hosts that report later?** Here they do neither. `at` can show part of the fleet as all of it, and a canary that starts then can be missed, or be set against a minor release and called complete.
@@ -25,7 +24,7 @@
 - A host that starts and stops in the same instant has still had its release.
 - A name with a control character is refused.
 - Time ends at the last message. A host is counted only from its first message, so the log's first minutes can miss hosts.
-- A host whose first message is a heartbeat or a stop, within `--silence` of the log's start, was already running. It didn't join, and for rule 4 its release was running from the start.
+- A host whose first message is a heartbeat or a stop, within `--silence` of the log's start, didn't join. README.md says when that shows, for rule 4, that its release was running from the start.
 - A stop of a release that the host isn't on is ignored, and `rollouts` says how many were. It's usually the old process ending late.
 - A host that comes back on its release has restarted, however long it was away. On another release, it was replaced if it's back within `--window`, and otherwise it left and joined.
 - One host's stop and another's start pair up within `--window`. Close pairs go first, and among those, pairs on one release, which are turnover. Turnover is no step of a rollout that's under way, unless the start came first and the host that stops had itself come within `--window`. A pair isn't a replacement if the host that stops only came up on its release after the other's start, or if the fleet moved the other way between its halves.

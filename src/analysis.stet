@@ -58,7 +58,7 @@ pub fn analyze(journal: Journal, limits: Limits) -> Analysis {
 
   History { changes, ignored_stops } = history.replay(journal, limits.silence)
   census = Census.of(changes)
-  moves = moves.find(changes, journal.first_at() + limits.silence, limits.window)
+  moves = moves.find(changes, journal.first_at(), limits)
   all = rollouts.group(changes, moves, census, limits.window)
   prove every rollout in all {
     every at: Moment {

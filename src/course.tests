@@ -1,5 +1,6 @@
 import ./fleet { Fleet }
 import ./history
+import ./limits { Limits }
 import ./moves
 import ./samples { journal_of, minute, minutes_of }
 import ./messages
@@ -8,7 +9,7 @@ fn overlap_of(script: Str, silence: Duration) -> Overlap {
   journal = journal_of(script)
   changes = history.replay(journal, silence).changes
   census = Census.of(changes)
-  rollout = rollouts.group(changes, moves.find(changes, minute(5), 15m), census, 15m)[0]
+  rollout = rollouts.group(changes, moves.find(changes, minute(0), Limits {}), census, 15m)[0]
   Course.of(rollout, census, journal.last_at(), 15m).overlap()
 }
 
@@ -35,7 +36,7 @@ fn expect_true_overlap(script: Str) {
   journal = journal_of(script)
   changes = history.replay(journal, 5m).changes
   census = Census.of(changes)
-  for rollout in rollouts.group(changes, moves.find(changes, minute(5), 15m), census, 15m) {
+  for rollout in rollouts.group(changes, moves.find(changes, minute(0), Limits {}), census, 15m) {
     var expected = Overlap { known: 0s, possible: 0s }
     for minutes in minutes_of(rollout.began())..minutes_of(journal.last_at()) {
       fleet = Fleet.at(changes, minute(minutes))

@@ -1,5 +1,6 @@
 // Tells replacements apart from restarts, and from hosts that only join or leave.
 import ./history { Change }
+import ./limits { Limits }
 import ./messages { Release }
 
 pub type Kind =
@@ -35,19 +36,21 @@ fn answers_roll_call(change: Change, roll_call_end: Moment) -> Bool {
   change.before is none and not change.is_start and change.at <= roll_call_end
 }
 
-// If the move is a join, it's familiar wherever a host that had yet to report was on its release.
+// If the move is a join, it's familiar wherever a host that had yet to report was on its release,
+// and said so within both the silence and the window of the log's start.
 pub spec fn heeds_roll_call(
   move: Move,
   changes: [Change],
-  roll_call_end: Moment,
-  window: Duration,
+  log_start: Moment,
+  limits: Limits,
 ) -> Bool {
   move.is_familiar or every change in changes {
     not (change.before is none
       and not change.is_start
-      and change.at <= roll_call_end
+      and change.at <= log_start + limits.silence
+      and change.at <= log_start + limits.window
       and move.kind == :join(change.after.release())
-      and move.at - change.at <= window)
+      and move.at - change.at <= limits.window)
   }
 }
 
@@ -91,17 +94,22 @@ fn comeback(last: Release, release: Release, away: Duration, window: Duration) -
 }
 
 // The moves that each host makes by itself. A stop is a leave until the host's return explains it.
-fn own_moves(changes: [Change], roll_call_end: Moment, window: Duration) -> List<Move> {
-  require window > 0s
-  claim every move in result { heeds_roll_call(move, changes, roll_call_end, window) }
+fn own_moves(changes: [Change], log_start: Moment, limits: Limits) -> List<Move> {
+  require limits.window > 0s
+  claim every move in result { heeds_roll_call(move, changes, log_start, limits) }
 
+  // A host that first reports after a window may only have had its start lost, so it's no sign
+  // that its release was running earlier.
+  Limits { silence, window, .. } = limits
+  roll_call_end = log_start + silence
+  early_end = log_start + min(silence, window)
   var moves = List<Move?>(), leaves = Map<messages.Host, (Int, Moment)>()
-  var sightings = Sightings.of_roll_call(changes, roll_call_end)
+  var sightings = Sightings.of_roll_call(changes, early_end)
   var arrivals = Map<messages.Host, Int>()
   for index, change in changes {
-    invariant sightings.has_roll_call(changes, roll_call_end)
+    invariant sightings.has_roll_call(changes, early_end)
     invariant every entry in moves {
-      if entry is some(move) { heeds_roll_call(move, changes, roll_call_end, window) }
+      if entry is some(move) { heeds_roll_call(move, changes, log_start, limits) }
     }
 
     at = change.at
@@ -212,12 +220,13 @@ fn Traffic.has_any(self, from: Release, to: Release, after: Moment, before: Mome
   times.get(times.partition_point(at => at <= after)) is some(next) and next < before
 }
 
-// Returns the moves in time order. A host whose first message isn't a start, and is no later than
-// `roll_call_end`, was running before the log began, and so didn't join.
-pub fn find(changes: [Change], roll_call_end: Moment, window: Duration) -> List<Move> {
-  claim every move in result { heeds_roll_call(move, changes, roll_call_end, window) }
+// Returns the moves in time order. A host whose first message isn't a start, and comes within the
+// silence of the log's start, is taken to have been running already, and so didn't join.
+pub fn find(changes: [Change], log_start: Moment, limits: Limits) -> List<Move> {
+  claim every move in result { heeds_roll_call(move, changes, log_start, limits) }
 
-  var moves = own_moves(changes, roll_call_end, window), paired = Set<Int>(), explained = Set<Int>()
+  window = limits.window
+  var moves = own_moves(changes, log_start, limits), paired = Set<Int>(), explained = Set<Int>()
 
   // Close pairs go first, so that an autoscaler's earlier move can't steal half of a real swap.
   for reach in [window / 64, window / 16, window / 4, window] {

@@ -1,11 +1,10 @@
-import ./limits { Limits }
 import ./plain_log
 import ./samples { journal_of, minute, minutes_of }
 
 // Hosts a and b are on v1 when the log begins.
 fn moves_of(script: Str) -> List<Text> {
   journal = journal_of("0 a,b heartbeat v1; {script}")
-  find(history.replay(journal, 5m).changes, minute(5), 15m).map(move => {
+  find(history.replay(journal, 5m).changes, minute(0), Limits {}).map(move => {
     what = match move.kind {
       :restart(release) => "restart {journal.release_name(release)}"
       :join(release) => "join {journal.release_name(release)}"
@@ -101,7 +100,7 @@ test "a replacement's old release was there before its new host started" (
   )
 
   journal = journal_of(samples.continued(opening, lines))
-  for move in find(history.replay(journal, 5m).changes, minute(5), 15m) {
+  for move in find(history.replay(journal, 5m).changes, minute(0), Limits {}) {
     :replace(from, to) = move.kind else continue
     var is_borne_out = false
     for position, said in journal.messages {

@@ -72,7 +72,7 @@ fn expected_return(journal: Journal, limits: Limits) -> Moment? {
   changes = history.replay(journal, limits.silence).changes
   fleets =
     List.filled_by(minutes_of(journal.last_at()) + 1, each => Fleet.at(changes, minute(each)))
-  moves.find(changes, minute(0) + limits.silence, limits.window)
+  moves.find(changes, minute(0), limits)
     .first_where(move => {
       match move.kind {
         :replace(_, to) => to == v1

@@ -1,14 +1,16 @@
+import ./limits { Limits }
 import ./plain_log
 import ./samples { journal_of, minute, minutes_of }
 
 fn rollouts_of(script: Str) -> List<Text> {
   journal = journal_of(script)
   changes = history.replay(journal, 24h).changes
-  group(changes, moves.find(changes, minute(5), 15m), Census.of(changes), 15m).map(rollout => {
-    replaces = rollout.replaces.map(release => journal.release_name(release)).join("+")
-    steps = rollout.steps.map(step => "{minutes_of(step.at)} {step.action}").join(", ")
-    "{replaces} to {journal.release_name(rollout.release)}: {steps}"
-  })
+  group(changes, moves.find(changes, minute(0), Limits {}), Census.of(changes), 15m)
+    .map(rollout => {
+      replaces = rollout.replaces.map(release => journal.release_name(release)).join("+")
+      steps = rollout.steps.map(step => "{minutes_of(step.at)} {step.action}").join(", ")
+      "{replaces} to {journal.release_name(rollout.release)}: {steps}"
+    })
 }
 
 // Hosts a, b and c are on v1 when the log begins.
@@ -148,7 +150,7 @@ test "a rollout begins by replacing its host's release, and the commoner ones th
   silence = each(5m, 24h)
   changes = history.replay(journal, silence).changes
   census = Census.of(changes)
-  all_moves = moves.find(changes, minute(0) + silence, 15m)
+  all_moves = moves.find(changes, minute(0), Limits { silence })
   winners = leads.winning_arrivals(changes, census, 15m)
   var grouping = Grouping { window: 15m, winners, influx: Influx.of(all_moves) }
   for move in all_moves {
