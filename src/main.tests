@@ -419,6 +419,56 @@ test "a pool is growth if a host first reports its release within the log's firs
   })
 }
 
+test "a rollback stays partly reversed when its reverted host goes silent" with scenarios {
+  script = "09:00 a,b,c heartbeat v1; 10:00 a,b,c start v2; 10:20 a start v1; "
+    + "10:50 b,c heartbeat v2; 11:40 b,c heartbeat v2"
+  with_tool(() => {
+    expect lines_of("rollouts --silence 1h", script) == [
+      "2027-01-05T09:00:00Z to 2027-01-05T11:40:00Z: 11 messages from 3 hosts",
+      "Outside rollouts: 0 restarts, 0 hosts joined, 0 hosts left",
+      "",
+      "Rollout 1: v1 -> v2, partly reversed since 2027-01-05T10:20:00Z",
+      "  wave 1  2027-01-05T10:00:00Z  0s  3 replaced  3 of 3 on v2",
+      "  wave 2  2027-01-05T10:20:00Z  0s  1 reverted  2 of 3 on v2",
+      "  Old and new ran together for 1h0m0s, or 1h20m0s if silent hosts kept serving",
+      "  Straggler: b still reports v2",
+      "  Straggler: c still reports v2",
+    ]
+  })
+}
+
+test "a fleet that was stopped first is complete when its last new host has come" with scenarios {
+  script = "09:00 a,b,c heartbeat v1; 10:00 a,b,c stop v1; 10:20 d start v2; 10:30 e start v2; "
+    + "10:40 f start v2"
+  with_tool(() => {
+    expect lines_of("rollouts --silence 1d", script) == [
+      "2027-01-05T09:00:00Z to 2027-01-05T10:40:00Z: 9 messages from 6 hosts",
+      "Outside rollouts: 0 restarts, 0 hosts joined, 3 hosts left",
+      "",
+      "Rollout 1: v1 -> v2, complete since 2027-01-05T10:40:00Z",
+      "  wave 1  2027-01-05T10:20:00Z  0s  1 added  1 of 1 on v2",
+      "  wave 2  2027-01-05T10:30:00Z  0s  1 added  2 of 2 on v2",
+      "  wave 3  2027-01-05T10:40:00Z  0s  1 added  3 of 3 on v2",
+      "  Old and new ran together for 0s",
+    ]
+  })
+}
+
+test "an unrelated stop doesn't begin a wave of quick swaps" with scenarios {
+  script = "09:00 a,b,x heartbeat v1; 09:58 x stop v1; 10:00 c start v2; 10:00:06 a stop v1; "
+    + "10:01 d start v2; 10:01:06 b stop v1"
+  with_tool(() => {
+    expect lines_of("rollouts --silence 1d", script) == [
+      "2027-01-05T09:00:00Z to 2027-01-05T10:01:06Z: 8 messages from 5 hosts",
+      "Outside rollouts: 0 restarts, 0 hosts joined, 1 host left",
+      "",
+      "Rollout 1: v1 -> v2, complete since 2027-01-05T10:01:06Z",
+      "  wave 1  2027-01-05T10:00:00Z  1m6s  2 replaced  2 of 2 on v2",
+      "  Old and new ran together for 1m6s",
+    ]
+  })
+}
+
 test "each option changes how a rollout is read" with scenarios {
   script = "0 a,b,c,d start v1; 10 a,b stop v1; 12 a,b start v2; 22 c,d start v2"
   with_tool(() => {

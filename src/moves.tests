@@ -61,6 +61,16 @@ test "earlier growth doesn't steal half of a swap" {
     == ["10-10 join v1", "20-20 v1 to v2"]
 }
 
+test "a start takes a stop that's within a 64th, a 16th or a quarter of the window first" {
+  near = each(1, 4, 16)
+  far = each(near + 1, near * 4)
+  journal =
+    journal_of("0 a,b heartbeat v1; {100 - far} b stop v1; 100 c start v2; {100 + near} a stop v1")
+  found = find(history.replay(journal, 5m).changes, minute(0), Limits { window: 64m })
+  expect found.filter(move => move.kind is :replace(_, _)).map(move => (move.began, move.ended))
+    == [(minute(100), minute(100 + near))]
+}
+
 test "growth and shrinking on either side of a forward step aren't a step back" {
   expect moves_of("10 c start v1; 15 a start v2; 20 a stop v2")
     == ["10-10 join v1", "15-15 v1 to v2", "20-20 leave v2"]

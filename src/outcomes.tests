@@ -92,6 +92,18 @@ test "a rollout that the log leaves hanging is dated from the end of its waves" 
   }
 }
 
+test "a rollback that leaves hosts on the new release is partly reversed, whoever goes silent" {
+  reverted = each("a", "a,b")
+  heard = each("c", "a,c", "b,c", "a")
+  var script = "0 a,b,c start v1; 10 a,b,c start v2; 20 {reverted} start v1"
+  for host in heard.split(',') {
+    script.add("; 90 {host} heartbeat {if reverted.contains(host) { "v1" } else { "v2" }}")
+  }
+
+  [account] = analysis.analyze(journal_of(script), Limits {}).accounts else panic("one rollout")
+  expect account.verdict == Verdict { outcome: :partly_reversed, since: samples.minute(20) }
+}
+
 // How a host gets another release.
 type Swap = in_place | stop_first | new_host_first
 data Attempt { wait: samples.Wait, swap: Swap }

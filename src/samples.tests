@@ -5,9 +5,13 @@ import ./messages { Journal, Kind }
 pub fn minute(minutes: Int) -> Moment { Moment.from_seconds(1_799_150_400) + 1m * minutes }
 pub fn minutes_of(at: Moment) -> Int { (at - minute(0)) / 1m }
 
-// A script's time is a number of minutes, or a time on that day's clock, such as 09:30.
+// A script's time is a number of minutes, or a time on that day's clock, such as 09:30 or 09:30:15.
 fn time_of(word: Str) -> Moment? {
-  if word.has(':') { time.parse("2027-01-05T{word}:00Z") } else { minute(try word.to_int()) }
+  match word.count(":") {
+    0 => minute(try word.to_int())
+    1 => time.parse("2027-01-05T{word}:00Z")
+    else => time.parse("2027-01-05T{word}Z")
+  }
 }
 
 // Expands a script such as "0 a,b start v1; 5 a stop v1" into a log.

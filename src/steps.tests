@@ -80,3 +80,19 @@ test "growth during a rolling update is no part of it" {
   [(update_waves, _)] = stories(script, 24h) else panic("an update is one rollout")
   expect update_waves.sum(wave => wave.swapped + wave.beside) == 3
 }
+
+test "once the old fleet has stopped, new hosts count until one comes after more than the window" {
+  var script = "0 a,b heartbeat v1; 10 a,b stop v1; 60 new start v2"
+  var minutes = 60, counted: List<Int> = [60], is_coming = true
+  for host in 0..3 {
+    wait = each(0, 10, 15, 16)
+    minutes += wait
+    script.add("; {minutes} new-{host} start v2")
+    is_coming = is_coming and wait <= 15
+    if is_coming { counted.push(minutes) }
+  }
+
+  [account] = analysis.analyze(journal_of(script), Limits {}).accounts else panic("one rollout")
+  expect account.rollout.steps.map(step => samples.minutes_of(step.at)) == counted
+  expect samples.minutes_of(account.verdict.since) == counted.last()
+}
