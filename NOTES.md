@@ -1,32 +1,28 @@
 # Notes
 
 ## Open questions
-- **Does rule 4 or the pool rule win when a stale host's release grows into the lead?** The pool rule does. The rollout is dated from the stale host, whose release wasn't running then.
-- **Should a host that died without a stop ever leave the fleet?** Here it never does. So whenever the others have all stopped for longer than `--window`, its release is the commonest, and the next start is a rollout against it, even on the release that just stopped. The alternative is to compare with the last release that was running.
-- **Should answers about the log's first minutes carry a warning, or count the hosts that report later?** Here they do neither. `at` can show part of the fleet as all of it, and a canary that starts then can be missed, or be set against a minor release and called complete.
-- **Is a heartbeat from the old process, after the new one's start, a step back?** Here it is, by rule 2, so one host can make a trial and a reversal. The alternative is to ignore it, like that process's stop.
-- **If a stopped host comes back on its release days later, was it replaced in the meantime?** Here it only restarted. So a rolling update that's undone by starting the old hosts again looks like a pool, and its waves count about half of its hosts. The alternative is to pair its stop like any other.
-- **Should one stale host and one scaling down, within `--window`, begin a rollout?** Here they do, as a trial of the stale release. The alternative is to ask that it take the lead, as a pool has to.
+- **Has a rollout still finished if it takes another step after its old release is back?** Here it hasn't, since only the time after the last wave counts. So if one more host gets the new release and old ones remain, a lull after that is a pause again. The alternative is to read rule 7 as forbidding every later pause.
+- **Should a pool be a rollout if the start that's lost is its first host's?** Here it isn't, if that host's heartbeat comes before the others' starts and within `--silence` of the log's start. That host didn't join, and the others are growth on its release. The alternative is to have it join once the log's first `--window` is over.
 
 ## Rules that must always hold
 1. At every moment, the counts by release plus unknown equal the live hosts.
 2. A host is counted under the release that it last reported, and as unknown once that report is stale.
 3. Restarting on the same release never begins a rollout.
-4. Adding hosts on a release that's already running never begins a rollout, unless they take the place of hosts on another.
+4. Adding hosts on a release that's already running never begins a rollout, unless they take the place of hosts on another. README.md gives this rule's limit.
 5. A rollout isn't complete while any host still reports the release it replaced, until a later rollout brings that release back.
 6. A line that can't be read is never skipped: the command names it, and gives no answer.
 7. A rollout that had finished is never shown as pausing or paused before its rollback.
 
 ## Other rules
-- An unknown host is a live one that has gone silent. It stays live until it says that it stopped, since it may still be serving.
+- An unknown host is a live one that has gone silent.
 - A rollback isn't a rollout of its own. It reverses the rollout that it undoes, however much later it comes.
 - Times are kept to the microsecond. Messages with the same time keep the order in which they were read. Duplicates aren't removed, so a repeated start is a restart.
 - A host that starts and stops in the same instant has still had its release.
 - A name with a control character is refused.
-- Time ends at the last message. A host is counted only from its first message, so the log's first minutes can miss hosts.
+- Time ends at the last message.
 - A host whose first message is a heartbeat or a stop, within `--silence` of the log's start, didn't join. README.md says when that shows, for rule 4, that its release was running from the start.
 - A stop of a release that the host isn't on is ignored, and `rollouts` says how many were. It's usually the old process ending late.
-- A host that comes back on its release has restarted, however long it was away. On another release, it was replaced if it's back within `--window`, and otherwise it left and joined.
+- A host that comes back on another release was replaced if it's back within `--window`, and otherwise it left and joined.
 - One host's stop and another's start pair up within `--window`. Close pairs go first, and among those, pairs on one release, which are turnover. Turnover is no step of a rollout that's under way, unless the start came first and the host that stops had itself come within `--window`. A pair isn't a replacement if the host that stops only came up on its release after the other's start, or if the fleet moved the other way between its halves.
 - A new host on a release that the fleet hasn't had within `--window` begins a rollout against the commonest release, as a canary or a blue-green pool does. Added hosts count until they match the old ones, or the rollout is rolling. It's rolling once it has replaced a host, unless most of the hosts that got its release within `--window` of that one replaced nobody. README.md has the rule for a release that was replaced. There, a pool goes back just one release if the rollout of the commonest release, when its first host joins, replaced the pool's. If it takes over, it reverses that rollout even if a later one had begun, so long as that one takes no step forward after the pool comes. While hosts are left on the new release, running or silent, the rollout is partly reversed, if the old side still has more running hosts at the log's end or when another rollout takes over.
 - A rollout that begins by replacing a host's release also replaces any other release which that release's last rollout replaced, if it had more running hosts than the host's release just before the instant in which the swap began. Those are listed after the host's release.
