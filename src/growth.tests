@@ -41,6 +41,15 @@ test "a late first report hides a pool just when it's within both limits of the 
     == if heard <= silence and heard <= window { [] } else { [pool] }
 }
 
+test "a late first heartbeat shows that its release is running from then on, within an instant too" {
+  expect beginnings("0 a heartbeat v1; 60 b heartbeat v2; {each(60, 61)} c start v2", 24h)
+    .is_empty()
+  expect beginnings("0 a heartbeat v1; 60 c start v2; 60 b heartbeat v2", 24h) == ["60 v2"]
+  pool = "80 d heartbeat v1; 80 c start v1; 140 a stop v3"
+  expect beginnings("0 a,e start v1; 10 a,e start v2; 20 a,e start v3; {pool}", 24h)
+    == ["10 v2", "20 v3"]
+}
+
 test "a host that's first heard from within the silence didn't join, whatever the window" {
   journal = journal_of("0 a heartbeat v1; {each(15, 16, 60)} b heartbeat v1; 61 c heartbeat v1")
   expect analysis.analyze(journal, Limits { silence: 1h }).routine.joined == 1

@@ -56,12 +56,14 @@ fn pool_takes_over(journal: Journal, fleets: [Fleet], release: Release, joined: 
 }
 
 // Whether the release was on a host that none of the earlier fleets has: one that had yet to
-// report, or that restarted in this same instant.
+// report, or that in this same instant restarted, or was first heard from and didn't join.
 fn was_uncounted(journal: Journal, limits: Limits, release: Release, at: Moment) -> Bool {
   said = journal.messages
   first = said.find_where(each => each.at == at and each.release == release and each.kind != :stop)
     else panic("a join has a message")
-  said[..first].any(earlier => earlier.host == said[first].host and earlier.release == release)
+  earlier = said[..first].filter(each => each.host == said[first].host)
+  earlier.any(each => each.release == release)
+    or (earlier.is_empty() and said[first].kind == :heartbeat and at <= minute(0) + limits.silence)
     or plain_log.roll_call(journal, limits)
       .any(each => each.release == release and each.at >= at - 15m)
 }
