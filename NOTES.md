@@ -1,17 +1,17 @@
 # Notes
 
 ## Open questions
-- **Has a rollout still finished if it takes another step after its old release is back?** Here it hasn't, since only the time after the last wave counts. So if one more host gets the new release and old ones remain, a lull after that is a pause again. The alternative is to read rule 7 as forbidding every later pause.
-- **Should a pool be a rollout if the start that's lost is its first host's?** Here it isn't, if that host's heartbeat comes before the others' starts and within `--silence` of the log's start. That host didn't join, and the others are growth on its release. The alternative is to have it join once the log's first `--window` is over.
+- **When a dead host comes back on another release, can that start pair with another host's stop?** Here it can, like any join, so it may be a replacement of that other host. Only the death never pairs. The alternative is to count it as joined whatever stops nearby.
 
 ## Rules that must always hold
 1. At every moment, the counts by release plus unknown equal the live hosts.
-2. A host is counted under the release that it last reported, and as unknown once that report is stale.
+2. A host is counted under the release that it last reported, and as unknown once that report is stale, until it stops or is presumed dead.
 3. Restarting on the same release never begins a rollout.
 4. Adding hosts on a release that's already running never begins a rollout, unless they take the place of hosts on another. README.md gives this rule's limit.
 5. A rollout isn't complete while any host still reports the release it replaced, until a later rollout brings that release back.
 6. A line that can't be read is never skipped: the command names it, and gives no answer.
-7. A rollout that had finished is never shown as pausing or paused before its rollback.
+7. A rollout that had finished is never shown as pausing or paused before its rollback. README.md gives this rule's limit.
+8. A host is never presumed dead during a silence that ends with its own heartbeat or stop on the same release.
 
 ## Other rules
 - An unknown host is a live one that has gone silent.
@@ -22,7 +22,7 @@
 - Time ends at the last message.
 - A host whose first message is a heartbeat or a stop, within `--silence` of the log's start, didn't join. README.md says when that shows, for rule 4, that its release was running from the start.
 - A stop of a release that the host isn't on is ignored, and `rollouts` says how many were. It's usually the old process ending late.
-- A host that comes back on another release was replaced if it's back within `--window`, and otherwise it left and joined.
+- A host that stops and comes back on another release was replaced if it's back within `--window`, and otherwise it left and joined.
 - One host's stop and another's start pair up within `--window`. Close pairs go first, and among those, pairs on one release, which are turnover. Turnover is no step of a rollout that's under way, unless the start came first and the host that stops had itself come within `--window`. A pair isn't a replacement if the host that stops only came up on its release after the other's start, or if the fleet moved the other way between its halves.
 - A new host on a release that the fleet hasn't had within `--window` begins a rollout against the commonest release, as a canary or a blue-green pool does. Added hosts count until they match the old ones, or the rollout is rolling. It's rolling once it has replaced a host, unless most of the hosts that got its release within `--window` of that one replaced nobody. README.md has the rule for a release that was replaced. There, a pool goes back just one release if the rollout of the commonest release, when its first host joins, replaced the pool's. If it takes over, it reverses that rollout even if a later one had begun, so long as that one takes no step forward after the pool comes. While hosts are left on the new release, running or silent, the rollout is partly reversed, if the old side still has more running hosts at the log's end or when another rollout takes over.
 - A rollout that begins by replacing a host's release also replaces any other release which that release's last rollout replaced, if it had more running hosts than the host's release just before the instant in which the swap began. Those are listed after the host's release.
@@ -36,3 +36,11 @@
 - A pause overlaps no wave. In JSON it's on the wave that was the last to end before it.
 - A lull between waves is no pause if, during it, the replaced releases had no live host for longer than `--window` at a stretch. That's what rule 7 means by finished, there and after the last wave. Nor is it one if either side has no live host at the moment that it reaches `--pause`.
 - Stragglers are the hosts left on the old release by an unconfirmed, superseded or paused rollout or one whose old release is back, or on the new one by a partly reversed one. A superseded rollout whose only wave was a trial has none.
+
+## With `--dead-after`
+- It must be longer than `--silence`. Without it nobody is presumed dead, and JSON has no fields for that.
+- A live host is presumed dead from the moment when it has passed since the host's last report, if the log reaches that moment and rule 8 allows. A report at that very moment is in time. An ignored stop is no report, before the death or after it.
+- A dead host isn't live. Counts, outcomes, pauses, stragglers and time together treat it as having stopped at that moment, and so does the question of whether its release was running.
+- A death is never a step, never pairs with a start as a replacement or as turnover, and isn't counted among the hosts that left.
+- A dead host is live again from its next report, and the death stands. A start on the same release is a restart. On another release it has joined, however soon.
+- `at` lists the hosts that are dead at that moment. `rollouts` counts every death, so a host that died twice counts twice. Each rollout lists the deaths on its release, or on one that it replaced, from its first wave's start to its outcome's date, both inclusive. Hosts are listed by name, and one host's deaths by time.
