@@ -12,7 +12,7 @@ pub type Fleet {
   claim @counts.values().sum() + @unknown == @live
 
   // Each number is a true count of hosts, so none is counted twice or under the wrong release.
-  claim @live == @states.values().count(state => state is not :stopped(_))
+  claim @live == @states.values().count(state => state is :running(_) | :silent(_))
   claim @unknown == @states.values().count(state => state is :silent(_))
   claim every release: Release {
     (@counts.get(release) else 0) == @states.values().count(state => state == :running(release))
@@ -31,7 +31,7 @@ pub fn Fleet.set(edit self, host: Host, state: State) {
     match before {
       :running(release) => count_out(edit @counts, release)
       :silent(_) => @unknown -= 1
-      :stopped(_) => {}
+      :stopped(_) | :dead(_, _) => {}
     }
   }
 
@@ -40,7 +40,7 @@ pub fn Fleet.set(edit self, host: Host, state: State) {
   match state {
     :running(release) => @counts.increment(release)
     :silent(_) => @unknown += 1
-    :stopped(_) => {}
+    :stopped(_) | :dead(_, _) => {}
   }
 }
 

@@ -4,16 +4,20 @@ import ./messages { Host, Journal, Message, Release }
 part proofs/history
 
 // Each state holds the release that the host last named. A silent host is live, but nobody knows
-// what it's running.
-pub type State = running(Release) | silent(Release) | stopped(Release)
+// what it's running. A dead one was silent for so long that it's presumed to have crashed.
+pub type State =
+  | running(Release)
+  | silent(Release)
+  | stopped(Release)
+  | dead(Release, last_report: Moment)
 
 pub fn State.release(self) -> Release {
   match self {
-    :running(release) | :silent(release) | :stopped(release) => release
+    :running(release) | :silent(release) | :stopped(release) | :dead(release, _) => release
   }
 }
 
-pub fn State.is_live(self) -> Bool { self is not :stopped(_) }
+pub fn State.is_live(self) -> Bool { self is :running(_) | :silent(_) }
 
 // `before` is none at a host's first message. A start is a change even if the state stays the same.
 pub data Change { at: Moment, host: Host, before: State?, after: State, is_start: Bool = false }
@@ -84,13 +88,33 @@ fn state_after(before: State?, message: Message) -> State? {
   :stopped(message.release)
 }
 
+// The reports that were followed by more than `dead_after` of silence, and then by the host's own
+// heartbeat or stop on the same release, which shows that it lived on.
+fn outlived_reports(log: [Message], dead_after: Duration) -> Set<Message> {
+  var latest = Map<Host, Message>(), outlived = Set<Message>()
+  for message in log {
+    if latest.get(message.host) is some(said) {
+      if message.kind == :stop and message.release != said.release { continue }
+      carries_on = message.kind != :start and message.release == said.release
+      if carries_on and message.at - said.at > dead_after { outlived.add(said) }
+    }
+
+    latest[message.host] = message
+  }
+
+  outlived
+}
+
 // A host's state, and the position in the journal of the message that it came from.
 type Heard { state: State, position: Int }
 
 type Replay {
   silence: Duration,
+  dead_after: Duration?,
+  outlived: Set<Message>,
   hosts: Map<Host, Heard> = Map(),
-  fresh_from: Size = 0,  // The messages before this position have gone stale.
+  fresh_from: Size = 0,    // The messages before this position have gone stale.
+  awaited_from: Size = 0,  // Those before this one are older than `dead_after`.
   history: History = History { changes: [], ignored_stops: 0 },
 }
 
@@ -163,9 +187,40 @@ fn Replay.expire(edit self, heard: [Message], now: Moment, older_than: Duration)
   }
 }
 
-// A host goes silent when it hasn't been heard from for `silence`. Time ends at the last message.
-pub fn replay(journal: Journal, silence: Duration) -> History {
-  require silence > 0s
+// Presumes that the host of the oldest awaited message is dead, unless it has spoken since or will
+// turn out to have lived on.
+fn Replay.give_up_oldest(edit self, heard: [Message], dead_after: Duration) {
+  message = heard[@awaited_from]
+  at = message.at + dead_after
+  @expire(heard, at, older_than: @silence - 1us)  // This keeps the changes in time order.
+
+  edit last = @hosts.get(message.host) else panic("a host's first message is never ignored")
+  is_unheard = last.position == @awaited_from and not @outlived.has(message)
+  if is_unheard and last.state is :silent(release) {
+    last.state = :dead(release, message.at)
+    @history.changes.push(Change {
+      at,
+      host: message.host,
+      before: :silent(release),
+      after: last.state,
+    })
+  }
+
+  @awaited_from += 1
+}
+
+// Makes the deaths that are due up to and including `until`. The journal is their queue too.
+fn Replay.give_up(edit self, heard: [Message], until: Moment) {
+  dead_after = @dead_after else return
+  while heard.get(@awaited_from) is some(message) and until - message.at >= dead_after {
+    @give_up_oldest(heard, dead_after)
+  }
+}
+
+// A host goes silent when it hasn't been heard from for `silence`, and may be presumed dead after
+// `dead_after`. Time ends at the last message.
+pub fn replay(journal: Journal, silence: Duration, dead_after: Duration? = none) -> History {
+  require silence > 0s, not (dead_after is some(wait) and wait <= silence)
   claim is_consistent(result.changes)
 
   // A host is on the release that it last reported, and is silent once that report is stale.
@@ -178,16 +233,19 @@ pub fn replay(journal: Journal, silence: Duration) -> History {
   }
 
   log = journal.messages
-  var state = Replay { silence }
+  outlived = if dead_after is some(wait) { outlived_reports(log, wait) } else { Set<Message>() }
+  var state = Replay { silence, dead_after, outlived }
   for position, message in log {
     invariant state.follows(log[..position], log[max(position - 1, 0)].at)
 
+    state.give_up(log[..position], until: message.at - 1us)
     state.expire(log[..position], message.at, older_than: silence)
     state.hear(log[..position], message)
   }
 
   // No more messages can come in the last instant, so a report that's just due goes stale too.
   prove log[..log.size] == log
+  state.give_up(log, until: journal.last_at())
   state.expire(log, journal.last_at(), older_than: silence - 1us)
 
   state.history

@@ -114,7 +114,7 @@ fn own_moves(changes: [Change], log_start: Moment, limits: Limits) -> List<Move>
 
     at = change.at
     match (change.before, change.after) {
-      (_, :silent(_)) => {}
+      (_, :silent(_) | :dead(_, _)) => {}
       (_, :stopped(release)) => {
         leaves[change.host] = (moves.size, at)
         arrival = arrivals.get(change.host)

@@ -14,11 +14,44 @@ pub fn last_words(messages: [Message]) -> Map<Host, Message> {
   last
 }
 
-// The last report of each host that's live, after every message up to and including `at`.
-pub fn live_at(journal: Journal, at: Moment) -> List<Message> {
+fn unstopped_at(journal: Journal, at: Moment) -> List<Message> {
   last_words(journal.messages.filter(said => said.at <= at))
     .values()
     .filter(said => said.kind != :stop)
+}
+
+// The reports after which a host is presumed dead, in the log's order.
+pub fn dying_words(journal: Journal, dead_after: Duration?) -> List<Message> {
+  wait = dead_after else return []
+  var found = List<Message>()
+  for position, said in journal.messages {
+    if said.kind == :stop or said.at + wait > journal.last_at() { continue }
+    next = journal.messages[position + 1..].first_where(later => {
+      later.host == said.host and (later.kind != :stop or later.release == said.release)
+    })
+
+    if next is some(report) {
+      if report.at <= said.at + wait { continue }
+      if report.kind is :heartbeat | :stop and report.release == said.release { continue }
+    }
+
+    found.push(said)
+  }
+
+  found
+}
+
+// The last report of each host that's presumed dead at `at`.
+pub fn dead_at(journal: Journal, at: Moment, dead_after: Duration?) -> List<Message> {
+  wait = dead_after else return []
+  dying = dying_words(journal, dead_after)
+  unstopped_at(journal, at).filter(said => dying.has(said) and said.at + wait <= at)
+}
+
+// The last report of each host that's live, after every message up to and including `at`.
+pub fn live_at(journal: Journal, at: Moment, dead_after: Duration? = none) -> List<Message> {
+  dead = dead_at(journal, at, dead_after)
+  unstopped_at(journal, at).filter(said => not dead.has(said))
 }
 
 // The first messages that show a release to have been running when the log began.

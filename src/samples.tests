@@ -48,6 +48,9 @@ pub table Wait | minutes: Int {
   hour         | 60
 }
 
+// With a silence of 5 minutes, generated waits fall on both sides of these, and right on them.
+pub const dead_afters: List<Duration?> = [none, 6m, 20m]
+
 pub data Line { wait: Wait, host: HostName, kind: Kind, release: ReleaseName }
 pub data Said { minutes: Int, host: HostName, kind: Kind, release: ReleaseName }
 

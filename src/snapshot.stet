@@ -42,7 +42,7 @@ pub fn Snapshot.of(journal: Journal, changes: [Change], at: Moment) -> Snapshot 
     match state {
       :running(release) => running.get_or_insert(release, []).push(name)
       :silent(last) => silent.push(Silent { host: name, last_release: journal.release_name(last) })
-      :stopped(_) => {}
+      :stopped(_) | :dead(_, _) => {}
     }
   }
 
