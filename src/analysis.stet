@@ -56,7 +56,7 @@ pub fn analyze(journal: Journal, limits: Limits) -> Analysis {
     }
   }
 
-  History { changes, ignored_stops } = history.replay(journal, limits.silence)
+  History { changes, ignored_stops } = history.replay(journal, limits.silence, limits.dead_after)
   census = Census.of(changes)
   moves = moves.find(changes, journal.first_at(), limits)
   all = rollouts.group(changes, moves, census, limits.window)

@@ -83,17 +83,18 @@ fn Sightings.join(self, release: Release, at: Moment, arrival: Int, window: Dura
   Move { at, began: at, ended: at, kind: :join(release), is_familiar, arrival }
 }
 
-// What it means when a host that last ran `last` comes up on `release`, after being down for
-// `away`.
-fn comeback(last: Release, release: Release, away: Duration, window: Duration) -> Kind {
+// What it means when a host that last ran `last` comes up on `release`. It `follows_on` if the host
+// was still live, or had stopped within the window.
+fn comeback(last: Release, release: Release, follows_on: Bool) -> Kind {
   // Coming back on the same release is a restart, however long it took.
   claim (result is :restart(_)) == (last == release)
 
   if last == release { return :restart(release) }
-  if away <= window { :replace(last, release) } else { :join(release) }
+  if follows_on { :replace(last, release) } else { :join(release) }
 }
 
 // The moves that each host makes by itself. A stop is a leave until the host's return explains it.
+// Nobody chose a death, so that's no move.
 fn own_moves(changes: [Change], log_start: Moment, limits: Limits) -> List<Move> {
   require limits.window > 0s
   claim every move in result { heeds_roll_call(move, changes, log_start, limits) }
@@ -105,7 +106,7 @@ fn own_moves(changes: [Change], log_start: Moment, limits: Limits) -> List<Move>
   early_end = log_start + min(silence, window)
   var moves = List<Move?>(), leaves = Map<messages.Host, (Int, Moment)>()
   var sightings = Sightings.of_roll_call(changes, early_end)
-  var arrivals = Map<messages.Host, Int>()
+  var arrivals = Map<messages.Host, Int>(), deaths = Map<messages.Host, Moment>()
   for index, change in changes {
     invariant sightings.has_roll_call(changes, early_end)
     invariant every entry in moves {
@@ -114,7 +115,8 @@ fn own_moves(changes: [Change], log_start: Moment, limits: Limits) -> List<Move>
 
     at = change.at
     match (change.before, change.after) {
-      (_, :silent(_) | :dead(_, _)) => {}
+      (_, :silent(_)) => {}
+      (_, :dead(_, _)) => deaths[change.host] = at
       (_, :stopped(release)) => {
         leaves[change.host] = (moves.size, at)
         arrival = arrivals.get(change.host)
@@ -126,7 +128,7 @@ fn own_moves(changes: [Change], log_start: Moment, limits: Limits) -> List<Move>
       }
       (some(:stopped(last)), :running(release)) => {
         (position, stopped_at) = leaves[change.host]
-        kind = comeback(last, release, at - stopped_at, window)
+        kind = comeback(last, release, follows_on: at - stopped_at <= window)
         if last != release or at - stopped_at > window { arrivals[change.host] = index }
         if kind is :join(_) {
           moves.push(sightings.join(release, at, index, window))
@@ -135,13 +137,23 @@ fn own_moves(changes: [Change], log_start: Moment, limits: Limits) -> List<Move>
           moves.push(Move { at, began: stopped_at, ended: at, kind })
         }
       }
+      (some(:dead(last, _)), :running(release)) => {
+        died_at = deaths[change.host]
+        kind = comeback(last, release, follows_on: false)
+        if last != release or at - died_at > window { arrivals[change.host] = index }
+        if kind is :join(_) {
+          moves.push(sightings.join(release, at, index, window))
+        } else {
+          moves.push(Move { at, began: died_at, ended: at, kind })
+        }
+      }
       (some(live), :running(release)) => if change.is_start or live.release() != release {
         if live.release() != release { arrivals[change.host] = index }
         moves.push(Move {
           at,
           began: at,
           ended: at,
-          kind: comeback(live.release(), release, 0s, window),
+          kind: comeback(live.release(), release, follows_on: true),
         })
       }
     }

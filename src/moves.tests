@@ -2,9 +2,9 @@ import ./plain_log
 import ./samples { journal_of, minute, minutes_of }
 
 // Hosts a and b are on v1 when the log begins.
-fn moves_of(script: Str) -> List<Text> {
+fn moves_of(script: Str, dead_after: Duration? = none) -> List<Text> {
   journal = journal_of("0 a,b heartbeat v1; {script}")
-  find(history.replay(journal, 5m).changes, minute(0), Limits {}).map(move => {
+  find(history.replay(journal, 5m, dead_after).changes, minute(0), Limits {}).map(move => {
     what = match move.kind {
       :restart(release) => "restart {journal.release_name(release)}"
       :join(release) => "join {journal.release_name(release)}"
@@ -85,6 +85,35 @@ test "a new host doesn't replace one that got its release after it" {
 
 test "a first heartbeat is a join only after every host has had time to report" {
   expect moves_of("5 c heartbeat v1; 6 d heartbeat v1") == ["6-6 join v1"]
+}
+
+test "a death is no move, and never pairs with a start" {
+  release = each("v1", "v2")
+  start = each(19, 20, 21)
+  expect moves_of("{start} c start {release}; 22 c heartbeat {release}", 20m)
+    == ["{start}-{start} join {release}"]
+}
+
+test "a dead host restarts on its own release, and joins on another, however soon" {
+  expect moves_of("21 a start v1", 20m) == ["20-21 restart v1"]
+  expect moves_of("21 a {each("start", "heartbeat")} v2", 20m) == ["21-21 join v2"]
+  expect moves_of("20 a start v2", 20m) == ["20-20 v1 to v2"]
+}
+
+test "a dead host's earlier stop stays a restart's" {
+  expect moves_of("1 a stop v1; 2 a start v1; 30 a start v1", 20m)
+    == ["1-2 restart v1", "22-30 restart v1"]
+}
+
+test "a dead host that joins can take the place of a host that stops" {
+  expect moves_of("30 a start v2; 31 b stop v1", 20m) == ["30-31 v1 to v2"]
+}
+
+test "a dead host has only come up anew if it was dead for longer than the window" {
+  expect moves_of("34 c start v2; 35 a start v1; 36 a stop v1", 20m)
+    == ["34-36 v1 to v2", "20-35 restart v1"]
+  expect moves_of("34 c start v2; 36 a start v1; 36 a stop v1", 20m)
+    == ["34-34 join v2", "20-36 restart v1", "36-36 leave v1"]
 }
 
 // Whether, as the message at `position` came, a host had the release or had just stopped on it. A
