@@ -17,9 +17,12 @@ type Wait = Duration where it > 0s, "must be more than zero"
 // Rebuilds what a fleet was running from lines of `TIME HOST start|stop|heartbeat RELEASE`.
 data Options {
   silence: Wait = limits.usual.silence,  // a host that's silent for this long is unknown
+  dead_after: Wait?,                     // a host that's silent for this long is presumed dead
   json: Bool,                            // print JSON
   command: Command,
 }
+  where not (dead_after is some(wait) and wait <= silence),
+    "--dead-after must be longer than --silence"
 
 type Command =
   | rollouts(files: List<cli.File>, Grouping)           // describe each rollout
@@ -76,18 +79,19 @@ fn answer(options: Options) -> Text {
   // There's no answer if any line was refused.
   claim if succeeds { messages.Reader.add_line never failed }
 
+  Options { silence, dead_after, .. } = options
   match options.command {
     :rollouts(files, Grouping { window, wave_gap, pause, trial }) => {
       journal = read_journal(files)
-      chosen = Limits { silence: options.silence, window, wave_gap, pause, trial }
+      chosen = Limits { silence, window, wave_gap, pause, trial, dead_after }
       report = Report.of(journal, analysis.analyze(journal, chosen))
       if options.json { json.encode(report) + "\n" } else { report.describe() }
     }
     :at(moment, files, at_options) => {
       journal = read_journal(files)
       check_overlaps_log(journal, moment, moment)
-      changes = history.replay(journal, options.silence).changes
-      snapshot = Snapshot.of(journal, changes, moment)
+      changes = history.replay(journal, silence, dead_after).changes
+      snapshot = Snapshot.of(journal, changes, moment, lists_dead: dead_after is not none)
       if options.json { json.encode(snapshot) + "\n" } else { snapshot.describe(at_options.hosts) }
     }
     :timeline(files, period) => {
@@ -95,7 +99,7 @@ fn answer(options: Options) -> Text {
       from = max(period.from else journal.first_at(), journal.first_at())
       to = period.to else journal.last_at()
       check_overlaps_log(journal, from, to)
-      changes = history.replay(journal, options.silence).changes
+      changes = history.replay(journal, silence, dead_after).changes
       mixes = timeline.mixes(journal, changes, from, to)
       if options.json { json.encode(mixes) + "\n" } else { timeline.describe(mixes) }
     }

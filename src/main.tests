@@ -70,10 +70,10 @@ test "the timeline has a row for each different mix" with scenarios {
 }
 
 // The numbers that the log's own lines give, under each release's name, "unknown" and "live".
-fn true_counts(script: Str, at: Moment) -> Map<Text, Int> {
+fn true_counts(script: Str, at: Moment, dead_after: Duration?) -> Map<Text, Int> {
   journal = samples.journal_of(script)
   var counts = totals(0, 0)
-  for said in plain_log.live_at(journal, at) {
+  for said in plain_log.live_at(journal, at, dead_after) {
     counts.increment("live")
     counts.increment(if at - said.at < 5m { journal.release_name(said.release) } else { "unknown" })
   }
@@ -114,14 +114,22 @@ test "the numbers that at and timeline print are the log's" (lines: List<samples
   log = samples.timed(lines)
   script = samples.script_of(log)
   at = samples.minute(Int(asked) % (log[log.size - 1].minutes + 1))
-  expected = true_counts(script, at)
+  dead_after = each(samples.dead_afters)
+  option = if dead_after is some(wait) { " --dead-after {wait}" } else { "" }
+  expected = true_counts(script, at, dead_after)
+  dead = plain_log.dead_at(samples.journal_of(script), at, dead_after).size
   with_tool(() => {
-    expect counts_in_snapshot(lines_of("at {at}", script)) == expected
-    rows = lines_of("timeline --to {at}", script)[1..]
+    var snapshot = lines_of("at {at}{option}", script)
+    if dead > 0 {
+      expect snapshot.pop() == "Not counted: {dead.with_noun("host", "hosts")} presumed dead"
+    }
+
+    expect counts_in_snapshot(snapshot) == expected
+    rows = lines_of("timeline --to {at}{option}", script)[1..]
     expect counts_in_timeline(rows[rows.size - 1]) == expected
     for row in rows {
       from = time.parse(row.cut(' ').0) else panic("a row begins with a time")
-      expect counts_in_timeline(row) == true_counts(script, from)
+      expect counts_in_timeline(row) == true_counts(script, from, dead_after)
     }
   })
 }
@@ -501,6 +509,65 @@ test "each command can print JSON" with scenarios {
         + `"possibly_together_seconds":300,"stragglers":[{"host":"b","release":"v1",`
         + `"silent_since":"2027-01-05T12:05:00Z"}]}]}`,
     ]
+  })
+}
+
+// Host b lives through its silence, and c and d don't.
+const two_crashes = "09:00 a,b heartbeat v1; 09:00 d heartbeat v2; 09:00 c heartbeat v1; "
+  + "10:00 a heartbeat v1; 11:00 a,b heartbeat v1"
+
+test "at ends with the hosts that are presumed dead, if there are any" with scenarios {
+  with_tool(() => {
+    expect lines_of("at 2027-01-05T10:00:00Z --hosts --dead-after 1h", two_crashes) == [
+      "At 2027-01-05T10:00:00Z: 2 live hosts",
+      "  v1                1  50%  a",
+      "  unknown (silent)  1  50%  b (last on v1)",
+      "Not counted: 2 hosts presumed dead: c (last on v1), d (last on v2)",
+    ]
+    expect lines_of("at 2027-01-05T09:59:59Z --hosts --dead-after 1h", two_crashes)
+      == lines_of("at 2027-01-05T09:59:59Z --hosts", two_crashes)
+    expect lines_of("at 2027-01-05T13:00:00Z --dead-after 1h", "0 a start v1; 60 a stop v0")
+      == ["At 2027-01-05T13:00:00Z: 0 live hosts", "Not counted: 1 host presumed dead"]
+  })
+}
+
+test "at's JSON lists the hosts that are dead at that moment, even if there are none"
+    with scenarios {
+  script = "{two_crashes}; 11:00 d start v2"
+  with_tool(() => {
+    expect lines_of("at 2027-01-05T11:00:00Z --json --dead-after 1h", script) == [
+      `{"at":"2027-01-05T11:00:00Z","live":3,"releases":[{"release":"v1","count":2,`
+        + `"hosts":["a","b"]},{"release":"v2","count":1,"hosts":["d"]}],"unknown":0,`
+        + `"unknown_hosts":[],"presumed_dead_hosts":[{"host":"c","last_release":"v1",`
+        + `"last_report":"2027-01-05T09:00:00Z"}]}`,
+    ]
+    expect lines_of("at 2027-01-05T09:00:00Z --json --dead-after 1h", script)[0]
+      .ends_with(`"unknown_hosts":[],"presumed_dead_hosts":[]}`)
+  })
+}
+
+test "the timeline shows a death as a change in the counts" with scenarios {
+  script = "09:00 a,b,c,d heartbeat v1; 09:30 d stop v0; 10:00 a start v1; 11:00 a heartbeat v1; "
+    + "11:00 b start v1; 11:00 c stop v1"
+  with_tool(() => {
+    expect lines_of("timeline --dead-after 1h", script) == [
+      "TIME                  LIVE  UNKNOWN  RELEASES",
+      "2027-01-05T09:00:00Z     4        0  v1: 4",
+      "2027-01-05T09:05:00Z     4        4",
+      "2027-01-05T10:00:00Z     2        1  v1: 1",
+      "2027-01-05T10:05:00Z     2        2",
+      "2027-01-05T11:00:00Z     2        0  v1: 2",
+    ]
+  })
+}
+
+test "--dead-after has to be longer than --silence" with scenarios {
+  command = each("rollouts", "timeline", "at 2027-01-05T12:00:00Z")
+  with_tool(() => {
+    refused = run_command("{command} --dead-after {each("5m", "0s", "1h --silence 2h")} a.log")
+    expect refused.exit_code == 2 and refused.stdout == ""
+    expect refused.stderr.lines()[0].contains("--dead-after")
+    expect run_command("{command} --dead-after 301s a.log").exit_code == 0
   })
 }
 

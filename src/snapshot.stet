@@ -2,6 +2,7 @@
 import json { Json }
 import time { Timestamp }
 import unicode
+import ./deaths { DeadHost, Death }
 import ./fleet { Fleet }
 import ./history { Change }
 import ./messages { Journal }
@@ -16,6 +17,7 @@ pub type Snapshot {
   pub readonly releases: List<Serving>,
   pub readonly unknown: Int,
   pub readonly unknown_hosts: List<Silent>,
+  pub readonly presumed_dead_hosts: List<DeadHost>?,  // None unless deaths were looked for.
 }
   // The counts by release plus unknown equal the live hosts.
   claim @releases.sum(serving => serving.count) + @unknown == @live
@@ -26,7 +28,12 @@ pub type Snapshot {
 
 pub Snapshot is Json
 
-pub fn Snapshot.of(journal: Journal, changes: [Change], at: Moment) -> Snapshot {
+pub fn Snapshot.of(
+  journal: Journal,
+  changes: [Change],
+  at: Moment,
+  lists_dead: Bool = false,
+) -> Snapshot {
   fleet = Fleet.at(changes, at)
   var running = Map<messages.Release, List<Text>>(), silent = List<Silent>()
   hosts = fleet.states.keys()
@@ -50,12 +57,14 @@ pub fn Snapshot.of(journal: Journal, changes: [Change], at: Moment) -> Snapshot 
     Serving { release: journal.release_name(release), count, hosts: running[release].sorted() }
   })
 
+  dead = fleet.states.filter_map((host, state) => Death.of(host, state))
   Snapshot {
     at: Timestamp.of(at),
     live: fleet.live,
     releases: releases.sorted_by(serving => (-serving.count, serving.release[..])),
     unknown: fleet.unknown,
     unknown_hosts: silent.sorted_by(each => each.host[..]),
+    presumed_dead_hosts: if lists_dead { deaths.named(journal, dead) } else { none },
   }
 }
 
@@ -64,7 +73,14 @@ const unknown_label = "unknown (silent)"
 
 pub fn Snapshot.describe(self, lists_hosts: Bool) -> Text {
   heading = "At {@at}: {@live.with_noun("live host", "live hosts")}\n"
-  heading + unicode.format_table(@rows(lists_hosts), [:left, :right, :right])
+  var text = heading + unicode.format_table(@rows(lists_hosts), [:left, :right, :right])
+  if @presumed_dead_hosts is some(dead) and not dead.is_empty() {
+    text.add("Not counted: {dead.size.with_noun("host", "hosts")} presumed dead")
+    names = dead.map(each => "{each.host} (last on {each.last_release})")
+    text.add(if lists_hosts { ": {names.join(", ")}\n" } else { "\n" })
+  }
+
+  text
 }
 
 fn Snapshot.rows(self, lists_hosts: Bool) -> List<List<Text>> {
