@@ -1,6 +1,7 @@
 // Puts the stages together: from a journal to an account of each rollout.
 import ./census { Census, nobody_if_none_held }
 import ./course { Course, Overlap }
+import ./deaths { Death, Deaths }
 import ./history { Change, History }
 import ./limits { Limits }
 import ./messages { Host, Journal, Release }
@@ -19,10 +20,20 @@ pub data Account {
   stragglers: List<Straggler>,
 }
 
+// The deaths on either side of the rollout, from its first wave's start to its outcome's date.
+pub fn Account.deaths(self, all: Deaths) -> List<Death> {
+  all.between([@rollout.release] + @rollout.replaces, @waves[0].began, @verdict.since)
+}
+
 // The moves that were no part of a rollout.
 pub data Routine { restarts: Int, joined: Int, left: Int }
 
-pub data Analysis { accounts: List<Account>, routine: Routine, ignored_stops: Int }
+pub data Analysis {
+  accounts: List<Account>,
+  routine: Routine,
+  ignored_stops: Int,
+  deaths: Deaths?,  // None unless deaths were looked for.
+}
 
 // By the log's own lines, the host is live and its last report names the release.
 spec fn reports(journal: Journal, host: Host, release: Release, at: Moment) -> Bool {
@@ -73,7 +84,8 @@ pub fn analyze(journal: Journal, limits: Limits) -> Analysis {
   }
 
   accounts = accounts_for(all, census, journal.last_at(), limits, proof_only(changes))
-  Analysis { accounts, routine: Routine.of(moves, all), ignored_stops }
+  deaths = limits.dead_after.map(_ => Deaths.of(changes))
+  Analysis { accounts, routine: Routine.of(moves, all), ignored_stops, deaths }
 }
 
 // A reversed rollout takes over from nothing, and only later steps can take over from a rollout. So

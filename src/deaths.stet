@@ -1,6 +1,6 @@
 // Picks out the presumed deaths, for the reports to show.
 import time { Timestamp }
-import ./history { State }
+import ./history { Change, State }
 import ./messages { Host, Journal, Release }
 
 pub data Death { host: Host, release: Release, last_report: Moment }
@@ -9,6 +9,35 @@ pub data Death { host: Host, release: Release, last_report: Moment }
 pub fn Death.of(host: Host, state: State) -> Death? {
   :dead(release, last_report) = state else return none
   Death { host, release, last_report }
+}
+
+// Each release's deaths, with their times, in time order.
+pub type Deaths { by_release: Map<Release, List<(Moment, Death)>> }
+
+pub fn Deaths.of(changes: [Change]) -> Deaths {
+  var by_release = Map<Release, List<(Moment, Death)>>()
+  for change in changes {
+    death = Death.of(change.host, change.after) else continue
+    by_release.get_or_insert(death.release, []).push((change.at, death))
+  }
+
+  Deaths { by_release }
+}
+
+pub fn Deaths.count(self) -> Int { @by_release.map((_, dated) => dated.size).sum() }
+
+// The deaths on any of these releases from `from` to `to`, including both.
+pub fn Deaths.between(self, releases: [Release], from: Moment, to: Moment) -> List<Death> {
+  var found = List<Death>()
+  for release in releases {
+    dated = @by_release.get(release) else continue
+    for (at, death) in dated[dated.partition_point(((at, _)) => at < from)..] {
+      if at > to { break }
+      found.push(death)
+    }
+  }
+
+  found
 }
 
 pub data DeadHost { host: Text, last_release: Text, last_report: Timestamp }

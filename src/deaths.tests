@@ -1,6 +1,8 @@
 // Checks what a presumed death does to rollouts.
 import ./analysis { Analysis, Routine }
 import ./limits { Limits }
+import ./plain_log
+import ./report { Report }
 import ./samples { journal_of, minutes_of }
 
 // Hosts a, b and c are on v1 when the log begins. A host is silent after 60 minutes, and may be
@@ -62,4 +64,43 @@ test "a dead host straggles only if the next rollout took over before it died" {
   expect analysis_of("{script}; 99 a,b start v3").accounts[0].stragglers
       .map(named => named.stay.until)
     == [samples.minute(100)]
+}
+
+// The hosts whose deaths the first rollout lists.
+fn listed_of(script: Str) -> List<Text> {
+  journal = journal_of("0 a,b,c heartbeat v1; {script}")
+  listed = Report.of(journal, analysis_of(script)).rollouts[0].presumed_dead_hosts
+  (listed else panic("deaths were looked for")).map(dead => dead.host)
+}
+
+test "a rollout lists a death from its first wave's start, though that's before its first step" {
+  rest = "50 a,b heartbeat v1; 110 a,b start v2"
+  expect listed_of("100 a stop v1; {rest}") == ["c"]
+  expect listed_of("101 a stop v1; {rest}").is_empty()
+}
+
+test "a rollout lists no death after its outcome's date, or on another release" {
+  expect listed_of("0 d heartbeat v0; 10 a,b start v2; 200 b heartbeat v2") == ["c"]
+}
+
+test "the report shows the deaths that the log's own lines give" (lines: List<samples.Line>) {
+  journal = journal_of(samples.continued(each(samples.openings), lines.first_items(20)))
+  wait = each(6m, 20m)
+  dying = plain_log.dying_words(journal, wait).map(said => DeadHost {
+    host: journal.host_name(said.host),
+    last_release: journal.release_name(said.release),
+    last_report: Timestamp.of(said.at),
+  })
+
+  report = Report.of(journal, analysis.analyze(journal, Limits { dead_after: wait }))
+  expect report.presumed_dead == dying.size
+  for rollout in report.rollouts {
+    expected = dying.filter(dead => {
+      died_at = dead.last_report.moment() + wait
+      (dead.last_release == rollout.release or rollout.replaces.has(dead.last_release))
+        and rollout.waves[0].began.moment() <= died_at <= rollout.outcome_since.moment()
+    })
+
+    expect rollout.presumed_dead_hosts == expected.sorted_by(dead => dead.host[..])
+  }
 }

@@ -3,6 +3,7 @@ import json { Json }
 import time { Seconds, Timestamp, format_duration }
 import unicode
 import ./analysis { Account, Analysis, Routine }
+import ./deaths { DeadHost, Deaths }
 import ./messages { Journal }
 import ./outcomes { Outcome }
 
@@ -14,6 +15,7 @@ pub data Report {
   ignored_stops: Int,
   routine: Routine,
   rollouts: List<Rollout>,
+  presumed_dead: Int?,
 }
 
 Report is Json
@@ -27,6 +29,7 @@ pub data Rollout {
   together_seconds: Seconds,
   possibly_together_seconds: Seconds,
   stragglers: List<Straggler>,
+  presumed_dead_hosts: List<DeadHost>?,
 }
 
 pub type Direction = forward | back
@@ -53,11 +56,12 @@ pub fn Report.of(journal: Journal, analysis: Analysis) -> Report {
     hosts: journal.host_count(),
     ignored_stops: analysis.ignored_stops,
     routine: analysis.routine,
-    rollouts: analysis.accounts.map(account => Rollout.of(journal, account)),
+    rollouts: analysis.accounts.map(account => Rollout.of(journal, account, analysis.deaths)),
+    presumed_dead: analysis.deaths?.count(),
   }
 }
 
-fn Rollout.of(journal: Journal, account: Account) -> Rollout {
+fn Rollout.of(journal: Journal, account: Account, all_deaths: read Deaths?) -> Rollout {
   stragglers = account.stragglers.map(straggler => Straggler {
     host: journal.host_name(straggler.stay.host),
     release: journal.release_name(straggler.release),
@@ -84,6 +88,7 @@ fn Rollout.of(journal: Journal, account: Account) -> Rollout {
     together_seconds: account.overlap.known,
     possibly_together_seconds: account.overlap.possible,
     stragglers: stragglers.sorted_by(straggler => straggler.host[..]),
+    presumed_dead_hosts: all_deaths.map(all => deaths.named(journal, account.deaths(all))),
   }
 }
 
@@ -98,6 +103,7 @@ pub fn Report.describe(self) -> Text {
     text.add("Ignored: {stops} of a release that the host wasn't on\n")
   }
 
+  if @presumed_dead is some(count) and count > 0 { text.add("Presumed dead: {hosts(count)}\n") }
   if @rollouts.is_empty() { text.add("\nNo rollouts.\n") }
   for position, rollout in @rollouts { text.add("\nRollout {position + 1}: {rollout.describe()}") }
   text
@@ -126,6 +132,12 @@ fn Rollout.describe(self) -> Text {
 
   text.add("\n")
   for straggler in @stragglers { text.add("  Straggler: {straggler.describe()}\n") }
+  for dead in @presumed_dead_hosts else [] {
+    text.add(
+      "  Presumed dead: {dead.host} last reported {dead.last_release} at {dead.last_report}\n"
+    )
+  }
+
   text
 }
 
