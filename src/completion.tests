@@ -26,8 +26,10 @@ pub fn left_behind(journal: Journal, accounts: [Account], at: Moment) -> List<me
 test "once a rollout is complete, no live host's last report names a release that it replaced" (
   lines: List<samples.Line>,
 ) {
-  journal = journal_of(samples.continued(each(samples.openings), lines))
-  accounts = analysis.analyze(journal, Limits { silence: each(5m, 24h) }).accounts
+  script = samples.continued(each(samples.openings), lines)
+  limits = each(samples.timeouts)
+  journal = plain_log.as_if_stopped(script, limits.dead_after)
+  accounts = analysis.analyze(journal_of(script), limits).accounts
   for position, account in accounts {
     if account.verdict.outcome != :complete { continue }
     for at in times_from(journal, account.verdict.since) {
@@ -40,11 +42,14 @@ test "once a rollout is complete, no live host's last report names a release tha
 test "a lone rollout is complete if it ends with hosts on its release, and none on a replaced one" (
   lines: List<samples.Line>,
 ) {
-  journal = journal_of(samples.continued(each(samples.openings), lines))
-  [account] = analysis.analyze(journal, Limits { silence: 24h }).accounts else return
+  script = samples.continued(each(samples.openings), lines)
+  limits = each(Limits { silence: 24h }, Limits { dead_after: 20m })
+  journal = plain_log.as_if_stopped(script, limits.dead_after)
+  [account] = analysis.analyze(journal_of(script), limits).accounts else return
   live = plain_log.live_at(journal, journal.last_at())
-  has_new =
-    live.any(said => said.release == account.rollout.release and journal.last_at() - said.at < 24h)
+  has_new = live.any(
+    said => said.release == account.rollout.release and journal.last_at() - said.at < limits.silence
+  )
   if has_new and not live.any(said => account.rollout.replaces.has(said.release)) {
     expect account.verdict.outcome == :complete
   }
@@ -53,8 +58,10 @@ test "a lone rollout is complete if it ends with hosts on its release, and none 
 test "once a rollout is unconfirmed, every host on a release that it replaced is silent" (
   lines: List<samples.Line>,
 ) {
-  journal = journal_of(samples.continued(each(samples.openings), lines))
-  accounts = analysis.analyze(journal, Limits { silence: 5m }).accounts
+  script = samples.continued(each(samples.openings), lines)
+  limits = Limits { silence: 5m, dead_after: each(samples.dead_afters) }
+  journal = plain_log.as_if_stopped(script, limits.dead_after)
+  accounts = analysis.analyze(journal_of(script), limits).accounts
   for position, account in accounts {
     if account.verdict.outcome != :unconfirmed { continue }
     for at in times_from(journal, account.verdict.since) {

@@ -2,6 +2,7 @@ import ./fleet { Fleet }
 import ./history
 import ./limits { Limits }
 import ./moves
+import ./plain_log
 import ./samples { journal_of, minute, minutes_of }
 import ./messages
 
@@ -34,12 +35,14 @@ test "old and new go on running together when one host goes back to either" {
 // Once a rollout is closed, its two sides only count until they first part.
 fn expect_true_overlap(script: Str) {
   journal = journal_of(script)
-  changes = history.replay(journal, 5m).changes
+  dead_after = each(samples.dead_afters)
+  changes = history.replay(journal, 5m, dead_after).changes
+  as_if_stopped = history.replay(plain_log.as_if_stopped(script, dead_after), 5m).changes
   census = Census.of(changes)
   for rollout in rollouts.group(changes, moves.find(changes, minute(0), Limits {}), census, 15m) {
     var expected = Overlap { known: 0s, possible: 0s }
     for minutes in minutes_of(rollout.began())..minutes_of(journal.last_at()) {
-      fleet = Fleet.at(changes, minute(minutes))
+      fleet = Fleet.at(as_if_stopped, minute(minutes))
       reported = fleet.counts.keys()
       held = fleet.states.values().filter(state => state.is_live()).map(state => state.release())
       if has_both_sides(rollout, reported) { expected.known += 1m }

@@ -61,8 +61,9 @@ test "a release is already running if a host restarted on it earlier in the same
   expect beginnings("{script}; 60 c,b start v2") == ["60 v2"]
 }
 
-// Whether rules 3 and 4 of NOTES.md let the message at `position` begin a rollout.
-fn may_begin(journal: Journal, limits: Limits, position: Int) -> Bool {
+// Whether rules 3 and 4 of NOTES.md let the message at `position` begin a rollout. The
+// journal has a stop for each death, but only a `real` stop leaves a place to take.
+fn may_begin(journal: Journal, real: Journal, limits: Limits, position: Int) -> Bool {
   said = journal.messages[position]
   if said.kind == :stop { return false }
   if plain_log.last_words(journal.messages[..position]).get(said.host) is some(last) {
@@ -70,7 +71,7 @@ fn may_begin(journal: Journal, limits: Limits, position: Int) -> Bool {
     if last.kind != :stop { return true }
   }
 
-  may_take_a_place = journal.messages.any(other => {
+  may_take_a_place = real.messages.any(other => {
     other.kind == :stop
       and other.release != said.release
       and said.at - limits.window <= other.at <= said.at + limits.window
@@ -82,13 +83,15 @@ fn may_begin(journal: Journal, limits: Limits, position: Int) -> Bool {
 test "a rollout begins with a host that brings a release, or takes another's place" (
   lines: List<samples.Line>,
 ) {
-  journal = journal_of(samples.continued(each(samples.openings), lines))
-  limits = Limits { silence: each(5m, 24h) }
-  for account in analysis.analyze(journal, limits).accounts {
+  script = samples.continued(each(samples.openings), lines)
+  limits = each(samples.timeouts)
+  journal = plain_log.as_if_stopped(script, limits.dead_after)
+  real = journal_of(script)
+  for account in analysis.analyze(real, limits).accounts {
     var has_cause = false
     for position, said in journal.messages {
       if said.at != account.rollout.began() or said.release != account.rollout.release { continue }
-      if may_begin(journal, limits, position) { has_cause = true }
+      if may_begin(journal, real, limits, position) { has_cause = true }
     }
 
     expect has_cause

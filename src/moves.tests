@@ -150,3 +150,38 @@ test "a replacement's old release was there before its new host started" (
     expect is_borne_out
   }
 }
+
+// The same story without deaths. A dead host that restarts had stopped as it died, one that's back
+// on another release is a new host, and any other just stays silent.
+fn without_deaths(journal: messages.Journal, wait: Duration) -> messages.Journal {
+  dying = plain_log.dying_words(journal, wait)
+  var entries = List<Text>(), lives = Map<messages.Host, Int>()
+  for position, said in journal.messages {
+    edit life = lives.get_or_insert(said.host, 0)
+    name = journal.host_name(said.host)
+    release = journal.release_name(said.release)
+    last = plain_log.last_words(journal.messages[..position]).get(said.host)
+    if said.kind != :stop and last is some(word) and dying.has(word) and word.at < said.at {
+      if word.release == said.release {
+        entries.push("{minutes_of(word.at + wait)} {name}-{life} stop {release}")
+      } else {
+        life += 1
+      }
+    }
+
+    entries.push("{minutes_of(said.at)} {name}-{life} {said.kind} {release}")
+  }
+
+  journal_of(entries.join("; "))
+}
+
+test "deaths add no move, and only turn a dead host's change of release into a join" (
+  lines: List<samples.Line>,
+) {
+  journal = journal_of(samples.continued(each(samples.openings), lines.first_items(20)))
+  wait = each(6m, 20m)
+  found = find(history.replay(journal, 5m, wait).changes, minute(0), Limits {})
+  expected = find(history.replay(without_deaths(journal, wait), 5m).changes, minute(0), Limits {})
+  expect found.map(move => Move { ..move, arrival: none })
+    == expected.map(move => Move { ..move, arrival: none })
+}

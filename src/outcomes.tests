@@ -159,10 +159,10 @@ fn last_comeback(journal: Journal, account: Account, window: Int) -> Int? {
 }
 
 fn expect_true_ending(script: Str) {
-  journal = journal_of(script)
   window = each(15, 20)
-  limits = Limits { silence: each(5m, 24h), window: 1m * window }
-  for account in analysis.analyze(journal, limits).accounts {
+  limits = Limits { ..each(samples.timeouts), window: 1m * window }
+  journal = plain_log.as_if_stopped(script, limits.dead_after)
+  for account in analysis.analyze(journal_of(script), limits).accounts {
     Verdict { outcome, since } = account.verdict
     is_back = outcome == :old_release_back
     if not is_back and outcome is not :on_trial | :in_progress | :paused { continue }

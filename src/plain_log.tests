@@ -2,6 +2,7 @@
 import ./census { Stay }
 import ./limits { Limits }
 import ./messages { Host, Journal, Message, Release }
+import ./samples { journal_of, minutes_of }
 
 // Each host's last message, leaving out stops of a release that it isn't on.
 pub fn last_words(messages: [Message]) -> Map<Host, Message> {
@@ -39,6 +40,20 @@ pub fn dying_words(journal: Journal, dead_after: Duration?) -> List<Message> {
   }
 
   found
+}
+
+// The script's log, with a stop in place of each presumed death. Hosts and releases keep their
+// numbers, so a model that knows nothing of deaths can read this to check the script's report.
+pub fn as_if_stopped(script: Str, dead_after: Duration?) -> Journal {
+  journal = journal_of(script)
+  wait = dead_after else return journal
+  var whole = copy script
+  for said in dying_words(journal, wait) {
+    host = journal.host_name(said.host)
+    whole.add("; {minutes_of(said.at + wait)} {host} stop {journal.release_name(said.release)}")
+  }
+
+  journal_of(whole)
 }
 
 // The last report of each host that's presumed dead at `at`.

@@ -1,3 +1,4 @@
+import ./analysis
 import ./limits { Limits }
 import ./plain_log
 import ./samples { journal_of, minute, minutes_of }
@@ -124,6 +125,8 @@ test "hosts that only restart begin nothing, even in a mixed fleet" (lines: List
   }
 
   expect rollouts_of(script).is_empty()
+  limits = Limits { dead_after: each(6m, 20m) }
+  expect analysis.analyze(journal_of(script), limits).accounts.is_empty()
 }
 
 test "a fleet on one release has no rollouts" (lines: List<samples.Line>) {

@@ -1,5 +1,6 @@
 // Short ways to write logs in tests. Times are whole minutes after `noon`.
 import time
+import ./limits { Limits }
 import ./messages { Journal, Kind }
 
 pub fn minute(minutes: Int) -> Moment { Moment.from_seconds(1_799_150_400) + 1m * minutes }
@@ -50,6 +51,14 @@ pub table Wait | minutes: Int {
 
 // With a silence of 5 minutes, generated waits fall on both sides of these, and right on them.
 pub const dead_afters: List<Duration?> = [none, 6m, 20m]
+
+// Hosts go silent soon or hardly ever, or else they go silent and then die.
+pub const timeouts: List<Limits> = [
+  Limits { silence: 5m },
+  Limits { silence: 24h },
+  Limits { silence: 5m, dead_after: 20m },
+  Limits { silence: 25m, dead_after: 40m },
+]
 
 pub data Line { wait: Wait, host: HostName, kind: Kind, release: ReleaseName }
 pub data Said { minutes: Int, host: HostName, kind: Kind, release: ReleaseName }

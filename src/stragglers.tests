@@ -14,8 +14,10 @@ fn has_missed_hosts(account: Account) -> Bool {
 }
 
 test "a host that's left on a replaced release is always named" (lines: List<samples.Line>) {
-  journal = journal_of(samples.continued(each(samples.openings), lines))
-  accounts = analysis.analyze(journal, Limits { silence: each(5m, 24h) }).accounts
+  script = samples.continued(each(samples.openings), lines)
+  limits = each(samples.timeouts)
+  journal = plain_log.as_if_stopped(script, limits.dead_after)
+  accounts = analysis.analyze(journal_of(script), limits).accounts
   for position, account in accounts {
     if not has_missed_hosts(account) { continue }
     for said in left_behind(journal, accounts[position..], journal.last_at()) {
@@ -89,11 +91,12 @@ test "each straggler is named once, with its last stay as the log tells it" (
   flickers = ["v1; 50 b start v2", "v2; 50 b start v1"].map(
     releases => "{two_left_behind}; 50 b start {releases}"
   )
-  journal = journal_of(samples.continued(each(samples.openings + flickers), lines))
-  silence = each(5m, 24h)
-  accounts = analysis.analyze(journal, Limits { silence }).accounts
+  script = samples.continued(each(samples.openings + flickers), lines)
+  limits = each(samples.timeouts)
+  journal = plain_log.as_if_stopped(script, limits.dead_after)
+  accounts = analysis.analyze(journal_of(script), limits).accounts
   for account in accounts {
-    expected = straggling(journal, silence, accounts, account)
+    expected = straggling(journal, limits.silence, accounts, account)
     hosts = account.stragglers.map(named => named.stay.host)
     expect hosts.sorted() == Set.of(expected.map(each => each.stay.host)).keys().sorted()
     for named in account.stragglers {

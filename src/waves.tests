@@ -112,11 +112,11 @@ test "waves begin at each lull or turn, and a small first one is a trial" (
   lines: List<samples.Line>,
 ) {
   journal = journal_of(samples.continued(each(samples.openings), lines))
-  chosen = each(wave_limits)
+  chosen = each(wave_limits + [Limits { dead_after: 20m }])
   for account in analysis.analyze(journal, chosen).accounts {
     var expected = plain_waves(account.rollout.steps, chosen.wave_gap)
     for edit wave in expected {
-      live = plain_log.live_at(journal, wave.ended)
+      live = plain_log.live_at(journal, wave.ended, chosen.dead_after)
       wave.on_new = live.count(said => said.release == account.rollout.release)
       wave.on_old = live.count(said => account.rollout.replaces.has(said.release))
     }
@@ -190,10 +190,11 @@ fn lull_end(waves: [Wave], position: Int) -> Moment? {
   waves[next].began
 }
 
-fn expect_true_pauses(script: Str, silence: Duration) {
-  journal = journal_of(script)
-  changes = history.replay(journal, silence).changes
-  for account in analysis.analyze(journal, Limits { silence }).accounts {
+fn expect_true_pauses(script: Str) {
+  chosen = each(samples.timeouts)
+  changes =
+    history.replay(plain_log.as_if_stopped(script, chosen.dead_after), chosen.silence).changes
+  for account in analysis.analyze(journal_of(script), chosen).accounts {
     for position, wave in account.waves {
       until = lull_end(account.waves, position) else wave.ended
       paused = is_pause(changes, account.rollout, minutes_of(wave.ended), minutes_of(until))
@@ -203,7 +204,7 @@ fn expect_true_pauses(script: Str, silence: Duration) {
 }
 
 test "a lull is a pause just when the rollout was unfinished" (lines: List<samples.Line>) {
-  expect_true_pauses(samples.script_of(samples.timed(lines.first_items(20))), each(5m, 24h))
+  expect_true_pauses(samples.script_of(samples.timed(lines.first_items(20))))
 }
 
 // Random lines seldom finish a rollout and bring the old release back. Here a pool on v2 comes up,
@@ -220,5 +221,5 @@ test "a lull is a pause just when the rollout was unfinished, whatever the old h
 
   old_host = each("a", "g")
   script.add("; {minutes + 20} {old_host} start v1; {minutes + 40} f stop v2")
-  expect_true_pauses(script, each(5m, 24h))
+  expect_true_pauses(script)
 }
