@@ -36,10 +36,17 @@ pub data Analysis {
 }
 
 // By the log's own lines, the host is live and its last report names the release.
-spec fn reports(journal: Journal, host: Host, release: Release, at: Moment) -> Bool {
+spec fn reports(
+  journal: Journal,
+  limits: Limits,
+  host: Host,
+  release: Release,
+  at: Moment,
+) -> Bool {
   history.last_word(journal.messages, host, at) is some(said)
     and said.kind != :stop
     and said.release == release
+    and not history.is_presumed_dead(journal.messages, limits.dead_after, host, at)
 }
 
 pub fn analyze(journal: Journal, limits: Limits) -> Analysis {
@@ -49,7 +56,7 @@ pub fn analyze(journal: Journal, limits: Limits) -> Analysis {
     every release in account.rollout.replaces {
       every at: Moment {
         if account.says_gone(release, at, journal.last_at()) {
-          every host: Host { not reports(journal, host, release, at) }
+          every host: Host { not reports(journal, limits, host, release, at) }
         }
       }
     }
@@ -62,7 +69,9 @@ pub fn analyze(journal: Journal, limits: Limits) -> Analysis {
   claim every account in result.accounts {
     every at: Moment {
       if account.rollout.is_added_after(at) and at <= journal.last_at() {
-        every host: Host { not reports(journal, host, account.rollout.release, at) }
+        every host: Host {
+          not reports(journal, limits, host, account.rollout.release, at)
+        }
       }
     }
   }

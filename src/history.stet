@@ -34,10 +34,63 @@ pub spec fn last_word(log: [Message], host: Host, at: Moment) -> Message? {
   if last.host == host and last.at <= at and not is_stray { last } else { earlier }
 }
 
+// The host's first message after `at`, leaving out stops of a release that it isn't on.
+spec fn next_word(log: [Message], host: Host, at: Moment) -> Message? {
+  last = try log.last()
+  earlier = log[..log.size - 1]
+  if next_word(earlier, host, at) is some(first) { return first }
+  is_stray = last.kind == :stop
+    and last_word(earlier, host, at) is some(said)
+    and said.release != last.release
+  if last.host == host and last.at > at and not is_stray { last } else { none }
+}
+
+// The host's next report after `at` is a heartbeat or a stop on the release that it last reported.
+spec fn lives_on(log: [Message], host: Host, at: Moment) -> Bool {
+  last_word(log, host, at) is some(said)
+    and next_word(log, host, at) is some(next)
+    and next.kind is :heartbeat | :stop
+    and next.release == said.release
+}
+
+pub spec fn is_presumed_dead(
+  log: [Message],
+  dead_after: Duration?,
+  host: Host,
+  at: Moment,
+) -> Bool {
+  dead_after is some(wait)
+    and last_word(log, host, at) is some(said)
+    and said.kind != :stop
+    and at - said.at >= wait
+    and not lives_on(log, host, at)
+}
+
+// The messages at `from` and `to` are a report, and its host's own heartbeat or stop on the same
+// release. In between, the host only sent stops of other releases, if anything.
+spec fn is_survived_silence(log: [Message], from: Int, to: Int) -> Bool {
+  0 <= from < to < log.size
+    and log[from].kind != :stop
+    and log[to].kind != :start
+    and log[to].host == log[from].host
+    and log[to].release == log[from].release
+    and every between in from + 1..to {
+      log[between].host != log[from].host
+        or (log[between].kind == :stop and log[between].release != log[from].release)
+    }
+}
+
 // The host's state by the log's own lines. This is rule 2 of NOTES.md.
-pub spec fn reported_state(log: [Message], silence: Duration, host: Host, at: Moment) -> State? {
+pub spec fn reported_state(
+  log: [Message],
+  silence: Duration,
+  dead_after: Duration?,
+  host: Host,
+  at: Moment,
+) -> State? {
   said = try last_word(log, host, at)
   if said.kind == :stop { return :stopped(said.release) }
+  if is_presumed_dead(log, dead_after, host, at) { return :dead(said.release, said.at) }
   if at - said.at < silence { :running(said.release) } else { :silent(said.release) }
 }
 
@@ -91,8 +144,28 @@ fn state_after(before: State?, message: Message) -> State? {
 // The reports that were followed by more than `dead_after` of silence, and then by the host's own
 // heartbeat or stop on the same release, which shows that it lived on.
 fn outlived_reports(log: [Message], dead_after: Duration) -> Set<Message> {
+  proved require messages.is_in_order(log) and dead_after > 0s
+  claim every host: Host {
+    every at: Moment { marks_survival(result, log, dead_after, host, at) }
+  }
+
   var latest = Map<Host, Message>(), outlived = Set<Message>()
-  for message in log {
+  for position, message in log {
+    invariant every said in outlived { position > 0 and said.at < log[position - 1].at }
+    invariant every host, said in latest {
+      position > 0
+        and said.host == host
+        and said.at <= log[position - 1].at
+        and not outlived.has(said)
+    }
+
+    invariant every host: Host {
+      every at: Moment {
+        is_latest(latest.get(host), log[..position], host, at)
+          and marks_survival(outlived, log[..position], dead_after, host, at)
+      }
+    }
+
     if latest.get(message.host) is some(said) {
       if message.kind == :stop and message.release != said.release { continue }
       carries_on = message.kind != :start and message.release == said.release
@@ -126,7 +199,8 @@ fn Replay.hear(edit self, heard: [Message], message: Message) {
     message.at - heard[position].at <= @silence
   }
 
-  claim @follows(heard + [message], message.at) and @silence == old @silence
+  proved require @has_given_up(heard, message.at)
+  claim @follows(heard + [message], message.at) and @has_rules_of(old self)
 
   before = @hosts.get(message.host)?.state
   if state_after(before, message) is some(after) {
@@ -156,7 +230,8 @@ fn Replay.hear(edit self, heard: [Message], message: Message) {
 fn Replay.expire_oldest(edit self, heard: [Message], now: ProofOnly<Moment>) {
   proved require @follows(heard, now) and messages.is_in_order(heard)
   proved require @fresh_from < heard.size and now - heard[@fresh_from].at >= @silence
-  claim @follows(heard, now) and @silence == old @silence
+  proved require @has_given_up(heard, now)
+  claim @follows(heard, now) and @has_rules_of(old self)
 
   message = heard[@fresh_from]
   edit last = @hosts.get(message.host) else panic("a host's first message is never ignored")
@@ -179,7 +254,8 @@ fn Replay.expire(edit self, heard: [Message], now: Moment, older_than: Duration)
   proved require @follows(heard, now)
     and messages.is_in_order(heard)
     and older_than >= @silence - 1us
-  claim @follows(heard, now) and @silence == old @silence
+    and @has_given_up(heard, now)
+  claim @follows(heard, now) and @has_rules_of(old self) and @awaited_from == old @awaited_from
   claim every position in @fresh_from..heard.size { now - heard[position].at <= older_than }
 
   while heard.get(@fresh_from) is some(message) and now - message.at > older_than {
@@ -189,7 +265,16 @@ fn Replay.expire(edit self, heard: [Message], now: Moment, older_than: Duration)
 
 // Presumes that the host of the oldest awaited message is dead, unless it has spoken since or will
 // turn out to have lived on.
-fn Replay.give_up_oldest(edit self, heard: [Message], dead_after: Duration) {
+fn Replay.give_up_oldest(
+  edit self,
+  heard: [Message],
+  dead_after: Duration,
+  now: ProofOnly<Moment>,
+) {
+  proved require @follows(heard, now) and messages.is_in_order(heard) and @dead_after == dead_after
+  proved require @awaited_from < heard.size and now - heard[@awaited_from].at >= dead_after
+  claim @follows(heard, now) and @has_rules_of(old self)
+
   message = heard[@awaited_from]
   at = message.at + dead_after
   @expire(heard, at, older_than: @silence - 1us)  // This keeps the changes in time order.
@@ -210,10 +295,13 @@ fn Replay.give_up_oldest(edit self, heard: [Message], dead_after: Duration) {
 }
 
 // Makes the deaths that are due up to and including `until`. The journal is their queue too.
-fn Replay.give_up(edit self, heard: [Message], until: Moment) {
+fn Replay.give_up(edit self, heard: [Message], until: Moment, now: ProofOnly<Moment>) {
+  proved require @follows(heard, now) and messages.is_in_order(heard) and until <= now
+  claim @follows(heard, now) and @has_rules_of(old self) and @has_given_up(heard, until + 1us)
+
   dead_after = @dead_after else return
   while heard.get(@awaited_from) is some(message) and until - message.at >= dead_after {
-    @give_up_oldest(heard, dead_after)
+    @give_up_oldest(heard, dead_after, now)
   }
 }
 
@@ -223,29 +311,46 @@ pub fn replay(journal: Journal, silence: Duration, dead_after: Duration? = none)
   require silence > 0s, not (dead_after is some(wait) and wait <= silence)
   claim is_consistent(result.changes)
 
-  // A host is on the release that it last reported, and is silent once that report is stale.
+  // A host is on the release that it last reported, and is silent once that report is stale. It's
+  // dead just when the log's own lines let that be presumed.
   claim every host: Host {
     every at: Moment {
       if at <= journal.last_at() {
-        state_at(result.changes, host, at) == reported_state(journal.messages, silence, host, at)
+        state_at(result.changes, host, at)
+          == reported_state(journal.messages, silence, dead_after, host, at)
       }
     }
+  }
+
+  // A host is live all through a silence that ends with its own heartbeat or stop on its release.
+  claim every from, said in journal.messages {
+    every to, next in journal.messages {
+      every at: Moment {
+        if is_survived_silence(journal.messages, from, to) and said.at <= at < next.at {
+          has_release(result.changes, said.host, said.release, at)
+        }
+      }
+    }
+  } by {
+    survives(journal.messages, from, to, at, journal.messages.size)
   }
 
   log = journal.messages
   outlived = if dead_after is some(wait) { outlived_reports(log, wait) } else { Set<Message>() }
   var state = Replay { silence, dead_after, outlived }
+  spec at_first = state
   for position, message in log {
     invariant state.follows(log[..position], log[max(position - 1, 0)].at)
+    invariant state.has_rules_of(at_first)
 
-    state.give_up(log[..position], until: message.at - 1us)
+    state.give_up(log[..position], until: message.at - 1us, now: proof_only(message.at))
     state.expire(log[..position], message.at, older_than: silence)
     state.hear(log[..position], message)
   }
 
   // No more messages can come in the last instant, so a report that's just due goes stale too.
   prove log[..log.size] == log
-  state.give_up(log, until: journal.last_at())
+  state.give_up(log, until: journal.last_at(), now: proof_only(journal.last_at()))
   state.expire(log, journal.last_at(), older_than: silence - 1us)
 
   state.history

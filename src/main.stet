@@ -91,7 +91,8 @@ fn answer(options: Options) -> Text {
       journal = read_journal(files)
       check_overlaps_log(journal, moment, moment)
       changes = history.replay(journal, silence, dead_after).changes
-      snapshot = Snapshot.of(journal, changes, moment, lists_dead: dead_after is not none)
+      var snapshot = Snapshot.of(journal, changes, moment)
+      if dead_after is not none { snapshot.list_dead(journal, changes) }
       if options.json { json.encode(snapshot) + "\n" } else { snapshot.describe(at_options.hosts) }
     }
     :timeline(files, period) => {

@@ -28,12 +28,7 @@ pub type Snapshot {
 
 pub Snapshot is Json
 
-pub fn Snapshot.of(
-  journal: Journal,
-  changes: [Change],
-  at: Moment,
-  lists_dead: Bool = false,
-) -> Snapshot {
+pub fn Snapshot.of(journal: Journal, changes: [Change], at: Moment) -> Snapshot {
   fleet = Fleet.at(changes, at)
   var running = Map<messages.Release, List<Text>>(), silent = List<Silent>()
   hosts = fleet.states.keys()
@@ -57,15 +52,23 @@ pub fn Snapshot.of(
     Serving { release: journal.release_name(release), count, hosts: running[release].sorted() }
   })
 
-  dead = fleet.states.filter_map((host, state) => Death.of(host, state))
+  // Without this step, the proof needs a long search.
+  prove releases.sum(serving => serving.count) + fleet.unknown == fleet.live
+
   Snapshot {
     at: Timestamp.of(at),
     live: fleet.live,
     releases: releases.sorted_by(serving => (-serving.count, serving.release[..])),
     unknown: fleet.unknown,
     unknown_hosts: silent.sorted_by(each => each.host[..]),
-    presumed_dead_hosts: if lists_dead { deaths.named(journal, dead) } else { none },
+    presumed_dead_hosts: none,
   }
+}
+
+// Adds the hosts that are presumed dead at the snapshot's moment.
+pub fn Snapshot.list_dead(edit self, journal: Journal, changes: [Change]) {
+  dead = Fleet.at(changes, @at.moment()).states.filter_map((host, state) => Death.of(host, state))
+  @presumed_dead_hosts = deaths.named(journal, dead)
 }
 
 // A release can't have this name, since it has a space.
