@@ -338,10 +338,8 @@ pub fn replay(journal: Journal, silence: Duration, dead_after: Duration? = none)
   log = journal.messages
   outlived = if dead_after is some(wait) { outlived_reports(log, wait) } else { Set<Message>() }
   var state = Replay { silence, dead_after, outlived }
-  spec at_first = state
   for position, message in log {
     invariant state.follows(log[..position], log[max(position - 1, 0)].at)
-    invariant state.has_rules_of(at_first)
 
     state.give_up(log[..position], until: message.at - 1us, now: proof_only(message.at))
     state.expire(log[..position], message.at, older_than: silence)

@@ -52,7 +52,8 @@ pub fn Snapshot.of(journal: Journal, changes: [Change], at: Moment) -> Snapshot 
     Serving { release: journal.release_name(release), count, hosts: running[release].sorted() }
   })
 
-  // Without this step, the proof needs a long search.
+  // Without these steps, the proof needs a long search.
+  prove every serving in releases { serving.count == serving.hosts.size }
   prove releases.sum(serving => serving.count) + fleet.unknown == fleet.live
 
   Snapshot {

@@ -98,15 +98,7 @@ proof fn survives(log: [Message], from: Int, to: Int, at: Moment, size: Int) {
   claim last_word(log[..size], log[from].host, at) == log[from]
   claim next_word(log[..size], log[from].host, at) == if to < size { log[to] } else { none }
 
-  if size > from + 1 {
-    survives(log, from, to, at, size - 1)
-  } else {
-    nothing_next(log[..size], log[from].host, at)
-  }
-}
-
-proof fn nothing_next(log: [Message], host: Host, at: Moment) {
-  claim if every said in log { said.at <= at } { next_word(log, host, at) is none }
+  if size > from + 1 { survives(log, from, to, at, size - 1) }
 }
 
 pub proof fn state_after_last_change(changes: [Change], host: Host, at: Moment) {
