@@ -1,7 +1,7 @@
 # Notes
 
 ## Open questions
-- **When a dead host comes back on another release, can that start pair with another host's stop?** Here it can, like any join, so it may be a replacement of that other host. Only the death never pairs. The alternative is to count it as joined whatever stops nearby.
+- **Should `rollouts --to` leave out a later message even where rule 4 or rule 8 needs it?** The ticket leaves out whatever happened later, but doesn't name those rules, so here they win. A host whose silence ends after TIME with its own heartbeat or stop on the same release isn't presumed dead, just as in `at`. And if TIME is in the log's first minutes, a first report after it can still show that a release was already running. The alternative is to tell only what could be known at TIME, which can call a rollout complete while an old host lives on, or call growth a rollout.
 
 ## Rules that must always hold
 1. At every moment, the counts by release plus unknown equal the live hosts.
@@ -12,6 +12,7 @@
 6. A line that can't be read is never skipped: the command names it, and gives no answer.
 7. A rollout that had finished is never shown as pausing or paused before its rollback. README.md gives this rule's limit.
 8. A host is never presumed dead during a silence that ends with its own heartbeat or stop on the same release.
+9. Nothing in a report with `--to` is dated after TIME.
 
 ## Other rules
 - An unknown host is a live one that has gone silent.
@@ -19,7 +20,7 @@
 - Times are kept to the microsecond. Messages with the same time keep the order in which they were read. Duplicates aren't removed, so a repeated start is a restart.
 - A host that starts and stops in the same instant has still had its release.
 - A name with a control character is refused.
-- Time ends at the last message.
+- Time ends at the last message, or for `rollouts` at `--to` if that's sooner. That's what the log's end means here.
 - A host whose first message is a heartbeat or a stop, within `--silence` of the log's start, didn't join. README.md says when that shows, for rule 4, that its release was running from the start.
 - A stop of a release that the host isn't on is ignored, and `rollouts` says how many were. It's usually the old process ending late.
 - A host that stops and comes back on another release was replaced if it's back within `--window`, and otherwise it left and joined.
@@ -42,5 +43,12 @@
 - A live host is presumed dead from the moment when it has passed since the host's last report, if the log reaches that moment and rule 8 allows. A report at that very moment is in time. An ignored stop is no report, before the death or after it.
 - A dead host isn't live. Counts, outcomes, pauses, stragglers and time together treat it as having stopped at that moment, and so does the question of whether its release was running.
 - A death is never a step, never pairs with a start as a replacement or as turnover, and isn't counted among the hosts that left.
-- A dead host is live again from its next report, and the death stands. A start on the same release is a restart. On another release it has joined, however soon.
+- A dead host is live again from its next report, and the death stands. A start on the same release is a restart. On another release it has joined, however soon, and that start can pair with another host's stop, like any join.
 - `at` lists the hosts that are dead at that moment. `rollouts` counts every death, so a host that died twice counts twice. Each rollout lists the deaths on its release, or on one that it replaced, from its first wave's start to its outcome's date, both inclusive. Hosts are listed by name, and one host's deaths by time.
+
+## With `rollouts --to TIME`
+- Messages at TIME count, and so do hosts that go silent or are presumed dead at TIME. The stretch since the last message before it counts towards silences, pauses and time together.
+- Every count goes only up to TIME, including messages, hosts, ignored stops and deaths.
+- A host that has stopped and isn't back by TIME has left. Its stop can pair with another host's start, like any other, even if it's back on its release later.
+- Later lines are still read, so a bad one is refused (rule 6). Later messages only serve rules 4 and 8.
+- A TIME before the first message is refused as in `timeline`, with the whole log's span.
