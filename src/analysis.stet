@@ -2,7 +2,7 @@
 import ./census { Census, nobody_if_none_held }
 import ./course { Course, Overlap }
 import ./deaths { Death, Deaths }
-import ./history { Change, History }
+import ./history { Change }
 import ./limits { Limits }
 import ./messages { Host, Journal, Release }
 import ./moves { Move }
@@ -29,6 +29,7 @@ pub fn Account.deaths(self, all: Deaths) -> List<Death> {
 pub data Routine { restarts: Int, joined: Int, left: Int }
 
 pub data Analysis {
+  end: Moment,  // When time ends. Nothing after it is told.
   accounts: List<Account>,
   routine: Routine,
   ignored_stops: Int,
@@ -49,13 +50,14 @@ spec fn reports(
     and not history.is_presumed_dead(journal.messages, limits.dead_after, host, at)
 }
 
-pub fn analyze(journal: Journal, limits: Limits) -> Analysis {
+// Tells each rollout as it stood at `to`, or at the last message if that's sooner.
+pub fn analyze(journal: Journal, limits: Limits, to: Moment? = none) -> Analysis {
   // A rollout isn't complete while any host reports a release that it replaced, or is silent on
   // one, until that release is brought back.
   claim every account in result.accounts {
     every release in account.rollout.replaces {
       every at: Moment {
-        if account.says_gone(release, at, journal.last_at()) {
+        if account.says_gone(release, at, result.end) {
           every host: Host { not reports(journal, limits, host, release, at) }
         }
       }
@@ -76,9 +78,13 @@ pub fn analyze(journal: Journal, limits: Limits) -> Analysis {
     }
   }
 
-  History { changes, ignored_stops } = history.replay(journal, limits.silence, limits.dead_after)
+  // The whole log is replayed, since a later message can show that a silent host lived on (rule 8
+  // in NOTES.md), or that a release was running from the start (rule 4).
+  whole = history.replay(journal, limits.silence, limits.dead_after)
+  end = min(to else journal.last_at(), journal.last_at())
+  changes = history.up_to(whole.changes, end)
   census = Census.of(changes)
-  moves = moves.find(changes, journal.first_at(), limits)
+  moves = moves.find(whole.changes, journal.first_at(), limits, end)
   all = rollouts.group(changes, moves, census, limits.window)
   prove every rollout in all {
     every at: Moment {
@@ -92,9 +98,10 @@ pub fn analyze(journal: Journal, limits: Limits) -> Analysis {
     nobody_if_none_held(census, changes, [rollout.release], rollout.release, host, at)
   }
 
-  accounts = accounts_for(all, census, journal.last_at(), limits, proof_only(changes))
+  accounts = accounts_for(all, census, end, limits, proof_only(changes))
   deaths = limits.dead_after.map(_ => Deaths.of(changes))
-  Analysis { accounts, routine: Routine.of(moves, all), ignored_stops, deaths }
+  ignored_stops = whole.ignored_stops.count(at => at <= end)
+  Analysis { end, accounts, routine: Routine.of(moves, all), ignored_stops, deaths }
 }
 
 // A reversed rollout takes over from nothing, and only later steps can take over from a rollout. So

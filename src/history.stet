@@ -22,8 +22,13 @@ pub fn State.is_live(self) -> Bool { self is :running(_) | :silent(_) }
 // `before` is none at a host's first message. A start is a change even if the state stays the same.
 pub data Change { at: Moment, host: Host, before: State?, after: State, is_start: Bool = false }
 
-// The changes are in time order.
-pub data History { changes: List<Change>, ignored_stops: Int }
+// The changes are in time order. `ignored_stops` has the time of each stop that was ignored.
+pub data History { changes: List<Change>, ignored_stops: List<Moment> }
+
+// The changes up to and including `end`.
+pub fn up_to(changes: [Change], end: Moment) -> [Change] {
+  changes[..changes.partition_point(change => change.at <= end)]
+}
 
 // The host's last message up to and including `at`, leaving out stops of a release that it isn't
 // on.
@@ -188,7 +193,7 @@ type Replay {
   hosts: Map<Host, Heard> = Map(),
   fresh_from: Size = 0,    // The messages before this position have gone stale.
   awaited_from: Size = 0,  // Those before this one are older than `dead_after`.
-  history: History = History { changes: [], ignored_stops: 0 },
+  history: History = History { changes: [], ignored_stops: [] },
 }
 
 // Takes in the message that comes after those in `heard`.
@@ -210,7 +215,7 @@ fn Replay.hear(edit self, heard: [Message], message: Message) {
       @history.changes.push(Change { at: message.at, host: message.host, before, after, is_start })
     }
   } else {
-    @history.ignored_stops += 1
+    @history.ignored_stops.push(message.at)
   }
 
   prove is_consistent(@history.changes)

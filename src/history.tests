@@ -40,7 +40,7 @@ test "a stopped host doesn't go silent" {
 test "the old process's late stop doesn't stop the host" {
   script = "0 a start v1; 1 a start v2; 2 a stop v1"
   expect changes_of(script) == ["0 a running v1", "1 a running v2"]
-  expect replay(journal_of(script), 5m).ignored_stops == 1
+  expect replay(journal_of(script), 5m).ignored_stops == [samples.minute(2)]
 }
 
 test "changes are in time order" (lines: List<samples.Line>) {

@@ -80,6 +80,17 @@ pub fn Reader.finish(take self) -> Journal? {
 
 pub fn Journal.first_at(self) -> Moment { @messages[0].at }
 pub fn Journal.last_at(self) -> Moment { @messages[@messages.size - 1].at }
-pub fn Journal.host_count(self) -> Size { @hosts.size }
 pub fn Journal.host_name(self, host: Host) -> Str { @hosts[Int(host)] }
 pub fn Journal.release_name(self, release: Release) -> Str { @releases[Int(release)] }
+
+// How many messages there are up to and including `end`.
+pub fn Journal.message_count(self, end: Moment) -> Size {
+  @messages.partition_point(message => message.at <= end)
+}
+
+// How many hosts sent those.
+pub fn Journal.host_count(self, end: Moment) -> Size {
+  var is_heard = List.filled(@hosts.size, false)
+  for message in @messages[..@message_count(end)] { is_heard[Int(message.host)] = true }
+  is_heard.count(heard => heard)
+}

@@ -95,7 +95,7 @@ fn comeback(last: Release, release: Release, follows_on: Bool) -> Kind {
 
 // The moves that each host makes by itself. A stop is a leave until the host's return explains it.
 // Nobody chose a death, so that's no move.
-fn own_moves(changes: [Change], log_start: Moment, limits: Limits) -> List<Move> {
+fn own_moves(changes: [Change], log_start: Moment, limits: Limits, end: Moment?) -> List<Move> {
   require limits.window > 0s
   claim every move in result { heeds_roll_call(move, changes, log_start, limits) }
 
@@ -114,6 +114,7 @@ fn own_moves(changes: [Change], log_start: Moment, limits: Limits) -> List<Move>
     }
 
     at = change.at
+    if end is some(last) and at > last { break }
     match (change.before, change.after) {
       (_, :silent(_)) => {}
       (_, :dead(_, _)) => deaths[change.host] = at
@@ -234,11 +235,18 @@ fn Traffic.has_any(self, from: Release, to: Release, after: Moment, before: Mome
 
 // Returns the moves in time order. A host whose first message isn't a start, and comes within the
 // silence of the log's start, is taken to have been running already, and so didn't join.
-pub fn find(changes: [Change], log_start: Moment, limits: Limits) -> List<Move> {
+// Changes after `end` make no move and explain none, but can still show what was running already.
+pub fn find(
+  changes: [Change],
+  log_start: Moment,
+  limits: Limits,
+  end: Moment? = none,
+) -> List<Move> {
   claim every move in result { heeds_roll_call(move, changes, log_start, limits) }
 
   window = limits.window
-  var moves = own_moves(changes, log_start, limits), paired = Set<Int>(), explained = Set<Int>()
+  var moves = own_moves(changes, log_start, limits, end)
+  var paired = Set<Int>(), explained = Set<Int>()
 
   // Close pairs go first, so that an autoscaler's earlier move can't steal half of a real swap.
   for reach in [window / 64, window / 16, window / 4, window] {

@@ -51,9 +51,9 @@ pub data Straggler { host: Text, release: Text, silent_since: Timestamp?, until:
 pub fn Report.of(journal: Journal, analysis: Analysis) -> Report {
   Report {
     from: Timestamp.of(journal.first_at()),
-    to: Timestamp.of(journal.last_at()),
-    messages: journal.messages.size,
-    hosts: journal.host_count(),
+    to: Timestamp.of(analysis.end),
+    messages: journal.message_count(analysis.end),
+    hosts: journal.host_count(analysis.end),
     ignored_stops: analysis.ignored_stops,
     routine: analysis.routine,
     rollouts: analysis.accounts.map(account => Rollout.of(journal, account, analysis.deaths)),
