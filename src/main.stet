@@ -34,6 +34,7 @@ data Grouping {
   wave_gap: Wait = limits.usual.wave_gap,  // a lull this long ends a wave
   pause: Wait = limits.usual.pause,        // a lull this long is a pause
   trial: Percent = limits.usual.trial,     // a first wave up to this percent of hosts is a trial
+  to: Moment?,                             // tell each rollout as it stood at this time
 }
 
 data Period {
@@ -81,10 +82,11 @@ fn answer(options: Options) -> Text {
 
   Options { silence, dead_after, .. } = options
   match options.command {
-    :rollouts(files, Grouping { window, wave_gap, pause, trial }) => {
+    :rollouts(files, Grouping { window, wave_gap, pause, trial, to }) => {
       journal = read_journal(files)
+      if to is some(end) { check_overlaps_log(journal, journal.first_at(), end) }
       chosen = Limits { silence, window, wave_gap, pause, trial, dead_after }
-      report = Report.of(journal, analysis.analyze(journal, chosen))
+      report = Report.of(journal, analysis.analyze(journal, chosen, to))
       if options.json { json.encode(report) + "\n" } else { report.describe() }
     }
     :at(moment, files, at_options) => {
