@@ -1,6 +1,10 @@
 // Checks the report on rollouts when time ends before the log does.
+import json
+import time
 import ./analysis { Routine }
 import ./limits { Limits }
+import ./messages { Journal }
+import ./plain_log
 import ./report { Report }
 import ./samples { journal_of, minute, minutes_of }
 
@@ -75,4 +79,68 @@ test "growth begins no rollout if a later first report shows that its release wa
   expect report.routine == Routine { restarts: 0, joined: 1, left: 0 }
   expect outcomes_at(2, "{script}; {each("6 b heartbeat", "5 b start")} v2", Limits {})
     == ["in_progress 1"]
+}
+
+// Times at and between the messages, and when hosts go silent or die.
+fn times_in(journal: Journal) -> List<Moment> {
+  near = journal.messages.flat_map(said => [0m, 1m, 5m, 20m, 40m].map(wait => said.at + wait))
+  Set.of(near.filter(at => at <= journal.last_at())).keys()
+}
+
+// The log as its owner would cut it by hand. One more stop, which is ignored, makes it end at `to`.
+fn cut_by_hand(journal: Journal, to: Moment) -> Journal {
+  kept = journal.messages.filter(said => said.at <= to).map(said => {
+    host = journal.host_name(said.host)
+    "{minutes_of(said.at)} {host} {said.kind} {journal.release_name(said.release)}"
+  })
+
+  first_host = journal.host_name(journal.messages[0].host)
+  journal_of("{kept.join("; ")}; {minutes_of(to)} {first_host} stop no-such-release")
+}
+
+// Whether the cut lost a message that rule 4 or rule 8 of NOTES.md needs.
+fn is_misleading(cut: Journal, whole: Journal, limits: Limits) -> Bool {
+  dying = plain_log.dying_words(whole, limits.dead_after)
+  plain_log.dying_words(cut, limits.dead_after).size
+      != dying.count(said => said.at + (limits.dead_after else 0s) <= cut.last_at())
+    or plain_log.roll_call(whole, limits).any(said => said.at > cut.last_at())
+}
+
+test "the report is that of the log cut by hand, unless that misleads" (lines: List<samples.Line>) {
+  journal = journal_of(samples.continued(each(samples.openings), lines.first_items(12)))
+  limits = each(samples.timeouts)
+  for to in times_in(journal) {
+    cut = cut_by_hand(journal, to)
+    if is_misleading(cut, journal, limits) { continue }
+    var expected = Report.of(cut, analysis.analyze(cut, limits))
+    expected.messages -= 1
+    expected.ignored_stops -= 1
+    expect Report.of(journal, analysis.analyze(journal, limits, to)) == expected
+  }
+}
+
+test "deaths and completion agree with the whole log's lines" (lines: List<samples.Line>) {
+  journal = journal_of(samples.continued(each(samples.openings), lines.first_items(12)))
+  wait = each(6m, 20m)
+  dying = plain_log.dying_words(journal, wait)
+  for to in times_in(journal) {
+    found = analysis.analyze(journal, Limits { dead_after: wait }, to)
+    expect Report.of(journal, found).presumed_dead == dying.count(said => said.at + wait <= to)
+    if found.accounts.last() is some(last) and last.verdict.outcome == :complete {
+      live = plain_log.live_at(journal, to, wait)
+      expect not live.any(said => last.rollout.replaces.has(said.release))
+    }
+  }
+}
+
+// This reads what's printed, so it covers any date that a report gains.
+test "nothing in a report is dated after the time" (lines: List<samples.Line>) {
+  journal = journal_of(samples.continued(each(samples.openings), lines.first_items(12)))
+  limits = each(samples.timeouts)
+  for to in times_in(journal) {
+    report = Report.of(journal, analysis.analyze(journal, limits, to))
+    in_text = report.describe().words().filter_map(word => time.parse(word.trim_suffix(":")))
+    in_json = json.encode(report).split('"').filter_map(word => time.parse(word))
+    expect in_text.max() == to and in_json.max() == to
+  }
 }

@@ -5,9 +5,9 @@ import ./messages { Journal }
 import ./plain_log
 import ./samples { journal_of, minutes_of }
 
-fn beginnings(script: Str, silence: Duration = 5m) -> List<Text> {
+fn beginnings(script: Str, silence: Duration = 5m, to: Moment? = none) -> List<Text> {
   journal = journal_of(script)
-  analysis.analyze(journal, Limits { silence }).accounts.map(account => {
+  analysis.analyze(journal, Limits { silence }, to).accounts.map(account => {
     "{minutes_of(account.rollout.began())} {journal.release_name(account.rollout.release)}"
   })
 }
@@ -124,6 +124,9 @@ test "a mixed fleet that grows as the log begins has no rollouts" (lines: List<s
   late = each(0, 1, 5)
   script = "0 x heartbeat v1{growth(lines, 0)}; {late} y heartbeat v2; 5 z heartbeat v3"
   expect beginnings(script).is_empty()
+  for minutes in 0..5 {
+    expect beginnings(script, to: samples.minute(minutes)).is_empty()
+  }
 }
 
 test "a mixed fleet that grows after a rollout has no more of them" (lines: List<samples.Line>) {
