@@ -52,6 +52,8 @@ spec fn reports(
 
 // Tells each rollout as it stood at `to`, or at the last message if that's sooner.
 pub fn analyze(journal: Journal, limits: Limits, to: Moment? = none) -> Analysis {
+  claim result.end == if to is some(at) and at < journal.last_at() { at } else { journal.last_at() }
+
   // A rollout isn't complete while any host reports a release that it replaced, or is silent on
   // one, until that release is brought back.
   claim every account in result.accounts {

@@ -27,7 +27,18 @@ pub data History { changes: List<Change>, ignored_stops: List<Moment> }
 
 // The changes up to and including `end`.
 pub fn up_to(changes: [Change], end: Moment) -> [Change] {
-  changes[..changes.partition_point(change => change.at <= end)]
+  proved require is_consistent(changes)
+  claim is_consistent(result) and every change in result { change.at <= end }
+  claim every host: Host {
+    every at: Moment {
+      if at <= end { state_at(result, host, at) == state_at(changes, host, at) }
+    }
+  }
+
+  proof in_time_order(changes)
+  size = changes.partition_point(change => change.at <= end)
+  proof without_later(changes, size, end)
+  changes[..size]
 }
 
 // The host's last message up to and including `at`, leaving out stops of a release that it isn't

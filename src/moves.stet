@@ -23,6 +23,10 @@ pub data Move {
   arrival: Int? = none,
 }
 
+pub spec fn Move.ends_by(self, end: Moment) -> Bool {
+  @at <= end and @began <= end and @ended <= end
+}
+
 fn Move.arrived_after(self, other: Move) -> Bool {
   @arrival is some(own) and other.arrival is some(theirs) and own > theirs
 }
@@ -98,6 +102,9 @@ fn comeback(last: Release, release: Release, follows_on: Bool) -> Kind {
 fn own_moves(changes: [Change], log_start: Moment, limits: Limits, end: Moment?) -> List<Move> {
   require limits.window > 0s
   claim every move in result { heeds_roll_call(move, changes, log_start, limits) }
+  claim if end is some(last) {
+    every move in result { move.ends_by(last) }
+  }
 
   // A host that first reports after a window may only have had its start lost, so it's no sign
   // that its release was running earlier.
@@ -111,6 +118,14 @@ fn own_moves(changes: [Change], log_start: Moment, limits: Limits, end: Moment?)
     invariant sightings.has_roll_call(changes, early_end)
     invariant every entry in moves {
       if entry is some(move) { heeds_roll_call(move, changes, log_start, limits) }
+    }
+
+    invariant if end is some(last) {
+      every entry in moves {
+        if entry is some(move) { move.ends_by(last) }
+      }
+        and every _, leave in leaves { leave.1 <= last }
+        and every _, died_at in deaths { died_at <= last }
     }
 
     at = change.at
@@ -243,6 +258,9 @@ pub fn find(
   end: Moment? = none,
 ) -> List<Move> {
   claim every move in result { heeds_roll_call(move, changes, log_start, limits) }
+  claim if end is some(last) {
+    every move in result { move.ends_by(last) }
+  }
 
   window = limits.window
   var moves = own_moves(changes, log_start, limits, end)
