@@ -36,6 +36,18 @@ pub data Analysis {
   deaths: Deaths?,  // None unless deaths were looked for.
 }
 
+pub spec fn Account.ends_by(self, end: Moment) -> Bool {
+  @verdict.since <= end
+    and every wave in @waves { wave.ends_by(end) }
+    and every straggler in @stragglers { straggler.stay.ends_by(end) }
+}
+
+// None of its dates comes after its end.
+pub spec fn Analysis.keeps_to_its_end(self) -> Bool {
+  every account in @accounts { account.ends_by(@end) }
+    and (if @deaths is some(all) { all.ends_by(@end) } else { true })
+}
+
 // By the log's own lines, the host is live and its last report names the release.
 spec fn reports(
   journal: Journal,
@@ -53,6 +65,7 @@ spec fn reports(
 // Tells each rollout as it stood at `to`, or at the last message if that's sooner.
 pub fn analyze(journal: Journal, limits: Limits, to: Moment? = none) -> Analysis {
   claim result.end == if to is some(at) and at < journal.last_at() { at } else { journal.last_at() }
+  claim result.keeps_to_its_end()
 
   // A rollout isn't complete while any host reports a release that it replaced, or is silent on
   // one, until that release is brought back.
@@ -117,7 +130,8 @@ fn accounts_for(
 ) -> List<Account> {
   proved require history.is_consistent(changes) and census.is_true_to(changes)
   proved require census.is_never_negative() and census.marks_arrivals(changes)
-  claim result.size == all.size
+  proved require census.stays_end_by(log_end) and every rollout in all { rollout.ends_by(log_end) }
+  claim result.size == all.size and every account in result { account.ends_by(log_end) }
   claim every position, account in result {
     identical(account.rollout, all[position]) and account.is_true_to(changes, log_end)
   }
@@ -126,6 +140,8 @@ fn accounts_for(
   positions.sort_by_int(position => -all[position].last_step().at.micros())
   var takeovers = Takeovers.new(), accounts = Map<Int, Account>()
   for position in positions {
+    invariant takeovers.ends_by(log_end)
+      and every _, account in accounts { account.ends_by(log_end) }
     invariant every judged, account in accounts {
       0 <= judged < all.size
         and identical(account.rollout, all[judged])
@@ -167,7 +183,11 @@ fn Account.of(
 ) -> Account {
   proved require history.is_consistent(changes) and census.is_true_to(changes)
   proved require census.is_never_negative() and census.marks_arrivals(changes)
+  proved require rollout.ends_by(log_end)
+    and census.stays_end_by(log_end)
+    and takeovers.ends_by(log_end)
   claim identical(result.rollout, rollout) and result.is_true_to(changes, log_end)
+  claim result.ends_by(log_end)
 
   course = Course.of(rollout, census, log_end, limits.window)
   waves = waves.find(rollout, course, census, log_end, limits)

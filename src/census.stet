@@ -23,6 +23,10 @@ pub data Stay { host: Host, from: Moment, until: Moment?, silent_since: Moment? 
 
 pub fn Stay.is_over_by(self, at: Moment) -> Bool { @until is some(until) and until <= at }
 
+pub spec fn Stay.ends_by(self, end: Moment) -> Bool {
+  (@until else end) <= end and (@silent_since else end) <= end
+}
+
 // Both lists are in time order.
 type Record { levels: List<Level> = [], stays: List<Stay> = [] }
   claim is_rising(@levels)
@@ -86,6 +90,12 @@ pub spec fn Census.marks_arrivals(self, changes: [Change]) -> Bool {
   }
 }
 
+pub spec fn Census.stays_end_by(self, end: Moment) -> Bool {
+  every _, record in @records {
+    every stay in record.stays { stay.ends_by(end) }
+  }
+}
+
 fn Record.count(edit self, at: Moment, state: State, by: Int) {
   proved require every level in @levels { level.at <= at }
   claim every level in @levels { level.at <= at }
@@ -117,6 +127,10 @@ fn Record.count(edit self, at: Moment, state: State, by: Int) {
 fn Census.add(edit self, edit open_stays: Map<Host, Int>, change: Change) {
   proved require @ends_by(change.at)
   claim @ends_by(change.at)
+  claim every end: Moment {
+    if (old self).stays_end_by(end) and change.at <= end { @stays_end_by(end) }
+  }
+
   claim if change.after is :running(release) { came_up_at(@levels(release), change.at) }
   claim every release: Release {
     every at: Moment {
@@ -156,6 +170,9 @@ fn Census.add(edit self, edit open_stays: Map<Host, Int>, change: Change) {
 pub fn Census.of(changes: [Change]) -> Census {
   proved require history.is_consistent(changes)
   claim result.is_true_to(changes) and result.is_never_negative() and result.marks_arrivals(changes)
+  claim every end: Moment {
+    if history.ends_by(changes, end) { result.stays_end_by(end) }
+  }
 
   var census = Census { records: Map() }, open_stays = Map<Host, Int>()
   for position, change in changes {

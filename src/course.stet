@@ -38,6 +38,10 @@ pub fn Course.of(rollout: Rollout, census: Census, log_end: Moment, window: Dura
     if is_clear_by(result.phases, at) { census.held(rollout.replaces, min(at, watched_to)) == 0 }
   }
 
+  claim if rollout.ends_by(log_end) {
+    every phase in result.phases { phase.at <= log_end }
+  }
+
   began = rollout.began()
   last = max(began, last_telling_moment(rollout, census, rollout.last_moment(log_end), window))
   phases = phases_between(rollout, census, began, last)

@@ -28,7 +28,7 @@ pub data History { changes: List<Change>, ignored_stops: List<Moment> }
 // The changes up to and including `end`.
 pub fn up_to(changes: [Change], end: Moment) -> [Change] {
   proved require is_consistent(changes)
-  claim is_consistent(result) and every change in result { change.at <= end }
+  claim is_consistent(result) and ends_by(result, end)
   claim every host: Host {
     every at: Moment {
       if at <= end { state_at(result, host, at) == state_at(changes, host, at) }
@@ -126,8 +126,8 @@ pub spec fn latest_state(changes: [Change], host: Host) -> State? {
   if last.host == host { last.after } else { latest_state(changes[..changes.size - 1], host) }
 }
 
-// The changes are in time order, each begins where its host's last one ended, and a host only goes
-// silent on the release that it was running.
+// The changes are in time order, each begins where its host's last one ended, a host only goes
+// silent on the release that it was running, and it doesn't die before its last report.
 pub spec fn is_consistent(changes: [Change]) -> Bool {
   last = changes.last() else return true
   earlier = changes[..changes.size - 1]
@@ -135,6 +135,14 @@ pub spec fn is_consistent(changes: [Change]) -> Bool {
     and every change in earlier { change.at <= last.at }
     and last.before == latest_state(earlier, last.host)
     and (last.after is not :silent(_) or last.before == State.running(last.after.release()))
+    and not (last.after is :dead(_, last_report) and last_report > last.at)
+}
+
+// No change comes after `end`, or tells of a report that does.
+pub spec fn ends_by(changes: [Change], end: Moment) -> Bool {
+  every change in changes {
+    change.at <= end and not (change.after is :dead(_, last_report) and last_report > end)
+  }
 }
 
 // Returns none for a stop of a release that the host isn't on. That's usually the old process,

@@ -29,9 +29,18 @@ pub data Evidence {
   log_end: Moment,
 }
 
+pub spec fn Evidence.is_within_log(self) -> Bool {
+  every phase in @phases { phase.at <= @log_end }
+    and @last_step.at <= @log_end
+    and @quiet_from <= @log_end
+    and (@takeover else @log_end) <= @log_end
+    and (@pool_at else @log_end) <= @log_end
+}
+
 pub fn judge(evidence: Evidence, limits: Limits) -> Verdict {
   // A rollout isn't complete while any host reports a replaced release, or is silent on one.
   claim if result.outcome == :complete { course.is_clear_by(evidence.phases, result.since) }
+  claim if evidence.is_within_log() { result.since <= evidence.log_end }
 
   Evidence { phases, last_step, .. } = evidence
   went_back = not last_step.action.is_forward

@@ -48,7 +48,23 @@ pub data Wave {
 
 pub data Straggler { host: Text, release: Text, silent_since: Timestamp?, until: Timestamp? }
 
+spec fn Rollout.ends_by(self, end: Moment) -> Bool {
+  @outcome_since.moment() <= end
+    and every wave in @waves { wave.began.moment() <= end and wave.ended.moment() <= end }
+    and every straggler in @stragglers {
+      (straggler.silent_since?.moment() else end) <= end
+        and (straggler.until?.moment() else end) <= end
+    }
+    and every dead in (@presumed_dead_hosts else []) { dead.last_report.moment() <= end }
+}
+
 pub fn Report.of(journal: Journal, analysis: Analysis) -> Report {
+  proved require analysis.keeps_to_its_end()
+
+  // Nothing in a rollout is dated after the report's end.
+  claim result.to == Timestamp.of(analysis.end)
+  claim every rollout in result.rollouts { rollout.ends_by(result.to.moment()) }
+
   Report {
     from: Timestamp.of(journal.first_at()),
     to: Timestamp.of(analysis.end),
@@ -62,6 +78,12 @@ pub fn Report.of(journal: Journal, analysis: Analysis) -> Report {
 }
 
 fn Rollout.of(journal: Journal, account: Account, all_deaths: read Deaths?) -> Rollout {
+  claim every end: Moment {
+    if account.ends_by(end) and (if all_deaths is some(all) { all.ends_by(end) } else { true }) {
+      result.ends_by(Timestamp.of(end).moment())
+    }
+  }
+
   stragglers = account.stragglers.map(straggler => Straggler {
     host: journal.host_name(straggler.stay.host),
     release: journal.release_name(straggler.release),

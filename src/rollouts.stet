@@ -42,6 +42,12 @@ pub fn Rollout.last_moment_of(self, release: Release, log_end: Moment) -> Moment
   if @brought_back.get(release) is some(at) { just_before(at) } else { log_end }
 }
 
+pub spec fn Rollout.ends_by(self, end: Moment) -> Bool {
+  every step in @steps { step.at <= end and step.began <= end and step.ended <= end }
+    and (@closed_at else end) <= end
+    and (@undoing_pool_at else end) <= end
+}
+
 fn Rollout.record(edit self, move: Move, action: Action) {
   @steps.push(Step { at: move.at, began: move.began, ended: move.ended, action })
 }
@@ -109,6 +115,12 @@ fn Grouping.add(edit self, census: Census, move: Move) {
       rollout.release == was.release and rollout.steps.first() == was.steps.first()
     } else {
       rollout.is_begun_by(move, census)
+    }
+  }
+
+  claim every end: Moment {
+    if move.ends_by(end) and every was in old @rollouts { was.ends_by(end) } {
+      every rollout in @rollouts { rollout.ends_by(end) }
     }
   }
 
@@ -262,6 +274,12 @@ pub fn group(changes: [Change], moves: [Move], census: Census, window: Duration)
   claim returns_are_real(result)
   claim every rollout in result {
     any move in moves { rollout.is_begun_by(move, census) }
+  }
+
+  claim every end: Moment {
+    if moves.all(move => move.ends_by(end)) {
+      every rollout in result { rollout.ends_by(end) }
+    }
   }
 
   winners = leads.winning_arrivals(changes, census, window)

@@ -34,6 +34,12 @@ pub fn find(
   evidence: Evidence,
   census: Census,
 ) -> List<Straggler> {
+  claim every end: Moment {
+    if census.stays_end_by(end) {
+      every straggler in result { straggler.stay.ends_by(end) }
+    }
+  }
+
   Evidence { takeover, is_only_trial, log_end, .. } = evidence
   var latest = Map<messages.Host, Straggler>()
   for release in unwanted_releases(rollout, outcome, is_only_trial) {

@@ -8,10 +8,20 @@ data Advance { at: Moment, first_began: Moment }
 // For each release, the steps of the rollouts that replace it, from the latest to the earliest.
 pub type Takeovers { against: Map<Release, List<Advance>> }
 
+pub spec fn Takeovers.ends_by(self, end: Moment) -> Bool {
+  every _, advances in @against {
+    every advance in advances { advance.first_began <= end }
+  }
+}
+
 pub fn Takeovers.new() -> Takeovers { Takeovers { against: Map() } }
 
 // This is quickest if the rollouts that moved last are added first.
 pub fn Takeovers.add(edit self, rollout: Rollout) {
+  claim every end: Moment {
+    if (old self).ends_by(end) and rollout.ends_by(end) { @ends_by(end) }
+  }
+
   for release in rollout.replaces {
     edit advances = @against.get_or_insert(release, [])
     later = count_after(advances, rollout.last_step().at)

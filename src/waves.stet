@@ -21,6 +21,8 @@ fn Wave.takes(self, step: Step, gap: Duration) -> Bool {
   step.action.is_forward == @is_forward and step.began - @ended < gap
 }
 
+pub spec fn Wave.ends_by(self, end: Moment) -> Bool { @began <= end and @ended <= end }
+
 spec fn are_in_order(waves: [Wave]) -> Bool {
   every later in 0..waves.size {
     every earlier in 0..later { waves[earlier].began <= waves[later].began }
@@ -42,6 +44,11 @@ fn split(steps: [Step], gap: Duration) -> List<Wave> {
   // Every step is counted in exactly one wave.
   claim result.sum(wave => wave.swapped + wave.beside) == steps.size
   claim are_in_order(result) and every wave in result { wave.pause is none }
+  claim every end: Moment {
+    if steps.all(step => step.began <= end and step.ended <= end) {
+      every wave in result { wave.ends_by(end) }
+    }
+  }
 
   // Steps are dated by the new release's start, but a swap may have begun well before that.
   var in_order = copy steps, waves = List<Wave>()
@@ -102,6 +109,9 @@ pub fn find(
   limits: Limits,
 ) -> List<Wave> {
   claim are_in_order(result) and pauses_are_quiet(result)
+  claim if rollout.ends_by(log_end) {
+    every wave in result { wave.ends_by(log_end) }
+  }
 
   var waves = split(rollout.steps, limits.wave_gap), last_to_end = 0
   for position in 0..waves.size {

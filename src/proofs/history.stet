@@ -113,6 +113,10 @@ proof fn in_time_order(changes: [Change]) {
     every earlier in 0..later { changes[earlier].at <= changes[later].at }
   }
 
+  claim every change in changes {
+    not (change.after is :dead(_, last_report) and last_report > change.at)
+  }
+
   if changes.size > 0 { in_time_order(changes[..changes.size - 1]) }
 }
 
