@@ -37,7 +37,6 @@ pub fn up_to(changes: [Change], end: Moment) -> [Change] {
 
   proof in_time_order(changes)
   size = changes.partition_point(change => change.at <= end)
-  proof without_later(changes, size, end)
   changes[..size]
 }
 

@@ -120,22 +120,6 @@ proof fn in_time_order(changes: [Change]) {
   if changes.size > 0 { in_time_order(changes[..changes.size - 1]) }
 }
 
-// Leaving out changes that come after `end` alters no state up to then.
-proof fn without_later(changes: [Change], size: Int, end: Moment) {
-  require is_consistent(changes), 0 <= size <= changes.size
-  require every later in size..changes.size { changes[later].at > end }
-  claim is_consistent(changes[..size])
-  claim every host: Host {
-    every at: Moment {
-      if at <= end {
-        state_at(changes[..size], host, at) == state_at(changes, host, at)
-      }
-    }
-  }
-
-  if size < changes.size { without_later(changes[..changes.size - 1], size, end) }
-}
-
 // A host can only get a release by coming up on it.
 pub proof fn stays_without(
   changes: [Change],
