@@ -57,6 +57,11 @@ for day, rollout in enumerate(report["rollouts"]):
     expect(rollout["possibly_together_seconds"], (CRASH + 60 - DEPLOY) * 60)
     expect(rollout["presumed_dead_hosts"], [crashed[day]])
 
+# The last day's rollout is unconfirmed until that day's death.
+for minute, outcome, dead in [(CRASH + 59, "unconfirmed", DAYS - 1), (CRASH + 60, "complete", DAYS)]:
+    report = ask("rollouts", "--dead-after", "1h", "--to", stamp((DAYS - 1) * 1440 + minute))
+    expect((report["rollouts"][-1]["outcome"], report["presumed_dead"]), (outcome, dead))
+
 snapshot = ask("at", end, "--dead-after", "1h")
 expect((snapshot["live"], snapshot["unknown"]), (50, 0))
 expect(snapshot["presumed_dead_hosts"], sorted(crashed, key=lambda dead: dead["host"]))

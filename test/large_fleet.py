@@ -116,5 +116,18 @@ for minute in [165, 504, 910]:
     snapshot = ask("at", stamp(minute, 50))
     expect({each["release"]: each["count"] for each in snapshot["releases"]}, truth[minute])
 
+for minute, outcomes in [
+    (130, ["on_trial"]),
+    (165, ["in_progress"]),
+    (506, ["complete", "on_trial"]),
+    (910, ["complete", "reversed", "in_progress"]),
+]:
+    to = stamp(minute, 50)
+    report = ask("rollouts", "--to", to)
+    heard = [line.split()[1] for line in lines if line < to]
+    expect((report["to"], report["messages"], report["hosts"]), (to, len(heard), len(set(heard))))
+    expect(report["routine"]["restarts"], minute + 1)
+    expect([rollout["outcome"] for rollout in report["rollouts"]], outcomes)
+
 for mix in ask("timeline"):
     expect(sum(each["count"] for each in mix["releases"]) + mix["unknown"], mix["live"])
