@@ -2,6 +2,7 @@
 
 ## Open questions
 - **Should `rollouts --to` leave out a later message even where rule 4 or rule 8 needs it?** The ticket leaves out whatever happened later, but doesn't name those rules, so here they win. A host whose silence ends after TIME with its own heartbeat or stop on the same release isn't presumed dead, just as in `at`. And if TIME is in the log's first minutes, a first report after it can still show that a release was already running. The alternative is to tell only what could be known at TIME, which can call a rollout complete while an old host lives on, or call growth a rollout.
+- **Should the stop of a host that's halfway through a restart at TIME pair with another host's start?** The ticket says that the host has left, so here it's no restart for rule 3, and pairs like any other stop. That can begin a rollout which the whole log doesn't have. The alternative is to count it as left but never as replaced.
 
 ## Rules that must always hold
 1. At every moment, the counts by release plus unknown equal the live hosts.
