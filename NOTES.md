@@ -1,8 +1,7 @@
 # Notes
 
 ## Open questions
-- **Should `rollouts --to` leave out a later message even where rule 4 or rule 8 needs it?** The ticket leaves out whatever happened later, but doesn't name those rules, so here they win. A host whose silence ends after TIME with its own heartbeat or stop on the same release isn't presumed dead, just as in `at`. And if TIME is in the log's first minutes, a first report after it can still show that a release was already running. The alternative is to tell only what could be known at TIME, which can call a rollout complete while an old host lives on, or call growth a rollout.
-- **Should the stop of a host that's halfway through a restart at TIME pair with another host's start?** The ticket says that the host has left, so here it's no restart for rule 3, and pairs like any other stop. That can begin a rollout which the whole log doesn't have. The alternative is to count it as left but never as replaced.
+- **Should `rollouts --to` leave out a later message even where rule 3, 4 or 8 needs it?** The ticket leaves out whatever happened later, but doesn't name those rules, so here they win, in the three ways that are listed under `--to` below. The alternative is to tell only what could be known at TIME. That can call a rollout complete while an old host lives on, or call growth beside a restart a rollout.
 
 ## Rules that must always hold
 1. At every moment, the counts by release plus unknown equal the live hosts.
@@ -50,6 +49,9 @@
 ## With `rollouts --to TIME`
 - Messages at TIME count, and so do hosts that go silent or are presumed dead at TIME. The stretch since the last message before it counts towards silences, pauses and time together.
 - Every count goes only up to TIME, including messages, hosts, ignored stops and deaths.
-- A host that has stopped and isn't back by TIME has left. Its stop can pair with another host's start, like any other, even if it's back on its release later.
-- Later lines are still read, so a bad one is refused (rule 6). Later messages only serve rules 4 and 8.
+- A host that has stopped and isn't back by TIME has left. Its stop can pair with another host's start, like any other.
+- Later lines are still read, so a bad one is refused (rule 6). Later messages count in just three ways:
+  - Rule 3: if that host is next back on its release, the pair begins a rollout only if the start brings a release that the fleet doesn't have, and isn't a stale host's. Otherwise one host joined and one left. The pair can still be a step of a rollout that had begun.
+  - Rule 4: a first report in the log's first minutes still shows that its release was already running.
+  - Rule 8: a host whose silence ends with its own heartbeat or stop on the same release isn't presumed dead, just as in `at`.
 - A TIME before the first message is refused as in `timeline`, with the whole log's span.

@@ -94,7 +94,8 @@ pub fn analyze(journal: Journal, limits: Limits, to: Moment? = none) -> Analysis
   }
 
   // The whole log is replayed, since a later message can show that a silent host lived on (rule 8
-  // in NOTES.md), or that a release was running from the start (rule 4).
+  // in NOTES.md), that a release was running from the start (rule 4), or that a stop was a
+  // restart's (rule 3).
   whole = history.replay(journal, limits.silence, limits.dead_after)
   end = min(to else journal.last_at(), journal.last_at())
   changes = history.up_to(whole.changes, end)
@@ -250,9 +251,13 @@ fn pool_reversal(
 fn Routine.of(moves: [Move], all: [Rollout]) -> Routine {
   added = all.sum(rollout => rollout.steps.count(step => step.action == :added))
   withdrawn = all.sum(rollout => rollout.steps.count(step => step.action == :withdrawn))
+
+  // A pair that's no step, because its stop is a restart's, is one host joining and one leaving.
+  swapped = all.sum(rollout => rollout.steps.count(step => step.action is :replaced | :reverted))
+  unused = moves.count(move => move.kind is :replace(_, _)) - swapped
   Routine {
     restarts: moves.count(move => move.kind is :restart(_)),
-    joined: moves.count(move => move.kind is :join(_)) - added,
-    left: moves.count(move => move.kind is :leave(_)) - withdrawn,
+    joined: moves.count(move => move.kind is :join(_)) + unused - added,
+    left: moves.count(move => move.kind is :leave(_)) + unused - withdrawn,
   }
 }

@@ -38,12 +38,37 @@ test "a straggler is told as it stood, though it's heard from or moves on later"
   expect straggler.silent_since?.moment() == minute(5) and straggler.until is none
 }
 
-test "a host that isn't back yet has left, and another can take its place" {
-  script = "0 a heartbeat v1; 0 b heartbeat v2; 10 a stop v1; 12 c start v2; 14 a start v1"
+test "a host that isn't back yet has left, and one on a new release can take its place" {
+  script = "0 a,b,e heartbeat v1; 10 a stop v1; 12 c start v2; 13 b stop v1; 13 d start v2; 20 a,b start v1"
   expect report_at(11, script).routine == Routine { restarts: 0, joined: 0, left: 1 }
-  expect outcomes_at(13, script) == ["complete 12"]
-  expect outcomes_at(14, script).is_empty()
-  expect report_at(14, script).routine == Routine { restarts: 1, joined: 1, left: 0 }
+  expect report_at(19, script).rollouts[0].waves.map(wave => (wave.swapped, wave.beside))
+    == [(2, 0)]
+  expect report_at(19, script).routine == Routine { restarts: 0, joined: 0, left: 0 }
+  expect report_at(20, script).routine.restarts == 2
+}
+
+// Rule 3 of NOTES.md.
+test "a restart that's under way doesn't turn growth into a rollout" {
+  swap = each("10 a stop v1; 12 c start v2", "10 c start v2; 12 a stop v1")
+  script = "0 a heartbeat v1; 0 b heartbeat v2; {swap}"
+  report = report_at(13, "{script}; {each(14, 900)} a {each("start", "heartbeat")} v1")
+  expect report.rollouts.is_empty()
+  expect report.routine == Routine { restarts: 0, joined: 1, left: 1 }
+
+  no_restart = each("14 b heartbeat v2", "14 a start v2; 15 a stop v2; 16 a start v2")
+  expect outcomes_at(13, "{script}; {no_restart}") == ["complete 12"]
+}
+
+test "nor does it in the log's first minutes, or for a stale host" {
+  early =
+    "0 x heartbeat v1; 0 d start v2; 0 y heartbeat v2; 1 e start v1; 1 d stop v2; 2 d start v2"
+  expect outcomes_at(1, early).is_empty()
+  expect outcomes_at(
+    1,
+    "0 a heartbeat v1; 1 a stop v1; 1 c start v2; 2 a start v1; 3 b heartbeat v2",
+  ).is_empty()
+  stale = "0 a,b,c start v1; 10 a,b,c start v2; 20 a,b,c start v3; 60 a stop v3; 61 d start v1"
+  expect report_at(62, "{stale}; 63 a start v3").rollouts.map(each => each.release) == ["v2", "v3"]
 }
 
 test "messages, hosts and ignored stops are counted up to the time, in any order of lines" {
@@ -98,12 +123,30 @@ fn cut_by_hand(journal: Journal, to: Moment) -> Journal {
   journal_of("{kept.join("; ")}; {minutes_of(to)} {first_host} stop no-such-release")
 }
 
-// Whether the cut lost a message that rule 4 or rule 8 of NOTES.md needs.
+// The times of the stops that the cut parts from their hosts' restarts.
+fn broken_restarts(cut: Journal, whole: Journal) -> List<Moment> {
+  kept = whole.messages.filter(said => said.at <= cut.last_at())
+  var times = List<Moment>()
+  for host, last in plain_log.last_words(kept) {
+    back = whole.messages[kept.size..].first_where(said => said.host == host and said.kind != :stop)
+    if last.kind != :stop or back?.release != last.release { continue }
+    times.extend(kept.filter(said => said.host == host and said.kind == :stop).map(said => said.at))
+  }
+
+  times
+}
+
+// Whether the cut lost a message that rule 3, 4 or 8 of NOTES.md needs.
 fn is_misleading(cut: Journal, whole: Journal, limits: Limits) -> Bool {
   dying = plain_log.dying_words(whole, limits.dead_after)
   plain_log.dying_words(cut, limits.dead_after).size
       != dying.count(said => said.at + (limits.dead_after else 0s) <= cut.last_at())
     or plain_log.roll_call(whole, limits).any(said => said.at > cut.last_at())
+    or analysis.analyze(cut, limits).accounts.any(account => {
+      first = account.rollout.steps[0]
+      first.action == :replaced
+        and broken_restarts(cut, whole).any(at => at == first.began or at == first.ended)
+    })
 }
 
 test "the report is that of the log cut by hand, unless that misleads" (lines: List<samples.Line>) {

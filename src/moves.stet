@@ -1,5 +1,5 @@
 // Tells replacements apart from restarts, and from hosts that only join or leave.
-import ./history { Change }
+import ./history { Change, State }
 import ./limits { Limits }
 import ./messages { Release }
 
@@ -16,8 +16,9 @@ pub data Move {
   began: Moment,
   ended: Moment,
   kind: Kind,
-  is_familiar: Bool = false,  // It's a join, on a release that was sighted within the window.
-  is_turnover: Bool = false,  // It's a join or a leave, and another host made up for it.
+  is_familiar: Bool = false,     // A host joined, on a release that was sighted within the window.
+  is_mid_restart: Bool = false,  // A host left, and is back on its release after time ends.
+  is_turnover: Bool = false,     // It's a join or a leave, and another host made up for it.
   // For a join or a leave, the position of the change in which the host came up on the release.
   // There's none for a host that already had it when the log first heard from it.
   arrival: Int? = none,
@@ -129,7 +130,13 @@ fn own_moves(changes: [Change], log_start: Moment, limits: Limits, end: Moment?)
     }
 
     at = change.at
-    if end is some(last) and at > last { break }
+    if end is some(last) and at > last {
+      (position, _) = leaves.swap_remove(change.host) else continue
+      is_restart = change.before == State.stopped(change.after.release())
+      if is_restart and edit moves[position] is some(leave) { leave.is_mid_restart = true }
+      continue
+    }
+
     match (change.before, change.after) {
       (_, :silent(_)) => {}
       (_, :dead(_, _)) => deaths[change.host] = at
@@ -250,7 +257,7 @@ fn Traffic.has_any(self, from: Release, to: Release, after: Moment, before: Mome
 
 // Returns the moves in time order. A host whose first message isn't a start, and comes within the
 // silence of the log's start, is taken to have been running already, and so didn't join.
-// Changes after `end` make no move and explain none, but can still show what was running already.
+// Changes after `end` make no move, but can show what was running already, and who is restarting.
 pub fn find(
   changes: [Change],
   log_start: Moment,
@@ -290,7 +297,15 @@ pub fn find(
       // the fleet was moving the other way in between.
       if moves[leave].arrived_after(moves[join]) { continue }
       if traffic.has_any(from: to, to: from, after: began, before: ended) { continue }
-      moves[join] = Move { at, began, ended, kind: :replace(from, to) }
+      moves[join] = Move {
+        at,
+        began,
+        ended,
+        kind: :replace(from, to),
+        is_familiar: moves[join].is_familiar,
+        is_mid_restart: moves[leave].is_mid_restart,
+      }
+
       explained.add(leave)
     }
   }

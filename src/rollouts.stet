@@ -103,6 +103,13 @@ fn Grouping.add(edit self, census: Census, move: Move) {
   // A restart neither begins a rollout nor changes one.
   claim if move.kind is :restart(_) { identical(self, old self) }
 
+  // Nor does the stop of one that's still under way let growth pass for a rollout's beginning.
+  claim if move.is_mid_restart
+      and move.kind is :replace(_, to)
+      and (move.is_familiar or census.held([to], just_before(move.at)) > 0) {
+    @rollouts.size == old @rollouts.size
+  }
+
   // Nor does a rollout begin when the fleet shrinks, or grows on a release that it already has.
   claim if move.kind is :leave(_) { @rollouts.size == old @rollouts.size }
   claim if move.kind is :join(_) and move.is_familiar { @rollouts.size == old @rollouts.size }
@@ -139,6 +146,9 @@ fn Grouping.add_replacement(edit self, census: Census, move: Move, from: Release
 
   var continued = @under_way(census, to, move.at)
   if continued is some(ongoing) and @comes_after(from, ongoing) { continued = none }
+
+  // A restart never begins a rollout, so the start has to be one that would by itself.
+  if continued is none and move.is_mid_restart and not @is_newcomer(census, move, to) { return }
   if continued is some(ongoing) { @rollouts[ongoing].record(move, :replaced) }
   position = continued else @begin(to, move, :replaced)
   @note_replaced(position, from)
@@ -169,12 +179,8 @@ fn Grouping.add_join(edit self, census: Census, move: Move, release: Release) {
     return
   }
 
-  if census.was_recently_held(release, move.at, @window) or move.is_familiar { return }
-
-  // A new host on a release that was replaced is a straggler from a stale image, unless that
-  // release goes on to lead the fleet.
-  is_winner = @winners.swap_remove(Arrival { release, at: move.at })
-  if @replacers.has(release) and not is_winner { return }
+  if not @is_newcomer(census, move, release) { return }
+  _ = @winners.swap_remove(Arrival { release, at: move.at })
   incumbent = census.incumbent(move.at) else return
   if incumbent == release { return }
   if @undone_by(from: incumbent, to: release) is some(undone) {
@@ -184,6 +190,15 @@ fn Grouping.add_join(edit self, census: Census, move: Move, release: Release) {
 
   position = @begin(release, move, :added)
   @note_replaced(position, incumbent)
+}
+
+// Whether a host that comes up brings a release that the fleet doesn't have.
+fn Grouping.is_newcomer(self, census: Census, move: Move, release: Release) -> Bool {
+  if census.was_recently_held(release, move.at, @window) or move.is_familiar { return false }
+
+  // A new host on a release that was replaced is a straggler from a stale image, unless that
+  // release goes on to lead the fleet.
+  not @replacers.has(release) or @winners.has(Arrival { release, at: move.at })
 }
 
 // Whether the rollout isn't rolling, and a host that leaves gives way to the old ones. It
