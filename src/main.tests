@@ -477,6 +477,48 @@ test "an unrelated stop doesn't begin a wave of quick swaps" with scenarios {
   })
 }
 
+test "a canary that comes soon after a pool took over is set against that pool" with scenarios {
+  script = "09:00 a,b,c heartbeat v1; 10:00 d,e,f start v2; 11:00 a,b,c stop v1; "
+    + "11:10 g start v3; 12:00 g stop v3; 13:00 d heartbeat v2"
+  with_tool(() => {
+    expect lines_of("rollouts --silence 1d", script) == [
+      "2027-01-05T09:00:00Z to 2027-01-05T13:00:00Z: 12 messages from 7 hosts",
+      "Outside rollouts: 0 restarts, 0 hosts joined, 3 hosts left",
+      "",
+      "Rollout 1: v1 -> v2, complete since 2027-01-05T11:00:00Z",
+      "  wave 1  2027-01-05T10:00:00Z  0s  3 added  3 of 6 on v2",
+      "  Old and new ran together for 1h0m0s",
+      "",
+      "Rollout 2: v2 -> v3, reversed since 2027-01-05T12:00:00Z",
+      "  wave 1  2027-01-05T11:10:00Z     0s  1 added (trial)  1 of 4 on v3",
+      "  pause   2027-01-05T11:10:00Z  50m0s",
+      "  wave 2  2027-01-05T12:00:00Z     0s  1 withdrawn      0 of 3 on v3",
+      "  Old and new ran together for 50m0s",
+    ]
+  })
+}
+
+test "a pool's rollback is shown, though a canary comes soon after it" with scenarios {
+  script = "09:00 a,b heartbeat v1; 10:00 a,b start v2; 11:00 c,d start v1; 12:00 a,b stop v2; "
+    + "12:10 e start v3; 13:00 e stop v3; 14:00 c heartbeat v1"
+  with_tool(() => {
+    expect lines_of("rollouts --silence 1d", script) == [
+      "2027-01-05T09:00:00Z to 2027-01-05T14:00:00Z: 11 messages from 5 hosts",
+      "Outside rollouts: 0 restarts, 2 hosts joined, 2 hosts left",
+      "",
+      "Rollout 1: v1 -> v2, reversed since 2027-01-05T12:00:00Z",
+      "  wave 1  2027-01-05T10:00:00Z  0s  2 replaced  2 of 2 on v2",
+      "  Old and new ran together for 1h0m0s",
+      "",
+      "Rollout 2: v1 -> v3, reversed since 2027-01-05T13:00:00Z",
+      "  wave 1  2027-01-05T12:10:00Z     0s  1 added (trial)  1 of 3 on v3",
+      "  pause   2027-01-05T12:10:00Z  50m0s",
+      "  wave 2  2027-01-05T13:00:00Z     0s  1 withdrawn      0 of 2 on v3",
+      "  Old and new ran together for 50m0s",
+    ]
+  })
+}
+
 test "each option changes how a rollout is read" with scenarios {
   script = "0 a,b,c,d start v1; 10 a,b stop v1; 12 a,b start v2; 22 c,d start v2"
   with_tool(() => {
