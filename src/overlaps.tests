@@ -1,0 +1,62 @@
+// Plays deploys that overlap or are interrupted, and checks that each is told as it really went.
+import ./analysis
+import ./limits { Limits }
+import ./samples { journal_of }
+
+// Each rollout's releases and outcome.
+fn story(script: Str, limits: Limits = Limits { silence: 24h }) -> List<Text> {
+  journal = journal_of(script)
+  analysis.analyze(journal, limits).accounts.map(account => {
+    replaced = account.rollout.replaces.map(release => journal.release_name(release)).join("+")
+    "{replaced} to {journal.release_name(account.rollout.release)} {account.verdict.outcome}"
+  })
+}
+
+// Hosts a, b and c have `old_release` by minute 100, and then a pool comes up on `pool`.
+table Past  | script: Str                              | old_release: Str | pool: Str {
+  steady    | ""                                       | "v1"             | "v2"
+  tried     | "; 30 z start v2"                        | "v1"             | "v2"
+  withdrawn | "; 30 z start v2; 60 z stop v2"          | "v1"             | "v2"
+  one_ahead | "; 30 a,b,c start v2"                    | "v2"             | "v1"
+  two_ahead | "; 30 a,b,c start v2; 60 a,b,c start v3" | "v3"             | "v1"
+}
+
+test "a deploy that follows a pool's takeover is told the same way, however soon it comes" {
+  past = each(Past.all)
+  taken_over = 100 + each(2, 10, 60)
+  before = "0 a,b,c heartbeat v1{past.script}; 100 d,e,f start {past.pool}; "
+    + "{taken_over} a,b,c stop {past.old_release}"
+  (hosts, ending, outcome) = each(
+    ("g", "g stop v9", "reversed"),
+    ("g,h,i", "g,h,i stop v9", "reversed"),
+    ("g,h,i,j", "d,e,f,z stop {past.pool}", "complete"),
+  )
+
+  told = story("{before}; {taken_over + each(0, 1, 10, 15)} {hosts} start v9; 300 {ending}")
+  expect told.last() == "{past.pool} to v9 {outcome}"
+  expect told == story("{before}; {taken_over + 60} {hosts} start v9; 300 {ending}")
+}
+
+data Handover { wait: samples.Wait, takes_over: Bool }
+
+test "each of a series of pools is set against the one that was serving" (
+  handovers: List<Handover>,
+) {
+  var script = "0 a0,b0,c0 heartbeat v0", minutes = 30, serving = 0, expected = List<Text>()
+  for position, handover in handovers.first_items(6) {
+    next = position + 1
+    minutes += 1 + handover.wait.minutes
+    script.add("; {minutes} a{next},b{next},c{next} start v{next}")
+    minutes += 30
+    loser = if handover.takes_over { serving } else { next }
+    script.add("; {minutes} a{loser},b{loser},c{loser} stop v{loser}")
+    expected.push(
+      "v{serving} to v{next} {if handover.takes_over { "complete" } else { "reversed" }}"
+    )
+
+    // Within the window, the next pool would be a failed one's fix, and replace that too.
+    if handover.takes_over { serving = next } else { minutes += 15 }
+  }
+
+  expect story(script) == expected
+}
