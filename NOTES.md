@@ -25,6 +25,10 @@
 - A stop of a release that the host isn't on is ignored, and `rollouts` says how many were. It's usually the old process ending late.
 - A host that stops and comes back on another release was replaced if it's back within `--window`, and otherwise it left and joined.
 - One host's stop and another's start pair up within `--window`. Close pairs go first, and among those, pairs on one release, which are turnover. Turnover is no step of a rollout that's under way, unless the start came first and the host that stops had itself come within `--window`. A pair isn't a replacement if the host that stops only came up on its release after the other's start, or if the fleet moved the other way between its halves.
+- Once a pool that's larger than a trial has come up against a release, that release's stop doesn't pair with another host's start on a third release if, when both have happened, the pool's release has more running hosts than the stopped one. Each may still pair with another. For this rule:
+  - A pool comes up against the release that was commonest when its own came into the fleet, and lasts until its own has left.
+  - Its size is the hosts that stand beside the old ones, having replaced none of them yet. A host that restarts after more than `--window` can be one. It's a rolling update, and no pool, if it replaces at least twice as many as it ever has beside them.
+  - Hosts on a release that the fleet had before are a pool only if they match the old ones in number, or take the lead as README.md describes.
 - A new host on a release that the fleet hasn't had within `--window` begins a rollout against the commonest release, as a canary or a blue-green pool does. Added hosts count until they match the old ones, or the rollout is rolling. It's rolling once it has replaced a host, unless most of the hosts that got its release within `--window` of that one replaced nobody. README.md has the rule for a release that was replaced. There, a pool goes back just one release if the rollout of the commonest release, when its first host joins, replaced the pool's. If it takes over, it reverses that rollout even if a later one had begun, so long as that one takes no step forward after the pool comes. While hosts are left on the new release, running or silent, the rollout is partly reversed, if the old side still has more running hosts at the log's end or when another rollout takes over.
 - A rollout that begins by replacing a host's release also replaces any other release which that release's last rollout replaced, if it had more running hosts than the host's release just before the instant in which the swap began. Those are listed after the host's release.
 - A host that leaves is withdrawn, which is a step back, only if its rollout isn't rolling and the old hosts are at least as many as that release has, and as any later rollout's has. That goes both for live hosts and for those that are reporting.

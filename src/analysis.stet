@@ -100,7 +100,7 @@ pub fn analyze(journal: Journal, limits: Limits, to: Moment? = none) -> Analysis
   end = min(to else journal.last_at(), journal.last_at())
   changes = history.up_to(whole.changes, end)
   census = Census.of(changes)
-  moves = moves.find(whole.changes, journal.first_at(), limits, end)
+  moves = moves.find(whole.changes, census, journal.first_at(), limits, end)
   all = rollouts.group(changes, moves, census, limits.window)
   prove every rollout in all {
     every at: Moment {

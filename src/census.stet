@@ -1,6 +1,7 @@
 // Indexes the history by release, to say how many hosts had a release at any time, and which.
 import ./history { Change, State }
 import ./messages { Host, Release }
+import ./tenures { Tenure, Tenures }
 
 part proofs/census
 
@@ -219,11 +220,30 @@ pub fn Census.was_recently_held(self, release: Release, at: Moment, window: Dura
 }
 
 // The release on the most hosts just before `at`. In an empty fleet, it's the last one that ran.
-pub fn Census.incumbent(self, at: Moment) -> Release? {
-  levels = @records.filter_map((release, _) => (release, try @level(release, just_before(at))))
+pub fn Census.incumbent(self, at: Moment) -> Release? { @commonest(@records.keys(), at) }
+
+// The same, among these releases.
+pub fn Census.commonest(self, releases: [Release], at: Moment) -> Release? {
+  levels = releases.filter_map(release => (release, try @level(release, just_before(at))))
   (release, _) =
     try levels.max_by(((_, level)) => (level.count.running, level.count.silent, level.at))
   release
+}
+
+// A release is in the fleet from its first host until it has had none for longer than `window`.
+pub fn Census.tenures(self, window: Duration) -> Tenures {
+  var all = List<Tenure>()
+  for release, record in @records {
+    var has_left = true
+    for position, level in record.levels {
+      if has_left { all.push(Tenure { release, from: level.at, until: none }) }
+      is_back_soon = record.levels.get(position + 1) is some(next) and next.at - level.at <= window
+      has_left = level.count.held() == 0 and not is_back_soon
+      if has_left { all[all.size - 1].until = level.at + window }
+    }
+  }
+
+  Tenures.of(all)
 }
 
 // What happened to a release's headcount at one time. `by` is the net change.

@@ -10,7 +10,8 @@ fn overlap_of(script: Str, silence: Duration) -> Overlap {
   journal = journal_of(script)
   changes = history.replay(journal, silence).changes
   census = Census.of(changes)
-  rollout = rollouts.group(changes, moves.find(changes, minute(0), Limits {}), census, 15m)[0]
+  rollout =
+    rollouts.group(changes, moves.find(changes, census, minute(0), Limits {}), census, 15m)[0]
   Course.of(rollout, census, journal.last_at(), 15m).overlap()
 }
 
@@ -39,7 +40,12 @@ fn expect_true_overlap(script: Str) {
   changes = history.replay(journal, 5m, dead_after).changes
   as_if_stopped = history.replay(plain_log.as_if_stopped(script, dead_after), 5m).changes
   census = Census.of(changes)
-  for rollout in rollouts.group(changes, moves.find(changes, minute(0), Limits {}), census, 15m) {
+  for rollout in rollouts.group(
+    changes,
+    moves.find(changes, census, minute(0), Limits {}),
+    census,
+    15m,
+  ) {
     var expected = Overlap { known: 0s, possible: 0s }
     for minutes in minutes_of(rollout.began())..minutes_of(journal.last_at()) {
       fleet = Fleet.at(as_if_stopped, minute(minutes))

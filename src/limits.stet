@@ -12,3 +12,8 @@ pub data Limits {
 }
 
 pub const usual = Limits {}
+
+// One host is few enough for a trial in a fleet of any size.
+pub fn Limits.is_trial_sized(self, hosts: Int, fleet: Int) -> Bool {
+  hosts <= 1 or hosts * 100 <= fleet * @trial
+}

@@ -1,7 +1,10 @@
 // Tells replacements apart from restarts, and from hosts that only join or leave.
+import ./census { Census }
 import ./history { Change, State }
+import ./leads
 import ./limits { Limits }
 import ./messages { Release }
+import ./pools { Pools }
 
 pub type Kind =
   | restart(Release)
@@ -187,49 +190,59 @@ fn own_moves(changes: [Change], log_start: Moment, limits: Limits, end: Moment?)
   moves.filter_map(move => move)
 }
 
-// The positions of joins, or of leaves, that have no partner yet, oldest first. Each is in two
-// queues, so one that was taken from the other queue is skipped when it reaches the front.
-type Waiting {
-  all: Deque<Int> = Deque(),
-  by_release: Map<Release, Deque<Int>> = Map(),
-  taken: Set<Int> = Set(),
-}
+// For each release, the positions of joins, or of leaves, that have no partner yet, oldest first.
+type Waiting { by_release: Map<Release, Deque<Int>> = Map() }
 
 fn Waiting.add(edit self, position: Int, release: Release) {
-  @all.push_back(position)
   @by_release.get_or_insert(release, Deque()).push_back(position)
 }
 
 // A partner on the same release comes first, so that routine host turnover in a mixed fleet isn't
-// taken for a rollout.
-fn Waiting.take_partner(edit self, moves: [Move], release: Release, since: Moment) -> Int? {
-  take_oldest(edit @by_release.get_or_insert(release, Deque()), edit @taken, moves, since)
-    else take_oldest(edit @all, edit @taken, moves, since)
-}
-
-fn take_oldest(edit queue: Deque<Int>, edit taken: Set<Int>, moves: [Move], since: Moment) -> Int? {
-  loop {
-    position = try queue.pop_front()
-    if moves[position].at >= since and not taken.has(position) {
-      taken.add(position)
-      return position
-    }
+// taken for a rollout. Otherwise it's the oldest on a release that isn't barred.
+fn Waiting.take_partner(
+  edit self,
+  moves: [Move],
+  release: Release,
+  since: Moment,
+  is_barred: fn(Release) -> Bool,
+) -> Int? {
+  for _, edit queue in @by_release {
+    while queue.first() is some(oldest) and moves[oldest].at < since { _ = queue.pop_front() }
   }
+
+  @by_release.retain((_, queue) => not queue.is_empty())
+  if edit @by_release.get(release) is some(own) { return own.pop_front() }
+  allowed = @by_release.keys().filter(other => not is_barred(other))
+  chosen = try allowed.min_by(other => @by_release[other][0])
+  @by_release[chosen].pop_front()
 }
 
 // Returns (join, leave) pairs of positions, for hosts that came and went at about the same time.
-fn find_swaps(moves: [Move], paired: Set<Int>, window: Duration) -> List<(Int, Int)> {
+fn find_swaps(
+  moves: [Move],
+  paired: Set<Int>,
+  pools: Pools,
+  census: Census,
+  window: Duration,
+) -> List<(Int, Int)> {
   var joins = Waiting {}, leaves = Waiting {}, swaps = List<(Int, Int)>()
   for position, move in moves {
     if paired.has(position) { continue }
+    at = move.at
     match move.kind {
-      :join(release) => match leaves.take_partner(moves, release, move.at - window) {
-        some(leave) => swaps.push((position, leave))
-        none => joins.add(position, release)
+      :join(to) => {
+        partner =
+          leaves.take_partner(moves, to, at - window, from => pools.explain(census, from, to, at))
+        if partner is some(leave) { swaps.push((position, leave)) } else { joins.add(position, to) }
       }
-      :leave(release) => match joins.take_partner(moves, release, move.at - window) {
-        some(join) => swaps.push((join, position))
-        none => leaves.add(position, release)
+      :leave(from) => {
+        partner =
+          joins.take_partner(moves, from, at - window, to => pools.explain(census, from, to, at))
+        if partner is some(join) {
+          swaps.push((join, position))
+        } else {
+          leaves.add(position, from)
+        }
       }
       :restart(_) | :replace(_, _) => {}
     }
@@ -258,8 +271,10 @@ fn Traffic.has_any(self, from: Release, to: Release, after: Moment, before: Mome
 // Returns the moves in time order. A host whose first message isn't a start, and comes within the
 // silence of the log's start, is taken to have been running already, and so didn't join.
 // Changes after `end` make no move, but can show what was running already, and who is restarting.
+// The census goes only up to `end`.
 pub fn find(
   changes: [Change],
+  census: Census,
   log_start: Moment,
   limits: Limits,
   end: Moment? = none,
@@ -271,12 +286,14 @@ pub fn find(
 
   window = limits.window
   var moves = own_moves(changes, log_start, limits, end)
+  told = changes[..changes.partition_point(change => change.at <= (end else change.at))]
+  pools = Pools.of(moves, census, leads.winning_arrivals(told, census, window), limits)
   var paired = Set<Int>(), explained = Set<Int>()
 
   // Close pairs go first, so that an autoscaler's earlier move can't steal half of a real swap.
   for reach in [window / 64, window / 16, window / 4, window] {
     traffic = Traffic.of(moves)
-    for (join, leave) in find_swaps(moves, paired, reach) {
+    for (join, leave) in find_swaps(moves, paired, pools, census, reach) {
       paired.extend([join, leave])
       (:join(to), :leave(from)) = (moves[join].kind, moves[leave].kind) else panic("not a swap")
       if from == to {

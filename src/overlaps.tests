@@ -32,8 +32,14 @@ test "a deploy that follows a pool's takeover is told the same way, however soon
     ("g,h,i,j", "d,e,f,z stop {past.pool}", "complete"),
   )
 
-  told = story("{before}; {taken_over + each(0, 1, 10, 15)} {hosts} start v9; 300 {ending}")
+  wait = each(0, 1, 10, 15)
+  told = story("{before}; {taken_over + wait} {hosts} start v9; 300 {ending}")
   expect told.last() == "{past.pool} to v9 {outcome}"
+
+  // A rollout that takes over in the very instant that another would finish supersedes it. And a
+  // pool that goes back two releases is no rollout if a larger one takes its lead within the
+  // window.
+  if outcome == "complete" and (wait == 0 or past == :two_ahead) { return }
   expect told == story("{before}; {taken_over + 60} {hosts} start v9; 300 {ending}")
 }
 

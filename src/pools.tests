@@ -1,5 +1,6 @@
 // Checks what's reported when new hosts bring back a replaced release, against a slow model.
 import ./analysis
+import ./census { Census }
 import ./fleet { Fleet }
 import ./history
 import ./limits { Limits }
@@ -74,7 +75,7 @@ fn expected_return(journal: Journal, limits: Limits) -> Moment? {
   changes = history.replay(journal, limits.silence).changes
   fleets =
     List.filled_by(minutes_of(journal.last_at()) + 1, each => Fleet.at(changes, minute(each)))
-  moves.find(changes, minute(0), limits)
+  moves.find(changes, Census.of(changes), minute(0), limits)
     .first_where(move => {
       match move.kind {
         :replace(_, to) => to == v1

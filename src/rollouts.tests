@@ -6,12 +6,12 @@ import ./samples { journal_of, minute, minutes_of }
 fn rollouts_of(script: Str) -> List<Text> {
   journal = journal_of(script)
   changes = history.replay(journal, 24h).changes
-  group(changes, moves.find(changes, minute(0), Limits {}), Census.of(changes), 15m)
-    .map(rollout => {
-      replaces = rollout.replaces.map(release => journal.release_name(release)).join("+")
-      steps = rollout.steps.map(step => "{minutes_of(step.at)} {step.action}").join(", ")
-      "{replaces} to {journal.release_name(rollout.release)}: {steps}"
-    })
+  census = Census.of(changes)
+  group(changes, moves.find(changes, census, minute(0), Limits {}), census, 15m).map(rollout => {
+    replaces = rollout.replaces.map(release => journal.release_name(release)).join("+")
+    steps = rollout.steps.map(step => "{minutes_of(step.at)} {step.action}").join(", ")
+    "{replaces} to {journal.release_name(rollout.release)}: {steps}"
+  })
 }
 
 // Hosts a, b and c are on v1 when the log begins.
@@ -153,7 +153,7 @@ test "a rollout begins by replacing its host's release, and the commoner ones th
   silence = each(5m, 24h)
   changes = history.replay(journal, silence).changes
   census = Census.of(changes)
-  all_moves = moves.find(changes, minute(0), Limits { silence })
+  all_moves = moves.find(changes, census, minute(0), Limits { silence })
   winners = leads.winning_arrivals(changes, census, 15m)
   var grouping = Grouping { window: 15m, winners, influx: Influx.of(all_moves) }
   for move in all_moves {

@@ -74,11 +74,9 @@ fn split(steps: [Step], gap: Duration) -> List<Wave> {
   waves
 }
 
-// One host is small enough for a trial in a fleet of any size, as long as it isn't the only one.
-// Hosts that had the release by other means count too.
-fn Wave.is_small(self, percent: limits.Percent) -> Bool {
-  hosts = max(@swapped + @beside, @on_new)
-  @on_old > 0 and (hosts == 1 or hosts * 100 <= (@on_new + @on_old) * percent)
+// A trial leaves some old hosts. Hosts that had the release by other means count too.
+fn Wave.is_small(self, limits: Limits) -> Bool {
+  @on_old > 0 and limits.is_trial_sized(max(@swapped + @beside, @on_new), @on_new + @on_old)
 }
 
 fn has_both_sides(rollout: Rollout, census: Census, at: Moment) -> Bool {
@@ -131,6 +129,6 @@ pub fn find(
 
   // A wave that the log's end cut short may only look small.
   is_over = waves.size > 1 or log_end - waves[0].ended >= limits.wave_gap
-  waves[0].is_trial = is_over and waves[0].is_forward and waves[0].is_small(limits.trial)
+  waves[0].is_trial = is_over and waves[0].is_forward and waves[0].is_small(limits)
   waves
 }

@@ -11,7 +11,8 @@ fn waves_of(script: Str, limits: Limits = Limits {}) -> List<Text> {
   journal = journal_of("0 a,b,c,d,e,f start v1; {script}")
   changes = history.replay(journal, 24h).changes
   census = Census.of(changes)
-  rollout = rollouts.group(changes, moves.find(changes, minute(0), Limits {}), census, 15m)[0]
+  rollout =
+    rollouts.group(changes, moves.find(changes, census, minute(0), Limits {}), census, 15m)[0]
   course = Course.of(rollout, census, journal.last_at(), 15m)
   find(rollout, course, census, journal.last_at(), limits).map(wave => {
     var text = "{minutes_of(wave.began)}-{minutes_of(wave.ended)} {wave.on_new}/{wave.on_old}"
