@@ -66,3 +66,35 @@ test "each of a series of pools is set against the one that was serving" (
 
   expect story(script) == expected
 }
+
+// How a host gets another release.
+type Swap = in_place | stop_first | new_host_first
+
+// The lines for a swap that begins at `minutes`, and the host that then has the new release.
+fn swap(how: Swap, minutes: Int, host: Str, from: Str, to: Str) -> (Text, Text) {
+  match how {
+    :in_place => ("{minutes} {host} start {to}", host)
+    :stop_first => ("{minutes} {host} stop {from}; {minutes + 1} {host} start {to}", host)
+    :new_host_first =>
+      ("{minutes} {host}-new start {to}; {minutes + 1} {host} stop {from}", "{host}-new")
+  }
+}
+
+test "a failed trial is reversed, whatever release its host began on" {
+  // Each leaves a and b on v2, and no release with more hosts.
+  (before, own) = each(
+    ("0 a,b,d heartbeat v1; 10 a,b start v2", "v1"),
+    ("0 a,b,c,d heartbeat v1; 10 a,b start v2", "v1"),
+    ("0 a,b,d heartbeat v0; 10 a,b start v1; 30 a,b start v2", "v0"),
+    ("0 a,b heartbeat v1; 10 a,b start v2; 50 d start v1", "v1"),
+    ("0 a,b heartbeat v2; 0 d heartbeat v3", "v3"),
+    ("0 a,b,c heartbeat v2; 0 d,e heartbeat v1; 0 f,g,h heartbeat v0", "v1"),
+  )
+
+  (trial, host) = swap(each(Swap.all), 100, "d", own, "v9")
+  (back, _) = swap(each(Swap.all), 160, host, "v9", "v2")
+  told = story("{before}; {trial}; {back}; 300 a,b start v9")
+  expect told[told.size - 2].ends_with("to v9 reversed")
+  expect told.count(each => each.contains("to v9")) == 2
+  expect not told.any(each => each.ends_with("to v2 reversed"))
+}

@@ -140,7 +140,7 @@ fn heard_on(journal: messages.Journal, silence: Duration, release: Release, at: 
     .count(said => said.release == release and at - said.at <= silence)
 }
 
-test "a rollout begins by replacing its host's release, and the commoner ones that that replaced" (
+test "a rollout first replaces its host's release, commoner ones that that replaced, and the commonest" (
   lines: List<samples.Line>,
 ) {
   trials: List<Text> = [
@@ -163,9 +163,18 @@ test "a rollout begins by replacing its host's release, and the commoner ones th
     :replace(from, to) = move.kind else continue
     before_host = earlier.last_where(rollout => rollout.release == from)?.replaces else []
     on_hosts_release = heard_on(journal, silence, from, move.began)
-    expect begun.replaces
-      == [from] + before_host.filter(release => {
-        release != to and heard_on(journal, silence, release, move.began) > on_hosts_release
-      })
+    inherited = [from] + before_host.filter(release => {
+      release != to and heard_on(journal, silence, release, move.began) > on_hosts_release
+    })
+
+    releases = Set.of(journal.messages.map(said => said.release)).keys()
+    commonest = releases.filter(release => {
+      hosts = heard_on(journal, silence, release, move.began)
+      hosts > 0 and releases.all(other => heard_on(journal, silence, other, move.began) <= hosts)
+    })
+
+    expect begun.replaces.first_items(inherited.size) == inherited
+    expect begun.replaces[inherited.size..].sorted()
+      == commonest.filter(release => release != to and not inherited.has(release)).sorted()
   }
 }
