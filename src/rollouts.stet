@@ -5,6 +5,7 @@ import ./influx { Influx }
 import ./leads { Arrival }
 import ./messages { Release }
 import ./moves { Move }
+import ./tenures { Tenures }
 
 pub table Action | is_forward: Bool {
   replaced       | true   // A host on an old release gave way to one on the new.
@@ -56,6 +57,7 @@ type Grouping {
   window: Duration,
   winners: Set<Arrival>,  // Those that went on to lead the fleet, until their first host joins.
   influx: Influx,
+  tenures: Tenures,
   rollouts: List<Rollout> = [],
   latest: Map<Release, Int> = Map(),           // The position of the last rollout of each release.
   replacers: Map<Release, List<Int>> = Map(),  // For each replaced release, who it would close.
@@ -65,6 +67,15 @@ type Grouping {
   claim every _, positions in @replacers {
     every position in positions { position < @rollouts.size }
   }
+
+fn Grouping.new(changes: [Change], moves: [Move], census: Census, window: Duration) -> Grouping {
+  Grouping {
+    window,
+    winners: leads.winning_arrivals(changes, census, window),
+    influx: Influx.of(moves),
+    tenures: census.tenures(window),
+  }
+}
 
 // Whether one of the rollouts after `position` began to bring in the release at `at`.
 pub spec fn begins_after(all: [Rollout], position: Int, release: Release, at: Moment) -> Bool {
@@ -153,7 +164,8 @@ fn Grouping.add_replacement(edit self, census: Census, move: Move, from: Release
   position = continued else @begin(to, move, :replaced)
   @note_replaced(position, from)
   if continued is none {
-    for release in @yet_to_displace(census, from, just_before(move.began)) {
+    before = just_before(move.began)
+    for release in @yet_to_displace(census, from, before) + @most_running(census, before) {
       if release != to { @note_replaced(position, release) }
     }
   }
@@ -167,6 +179,13 @@ fn Grouping.yet_to_displace(self, census: Census, release: Release, at: Moment) 
   position = @latest.get(release) else return []
   running = census.count([release], at).running
   @rollouts[position].replaces.filter(each => census.count([each], at).running > running)
+}
+
+// The releases with the most running hosts at `at`. A trial is up against them wherever it begins.
+fn Grouping.most_running(self, census: Census, at: Moment) -> List<Release> {
+  releases = @tenures.around(at).map(tenure => tenure.release)
+  most = releases.map(release => census.count([release], at).running).max() else return []
+  releases.filter(release => most > 0 and census.count([release], at).running == most)
 }
 
 // A host that replaces nobody is growth, unless it brings a new release to run beside the old, as a
@@ -297,8 +316,7 @@ pub fn group(changes: [Change], moves: [Move], census: Census, window: Duration)
     }
   }
 
-  winners = leads.winning_arrivals(changes, census, window)
-  var grouping = Grouping { window, winners, influx: Influx.of(moves) }
+  var grouping = Grouping.new(changes, moves, census, window)
   for move in moves { grouping.add(census, move) }
   grouping.rollouts
 }

@@ -40,9 +40,11 @@ test "a rollout can replace several releases, and run beside another" {
     == ["v1 to v2: 10 replaced, 30 replaced", "v2+v1 to v3: 20 replaced, 40 replaced"]
 }
 
-test "a trial's fix also replaces the fleet's release, if that had more hosts before the swap" {
+test "a trial's fix also replaces the fleet's release, if that had as many hosts before the swap" {
   expect from_v1("10 a start v2; 20 a start v3")[1] == "v2+v1 to v3: 20 replaced"
   expect from_v1("1 d start v1; 10 a,b start v2; 20 a stop v2; 25 a start v3")[1]
+    == "v2+v1 to v3: 25 replaced"
+  expect from_v1("1 d,e start v1; 10 a,b,c start v2; 20 a,b stop v2; 25 a start v3")[1]
     == "v2 to v3: 25 replaced"
 }
 
@@ -154,8 +156,7 @@ test "a rollout first replaces its host's release, commoner ones that that repla
   changes = history.replay(journal, silence).changes
   census = Census.of(changes)
   all_moves = moves.find(changes, census, minute(0), Limits { silence })
-  winners = leads.winning_arrivals(changes, census, 15m)
-  var grouping = Grouping { window: 15m, winners, influx: Influx.of(all_moves) }
+  var grouping = Grouping.new(changes, all_moves, census, 15m)
   for move in all_moves {
     earlier = grouping.rollouts
     grouping.add(census, move)
