@@ -544,6 +544,28 @@ test "a straggler's failed trial is reversed, and the rollout that it missed isn
   })
 }
 
+test "a trial is reversed when the release under it is rolled back" with scenarios {
+  script = "09:00 a,b,c,d heartbeat v1; 10:00 a,b,c,d start v2; 11:00 d start v3; "
+    + "12:00 a,b,c start v1; 12:01 d start v1"
+  with_tool(() => {
+    expect lines_of("rollouts --silence 1d", script) == [
+      "2027-01-05T09:00:00Z to 2027-01-05T12:01:00Z: 13 messages from 4 hosts",
+      "Outside rollouts: 0 restarts, 0 hosts joined, 0 hosts left",
+      "",
+      "Rollout 1: v1 -> v2, reversed since 2027-01-05T12:00:00Z",
+      "  wave 1  2027-01-05T10:00:00Z  0s  4 replaced  4 of 4 on v2",
+      "  wave 2  2027-01-05T12:00:00Z  0s  3 reverted  0 of 3 on v2",
+      "  Old and new ran together for 0s",
+      "",
+      "Rollout 2: v2, v1 -> v3, reversed since 2027-01-05T12:01:00Z",
+      "  wave 1  2027-01-05T11:00:00Z      0s  1 replaced (trial)  1 of 4 on v3",
+      "  pause   2027-01-05T11:00:00Z  1h1m0s",
+      "  wave 2  2027-01-05T12:01:00Z      0s  1 reverted          0 of 4 on v3",
+      "  Old and new ran together for 1h1m0s",
+    ]
+  })
+}
+
 test "each option changes how a rollout is read" with scenarios {
   script = "0 a,b,c,d start v1; 10 a,b stop v1; 12 a,b start v2; 22 c,d start v2"
   with_tool(() => {
