@@ -98,3 +98,37 @@ test "a failed trial is reversed, whatever release its host began on" {
   expect told.count(each => each.contains("to v9")) == 2
   expect not told.any(each => each.ends_with("to v2 reversed"))
 }
+
+test "a rollback under a trial reverses both, however each is made" {
+  // The trial's host is t, and a, b and c are on v2 beside it.
+  trial = each("60 t start v3", "10 t start v1; 30 t start v2; 60 t start v3")
+  var script = "0 a,b,c heartbeat v1; 30 a,b,c start v2; {trial}"
+  if each(false, true) {
+    script.add("; 100 d,e,f start v1; 119 a,b,c stop v2")
+  } else {
+    how = each(Swap.all)
+    spacing = each(0, 1, 5)
+    for position, host in ["a", "b", "c"] {
+      script.add("; {swap(how, 110 + position * spacing, host, "v2", "v1").0}")
+    }
+  }
+
+  // The trial's host follows the first of the others, or just stops. It may be down as they begin.
+  at = each(111, 112, 120, 121, 200)
+  ending = each(
+    Swap.all.map(how => swap(how, at, "t", "v3", "v1").0) + [
+      "{at} t stop v3",
+      "99 t stop v3; 112 t start v1",
+      "99 t stop v3; 112 t start v3; {at + 1} t start v1",
+    ]
+  )
+
+  expect story("{script}; {ending}; 300 z start v1")
+    == ["v1 to v2 reversed", "v2+v1 to v3 reversed"]
+}
+
+test "a canary is reversed when the pool beside it is withdrawn" {
+  script = "0 a,b,c heartbeat v1; 30 d,e,f start v2; 60 t start v3; 100 d stop v2; "
+    + "{each(100, 110, 130)} e,f stop v2; {each(100, 105, 200)} t stop v3"
+  expect story(script) == ["v1 to v2 reversed", "v2+v1 to v3 reversed"]
+}
