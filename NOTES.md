@@ -31,6 +31,7 @@
   - Hosts on a release that the fleet had before are a pool only if they match the old ones in number, or take the lead as README.md describes.
 - A new host on a release that the fleet hasn't had within `--window` begins a rollout against the commonest release, as a canary or a blue-green pool does. Added hosts count until they match the old ones, or the rollout is rolling. It's rolling once it has replaced a host, unless most of the hosts that got its release within `--window` of that one replaced nobody. README.md has the rule for a release that was replaced. There, a pool goes back just one release if the rollout of the commonest release, when its first host joins, replaced the pool's. If it takes over, it reverses that rollout even if a later one had begun, so long as that one takes no step forward after the pool comes. While hosts are left on the new release, running or silent, the rollout is partly reversed, if the old side still has more running hosts at the log's end or when another rollout takes over.
 - A rollout that begins by replacing a host's release can replace others too, by their running hosts just before the instant in which the swap began. After the host's release it lists any which that release's last rollout replaced, if it had more than the host's release. Then it lists any other that had the most, alone or tied, in the order in which they came into the fleet.
+- When hosts go back on a rollout, any rollout that's still going on against its release also replaces the release that they go back to. That happens at each step back, and at the first host of a pool that goes back one release. A withdrawn host goes back to each replaced release that has live hosts. A rollout is still going on, even if another has begun since, unless its own release has no host, the replaced one has left the fleet since its last step, or a later rollout has brought back either side's release. A host in a restart or a swap of up to `--window` counts here.
 - A host that leaves is withdrawn, which is a step back, only if its rollout isn't rolling and the old hosts are at least as many as that release has, and as any later rollout's has. That goes both for live hosts and for those that are reporting.
 - Trying a release again, after it has been gone for longer than `--window`, is a new rollout. So is replacing a host's release with one from further back than its rollout replaced, even if other hosts still run that one.
 - Completion is judged on the whole rest of the log, so a host that comes back on the old release takes it away. But once a later rollout brings back either side's release, what that release does is the later rollout's story. A host that reports another of the replaced releases still counts: it leaves a complete or unconfirmed rollout superseded, and can be its straggler.

@@ -133,7 +133,7 @@ test "going back from a second trial leaves the rollout before the trials as it 
 
 test "a pool that goes back one release reverses its rollout, though the next had been tried" {
   script = "10 a,b,c start v2; 50 a start v3; 100 d,e,f start v1; 160 a stop v3; 160 b,c stop v2"
-  expect outcomes_of(script) == ["reversed 160", "abandoned 160"]
+  expect outcomes_of(script) == ["reversed 160", "reversed 160"]
   expect stragglers_of(script).is_empty()
 }
 

@@ -72,11 +72,11 @@ type Swap = in_place | stop_first | new_host_first
 
 // The lines for a swap that begins at `minutes`, and the host that then has the new release.
 fn swap(how: Swap, minutes: Int, host: Str, from: Str, to: Str) -> (Text, Text) {
+  later = "{12 + minutes / 60}:{(minutes % 60).zero_pad(2)}:10"
   match how {
     :in_place => ("{minutes} {host} start {to}", host)
-    :stop_first => ("{minutes} {host} stop {from}; {minutes + 1} {host} start {to}", host)
-    :new_host_first =>
-      ("{minutes} {host}-new start {to}; {minutes + 1} {host} stop {from}", "{host}-new")
+    :stop_first => ("{minutes} {host} stop {from}; {later} {host} start {to}", host)
+    :new_host_first => ("{minutes} {host}-new start {to}; {later} {host} stop {from}", "{host}-new")
   }
 }
 
@@ -104,7 +104,7 @@ test "a rollback under a trial reverses both, however each is made" {
   trial = each("60 t start v3", "10 t start v1; 30 t start v2; 60 t start v3")
   var script = "0 a,b,c heartbeat v1; 30 a,b,c start v2; {trial}"
   if each(false, true) {
-    script.add("; 100 d,e,f start v1; 119 a,b,c stop v2")
+    script.add("; {each(90, 105)} d,e,f start v1; 110 a,b,c stop v2")
   } else {
     how = each(Swap.all)
     spacing = each(0, 1, 5)
@@ -131,4 +131,16 @@ test "a canary is reversed when the pool beside it is withdrawn" {
   script = "0 a,b,c heartbeat v1; 30 d,e,f start v2; 60 t start v3; 100 d stop v2; "
     + "{each(100, 110, 130)} e,f stop v2; {each(100, 105, 200)} t stop v3"
   expect story(script) == ["v1 to v2 reversed", "v2+v1 to v3 reversed"]
+}
+
+// With new hosts, it does if the first start is paired with the trial's stop.
+test "a rollback that begins with the trial's host is a rollout of its own" {
+  back = each(
+    "110 t start v1; 111 a,b start v1",
+    "110 x start v1; 111 a stop v2; 111 y,z start v1; 112 t stop v3; 112 b stop v2",
+    "100 x,y start v1; 111 t stop v3; 119 a,b stop v2",
+  )
+
+  expect story("0 a,b,t heartbeat v1; 30 a,b,t start v2; 60 t start v3; {back}")
+    == ["v1 to v2 complete", "v2 to v3 superseded", "v3+v2 to v1 complete"]
 }

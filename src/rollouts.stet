@@ -1,5 +1,6 @@
 // Groups moves into rollouts. A rollout is one attempt to bring a release into the fleet.
 import ./census { Census, just_before }
+import ./gaps { Gaps }
 import ./history { Change }
 import ./influx { Influx }
 import ./leads { Arrival }
@@ -58,6 +59,7 @@ type Grouping {
   winners: Set<Arrival>,  // Those that went on to lead the fleet, until their first host joins.
   influx: Influx,
   tenures: Tenures,
+  gaps: Gaps,
   rollouts: List<Rollout> = [],
   latest: Map<Release, Int> = Map(),           // The position of the last rollout of each release.
   replacers: Map<Release, List<Int>> = Map(),  // For each replaced release, who it would close.
@@ -74,6 +76,7 @@ fn Grouping.new(changes: [Change], moves: [Move], census: Census, window: Durati
     winners: leads.winning_arrivals(changes, census, window),
     influx: Influx.of(moves),
     tenures: census.tenures(window),
+    gaps: Gaps.of(moves, window),
   }
 }
 
@@ -145,15 +148,25 @@ fn Grouping.add(edit self, census: Census, move: Move) {
   match move.kind {
     :restart(_) => {}
     :join(release) => @add_join(census, move, release)
-    :leave(release) => if not move.is_turnover and @open(release) is some(position) {
-      if @stands_beside(census, position, move.at) { @rollouts[position].record(move, :withdrawn) }
-    }
+    :leave(release) => @add_leave(census, move, release)
     :replace(from, to) => @add_replacement(census, move, from, to)
   }
 }
 
+fn Grouping.add_leave(edit self, census: Census, move: Move, release: Release) {
+  position = @open(release) else return
+  if move.is_turnover or not @stands_beside(census, position, move.at) { return }
+  @rollouts[position].record(move, :withdrawn)
+  for to in @rollouts[position].replaces.filter(each => census.count([each], move.at).held() > 0) {
+    @note_going_back(census, move, release, to)
+  }
+}
+
 fn Grouping.add_replacement(edit self, census: Census, move: Move, from: Release, to: Release) {
-  if @undone_by(from, to) is some(undone) { return @rollouts[undone].record(move, :reverted) }
+  if @undone_by(from, to) is some(undone) {
+    @rollouts[undone].record(move, :reverted)
+    return @note_going_back(census, move, from, to)
+  }
 
   var continued = @under_way(census, to, move.at)
   if continued is some(ongoing) and @comes_after(from, ongoing) { continued = none }
@@ -204,7 +217,7 @@ fn Grouping.add_join(edit self, census: Census, move: Move, release: Release) {
   if incumbent == release { return }
   if @undone_by(from: incumbent, to: release) is some(undone) {
     @rollouts[undone].undoing_pool_at = move.at
-    return
+    return @note_going_back(census, move, incumbent, release)
   }
 
   position = @begin(release, move, :added)
@@ -301,6 +314,31 @@ fn Grouping.note_replaced(edit self, position: Int, release: Release) {
   if @rollouts[position].replaces.has(release) { return }
   @rollouts[position].replaces.push(release)
   @replacers.get_or_insert(release, []).push(position)
+}
+
+// When hosts go back from one release to another, a rollout that's still going on against the first
+// is up against the second too. Otherwise it would look finished once they had all gone.
+fn Grouping.note_going_back(edit self, census: Census, move: Move, from: Release, to: Release) {
+  if not @replacers.has(from) { return }
+  for at in [just_before(move.began), move.at] {
+    for position in @going_on_against(census, from, at) {
+      if @rollouts[position].release != to { @note_replaced(position, to) }
+    }
+  }
+}
+
+// The positions of the rollouts that replace the release, and haven't ended by `at`. One has if its
+// own release has no hosts, or if this one has left the fleet since its last step.
+fn Grouping.going_on_against(self, census: Census, release: Release, at: Moment) -> List<Int> {
+  present = @tenures.around(at)
+  replaced = present.first_where(tenure => tenure.release == release) else return []
+  present.filter_map(tenure => @open(tenure.release)).filter(position => {
+    rollout = @rollouts[position]
+    rollout.replaces.has(release)
+      and replaced.from <= rollout.last_step().at
+      and (census.count([rollout.release], at).held() > 0
+        or not @gaps.around(rollout.release, at).is_empty())
+  })
 }
 
 // Returns the rollouts in the order in which they began.

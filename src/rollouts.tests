@@ -54,6 +54,25 @@ test "it does so even after a later rollout has brought the fleet's release back
     == "v2+v1 to v4: 60 replaced, 70 reverted"
 }
 
+// Hosts a, b and c have gone from v1 to v2. Returns what the next rollout replaced.
+fn replaced_after_v2(script: Str) -> Text { from_v1("10 a,b,c start v2; {script}")[1].cut(' ').0 }
+
+test "a rollout that had ended isn't set against the release that hosts go back to" {
+  ended = each("70 a start v2", "70 a stop v3", "70 a start v4", "55 a stop v3; 72 a start v3")
+  expect replaced_after_v2("50 a start v3; {ended}; 71 b start v1") == "v2"
+  expect replaced_after_v2("50 a,b,c start v3; 66 d start v2; 70 d start v1") == "v2"
+}
+
+test "one that's still going on is, though its host is down or goes back in the same instant" {
+  trial = each("", "60 a stop v3; 72 a start v3;", "60 a stop v3; 72 a start v2;", "71 a stop v3;")
+  expect replaced_after_v2("50 a start v3; {trial} 71 b start v1") == "v2+v1"
+  expect replaced_after_v2("71 a start v3; 71 b start v1") == "v2+v1"
+}
+
+test "a stale host isn't hosts going back" {
+  expect replaced_after_v2("50 a start v3; 70 d start v1") == "v2"
+}
+
 test "going back two releases is a rollout of its own" {
   expect rollouts_of("0 a start v1; 10 a start v2; 20 a start v3; 30 a start v1")
     == ["v1 to v2: 10 replaced", "v2 to v3: 20 replaced", "v3 to v1: 30 replaced"]
