@@ -566,6 +566,21 @@ test "a trial is reversed when the release under it is rolled back" with scenari
   })
 }
 
+test "a trial is abandoned if the fleet shuts down, though its host is the last to go"
+    with scenarios {
+  script = "09:00 a,b,c,d heartbeat v1; 10:00 a start v2; 18:00 b,c,d stop v1; 18:01 a stop v2"
+  with_tool(() => {
+    expect lines_of("rollouts --silence 1d", script) == [
+      "2027-01-05T09:00:00Z to 2027-01-05T18:01:00Z: 9 messages from 4 hosts",
+      "Outside rollouts: 0 restarts, 0 hosts joined, 4 hosts left",
+      "",
+      "Rollout 1: v1 -> v2, abandoned since 2027-01-05T18:01:00Z",
+      "  wave 1  2027-01-05T10:00:00Z  0s  1 replaced (trial)  1 of 4 on v2",
+      "  Old and new ran together for 8h0m0s",
+    ]
+  })
+}
+
 test "each option changes how a rollout is read" with scenarios {
   script = "0 a,b,c,d start v1; 10 a,b stop v1; 12 a,b start v2; 22 c,d start v2"
   with_tool(() => {
