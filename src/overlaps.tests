@@ -1,6 +1,7 @@
 // Plays deploys that overlap or are interrupted, and checks that each is told as it really went.
 import ./analysis
 import ./limits { Limits }
+import ./outcomes { Verdict }
 import ./samples { journal_of }
 
 // Each rollout's releases and outcome.
@@ -143,4 +144,27 @@ test "a rollback that begins with the trial's host is a rollout of its own" {
 
   expect story("0 a,b,t heartbeat v1; 30 a,b,t start v2; 60 t start v3; {back}")
     == ["v1 to v2 complete", "v2 to v3 superseded", "v3+v2 to v1 complete"]
+}
+
+// A host's last message comes this many minutes into a shutdown.
+type Delay = Int where 0 <= it <= 15
+
+test "an unfinished rollout is abandoned by a shutdown, in whatever order the hosts go" (
+  delays: [Delay; 4],
+) {
+  updated = each(1, 2, 3)
+  crashes = each(false, true)
+  var script = "0 h0,h1,h2,h3 heartbeat v1; 999 h0 stop v0", gone = 0
+  for host, delay in delays {
+    if host < updated { script.add("; 30 h{host} start v2") }
+    release = if host < updated { "v2" } else { "v1" }
+    script.add("; {90 + delay} h{host} {if crashes { "heartbeat" } else { "stop" }} {release}")
+    if host < updated {
+      gone = max(gone, 90 + delay + if crashes { 200 } else { 0 })
+    }
+  }
+
+  limits = Limits { silence: each(100m, 199m), dead_after: 200m }
+  verdicts = analysis.analyze(journal_of(script), limits).accounts.map(account => account.verdict)
+  expect verdicts == [Verdict { outcome: :abandoned, since: samples.minute(gone) }]
 }
