@@ -8,6 +8,7 @@ import ./messages { Host, Journal, Release }
 import ./moves { Move }
 import ./outcomes { Evidence, Verdict }
 import ./rollouts { Rollout }
+import ./shutdowns { Shutdowns }
 import ./stragglers { Straggler }
 import ./takeovers { Takeovers }
 import ./waves { Wave }
@@ -114,7 +115,8 @@ pub fn analyze(journal: Journal, limits: Limits, to: Moment? = none) -> Analysis
     nobody_if_none_held(census, changes, [rollout.release], rollout.release, host, at)
   }
 
-  accounts = accounts_for(all, census, end, limits, proof_only(changes))
+  shutdowns = Shutdowns.of(changes, moves)
+  accounts = accounts_for(all, census, shutdowns, end, limits, proof_only(changes))
   deaths = limits.dead_after.map(_ => Deaths.of(changes))
   ignored_stops = whole.ignored_stops.count(at => at <= end)
   Analysis { end, accounts, routine: Routine.of(moves, all), ignored_stops, deaths }
@@ -125,6 +127,7 @@ pub fn analyze(journal: Journal, limits: Limits, to: Moment? = none) -> Analysis
 fn accounts_for(
   all: [Rollout],
   census: Census,
+  shutdowns: Shutdowns,
   log_end: Moment,
   limits: Limits,
   changes: ProofOnly<List<Change>>,
@@ -149,7 +152,7 @@ fn accounts_for(
         and account.is_true_to(changes, log_end)
     }
 
-    account = Account.of(all[position], census, takeovers, log_end, limits, changes)
+    account = Account.of(all[position], census, shutdowns, takeovers, log_end, limits, changes)
     if account.verdict.outcome != :reversed { takeovers.add(all[position]) }
     accounts[position] = account
   }
@@ -177,6 +180,7 @@ spec fn Account.is_true_to(self, changes: [Change], log_end: Moment) -> Bool {
 fn Account.of(
   rollout: Rollout,
   census: Census,
+  shutdowns: Shutdowns,
   takeovers: Takeovers,
   log_end: Moment,
   limits: Limits,
@@ -204,10 +208,14 @@ fn Account.of(
   evidence = pool_reversal(rollout, by_steps, takeovers, limits) else by_steps
   var verdict = outcomes.judge(evidence, limits)
 
-  // The course ends when the rollout is closed, but a later host can still take completion away.
-  looks_finished = verdict.outcome is :complete | :unconfirmed
-  if looks_finished and stragglers.has_latecomer(rollout, census, log_end) {
-    verdict = evidence.superseded() else panic("closing a rollout is a takeover")
+  if verdict.outcome is :complete | :unconfirmed {
+    if shutdowns.cut_short(rollout, census, log_end, limits.window) is some(since) {
+      verdict = Verdict { outcome: :abandoned, since }
+    } else if stragglers.has_latecomer(rollout, census, log_end) {
+      // The course ends when the rollout is closed, but a later host can still take completion
+      // away.
+      verdict = evidence.superseded() else panic("closing a rollout is a takeover")
+    }
   }
 
   stragglers = stragglers.find(rollout, verdict.outcome, evidence, census)

@@ -176,6 +176,27 @@ test "shutting the fleet down isn't a reversal" {
   expect outcomes_of("10 a start v2; 60 a stop v2; 61 b,c stop v1") == ["abandoned 60"]
 }
 
+test "a rollout had finished if its release outlives the last old host by more than the window" {
+  script = "10 a start v2; 60 b,c stop v1"
+  expect outcomes_of("{script}; 75 a stop v2") == ["abandoned 75"]
+  expect outcomes_of("{script}; 76 a stop v2") == ["complete 60"]
+  expect outcomes_of("{script}; 61 a stop v2; 900 a start v2") == ["complete 60"]
+}
+
+test "or if that host was replaced, however soon the fleet shuts down" {
+  last = each("60 c start v2", "59 c stop v1; 60 c start v2")
+  expect outcomes_of("10 a start v2; 58 b stop v1; {last}; 61 a,c stop v2") == ["complete 60"]
+  expect outcomes_of("10 a,b start v2; 59 d start v2; 60 c stop v1; 61 a,b,d stop v2")
+    == ["complete 60"]
+}
+
+test "or if the fleet keeps a live host through the window" {
+  script = "0 x heartbeat v0; 10 a start v2; 60 b,c stop v1; 61 a stop v2"
+  expect outcomes_of(script) == ["complete 60"]
+  expect outcomes_of("{script}; 75 x stop v0") == ["abandoned 61"]
+  expect outcomes_of("{script}; 76 x stop v0") == ["complete 60"]
+}
+
 // The first rollout's stragglers.
 fn stragglers_of(script: Str, silence: Duration = 24h) -> List<Text> {
   journal = journal_of("0 a,b,c start v1; {script}")

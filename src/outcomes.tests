@@ -36,14 +36,27 @@ fn had_old_hosts(journal: Journal, account: Account, at: Moment) -> Bool {
   )
 }
 
-test "a rollout is only abandoned if it was unfinished when its last host went" (
+// Whether an old host had stopped by `at`, and then the fleet was empty within the window of that.
+fn went_in_shutdown(journal: Journal, account: Account, at: Moment) -> Bool {
+  journal.messages.any(stop => {
+    stop.kind == :stop
+      and account.rollout.replaces.has(stop.release)
+      and stop.at <= at
+      and journal.messages.any(said => {
+        at <= said.at <= stop.at + 15m and plain_log.live_at(journal, said.at).is_empty()
+      })
+  })
+}
+
+test "a rollout is only abandoned if it was unfinished when its last host, or the fleet, went" (
   lines: List<samples.Line>,
 ) {
   (script, at) = shut_down(each(samples.openings))
   journal = journal_of(samples.continued("{script}; {at + each(0, 20)} x start v5", lines))
   for account in analysis.analyze(journal, Limits { silence: each(5m, 24h) }).accounts {
     if account.verdict.outcome != :abandoned { continue }
-    expect had_old_hosts(journal, account, account.verdict.since)
+    since = account.verdict.since
+    expect had_old_hosts(journal, account, since) or went_in_shutdown(journal, account, since)
   }
 }
 
