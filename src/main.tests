@@ -581,6 +581,30 @@ test "a trial is abandoned if the fleet shuts down, though its host is the last 
   })
 }
 
+test "a trial that's reverted is reversed, though the next rollout's first swap had begun"
+    with scenarios {
+  script = "09:00 a,b,c heartbeat v1; 10:00 a start v2; 10:55 b stop v1; 11:00 a start v1; "
+    + "11:05 b start v3; 12:00 a,c start v3"
+  with_tool(() => {
+    expect lines_of("rollouts --silence 1d", script) == [
+      "2027-01-05T09:00:00Z to 2027-01-05T12:00:00Z: 9 messages from 3 hosts",
+      "Outside rollouts: 0 restarts, 0 hosts joined, 0 hosts left",
+      "",
+      "Rollout 1: v1 -> v2, reversed since 2027-01-05T11:00:00Z",
+      "  wave 1  2027-01-05T10:00:00Z      0s  1 replaced (trial)  1 of 3 on v2",
+      "  pause   2027-01-05T10:00:00Z  1h0m0s",
+      "  wave 2  2027-01-05T11:00:00Z      0s  1 reverted          0 of 2 on v2",
+      "  Old and new ran together for 1h0m0s",
+      "",
+      "Rollout 2: v1 -> v3, complete since 2027-01-05T12:00:00Z",
+      "  wave 1  2027-01-05T10:55:00Z  10m0s  1 replaced (trial)  1 of 3 on v3",
+      "  pause   2027-01-05T11:05:00Z  55m0s",
+      "  wave 2  2027-01-05T12:00:00Z     0s  2 replaced          3 of 3 on v3",
+      "  Old and new ran together for 55m0s",
+    ]
+  })
+}
+
 test "each option changes how a rollout is read" with scenarios {
   script = "0 a,b,c,d start v1; 10 a,b stop v1; 12 a,b start v2; 22 c,d start v2"
   with_tool(() => {
