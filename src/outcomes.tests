@@ -203,3 +203,32 @@ test "a rollout had finished just when its old release is back, whatever the old
   on_v1 = lines.first_items(10).map(line => samples.Line { ..line, release: :v1 })
   expect_true_ending(samples.continued(opening, on_v1))
 }
+
+test "a rollout is reversed if its last step goes back, and no host ever has its release again" (
+  lines: List<samples.Line>,
+) {
+  // In each, another rollout begins while the last host goes back.
+  overtaken: List<Text> = [
+    "0 a,b,c start v1; 10 a start v2; 55 b stop v1; 60 a start v1; 65 b start v4",
+    "0 a,b,c start v1; 10 a start v2; 60 d start v1; 61 b start v4; 62 a stop v2",
+    "0 a,b,c start v1; 10 a,b start v2; 60 d start v1; 61 b start v1; 65 c start v4; 70 a stop v2",
+    "0 a,b start v1; 0 c heartbeat v0; 10 a,b start v2; 60 a,b,c start v1",
+    "0 a,b,c start v1; 30 d start v2; 55 b stop v1; 60 d stop v2; 65 b start v4",
+  ]
+
+  script = samples.continued(each(samples.openings + overtaken), lines.first_items(8))
+  limits = each(samples.timeouts)
+  journal = plain_log.as_if_stopped(script, limits.dead_after)
+  for account in analysis.analyze(journal_of(script), limits).accounts {
+    Account { rollout, verdict, .. } = account
+    if rollout.last_step().action.is_forward { continue }
+    stays = plain_log.stays(journal, limits.silence, rollout.release)
+    is_emptied = rollout.steps.any(step => {
+      not step.action.is_forward and stays.all(stay => stay.is_over_by(step.ended))
+    })
+
+    if is_emptied {
+      expect verdict.outcome == :reversed and account.stragglers.is_empty()
+    }
+  }
+}
