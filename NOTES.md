@@ -36,7 +36,8 @@
 - Trying a release again, after it has been gone for longer than `--window`, is a new rollout. So is replacing a host's release with one from further back than its rollout replaced, even if other hosts still run that one.
 - Completion is judged on the whole rest of the log, so a host that comes back on the old release takes it away. But once a later rollout brings back either side's release, what that release does is the later rollout's story. A host that reports another of the replaced releases still counts: it leaves a complete or unconfirmed rollout superseded, and can be its straggler.
 - Once a later rollout brings back either side's release, the time together only goes on until a side first has no live host.
-- Once the new release is gone, the rollout is reversed if an old one has hosts at any time before another rollout takes over. If it was unfinished, that has to be at least `--window` later, and otherwise it's abandoned.
+- A rollout whose last step goes back, and leaves its release no live host until that's rolled out again or the log ends, is reversed, whatever else had begun.
+- Otherwise, once the new release is gone, the rollout is reversed if an old one has hosts at any time before another rollout takes over. If it was unfinished, that has to be at least `--window` later, or else it's abandoned.
 - A rollout that would be complete or unconfirmed is abandoned if its last old host stops or is presumed dead, unreplaced, and within `--window` of that its own release goes for good and the fleet is left with no live host, however briefly. It's dated from its release's going, which may come first. If the last old hosts go in one instant, it's enough that one was unreplaced.
 - A reversed rollout supersedes nothing, whether its hosts went back or just stopped, unless it brought back one of the other's releases.
 - Steps go into waves in the order in which they began, which for a swap is the earlier of its stop and its start. A change of direction begins a wave, so a wave with a slow swap can overlap the next. A first wave that goes back is no trial.

@@ -201,6 +201,7 @@ fn Account.of(
     last_step: rollout.last_step(),
     quiet_from: waves.map(wave => wave.ended).max() else panic("a rollout has a wave"),
     takeover: takeovers.after(rollout, rollout.last_step().at),
+    undone_at: rollout.undone_at(census, log_end),
     is_only_trial: waves.size == 1 and waves[0].is_trial,
     log_end,
   }

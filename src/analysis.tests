@@ -82,6 +82,12 @@ test "a reversed rollout stays reversed when a later one succeeds" {
     == ["reversed 20", "complete 60"]
 }
 
+test "a last step back reverses a rollout that another overtook, unless a host comes back" {
+  script = "10 a start v2; 55 b stop v1; 60 a start v1; 65 b start v3"
+  expect outcomes_of("{script}; 200 a,b,c start v2")[0] == "reversed 60"
+  expect outcomes_of("{script}; 70 d start v2")[0] == "partly_reversed 60"
+}
+
 test "a crashed host doesn't turn a rollback into a success" {
   expect outcomes_of("1 a,b start v2; 2 a start v1; 60 a,c stop v1", 5m) == ["partly_reversed 2"]
 }

@@ -25,6 +25,7 @@ pub data Evidence {
   quiet_from: Moment,       // When every step was over. A slow swap can outlast the last step.
   takeover: Moment?,        // When another rollout took over, after the last step.
   pool_at: Moment? = none,  // When a pool came up on a replaced release, and went on to lead.
+  undone_at: Moment?,       // When a last step back left the new release no live host, for good.
   is_only_trial: Bool,
   log_end: Moment,
 }
@@ -35,12 +36,15 @@ pub spec fn Evidence.is_within_log(self) -> Bool {
     and @quiet_from <= @log_end
     and (@takeover else @log_end) <= @log_end
     and (@pool_at else @log_end) <= @log_end
+    and (@undone_at else @log_end) <= @log_end
 }
 
 pub fn judge(evidence: Evidence, limits: Limits) -> Verdict {
   // A rollout isn't complete while any host reports a replaced release, or is silent on one.
   claim if result.outcome == :complete { course.is_clear_by(evidence.phases, result.since) }
   claim if evidence.is_within_log() { result.since <= evidence.log_end }
+
+  if evidence.undone_at is some(since) { return Verdict { outcome: :reversed, since } }
 
   Evidence { phases, last_step, .. } = evidence
   went_back = not last_step.action.is_forward

@@ -27,6 +27,7 @@ pub data Rollout {
   // is that rollout's story.
   closed_at: Moment? = none,
   brought_back: Map<Release, Moment> = Map(),  // When that first happened to each replaced release.
+  retried_at: Moment? = none,                  // When the next rollout of its own release began.
   // When a pool last came up on a replaced release, and went on to lead the fleet. That's no step.
   undoing_pool_at: Moment? = none,
 }
@@ -42,6 +43,18 @@ pub fn Rollout.last_moment(self, log_end: Moment) -> Moment {
 // The last moment before a later rollout brought back this replaced release.
 pub fn Rollout.last_moment_of(self, release: Release, log_end: Moment) -> Moment {
   if @brought_back.get(release) is some(at) { just_before(at) } else { log_end }
+}
+
+// When its release went, if its last step went back and left that no live host, for good. Another
+// rollout may have begun by then, so this looks past any closing.
+pub fn Rollout.undone_at(self, census: Census, log_end: Moment) -> Moment? {
+  claim if @ends_by(log_end) and result is some(at) { at <= log_end }
+
+  if @last_step().action.is_forward { return none }
+  back = try @steps.filter(step => not step.action.is_forward).max_by(step => step.ended)
+  last = if @retried_at is some(at) { just_before(at) } else { log_end }
+  gone = try census.gone_since(@release, min(back.ended, last))
+  if census.has_come_up(@release, gone + 1us, last) { none } else { gone }
 }
 
 pub spec fn Rollout.ends_by(self, end: Moment) -> Bool {
@@ -292,7 +305,11 @@ fn Grouping.begin(edit self, release: Release, move: Move, action: Action) -> In
   rollout.record(move, action)
   @rollouts.push(rollout)
 
-  if @open(release) is some(attempt) { @close(attempt, move.at) }
+  if @latest.get(release) is some(attempt) {
+    @rollouts[attempt].retried_at = move.at
+    @close(attempt, move.at)
+  }
+
   for replacer in replacers {
     invariant @rollouts[position].release == release
       and @rollouts[position].steps.first()?.at == move.at
