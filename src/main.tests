@@ -605,6 +605,34 @@ test "a trial that's reverted is reversed, though the next rollout's first swap 
   })
 }
 
+test "a trial is superseded by the rollout that replaced its host, though that was reversed"
+    with scenarios {
+  script = "09:00 a,b,c,d,e heartbeat v1; 10:00 a,b start v2; 11:00 c start v3; "
+    + "12:00 c,a,b,d,e start v4; 13:00 a,b,c,d,e start v2"
+  with_tool(() => {
+    expect lines_of("rollouts --silence 1d", script) == [
+      "2027-01-05T09:00:00Z to 2027-01-05T13:00:00Z: 18 messages from 5 hosts",
+      "Outside rollouts: 0 restarts, 0 hosts joined, 0 hosts left",
+      "",
+      "Rollout 1: v1 -> v2, superseded since 2027-01-05T11:00:00Z",
+      "  wave 1  2027-01-05T10:00:00Z  0s  2 replaced  2 of 5 on v2",
+      "  Old and new ran together for 2h0m0s",
+      "  Straggler: c stayed on v1 until 2027-01-05T11:00:00Z",
+      "  Straggler: d stayed on v1 until 2027-01-05T12:00:00Z",
+      "  Straggler: e stayed on v1 until 2027-01-05T12:00:00Z",
+      "",
+      "Rollout 2: v1 -> v3, superseded since 2027-01-05T12:00:00Z",
+      "  wave 1  2027-01-05T11:00:00Z  0s  1 replaced (trial)  1 of 3 on v3",
+      "  Old and new ran together for 1h0m0s",
+      "",
+      "Rollout 3: v3, v1, v2 -> v4, reversed since 2027-01-05T13:00:00Z",
+      "  wave 1  2027-01-05T12:00:00Z  0s  5 replaced  5 of 5 on v4",
+      "  wave 2  2027-01-05T13:00:00Z  0s  5 reverted  0 of 5 on v4",
+      "  Old and new ran together for 0s",
+    ]
+  })
+}
+
 test "each option changes how a rollout is read" with scenarios {
   script = "0 a,b,c,d start v1; 10 a,b stop v1; 12 a,b start v2; 22 c,d start v2"
   with_tool(() => {
