@@ -60,6 +60,27 @@ test "a rollout is only abandoned if it was unfinished when its last host, or th
   }
 }
 
+test "a rollout isn't abandoned if its last host went on to a release that it didn't replace" (
+  lines: List<samples.Line>,
+) {
+  swept: List<Text> = [
+    "0 a,b,c start v1; 10 a start v4; 30 a,b,c start v2; 50 a,b,c start v1",
+    "0 a,b,c start v1; 10 a start v4; 30 b,c stop v1; 31 a start v2; 32 a stop v2",
+  ]
+
+  journal = journal_of(samples.continued(each(samples.openings + swept), lines))
+  for account in analysis.analyze(journal, Limits { silence: each(5m, 24h) }).accounts {
+    Account { rollout, verdict, .. } = account
+    if verdict.outcome != :abandoned { continue }
+    for position, said in journal.messages {
+      if said.at != verdict.since or said.kind == :stop { continue }
+      last = plain_log.last_words(journal.messages[..position]).get(said.host) else continue
+      if last.kind == :stop or last.release != rollout.release { continue }
+      expect said.release == rollout.release or rollout.replaces.has(said.release)
+    }
+  }
+}
+
 // Each is a way for trials of later releases to go, while v2 has yet to reach c.
 const trials: List<Text> = [
   "30 a start v4",

@@ -168,3 +168,27 @@ test "an unfinished rollout is abandoned by a shutdown, in whatever order the ho
   verdicts = analysis.analyze(journal_of(script), limits).accounts.map(account => account.verdict)
   expect verdicts == [Verdict { outcome: :abandoned, since: samples.minute(gone) }]
 }
+
+test "a trial that the next rollout sweeps away is superseded, whatever becomes of that one" {
+  how = each(Swap.all)
+  spacing = each(0, 1, 5)
+  var script = "0 a,b,c,d,e heartbeat v1; 20 a,b start v2; 60 c start v3", back = ""
+  for position, (host, release) in [
+    ("d", "v1"),
+    ("a", "v2"),
+    ("c", "v3"),
+    ("e", "v1"),
+    ("b", "v2"),
+  ] {
+    (lines, successor) = swap(how, 120 + position * spacing, host, release, "v4")
+    script.add("; {lines}")
+    back.add("; 200 {successor} start v2")
+  }
+
+  [kept, reversed] = ["", back].map(ending => {
+    analysis.analyze(journal_of(script + ending), Limits { silence: 24h }).accounts[1].verdict
+  }) else panic("two logs were read")
+
+  expect kept == Verdict { outcome: :superseded, since: samples.minute(120) }
+  expect reversed == kept
+}
