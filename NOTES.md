@@ -39,7 +39,7 @@
 - A rollout whose last step goes back, and leaves its release no live host until that's rolled out again or the log ends, is reversed, whatever else had begun.
 - Otherwise, once the new release is gone, the rollout is reversed if an old one has hosts at any time before another rollout takes over. If it was unfinished, that has to be at least `--window` later, or else it's abandoned.
 - A rollout that would be complete or unconfirmed is abandoned if its last old host stops or is presumed dead, unreplaced, and within `--window` of that its own release goes for good and the fleet is left with no live host, however briefly. It's dated from its release's going, which may come first. If the last old hosts go in one instant, it's enough that one was unreplaced.
-- A reversed rollout supersedes nothing, whether its hosts went back or just stopped, unless it brought back one of the other's releases.
+- A reversed rollout supersedes nothing, whether its hosts went back or just stopped, unless it brought back one of the other's releases, or replaced the last host of one that would otherwise be abandoned. That one is superseded, from when the takeover began, and it's enough that one of the hosts that went in its last instant was replaced.
 - Steps go into waves in the order in which they began, which for a swap is the earlier of its stop and its start. A change of direction begins a wave, so a wave with a slow swap can overlap the next. A first wave that goes back is no trial.
 - A pause overlaps no wave. In JSON it's on the wave that was the last to end before it.
 - A lull between waves is no pause if, during it, the replaced releases had no live host for longer than `--window` at a stretch. That's what rule 7 means by finished, there and after the last wave. Nor is it one if either side has no live host at the moment that it reaches `--pause`.

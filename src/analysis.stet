@@ -10,7 +10,7 @@ import ./outcomes { Evidence, Verdict }
 import ./rollouts { Rollout }
 import ./shutdowns { Shutdowns }
 import ./stragglers { Straggler }
-import ./takeovers { Takeovers }
+import ./takeovers { Takeovers, by_last_host }
 import ./waves { Wave }
 
 pub data Account {
@@ -122,8 +122,8 @@ pub fn analyze(journal: Journal, limits: Limits, to: Moment? = none) -> Analysis
   Analysis { end, accounts, routine: Routine.of(moves, all), ignored_stops, deaths }
 }
 
-// A reversed rollout takes over from nothing, and only later steps can take over from a rollout. So
-// those that moved last are judged first.
+// A reversed rollout takes over from nothing but one whose last host it replaced, and only later
+// steps can take over from a rollout. So those that moved last are judged first.
 fn accounts_for(
   all: [Rollout],
   census: Census,
@@ -152,7 +152,7 @@ fn accounts_for(
         and account.is_true_to(changes, log_end)
     }
 
-    account = Account.of(all[position], census, shutdowns, takeovers, log_end, limits, changes)
+    account = Account.of(all[position], all, census, shutdowns, takeovers, log_end, limits, changes)
     if account.verdict.outcome != :reversed { takeovers.add(all[position]) }
     accounts[position] = account
   }
@@ -179,6 +179,7 @@ spec fn Account.is_true_to(self, changes: [Change], log_end: Moment) -> Bool {
 
 fn Account.of(
   rollout: Rollout,
+  all: [Rollout],
   census: Census,
   shutdowns: Shutdowns,
   takeovers: Takeovers,
@@ -206,7 +207,7 @@ fn Account.of(
     log_end,
   }
 
-  evidence = pool_reversal(rollout, by_steps, takeovers, limits) else by_steps
+  var evidence = pool_reversal(rollout, by_steps, takeovers, limits) else by_steps
   var verdict = outcomes.judge(evidence, limits)
 
   if verdict.outcome is :complete | :unconfirmed {
@@ -217,6 +218,11 @@ fn Account.of(
       // away.
       verdict = evidence.superseded() else panic("closing a rollout is a takeover")
     }
+  }
+
+  if verdict.outcome == :abandoned and by_last_host(all, rollout, verdict.since) is some(at) {
+    evidence.takeover = min(evidence.takeover else at, at)
+    verdict = evidence.superseded() else panic("it has a takeover")
   }
 
   stragglers = stragglers.find(rollout, verdict.outcome, evidence, census)

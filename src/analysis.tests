@@ -182,6 +182,11 @@ test "shutting the fleet down isn't a reversal" {
   expect outcomes_of("10 a start v2; 60 a stop v2; 61 b,c stop v1") == ["abandoned 60"]
 }
 
+test "a rollout is abandoned if its last host stopped, though a failed one took another" {
+  script = "10 a,b start v2; 30 a start v3; 40 a stop v3; 90 c stop v1; 90 b stop v2"
+  expect outcomes_of(script) == ["abandoned 90", "reversed 40"]
+}
+
 test "a rollout had finished if its release outlives the last old host by more than the window" {
   script = "10 a start v2; 60 b,c stop v1"
   expect outcomes_of("{script}; 75 a stop v2") == ["abandoned 75"]

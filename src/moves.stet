@@ -31,6 +31,10 @@ pub spec fn Move.ends_by(self, end: Moment) -> Bool {
   @at <= end and @began <= end and @ended <= end
 }
 
+pub fn Move.old_host_went_at(self) -> Moment {
+  if @began < @at { @began } else { @ended }
+}
+
 fn Move.arrived_after(self, other: Move) -> Bool {
   @arrival is some(own) and other.arrival is some(theirs) and own > theirs
 }

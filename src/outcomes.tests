@@ -71,12 +71,13 @@ test "a rollout isn't abandoned if its last host went on to a release that it di
   journal = journal_of(samples.continued(each(samples.openings + swept), lines))
   for account in analysis.analyze(journal, Limits { silence: each(5m, 24h) }).accounts {
     Account { rollout, verdict, .. } = account
-    if verdict.outcome != :abandoned { continue }
+    gone = plain_log.gone_at(journal, rollout) else continue
     for position, said in journal.messages {
-      if said.at != verdict.since or said.kind == :stop { continue }
+      if said.at != gone or said.kind == :stop { continue }
       last = plain_log.last_words(journal.messages[..position]).get(said.host) else continue
       if last.kind == :stop or last.release != rollout.release { continue }
-      expect said.release == rollout.release or rollout.replaces.has(said.release)
+      if said.release == rollout.release or rollout.replaces.has(said.release) { continue }
+      expect verdict.outcome != :abandoned
     }
   }
 }
@@ -91,17 +92,21 @@ const trials: List<Text> = [
   "30 a,b start v4; 50 x start v2; 70 a,b stop v4",
 ]
 
-test "a rollout is only superseded by one that wasn't itself reversed" (lines: List<samples.Line>) {
+test "a rollout is only superseded by one that wasn't reversed, or that took its last host" (
+  lines: List<samples.Line>,
+) {
   script = "0 a,b,c,e start v1; 10 a,b,e start v2; {each(trials)}"
   journal = journal_of(samples.continued(script, lines.first_items(6)))
   accounts = analysis.analyze(journal, Limits { silence: each(5m, 24h) }).accounts
   for account in accounts {
     // Bringing back a release closes a rollout, however that turns out.
     if account.verdict.outcome != :superseded or account.rollout.closed_at is not none { continue }
-    expect accounts.any(other => {
-      other.verdict.outcome != :reversed
-        and other.rollout.last_step().at > account.rollout.last_step().at
-    })
+    rivals = accounts.map(other => other.rollout)
+    expect plain_log.last_hosts_takers(journal, rivals, account.rollout).size > 0
+      or accounts.any(other => {
+        other.verdict.outcome != :reversed
+          and other.rollout.last_step().at > account.rollout.last_step().at
+      })
   }
 }
 

@@ -2,6 +2,7 @@
 import ./census { Stay }
 import ./limits { Limits }
 import ./messages { Host, Journal, Message, Release }
+import ./rollouts { Rollout }
 import ./samples { journal_of, minutes_of }
 
 // Each host's last message, leaving out stops of a release that it isn't on.
@@ -108,4 +109,26 @@ pub fn stays(journal: Journal, silence: Duration, release: Release) -> List<Stay
   }
 
   stays
+}
+
+// When the rollout's release had gone for good, before it was closed.
+pub fn gone_at(journal: Journal, rollout: Rollout) -> Moment? {
+  last = rollout.last_moment(journal.last_at())
+  own = stays(journal, 24h, rollout.release).filter(stay => stay.from <= last)
+  if own.all(stay => stay.is_over_by(last)) {
+    own.filter_map(stay => stay.until).max()
+  } else {
+    none
+  }
+}
+
+// Those of the rollouts that replace this one's release, and swapped a host as its last one went.
+pub fn last_hosts_takers(journal: Journal, all: [Rollout], rollout: Rollout) -> List<Rollout> {
+  gone = gone_at(journal, rollout) else return []
+  all.filter(rival => {
+    rival.replaces.has(rollout.release)
+      and rival.steps.any(
+        step => step.action == :replaced and (step.began == gone or step.ended == gone)
+      )
+  })
 }

@@ -18,6 +18,9 @@ pub table Action | is_forward: Bool {
 // The times are those of the step's move.
 pub data Step { at: Moment, began: Moment, ended: Moment, action: Action }
 
+// A host went `at` this time, and the rollout at position `rival` replaced it.
+pub data Loss { at: Moment, rival: Int }
+
 pub data Rollout {
   release: Release,
   replaces: List<Release>,
@@ -30,6 +33,7 @@ pub data Rollout {
   retried_at: Moment? = none,                  // When the next rollout of its own release began.
   // When a pool last came up on a replaced release, and went on to lead the fleet. That's no step.
   undoing_pool_at: Moment? = none,
+  last_loss: Loss? = none,  // The last of its hosts that another rollout replaced.
 }
 
 pub fn Rollout.began(self) -> Moment { @steps[0].at }
@@ -189,6 +193,7 @@ fn Grouping.add_replacement(edit self, census: Census, move: Move, from: Release
   if continued is some(ongoing) { @rollouts[ongoing].record(move, :replaced) }
   position = continued else @begin(to, move, :replaced)
   @note_replaced(position, from)
+  @note_loss(from, Loss { at: move.old_host_went_at(), rival: position })
   if continued is none {
     before = just_before(move.began)
     for release in @yet_to_displace(census, from, before) + @most_running(census, before) {
@@ -331,6 +336,12 @@ fn Grouping.note_replaced(edit self, position: Int, release: Release) {
   if @rollouts[position].replaces.has(release) { return }
   @rollouts[position].replaces.push(release)
   @replacers.get_or_insert(release, []).push(position)
+}
+
+fn Grouping.note_loss(edit self, release: Release, loss: Loss) {
+  edit rollout = @rollouts[@latest.get(release) else return]
+  if rollout.closed_at is some(closed_at) and closed_at <= loss.at { return }
+  if not (rollout.last_loss is some(last) and last.at > loss.at) { rollout.last_loss = loss }
 }
 
 // When hosts go back from one release to another, a rollout that's still going on against the first

@@ -54,6 +54,18 @@ fn plain_takeover(all: [Account], rollout: Rollout, since: Moment) -> Moment? {
   times.min()
 }
 
+// When a rollout that took this one's last host first moved, if that's what its verdict tells.
+fn takeover_of_last_host(journal: Journal, all: [Account], account: Account) -> Moment? {
+  gone = try plain_log.gone_at(journal, account.rollout)
+  moved_at = account.rollout.last_step().at
+  plain_log.last_hosts_takers(journal, all.map(each => each.rollout), account.rollout)
+    .filter_map(rival => {
+      advances = rival.steps.filter(step => step.action.is_forward and step.at > moved_at)
+      (advances.map(step => step.began) + [gone]).min()
+    })
+    .first_where(at => max(at, moved_at) == account.verdict.since)
+}
+
 // The stays that make a host one of the rollout's stragglers.
 fn straggling(
   journal: Journal,
@@ -74,7 +86,12 @@ fn straggling(
     watched = rollout.replaces.map(each => (each, rollout.last_moment_of(each, journal.last_at())))
   }
 
-  takeover = plain_takeover(all, rollout, moved_at)
+  var takeover = plain_takeover(all, rollout, moved_at)
+  is_explained = takeover is some(at) and at <= account.verdict.since
+  if account.verdict.outcome == :superseded and not is_explained {
+    takeover = takeover_of_last_host(journal, all, account) else panic("nothing superseded it")
+  }
+
   for (release, last) in watched {
     for stay in plain_log.stays(journal, silence, release) {
       left_in_time = stay.until is some(until) and not (takeover is some(at) and at <= until)

@@ -57,3 +57,19 @@ pub fn Takeovers.after(self, rollout: Rollout, since: Moment) -> Moment? {
 
   times.min()
 }
+
+// When another rollout took over from this one, if it replaced a host that went at `gone`, as this
+// one's release did. That counts even if it was reversed. `all` has every rollout.
+pub fn by_last_host(all: [Rollout], rollout: Rollout, gone: Moment) -> Moment? {
+  claim if result is some(at) { at <= gone }
+
+  loss = try rollout.last_loss
+  if loss.at != gone { return none }
+  var takeover = gone
+  for step in all[loss.rival].steps {
+    is_advance = step.action.is_forward and step.at > rollout.last_step().at
+    if is_advance { takeover = min(takeover, step.began) }
+  }
+
+  takeover
+}
