@@ -633,6 +633,23 @@ test "a trial is superseded by the rollout that replaced its host, though that w
   })
 }
 
+test "a restart doesn't erase a pause" with scenarios {
+  script = "09:00 a,b,c heartbeat v1; 10:00 a start v2; 10:29 a stop v2; 10:31 a start v2; "
+    + "12:00 b,c start v2"
+  with_tool(() => {
+    expect lines_of("rollouts --silence 1d", script) == [
+      "2027-01-05T09:00:00Z to 2027-01-05T12:00:00Z: 8 messages from 3 hosts",
+      "Outside rollouts: 1 restart, 0 hosts joined, 0 hosts left",
+      "",
+      "Rollout 1: v1 -> v2, complete since 2027-01-05T12:00:00Z",
+      "  wave 1  2027-01-05T10:00:00Z      0s  1 replaced (trial)  1 of 3 on v2",
+      "  pause   2027-01-05T10:00:00Z  2h0m0s",
+      "  wave 2  2027-01-05T12:00:00Z      0s  2 replaced          3 of 3 on v2",
+      "  Old and new ran together for 1h58m0s",
+    ]
+  })
+}
+
 test "each option changes how a rollout is read" with scenarios {
   script = "0 a,b,c,d start v1; 10 a,b stop v1; 12 a,b start v2; 22 c,d start v2"
   with_tool(() => {
