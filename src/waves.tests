@@ -65,6 +65,19 @@ test "only the part of that stretch that's in the lull counts" {
   expect waves_of("{script}; 76 a start v1; 200 g stop v2")[0] == "60-60 1/0"
 }
 
+test "a pause is the same whenever either side's only host restarts, for up to the window" {
+  script = "1 c,d,e,f stop v1; 20 a start v2; 140 b start v2"
+  (host, release) = each(("a", "v2"), ("b", "v1"))
+  stop = each(21..=60)
+  restart = "{stop} {host} stop {release}; {stop + each(0, 1, 15)} {host} start {release}"
+  expect waves_of("{script}; {restart}") == ["20-20 1/1 trial pause 120", "140-140 2/0"]
+}
+
+test "a host that's down for longer, or that doesn't restart, leaves its side empty" {
+  back = each("56 a start v2", "55 g start v2", "55 a start v3")
+  expect waves_of("20 a start v2; 40 a stop v2; {back}; 55 b start v2")[0] == "20-20 1/5 trial"
+}
+
 test "a slow swap joins the waves that it spans" {
   expect waves_of("10 a start v2; 11 b stop v1; 20 c start v2; 22 b start v2") == ["10-22 3/3"]
   expect waves_of("8 b stop v1; 10 a start v2; 20 c start v2; 22 b start v2") == ["8-22 3/3"]
@@ -160,6 +173,19 @@ fn is_held(fleet: Fleet, releases: [Release]) -> Bool {
   fleet.states.any((_, state) => state.is_live() and releases.has(state.release()))
 }
 
+// Whether a host on one of the releases is down, and comes back on it within 15 minutes of going.
+fn is_restarting(changes: [history.Change], releases: [Release], at: Moment) -> Bool {
+  Fleet.at(changes, at).states.any((host, state) => {
+    own = changes.filter(change => change.host == host)
+    went = own.last_where(change => change.at <= at) else panic("a state has a change")
+    state is :stopped(release)
+      and releases.has(release)
+      and own.first_where(change => change.at > at) is some(back)
+      and back.after == history.State.running(release)
+      and back.at - went.at <= 15m
+  })
+}
+
 // A slow model of the rule, which walks through the lull a minute at a time.
 fn is_pause(changes: [history.Change], rollout: Rollout, from: Int, to: Int) -> Bool {
   if to - from < 30 { return false }
@@ -167,7 +193,13 @@ fn is_pause(changes: [history.Change], rollout: Rollout, from: Int, to: Int) -> 
   for minutes in from..to {
     fleet = Fleet.at(changes, minute(minutes))
     has_old = is_held(fleet, rollout.replaces)
-    if minutes == from + 29 and not (has_old and is_held(fleet, [rollout.release])) { return false }
+    if minutes == from + 29 {
+      sides: List<List<Release>> = [rollout.replaces, [rollout.release]]
+      has_both =
+        sides.all(side => is_held(fleet, side) or is_restarting(changes, side, minute(minutes)))
+      if not has_both { return false }
+    }
+
     old_came_up = changes.any(change => {
       change.at == minute(minutes)
         and change.after is :running(release)
