@@ -42,7 +42,7 @@
 - A reversed rollout supersedes nothing, whether its hosts went back or just stopped, unless it brought back one of the other's releases, or replaced the last host of one that would otherwise be abandoned. That one is superseded, from when the takeover began, and it's enough that one of the hosts that went in its last instant was replaced.
 - Steps go into waves in the order in which they began, which for a swap is the earlier of its stop and its start. A change of direction begins a wave, so a wave with a slow swap can overlap the next. A first wave that goes back is no trial.
 - A pause overlaps no wave. In JSON it's on the wave that was the last to end before it.
-- A lull between waves is no pause if, during it, the replaced releases had no live host for longer than `--window` at a stretch. That's what rule 7 means by finished, there and after the last wave. Nor is it one if either side has no live host at the moment that it reaches `--pause`.
+- A lull between waves is no pause if, during it, the replaced releases had no live host for longer than `--window` at a stretch. That's what rule 7 means by finished, there and after the last wave. Nor is it one if either side has no live host at the moment that it reaches `--pause`, when a host in a restart of up to `--window` still counts for its side.
 - Stragglers are the hosts left on the old release by an unconfirmed, superseded or paused rollout or one whose old release is back, or on the new one by a partly reversed one. A superseded rollout whose only wave was a trial has none.
 
 ## With `--dead-after`

@@ -2,6 +2,7 @@
 import ./census { Census, nobody_if_none_held }
 import ./course { Course, Overlap }
 import ./deaths { Death, Deaths }
+import ./gaps { Gaps }
 import ./history { Change }
 import ./limits { Limits }
 import ./messages { Host, Journal, Release }
@@ -115,8 +116,9 @@ pub fn analyze(journal: Journal, limits: Limits, to: Moment? = none) -> Analysis
     nobody_if_none_held(census, changes, [rollout.release], rollout.release, host, at)
   }
 
+  gaps = Gaps.of(moves, limits.window)
   shutdowns = Shutdowns.of(changes, moves)
-  accounts = accounts_for(all, census, shutdowns, end, limits, proof_only(changes))
+  accounts = accounts_for(all, census, gaps, shutdowns, end, limits, proof_only(changes))
   deaths = limits.dead_after.map(_ => Deaths.of(changes))
   ignored_stops = whole.ignored_stops.count(at => at <= end)
   Analysis { end, accounts, routine: Routine.of(moves, all), ignored_stops, deaths }
@@ -127,6 +129,7 @@ pub fn analyze(journal: Journal, limits: Limits, to: Moment? = none) -> Analysis
 fn accounts_for(
   all: [Rollout],
   census: Census,
+  gaps: Gaps,
   shutdowns: Shutdowns,
   log_end: Moment,
   limits: Limits,
@@ -152,7 +155,8 @@ fn accounts_for(
         and account.is_true_to(changes, log_end)
     }
 
-    account = Account.of(all[position], all, census, shutdowns, takeovers, log_end, limits, changes)
+    account =
+      Account.of(all[position], all, census, gaps, shutdowns, takeovers, log_end, limits, changes)
     if account.verdict.outcome != :reversed { takeovers.add(all[position]) }
     accounts[position] = account
   }
@@ -181,6 +185,7 @@ fn Account.of(
   rollout: Rollout,
   all: [Rollout],
   census: Census,
+  gaps: Gaps,
   shutdowns: Shutdowns,
   takeovers: Takeovers,
   log_end: Moment,
@@ -196,7 +201,7 @@ fn Account.of(
   claim result.ends_by(log_end)
 
   course = Course.of(rollout, census, log_end, limits.window)
-  waves = waves.find(rollout, course, census, log_end, limits)
+  waves = waves.find(rollout, course, census, gaps, log_end, limits)
   by_steps = Evidence {
     phases: course.phases,
     last_step: rollout.last_step(),

@@ -47,6 +47,12 @@ test "a host that isn't back yet has left, and one on a new release can take its
   expect report_at(20, script).routine.restarts == 2
 }
 
+test "a restart keeps a pause only once its host is back" {
+  script = "0 a,b,c heartbeat v1; 10 a start v2; 39 a stop v2; 42 b start v2; 45 a start v2"
+  pauses = [44, 45].map(minutes => report_at(minutes, script).rollouts[0].waves[0].pause_seconds)
+  expect pauses[0] is none and pauses[1] == 32m
+}
+
 // Rule 3 of NOTES.md.
 test "a restart that's under way doesn't turn growth into a rollout" {
   swap = each("10 a stop v1; 12 c start v2", "10 c start v2; 12 a stop v1")

@@ -3,7 +3,7 @@ import ./messages { Release }
 import ./moves { Move }
 
 // A host went down at `from`, and at `until` it restarted or was replaced.
-pub data Gap { from: Moment, until: Moment }
+pub data Gap { from: Moment, until: Moment, is_restart: Bool }
 
 // Each release's gaps of up to the window, in the order in which they ended.
 pub type Gaps { window: Duration, by_release: Map<Release, List<Gap>> }
@@ -13,7 +13,8 @@ pub fn Gaps.of(moves: [Move], window: Duration) -> Gaps {
   for move in moves {
     (:restart(release) | :replace(release, _)) = move.kind else continue
     if move.began < move.at and move.at - move.began <= window {
-      by_release.get_or_insert(release, []).push(Gap { from: move.began, until: move.at })
+      gap = Gap { from: move.began, until: move.at, is_restart: move.kind is :restart(_) }
+      by_release.get_or_insert(release, []).push(gap)
     }
   }
 

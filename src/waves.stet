@@ -1,7 +1,9 @@
 // Splits a rollout's steps into waves, and marks its trial and its pauses.
 import ./census { Census, just_before }
 import ./course { Course, finished_until }
+import ./gaps { Gaps }
 import ./limits { Limits }
+import ./messages { Release }
 import ./rollouts { Rollout, Step }
 
 // Steps in one direction, with no lull between them. A slow swap can outlast the next wave.
@@ -79,8 +81,10 @@ fn Wave.is_small(self, limits: Limits) -> Bool {
   @on_old > 0 and limits.is_trial_sized(max(@swapped + @beside, @on_new), @on_new + @on_old)
 }
 
-fn has_both_sides(rollout: Rollout, census: Census, at: Moment) -> Bool {
-  census.count(rollout.replaces, at).held() > 0 and census.count([rollout.release], at).held() > 0
+// A host in a short restart still counts for its side.
+fn has_hosts(side: [Release], census: Census, gaps: Gaps, at: Moment) -> Bool {
+  census.count(side, at).held() > 0
+    or side.any(release => gaps.around(release, at).any(gap => gap.is_restart))
 }
 
 // Whether a time with no wave under way was a pause.
@@ -88,6 +92,7 @@ fn is_paused(
   rollout: Rollout,
   course: Course,
   census: Census,
+  gaps: Gaps,
   from: Moment,
   to: Moment,
   limits: Limits,
@@ -95,7 +100,9 @@ fn is_paused(
   if to - from < limits.pause { return false }
 
   // The quiet time between a finished rollout and its rollback isn't a pause.
-  has_both_sides(rollout, census, just_before(from + limits.pause))
+  reached = just_before(from + limits.pause)
+  has_hosts([rollout.release], census, gaps, reached)
+    and has_hosts(rollout.replaces, census, gaps, reached)
     and finished_until(course.phases, from, to, limits.window) is none
 }
 
@@ -103,6 +110,7 @@ pub fn find(
   rollout: Rollout,
   course: Course,
   census: Census,
+  gaps: Gaps,
   log_end: Moment,
   limits: Limits,
 ) -> List<Wave> {
@@ -118,7 +126,7 @@ pub fn find(
 
     quiet_from = waves[last_to_end].ended
     Wave { began, ended, .. } = waves[position]
-    if quiet_from < began and is_paused(rollout, course, census, quiet_from, began, limits) {
+    if quiet_from < began and is_paused(rollout, course, census, gaps, quiet_from, began, limits) {
       waves[last_to_end].pause = began - quiet_from
     }
 

@@ -11,10 +11,10 @@ fn waves_of(script: Str, limits: Limits = Limits {}) -> List<Text> {
   journal = journal_of("0 a,b,c,d,e,f start v1; {script}")
   changes = history.replay(journal, 24h).changes
   census = Census.of(changes)
-  rollout =
-    rollouts.group(changes, moves.find(changes, census, minute(0), Limits {}), census, 15m)[0]
+  all_moves = moves.find(changes, census, minute(0), Limits {})
+  rollout = rollouts.group(changes, all_moves, census, 15m)[0]
   course = Course.of(rollout, census, journal.last_at(), 15m)
-  find(rollout, course, census, journal.last_at(), limits).map(wave => {
+  find(rollout, course, census, Gaps.of(all_moves, 15m), journal.last_at(), limits).map(wave => {
     var text = "{minutes_of(wave.began)}-{minutes_of(wave.ended)} {wave.on_new}/{wave.on_old}"
     if not wave.is_forward { text.add(" back") }
     if wave.is_trial { text.add(" trial") }
