@@ -146,6 +146,12 @@ test "hosts that bring a release back are a pool only if they match the fleet or
   expect swaps_for_v9("{before}; 30 d,e start v1; 60 a,b,c stop v2; 62 x start v9").is_empty()
 }
 
+test "a host that's presumed dead is no part of a pool" {
+  script = "30 d start v2; 60 e start v2; 80 e heartbeat v2; 81 a,b,c stop v1; 82 x start v9"
+  expect swaps_for_v9(script, Limits {}).is_empty()
+  expect swaps_for_v9(script, Limits { dead_after: 20m }) == ["v1"]
+}
+
 test "a pool can come up in stages, or on hosts that had stopped" {
   before = each(
     "20 d start v2; 40 a stop v1; 60 e start v2; 80 b stop v1; 100 f start v2",
@@ -252,8 +258,11 @@ test "deaths add no move, and only turn a dead host's change of release into a j
 ) {
   journal = journal_of(samples.continued(each(samples.openings), lines.first_items(20)))
   wait = each(6m, 20m)
-  found = moves_in(journal, Limits { dead_after: wait })
-  expected = moves_in(without_deaths(journal, wait))
+
+  // Pools go by headcounts, which deaths do change. With this limit, nothing is larger than a
+  // trial.
+  found = moves_in(journal, Limits { dead_after: wait, trial: 100 })
+  expected = moves_in(without_deaths(journal, wait), Limits { trial: 100 })
   expect found.map(move => Move { ..move, arrival: none })
     == expected.map(move => Move { ..move, arrival: none })
 }
