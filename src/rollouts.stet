@@ -130,6 +130,20 @@ pub spec fn Rollout.is_added_after(self, at: Moment) -> Bool {
   @steps.first() is some(first) and first.action != :replaced and at == first.at - 1us
 }
 
+spec fn Grouping.ends_by(self, end: Moment) -> Bool {
+  every rollout in @rollouts { rollout.ends_by(end) }
+}
+
+// The rollouts are the same, with the same steps and dates, whatever they replace.
+spec fn Grouping.has_dates_of(self, other: Grouping) -> Bool {
+  @rollouts.size == other.rollouts.size and every position, rollout in @rollouts {
+    rollout.release == other.rollouts[position].release
+      and identical(rollout.steps, other.rollouts[position].steps)
+      and rollout.closed_at == other.rollouts[position].closed_at
+      and rollout.undoing_pool_at == other.rollouts[position].undoing_pool_at
+  }
+}
+
 fn Grouping.add(edit self, census: Census, move: Move) {
   // A restart neither begins a rollout nor changes one.
   claim if move.kind is :restart(_) { identical(self, old self) }
@@ -157,9 +171,7 @@ fn Grouping.add(edit self, census: Census, move: Move) {
   }
 
   claim every end: Moment {
-    if move.ends_by(end) and every was in old @rollouts { was.ends_by(end) } {
-      every rollout in @rollouts { rollout.ends_by(end) }
-    }
+    if move.ends_by(end) and (old self).ends_by(end) { @ends_by(end) }
   }
 
   match move.kind {
@@ -196,7 +208,13 @@ fn Grouping.add_replacement(edit self, census: Census, move: Move, from: Release
   @note_loss(from, Loss { at: move.old_host_went_at(), rival: position })
   if continued is none {
     before = just_before(move.began)
+    spec begun = self
     for release in @yet_to_displace(census, from, before) + @most_running(census, before) {
+      invariant @has_dates_of(begun)
+      invariant every end: Moment {
+        if move.ends_by(end) and (old self).ends_by(end) { @ends_by(end) }
+      }
+
       if release != to { @note_replaced(position, release) }
     }
   }
@@ -318,6 +336,9 @@ fn Grouping.begin(edit self, release: Release, move: Move, action: Action) -> In
   for replacer in replacers {
     invariant @rollouts[position].release == release
       and @rollouts[position].steps.first()?.at == move.at
+    invariant every end: Moment {
+      if move.ends_by(end) and (old self).ends_by(end) { @ends_by(end) }
+    }
 
     @rollouts[replacer].brought_back[release] = move.at
     @close(replacer, move.at)
@@ -333,12 +354,16 @@ fn Grouping.close(edit self, position: Int, at: Moment) {
 }
 
 fn Grouping.note_replaced(edit self, position: Int, release: Release) {
+  claim @has_dates_of(old self)
+
   if @rollouts[position].replaces.has(release) { return }
   @rollouts[position].replaces.push(release)
   @replacers.get_or_insert(release, []).push(position)
 }
 
 fn Grouping.note_loss(edit self, release: Release, loss: Loss) {
+  claim @has_dates_of(old self)
+
   edit rollout = @rollouts[@latest.get(release) else return]
   if rollout.closed_at is some(closed_at) and closed_at <= loss.at { return }
   if not (rollout.last_loss is some(last) and last.at > loss.at) { rollout.last_loss = loss }
@@ -347,6 +372,8 @@ fn Grouping.note_loss(edit self, release: Release, loss: Loss) {
 // When hosts go back from one release to another, a rollout that's still going on against the first
 // is up against the second too. Otherwise it would look finished once they had all gone.
 fn Grouping.note_going_back(edit self, census: Census, move: Move, from: Release, to: Release) {
+  claim @has_dates_of(old self)
+
   if not @replacers.has(from) { return }
   for at in [just_before(move.began), move.at] {
     for position in @going_on_against(census, from, at) {

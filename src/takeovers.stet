@@ -47,6 +47,10 @@ fn count_after(advances: [Advance], since: Moment) -> Int {
 
 // When, after `since`, another rollout first moved to replace any of this one's releases.
 pub fn Takeovers.after(self, rollout: Rollout, since: Moment) -> Moment? {
+  claim every end: Moment {
+    if @ends_by(end) and rollout.ends_by(end) { (result else end) <= end }
+  }
+
   var times = List<Moment>()
   if rollout.closed_at is some(closed_at) { times.push(closed_at) }
   for release in rollout.replaces + [rollout.release] {
