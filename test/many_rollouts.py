@@ -43,7 +43,33 @@ def returning_pools(count):
                 yield line(hour * 60 + 30, f"{hour - 1}-{host}", "stop", f"v{(hour - 1) % 3}")
 
 
-logs = [(failed_trials, "reversed"), (successes, "complete"), (returning_pools, "complete")]
+# Each pool comes up ten minutes after the one before it took over.
+def hurried_pools(count):
+    for hour in range(count + 1):
+        for host in range(50):
+            yield line(hour * 60, f"{hour}-{host}", "start", f"v{hour}")
+            if hour > 0:
+                yield line(hour * 60 + 50, f"{hour - 1}-{host}", "stop", f"v{hour - 1}")
+
+
+# Each release is rolled back while one host is trying the next.
+def rollbacks_under_trials(count):
+    for host in range(50):
+        yield line(0, host, "start", "v1")
+    for hour in range(count // 2):
+        for host in range(50):
+            yield line(hour * 60 + 10, host, "start", f"bad-{hour}")
+            yield line(hour * 60 + 40, host, "start", "v1")
+        yield line(hour * 60 + 30, 49, "start", f"trial-{hour}")
+
+
+logs = [
+    (failed_trials, "reversed"),
+    (successes, "complete"),
+    (returning_pools, "complete"),
+    (hurried_pools, "complete"),
+    (rollbacks_under_trials, "reversed"),
+]
 for make_log, outcome in logs:
     outcomes = count_outcomes(make_log(5000))
     assert outcomes == {outcome: 5000}, f"{make_log.__name__}: {outcomes}"
