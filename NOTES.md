@@ -1,7 +1,8 @@
 # Notes
 
 ## Open questions
-- **Should `rollouts --to` leave out a later message even where rule 3, 4 or 8 needs it?** The ticket leaves out whatever happened later, but doesn't name those rules, so here they win, in the three ways that are listed under `--to` below. The alternative is to tell only what could be known at TIME. That can call a rollout complete while an old host lives on, or call growth beside a restart a rollout.
+- **Which hosts are a pool, for the rule that keeps a stop from pairing?** The ticket says only "larger than a trial". Here a pool counts even if the old hosts stop within `--window` of it, but a rolling update and a few stale hosts don't. The details are under the other rules. The alternative is to count only hosts that replace nobody, which lets a canary take a quick pool's place.
+- **Is a fleet that's empty only for a moment "left with no live host"?** Here it is. So a pool that took over is superseded, and not complete, if within `--window` the next deploy stops every host before starting any. The alternative is to ask that the fleet stays empty for some time.
 
 ## Rules that must always hold
 1. At every moment, the counts by release plus unknown equal the live hosts.

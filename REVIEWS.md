@@ -1,5 +1,7 @@
 # Reviews
 
+Each review describes the program at its own commit. Bugs 1 to 5 have since been mended, and the owner has settled cases 1 to 15 as built.
+
 ## 2027-01-07, at d617e13
 
 I read the code and its claims, and ran the built program on:

@@ -10,7 +10,7 @@ pub table Outcome  | title: Str {
   reversed         | "reversed"  // The new release is gone, and the old carried on or came back.
   partly_reversed  | "partly reversed"  // A step or a pool went back, leaving hosts on the new one.
   superseded       | "superseded"  // Another rollout took over before this one finished.
-  abandoned        | "abandoned"  // Both sides were shut down before it finished.
+  abandoned        | "abandoned"  // Both sides were shut down before it finished, or together.
   old_release_back | "old release back"  // It had finished, and a replaced release has hosts again.
   on_trial         | "on trial"  // The log ends after the trial.
   in_progress      | "in progress"  // The log ends soon after a step.
