@@ -31,6 +31,7 @@ pub spec fn Move.ends_by(self, end: Moment) -> Bool {
   @at <= end and @began <= end and @ended <= end
 }
 
+// For a replacement, when the host on the old release stopped or changed.
 pub fn Move.old_host_went_at(self) -> Moment {
   if @began < @at { @began } else { @ended }
 }

@@ -45,11 +45,8 @@ pub fn Pools.of(moves: [Move], census: Census, winners: Set<Arrival>, limits: Li
     is_return = seen.has(release)
     seen.add(release)
     all = entries.get(release) else continue
-    own = all[
-      all.partition_point(entry => entry.at < from)..all.partition_point(
-        entry => tenure.lasts_to(entry.at)
-      )
-    ]
+    later = all[all.partition_point(entry => entry.at < from)..]
+    own = later[..later.partition_point(entry => tenure.lasts_to(entry.at))]
 
     // A release that was running when the log began came up against nothing.
     if not (own.first() is some(first) and first.at == from and not first.is_familiar) { continue }
