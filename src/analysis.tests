@@ -88,6 +88,14 @@ test "a last step back reverses a rollout that another overtook, unless a host c
   expect outcomes_of("{script}; 70 d start v2")[0] == "partly_reversed 60"
 }
 
+test "a rollout that's closed in its first instant isn't dated from an earlier try" {
+  script = "0 a,c start v1; 20 d start v2; 40 d start v3; 60 a start v2; 60 d heartbeat v2; "
+    + "60 d start v1; 60 c start v3; 60 c heartbeat v2"
+  for account in analyze(journal_of(script), Limits {}).accounts {
+    expect account.verdict.since >= account.rollout.began()
+  }
+}
+
 test "a crashed host doesn't turn a rollback into a success" {
   expect outcomes_of("1 a,b start v2; 2 a start v1; 60 a,c stop v1", 5m) == ["partly_reversed 2"]
 }

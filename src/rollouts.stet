@@ -56,8 +56,8 @@ pub fn Rollout.undone_at(self, census: Census, log_end: Moment) -> Moment? {
 
   if @last_step().action.is_forward { return none }
   back = try @steps.filter(step => not step.action.is_forward).max_by(step => step.ended)
-  last = if @retried_at is some(at) { just_before(at) } else { log_end }
-  gone = try census.gone_since(@release, min(back.ended, last))
+  gone = try census.gone_since(@release, back.ended)
+  last = if @retried_at is some(at) and at >= gone { just_before(at) } else { log_end }
   if census.has_come_up(@release, gone + 1us, last) { none } else { gone }
 }
 

@@ -47,7 +47,7 @@ pub fn Shutdowns.cut_short(
 ) -> Moment? {
   claim if rollout.ends_by(log_end) and result is some(at) { at <= log_end }
 
-  last = rollout.last_moment(log_end)
+  last = max(rollout.began(), rollout.last_moment(log_end))
   new_gone = try census.gone_since(rollout.release, last)
   old_gone = try @last_unreplaced(rollout.replaces, last)
   if census.count(rollout.replaces, last).held() > 0 { return none }
