@@ -1,9 +1,5 @@
 # Notes
 
-## Open questions
-- **Which hosts are a pool, for the rule that keeps a stop from pairing?** The ticket says only "larger than a trial". Here a pool counts even if the old hosts stop within `--window` of it, but a rolling update and a few stale hosts don't. The details are under the other rules. The alternative is to count only hosts that replace nobody, which lets a canary take a quick pool's place.
-- **Is a fleet that's empty only for a moment "left with no live host"?** Here it is. So a pool that took over is superseded, and not complete, if within `--window` the next deploy stops every host before starting any. The alternative is to ask that the fleet stays empty for some time.
-
 ## Rules that must always hold
 1. At every moment, the counts by release plus unknown equal the live hosts.
 2. A host is counted under the release that it last reported, and as unknown once that report is stale, until it stops or is presumed dead.
@@ -28,7 +24,7 @@
 - One host's stop and another's start pair up within `--window`. Close pairs go first, and among those, pairs on one release, which are turnover. Turnover is no step of a rollout that's under way, unless the start came first and the host that stops had itself come within `--window`. A pair isn't a replacement if the host that stops only came up on its release after the other's start, or if the fleet moved the other way between its halves.
 - Once a pool that's larger than a trial has come up against a release, that release's stop doesn't pair with another host's start on a third release if, when both have happened, the pool's release has more running hosts than the stopped one. Each may still pair with another. For this rule:
   - A pool comes up against the release that was commonest when its own came into the fleet, and lasts until its own has left.
-  - Its size is the hosts that stand beside the old ones, having replaced none of them yet. A host that restarts after more than `--window` can be one. It's a rolling update, and no pool, if it replaces at least twice as many as it ever has beside them.
+  - Its size is the hosts that stand beside the old ones, having replaced none of them yet. It counts even if the old hosts stop within `--window` of it. A host that restarts after more than `--window` can be one. It's a rolling update, and no pool, if it replaces at least twice as many as it ever has beside them.
   - Hosts on a release that the fleet had before are a pool only if they match the old ones in number, or take the lead as README.md describes.
 - A new host on a release that the fleet hasn't had within `--window` begins a rollout against the commonest release, as a canary or a blue-green pool does. Added hosts count until they match the old ones, or the rollout is rolling. It's rolling once it has replaced a host, unless most of the hosts that got its release within `--window` of that one replaced nobody. README.md has the rule for a release that was replaced. There, a pool goes back just one release if the rollout of the commonest release, when its first host joins, replaced the pool's. If it takes over, it reverses that rollout even if a later one had begun, so long as that one takes no step forward after the pool comes. While hosts are left on the new release, running or silent, the rollout is partly reversed, if the old side still has more running hosts at the log's end or when another rollout takes over.
 - A rollout that begins by replacing a host's release can replace others too, by their running hosts just before the instant in which the swap began. After the host's release it lists any which that release's last rollout replaced, if it had more than the host's release. Then it lists any other that had the most, alone or tied, in the order in which they came into the fleet.
