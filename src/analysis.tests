@@ -1,15 +1,5 @@
-import ./samples { ReleaseName, journal_of, minute, minutes_of }
-
-// Hosts a, b and c are on v1 when the log begins. These logs have few heartbeats, so hosts are
-// allowed a long silence.
-fn accounts_of(script: Str, silence: Duration = 24h) -> List<Account> {
-  analyze(journal_of("0 a,b,c start v1; {script}"), Limits { silence }).accounts
-}
-
-fn outcomes_of(script: Str, silence: Duration = 24h) -> List<Text> {
-  accounts_of(script, silence)
-    .map(each => "{each.verdict.outcome} {minutes_of(each.verdict.since)}")
-}
+import ./samples { ReleaseName, journal_of, minute }
+import ./stories { accounts_of, outcomes_of, stragglers_of }
 
 test "a rollout is complete when the last old host is replaced or retired" {
   expect outcomes_of("10 a,b start v2; 20 c stop v1; 21 c start v2") == ["complete 21"]
@@ -91,7 +81,7 @@ test "a last step back reverses a rollout that another overtook, unless a host c
 test "a rollout that's closed in its first instant isn't dated from an earlier try" {
   script = "0 a,c start v1; 20 d start v2; 40 d start v3; 60 a start v2; 60 d heartbeat v2; "
     + "60 d start v1; 60 c start v3; 60 c heartbeat v2"
-  for account in analyze(journal_of(script), Limits {}).accounts {
+  for account in accounts_of(script, Limits {}) {
     expect account.verdict.since >= account.rollout.began()
   }
 }
@@ -214,17 +204,6 @@ test "or if the fleet keeps a live host through the window" {
   expect outcomes_of(script) == ["complete 60"]
   expect outcomes_of("{script}; 75 x stop v0") == ["abandoned 61"]
   expect outcomes_of("{script}; 76 x stop v0") == ["complete 60"]
-}
-
-// The first rollout's stragglers.
-fn stragglers_of(script: Str, silence: Duration = 24h) -> List<Text> {
-  journal = journal_of("0 a,b,c start v1; {script}")
-  analyze(journal, Limits { silence }).accounts[0].stragglers.map(straggler => {
-    var text = "{journal.host_name(straggler.stay.host)} {journal.release_name(straggler.release)}"
-    if straggler.stay.silent_since is some(since) { text.add(" silent {minutes_of(since)}") }
-    if straggler.stay.until is some(until) { text.add(" until {minutes_of(until)}") }
-    text
-  })
 }
 
 test "stragglers are the hosts that never got the update, and weren't retired" {

@@ -4,6 +4,7 @@ import ./limits { Limits }
 import ./messages { Journal, Release }
 import ./plain_log
 import ./samples { journal_of }
+import ./stories { accounts_of }
 
 // Whether one of the `later` rollouts had brought the release back by `at`.
 fn is_back(later: [Account], release: Release, at: Moment) -> Bool {
@@ -29,7 +30,7 @@ test "once a rollout is complete, no live host's last report names a release tha
   script = samples.continued(each(samples.openings), lines)
   limits = each(samples.timeouts)
   journal = plain_log.as_if_stopped(script, limits.dead_after)
-  accounts = analysis.analyze(journal_of(script), limits).accounts
+  accounts = accounts_of(script, limits)
   for position, account in accounts {
     if account.verdict.outcome != :complete { continue }
     for at in times_from(journal, account.verdict.since) {
@@ -45,7 +46,7 @@ test "a lone rollout is complete if it ends with hosts on its release, and none 
   script = samples.continued(each(samples.openings), lines)
   limits = each(Limits { silence: 24h }, Limits { dead_after: 20m })
   journal = plain_log.as_if_stopped(script, limits.dead_after)
-  [account] = analysis.analyze(journal_of(script), limits).accounts else return
+  [account] = accounts_of(script, limits) else return
   live = plain_log.live_at(journal, journal.last_at())
   has_new = live.any(
     said => said.release == account.rollout.release and journal.last_at() - said.at < limits.silence
@@ -61,7 +62,7 @@ test "once a rollout is unconfirmed, every host on a release that it replaced is
   script = samples.continued(each(samples.openings), lines)
   limits = Limits { silence: 5m, dead_after: each(samples.dead_afters) }
   journal = plain_log.as_if_stopped(script, limits.dead_after)
-  accounts = analysis.analyze(journal_of(script), limits).accounts
+  accounts = accounts_of(script, limits)
   for position, account in accounts {
     if account.verdict.outcome != :unconfirmed { continue }
     for at in times_from(journal, account.verdict.since) {
@@ -82,8 +83,8 @@ test "a finished rollout's story doesn't change unless the release that it repla
   }
 
   limits = Limits { silence: each(5m, 24h) }
-  was = analysis.analyze(journal_of(finished), limits).accounts[0]
-  now = analysis.analyze(journal_of(script), limits).accounts[0]
+  was = accounts_of(finished, limits)[0]
+  now = accounts_of(script, limits)[0]
   expect now.rollout.replaces == was.rollout.replaces and now.waves == was.waves
   expect now.verdict == was.verdict and now.overlap == was.overlap
 }

@@ -1,18 +1,13 @@
 import ./fleet { Fleet }
 import ./history
 import ./limits { Limits }
-import ./moves
+import ./messages
 import ./plain_log
 import ./samples { journal_of, minute, minutes_of }
-import ./messages
+import ./stories { accounts_of }
 
 fn overlap_of(script: Str, silence: Duration) -> Overlap {
-  journal = journal_of(script)
-  changes = history.replay(journal, silence).changes
-  census = Census.of(changes)
-  rollout =
-    rollouts.group(changes, moves.find(changes, census, minute(0), Limits {}), census, 15m)[0]
-  Course.of(rollout, census, journal.last_at(), 15m).overlap()
+  accounts_of(script, Limits { silence })[0].overlap
 }
 
 test "time with only one side running isn't overlap" {
@@ -37,15 +32,9 @@ test "old and new go on running together when one host goes back to either" {
 fn expect_true_overlap(script: Str) {
   journal = journal_of(script)
   dead_after = each(samples.dead_afters)
-  changes = history.replay(journal, 5m, dead_after).changes
   as_if_stopped = history.replay(plain_log.as_if_stopped(script, dead_after), 5m).changes
-  census = Census.of(changes)
-  for rollout in rollouts.group(
-    changes,
-    moves.find(changes, census, minute(0), Limits {}),
-    census,
-    15m,
-  ) {
+  for account in accounts_of(script, Limits { silence: 5m, dead_after }) {
+    rollout = account.rollout
     var expected = Overlap { known: 0s, possible: 0s }
     for minutes in minutes_of(rollout.began())..minutes_of(journal.last_at()) {
       fleet = Fleet.at(as_if_stopped, minute(minutes))
@@ -59,7 +48,7 @@ fn expect_true_overlap(script: Str) {
       }
     }
 
-    expect Course.of(rollout, census, journal.last_at(), 15m).overlap() == expected
+    expect account.overlap == expected
   }
 }
 

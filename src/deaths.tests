@@ -4,47 +4,42 @@ import ./limits { Limits }
 import ./plain_log
 import ./report { Report }
 import ./samples { journal_of, minutes_of }
+import ./stories { outcomes_in }
 
 // Hosts a, b and c are on v1 when the log begins. A host is silent after 60 minutes, and may be
 // dead after 100.
-fn analysis_of(script: Str) -> Analysis {
-  journal = journal_of("0 a,b,c heartbeat v1; {script}")
-  analysis.analyze(journal, Limits { silence: 60m, dead_after: 100m })
-}
-
-fn outcomes_of(script: Str) -> List<Text> {
-  analysis_of(script).accounts
-    .map(each => "{each.verdict.outcome} {minutes_of(each.verdict.since)}")
+fn with_deaths(script: Str) -> Analysis {
+  stories.analysis_of("0 a,b,c heartbeat v1; {script}", Limits { silence: 60m, dead_after: 100m })
 }
 
 fn steps_of(script: Str) -> List<Text> {
-  analysis_of(script).accounts[0].rollout.steps.map(step => "{minutes_of(step.at)} {step.action}")
+  with_deaths(script).accounts[0].rollout.steps.map(step => "{minutes_of(step.at)} {step.action}")
 }
 
 test "a rollout is complete from its last old host's death" {
-  expect outcomes_of("10 a,b start v2; 99 a,b heartbeat v2") == ["unconfirmed 60"]
-  expect outcomes_of("10 a,b start v2; 100 a,b heartbeat v2") == ["complete 100"]
+  expect outcomes_in(with_deaths("10 a,b start v2; 99 a,b heartbeat v2")) == ["unconfirmed 60"]
+  expect outcomes_in(with_deaths("10 a,b start v2; 100 a,b heartbeat v2")) == ["complete 100"]
 }
 
 test "an old host that lived on keeps a rollout from being complete" {
   script = "10 a,b start v2; 200 a,b heartbeat v2"
-  expect outcomes_of("{script}; 200 c heartbeat v1") == ["paused 10"]
-  expect outcomes_of("{script}; 200 c stop v1") == ["complete 200"]
+  expect outcomes_in(with_deaths("{script}; 200 c heartbeat v1")) == ["paused 10"]
+  expect outcomes_in(with_deaths("{script}; 200 c stop v1")) == ["complete 200"]
 }
 
 test "a dead host's restart takes completion away" {
   script = "10 a,b start v2; 200 a,b heartbeat v2; 200 c heartbeat v1"
-  expect outcomes_of("{script}; 115 c start v1") == ["paused 10"]
-  expect outcomes_of("{script}; 116 c start v1") == ["old_release_back 116"]
-  expect analysis_of("{script}; 116 c start v1").routine
+  expect outcomes_in(with_deaths("{script}; 115 c start v1")) == ["paused 10"]
+  expect outcomes_in(with_deaths("{script}; 116 c start v1")) == ["old_release_back 116"]
+  expect with_deaths("{script}; 116 c start v1").routine
     == Routine { restarts: 1, joined: 0, left: 0 }
 }
 
 test "a trial whose only host dies is reversed, with no step back" {
   script = "10 d start v2; 200 a,b,c heartbeat v1"
-  expect outcomes_of(script) == ["reversed 110"]
+  expect outcomes_in(with_deaths(script)) == ["reversed 110"]
   expect steps_of(script) == ["10 added"]
-  expect analysis_of(script).routine == Routine { restarts: 0, joined: 0, left: 0 }
+  expect with_deaths(script).routine == Routine { restarts: 0, joined: 0, left: 0 }
 }
 
 test "a host that comes up as a canary dies is added, and is no turnover" {
@@ -54,14 +49,14 @@ test "a host that comes up as a canary dies is added, and is no turnover" {
 
 test "a rollout isn't pausing once its old hosts are dead" {
   script = "10 a,b start v2; 200 a start v1; 200 b heartbeat v2"
-  expect analysis_of("{script}; 105 a heartbeat v2").accounts[0].waves.map(wave => wave.pause)
+  expect with_deaths("{script}; 105 a heartbeat v2").accounts[0].waves.map(wave => wave.pause)
     == [none, none]
 }
 
 test "a dead host straggles only if the next rollout took over before it died" {
   script = "10 a,b start v2; 90 a,b heartbeat v2; 200 a,b heartbeat v3"
-  expect analysis_of("{script}; 101 a,b start v3").accounts[0].stragglers.is_empty()
-  expect analysis_of("{script}; 99 a,b start v3").accounts[0].stragglers
+  expect with_deaths("{script}; 101 a,b start v3").accounts[0].stragglers.is_empty()
+  expect with_deaths("{script}; 99 a,b start v3").accounts[0].stragglers
       .map(named => named.stay.until)
     == [samples.minute(100)]
 }
@@ -69,7 +64,7 @@ test "a dead host straggles only if the next rollout took over before it died" {
 // The hosts whose deaths the first rollout lists.
 fn listed_of(script: Str) -> List<Text> {
   journal = journal_of("0 a,b,c heartbeat v1; {script}")
-  listed = Report.of(journal, analysis_of(script)).rollouts[0].presumed_dead_hosts
+  listed = Report.of(journal, with_deaths(script)).rollouts[0].presumed_dead_hosts
   (listed else panic("deaths were looked for")).map(dead => dead.host)
 }
 

@@ -1,5 +1,10 @@
 import ./samples { HostName, ReleaseName, Said }
 
+// Whether any live host is on one of these releases.
+pub fn is_held(fleet: Fleet, releases: [Release]) -> Bool {
+  fleet.states.any((_, state) => state.is_live() and releases.has(state.release()))
+}
+
 // The host's last message up to `minutes`, leaving out stops of a release that it isn't on.
 fn last_word(log: [Said], host: HostName, minutes: Int) -> Said? {
   var last: Said? = none

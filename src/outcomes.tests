@@ -3,6 +3,7 @@ import ./analysis { Account }
 import ./messages { Journal }
 import ./plain_log
 import ./samples { journal_of, minutes_of }
+import ./stories { accounts_of }
 
 // The script, and then every live host stops. Returns the minute at which they do.
 fn shut_down(script: Str) -> (Text, Int) {
@@ -139,13 +140,11 @@ test "a rollback that leaves hosts on the new release is partly reversed, whoeve
     script.add("; 90 {host} heartbeat {if reverted.contains(host) { "v1" } else { "v2" }}")
   }
 
-  [account] = analysis.analyze(journal_of(script), Limits {}).accounts else panic("one rollout")
+  [account] = accounts_of(script, Limits {}) else panic("one rollout")
   expect account.verdict == Verdict { outcome: :partly_reversed, since: samples.minute(20) }
 }
 
-// How a host gets another release.
-type Swap = in_place | stop_first | new_host_first
-data Attempt { wait: samples.Wait, swap: Swap }
+data Attempt { wait: samples.Wait, swap: samples.Swap }
 
 test "however many releases the canaries try, each is reversed if the fleet never got it" (
   attempts: List<Attempt>,
@@ -176,7 +175,7 @@ test "however many releases the canaries try, each is reversed if the fleet neve
   // Later, the whole fleet gets one of those releases.
   everyone = "{canaries},c,d,e" + if canaries.has(',') { "" } else { ",b" }
   script += "; {minutes + 60} {everyone} start trial-{each(0..tried.size)}"
-  accounts = analysis.analyze(journal_of(script), Limits { silence: 24h }).accounts
+  accounts = accounts_of(script)
   expect accounts.map(account => account.verdict.outcome)
     == List.filled(tried.size, Outcome.reversed) + [Outcome.complete]
 }
@@ -201,7 +200,7 @@ fn expect_true_ending(script: Str) {
   window = each(15, 20)
   limits = Limits { ..each(samples.timeouts), window: 1m * window }
   journal = plain_log.as_if_stopped(script, limits.dead_after)
-  for account in analysis.analyze(journal_of(script), limits).accounts {
+  for account in accounts_of(script, limits) {
     Verdict { outcome, since } = account.verdict
     is_back = outcome == :old_release_back
     if not is_back and outcome is not :on_trial | :in_progress | :paused { continue }
@@ -245,7 +244,7 @@ test "a rollout is reversed if its last step goes back, and no host ever has its
   script = samples.continued(each(samples.openings + overtaken), lines.first_items(8))
   limits = each(samples.timeouts)
   journal = plain_log.as_if_stopped(script, limits.dead_after)
-  for account in analysis.analyze(journal_of(script), limits).accounts {
+  for account in accounts_of(script, limits) {
     Account { rollout, verdict, .. } = account
     if rollout.last_step().action.is_forward { continue }
     stays = plain_log.stays(journal, limits.silence, rollout.release)

@@ -2,7 +2,8 @@
 import ./analysis
 import ./limits { Limits }
 import ./outcomes { Verdict }
-import ./samples { journal_of }
+import ./samples { Swap, journal_of }
+import ./stories { accounts_of }
 
 // Each rollout's releases and outcome.
 fn story(script: Str, limits: Limits = Limits { silence: 24h }) -> List<Text> {
@@ -67,9 +68,6 @@ test "each of a series of pools is set against the one that was serving" (
 
   expect story(script) == expected
 }
-
-// How a host gets another release.
-type Swap = in_place | stop_first | new_host_first
 
 // The lines for a swap that begins at `minutes`, and the host that then has the new release.
 fn swap(how: Swap, minutes: Int, host: Str, from: Str, to: Str) -> (Text, Text) {
@@ -165,7 +163,7 @@ test "an unfinished rollout is abandoned by a shutdown, in whatever order the ho
   }
 
   limits = Limits { silence: each(100m, 199m), dead_after: 200m }
-  verdicts = analysis.analyze(journal_of(script), limits).accounts.map(account => account.verdict)
+  verdicts = accounts_of(script, limits).map(account => account.verdict)
   expect verdicts == [Verdict { outcome: :abandoned, since: samples.minute(gone) }]
 }
 
@@ -185,9 +183,8 @@ test "a trial that the next rollout sweeps away is superseded, whatever becomes 
     back.add("; 200 {successor} start v2")
   }
 
-  [kept, reversed] = ["", back].map(ending => {
-    analysis.analyze(journal_of(script + ending), Limits { silence: 24h }).accounts[1].verdict
-  }) else panic("two logs were read")
+  [kept, reversed] = ["", back].map(ending => accounts_of(script + ending)[1].verdict)
+    else panic("two logs were read")
 
   expect kept == Verdict { outcome: :superseded, since: samples.minute(120) }
   expect reversed == kept

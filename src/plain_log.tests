@@ -70,6 +70,11 @@ pub fn live_at(journal: Journal, at: Moment, dead_after: Duration? = none) -> Li
   unstopped_at(journal, at).filter(said => not dead.has(said))
 }
 
+// The hosts on these releases that had been heard from within `silence`.
+pub fn heard_on(journal: Journal, releases: [Release], at: Moment, silence: Duration) -> Int {
+  live_at(journal, at).count(said => releases.has(said.release) and at - said.at < silence)
+}
+
 // The first messages that show a release to have been running when the log began.
 pub fn roll_call(journal: Journal, limits: Limits) -> List<Message> {
   var first = Map<Host, Message>()

@@ -1,7 +1,7 @@
 // Checks what's reported when new hosts bring back a replaced release, against a slow model.
 import ./analysis
 import ./census { Census }
-import ./fleet { Fleet }
+import ./fleet { Fleet, is_held }
 import ./history
 import ./limits { Limits }
 import ./messages { Journal, Release }
@@ -11,6 +11,7 @@ import ./plain_log
 import ./report { Report }
 import ./rollouts
 import ./samples { journal_of, minute, minutes_of }
+import ./stories { accounts_of }
 
 // Hosts a and e go from v1 to v2 to v3. From then on a speaks of v3, and the others of `pool`.
 fn journal_with(pool: Str, lines: [samples.Line]) -> Journal {
@@ -21,10 +22,6 @@ fn journal_with(pool: Str, lines: [samples.Line]) -> Journal {
   }
 
   journal_of(script)
-}
-
-fn holds(fleet: Fleet, release: Release) -> Bool {
-  fleet.states.any((_, state) => state.is_live() and state.release() == release)
 }
 
 fn leads(fleet: Fleet, release: Release) -> Bool {
@@ -42,7 +39,7 @@ fn is_reported(journal: Journal, release: Release, from: Int, to: Int) -> Bool {
 // Whether, as this minute begins, the release has had no live host for longer than 15 minutes.
 fn has_left(journal: Journal, fleets: [Fleet], release: Release, minutes: Int) -> Bool {
   not is_reported(journal, release, minutes - 15, minutes)
-    and not fleets[minutes - 16..minutes].any(fleet => holds(fleet, release))
+    and not fleets[minutes - 16..minutes].any(fleet => is_held(fleet, [release]))
 }
 
 // The rule in README.md, with a window of 15 minutes. There's a fleet for each minute of the log.
@@ -150,7 +147,7 @@ test "a pool's rollback is found, however often its first host is down for up to
 
   after = "{minutes + 1} d,e start {pool}; {minutes + 60} {each("a", "a,b")} stop v3"
   [steady, restarted] = ["", restarts].map(between => {
-    analysis.analyze(journal_of("{before}{between}; {after}"), Limits { silence: 24h }).accounts
+    accounts_of("{before}{between}; {after}")
       .map(account => (account.rollout.began(), account.verdict, account.stragglers.size))
   }) else panic("two logs were read")
 

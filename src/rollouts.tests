@@ -1,13 +1,12 @@
-import ./analysis
 import ./limits { Limits }
-import ./plain_log
+import ./plain_log { heard_on }
 import ./samples { journal_of, minute, minutes_of }
+import ./stories { accounts_of }
 
-fn rollouts_of(script: Str) -> List<Text> {
+fn rollouts_of(script: Str, silence: Duration = 24h) -> List<Text> {
   journal = journal_of(script)
-  changes = history.replay(journal, 24h).changes
-  census = Census.of(changes)
-  group(changes, moves.find(changes, census, minute(0), Limits {}), census, 15m).map(rollout => {
+  accounts_of(script, Limits { silence }).map(account => {
+    rollout = account.rollout
     replaces = rollout.replaces.map(release => journal.release_name(release)).join("+")
     steps = rollout.steps.map(step => "{minutes_of(step.at)} {step.action}").join(", ")
     "{replaces} to {journal.release_name(rollout.release)}: {steps}"
@@ -147,18 +146,12 @@ test "hosts that only restart begin nothing, even in a mixed fleet" (lines: List
 
   expect rollouts_of(script).is_empty()
   limits = Limits { dead_after: each(6m, 20m) }
-  expect analysis.analyze(journal_of(script), limits).accounts.is_empty()
+  expect accounts_of(script, limits).is_empty()
 }
 
 test "a fleet on one release has no rollouts" (lines: List<samples.Line>) {
   log = samples.timed(lines).map(said => samples.Said { ..said, release: :v1 })
-  expect rollouts_of(samples.script_of(log)).is_empty()
-}
-
-// The hosts that were reporting the release just before `at`, by the log's own lines.
-fn heard_on(journal: messages.Journal, silence: Duration, release: Release, at: Moment) -> Int {
-  plain_log.live_at(journal, at - 1us)
-    .count(said => said.release == release and at - said.at <= silence)
+  expect rollouts_of(samples.script_of(log), each(5m, 24h)).is_empty()
 }
 
 test "a rollout first replaces its host's release, commoner ones that that replaced, and the commonest" (
@@ -182,15 +175,16 @@ test "a rollout first replaces its host's release, commoner ones that that repla
     begun = grouping.rollouts.get(earlier.size) else continue
     :replace(from, to) = move.kind else continue
     before_host = earlier.last_where(rollout => rollout.release == from)?.replaces else []
-    on_hosts_release = heard_on(journal, silence, from, move.began)
+    before = move.began - 1us
+    on_hosts_release = heard_on(journal, [from], before, silence)
     inherited = [from] + before_host.filter(release => {
-      release != to and heard_on(journal, silence, release, move.began) > on_hosts_release
+      release != to and heard_on(journal, [release], before, silence) > on_hosts_release
     })
 
     releases = Set.of(journal.messages.map(said => said.release)).keys()
     commonest = releases.filter(release => {
-      hosts = heard_on(journal, silence, release, move.began)
-      hosts > 0 and releases.all(other => heard_on(journal, silence, other, move.began) <= hosts)
+      hosts = heard_on(journal, [release], before, silence)
+      hosts > 0 and releases.all(other => heard_on(journal, [other], before, silence) <= hosts)
     })
 
     expect begun.replaces.first_items(inherited.size) == inherited

@@ -49,6 +49,9 @@ pub table Wait | minutes: Int {
   hour         | 60
 }
 
+// How a host gets another release.
+pub type Swap = in_place | stop_first | new_host_first
+
 // With a silence of 5 minutes, generated waits fall on both sides of these, and right on them.
 pub const dead_afters: List<Duration?> = [none, 6m, 20m]
 

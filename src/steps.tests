@@ -1,10 +1,10 @@
 // Checks each rollout's steps against the log's own lines. The other slow models rely on them.
 import ./analysis
 import ./limits { Limits }
-import ./messages { Journal, Release }
 import ./outcomes
-import ./plain_log
+import ./plain_log { heard_on }
 import ./samples { journal_of }
+import ./stories { accounts_of }
 import ./waves
 
 // Each has a pool on v2 that replaced no host.
@@ -14,12 +14,6 @@ const pools: List<Text> = [
   "0 a,b start v1; 30 c,d start v2; 50 a stop v1",
   "0 a,b start v1; 30 c,d start v2; 50 a stop v1; 70 e,f start v3",
 ]
-
-// The hosts on these releases that had been heard from within `silence`.
-fn heard_on(journal: Journal, releases: [Release], at: Moment, silence: Duration) -> Int {
-  plain_log.live_at(journal, at)
-    .count(said => releases.has(said.release) and at - said.at < silence)
-}
 
 test "a host is only withdrawn if old hosts are there to take its place" (
   lines: List<samples.Line>,
@@ -40,8 +34,7 @@ test "a host is only withdrawn if old hosts are there to take its place" (
 
 // The report on each rollout, but for its stragglers' names.
 fn stories(script: Str, silence: Duration) -> List<(List<waves.Wave>, outcomes.Verdict)> {
-  analysis.analyze(journal_of(script), Limits { silence }).accounts
-    .map(account => (account.waves, account.verdict))
+  accounts_of(script, Limits { silence }).map(account => (account.waves, account.verdict))
 }
 
 test "swapping a host for a new one on its release tells the same story as restarting it" (
@@ -92,7 +85,7 @@ test "once the old fleet has stopped, new hosts count until one comes after more
     if is_coming { counted.push(minutes) }
   }
 
-  [account] = analysis.analyze(journal_of(script), Limits {}).accounts else panic("one rollout")
+  [account] = accounts_of(script, Limits {}) else panic("one rollout")
   expect account.rollout.steps.map(step => samples.minutes_of(step.at)) == counted
   expect samples.minutes_of(account.verdict.since) == counted.last()
 }

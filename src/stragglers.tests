@@ -4,6 +4,7 @@ import ./limits { Limits }
 import ./messages { Journal }
 import ./plain_log
 import ./samples { journal_of }
+import ./stories { accounts_of }
 
 // Whether the hosts that are still on a replaced release were due to leave it.
 fn has_missed_hosts(account: Account) -> Bool {
@@ -17,7 +18,7 @@ test "a host that's left on a replaced release is always named" (lines: List<sam
   script = samples.continued(each(samples.openings), lines)
   limits = each(samples.timeouts)
   journal = plain_log.as_if_stopped(script, limits.dead_after)
-  accounts = analysis.analyze(journal_of(script), limits).accounts
+  accounts = accounts_of(script, limits)
   for position, account in accounts {
     if not has_missed_hosts(account) { continue }
     for said in left_behind(journal, accounts[position..], journal.last_at()) {
@@ -111,7 +112,7 @@ test "each straggler is named once, with its last stay as the log tells it" (
   script = samples.continued(each(samples.openings + flickers), lines)
   limits = each(samples.timeouts)
   journal = plain_log.as_if_stopped(script, limits.dead_after)
-  accounts = analysis.analyze(journal_of(script), limits).accounts
+  accounts = accounts_of(script, limits)
   for account in accounts {
     expected = straggling(journal, limits.silence, accounts, account)
     hosts = account.stragglers.map(named => named.stay.host)

@@ -1,20 +1,14 @@
 import ./analysis
-import ./fleet { Fleet }
+import ./fleet { Fleet, is_held }
 import ./history
 import ./messages { Release }
-import ./moves
 import ./plain_log
 import ./samples { journal_of, minute, minutes_of }
+import ./stories { accounts_of, patient }
 
 // Hosts a to f are on v1 when the log begins.
-fn waves_of(script: Str, limits: Limits = Limits {}) -> List<Text> {
-  journal = journal_of("0 a,b,c,d,e,f start v1; {script}")
-  changes = history.replay(journal, 24h).changes
-  census = Census.of(changes)
-  all_moves = moves.find(changes, census, minute(0), Limits {})
-  rollout = rollouts.group(changes, all_moves, census, 15m)[0]
-  course = Course.of(rollout, census, journal.last_at(), 15m)
-  find(rollout, course, census, Gaps.of(all_moves, 15m), journal.last_at(), limits).map(wave => {
+fn waves_of(script: Str, limits: Limits = patient) -> List<Text> {
+  accounts_of("0 a,b,c,d,e,f start v1; {script}", limits)[0].waves.map(wave => {
     var text = "{minutes_of(wave.began)}-{minutes_of(wave.ended)} {wave.on_new}/{wave.on_old}"
     if not wave.is_forward { text.add(" back") }
     if wave.is_trial { text.add(" trial") }
@@ -34,8 +28,10 @@ test "the time that hosts take to swap isn't a lull" {
 
 test "a small first wave is a trial" {
   expect waves_of("10 a start v2; 20 b start v2") == ["10-10 1/5 trial", "20-20 2/4"]
-  expect waves_of("10 a,b,c start v2; 20 d start v2", Limits { trial: 50 })[0] == "10-10 3/3 trial"
-  expect waves_of("10 a,b,c start v2; 20 d start v2", Limits { trial: 49 })[0] == "10-10 3/3"
+  expect waves_of("10 a,b,c start v2; 20 d start v2", Limits { ..patient, trial: 50 })[0]
+    == "10-10 3/3 trial"
+  expect waves_of("10 a,b,c start v2; 20 d start v2", Limits { ..patient, trial: 49 })[0]
+    == "10-10 3/3"
 }
 
 test "a wave isn't a trial until it's over, or if no old host is left" {
@@ -169,10 +165,6 @@ test "waves come in time order, and none is under way during a pause" (lines: Li
   }
 }
 
-fn is_held(fleet: Fleet, releases: [Release]) -> Bool {
-  fleet.states.any((_, state) => state.is_live() and releases.has(state.release()))
-}
-
 // Whether a host on one of the releases is down, and comes back on it within 15 minutes of going.
 fn is_restarting(changes: [history.Change], releases: [Release], at: Moment) -> Bool {
   Fleet.at(changes, at).states.any((host, state) => {
@@ -227,7 +219,7 @@ fn expect_true_pauses(script: Str) {
   chosen = each(samples.timeouts)
   changes =
     history.replay(plain_log.as_if_stopped(script, chosen.dead_after), chosen.silence).changes
-  for account in analysis.analyze(journal_of(script), chosen).accounts {
+  for account in accounts_of(script, chosen) {
     for position, wave in account.waves {
       until = lull_end(account.waves, position) else wave.ended
       paused = is_pause(changes, account.rollout, minutes_of(wave.ended), minutes_of(until))
