@@ -1,28 +1,12 @@
 #!/usr/bin/env python3
 # Simulates two weeks of 50 hosts, with one crash and one rollout a day, in a million lines. Then it
 # runs a log with thousands of rollouts, and many more deaths.
-import datetime
 import itertools
-import json
-import os
 import random
-import subprocess
+
+from harness import ask, expect, stamp
 
 DAYS, CRASH, DEPLOY = 14, 590, 600  # The last two are minutes of the day.
-
-
-def stamp(minute):
-    return (datetime.datetime(2027, 1, 5) + datetime.timedelta(minutes=minute)).isoformat() + "Z"
-
-
-def ask(*arguments):
-    command = [os.environ["PROGRAM"], *arguments, "--json", "fleet.log"]
-    return json.loads(subprocess.run(command, check=True, stdout=subprocess.PIPE, timeout=50).stdout)
-
-
-def expect(got, wanted):
-    assert got == wanted, f"expected {wanted}, but got {got}"
-
 
 rng = random.Random(1)
 names = (f"web-{number:03}" for number in itertools.count())

@@ -1,12 +1,10 @@
 #!/usr/bin/env python3
 # Plays deploys with known outcomes, in each common style, and checks that the built program finds
 # just those. Unlike the slow models, this takes the program's word for nothing.
-import datetime
 import itertools
-import json
-import os
 import random
-import subprocess
+
+from harness import ask, expect, stamp
 
 STYLES = ["in place", "surge", "recreate", "pool"]
 OUTCOMES = {
@@ -24,18 +22,18 @@ class Fleet:
         self.rng = rng
         self.is_restless = rng.random() < 0.5
         self.names = (f"web-{number}" for number in itertools.count())
-        self.now = datetime.datetime(2027, 1, 5)
+        self.second = 0
         self.lines = []
         self.hosts = {next(self.names): "v0" for _ in range(rng.choice([3, 6, 12, 30]))}
         for host in self.hosts:
             self.say(host, "heartbeat")
 
     def say(self, host, kind, then_wait=0):
-        self.lines.append(f"{self.now.isoformat()}Z {host} {kind} {self.hosts[host]}\n")
+        self.lines.append(f"{stamp(0, self.second)} {host} {kind} {self.hosts[host]}\n")
         self.wait(then_wait)
 
     def wait(self, seconds):
-        self.now += datetime.timedelta(seconds=seconds)
+        self.second += seconds
 
     def add(self, release, then_wait=0):
         host = next(self.names)
@@ -115,8 +113,6 @@ for seed in range(1000):
             stable = release
     fleet.say(fleet.on(stable)[0], "heartbeat")
 
-    command = [os.environ["PROGRAM"], "rollouts", "--json", "--silence", "30d"]
-    log = "".join(fleet.lines).encode()
-    report = json.loads(subprocess.run(command, input=log, check=True, stdout=subprocess.PIPE).stdout)
+    report = ask("rollouts", "--silence", "30d", lines=fleet.lines)
     found = [(each["release"], each["replaces"], each["outcome"]) for each in report["rollouts"]]
-    assert found == expected, f"seed {seed}: expected {expected}, but got {found}"
+    expect(found, expected, f"seed {seed}")

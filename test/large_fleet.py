@@ -2,12 +2,10 @@
 # Simulates a day of a busy fleet, with known rollouts among its restarts and autoscaling, and checks
 # that the built program finds just those. The log has over a million lines, in shuffled order.
 import collections
-import datetime
 import itertools
-import json
-import os
 import random
-import subprocess
+
+from harness import ask, expect, stamp
 
 MINUTES = 1440
 rng = random.Random(1)
@@ -15,11 +13,6 @@ numbers = itertools.count()
 fleet = {f"web-{next(numbers)}": "v1" for _ in range(800)}
 stuck = "web-400"  # It never gets v4.
 lines = []
-
-
-def stamp(minute, second):
-    at = datetime.datetime(2027, 1, 5) + datetime.timedelta(minutes=minute, seconds=second)
-    return at.isoformat() + "Z"
 
 
 def say(minute, second, host, kind):
@@ -80,16 +73,6 @@ for minute in range(MINUTES):
 rng.shuffle(lines)
 with open("fleet.log", "w") as log:
     log.writelines(lines)
-
-
-def ask(*arguments):
-    command = [os.environ["PROGRAM"], *arguments, "--json", "fleet.log"]
-    return json.loads(subprocess.run(command, check=True, stdout=subprocess.PIPE).stdout)
-
-
-def expect(got, wanted):
-    assert got == wanted, f"expected {wanted}, but got {got}"
-
 
 report = ask("rollouts")
 expect(report["messages"], len(lines))

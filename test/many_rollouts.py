@@ -2,22 +2,12 @@
 # Runs the built program on logs with thousands of rollouts. If the work for each rollout grew with
 # the whole log, these would take minutes.
 import collections
-import datetime
-import json
-import os
-import subprocess
+
+from harness import ask, expect, stamp
 
 
 def line(minute, host, kind, release):
-    at = datetime.datetime(2027, 1, 5) + datetime.timedelta(minutes=minute)
-    return f"{at.isoformat()}Z web-{host} {kind} {release}\n"
-
-
-def count_outcomes(lines):
-    command = [os.environ["PROGRAM"], "rollouts", "--json", "--silence", "24h"]
-    log = "".join(lines).encode()
-    done = subprocess.run(command, input=log, check=True, stdout=subprocess.PIPE, timeout=50)
-    return collections.Counter(each["outcome"] for each in json.loads(done.stdout)["rollouts"])
+    return f"{stamp(minute)} web-{host} {kind} {release}\n"
 
 
 def failed_trials(count):
@@ -71,5 +61,6 @@ logs = [
     (rollbacks_under_trials, "reversed"),
 ]
 for make_log, outcome in logs:
-    outcomes = count_outcomes(make_log(5000))
-    assert outcomes == {outcome: 5000}, f"{make_log.__name__}: {outcomes}"
+    report = ask("rollouts", "--silence", "24h", lines=make_log(5000))
+    outcomes = collections.Counter(each["outcome"] for each in report["rollouts"])
+    expect(outcomes, {outcome: 5000}, make_log.__name__)
