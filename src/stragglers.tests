@@ -1,10 +1,65 @@
+// Checks which hosts are named as left behind.
 import ./analysis { Account }
 import ./completion { left_behind }
 import ./limits { Limits }
 import ./messages { Journal }
 import ./plain_log
 import ./samples { journal_of }
-import ./stories { accounts_of }
+import ./stories { accounts_of, outcomes_of, stragglers_of }
+
+test "stragglers are the hosts that never got the update, and weren't retired" {
+  expect stragglers_of("1 d start v1; 10 a,b start v2; 50 d stop v1; 60 c start v1") == ["c v1"]
+  expect stragglers_of("1 a,b start v2; 9 a,b heartbeat v2", 5m) == ["c v1 silent 5"]
+  expect stragglers_of(
+    "10 a,b start v2; 60 a,b start v3; 70 c stop v1; 71 c start v1; 80 c start v3"
+  ) == ["c v1 until 80"]
+}
+
+test "a stale host is named beside those that were missed, though another release came back" {
+  script = "10 a,b start v2; 50 a,b start v3; 90 a,b start v4; 130 a,b start v2; 200 g start v1"
+  expect stragglers_of(script) == ["c v1", "g v1"]
+  expect stragglers_of(script, 5m) == ["c v1 silent 5", "g v1"]
+  expect outcomes_of(script, each(5m, 24h))[0] == "superseded 50"
+}
+
+test "a rollback's stragglers are on the new release" {
+  expect stragglers_of("10 a,b start v2; 20 a start v1") == ["b v2"]
+}
+
+test "a rollout that's under way has no stragglers yet" {
+  expect stragglers_of("10 a start v2; 60 b heartbeat v1").is_empty()
+  expect stragglers_of("10 a,b start v2").is_empty()
+}
+
+test "a trial keeps its stragglers if it isn't superseded" {
+  expect stragglers_of("1 a start v2; 9 a heartbeat v2", 5m) == ["b v1 silent 5", "c v1 silent 5"]
+}
+
+// What becomes of a host on v1, when a gets v2 at minute 10 and v3 at minute 100.
+type Fate = v2_with_a | v2_later | v3_with_a | v3_later | never_updated | retired
+
+test "a superseded rollout's stragglers are the hosts it missed, once it's past its trial" {
+  fates = [("b", each(Fate.all)), ("c", each(Fate.all))]
+  var script = "0 d start v1; 10 a start v2; 100 a start v3; 200 a heartbeat v3"
+  var missed = List<Text>()
+  for (host, fate) in fates {
+    script += match fate {
+      :v2_with_a => "; 10 {host} start v2"
+      :v2_later => "; 50 {host} start v2"
+      :v3_with_a => "; 100 {host} start v3"
+      :v3_later => "; 150 {host} start v3"
+      :never_updated => ""
+      :retired => "; 70 {host} stop v1"
+    }
+
+    if fate is :v3_with_a | :v3_later | :never_updated { missed.push(host) }
+  }
+
+  is_past_trial = fates.any(((_, fate)) => fate is :v2_with_a | :v2_later)
+  expect outcomes_of(script)[0] == "superseded 100"
+  expect stragglers_of(script).map(text => copy text.cut(' ').0)
+    == if is_past_trial { missed + ["d"] } else { [] }
+}
 
 // Whether the hosts that are still on a replaced release were due to leave it.
 fn has_missed_hosts(account: Account) -> Bool {
