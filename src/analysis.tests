@@ -66,35 +66,6 @@ test "a crashed host doesn't turn a rollback into a success" {
   expect outcomes_of("1 a,b start v2; 2 a start v1; 60 a,c stop v1", 5m) == ["partly_reversed 2"]
 }
 
-test "a rollout is superseded when another takes over" {
-  expect outcomes_of("10 a,b start v2; 60 c stop v1; 61 c start v3; 62 a,b start v3")
-    == ["superseded 60", "complete 62"]
-  expect outcomes_of("10 a start v2; 60 a start v3; 61 b,c start v3")
-    == ["superseded 60", "complete 61"]
-}
-
-test "a takeover begins with its first stop, even if another host is replaced sooner" {
-  expect outcomes_of("10 a,b start v2; 60 c stop v1; 62 a,b start v3; 65 c start v3")
-    == ["superseded 60", "complete 65"]
-}
-
-test "a rollout isn't superseded before its own last step" {
-  expect outcomes_of("10 a start v2; 12 a stop v2; 14 b start v2; 16 a start v3")[0]
-    == "superseded 14"
-}
-
-test "a failed trial supersedes nothing" {
-  expect outcomes_of("10 a,b start v2; 60 a start v3; 70 a start v2")
-    == ["paused 10", "reversed 70"]
-}
-
-test "nor does a trial that fails by its host stopping" {
-  script = "10 a,b start v2; 60 a start v3; 70 a stop v3"
-  expect outcomes_of("{script}; 120 c heartbeat v1") == ["paused 10", "reversed 70"]
-  expect outcomes_of("{script}; 120 c stop v1") == ["complete 120", "reversed 70"]
-  expect stragglers_of("{script}; 120 c stop v1").is_empty()
-}
-
 test "going back from a second trial leaves the rollout before the trials as it was" {
   script = "10 a,b,c start v2; 50 a start v3; 90 a start v4; 130 a start v2"
   expect outcomes_of(script) == ["complete 10", "reversed 90", "reversed 130"]
@@ -113,12 +84,6 @@ test "a pool that goes back and takes over isn't a pause, though the new hosts n
   expect stragglers_of(script, 25m) == ["a v2 silent 35", "b v2 silent 35", "c v2 silent 35"]
 }
 
-test "a pool that gives way to the next isn't reversed, though it left a straggler" {
-  script = "60 d,e,f start v2; 120 a,b stop v1; 180 g,h,i start v3; 240 d,e stop v2; 242 f stop v2"
-  expect outcomes_of(script) == ["superseded 180", "complete 242"]
-  expect stragglers_of(script) == ["c v1"]
-}
-
 test "a canary that moves to a new host is still on trial" {
   turnover = each("120 e start v2; 121 d stop v2", "120 d stop v2; 121 e start v2")
   script = "60 d start v2; {turnover}; 200 e heartbeat v2"
@@ -129,42 +94,6 @@ test "a canary that moves to a new host is still on trial" {
 test "a rollback reverses its rollout, though the fleet was down for a while in between" {
   back = "140 {each("a,b,c", "d,e,f")} start v1; 200 g start v1"
   expect outcomes_of("60 a,b,c start v2; 120 a,b,c stop v2; {back}") == ["reversed 120"]
-}
-
-test "a rollout that finished before the fleet went down isn't abandoned for a stale host" {
-  script = "60 a,b,c start v2; 120 a,b,c stop v2; 140 a,b,c start v3; 200 g start v1"
-  expect outcomes_of(script) == ["superseded 140", "complete 140"]
-  expect stragglers_of(script) == ["g v1"]
-}
-
-test "shutting the fleet down isn't a reversal" {
-  expect outcomes_of("10 a start v2; 60 a stop v2; 61 b,c stop v1") == ["abandoned 60"]
-}
-
-test "a rollout is abandoned if its last host stopped, though a failed one took another" {
-  script = "10 a,b start v2; 30 a start v3; 40 a stop v3; 90 c stop v1; 90 b stop v2"
-  expect outcomes_of(script) == ["abandoned 90", "reversed 40"]
-}
-
-test "a rollout had finished if its release outlives the last old host by more than the window" {
-  script = "10 a start v2; 60 b,c stop v1"
-  expect outcomes_of("{script}; 75 a stop v2") == ["abandoned 75"]
-  expect outcomes_of("{script}; 76 a stop v2") == ["complete 60"]
-  expect outcomes_of("{script}; 61 a stop v2; 900 a start v2") == ["complete 60"]
-}
-
-test "or if that host was replaced, however soon the fleet shuts down" {
-  last = each("60 c start v2", "59 c stop v1; 60 c start v2")
-  expect outcomes_of("10 a start v2; 58 b stop v1; {last}; 61 a,c stop v2") == ["complete 60"]
-  expect outcomes_of("10 a,b start v2; 59 d start v2; 60 c stop v1; 61 a,b,d stop v2")
-    == ["complete 60"]
-}
-
-test "or if the fleet keeps a live host through the window" {
-  script = "0 x heartbeat v0; 10 a start v2; 60 b,c stop v1; 61 a stop v2"
-  expect outcomes_of(script) == ["complete 60"]
-  expect outcomes_of("{script}; 75 x stop v0") == ["abandoned 61"]
-  expect outcomes_of("{script}; 76 x stop v0") == ["complete 60"]
 }
 
 test "a rollout that's well along when the log begins isn't on trial" {

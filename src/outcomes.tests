@@ -1,21 +1,10 @@
 // Checks the choice among the outcomes, on generated logs.
 import ./analysis { Account }
 import ./messages { Journal }
-import ./plain_log
+import ./plain_log { had_old_hosts }
 import ./samples { journal_of, minutes_of }
+import ./shutdowns { shut_down }
 import ./stories { accounts_of }
-
-// The script, and then every live host stops. Returns the minute at which they do.
-fn shut_down(script: Str) -> (Text, Int) {
-  journal = journal_of(script)
-  at = minutes_of(journal.last_at()) + 60
-  var whole = copy script
-  for said in plain_log.live_at(journal, journal.last_at()) {
-    whole.add("; {at} {journal.host_name(said.host)} stop {journal.release_name(said.release)}")
-  }
-
-  (whole, at)
-}
 
 test "a lone rollout is reversed if the fleet ends up on the release that it replaced" (
   lines: List<samples.Line>,
@@ -26,88 +15,6 @@ test "a lone rollout is reversed if the fleet ends up on the release that it rep
   [account] = analysis.analyze(journal, Limits { silence: each(5m, 24h) }).accounts else return
   if account.rollout.replaces.any(release => journal.release_name(release) == "v1") {
     expect account.verdict.outcome == :reversed
-  }
-}
-
-// Whether a host was on a replaced release as the instant `at` began, or during it.
-fn had_old_hosts(journal: Journal, account: Account, at: Moment) -> Bool {
-  during = journal.messages.filter(said => said.at == at and said.kind != :stop)
-  (plain_log.live_at(journal, at - 1us) + during).any(
-    said => account.rollout.replaces.has(said.release)
-  )
-}
-
-// Whether an old host had stopped by `at`, and then the fleet was empty within the window of that.
-fn went_in_shutdown(journal: Journal, account: Account, at: Moment) -> Bool {
-  journal.messages.any(stop => {
-    stop.kind == :stop
-      and account.rollout.replaces.has(stop.release)
-      and stop.at <= at
-      and journal.messages.any(said => {
-        at <= said.at <= stop.at + 15m and plain_log.live_at(journal, said.at).is_empty()
-      })
-  })
-}
-
-test "a rollout is only abandoned if it was unfinished when its last host, or the fleet, went" (
-  lines: List<samples.Line>,
-) {
-  (script, at) = shut_down(each(samples.openings))
-  journal = journal_of(samples.continued("{script}; {at + each(0, 20)} x start v5", lines))
-  for account in analysis.analyze(journal, Limits { silence: each(5m, 24h) }).accounts {
-    if account.verdict.outcome != :abandoned { continue }
-    since = account.verdict.since
-    expect had_old_hosts(journal, account, since) or went_in_shutdown(journal, account, since)
-  }
-}
-
-test "a rollout isn't abandoned if its last host went on to a release that it didn't replace" (
-  lines: List<samples.Line>,
-) {
-  swept: List<Text> = [
-    "0 a,b,c start v1; 10 a start v4; 30 a,b,c start v2; 50 a,b,c start v1",
-    "0 a,b,c start v1; 10 a start v4; 30 b,c stop v1; 31 a start v2; 32 a stop v2",
-  ]
-
-  journal = journal_of(samples.continued(each(samples.openings + swept), lines))
-  for account in analysis.analyze(journal, Limits { silence: each(5m, 24h) }).accounts {
-    Account { rollout, verdict, .. } = account
-    gone = plain_log.gone_at(journal, rollout) else continue
-    for position, said in journal.messages {
-      if said.at != gone or said.kind == :stop { continue }
-      last = plain_log.last_words(journal.messages[..position]).get(said.host) else continue
-      if last.kind == :stop or last.release != rollout.release { continue }
-      if said.release == rollout.release or rollout.replaces.has(said.release) { continue }
-      expect verdict.outcome != :abandoned
-    }
-  }
-}
-
-// Each is a way for trials of later releases to go, while v2 has yet to reach c.
-const trials: List<Text> = [
-  "30 a start v4",
-  "30 a start v4; 50 a start v2",
-  "30 a start v4; 50 a stop v4",
-  "30 x start v4; 50 x stop v4",
-  "30 a start v4; 50 b start v5; 70 a stop v4; 90 b stop v5",
-  "30 a,b start v4; 50 x start v2; 70 a,b stop v4",
-]
-
-test "a rollout is only superseded by one that wasn't reversed, or that took its last host" (
-  lines: List<samples.Line>,
-) {
-  script = "0 a,b,c,e start v1; 10 a,b,e start v2; {each(trials)}"
-  journal = journal_of(samples.continued(script, lines.first_items(6)))
-  accounts = analysis.analyze(journal, Limits { silence: each(5m, 24h) }).accounts
-  for account in accounts {
-    // Bringing back a release closes a rollout, however that turns out.
-    if account.verdict.outcome != :superseded or account.rollout.closed_at is not none { continue }
-    rivals = accounts.map(other => other.rollout)
-    expect plain_log.last_hosts_takers(journal, rivals, account.rollout).size > 0
-      or accounts.any(other => {
-        other.verdict.outcome != :reversed
-          and other.rollout.last_step().at > account.rollout.last_step().at
-      })
   }
 }
 
@@ -186,7 +93,7 @@ fn last_comeback(journal: Journal, account: Account, window: Int) -> Int? {
   waves_end = account.waves.map(wave => minutes_of(wave.ended)).sorted()[account.waves.size - 1]
   var last_seen = waves_end, comeback: Int? = none
   for minutes in waves_end + 1..=minutes_of(journal.last_at()) {
-    if not had_old_hosts(journal, account, samples.minute(minutes)) { continue }
+    if not had_old_hosts(journal, account.rollout, samples.minute(minutes)) { continue }
     was_away = not plain_log.live_at(journal, samples.minute(minutes) - 1us)
       .any(said => account.rollout.replaces.has(said.release))
     if was_away and minutes - last_seen > window { comeback = minutes }

@@ -116,6 +116,12 @@ pub fn stays(journal: Journal, silence: Duration, release: Release) -> List<Stay
   stays
 }
 
+// Whether a host was on a replaced release as the instant `at` began, or during it.
+pub fn had_old_hosts(journal: Journal, rollout: Rollout, at: Moment) -> Bool {
+  during = journal.messages.filter(said => said.at == at and said.kind != :stop)
+  (live_at(journal, at - 1us) + during).any(said => rollout.replaces.has(said.release))
+}
+
 // When the rollout's release had gone for good, before it was closed.
 pub fn gone_at(journal: Journal, rollout: Rollout) -> Moment? {
   last = rollout.last_moment(journal.last_at())
