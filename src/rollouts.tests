@@ -1,7 +1,8 @@
+import ./analysis { Routine }
 import ./limits { Limits }
 import ./plain_log { heard_on }
 import ./samples { journal_of, minute, minutes_of }
-import ./stories { accounts_of }
+import ./stories { accounts_of, analysis_of }
 
 fn rollouts_of(script: Str, silence: Duration = 24h) -> List<Text> {
   journal = journal_of(script)
@@ -191,4 +192,10 @@ test "a rollout first replaces its host's release, commoner ones that that repla
     expect begun.replaces[inherited.size..].sorted()
       == commonest.filter(release => release != to and not inherited.has(release)).sorted()
   }
+}
+
+test "moves outside rollouts are counted as routine" {
+  script =
+    "0 a,b heartbeat v1; 10 a start v1; 20 c start v1; 30 d start v2; 40 d stop v2; 90 b stop v1"
+  expect analysis_of(script, Limits {}).routine == Routine { restarts: 1, joined: 1, left: 1 }
 }

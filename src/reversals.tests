@@ -1,0 +1,151 @@
+// Checks when a rollout is reversed, or partly reversed.
+import ./analysis { Account }
+import ./limits { Limits }
+import ./outcomes { Outcome, Verdict }
+import ./plain_log
+import ./samples { journal_of }
+import ./shutdowns { shut_down }
+import ./stories { accounts_of, outcomes_of, stragglers_of }
+
+test "a rollout is reversed when the new release is gone again" {
+  expect outcomes_of("10 a,b,c start v2; 500 a,b,c start v1") == ["reversed 500"]
+  expect outcomes_of("10 a start v2; 40 a stop v2") == ["reversed 40"]
+  expect outcomes_of("10 a,b,c start v2; 20 a,b start v1") == ["partly_reversed 20"]
+  expect outcomes_of("10 d,e,f start v2; 11 a,b,c stop v1; 50 a,b,c start v1; 51 d,e,f stop v2")
+    == ["reversed 51"]
+}
+
+test "a reversed rollout stays reversed when a later one succeeds" {
+  expect outcomes_of("10 a start v2; 20 a start v1; 60 a,b,c start {each("v2", "v3")}")
+    == ["reversed 20", "complete 60"]
+}
+
+test "a last step back reverses a rollout that another overtook, unless a host comes back" {
+  script = "10 a start v2; 55 b stop v1; 60 a start v1; 65 b start v3"
+  expect outcomes_of("{script}; 200 a,b,c start v2")[0] == "reversed 60"
+  expect outcomes_of("{script}; 70 d start v2")[0] == "partly_reversed 60"
+}
+
+test "a rollout that's closed in its first instant isn't dated from an earlier try" {
+  script = "0 a,c start v1; 20 d start v2; 40 d start v3; 60 a start v2; 60 d heartbeat v2; "
+    + "60 d start v1; 60 c start v3; 60 c heartbeat v2"
+  for account in accounts_of(script, Limits {}) {
+    expect account.verdict.since >= account.rollout.began()
+  }
+}
+
+test "a crashed host doesn't turn a rollback into a success" {
+  expect outcomes_of("1 a,b start v2; 2 a start v1; 60 a,c stop v1", 5m) == ["partly_reversed 2"]
+}
+
+test "going back from a second trial leaves the rollout before the trials as it was" {
+  script = "10 a,b,c start v2; 50 a start v3; 90 a start v4; 130 a start v2"
+  expect outcomes_of(script) == ["complete 10", "reversed 90", "reversed 130"]
+  expect outcomes_of("{script}; 200 a,b,c start v4")[0] == "complete 10"
+}
+
+test "a rollback reverses its rollout, though the fleet was down for a while in between" {
+  back = "140 {each("a,b,c", "d,e,f")} start v1; 200 g start v1"
+  expect outcomes_of("60 a,b,c start v2; 120 a,b,c stop v2; {back}") == ["reversed 120"]
+}
+
+test "a pool that goes back one release reverses its rollout, though the next had been tried" {
+  script = "10 a,b,c start v2; 50 a start v3; 100 d,e,f start v1; 160 a stop v3; 160 b,c stop v2"
+  expect outcomes_of(script) == ["reversed 160", "reversed 160"]
+  expect stragglers_of(script).is_empty()
+}
+
+test "a pool that goes back and takes over isn't a pause, though the new hosts never said stop" {
+  script = "10 a,b,c start v2; 60 d,e,f start v1; 80 d,e,f heartbeat v1"
+  expect outcomes_of(script, 25m) == ["partly_reversed 60"]
+  expect stragglers_of(script, 25m) == ["a v2 silent 35", "b v2 silent 35", "c v2 silent 35"]
+}
+
+test "a rollback that leaves hosts on the new release is partly reversed, whoever goes silent" {
+  reverted = each("a", "a,b")
+  heard = each("c", "a,c", "b,c", "a")
+  var script = "0 a,b,c start v1; 10 a,b,c start v2; 20 {reverted} start v1"
+  for host in heard.split(',') {
+    script.add("; 90 {host} heartbeat {if reverted.contains(host) { "v1" } else { "v2" }}")
+  }
+
+  [account] = accounts_of(script, Limits {}) else panic("one rollout")
+  expect account.verdict == Verdict { outcome: :partly_reversed, since: samples.minute(20) }
+}
+
+test "a lone rollout is reversed if the fleet ends up on the release that it replaced" (
+  lines: List<samples.Line>,
+) {
+  (script, at) = shut_down(samples.continued(each(samples.openings), lines.first_items(6)))
+  back = at + each(0, 15, 16, 600)
+  journal = journal_of("{script}; {back} {each("a", "x")} start v1; {back + 60} y start v1")
+  [account] = analysis.analyze(journal, Limits { silence: each(5m, 24h) }).accounts else return
+  if account.rollout.replaces.any(release => journal.release_name(release) == "v1") {
+    expect account.verdict.outcome == :reversed
+  }
+}
+
+test "a rollout is reversed if its last step goes back, and no host ever has its release again" (
+  lines: List<samples.Line>,
+) {
+  // In each, another rollout begins while the last host goes back.
+  overtaken: List<Text> = [
+    "0 a,b,c start v1; 10 a start v2; 55 b stop v1; 60 a start v1; 65 b start v4",
+    "0 a,b,c start v1; 10 a start v2; 60 d start v1; 61 b start v4; 62 a stop v2",
+    "0 a,b,c start v1; 10 a,b start v2; 60 d start v1; 61 b start v1; 65 c start v4; 70 a stop v2",
+    "0 a,b start v1; 0 c heartbeat v0; 10 a,b start v2; 60 a,b,c start v1",
+    "0 a,b,c start v1; 30 d start v2; 55 b stop v1; 60 d stop v2; 65 b start v4",
+  ]
+
+  script = samples.continued(each(samples.openings + overtaken), lines.first_items(8))
+  limits = each(samples.timeouts)
+  journal = plain_log.as_if_stopped(script, limits.dead_after)
+  for account in accounts_of(script, limits) {
+    Account { rollout, verdict, .. } = account
+    if rollout.last_step().action.is_forward { continue }
+    stays = plain_log.stays(journal, limits.silence, rollout.release)
+    is_emptied = rollout.steps.any(step => {
+      not step.action.is_forward and stays.all(stay => stay.is_over_by(step.ended))
+    })
+
+    if is_emptied {
+      expect verdict.outcome == :reversed and account.stragglers.is_empty()
+    }
+  }
+}
+
+data Attempt { wait: samples.Wait, swap: samples.Swap }
+
+test "however many releases the canaries try, each is reversed if the fleet never got it" (
+  attempts: List<Attempt>,
+  first: Attempt,
+  back: Attempt,
+) {
+  tried = [first] + attempts.first_items(4)
+  var canaries = each("a", "a,b"), release = "v1", minutes = 30
+  var script = "0 a,b,c,d,e heartbeat v1"
+  for position, attempt in tried + [back] {
+    minutes += 3 + attempt.wait.minutes
+    next = if position < tried.size { "trial-{position}" } else { "v1" }
+    stop = "{canaries} stop {release}"
+    if attempt.swap == :new_host_first {
+      canaries = canaries.split(',').map(host => "{host}-new").join(",")
+    }
+
+    start = "{canaries} start {next}"
+    script += match attempt.swap {
+      :in_place => "; {minutes} {start}"
+      :stop_first => "; {minutes} {stop}; {minutes + 1} {start}"
+      :new_host_first => "; {minutes} {start}; {minutes + 1} {stop}"
+    }
+
+    release = next
+  }
+
+  // Later, the whole fleet gets one of those releases.
+  everyone = "{canaries},c,d,e" + if canaries.has(',') { "" } else { ",b" }
+  script += "; {minutes + 60} {everyone} start trial-{each(0..tried.size)}"
+  accounts = accounts_of(script)
+  expect accounts.map(account => account.verdict.outcome)
+    == List.filled(tried.size, Outcome.reversed) + [Outcome.complete]
+}
