@@ -1,12 +1,14 @@
 // Checks the report on rollouts when time ends before the log does.
 import json
 import time
+import server/scenarios { run_command }
 import ./analysis { Routine }
 import ./limits { Limits }
+import ./main { lines_of, refusal, with_tool }
 import ./messages { Journal }
 import ./plain_log
 import ./report { Report }
-import ./samples { journal_of, minute, minutes_of }
+import ./samples { journal_of, log_text, minute, minutes_of }
 
 fn report_at(minutes: Int, script: Str, limits: Limits = Limits { silence: 24h }) -> Report {
   journal = journal_of(script)
@@ -110,6 +112,120 @@ test "growth begins no rollout if a later first report shows that its release wa
   expect report.routine == Routine { restarts: 0, joined: 1, left: 0 }
   expect outcomes_at(2, "{script}; {each("6 b heartbeat", "5 b start")} v2", Limits {})
     == ["in_progress 1"]
+}
+
+const reversed_at_noon = "09:00 a,b,c heartbeat v1; 10:00 a start v2; 11:00 b,c start v2; "
+  + "12:00 a,b,c start v1; 13:00 d start v3"
+
+test "--to tells a trial as it stood, between two messages" with scenarios {
+  with_tool(() => {
+    expect lines_of("rollouts --to 2027-01-05T10:14:00Z --silence 1d", reversed_at_noon) == [
+      "2027-01-05T09:00:00Z to 2027-01-05T10:14:00Z: 4 messages from 3 hosts",
+      "Outside rollouts: 0 restarts, 0 hosts joined, 0 hosts left",
+      "",
+      "Rollout 1: v1 -> v2, on trial since 2027-01-05T10:00:00Z",
+      "  wave 1  2027-01-05T10:00:00Z  0s  1 replaced (trial)  1 of 3 on v2",
+      "  Old and new ran together for 14m0s",
+    ]
+  })
+}
+
+test "the stretch up to --to counts towards a pause" with scenarios {
+  script = "09:00 a,b,c,d heartbeat v1; 10:00 a,b start v2; 11:00 c,d start v2"
+  with_tool(() => {
+    expect lines_of("rollouts --to 2027-01-05T10:30:00Z --silence 1d", script) == [
+      "2027-01-05T09:00:00Z to 2027-01-05T10:30:00Z: 6 messages from 4 hosts",
+      "Outside rollouts: 0 restarts, 0 hosts joined, 0 hosts left",
+      "",
+      "Rollout 1: v1 -> v2, paused since 2027-01-05T10:00:00Z",
+      "  wave 1  2027-01-05T10:00:00Z  0s  2 replaced  2 of 4 on v2",
+      "  Old and new ran together for 30m0s",
+      "  Straggler: c still reports v1",
+      "  Straggler: d still reports v1",
+    ]
+  })
+}
+
+test "messages at --to count, and a later rollback doesn't" with scenarios {
+  to = each("2027-01-05T11:00:00Z", "2027-01-05T12:00:00+01:00")
+  with_tool(() => {
+    expect lines_of("rollouts --to {to} --silence 1d", reversed_at_noon) == [
+      "2027-01-05T09:00:00Z to 2027-01-05T11:00:00Z: 6 messages from 3 hosts",
+      "Outside rollouts: 0 restarts, 0 hosts joined, 0 hosts left",
+      "",
+      "Rollout 1: v1 -> v2, complete since 2027-01-05T11:00:00Z",
+      "  wave 1  2027-01-05T10:00:00Z      0s  1 replaced (trial)  1 of 3 on v2",
+      "  pause   2027-01-05T10:00:00Z  1h0m0s",
+      "  wave 2  2027-01-05T11:00:00Z      0s  2 replaced          3 of 3 on v2",
+      "  Old and new ran together for 1h0m0s",
+    ]
+  })
+}
+
+test "a host that isn't back by --to has left, and a later stop isn't counted" with scenarios {
+  script = "09:00 a,b,c heartbeat v1; 10:00 a,b start v2; 10:02 c stop v1; 10:04 c start v2; "
+    + "10:10 a stop v1"
+  with_tool(() => {
+    expect lines_of("rollouts --to 2027-01-05T10:03:00Z --silence 1d --json", script) == [
+      `{"from":"2027-01-05T09:00:00Z","to":"2027-01-05T10:03:00Z","messages":6,"hosts":3,`
+        + `"ignored_stops":0,"routine":{"restarts":0,"joined":0,"left":1},"rollouts":[{`
+        + `"release":"v2","replaces":["v1"],"outcome":"complete",`
+        + `"outcome_since":"2027-01-05T10:02:00Z","waves":[{"began":"2027-01-05T10:00:00Z",`
+        + `"ended":"2027-01-05T10:00:00Z","direction":"forward","swapped":2,"beside":0,`
+        + `"on_new":2,"on_old":1,"is_trial":false}],"together_seconds":120,`
+        + `"possibly_together_seconds":120,"stragglers":[]}]}`,
+    ]
+  })
+}
+
+test "a host can go silent and die between the last message before --to and then" with scenarios {
+  script = "09:00 a,b heartbeat v1; 10:00 a start v2; 10:30 a heartbeat v2; 11:30 a heartbeat v2"
+  with_tool(() => {
+    expect lines_of("rollouts --to 2027-01-05T11:20:00Z --silence 70m --dead-after 2h", script) == [
+      "2027-01-05T09:00:00Z to 2027-01-05T11:20:00Z: 4 messages from 2 hosts",
+      "Outside rollouts: 0 restarts, 0 hosts joined, 0 hosts left",
+      "Presumed dead: 1 host",
+      "",
+      "Rollout 1: v1 -> v2, complete since 2027-01-05T11:00:00Z",
+      "  wave 1  2027-01-05T10:00:00Z  0s  1 replaced (trial)  1 of 2 on v2",
+      "  Old and new ran together for 10m0s, or 1h0m0s if silent hosts kept serving",
+      "  Presumed dead: b last reported v1 at 2027-01-05T09:00:00Z",
+    ]
+  })
+}
+
+test "a --to that isn't before the last message changes nothing" with scenarios {
+  to = each("", "--to 2027-01-05T13:00:00Z", "--to 2027-01-05T15:00:00Z")
+  with_tool(() => {
+    expect lines_of("rollouts --silence 1d {to}".trim(), reversed_at_noon) == [
+      "2027-01-05T09:00:00Z to 2027-01-05T13:00:00Z: 10 messages from 4 hosts",
+      "Outside rollouts: 0 restarts, 0 hosts joined, 0 hosts left",
+      "",
+      "Rollout 1: v1 -> v2, reversed since 2027-01-05T12:00:00Z",
+      "  wave 1  2027-01-05T10:00:00Z      0s  1 replaced (trial)  1 of 3 on v2",
+      "  pause   2027-01-05T10:00:00Z  1h0m0s",
+      "  wave 2  2027-01-05T11:00:00Z      0s  2 replaced          3 of 3 on v2",
+      "  wave 3  2027-01-05T12:00:00Z      0s  3 reverted          0 of 3 on v2",
+      "  Old and new ran together for 1h0m0s",
+      "",
+      "Rollout 2: v1 -> v3, in progress since 2027-01-05T13:00:00Z",
+      "  wave 1  2027-01-05T13:00:00Z  0s  1 added  1 of 4 on v3",
+      "  Old and new ran together for 0s",
+    ]
+  })
+}
+
+test "--to has to be a time, and not before the first message" with scenarios {
+  input = log_text(reversed_at_noon)
+  with_tool(() => {
+    expect lines_of("rollouts --to 2027-01-05T09:00:00Z", reversed_at_noon)[0]
+      == "2027-01-05T09:00:00Z to 2027-01-05T09:00:00Z: 3 messages from 3 hosts"
+    expect run_command("rollouts --to 2027-01-05T08:59:59Z", input: input)
+      == refusal(1, "the log only covers 2027-01-05T09:00:00Z to 2027-01-05T13:00:00Z")
+    refused = run_command("rollouts --to noon", input: input)
+    expect refused.exit_code == 2 and refused.stdout == ""
+    expect refused.stderr.lines()[0].contains("--to")
+  })
 }
 
 // Times at and between the messages, and when hosts go silent or die.

@@ -1,6 +1,8 @@
-// Checks what a presumed death does to rollouts.
+// Checks what a presumed death does to rollouts, and how each command shows it.
+import server/scenarios
 import ./analysis { Analysis, Routine }
 import ./limits { Limits }
+import ./main { lines_of, with_tool }
 import ./plain_log
 import ./report { Report }
 import ./samples { journal_of, minutes_of }
@@ -76,6 +78,148 @@ test "a rollout lists a death from its first wave's start, though that's before 
 
 test "a rollout lists no death after its outcome's date, or on another release" {
   expect listed_of("0 d heartbeat v0; 10 a,b start v2; 200 b heartbeat v2") == ["c"]
+}
+
+// Host b lives through its silence, and c and d don't.
+const two_crashes = "09:00 a,b heartbeat v1; 09:00 d heartbeat v2; 09:00 c heartbeat v1; "
+  + "10:00 a heartbeat v1; 11:00 a,b heartbeat v1"
+
+test "at ends with the hosts that are presumed dead, if there are any" with scenarios {
+  with_tool(() => {
+    expect lines_of("at 2027-01-05T10:00:00Z --hosts --dead-after 1h", two_crashes) == [
+      "At 2027-01-05T10:00:00Z: 2 live hosts",
+      "  v1                1  50%  a",
+      "  unknown (silent)  1  50%  b (last on v1)",
+      "Not counted: 2 hosts presumed dead: c (last on v1), d (last on v2)",
+    ]
+    expect lines_of("at 2027-01-05T09:59:59Z --hosts --dead-after 1h", two_crashes)
+      == lines_of("at 2027-01-05T09:59:59Z --hosts", two_crashes)
+    expect lines_of("at 2027-01-05T13:00:00Z --dead-after 1h", "0 a start v1; 60 a stop v0")
+      == ["At 2027-01-05T13:00:00Z: 0 live hosts", "Not counted: 1 host presumed dead"]
+  })
+}
+
+test "at's JSON lists the hosts that are dead at that moment, even if there are none"
+    with scenarios {
+  script = "{two_crashes}; 11:00 d start v2"
+  with_tool(() => {
+    expect lines_of("at 2027-01-05T11:00:00Z --json --dead-after 1h", script) == [
+      `{"at":"2027-01-05T11:00:00Z","live":3,"releases":[{"release":"v1","count":2,`
+        + `"hosts":["a","b"]},{"release":"v2","count":1,"hosts":["d"]}],"unknown":0,`
+        + `"unknown_hosts":[],"presumed_dead_hosts":[{"host":"c","last_release":"v1",`
+        + `"last_report":"2027-01-05T09:00:00Z"}]}`,
+    ]
+    expect lines_of("at 2027-01-05T09:00:00Z --json --dead-after 1h", script)[0]
+      .ends_with(`"unknown_hosts":[],"presumed_dead_hosts":[]}`)
+  })
+}
+
+test "the timeline shows a death as a change in the counts" with scenarios {
+  script = "09:00 a,b,c,d heartbeat v1; 09:30 d stop v0; 10:00 a start v1; 11:00 a heartbeat v1; "
+    + "11:00 b start v1; 11:00 c stop v1"
+  with_tool(() => {
+    expect lines_of("timeline --dead-after 1h", script) == [
+      "TIME                  LIVE  UNKNOWN  RELEASES",
+      "2027-01-05T09:00:00Z     4        0  v1: 4",
+      "2027-01-05T09:05:00Z     4        4",
+      "2027-01-05T10:00:00Z     2        1  v1: 1",
+      "2027-01-05T10:05:00Z     2        2",
+      "2027-01-05T11:00:00Z     2        0  v1: 2",
+    ]
+  })
+}
+
+const old_host_crashes = "09:00 a,b,c heartbeat v1; 10:00 a,b start v2; 11:30 a,b heartbeat v2; "
+  + "13:00 a,b heartbeat v2"
+
+test "a rollout that a death completes names the host" with scenarios {
+  with_tool(() => {
+    expect lines_of("rollouts --silence 2h --dead-after 3h", old_host_crashes) == [
+      "2027-01-05T09:00:00Z to 2027-01-05T13:00:00Z: 9 messages from 3 hosts",
+      "Outside rollouts: 0 restarts, 0 hosts joined, 0 hosts left",
+      "Presumed dead: 1 host",
+      "",
+      "Rollout 1: v1 -> v2, complete since 2027-01-05T12:00:00Z",
+      "  wave 1  2027-01-05T10:00:00Z  0s  2 replaced  2 of 3 on v2",
+      "  Old and new ran together for 1h0m0s, or 2h0m0s if silent hosts kept serving",
+      "  Presumed dead: c last reported v1 at 2027-01-05T09:00:00Z",
+    ]
+  })
+}
+
+test "a host that died before a rollout, and starts its release, has joined" with scenarios {
+  script = "06:50 a,b,c heartbeat v1; 08:20 a,b heartbeat v1; 10:00 a,b start v2; 10:01 c start v2"
+  with_tool(() => {
+    expect lines_of("rollouts --silence 2h --dead-after 3h", script) == [
+      "2027-01-05T06:50:00Z to 2027-01-05T10:01:00Z: 8 messages from 3 hosts",
+      "Outside rollouts: 0 restarts, 1 host joined, 0 hosts left",
+      "Presumed dead: 1 host",
+      "",
+      "Rollout 1: v1 -> v2, complete since 2027-01-05T10:00:00Z",
+      "  wave 1  2027-01-05T10:00:00Z  0s  2 replaced  2 of 2 on v2",
+      "  Old and new ran together for 0s",
+    ]
+  })
+}
+
+test "a canary that replaces no dead host is reversed by its own death" with scenarios {
+  script = "06:00 a,b,c heartbeat v1; 07:30 a,b heartbeat v1; 09:00 a,b heartbeat v1; "
+    + "09:05 d start v2; 10:30 a,b heartbeat v1; 12:00 a,b heartbeat v1; 13:00 a,b heartbeat v1"
+  with_tool(() => {
+    expect lines_of("rollouts --silence 2h --dead-after 3h", script) == [
+      "2027-01-05T06:00:00Z to 2027-01-05T13:00:00Z: 14 messages from 4 hosts",
+      "Outside rollouts: 0 restarts, 0 hosts joined, 0 hosts left",
+      "Presumed dead: 2 hosts",
+      "",
+      "Rollout 1: v1 -> v2, reversed since 2027-01-05T12:05:00Z",
+      "  wave 1  2027-01-05T09:05:00Z  0s  1 added (trial)  1 of 3 on v2",
+      "  Old and new ran together for 2h0m0s, or 3h0m0s if silent hosts kept serving",
+      "  Presumed dead: d last reported v2 at 2027-01-05T09:05:00Z",
+    ]
+  })
+}
+
+test "a death stands when its host brings the old release back" with scenarios {
+  script = "{old_host_crashes}; 14:00 c start v1"
+  with_tool(() => {
+    expect lines_of("rollouts --json --silence 2h --dead-after 3h", script) == [
+      `{"from":"2027-01-05T09:00:00Z","to":"2027-01-05T14:00:00Z","messages":10,"hosts":3,`
+        + `"ignored_stops":0,"routine":{"restarts":1,"joined":0,"left":0},"rollouts":[{`
+        + `"release":"v2","replaces":["v1"],"outcome":"old_release_back",`
+        + `"outcome_since":"2027-01-05T14:00:00Z","waves":[{"began":"2027-01-05T10:00:00Z",`
+        + `"ended":"2027-01-05T10:00:00Z","direction":"forward","swapped":2,"beside":0,`
+        + `"on_new":2,"on_old":1,"is_trial":false}],"together_seconds":3600,`
+        + `"possibly_together_seconds":7200,"stragglers":[{"host":"c","release":"v1"}],`
+        + `"presumed_dead_hosts":[{"host":"c","last_release":"v1",`
+        + `"last_report":"2027-01-05T09:00:00Z"}]}],"presumed_dead":1}`,
+    ]
+  })
+}
+
+test "deaths come after ignored stops and stragglers, by host and then by time" with scenarios {
+  script = "09:00 z,c,a heartbeat v1; 09:30 a start v2; 09:31 a stop v1; 11:00 z start v1; "
+    + "11:30 c start v1; 14:00 c start v1; 14:00 a heartbeat v2"
+  with_tool(() => {
+    report = lines_of("rollouts --dead-after 1h", script)
+    expect report[2..4]
+      == ["Ignored: 1 stop of a release that the host wasn't on", "Presumed dead: 4 hosts"]
+    expect report[8..] == [
+      "  Straggler: c still reports v1",
+      "  Presumed dead: c last reported v1 at 2027-01-05T09:00:00Z",
+      "  Presumed dead: c last reported v1 at 2027-01-05T11:30:00Z",
+      "  Presumed dead: z last reported v1 at 2027-01-05T09:00:00Z",
+      "  Presumed dead: z last reported v1 at 2027-01-05T11:00:00Z",
+    ]
+  })
+}
+
+test "if nobody died, only the JSON of rollouts shows the option" with scenarios {
+  with_tool(() => {
+    expect lines_of("rollouts --dead-after 5h", old_host_crashes)
+      == lines_of("rollouts", old_host_crashes)
+    expect lines_of("rollouts --json --dead-after 5h", old_host_crashes)[0]
+      .ends_with(`,"presumed_dead_hosts":[]}],"presumed_dead":0}`)
+  })
 }
 
 test "the report shows the deaths that the log's own lines give" (lines: List<samples.Line>) {

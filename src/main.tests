@@ -3,7 +3,7 @@ import server/scenarios { CommandResult, run_command }
 import ./plain_log
 import ./samples { log_text }
 
-fn with_tool(scene: fn()) {
+pub fn with_tool(scene: fn()) {
   scenarios.run(
     main,
     autostart: false,
@@ -16,12 +16,12 @@ fn with_tool(scene: fn()) {
   )
 }
 
-fn refusal(exit_code: u8, message: Str) -> CommandResult {
+pub fn refusal(exit_code: u8, message: Str) -> CommandResult {
   CommandResult { exit_code, stderr: "what-ran: {message}\n" }
 }
 
 // Runs a command that has to succeed, and returns its lines.
-fn lines_of(arguments: Str, script: Str? = none) -> List<Text> {
+pub fn lines_of(arguments: Str, script: Str? = none) -> List<Text> {
   result = run_command(arguments, input: if script is some(given) { log_text(given) } else { "" })
   expect result.exit_code == 0 and result.stderr == ""
   result.stdout.lines().map(line => copy line)
@@ -682,262 +682,6 @@ test "each command can print JSON" with scenarios {
         + `"possibly_together_seconds":300,"stragglers":[{"host":"b","release":"v1",`
         + `"silent_since":"2027-01-05T12:05:00Z"}]}]}`,
     ]
-  })
-}
-
-// Host b lives through its silence, and c and d don't.
-const two_crashes = "09:00 a,b heartbeat v1; 09:00 d heartbeat v2; 09:00 c heartbeat v1; "
-  + "10:00 a heartbeat v1; 11:00 a,b heartbeat v1"
-
-test "at ends with the hosts that are presumed dead, if there are any" with scenarios {
-  with_tool(() => {
-    expect lines_of("at 2027-01-05T10:00:00Z --hosts --dead-after 1h", two_crashes) == [
-      "At 2027-01-05T10:00:00Z: 2 live hosts",
-      "  v1                1  50%  a",
-      "  unknown (silent)  1  50%  b (last on v1)",
-      "Not counted: 2 hosts presumed dead: c (last on v1), d (last on v2)",
-    ]
-    expect lines_of("at 2027-01-05T09:59:59Z --hosts --dead-after 1h", two_crashes)
-      == lines_of("at 2027-01-05T09:59:59Z --hosts", two_crashes)
-    expect lines_of("at 2027-01-05T13:00:00Z --dead-after 1h", "0 a start v1; 60 a stop v0")
-      == ["At 2027-01-05T13:00:00Z: 0 live hosts", "Not counted: 1 host presumed dead"]
-  })
-}
-
-test "at's JSON lists the hosts that are dead at that moment, even if there are none"
-    with scenarios {
-  script = "{two_crashes}; 11:00 d start v2"
-  with_tool(() => {
-    expect lines_of("at 2027-01-05T11:00:00Z --json --dead-after 1h", script) == [
-      `{"at":"2027-01-05T11:00:00Z","live":3,"releases":[{"release":"v1","count":2,`
-        + `"hosts":["a","b"]},{"release":"v2","count":1,"hosts":["d"]}],"unknown":0,`
-        + `"unknown_hosts":[],"presumed_dead_hosts":[{"host":"c","last_release":"v1",`
-        + `"last_report":"2027-01-05T09:00:00Z"}]}`,
-    ]
-    expect lines_of("at 2027-01-05T09:00:00Z --json --dead-after 1h", script)[0]
-      .ends_with(`"unknown_hosts":[],"presumed_dead_hosts":[]}`)
-  })
-}
-
-test "the timeline shows a death as a change in the counts" with scenarios {
-  script = "09:00 a,b,c,d heartbeat v1; 09:30 d stop v0; 10:00 a start v1; 11:00 a heartbeat v1; "
-    + "11:00 b start v1; 11:00 c stop v1"
-  with_tool(() => {
-    expect lines_of("timeline --dead-after 1h", script) == [
-      "TIME                  LIVE  UNKNOWN  RELEASES",
-      "2027-01-05T09:00:00Z     4        0  v1: 4",
-      "2027-01-05T09:05:00Z     4        4",
-      "2027-01-05T10:00:00Z     2        1  v1: 1",
-      "2027-01-05T10:05:00Z     2        2",
-      "2027-01-05T11:00:00Z     2        0  v1: 2",
-    ]
-  })
-}
-
-const old_host_crashes = "09:00 a,b,c heartbeat v1; 10:00 a,b start v2; 11:30 a,b heartbeat v2; "
-  + "13:00 a,b heartbeat v2"
-
-test "a rollout that a death completes names the host" with scenarios {
-  with_tool(() => {
-    expect lines_of("rollouts --silence 2h --dead-after 3h", old_host_crashes) == [
-      "2027-01-05T09:00:00Z to 2027-01-05T13:00:00Z: 9 messages from 3 hosts",
-      "Outside rollouts: 0 restarts, 0 hosts joined, 0 hosts left",
-      "Presumed dead: 1 host",
-      "",
-      "Rollout 1: v1 -> v2, complete since 2027-01-05T12:00:00Z",
-      "  wave 1  2027-01-05T10:00:00Z  0s  2 replaced  2 of 3 on v2",
-      "  Old and new ran together for 1h0m0s, or 2h0m0s if silent hosts kept serving",
-      "  Presumed dead: c last reported v1 at 2027-01-05T09:00:00Z",
-    ]
-  })
-}
-
-test "a host that died before a rollout, and starts its release, has joined" with scenarios {
-  script = "06:50 a,b,c heartbeat v1; 08:20 a,b heartbeat v1; 10:00 a,b start v2; 10:01 c start v2"
-  with_tool(() => {
-    expect lines_of("rollouts --silence 2h --dead-after 3h", script) == [
-      "2027-01-05T06:50:00Z to 2027-01-05T10:01:00Z: 8 messages from 3 hosts",
-      "Outside rollouts: 0 restarts, 1 host joined, 0 hosts left",
-      "Presumed dead: 1 host",
-      "",
-      "Rollout 1: v1 -> v2, complete since 2027-01-05T10:00:00Z",
-      "  wave 1  2027-01-05T10:00:00Z  0s  2 replaced  2 of 2 on v2",
-      "  Old and new ran together for 0s",
-    ]
-  })
-}
-
-test "a canary that replaces no dead host is reversed by its own death" with scenarios {
-  script = "06:00 a,b,c heartbeat v1; 07:30 a,b heartbeat v1; 09:00 a,b heartbeat v1; "
-    + "09:05 d start v2; 10:30 a,b heartbeat v1; 12:00 a,b heartbeat v1; 13:00 a,b heartbeat v1"
-  with_tool(() => {
-    expect lines_of("rollouts --silence 2h --dead-after 3h", script) == [
-      "2027-01-05T06:00:00Z to 2027-01-05T13:00:00Z: 14 messages from 4 hosts",
-      "Outside rollouts: 0 restarts, 0 hosts joined, 0 hosts left",
-      "Presumed dead: 2 hosts",
-      "",
-      "Rollout 1: v1 -> v2, reversed since 2027-01-05T12:05:00Z",
-      "  wave 1  2027-01-05T09:05:00Z  0s  1 added (trial)  1 of 3 on v2",
-      "  Old and new ran together for 2h0m0s, or 3h0m0s if silent hosts kept serving",
-      "  Presumed dead: d last reported v2 at 2027-01-05T09:05:00Z",
-    ]
-  })
-}
-
-test "a death stands when its host brings the old release back" with scenarios {
-  script = "{old_host_crashes}; 14:00 c start v1"
-  with_tool(() => {
-    expect lines_of("rollouts --json --silence 2h --dead-after 3h", script) == [
-      `{"from":"2027-01-05T09:00:00Z","to":"2027-01-05T14:00:00Z","messages":10,"hosts":3,`
-        + `"ignored_stops":0,"routine":{"restarts":1,"joined":0,"left":0},"rollouts":[{`
-        + `"release":"v2","replaces":["v1"],"outcome":"old_release_back",`
-        + `"outcome_since":"2027-01-05T14:00:00Z","waves":[{"began":"2027-01-05T10:00:00Z",`
-        + `"ended":"2027-01-05T10:00:00Z","direction":"forward","swapped":2,"beside":0,`
-        + `"on_new":2,"on_old":1,"is_trial":false}],"together_seconds":3600,`
-        + `"possibly_together_seconds":7200,"stragglers":[{"host":"c","release":"v1"}],`
-        + `"presumed_dead_hosts":[{"host":"c","last_release":"v1",`
-        + `"last_report":"2027-01-05T09:00:00Z"}]}],"presumed_dead":1}`,
-    ]
-  })
-}
-
-test "deaths come after ignored stops and stragglers, by host and then by time" with scenarios {
-  script = "09:00 z,c,a heartbeat v1; 09:30 a start v2; 09:31 a stop v1; 11:00 z start v1; "
-    + "11:30 c start v1; 14:00 c start v1; 14:00 a heartbeat v2"
-  with_tool(() => {
-    report = lines_of("rollouts --dead-after 1h", script)
-    expect report[2..4]
-      == ["Ignored: 1 stop of a release that the host wasn't on", "Presumed dead: 4 hosts"]
-    expect report[8..] == [
-      "  Straggler: c still reports v1",
-      "  Presumed dead: c last reported v1 at 2027-01-05T09:00:00Z",
-      "  Presumed dead: c last reported v1 at 2027-01-05T11:30:00Z",
-      "  Presumed dead: z last reported v1 at 2027-01-05T09:00:00Z",
-      "  Presumed dead: z last reported v1 at 2027-01-05T11:00:00Z",
-    ]
-  })
-}
-
-test "if nobody died, only the JSON of rollouts shows the option" with scenarios {
-  with_tool(() => {
-    expect lines_of("rollouts --dead-after 5h", old_host_crashes)
-      == lines_of("rollouts", old_host_crashes)
-    expect lines_of("rollouts --json --dead-after 5h", old_host_crashes)[0]
-      .ends_with(`,"presumed_dead_hosts":[]}],"presumed_dead":0}`)
-  })
-}
-
-const reversed_at_noon = "09:00 a,b,c heartbeat v1; 10:00 a start v2; 11:00 b,c start v2; "
-  + "12:00 a,b,c start v1; 13:00 d start v3"
-
-test "--to tells a trial as it stood, between two messages" with scenarios {
-  with_tool(() => {
-    expect lines_of("rollouts --to 2027-01-05T10:14:00Z --silence 1d", reversed_at_noon) == [
-      "2027-01-05T09:00:00Z to 2027-01-05T10:14:00Z: 4 messages from 3 hosts",
-      "Outside rollouts: 0 restarts, 0 hosts joined, 0 hosts left",
-      "",
-      "Rollout 1: v1 -> v2, on trial since 2027-01-05T10:00:00Z",
-      "  wave 1  2027-01-05T10:00:00Z  0s  1 replaced (trial)  1 of 3 on v2",
-      "  Old and new ran together for 14m0s",
-    ]
-  })
-}
-
-test "the stretch up to --to counts towards a pause" with scenarios {
-  script = "09:00 a,b,c,d heartbeat v1; 10:00 a,b start v2; 11:00 c,d start v2"
-  with_tool(() => {
-    expect lines_of("rollouts --to 2027-01-05T10:30:00Z --silence 1d", script) == [
-      "2027-01-05T09:00:00Z to 2027-01-05T10:30:00Z: 6 messages from 4 hosts",
-      "Outside rollouts: 0 restarts, 0 hosts joined, 0 hosts left",
-      "",
-      "Rollout 1: v1 -> v2, paused since 2027-01-05T10:00:00Z",
-      "  wave 1  2027-01-05T10:00:00Z  0s  2 replaced  2 of 4 on v2",
-      "  Old and new ran together for 30m0s",
-      "  Straggler: c still reports v1",
-      "  Straggler: d still reports v1",
-    ]
-  })
-}
-
-test "messages at --to count, and a later rollback doesn't" with scenarios {
-  to = each("2027-01-05T11:00:00Z", "2027-01-05T12:00:00+01:00")
-  with_tool(() => {
-    expect lines_of("rollouts --to {to} --silence 1d", reversed_at_noon) == [
-      "2027-01-05T09:00:00Z to 2027-01-05T11:00:00Z: 6 messages from 3 hosts",
-      "Outside rollouts: 0 restarts, 0 hosts joined, 0 hosts left",
-      "",
-      "Rollout 1: v1 -> v2, complete since 2027-01-05T11:00:00Z",
-      "  wave 1  2027-01-05T10:00:00Z      0s  1 replaced (trial)  1 of 3 on v2",
-      "  pause   2027-01-05T10:00:00Z  1h0m0s",
-      "  wave 2  2027-01-05T11:00:00Z      0s  2 replaced          3 of 3 on v2",
-      "  Old and new ran together for 1h0m0s",
-    ]
-  })
-}
-
-test "a host that isn't back by --to has left, and a later stop isn't counted" with scenarios {
-  script = "09:00 a,b,c heartbeat v1; 10:00 a,b start v2; 10:02 c stop v1; 10:04 c start v2; "
-    + "10:10 a stop v1"
-  with_tool(() => {
-    expect lines_of("rollouts --to 2027-01-05T10:03:00Z --silence 1d --json", script) == [
-      `{"from":"2027-01-05T09:00:00Z","to":"2027-01-05T10:03:00Z","messages":6,"hosts":3,`
-        + `"ignored_stops":0,"routine":{"restarts":0,"joined":0,"left":1},"rollouts":[{`
-        + `"release":"v2","replaces":["v1"],"outcome":"complete",`
-        + `"outcome_since":"2027-01-05T10:02:00Z","waves":[{"began":"2027-01-05T10:00:00Z",`
-        + `"ended":"2027-01-05T10:00:00Z","direction":"forward","swapped":2,"beside":0,`
-        + `"on_new":2,"on_old":1,"is_trial":false}],"together_seconds":120,`
-        + `"possibly_together_seconds":120,"stragglers":[]}]}`,
-    ]
-  })
-}
-
-test "a host can go silent and die between the last message before --to and then" with scenarios {
-  script = "09:00 a,b heartbeat v1; 10:00 a start v2; 10:30 a heartbeat v2; 11:30 a heartbeat v2"
-  with_tool(() => {
-    expect lines_of("rollouts --to 2027-01-05T11:20:00Z --silence 70m --dead-after 2h", script) == [
-      "2027-01-05T09:00:00Z to 2027-01-05T11:20:00Z: 4 messages from 2 hosts",
-      "Outside rollouts: 0 restarts, 0 hosts joined, 0 hosts left",
-      "Presumed dead: 1 host",
-      "",
-      "Rollout 1: v1 -> v2, complete since 2027-01-05T11:00:00Z",
-      "  wave 1  2027-01-05T10:00:00Z  0s  1 replaced (trial)  1 of 2 on v2",
-      "  Old and new ran together for 10m0s, or 1h0m0s if silent hosts kept serving",
-      "  Presumed dead: b last reported v1 at 2027-01-05T09:00:00Z",
-    ]
-  })
-}
-
-test "a --to that isn't before the last message changes nothing" with scenarios {
-  to = each("", "--to 2027-01-05T13:00:00Z", "--to 2027-01-05T15:00:00Z")
-  with_tool(() => {
-    expect lines_of("rollouts --silence 1d {to}".trim(), reversed_at_noon) == [
-      "2027-01-05T09:00:00Z to 2027-01-05T13:00:00Z: 10 messages from 4 hosts",
-      "Outside rollouts: 0 restarts, 0 hosts joined, 0 hosts left",
-      "",
-      "Rollout 1: v1 -> v2, reversed since 2027-01-05T12:00:00Z",
-      "  wave 1  2027-01-05T10:00:00Z      0s  1 replaced (trial)  1 of 3 on v2",
-      "  pause   2027-01-05T10:00:00Z  1h0m0s",
-      "  wave 2  2027-01-05T11:00:00Z      0s  2 replaced          3 of 3 on v2",
-      "  wave 3  2027-01-05T12:00:00Z      0s  3 reverted          0 of 3 on v2",
-      "  Old and new ran together for 1h0m0s",
-      "",
-      "Rollout 2: v1 -> v3, in progress since 2027-01-05T13:00:00Z",
-      "  wave 1  2027-01-05T13:00:00Z  0s  1 added  1 of 4 on v3",
-      "  Old and new ran together for 0s",
-    ]
-  })
-}
-
-test "--to has to be a time, and not before the first message" with scenarios {
-  input = log_text(reversed_at_noon)
-  with_tool(() => {
-    expect lines_of("rollouts --to 2027-01-05T09:00:00Z", reversed_at_noon)[0]
-      == "2027-01-05T09:00:00Z to 2027-01-05T09:00:00Z: 3 messages from 3 hosts"
-    expect run_command("rollouts --to 2027-01-05T08:59:59Z", input: input)
-      == refusal(1, "the log only covers 2027-01-05T09:00:00Z to 2027-01-05T13:00:00Z")
-    refused = run_command("rollouts --to noon", input: input)
-    expect refused.exit_code == 2 and refused.stdout == ""
-    expect refused.stderr.lines()[0].contains("--to")
   })
 }
 
