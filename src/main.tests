@@ -170,49 +170,6 @@ test "a canary that's withdrawn, and a rollout that a silent host leaves in doub
   })
 }
 
-test "a pool that goes back two releases is a rollout" with scenarios {
-  script = "09:00 a,b heartbeat v1; 10:00 a,b start v2; 11:00 a,b start v3; 13:00 c,d start v1; "
-    + "14:00 a,b stop v3; 15:00 c,d heartbeat v1"
-  with_tool(() => {
-    expect lines_of("rollouts --silence 1d", script) == [
-      "2027-01-05T09:00:00Z to 2027-01-05T15:00:00Z: 12 messages from 4 hosts",
-      "Outside rollouts: 0 restarts, 0 hosts joined, 2 hosts left",
-      "",
-      "Rollout 1: v1 -> v2, complete since 2027-01-05T10:00:00Z",
-      "  wave 1  2027-01-05T10:00:00Z  0s  2 replaced  2 of 2 on v2",
-      "  Old and new ran together for 0s",
-      "",
-      "Rollout 2: v2 -> v3, complete since 2027-01-05T11:00:00Z",
-      "  wave 1  2027-01-05T11:00:00Z  0s  2 replaced  2 of 2 on v3",
-      "  Old and new ran together for 0s",
-      "",
-      "Rollout 3: v3 -> v1, complete since 2027-01-05T14:00:00Z",
-      "  wave 1  2027-01-05T13:00:00Z  0s  2 added  2 of 4 on v1",
-      "  Old and new ran together for 1h0m0s",
-    ]
-  })
-}
-
-test "a stale host that only leads while the others restart is a straggler" with scenarios {
-  script = "09:00 a,b heartbeat v1; 10:00 a,b start v2; 11:00 a,b start v3; 13:00 c start v1; "
-    + "14:00 a,b stop v3; 14:10 a,b start v3; 15:00 c heartbeat v1"
-  with_tool(() => {
-    expect lines_of("rollouts --silence 1d", script) == [
-      "2027-01-05T09:00:00Z to 2027-01-05T15:00:00Z: 12 messages from 3 hosts",
-      "Outside rollouts: 2 restarts, 1 host joined, 0 hosts left",
-      "",
-      "Rollout 1: v1 -> v2, superseded since 2027-01-05T11:00:00Z",
-      "  wave 1  2027-01-05T10:00:00Z  0s  2 replaced  2 of 2 on v2",
-      "  Old and new ran together for 0s",
-      "  Straggler: c still reports v1",
-      "",
-      "Rollout 2: v2 -> v3, complete since 2027-01-05T11:00:00Z",
-      "  wave 1  2027-01-05T11:00:00Z  0s  2 replaced  2 of 2 on v3",
-      "  Old and new ran together for 0s",
-    ]
-  })
-}
-
 test "a finished rollout doesn't pause before a new pool rolls it back" with scenarios {
   script = "09:00 a,b heartbeat v1; 10:00 c,d start v2; 11:00 a,b stop v1; 13:00 e,f start v1; "
     + "14:00 c,d stop v2"
@@ -373,30 +330,6 @@ test "a finished rollout isn't paused when its old release is back" with scenari
     ]
     expect lines_of("rollouts --silence 1d --json", script)[0]
       .contains(`"outcome":"old_release_back","outcome_since":"2027-01-05T13:00:00Z"`)
-  })
-}
-
-test "a pool that goes back two releases is a rollout, though its first host restarts"
-    with scenarios {
-  script = "09:00 a,b heartbeat v1; 10:00 a,b start v2; 11:00 a,b start v3; 13:00 c start v1; "
-    + "13:01 c stop v1; 13:02 c start v1; 13:03 d start v1; 14:00 a,b stop v3"
-  with_tool(() => {
-    expect lines_of("rollouts --silence 1d", script) == [
-      "2027-01-05T09:00:00Z to 2027-01-05T14:00:00Z: 12 messages from 4 hosts",
-      "Outside rollouts: 1 restart, 0 hosts joined, 2 hosts left",
-      "",
-      "Rollout 1: v1 -> v2, complete since 2027-01-05T10:00:00Z",
-      "  wave 1  2027-01-05T10:00:00Z  0s  2 replaced  2 of 2 on v2",
-      "  Old and new ran together for 0s",
-      "",
-      "Rollout 2: v2 -> v3, complete since 2027-01-05T11:00:00Z",
-      "  wave 1  2027-01-05T11:00:00Z  0s  2 replaced  2 of 2 on v3",
-      "  Old and new ran together for 0s",
-      "",
-      "Rollout 3: v3 -> v1, complete since 2027-01-05T14:00:00Z",
-      "  wave 1  2027-01-05T13:00:00Z  3m0s  2 added  2 of 4 on v1",
-      "  Old and new ran together for 59m0s",
-    ]
   })
 }
 

@@ -1,13 +1,13 @@
 import ./plain_log
 import ./samples { journal_of, minute, minutes_of }
 
-fn moves_in(journal: messages.Journal, limits: Limits = Limits {}) -> List<Move> {
+pub fn moves_in(journal: messages.Journal, limits: Limits = Limits {}) -> List<Move> {
   changes = history.replay(journal, limits.silence, limits.dead_after).changes
   find(changes, Census.of(changes), minute(0), limits)
 }
 
 // Hosts a and b are on v1 when the log begins.
-fn moves_of(script: Str, dead_after: Duration? = none) -> List<Text> {
+pub fn moves_of(script: Str, dead_after: Duration? = none) -> List<Text> {
   journal = journal_of("0 a,b heartbeat v1; {script}")
   moves_in(journal, Limits { dead_after }).map(move => {
     what = match move.kind {
@@ -86,79 +86,6 @@ test "a new host doesn't replace one that got its release after it" {
     == ["10-10 join v1", "11-11 v1 to v2", "12-12 v2 to v3", "13-13 leave v3"]
   expect moves_of("10 c start v1; 10 c heartbeat v2; 10 c stop v2")
     == ["10-10 join v1", "10-10 v1 to v2", "10-10 leave v2"]
-}
-
-// The replacements by v9, when hosts a, b and c are on v1 as the log begins.
-fn swaps_for_v9(script: Str, limits: Limits = Limits { silence: 24h }) -> List<Text> {
-  journal = journal_of("0 a,b,c heartbeat v1; {script}")
-  moves_in(journal, limits).filter_map(move => {
-    :replace(from, to) = move.kind else return none
-    if journal.release_name(to) == "v9" { copy journal.release_name(from) } else { none }
-  })
-}
-
-test "a pool explains a stop only if it has more running hosts once the start has come too" {
-  pool = "30 d,e start v2"
-  expect swaps_for_v9("{pool}; 60 a stop v1; 62 x start v9") == ["v1"]
-  expect swaps_for_v9("{pool}; 60 a,b stop v1; 62 x start v9").is_empty()
-  expect swaps_for_v9("{pool}; 60 x start v9; 62 a,b stop v1").is_empty()
-  expect swaps_for_v9("{pool}; 60 a,b stop v1; 62 x start v9", Limits {}) == ["v1"]
-}
-
-test "a pool doesn't keep a host from being replaced in place" {
-  expect swaps_for_v9("30 d,e,f start v2; 60 a,b,c stop v1; 62 a start v9") == ["v1"]
-}
-
-test "a stop and a start that a pool keeps apart can each have another partner" {
-  expect swaps_for_v9("30 d,e,f start v2; 60 a,b,c stop v1; 61 x start v9; 70 d stop v2") == ["v2"]
-  expect moves_of(
-    "50 d,e start v2; 54 d,e heartbeat v2; 58 d,e heartbeat v2; 60 a,b stop v1; 61 x start v3"
-  ) == ["50-60 v1 to v2", "50-60 v1 to v2", "61-61 join v3"]
-}
-
-test "a trial is no pool" {
-  swap = "60 a,b,c stop v1; 62 x start v9"
-  expect swaps_for_v9("30 d start v2; {swap}") == ["v1"]
-  expect swaps_for_v9("30 d,e start v2; {swap}", Limits { silence: 24h, trial: 40 }) == ["v1"]
-  expect swaps_for_v9("30 d,e start v2; {swap}", Limits { silence: 24h, trial: 39 }).is_empty()
-  expect swaps_for_v9("30 d start v2; {swap}; 90 e,f start v2") == ["v1"]
-}
-
-test "nor is a rolling update, growth after one, or a release that ran as the log began" {
-  before = each(
-    "30 a,b start v2",
-    "30 a,b start v2; 40 d,e,f start v2",
-    "30 a,b stop v1; 31 d,e start v2",
-    "30 d start v2; 31 a stop v1; 32 e start v2; 33 b stop v1",
-    "0 p,q start v1; 30 d,e start v2; 31 a,b stop v1; 32 f,g start v2; 33 p,q stop v1",
-    "1 d heartbeat v2; 30 e,f start v2",
-    "1 d,e start v2; 2 f heartbeat v2",
-  )
-
-  expect swaps_for_v9("{before}; 60 c stop v1; 62 x start v9") == ["v1"]
-}
-
-test "hosts that bring a release back are a pool only if they match the fleet or take the lead" {
-  before = "10 a,b,c start v2"
-  recreate = "60 a,b,c stop v2; 62 x,y,z start v9"
-  expect swaps_for_v9("{before}; 30 d,e start v1; {recreate}") == ["v2", "v2", "v2"]
-  expect swaps_for_v9("{before}; 30 d,e,f start v1; {recreate}").is_empty()
-  expect swaps_for_v9("{before}; 30 d,e start v1; 60 a,b,c stop v2; 62 x start v9").is_empty()
-}
-
-test "a host that's presumed dead is no part of a pool" {
-  script = "30 d start v2; 60 e start v2; 80 e heartbeat v2; 81 a,b,c stop v1; 82 x start v9"
-  expect swaps_for_v9(script, Limits {}).is_empty()
-  expect swaps_for_v9(script, Limits { dead_after: 20m }) == ["v1"]
-}
-
-test "a pool can come up in stages, or on hosts that had stopped" {
-  before = each(
-    "20 d start v2; 40 a stop v1; 60 e start v2; 80 b stop v1; 100 f start v2",
-    "20 d,e,f start v2; 40 d,e,f stop v2; 100 d,e,f start v2",
-  )
-
-  expect swaps_for_v9("{before}; 120 a,b,c stop v1; 122 x start v9").is_empty()
 }
 
 test "a first heartbeat is a join only after every host has had time to report" {

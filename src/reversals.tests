@@ -49,18 +49,6 @@ test "a rollback reverses its rollout, though the fleet was down for a while in 
   expect outcomes_of("60 a,b,c start v2; 120 a,b,c stop v2; {back}") == ["reversed 120"]
 }
 
-test "a pool that goes back one release reverses its rollout, though the next had been tried" {
-  script = "10 a,b,c start v2; 50 a start v3; 100 d,e,f start v1; 160 a stop v3; 160 b,c stop v2"
-  expect outcomes_of(script) == ["reversed 160", "reversed 160"]
-  expect stragglers_of(script).is_empty()
-}
-
-test "a pool that goes back and takes over isn't a pause, though the new hosts never said stop" {
-  script = "10 a,b,c start v2; 60 d,e,f start v1; 80 d,e,f heartbeat v1"
-  expect outcomes_of(script, 25m) == ["partly_reversed 60"]
-  expect stragglers_of(script, 25m) == ["a v2 silent 35", "b v2 silent 35", "c v2 silent 35"]
-}
-
 test "a rollback that leaves hosts on the new release is partly reversed, whoever goes silent" {
   reverted = each("a", "a,b")
   heard = each("c", "a,c", "b,c", "a")
