@@ -153,23 +153,6 @@ test "a rollout with a trial, a pause and a straggler" with scenarios {
   })
 }
 
-test "a canary that's withdrawn, and a rollout that a silent host leaves in doubt" with scenarios {
-  script = "0 a,b start v1; 1 c start v2; 2 c stop v2; 30 a start v3; 34 a heartbeat v3"
-  with_tool(() => {
-    expect lines_of("rollouts", script)[3..] == [
-      "Rollout 1: v1 -> v2, reversed since 2027-01-05T12:02:00Z",
-      "  wave 1  2027-01-05T12:01:00Z  0s  1 added (trial)  1 of 3 on v2",
-      "  wave 2  2027-01-05T12:02:00Z  0s  1 withdrawn      0 of 2 on v2",
-      "  Old and new ran together for 1m0s",
-      "",
-      "Rollout 2: v1 -> v3, unconfirmed since 2027-01-05T12:30:00Z",
-      "  wave 1  2027-01-05T12:30:00Z  0s  1 replaced  1 of 2 on v3",
-      "  Old and new ran together for 0s, or 4m0s if silent hosts kept serving",
-      "  Straggler: b last reported v1, and is unknown since 2027-01-05T12:05:00Z",
-    ]
-  })
-}
-
 test "a finished rollout doesn't pause before a new pool rolls it back" with scenarios {
   script = "09:00 a,b heartbeat v1; 10:00 c,d start v2; 11:00 a,b stop v1; 13:00 e,f start v1; "
     + "14:00 c,d stop v2"
@@ -290,30 +273,6 @@ test "a pause is printed after all the waves that came before it" with scenarios
   })
 }
 
-test "a canary that tries a release and its fix, and goes back, is reversed twice" with scenarios {
-  script = "09:00 a,b,c heartbeat v2; 10:00 a start v3; 10:20 a start v4; 10:40 a start v2; "
-    + "13:00 a,b,c start v4"
-  with_tool(() => {
-    expect lines_of("rollouts --silence 1d", script) == [
-      "2027-01-05T09:00:00Z to 2027-01-05T13:00:00Z: 9 messages from 3 hosts",
-      "Outside rollouts: 0 restarts, 0 hosts joined, 0 hosts left",
-      "",
-      "Rollout 1: v2 -> v3, reversed since 2027-01-05T10:20:00Z",
-      "  wave 1  2027-01-05T10:00:00Z  0s  1 replaced (trial)  1 of 3 on v3",
-      "  Old and new ran together for 20m0s",
-      "",
-      "Rollout 2: v3, v2 -> v4, reversed since 2027-01-05T10:40:00Z",
-      "  wave 1  2027-01-05T10:20:00Z  0s  1 replaced (trial)  1 of 3 on v4",
-      "  wave 2  2027-01-05T10:40:00Z  0s  1 reverted          0 of 3 on v4",
-      "  Old and new ran together for 20m0s",
-      "",
-      "Rollout 3: v2 -> v4, complete since 2027-01-05T13:00:00Z",
-      "  wave 1  2027-01-05T13:00:00Z  0s  3 replaced  3 of 3 on v4",
-      "  Old and new ran together for 0s",
-    ]
-  })
-}
-
 test "a finished rollout isn't paused when its old release is back" with scenarios {
   script = "09:00 a,b heartbeat v1; 10:00 c,d start v2; 11:00 a,b stop v1; 13:00 e,f start v1; "
     + "13:20 c heartbeat v2"
@@ -360,24 +319,6 @@ test "a pool is growth if a host first reports its release within the log's firs
   })
 }
 
-test "a rollback stays partly reversed when its reverted host goes silent" with scenarios {
-  script = "09:00 a,b,c heartbeat v1; 10:00 a,b,c start v2; 10:20 a start v1; "
-    + "10:50 b,c heartbeat v2; 11:40 b,c heartbeat v2"
-  with_tool(() => {
-    expect lines_of("rollouts --silence 1h", script) == [
-      "2027-01-05T09:00:00Z to 2027-01-05T11:40:00Z: 11 messages from 3 hosts",
-      "Outside rollouts: 0 restarts, 0 hosts joined, 0 hosts left",
-      "",
-      "Rollout 1: v1 -> v2, partly reversed since 2027-01-05T10:20:00Z",
-      "  wave 1  2027-01-05T10:00:00Z  0s  3 replaced  3 of 3 on v2",
-      "  wave 2  2027-01-05T10:20:00Z  0s  1 reverted  2 of 3 on v2",
-      "  Old and new ran together for 1h0m0s, or 1h20m0s if silent hosts kept serving",
-      "  Straggler: b still reports v2",
-      "  Straggler: c still reports v2",
-    ]
-  })
-}
-
 test "a fleet that was stopped first is complete when its last new host has come" with scenarios {
   script = "09:00 a,b,c heartbeat v1; 10:00 a,b,c stop v1; 10:20 d start v2; 10:30 e start v2; "
     + "10:40 f start v2"
@@ -406,162 +347,6 @@ test "an unrelated stop doesn't begin a wave of quick swaps" with scenarios {
       "Rollout 1: v1 -> v2, complete since 2027-01-05T10:01:06Z",
       "  wave 1  2027-01-05T10:00:00Z  1m6s  2 replaced  2 of 2 on v2",
       "  Old and new ran together for 1m6s",
-    ]
-  })
-}
-
-test "a canary that comes soon after a pool took over is set against that pool" with scenarios {
-  script = "09:00 a,b,c heartbeat v1; 10:00 d,e,f start v2; 11:00 a,b,c stop v1; "
-    + "11:10 g start v3; 12:00 g stop v3; 13:00 d heartbeat v2"
-  with_tool(() => {
-    expect lines_of("rollouts --silence 1d", script) == [
-      "2027-01-05T09:00:00Z to 2027-01-05T13:00:00Z: 12 messages from 7 hosts",
-      "Outside rollouts: 0 restarts, 0 hosts joined, 3 hosts left",
-      "",
-      "Rollout 1: v1 -> v2, complete since 2027-01-05T11:00:00Z",
-      "  wave 1  2027-01-05T10:00:00Z  0s  3 added  3 of 6 on v2",
-      "  Old and new ran together for 1h0m0s",
-      "",
-      "Rollout 2: v2 -> v3, reversed since 2027-01-05T12:00:00Z",
-      "  wave 1  2027-01-05T11:10:00Z     0s  1 added (trial)  1 of 4 on v3",
-      "  pause   2027-01-05T11:10:00Z  50m0s",
-      "  wave 2  2027-01-05T12:00:00Z     0s  1 withdrawn      0 of 3 on v3",
-      "  Old and new ran together for 50m0s",
-    ]
-  })
-}
-
-test "a pool's rollback is shown, though a canary comes soon after it" with scenarios {
-  script = "09:00 a,b heartbeat v1; 10:00 a,b start v2; 11:00 c,d start v1; 12:00 a,b stop v2; "
-    + "12:10 e start v3; 13:00 e stop v3; 14:00 c heartbeat v1"
-  with_tool(() => {
-    expect lines_of("rollouts --silence 1d", script) == [
-      "2027-01-05T09:00:00Z to 2027-01-05T14:00:00Z: 11 messages from 5 hosts",
-      "Outside rollouts: 0 restarts, 2 hosts joined, 2 hosts left",
-      "",
-      "Rollout 1: v1 -> v2, reversed since 2027-01-05T12:00:00Z",
-      "  wave 1  2027-01-05T10:00:00Z  0s  2 replaced  2 of 2 on v2",
-      "  Old and new ran together for 1h0m0s",
-      "",
-      "Rollout 2: v1 -> v3, reversed since 2027-01-05T13:00:00Z",
-      "  wave 1  2027-01-05T12:10:00Z     0s  1 added (trial)  1 of 3 on v3",
-      "  pause   2027-01-05T12:10:00Z  50m0s",
-      "  wave 2  2027-01-05T13:00:00Z     0s  1 withdrawn      0 of 2 on v3",
-      "  Old and new ran together for 50m0s",
-    ]
-  })
-}
-
-test "a straggler's failed trial is reversed, and the rollout that it missed isn't" with scenarios {
-  script = "09:00 a,b,c,d heartbeat v1; 10:00 a,b,c start v2; 11:00 d start v3; 12:00 d start v2; "
-    + "14:00 a,b,c,d start v3"
-  with_tool(() => {
-    expect lines_of("rollouts --silence 1d", script) == [
-      "2027-01-05T09:00:00Z to 2027-01-05T14:00:00Z: 13 messages from 4 hosts",
-      "Outside rollouts: 0 restarts, 0 hosts joined, 0 hosts left",
-      "",
-      "Rollout 1: v1 -> v2, complete since 2027-01-05T11:00:00Z",
-      "  wave 1  2027-01-05T10:00:00Z  0s  3 replaced  3 of 4 on v2",
-      "  Old and new ran together for 1h0m0s",
-      "",
-      "Rollout 2: v1, v2 -> v3, reversed since 2027-01-05T12:00:00Z",
-      "  wave 1  2027-01-05T11:00:00Z      0s  1 replaced (trial)  1 of 4 on v3",
-      "  pause   2027-01-05T11:00:00Z  1h0m0s",
-      "  wave 2  2027-01-05T12:00:00Z      0s  1 reverted          0 of 4 on v3",
-      "  Old and new ran together for 1h0m0s",
-      "",
-      "Rollout 3: v2 -> v3, complete since 2027-01-05T14:00:00Z",
-      "  wave 1  2027-01-05T14:00:00Z  0s  4 replaced  4 of 4 on v3",
-      "  Old and new ran together for 0s",
-    ]
-  })
-}
-
-test "a trial is reversed when the release under it is rolled back" with scenarios {
-  script = "09:00 a,b,c,d heartbeat v1; 10:00 a,b,c,d start v2; 11:00 d start v3; "
-    + "12:00 a,b,c start v1; 12:01 d start v1"
-  with_tool(() => {
-    expect lines_of("rollouts --silence 1d", script) == [
-      "2027-01-05T09:00:00Z to 2027-01-05T12:01:00Z: 13 messages from 4 hosts",
-      "Outside rollouts: 0 restarts, 0 hosts joined, 0 hosts left",
-      "",
-      "Rollout 1: v1 -> v2, reversed since 2027-01-05T12:00:00Z",
-      "  wave 1  2027-01-05T10:00:00Z  0s  4 replaced  4 of 4 on v2",
-      "  wave 2  2027-01-05T12:00:00Z  0s  3 reverted  0 of 3 on v2",
-      "  Old and new ran together for 0s",
-      "",
-      "Rollout 2: v2, v1 -> v3, reversed since 2027-01-05T12:01:00Z",
-      "  wave 1  2027-01-05T11:00:00Z      0s  1 replaced (trial)  1 of 4 on v3",
-      "  pause   2027-01-05T11:00:00Z  1h1m0s",
-      "  wave 2  2027-01-05T12:01:00Z      0s  1 reverted          0 of 4 on v3",
-      "  Old and new ran together for 1h1m0s",
-    ]
-  })
-}
-
-test "a trial is abandoned if the fleet shuts down, though its host is the last to go"
-    with scenarios {
-  script = "09:00 a,b,c,d heartbeat v1; 10:00 a start v2; 18:00 b,c,d stop v1; 18:01 a stop v2"
-  with_tool(() => {
-    expect lines_of("rollouts --silence 1d", script) == [
-      "2027-01-05T09:00:00Z to 2027-01-05T18:01:00Z: 9 messages from 4 hosts",
-      "Outside rollouts: 0 restarts, 0 hosts joined, 4 hosts left",
-      "",
-      "Rollout 1: v1 -> v2, abandoned since 2027-01-05T18:01:00Z",
-      "  wave 1  2027-01-05T10:00:00Z  0s  1 replaced (trial)  1 of 4 on v2",
-      "  Old and new ran together for 8h0m0s",
-    ]
-  })
-}
-
-test "a trial that's reverted is reversed, though the next rollout's first swap had begun"
-    with scenarios {
-  script = "09:00 a,b,c heartbeat v1; 10:00 a start v2; 10:55 b stop v1; 11:00 a start v1; "
-    + "11:05 b start v3; 12:00 a,c start v3"
-  with_tool(() => {
-    expect lines_of("rollouts --silence 1d", script) == [
-      "2027-01-05T09:00:00Z to 2027-01-05T12:00:00Z: 9 messages from 3 hosts",
-      "Outside rollouts: 0 restarts, 0 hosts joined, 0 hosts left",
-      "",
-      "Rollout 1: v1 -> v2, reversed since 2027-01-05T11:00:00Z",
-      "  wave 1  2027-01-05T10:00:00Z      0s  1 replaced (trial)  1 of 3 on v2",
-      "  pause   2027-01-05T10:00:00Z  1h0m0s",
-      "  wave 2  2027-01-05T11:00:00Z      0s  1 reverted          0 of 2 on v2",
-      "  Old and new ran together for 1h0m0s",
-      "",
-      "Rollout 2: v1 -> v3, complete since 2027-01-05T12:00:00Z",
-      "  wave 1  2027-01-05T10:55:00Z  10m0s  1 replaced (trial)  1 of 3 on v3",
-      "  pause   2027-01-05T11:05:00Z  55m0s",
-      "  wave 2  2027-01-05T12:00:00Z     0s  2 replaced          3 of 3 on v3",
-      "  Old and new ran together for 55m0s",
-    ]
-  })
-}
-
-test "a trial is superseded by the rollout that replaced its host, though that was reversed"
-    with scenarios {
-  script = "09:00 a,b,c,d,e heartbeat v1; 10:00 a,b start v2; 11:00 c start v3; "
-    + "12:00 c,a,b,d,e start v4; 13:00 a,b,c,d,e start v2"
-  with_tool(() => {
-    expect lines_of("rollouts --silence 1d", script) == [
-      "2027-01-05T09:00:00Z to 2027-01-05T13:00:00Z: 18 messages from 5 hosts",
-      "Outside rollouts: 0 restarts, 0 hosts joined, 0 hosts left",
-      "",
-      "Rollout 1: v1 -> v2, superseded since 2027-01-05T11:00:00Z",
-      "  wave 1  2027-01-05T10:00:00Z  0s  2 replaced  2 of 5 on v2",
-      "  Old and new ran together for 2h0m0s",
-      "  Straggler: c stayed on v1 until 2027-01-05T11:00:00Z",
-      "  Straggler: d stayed on v1 until 2027-01-05T12:00:00Z",
-      "  Straggler: e stayed on v1 until 2027-01-05T12:00:00Z",
-      "",
-      "Rollout 2: v1 -> v3, superseded since 2027-01-05T12:00:00Z",
-      "  wave 1  2027-01-05T11:00:00Z  0s  1 replaced (trial)  1 of 3 on v3",
-      "  Old and new ran together for 1h0m0s",
-      "",
-      "Rollout 3: v3, v1, v2 -> v4, reversed since 2027-01-05T13:00:00Z",
-      "  wave 1  2027-01-05T12:00:00Z  0s  5 replaced  5 of 5 on v4",
-      "  wave 2  2027-01-05T13:00:00Z  0s  5 reverted  0 of 5 on v4",
-      "  Old and new ran together for 0s",
     ]
   })
 }

@@ -1,6 +1,8 @@
-// Plays deploys that overlap or are interrupted, and checks that each is told as it really went.
+// Plays deploys that overlap, and checks that each is told as it really went.
+import server/scenarios
 import ./analysis
 import ./limits { Limits }
+import ./main { lines_of, with_tool }
 import ./outcomes { Verdict }
 import ./samples { Swap, journal_of }
 import ./stories { accounts_of }
@@ -11,6 +13,48 @@ fn story(script: Str, limits: Limits = Limits { silence: 24h }) -> List<Text> {
   analysis.analyze(journal, limits).accounts.map(account => {
     replaced = account.rollout.replaces.map(release => journal.release_name(release)).join("+")
     "{replaced} to {journal.release_name(account.rollout.release)} {account.verdict.outcome}"
+  })
+}
+
+test "a canary that comes soon after a pool took over is set against that pool" with scenarios {
+  script = "09:00 a,b,c heartbeat v1; 10:00 d,e,f start v2; 11:00 a,b,c stop v1; "
+    + "11:10 g start v3; 12:00 g stop v3; 13:00 d heartbeat v2"
+  with_tool(() => {
+    expect lines_of("rollouts --silence 1d", script) == [
+      "2027-01-05T09:00:00Z to 2027-01-05T13:00:00Z: 12 messages from 7 hosts",
+      "Outside rollouts: 0 restarts, 0 hosts joined, 3 hosts left",
+      "",
+      "Rollout 1: v1 -> v2, complete since 2027-01-05T11:00:00Z",
+      "  wave 1  2027-01-05T10:00:00Z  0s  3 added  3 of 6 on v2",
+      "  Old and new ran together for 1h0m0s",
+      "",
+      "Rollout 2: v2 -> v3, reversed since 2027-01-05T12:00:00Z",
+      "  wave 1  2027-01-05T11:10:00Z     0s  1 added (trial)  1 of 4 on v3",
+      "  pause   2027-01-05T11:10:00Z  50m0s",
+      "  wave 2  2027-01-05T12:00:00Z     0s  1 withdrawn      0 of 3 on v3",
+      "  Old and new ran together for 50m0s",
+    ]
+  })
+}
+
+test "a pool's rollback is shown, though a canary comes soon after it" with scenarios {
+  script = "09:00 a,b heartbeat v1; 10:00 a,b start v2; 11:00 c,d start v1; 12:00 a,b stop v2; "
+    + "12:10 e start v3; 13:00 e stop v3; 14:00 c heartbeat v1"
+  with_tool(() => {
+    expect lines_of("rollouts --silence 1d", script) == [
+      "2027-01-05T09:00:00Z to 2027-01-05T14:00:00Z: 11 messages from 5 hosts",
+      "Outside rollouts: 0 restarts, 2 hosts joined, 2 hosts left",
+      "",
+      "Rollout 1: v1 -> v2, reversed since 2027-01-05T12:00:00Z",
+      "  wave 1  2027-01-05T10:00:00Z  0s  2 replaced  2 of 2 on v2",
+      "  Old and new ran together for 1h0m0s",
+      "",
+      "Rollout 2: v1 -> v3, reversed since 2027-01-05T13:00:00Z",
+      "  wave 1  2027-01-05T12:10:00Z     0s  1 added (trial)  1 of 3 on v3",
+      "  pause   2027-01-05T12:10:00Z  50m0s",
+      "  wave 2  2027-01-05T13:00:00Z     0s  1 withdrawn      0 of 2 on v3",
+      "  Old and new ran together for 50m0s",
+    ]
   })
 }
 
@@ -79,6 +123,31 @@ fn swap(how: Swap, minutes: Int, host: Str, from: Str, to: Str) -> (Text, Text) 
   }
 }
 
+test "a straggler's failed trial is reversed, and the rollout that it missed isn't" with scenarios {
+  script = "09:00 a,b,c,d heartbeat v1; 10:00 a,b,c start v2; 11:00 d start v3; 12:00 d start v2; "
+    + "14:00 a,b,c,d start v3"
+  with_tool(() => {
+    expect lines_of("rollouts --silence 1d", script) == [
+      "2027-01-05T09:00:00Z to 2027-01-05T14:00:00Z: 13 messages from 4 hosts",
+      "Outside rollouts: 0 restarts, 0 hosts joined, 0 hosts left",
+      "",
+      "Rollout 1: v1 -> v2, complete since 2027-01-05T11:00:00Z",
+      "  wave 1  2027-01-05T10:00:00Z  0s  3 replaced  3 of 4 on v2",
+      "  Old and new ran together for 1h0m0s",
+      "",
+      "Rollout 2: v1, v2 -> v3, reversed since 2027-01-05T12:00:00Z",
+      "  wave 1  2027-01-05T11:00:00Z      0s  1 replaced (trial)  1 of 4 on v3",
+      "  pause   2027-01-05T11:00:00Z  1h0m0s",
+      "  wave 2  2027-01-05T12:00:00Z      0s  1 reverted          0 of 4 on v3",
+      "  Old and new ran together for 1h0m0s",
+      "",
+      "Rollout 3: v2 -> v3, complete since 2027-01-05T14:00:00Z",
+      "  wave 1  2027-01-05T14:00:00Z  0s  4 replaced  4 of 4 on v3",
+      "  Old and new ran together for 0s",
+    ]
+  })
+}
+
 test "a failed trial is reversed, whatever release its host began on" {
   // Each leaves a and b on v2, and no release with more hosts.
   (before, own) = each(
@@ -96,6 +165,28 @@ test "a failed trial is reversed, whatever release its host began on" {
   expect told[told.size - 2].ends_with("to v9 reversed")
   expect told.count(each => each.contains("to v9")) == 2
   expect not told.any(each => each.ends_with("to v2 reversed"))
+}
+
+test "a trial is reversed when the release under it is rolled back" with scenarios {
+  script = "09:00 a,b,c,d heartbeat v1; 10:00 a,b,c,d start v2; 11:00 d start v3; "
+    + "12:00 a,b,c start v1; 12:01 d start v1"
+  with_tool(() => {
+    expect lines_of("rollouts --silence 1d", script) == [
+      "2027-01-05T09:00:00Z to 2027-01-05T12:01:00Z: 13 messages from 4 hosts",
+      "Outside rollouts: 0 restarts, 0 hosts joined, 0 hosts left",
+      "",
+      "Rollout 1: v1 -> v2, reversed since 2027-01-05T12:00:00Z",
+      "  wave 1  2027-01-05T10:00:00Z  0s  4 replaced  4 of 4 on v2",
+      "  wave 2  2027-01-05T12:00:00Z  0s  3 reverted  0 of 3 on v2",
+      "  Old and new ran together for 0s",
+      "",
+      "Rollout 2: v2, v1 -> v3, reversed since 2027-01-05T12:01:00Z",
+      "  wave 1  2027-01-05T11:00:00Z      0s  1 replaced (trial)  1 of 4 on v3",
+      "  pause   2027-01-05T11:00:00Z  1h1m0s",
+      "  wave 2  2027-01-05T12:01:00Z      0s  1 reverted          0 of 4 on v3",
+      "  Old and new ran together for 1h1m0s",
+    ]
+  })
 }
 
 test "a rollback under a trial reverses both, however each is made" {
@@ -144,27 +235,32 @@ test "a rollback that begins with the trial's host is a rollout of its own" {
     == ["v1 to v2 complete", "v2 to v3 superseded", "v3+v2 to v1 complete"]
 }
 
-// A host's last message comes this many minutes into a shutdown.
-type Delay = Int where 0 <= it <= 15
-
-test "an unfinished rollout is abandoned by a shutdown, in whatever order the hosts go" (
-  delays: [Delay; 4],
-) {
-  updated = each(1, 2, 3)
-  crashes = each(false, true)
-  var script = "0 h0,h1,h2,h3 heartbeat v1; 999 h0 stop v0", gone = 0
-  for host, delay in delays {
-    if host < updated { script.add("; 30 h{host} start v2") }
-    release = if host < updated { "v2" } else { "v1" }
-    script.add("; {90 + delay} h{host} {if crashes { "heartbeat" } else { "stop" }} {release}")
-    if host < updated {
-      gone = max(gone, 90 + delay + if crashes { 200 } else { 0 })
-    }
-  }
-
-  limits = Limits { silence: each(100m, 199m), dead_after: 200m }
-  verdicts = accounts_of(script, limits).map(account => account.verdict)
-  expect verdicts == [Verdict { outcome: :abandoned, since: samples.minute(gone) }]
+test "a trial is superseded by the rollout that replaced its host, though that was reversed"
+    with scenarios {
+  script = "09:00 a,b,c,d,e heartbeat v1; 10:00 a,b start v2; 11:00 c start v3; "
+    + "12:00 c,a,b,d,e start v4; 13:00 a,b,c,d,e start v2"
+  with_tool(() => {
+    expect lines_of("rollouts --silence 1d", script) == [
+      "2027-01-05T09:00:00Z to 2027-01-05T13:00:00Z: 18 messages from 5 hosts",
+      "Outside rollouts: 0 restarts, 0 hosts joined, 0 hosts left",
+      "",
+      "Rollout 1: v1 -> v2, superseded since 2027-01-05T11:00:00Z",
+      "  wave 1  2027-01-05T10:00:00Z  0s  2 replaced  2 of 5 on v2",
+      "  Old and new ran together for 2h0m0s",
+      "  Straggler: c stayed on v1 until 2027-01-05T11:00:00Z",
+      "  Straggler: d stayed on v1 until 2027-01-05T12:00:00Z",
+      "  Straggler: e stayed on v1 until 2027-01-05T12:00:00Z",
+      "",
+      "Rollout 2: v1 -> v3, superseded since 2027-01-05T12:00:00Z",
+      "  wave 1  2027-01-05T11:00:00Z  0s  1 replaced (trial)  1 of 3 on v3",
+      "  Old and new ran together for 1h0m0s",
+      "",
+      "Rollout 3: v3, v1, v2 -> v4, reversed since 2027-01-05T13:00:00Z",
+      "  wave 1  2027-01-05T12:00:00Z  0s  5 replaced  5 of 5 on v4",
+      "  wave 2  2027-01-05T13:00:00Z  0s  5 reverted  0 of 5 on v4",
+      "  Old and new ran together for 0s",
+    ]
+  })
 }
 
 test "a trial that the next rollout sweeps away is superseded, whatever becomes of that one" {

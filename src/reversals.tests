@@ -1,11 +1,13 @@
 // Checks when a rollout is reversed, or partly reversed.
+import server/scenarios
 import ./analysis { Account }
 import ./limits { Limits }
+import ./main { lines_of, with_tool }
 import ./outcomes { Outcome, Verdict }
 import ./plain_log
 import ./samples { journal_of }
 import ./shutdowns { shut_down }
-import ./stories { accounts_of, outcomes_of, stragglers_of }
+import ./stories { accounts_of, outcomes_of }
 
 test "a rollout is reversed when the new release is gone again" {
   expect outcomes_of("10 a,b,c start v2; 500 a,b,c start v1") == ["reversed 500"]
@@ -59,6 +61,89 @@ test "a rollback that leaves hosts on the new release is partly reversed, whoeve
 
   [account] = accounts_of(script, Limits {}) else panic("one rollout")
   expect account.verdict == Verdict { outcome: :partly_reversed, since: samples.minute(20) }
+}
+
+test "a canary that's withdrawn, and a rollout that a silent host leaves in doubt" with scenarios {
+  script = "0 a,b start v1; 1 c start v2; 2 c stop v2; 30 a start v3; 34 a heartbeat v3"
+  with_tool(() => {
+    expect lines_of("rollouts", script)[3..] == [
+      "Rollout 1: v1 -> v2, reversed since 2027-01-05T12:02:00Z",
+      "  wave 1  2027-01-05T12:01:00Z  0s  1 added (trial)  1 of 3 on v2",
+      "  wave 2  2027-01-05T12:02:00Z  0s  1 withdrawn      0 of 2 on v2",
+      "  Old and new ran together for 1m0s",
+      "",
+      "Rollout 2: v1 -> v3, unconfirmed since 2027-01-05T12:30:00Z",
+      "  wave 1  2027-01-05T12:30:00Z  0s  1 replaced  1 of 2 on v3",
+      "  Old and new ran together for 0s, or 4m0s if silent hosts kept serving",
+      "  Straggler: b last reported v1, and is unknown since 2027-01-05T12:05:00Z",
+    ]
+  })
+}
+
+test "a canary that tries a release and its fix, and goes back, is reversed twice" with scenarios {
+  script = "09:00 a,b,c heartbeat v2; 10:00 a start v3; 10:20 a start v4; 10:40 a start v2; "
+    + "13:00 a,b,c start v4"
+  with_tool(() => {
+    expect lines_of("rollouts --silence 1d", script) == [
+      "2027-01-05T09:00:00Z to 2027-01-05T13:00:00Z: 9 messages from 3 hosts",
+      "Outside rollouts: 0 restarts, 0 hosts joined, 0 hosts left",
+      "",
+      "Rollout 1: v2 -> v3, reversed since 2027-01-05T10:20:00Z",
+      "  wave 1  2027-01-05T10:00:00Z  0s  1 replaced (trial)  1 of 3 on v3",
+      "  Old and new ran together for 20m0s",
+      "",
+      "Rollout 2: v3, v2 -> v4, reversed since 2027-01-05T10:40:00Z",
+      "  wave 1  2027-01-05T10:20:00Z  0s  1 replaced (trial)  1 of 3 on v4",
+      "  wave 2  2027-01-05T10:40:00Z  0s  1 reverted          0 of 3 on v4",
+      "  Old and new ran together for 20m0s",
+      "",
+      "Rollout 3: v2 -> v4, complete since 2027-01-05T13:00:00Z",
+      "  wave 1  2027-01-05T13:00:00Z  0s  3 replaced  3 of 3 on v4",
+      "  Old and new ran together for 0s",
+    ]
+  })
+}
+
+test "a rollback stays partly reversed when its reverted host goes silent" with scenarios {
+  script = "09:00 a,b,c heartbeat v1; 10:00 a,b,c start v2; 10:20 a start v1; "
+    + "10:50 b,c heartbeat v2; 11:40 b,c heartbeat v2"
+  with_tool(() => {
+    expect lines_of("rollouts --silence 1h", script) == [
+      "2027-01-05T09:00:00Z to 2027-01-05T11:40:00Z: 11 messages from 3 hosts",
+      "Outside rollouts: 0 restarts, 0 hosts joined, 0 hosts left",
+      "",
+      "Rollout 1: v1 -> v2, partly reversed since 2027-01-05T10:20:00Z",
+      "  wave 1  2027-01-05T10:00:00Z  0s  3 replaced  3 of 3 on v2",
+      "  wave 2  2027-01-05T10:20:00Z  0s  1 reverted  2 of 3 on v2",
+      "  Old and new ran together for 1h0m0s, or 1h20m0s if silent hosts kept serving",
+      "  Straggler: b still reports v2",
+      "  Straggler: c still reports v2",
+    ]
+  })
+}
+
+test "a trial that's reverted is reversed, though the next rollout's first swap had begun"
+    with scenarios {
+  script = "09:00 a,b,c heartbeat v1; 10:00 a start v2; 10:55 b stop v1; 11:00 a start v1; "
+    + "11:05 b start v3; 12:00 a,c start v3"
+  with_tool(() => {
+    expect lines_of("rollouts --silence 1d", script) == [
+      "2027-01-05T09:00:00Z to 2027-01-05T12:00:00Z: 9 messages from 3 hosts",
+      "Outside rollouts: 0 restarts, 0 hosts joined, 0 hosts left",
+      "",
+      "Rollout 1: v1 -> v2, reversed since 2027-01-05T11:00:00Z",
+      "  wave 1  2027-01-05T10:00:00Z      0s  1 replaced (trial)  1 of 3 on v2",
+      "  pause   2027-01-05T10:00:00Z  1h0m0s",
+      "  wave 2  2027-01-05T11:00:00Z      0s  1 reverted          0 of 2 on v2",
+      "  Old and new ran together for 1h0m0s",
+      "",
+      "Rollout 2: v1 -> v3, complete since 2027-01-05T12:00:00Z",
+      "  wave 1  2027-01-05T10:55:00Z  10m0s  1 replaced (trial)  1 of 3 on v3",
+      "  pause   2027-01-05T11:05:00Z  55m0s",
+      "  wave 2  2027-01-05T12:00:00Z     0s  2 replaced          3 of 3 on v3",
+      "  Old and new ran together for 55m0s",
+    ]
+  })
 }
 
 test "a lone rollout is reversed if the fleet ends up on the release that it replaced" (

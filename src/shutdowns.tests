@@ -1,10 +1,13 @@
 // Checks when a rollout is abandoned.
+import server/scenarios
 import ./analysis { Account }
 import ./limits { Limits }
+import ./main { lines_of, with_tool }
 import ./messages { Journal }
+import ./outcomes { Verdict }
 import ./plain_log { had_old_hosts }
 import ./samples { journal_of, minutes_of }
-import ./stories { outcomes_of, stragglers_of }
+import ./stories { accounts_of, outcomes_of, stragglers_of }
 
 test "shutting the fleet down isn't a reversal" {
   expect outcomes_of("10 a start v2; 60 a stop v2; 61 b,c stop v1") == ["abandoned 60"]
@@ -99,4 +102,42 @@ test "a rollout isn't abandoned if its last host went on to a release that it di
       expect verdict.outcome != :abandoned
     }
   }
+}
+
+test "a trial is abandoned if the fleet shuts down, though its host is the last to go"
+    with scenarios {
+  script = "09:00 a,b,c,d heartbeat v1; 10:00 a start v2; 18:00 b,c,d stop v1; 18:01 a stop v2"
+  with_tool(() => {
+    expect lines_of("rollouts --silence 1d", script) == [
+      "2027-01-05T09:00:00Z to 2027-01-05T18:01:00Z: 9 messages from 4 hosts",
+      "Outside rollouts: 0 restarts, 0 hosts joined, 4 hosts left",
+      "",
+      "Rollout 1: v1 -> v2, abandoned since 2027-01-05T18:01:00Z",
+      "  wave 1  2027-01-05T10:00:00Z  0s  1 replaced (trial)  1 of 4 on v2",
+      "  Old and new ran together for 8h0m0s",
+    ]
+  })
+}
+
+// A host's last message comes this many minutes into a shutdown.
+type Delay = Int where 0 <= it <= 15
+
+test "an unfinished rollout is abandoned by a shutdown, in whatever order the hosts go" (
+  delays: [Delay; 4],
+) {
+  updated = each(1, 2, 3)
+  crashes = each(false, true)
+  var script = "0 h0,h1,h2,h3 heartbeat v1; 999 h0 stop v0", gone = 0
+  for host, delay in delays {
+    if host < updated { script.add("; 30 h{host} start v2") }
+    release = if host < updated { "v2" } else { "v1" }
+    script.add("; {90 + delay} h{host} {if crashes { "heartbeat" } else { "stop" }} {release}")
+    if host < updated {
+      gone = max(gone, 90 + delay + if crashes { 200 } else { 0 })
+    }
+  }
+
+  limits = Limits { silence: each(100m, 199m), dead_after: 200m }
+  verdicts = accounts_of(script, limits).map(account => account.verdict)
+  expect verdicts == [Verdict { outcome: :abandoned, since: samples.minute(gone) }]
 }
