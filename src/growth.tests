@@ -1,6 +1,8 @@
 // Checks, against the log's own lines, that neither restarts nor growth begin a rollout.
+import server/scenarios
 import ./analysis
 import ./limits { Limits }
+import ./main { lines_of, with_tool }
 import ./messages { Journal }
 import ./plain_log
 import ./samples { journal_of, minutes_of }
@@ -59,6 +61,33 @@ test "a release is already running if a host restarted on it earlier in the same
   script = "0 a heartbeat v1; 0 b heartbeat v2; 10 b stop v2"
   expect beginnings("{script}; 60 b,c start v2").is_empty()
   expect beginnings("{script}; 60 c,b start v2") == ["60 v2"]
+}
+
+test "a pool is a rollout, though the log lacks the start of one of its hosts" with scenarios {
+  script = "09:00 a,b heartbeat v1; 10:00 c,d start v2; 10:01 e heartbeat v2; 11:00 a,b stop v1"
+  with_tool(() => {
+    expect lines_of("rollouts --silence 1d", script) == [
+      "2027-01-05T09:00:00Z to 2027-01-05T11:00:00Z: 7 messages from 5 hosts",
+      "Outside rollouts: 0 restarts, 0 hosts joined, 2 hosts left",
+      "",
+      "Rollout 1: v1 -> v2, complete since 2027-01-05T11:00:00Z",
+      "  wave 1  2027-01-05T10:00:00Z  0s  2 added  2 of 4 on v2",
+      "  Old and new ran together for 1h0m0s",
+    ]
+  })
+}
+
+test "a pool is growth if a host first reports its release within the log's first window"
+    with scenarios {
+  script = "09:00 a,b heartbeat v1; 09:10 c,d start v2; 09:15 e heartbeat v2; 11:00 a,b stop v1"
+  with_tool(() => {
+    expect lines_of("rollouts --silence 1d", script) == [
+      "2027-01-05T09:00:00Z to 2027-01-05T11:00:00Z: 7 messages from 5 hosts",
+      "Outside rollouts: 0 restarts, 2 hosts joined, 2 hosts left",
+      "",
+      "No rollouts.",
+    ]
+  })
 }
 
 // Whether rules 3 and 4 of NOTES.md let the message at `position` begin a rollout. The

@@ -1,4 +1,5 @@
-// These tests run the real main on a simulated machine.
+// Runs the real main on a simulated machine, to check what each command prints, its options and its
+// input. The tests of each rule use these helpers too, in the file for that rule's subject.
 import server/scenarios { CommandResult, run_command }
 import ./plain_log
 import ./samples { log_text }
@@ -25,13 +26,6 @@ pub fn lines_of(arguments: Str, script: Str? = none) -> List<Text> {
   result = run_command(arguments, input: if script is some(given) { log_text(given) } else { "" })
   expect result.exit_code == 0 and result.stderr == ""
   result.stdout.lines().map(line => copy line)
-}
-
-test "several files are read as one log" with scenarios {
-  with_tool(() => {
-    expect lines_of("at 2027-01-05T12:02:00Z a.log b.log")
-      == ["At 2027-01-05T12:02:00Z: 2 live hosts", "  v1  1  50%", "  v2  1  50%"]
-  })
 }
 
 test "at names the hosts, and counts silent ones as unknown" with scenarios {
@@ -153,233 +147,6 @@ test "a rollout with a trial, a pause and a straggler" with scenarios {
   })
 }
 
-test "a finished rollout doesn't pause before a new pool rolls it back" with scenarios {
-  script = "09:00 a,b heartbeat v1; 10:00 c,d start v2; 11:00 a,b stop v1; 13:00 e,f start v1; "
-    + "14:00 c,d stop v2"
-  with_tool(() => {
-    expect lines_of("rollouts --silence 1d", script) == [
-      "2027-01-05T09:00:00Z to 2027-01-05T14:00:00Z: 10 messages from 6 hosts",
-      "Outside rollouts: 0 restarts, 2 hosts joined, 2 hosts left",
-      "",
-      "Rollout 1: v1 -> v2, reversed since 2027-01-05T14:00:00Z",
-      "  wave 1  2027-01-05T10:00:00Z  0s  2 added      2 of 4 on v2",
-      "  wave 2  2027-01-05T14:00:00Z  0s  2 withdrawn  0 of 2 on v2",
-      "  Old and new ran together for 2h0m0s",
-    ]
-  })
-}
-
-test "a finished rollout doesn't pause before its old hosts roll it back" with scenarios {
-  script = "09:00 a,b heartbeat v1; 10:00 c,d start v2; 11:00 a,b stop v1; 13:00 a,b start v1; "
-    + "14:00 c,d stop v2"
-  with_tool(() => {
-    expect lines_of("rollouts --silence 1d", script) == [
-      "2027-01-05T09:00:00Z to 2027-01-05T14:00:00Z: 10 messages from 4 hosts",
-      "Outside rollouts: 2 restarts, 0 hosts joined, 0 hosts left",
-      "",
-      "Rollout 1: v1 -> v2, reversed since 2027-01-05T14:00:00Z",
-      "  wave 1  2027-01-05T10:00:00Z  0s  2 added      2 of 4 on v2",
-      "  wave 2  2027-01-05T14:00:00Z  0s  2 withdrawn  0 of 2 on v2",
-      "  Old and new ran together for 2h0m0s",
-    ]
-  })
-}
-
-test "an old release that's only away for the window leaves a pause a pause" with scenarios {
-  script = "09:00 a heartbeat v1; 10:00 c start v2; 11:00 a stop v1; 11:15 a start v1; "
-    + "12:00 c stop v2"
-  with_tool(() => {
-    expect lines_of("rollouts --silence 1d", script) == [
-      "2027-01-05T09:00:00Z to 2027-01-05T12:00:00Z: 5 messages from 2 hosts",
-      "Outside rollouts: 1 restart, 0 hosts joined, 0 hosts left",
-      "",
-      "Rollout 1: v1 -> v2, reversed since 2027-01-05T12:00:00Z",
-      "  wave 1  2027-01-05T10:00:00Z      0s  1 added (trial)  1 of 2 on v2",
-      "  pause   2027-01-05T10:00:00Z  2h0m0s",
-      "  wave 2  2027-01-05T12:00:00Z      0s  1 withdrawn      0 of 1 on v2",
-      "  Old and new ran together for 1h45m0s",
-    ]
-  })
-}
-
-test "a trial that's replaced by its fix leaves no stragglers" with scenarios {
-  script = "09:00 a,b,c,d heartbeat v1; 10:00 a start v2; 11:00 a start v3; 12:00 b,c start v3; "
-    + "13:20 d heartbeat v1"
-  with_tool(() => {
-    expect lines_of("rollouts --silence 1d", script) == [
-      "2027-01-05T09:00:00Z to 2027-01-05T13:20:00Z: 9 messages from 4 hosts",
-      "Outside rollouts: 0 restarts, 0 hosts joined, 0 hosts left",
-      "",
-      "Rollout 1: v1 -> v2, superseded since 2027-01-05T11:00:00Z",
-      "  wave 1  2027-01-05T10:00:00Z  0s  1 replaced (trial)  1 of 4 on v2",
-      "  Old and new ran together for 1h0m0s",
-      "",
-      "Rollout 2: v2, v1 -> v3, paused since 2027-01-05T12:00:00Z",
-      "  wave 1  2027-01-05T11:00:00Z      0s  1 replaced (trial)  1 of 4 on v3",
-      "  pause   2027-01-05T11:00:00Z  1h0m0s",
-      "  wave 2  2027-01-05T12:00:00Z      0s  2 replaced          3 of 4 on v3",
-      "  Old and new ran together for 2h20m0s",
-      "  Straggler: d still reports v1",
-    ]
-  })
-}
-
-test "a superseded rollout that got past its trial keeps its stragglers" with scenarios {
-  script = "09:00 a,b,c,d heartbeat v1; 10:00 a start v2; 10:20 b,c start v2; "
-    + "12:00 a,b,c start v3; 13:20 d heartbeat v1"
-  with_tool(() => {
-    expect lines_of("rollouts --silence 1d", script) == [
-      "2027-01-05T09:00:00Z to 2027-01-05T13:20:00Z: 11 messages from 4 hosts",
-      "Outside rollouts: 0 restarts, 0 hosts joined, 0 hosts left",
-      "",
-      "Rollout 1: v1 -> v2, superseded since 2027-01-05T12:00:00Z",
-      "  wave 1  2027-01-05T10:00:00Z  0s  1 replaced (trial)  1 of 4 on v2",
-      "  wave 2  2027-01-05T10:20:00Z  0s  2 replaced          3 of 4 on v2",
-      "  Old and new ran together for 2h0m0s",
-      "  Straggler: d still reports v1",
-      "",
-      "Rollout 2: v2 -> v3, complete since 2027-01-05T12:00:00Z",
-      "  wave 1  2027-01-05T12:00:00Z  0s  3 replaced  3 of 3 on v3",
-      "  Old and new ran together for 0s",
-    ]
-  })
-}
-
-test "a slow step back comes before the quick step that overtook it" with scenarios {
-  script = "09:00 a,b heartbeat v1; 09:10 c start v2; 11:15 c stop v2; 11:16 b start v2; "
-    + "11:26 c start v1"
-  with_tool(() => {
-    expect lines_of("rollouts --silence 1d", script)[3..] == [
-      "Rollout 1: v1 -> v2, partly reversed since 2027-01-05T11:26:00Z",
-      "  wave 1  2027-01-05T09:10:00Z      0s  1 added (trial)  1 of 3 on v2",
-      "  pause   2027-01-05T09:10:00Z  2h5m0s",
-      "  wave 2  2027-01-05T11:15:00Z   11m0s  1 reverted       1 of 3 on v2",
-      "  wave 3  2027-01-05T11:16:00Z      0s  1 replaced       1 of 2 on v2",
-      "  Old and new ran together for 2h15m0s",
-      "  Straggler: b still reports v2",
-    ]
-  })
-}
-
-test "a pause is printed after all the waves that came before it" with scenarios {
-  script = "0 a,b,c start v1; 10 a,d start v2; 10 a start v1; 25 b stop v1; 60 a,c start v2"
-  with_tool(() => {
-    expect lines_of("rollouts --silence 1d", script)[4..8] == [
-      "  wave 1  2027-01-05T12:10:00Z  15m0s  2 replaced  1 of 3 on v2",
-      "  wave 2  2027-01-05T12:10:00Z     0s  1 reverted  1 of 4 on v2",
-      "  pause   2027-01-05T12:25:00Z  35m0s",
-      "  wave 3  2027-01-05T13:00:00Z     0s  2 replaced  3 of 3 on v2",
-    ]
-  })
-}
-
-test "a finished rollout isn't paused when its old release is back" with scenarios {
-  script = "09:00 a,b heartbeat v1; 10:00 c,d start v2; 11:00 a,b stop v1; 13:00 e,f start v1; "
-    + "13:20 c heartbeat v2"
-  with_tool(() => {
-    expect lines_of("rollouts --silence 1d", script) == [
-      "2027-01-05T09:00:00Z to 2027-01-05T13:20:00Z: 9 messages from 6 hosts",
-      "Outside rollouts: 0 restarts, 2 hosts joined, 2 hosts left",
-      "",
-      "Rollout 1: v1 -> v2, old release back since 2027-01-05T13:00:00Z",
-      "  wave 1  2027-01-05T10:00:00Z  0s  2 added  2 of 4 on v2",
-      "  Old and new ran together for 1h20m0s",
-      "  Straggler: e still reports v1",
-      "  Straggler: f still reports v1",
-    ]
-    expect lines_of("rollouts --silence 1d --json", script)[0]
-      .contains(`"outcome":"old_release_back","outcome_since":"2027-01-05T13:00:00Z"`)
-  })
-}
-
-test "a pool is a rollout, though the log lacks the start of one of its hosts" with scenarios {
-  script = "09:00 a,b heartbeat v1; 10:00 c,d start v2; 10:01 e heartbeat v2; 11:00 a,b stop v1"
-  with_tool(() => {
-    expect lines_of("rollouts --silence 1d", script) == [
-      "2027-01-05T09:00:00Z to 2027-01-05T11:00:00Z: 7 messages from 5 hosts",
-      "Outside rollouts: 0 restarts, 0 hosts joined, 2 hosts left",
-      "",
-      "Rollout 1: v1 -> v2, complete since 2027-01-05T11:00:00Z",
-      "  wave 1  2027-01-05T10:00:00Z  0s  2 added  2 of 4 on v2",
-      "  Old and new ran together for 1h0m0s",
-    ]
-  })
-}
-
-test "a pool is growth if a host first reports its release within the log's first window"
-    with scenarios {
-  script = "09:00 a,b heartbeat v1; 09:10 c,d start v2; 09:15 e heartbeat v2; 11:00 a,b stop v1"
-  with_tool(() => {
-    expect lines_of("rollouts --silence 1d", script) == [
-      "2027-01-05T09:00:00Z to 2027-01-05T11:00:00Z: 7 messages from 5 hosts",
-      "Outside rollouts: 0 restarts, 2 hosts joined, 2 hosts left",
-      "",
-      "No rollouts.",
-    ]
-  })
-}
-
-test "a fleet that was stopped first is complete when its last new host has come" with scenarios {
-  script = "09:00 a,b,c heartbeat v1; 10:00 a,b,c stop v1; 10:20 d start v2; 10:30 e start v2; "
-    + "10:40 f start v2"
-  with_tool(() => {
-    expect lines_of("rollouts --silence 1d", script) == [
-      "2027-01-05T09:00:00Z to 2027-01-05T10:40:00Z: 9 messages from 6 hosts",
-      "Outside rollouts: 0 restarts, 0 hosts joined, 3 hosts left",
-      "",
-      "Rollout 1: v1 -> v2, complete since 2027-01-05T10:40:00Z",
-      "  wave 1  2027-01-05T10:20:00Z  0s  1 added  1 of 1 on v2",
-      "  wave 2  2027-01-05T10:30:00Z  0s  1 added  2 of 2 on v2",
-      "  wave 3  2027-01-05T10:40:00Z  0s  1 added  3 of 3 on v2",
-      "  Old and new ran together for 0s",
-    ]
-  })
-}
-
-test "an unrelated stop doesn't begin a wave of quick swaps" with scenarios {
-  script = "09:00 a,b,x heartbeat v1; 09:58 x stop v1; 10:00 c start v2; 10:00:06 a stop v1; "
-    + "10:01 d start v2; 10:01:06 b stop v1"
-  with_tool(() => {
-    expect lines_of("rollouts --silence 1d", script) == [
-      "2027-01-05T09:00:00Z to 2027-01-05T10:01:06Z: 8 messages from 5 hosts",
-      "Outside rollouts: 0 restarts, 0 hosts joined, 1 host left",
-      "",
-      "Rollout 1: v1 -> v2, complete since 2027-01-05T10:01:06Z",
-      "  wave 1  2027-01-05T10:00:00Z  1m6s  2 replaced  2 of 2 on v2",
-      "  Old and new ran together for 1m6s",
-    ]
-  })
-}
-
-test "a restart doesn't erase a pause" with scenarios {
-  script = "09:00 a,b,c heartbeat v1; 10:00 a start v2; 10:29 a stop v2; 10:31 a start v2; "
-    + "12:00 b,c start v2"
-  with_tool(() => {
-    expect lines_of("rollouts --silence 1d", script) == [
-      "2027-01-05T09:00:00Z to 2027-01-05T12:00:00Z: 8 messages from 3 hosts",
-      "Outside rollouts: 1 restart, 0 hosts joined, 0 hosts left",
-      "",
-      "Rollout 1: v1 -> v2, complete since 2027-01-05T12:00:00Z",
-      "  wave 1  2027-01-05T10:00:00Z      0s  1 replaced (trial)  1 of 3 on v2",
-      "  pause   2027-01-05T10:00:00Z  2h0m0s",
-      "  wave 2  2027-01-05T12:00:00Z      0s  2 replaced          3 of 3 on v2",
-      "  Old and new ran together for 1h58m0s",
-    ]
-  })
-}
-
-test "each option changes how a rollout is read" with scenarios {
-  script = "0 a,b,c,d start v1; 10 a,b stop v1; 12 a,b start v2; 22 c,d start v2"
-  with_tool(() => {
-    expect lines_of("rollouts", script)[4].contains("2 replaced  2 of 4")
-    expect lines_of("rollouts --window 1m", script)[4].contains("2 added")
-    expect lines_of("rollouts --wave-gap 11m", script)[4].contains("4 replaced")
-    expect lines_of("rollouts --trial 50", script)[4].contains("(trial)")
-    expect lines_of("rollouts --pause 10m", script)[5].starts_with("  pause")
-    expect lines_of("rollouts b.log")[3] == "No rollouts."
-  })
-}
-
 test "each command can print JSON" with scenarios {
   script = "0 a,b start v1; 1 a start v2; 6 a heartbeat v2"
   with_tool(() => {
@@ -400,6 +167,18 @@ test "each command can print JSON" with scenarios {
         + `"possibly_together_seconds":300,"stragglers":[{"host":"b","release":"v1",`
         + `"silent_since":"2027-01-05T12:05:00Z"}]}]}`,
     ]
+  })
+}
+
+test "each option changes how a rollout is read" with scenarios {
+  script = "0 a,b,c,d start v1; 10 a,b stop v1; 12 a,b start v2; 22 c,d start v2"
+  with_tool(() => {
+    expect lines_of("rollouts", script)[4].contains("2 replaced  2 of 4")
+    expect lines_of("rollouts --window 1m", script)[4].contains("2 added")
+    expect lines_of("rollouts --wave-gap 11m", script)[4].contains("4 replaced")
+    expect lines_of("rollouts --trial 50", script)[4].contains("(trial)")
+    expect lines_of("rollouts --pause 10m", script)[5].starts_with("  pause")
+    expect lines_of("rollouts b.log")[3] == "No rollouts."
   })
 }
 
@@ -428,6 +207,13 @@ test "a time that the log doesn't cover gets no answer" with scenarios {
       == refusal(1, "the log only covers 2027-01-05T12:00:00Z to 2027-01-05T12:02:00Z")
     expect run_command("timeline {each("--to 2027-01-04", "--from 2027-01-06")}T00:00:00Z a.log")
       == refusal(1, "the log only covers 2027-01-05T12:00:00Z to 2027-01-05T12:02:00Z")
+  })
+}
+
+test "several files are read as one log" with scenarios {
+  with_tool(() => {
+    expect lines_of("at 2027-01-05T12:02:00Z a.log b.log")
+      == ["At 2027-01-05T12:02:00Z: 2 live hosts", "  v1  1  50%", "  v2  1  50%"]
   })
 }
 

@@ -1,6 +1,8 @@
 // Checks each rollout's steps against the log's own lines. The other slow models rely on them.
+import server/scenarios
 import ./analysis
 import ./limits { Limits }
+import ./main { lines_of, with_tool }
 import ./outcomes
 import ./plain_log { heard_on }
 import ./samples { journal_of }
@@ -72,6 +74,38 @@ test "growth during a rolling update is no part of it" {
   for position, host in ["a", "b", "c"] { script.add("; {60 + position * 5} {host} start v2") }
   [(update_waves, _)] = stories(script, 24h) else panic("an update is one rollout")
   expect update_waves.sum(wave => wave.swapped + wave.beside) == 3
+}
+
+test "an unrelated stop doesn't begin a wave of quick swaps" with scenarios {
+  script = "09:00 a,b,x heartbeat v1; 09:58 x stop v1; 10:00 c start v2; 10:00:06 a stop v1; "
+    + "10:01 d start v2; 10:01:06 b stop v1"
+  with_tool(() => {
+    expect lines_of("rollouts --silence 1d", script) == [
+      "2027-01-05T09:00:00Z to 2027-01-05T10:01:06Z: 8 messages from 5 hosts",
+      "Outside rollouts: 0 restarts, 0 hosts joined, 1 host left",
+      "",
+      "Rollout 1: v1 -> v2, complete since 2027-01-05T10:01:06Z",
+      "  wave 1  2027-01-05T10:00:00Z  1m6s  2 replaced  2 of 2 on v2",
+      "  Old and new ran together for 1m6s",
+    ]
+  })
+}
+
+test "a fleet that was stopped first is complete when its last new host has come" with scenarios {
+  script = "09:00 a,b,c heartbeat v1; 10:00 a,b,c stop v1; 10:20 d start v2; 10:30 e start v2; "
+    + "10:40 f start v2"
+  with_tool(() => {
+    expect lines_of("rollouts --silence 1d", script) == [
+      "2027-01-05T09:00:00Z to 2027-01-05T10:40:00Z: 9 messages from 6 hosts",
+      "Outside rollouts: 0 restarts, 0 hosts joined, 3 hosts left",
+      "",
+      "Rollout 1: v1 -> v2, complete since 2027-01-05T10:40:00Z",
+      "  wave 1  2027-01-05T10:20:00Z  0s  1 added  1 of 1 on v2",
+      "  wave 2  2027-01-05T10:30:00Z  0s  1 added  2 of 2 on v2",
+      "  wave 3  2027-01-05T10:40:00Z  0s  1 added  3 of 3 on v2",
+      "  Old and new ran together for 0s",
+    ]
+  })
 }
 
 test "once the old fleet has stopped, new hosts count until one comes after more than the window" {

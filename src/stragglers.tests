@@ -1,7 +1,9 @@
 // Checks which hosts are named as left behind.
+import server/scenarios
 import ./analysis { Account }
 import ./completion { left_behind }
 import ./limits { Limits }
+import ./main { lines_of, with_tool }
 import ./messages { Journal }
 import ./plain_log
 import ./samples { journal_of }
@@ -33,6 +35,49 @@ test "a rollout that's under way has no stragglers yet" {
 
 test "a trial keeps its stragglers if it isn't superseded" {
   expect stragglers_of("1 a start v2; 9 a heartbeat v2", 5m) == ["b v1 silent 5", "c v1 silent 5"]
+}
+
+test "a trial that's replaced by its fix leaves no stragglers" with scenarios {
+  script = "09:00 a,b,c,d heartbeat v1; 10:00 a start v2; 11:00 a start v3; 12:00 b,c start v3; "
+    + "13:20 d heartbeat v1"
+  with_tool(() => {
+    expect lines_of("rollouts --silence 1d", script) == [
+      "2027-01-05T09:00:00Z to 2027-01-05T13:20:00Z: 9 messages from 4 hosts",
+      "Outside rollouts: 0 restarts, 0 hosts joined, 0 hosts left",
+      "",
+      "Rollout 1: v1 -> v2, superseded since 2027-01-05T11:00:00Z",
+      "  wave 1  2027-01-05T10:00:00Z  0s  1 replaced (trial)  1 of 4 on v2",
+      "  Old and new ran together for 1h0m0s",
+      "",
+      "Rollout 2: v2, v1 -> v3, paused since 2027-01-05T12:00:00Z",
+      "  wave 1  2027-01-05T11:00:00Z      0s  1 replaced (trial)  1 of 4 on v3",
+      "  pause   2027-01-05T11:00:00Z  1h0m0s",
+      "  wave 2  2027-01-05T12:00:00Z      0s  2 replaced          3 of 4 on v3",
+      "  Old and new ran together for 2h20m0s",
+      "  Straggler: d still reports v1",
+    ]
+  })
+}
+
+test "a superseded rollout that got past its trial keeps its stragglers" with scenarios {
+  script = "09:00 a,b,c,d heartbeat v1; 10:00 a start v2; 10:20 b,c start v2; "
+    + "12:00 a,b,c start v3; 13:20 d heartbeat v1"
+  with_tool(() => {
+    expect lines_of("rollouts --silence 1d", script) == [
+      "2027-01-05T09:00:00Z to 2027-01-05T13:20:00Z: 11 messages from 4 hosts",
+      "Outside rollouts: 0 restarts, 0 hosts joined, 0 hosts left",
+      "",
+      "Rollout 1: v1 -> v2, superseded since 2027-01-05T12:00:00Z",
+      "  wave 1  2027-01-05T10:00:00Z  0s  1 replaced (trial)  1 of 4 on v2",
+      "  wave 2  2027-01-05T10:20:00Z  0s  2 replaced          3 of 4 on v2",
+      "  Old and new ran together for 2h0m0s",
+      "  Straggler: d still reports v1",
+      "",
+      "Rollout 2: v2 -> v3, complete since 2027-01-05T12:00:00Z",
+      "  wave 1  2027-01-05T12:00:00Z  0s  3 replaced  3 of 3 on v3",
+      "  Old and new ran together for 0s",
+    ]
+  })
 }
 
 // What becomes of a host on v1, when a gets v2 at minute 10 and v3 at minute 100.

@@ -1,7 +1,9 @@
 // Checks the outcomes of a rollout that the log's end leaves hanging: on trial, in progress,
 // paused, and old release back.
+import server/scenarios
 import ./analysis { Account }
 import ./limits { Limits }
+import ./main { lines_of, with_tool }
 import ./messages { Journal }
 import ./outcomes { Verdict }
 import ./plain_log { had_old_hosts }
@@ -53,6 +55,25 @@ test "nor is a rollout on trial or in progress once its old release is back" {
 
 test "only the time since the waves ended shows that a rollout had finished" {
   expect outcomes_of("10 a,b,c stop v1; 40 d,e start v2; 55 a start v1") == ["in_progress 40"]
+}
+
+test "a finished rollout isn't paused when its old release is back" with scenarios {
+  script = "09:00 a,b heartbeat v1; 10:00 c,d start v2; 11:00 a,b stop v1; 13:00 e,f start v1; "
+    + "13:20 c heartbeat v2"
+  with_tool(() => {
+    expect lines_of("rollouts --silence 1d", script) == [
+      "2027-01-05T09:00:00Z to 2027-01-05T13:20:00Z: 9 messages from 6 hosts",
+      "Outside rollouts: 0 restarts, 2 hosts joined, 2 hosts left",
+      "",
+      "Rollout 1: v1 -> v2, old release back since 2027-01-05T13:00:00Z",
+      "  wave 1  2027-01-05T10:00:00Z  0s  2 added  2 of 4 on v2",
+      "  Old and new ran together for 1h20m0s",
+      "  Straggler: e still reports v1",
+      "  Straggler: f still reports v1",
+    ]
+    expect lines_of("rollouts --silence 1d --json", script)[0]
+      .contains(`"outcome":"old_release_back","outcome_since":"2027-01-05T13:00:00Z"`)
+  })
 }
 
 test "a rollout that the log leaves hanging is dated from the end of its waves" (

@@ -1,7 +1,8 @@
+import server/scenarios
 import ./analysis
 import ./fleet { Fleet, is_held }
 import ./history
-import ./messages { Release }
+import ./main { lines_of, with_tool }
 import ./plain_log
 import ./samples { journal_of, minute, minutes_of }
 import ./stories { accounts_of, patient }
@@ -89,6 +90,100 @@ test "a pause begins when the last of the waves before it ends" {
 test "a first wave that goes back is no trial" {
   expect waves_of("0 g heartbeat v2; 10 g stop v2; 11 a start v2; 12 g start v1")
     == ["10-12 1/6 back", "11-11 1/5"]
+}
+
+test "a slow step back comes before the quick step that overtook it" with scenarios {
+  script = "09:00 a,b heartbeat v1; 09:10 c start v2; 11:15 c stop v2; 11:16 b start v2; "
+    + "11:26 c start v1"
+  with_tool(() => {
+    expect lines_of("rollouts --silence 1d", script)[3..] == [
+      "Rollout 1: v1 -> v2, partly reversed since 2027-01-05T11:26:00Z",
+      "  wave 1  2027-01-05T09:10:00Z      0s  1 added (trial)  1 of 3 on v2",
+      "  pause   2027-01-05T09:10:00Z  2h5m0s",
+      "  wave 2  2027-01-05T11:15:00Z   11m0s  1 reverted       1 of 3 on v2",
+      "  wave 3  2027-01-05T11:16:00Z      0s  1 replaced       1 of 2 on v2",
+      "  Old and new ran together for 2h15m0s",
+      "  Straggler: b still reports v2",
+    ]
+  })
+}
+
+test "a pause is printed after all the waves that came before it" with scenarios {
+  script = "0 a,b,c start v1; 10 a,d start v2; 10 a start v1; 25 b stop v1; 60 a,c start v2"
+  with_tool(() => {
+    expect lines_of("rollouts --silence 1d", script)[4..8] == [
+      "  wave 1  2027-01-05T12:10:00Z  15m0s  2 replaced  1 of 3 on v2",
+      "  wave 2  2027-01-05T12:10:00Z     0s  1 reverted  1 of 4 on v2",
+      "  pause   2027-01-05T12:25:00Z  35m0s",
+      "  wave 3  2027-01-05T13:00:00Z     0s  2 replaced  3 of 3 on v2",
+    ]
+  })
+}
+
+test "a finished rollout doesn't pause before a new pool rolls it back" with scenarios {
+  script = "09:00 a,b heartbeat v1; 10:00 c,d start v2; 11:00 a,b stop v1; 13:00 e,f start v1; "
+    + "14:00 c,d stop v2"
+  with_tool(() => {
+    expect lines_of("rollouts --silence 1d", script) == [
+      "2027-01-05T09:00:00Z to 2027-01-05T14:00:00Z: 10 messages from 6 hosts",
+      "Outside rollouts: 0 restarts, 2 hosts joined, 2 hosts left",
+      "",
+      "Rollout 1: v1 -> v2, reversed since 2027-01-05T14:00:00Z",
+      "  wave 1  2027-01-05T10:00:00Z  0s  2 added      2 of 4 on v2",
+      "  wave 2  2027-01-05T14:00:00Z  0s  2 withdrawn  0 of 2 on v2",
+      "  Old and new ran together for 2h0m0s",
+    ]
+  })
+}
+
+test "a finished rollout doesn't pause before its old hosts roll it back" with scenarios {
+  script = "09:00 a,b heartbeat v1; 10:00 c,d start v2; 11:00 a,b stop v1; 13:00 a,b start v1; "
+    + "14:00 c,d stop v2"
+  with_tool(() => {
+    expect lines_of("rollouts --silence 1d", script) == [
+      "2027-01-05T09:00:00Z to 2027-01-05T14:00:00Z: 10 messages from 4 hosts",
+      "Outside rollouts: 2 restarts, 0 hosts joined, 0 hosts left",
+      "",
+      "Rollout 1: v1 -> v2, reversed since 2027-01-05T14:00:00Z",
+      "  wave 1  2027-01-05T10:00:00Z  0s  2 added      2 of 4 on v2",
+      "  wave 2  2027-01-05T14:00:00Z  0s  2 withdrawn  0 of 2 on v2",
+      "  Old and new ran together for 2h0m0s",
+    ]
+  })
+}
+
+test "an old release that's only away for the window leaves a pause a pause" with scenarios {
+  script = "09:00 a heartbeat v1; 10:00 c start v2; 11:00 a stop v1; 11:15 a start v1; "
+    + "12:00 c stop v2"
+  with_tool(() => {
+    expect lines_of("rollouts --silence 1d", script) == [
+      "2027-01-05T09:00:00Z to 2027-01-05T12:00:00Z: 5 messages from 2 hosts",
+      "Outside rollouts: 1 restart, 0 hosts joined, 0 hosts left",
+      "",
+      "Rollout 1: v1 -> v2, reversed since 2027-01-05T12:00:00Z",
+      "  wave 1  2027-01-05T10:00:00Z      0s  1 added (trial)  1 of 2 on v2",
+      "  pause   2027-01-05T10:00:00Z  2h0m0s",
+      "  wave 2  2027-01-05T12:00:00Z      0s  1 withdrawn      0 of 1 on v2",
+      "  Old and new ran together for 1h45m0s",
+    ]
+  })
+}
+
+test "a restart doesn't erase a pause" with scenarios {
+  script = "09:00 a,b,c heartbeat v1; 10:00 a start v2; 10:29 a stop v2; 10:31 a start v2; "
+    + "12:00 b,c start v2"
+  with_tool(() => {
+    expect lines_of("rollouts --silence 1d", script) == [
+      "2027-01-05T09:00:00Z to 2027-01-05T12:00:00Z: 8 messages from 3 hosts",
+      "Outside rollouts: 1 restart, 0 hosts joined, 0 hosts left",
+      "",
+      "Rollout 1: v1 -> v2, complete since 2027-01-05T12:00:00Z",
+      "  wave 1  2027-01-05T10:00:00Z      0s  1 replaced (trial)  1 of 3 on v2",
+      "  pause   2027-01-05T10:00:00Z  2h0m0s",
+      "  wave 2  2027-01-05T12:00:00Z      0s  2 replaced          3 of 3 on v2",
+      "  Old and new ran together for 1h58m0s",
+    ]
+  })
 }
 
 // The waves' times and sizes, made by taking the earliest step that's left until there are none.
