@@ -178,6 +178,27 @@ test "a host that isn't back by --to has left, and a later stop isn't counted" w
   })
 }
 
+test "a restart that's under way at --to can make a rollout look reversed" with scenarios {
+  script = "09:00 a,b,c heartbeat v1; 09:10 a start v2; 10:00 a stop v2; 10:01 a start v2"
+  with_tool(() => {
+    expect lines_of("rollouts --to 2027-01-05T10:00:30Z --silence 1d", script) == [
+      "2027-01-05T09:00:00Z to 2027-01-05T10:00:30Z: 5 messages from 3 hosts",
+      "Outside rollouts: 0 restarts, 0 hosts joined, 1 host left",
+      "",
+      "Rollout 1: v1 -> v2, reversed since 2027-01-05T10:00:00Z",
+      "  wave 1  2027-01-05T09:10:00Z  0s  1 replaced (trial)  1 of 3 on v2",
+      "  Old and new ran together for 50m0s",
+    ]
+  })
+}
+
+test "restarts that are under way at --to can make a rollout look abandoned" {
+  script = "0 a,b heartbeat v1; 10 a start v2; 60 a stop v2; 60 b stop v1; 62 a start v2; "
+    + "62 b start v1"
+  expect outcomes_at(61, script) == ["abandoned 60"]
+  expect outcomes_at(62, script) == ["on_trial 10"]
+}
+
 test "a host can go silent and die between the last message before --to and then" with scenarios {
   script = "09:00 a,b heartbeat v1; 10:00 a start v2; 10:30 a heartbeat v2; 11:30 a heartbeat v2"
   with_tool(() => {

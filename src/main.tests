@@ -1,6 +1,6 @@
 // Runs the real main on a simulated machine, to check what each command prints, its options and its
 // input. The tests of each rule use these helpers too, in the file for that rule's subject.
-import server/scenarios { CommandResult, run_command }
+import server/scenarios { CommandResult, run_command, write_file }
 import ./plain_log
 import ./samples { log_text }
 
@@ -41,6 +41,14 @@ test "at names the hosts, and counts silent ones as unknown" with scenarios {
       == ["At 2027-01-05T12:08:00Z: 4 live hosts", "  v1  2  50%", "  v2  2  50%"]
     expect lines_of("at 2027-01-05T12:01:00Z", "0 a start v1; 1 a stop v1")
       == ["At 2027-01-05T12:01:00Z: 0 live hosts"]
+  })
+}
+
+test "a host is only counted from its first message, however late that is" with scenarios {
+  script = "10:00 a start v2; 18:00 b stop v1"
+  with_tool(() => {
+    expect lines_of("at 2027-01-05T14:00:00Z --silence 1d", script)
+      == ["At 2027-01-05T14:00:00Z: 1 live host", "  v2  1  100%"]
   })
 }
 
@@ -147,6 +155,23 @@ test "a rollout with a trial, a pause and a straggler" with scenarios {
   })
 }
 
+test "a rollout with an ignored stop and a silent straggler" with scenarios {
+  script =
+    "09:00 a,b,c heartbeat v1; 09:30 a,b start v2; 09:31 a stop v1; " + "10:20 a,b heartbeat v2"
+  with_tool(() => {
+    expect lines_of("rollouts --silence 1h", script) == [
+      "2027-01-05T09:00:00Z to 2027-01-05T10:20:00Z: 8 messages from 3 hosts",
+      "Outside rollouts: 0 restarts, 0 hosts joined, 0 hosts left",
+      "Ignored: 1 stop of a release that the host wasn't on",
+      "",
+      "Rollout 1: v1 -> v2, unconfirmed since 2027-01-05T10:00:00Z",
+      "  wave 1  2027-01-05T09:30:00Z  0s  2 replaced  2 of 3 on v2",
+      "  Old and new ran together for 30m0s, or 50m0s if silent hosts kept serving",
+      "  Straggler: c last reported v1, and is unknown since 2027-01-05T10:00:00Z",
+    ]
+  })
+}
+
 test "each command can print JSON" with scenarios {
   script = "0 a,b start v1; 1 a start v2; 6 a heartbeat v2"
   with_tool(() => {
@@ -182,6 +207,24 @@ test "each option changes how a rollout is read" with scenarios {
   })
 }
 
+test "the options can all be given at once" with scenarios {
+  script = "09:00 a,b,c,d heartbeat v1; 10:00 a,b start v2; 10:03 c stop v1; 10:03:30 e start v2; "
+    + "10:10 d stop v1; 10:12 f start v2"
+  with_tool(() => {
+    expect lines_of("rollouts --silence 1d --window 1m --wave-gap 1m --pause 2m --trial 50", script)
+      == [
+        "2027-01-05T09:00:00Z to 2027-01-05T10:12:00Z: 10 messages from 6 hosts",
+        "Outside rollouts: 0 restarts, 1 host joined, 1 host left",
+        "",
+        "Rollout 1: v1 -> v2, complete since 2027-01-05T10:10:00Z",
+        "  wave 1  2027-01-05T10:00:00Z    0s  2 replaced (trial)  2 of 4 on v2",
+        "  pause   2027-01-05T10:00:00Z  3m0s",
+        "  wave 2  2027-01-05T10:03:00Z   30s  1 replaced          3 of 4 on v2",
+        "  Old and new ran together for 10m0s",
+      ]
+  })
+}
+
 test "--dead-after has to be longer than --silence" with scenarios {
   command = each("rollouts", "timeline", "at 2027-01-05T12:00:00Z")
   with_tool(() => {
@@ -214,6 +257,53 @@ test "several files are read as one log" with scenarios {
   with_tool(() => {
     expect lines_of("at 2027-01-05T12:02:00Z a.log b.log")
       == ["At 2027-01-05T12:02:00Z: 2 live hosts", "  v1  1  50%", "  v2  1  50%"]
+  })
+}
+
+test "files can have any order of lines and any offset" with scenarios {
+  with_tool(() => {
+    write_file(
+      "east.log",
+      "# newest first\n2027-01-05T11:02:00+01:00 a start v2\n"
+        + "2027-01-05T11:00:00+01:00 a heartbeat v1\n",
+    )
+    write_file(
+      "west.log",
+      "2027-01-05T10:00:00Z b heartbeat v1\n\n2027-01-05T10:06:00Z b heartbeat v1\n"
+        + "2027-01-05T10:09:00Z b stop v1\n",
+    )
+
+    period = "--from 2027-01-05T10:01:00Z --to 2027-01-05T10:07:00Z"
+    expect lines_of("timeline --json {period} east.log west.log") == [
+      `[{"at":"2027-01-05T10:01:00Z","live":2,"unknown":0,`
+        + `"releases":[{"release":"v1","count":2}]},`
+        + `{"at":"2027-01-05T10:02:00Z","live":2,"unknown":0,`
+        + `"releases":[{"release":"v1","count":1},{"release":"v2","count":1}]},`
+        + `{"at":"2027-01-05T10:05:00Z","live":2,"unknown":1,`
+        + `"releases":[{"release":"v2","count":1}]},`
+        + `{"at":"2027-01-05T10:06:00Z","live":2,"unknown":0,`
+        + `"releases":[{"release":"v1","count":1},{"release":"v2","count":1}]},`
+        + `{"at":"2027-01-05T10:07:00Z","live":2,"unknown":1,`
+        + `"releases":[{"release":"v1","count":1}]}]`,
+    ]
+  })
+}
+
+test "a host's lines with the same time count in the order in which they're read" with scenarios {
+  with_tool(() => {
+    expect lines_of("at 2027-01-05T12:00:00Z", "0 a stop v1; 0 a start v1")[0]
+      == "At 2027-01-05T12:00:00Z: 1 live host"
+    expect lines_of("at 2027-01-05T12:00:00Z", "0 a start v1; 0 a stop v1")[0]
+      == "At 2027-01-05T12:00:00Z: 0 live hosts"
+  })
+}
+
+test "a bad line is named by its own file and number" with scenarios {
+  with_tool(() => {
+    write_file("east.log", log_text("10:00 a heartbeat v1"))
+    write_file("west.log", log_text("10:00 b heartbeat v1; 12:00 b restart v1"))
+    expect run_command("at 2027-01-05T10:00:00Z east.log west.log")
+      == refusal(1, "west.log:2: expected start, stop or heartbeat after the host")
   })
 }
 

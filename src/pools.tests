@@ -1,4 +1,6 @@
 // Checks which hosts keep a stop from pairing with another deploy's start.
+import server/scenarios
+import ./main { lines_of, with_tool }
 import ./moves { moves_in, moves_of }
 import ./samples { journal_of }
 
@@ -73,4 +75,25 @@ test "a pool can come up in stages, or on hosts that had stopped" {
   )
 
   expect swaps_for_v9("{before}; 120 a,b,c stop v1; 122 x start v9").is_empty()
+}
+
+test "a pool counts though the old hosts stop within the window of it" with scenarios {
+  script = "09:00 a,b,c heartbeat v1; 10:00 d,e,f start v2; 10:05 a,b,c stop v1; "
+    + "10:06 g start v3; 12:00 g stop v3"
+  with_tool(() => {
+    expect lines_of("rollouts --silence 1d", script) == [
+      "2027-01-05T09:00:00Z to 2027-01-05T12:00:00Z: 11 messages from 7 hosts",
+      "Outside rollouts: 0 restarts, 0 hosts joined, 0 hosts left",
+      "",
+      "Rollout 1: v1 -> v2, complete since 2027-01-05T10:05:00Z",
+      "  wave 1  2027-01-05T10:00:00Z  5m0s  3 replaced  3 of 3 on v2",
+      "  Old and new ran together for 5m0s",
+      "",
+      "Rollout 2: v2 -> v3, reversed since 2027-01-05T12:00:00Z",
+      "  wave 1  2027-01-05T10:06:00Z       0s  1 added (trial)  1 of 4 on v3",
+      "  pause   2027-01-05T10:06:00Z  1h54m0s",
+      "  wave 2  2027-01-05T12:00:00Z       0s  1 withdrawn      0 of 3 on v3",
+      "  Old and new ran together for 1h54m0s",
+    ]
+  })
 }

@@ -242,6 +242,27 @@ test "a pool that goes back and takes over isn't a pause, though the new hosts n
   expect stragglers_of(script, 25m) == ["a v2 silent 35", "b v2 silent 35", "c v2 silent 35"]
 }
 
+test "a pool's rollback sets a canary against the release that came back" with scenarios {
+  script = "09:00 a,b heartbeat v1; 10:00 a,b start v2; 11:00 t start v3; 12:00 c,d,e start v1; "
+    + "13:00 a,b stop v2; 14:00 t stop v3"
+  with_tool(() => {
+    expect lines_of("rollouts --silence 1d", script) == [
+      "2027-01-05T09:00:00Z to 2027-01-05T14:00:00Z: 11 messages from 6 hosts",
+      "Outside rollouts: 0 restarts, 3 hosts joined, 2 hosts left",
+      "",
+      "Rollout 1: v1 -> v2, reversed since 2027-01-05T13:00:00Z",
+      "  wave 1  2027-01-05T10:00:00Z  0s  2 replaced  2 of 2 on v2",
+      "  Old and new ran together for 1h0m0s",
+      "",
+      "Rollout 2: v2, v1 -> v3, reversed since 2027-01-05T14:00:00Z",
+      "  wave 1  2027-01-05T11:00:00Z      0s  1 added (trial)  1 of 3 on v3",
+      "  pause   2027-01-05T11:00:00Z  3h0m0s",
+      "  wave 2  2027-01-05T14:00:00Z      0s  1 withdrawn      0 of 3 on v3",
+      "  Old and new ran together for 3h0m0s",
+    ]
+  })
+}
+
 // What becomes of a host on v2, once a pool has come up on v1.
 type Fate = stops | crashes | keeps_reporting
 

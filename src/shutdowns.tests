@@ -119,6 +119,25 @@ test "a trial is abandoned if the fleet shuts down, though its host is the last 
   })
 }
 
+test "a fleet that's empty only for a moment has no live host" with scenarios {
+  script = "09:00 a,b heartbeat v1; 10:00 c,d start v2; 11:00 a,b stop v1; 11:10 c,d stop v2; "
+    + "11:11 c,d start v3"
+  with_tool(() => {
+    expect lines_of("rollouts --silence 1d", script) == [
+      "2027-01-05T09:00:00Z to 2027-01-05T11:11:00Z: 10 messages from 4 hosts",
+      "Outside rollouts: 0 restarts, 0 hosts joined, 2 hosts left",
+      "",
+      "Rollout 1: v1 -> v2, superseded since 2027-01-05T11:10:00Z",
+      "  wave 1  2027-01-05T10:00:00Z  0s  2 added  2 of 4 on v2",
+      "  Old and new ran together for 1h0m0s",
+      "",
+      "Rollout 2: v2 -> v3, complete since 2027-01-05T11:11:00Z",
+      "  wave 1  2027-01-05T11:10:00Z  1m0s  2 replaced  2 of 2 on v3",
+      "  Old and new ran together for 0s",
+    ]
+  })
+}
+
 // A host's last message comes this many minutes into a shutdown.
 type Delay = Int where 0 <= it <= 15
 
