@@ -7,11 +7,11 @@ import ./history { Change }
 import ./limits { Limits }
 import ./messages { Host, Journal, Release }
 import ./moves { Move }
-import ./outcomes { Evidence, Verdict }
+import ./outcomes { Scene, Verdict }
 import ./rollouts { Rollout }
 import ./shutdowns { Shutdowns }
 import ./stragglers { Straggler }
-import ./takeovers { Takeovers, by_last_host }
+import ./takeovers { Takeovers }
 import ./waves { Wave }
 
 pub data Account {
@@ -118,31 +118,36 @@ pub fn analyze(journal: Journal, limits: Limits, to: Moment? = none) -> Analysis
 
   gaps = Gaps.of(moves, limits.window)
   shutdowns = Shutdowns.of(changes, moves)
-  accounts = accounts_for(all, census, gaps, shutdowns, end, limits, proof_only(changes))
+  scene = Scene { rollouts: all, census, shutdowns, log_end: end, limits }
+  accounts = accounts_for(scene, gaps, proof_only(changes))
   deaths = limits.dead_after.map(_ => Deaths.of(changes))
   ignored_stops = whole.ignored_stops.count(at => at <= end)
   Analysis { end, accounts, routine: Routine.of(moves, all), ignored_stops, deaths }
 }
 
+// The census is a true count of the changes, and nothing in the scene comes after the log's end.
+spec fn is_sound(scene: Scene, changes: [Change]) -> Bool {
+  history.is_consistent(changes)
+    and scene.census.is_true_to(changes)
+    and scene.census.is_never_negative()
+    and scene.census.marks_arrivals(changes)
+    and scene.census.stays_end_by(scene.log_end)
+    and every rollout in scene.rollouts { rollout.ends_by(scene.log_end) }
+}
+
 // A reversed rollout takes over from nothing but one whose last host it replaced, and only later
 // steps can take over from a rollout. So those that moved last are judged first.
-fn accounts_for(
-  all: [Rollout],
-  census: Census,
-  gaps: Gaps,
-  shutdowns: Shutdowns,
-  log_end: Moment,
-  limits: Limits,
-  changes: ProofOnly<List<Change>>,
-) -> List<Account> {
-  proved require history.is_consistent(changes) and census.is_true_to(changes)
-  proved require census.is_never_negative() and census.marks_arrivals(changes)
-  proved require census.stays_end_by(log_end) and every rollout in all { rollout.ends_by(log_end) }
-  claim result.size == all.size and every account in result { account.ends_by(log_end) }
+fn accounts_for(scene: Scene, gaps: Gaps, changes: ProofOnly<List<Change>>) -> List<Account> {
+  proved require is_sound(scene, changes)
+  claim result.size == scene.rollouts.size
   claim every position, account in result {
-    identical(account.rollout, all[position]) and account.is_true_to(changes, log_end)
+    identical(account.rollout, scene.rollouts[position])
+      and account.is_true_to(changes, scene.log_end)
+      and account.ends_by(scene.log_end)
   }
 
+  all = scene.rollouts
+  spec log_end = scene.log_end
   var positions = List.filled_by(all.size, position => position)
   positions.sort_by_int(position => -all[position].last_step().at.micros())
   var takeovers = Takeovers.new(), accounts = Map<Int, Account>()
@@ -155,8 +160,7 @@ fn accounts_for(
         and account.is_true_to(changes, log_end)
     }
 
-    account =
-      Account.of(all[position], all, census, gaps, shutdowns, takeovers, log_end, limits, changes)
+    account = Account.of(all[position], scene, gaps, takeovers, changes)
     if account.verdict.outcome != :reversed { takeovers.add(all[position]) }
     accounts[position] = account
   }
@@ -183,54 +187,22 @@ spec fn Account.is_true_to(self, changes: [Change], log_end: Moment) -> Bool {
 
 fn Account.of(
   rollout: Rollout,
-  all: [Rollout],
-  census: Census,
+  scene: Scene,
   gaps: Gaps,
-  shutdowns: Shutdowns,
   takeovers: Takeovers,
-  log_end: Moment,
-  limits: Limits,
   changes: ProofOnly<List<Change>>,
 ) -> Account {
-  proved require history.is_consistent(changes) and census.is_true_to(changes)
-  proved require census.is_never_negative() and census.marks_arrivals(changes)
-  proved require rollout.ends_by(log_end)
-    and census.stays_end_by(log_end)
-    and takeovers.ends_by(log_end)
-  claim identical(result.rollout, rollout) and result.is_true_to(changes, log_end)
-  claim result.ends_by(log_end)
+  proved require is_sound(scene, changes)
+  proved require rollout.ends_by(scene.log_end) and takeovers.ends_by(scene.log_end)
+  claim identical(result.rollout, rollout) and result.is_true_to(changes, scene.log_end)
+  claim result.ends_by(scene.log_end)
 
+  Scene { census, log_end, limits, .. } = scene
   course = Course.of(rollout, census, log_end, limits.window)
   waves = waves.find(rollout, course, census, gaps, log_end, limits)
-  by_steps = Evidence {
-    phases: course.phases,
-    last_step: rollout.last_step(),
-    quiet_from: waves.map(wave => wave.ended).max() else panic("a rollout has a wave"),
-    takeover: takeovers.after(rollout, rollout.last_step().at),
-    undone_at: rollout.undone_at(census, log_end),
-    is_only_trial: waves.size == 1 and waves[0].is_trial,
-    log_end,
-  }
-
-  var evidence = pool_reversal(rollout, by_steps, takeovers, limits) else by_steps
-  var verdict = outcomes.judge(evidence, limits)
-
-  if verdict.outcome is :complete | :unconfirmed {
-    if shutdowns.cut_short(rollout, census, log_end, limits.window) is some(since) {
-      verdict = Verdict { outcome: :abandoned, since }
-    } else if stragglers.has_latecomer(rollout, census, log_end) {
-      // The course ends when the rollout is closed, but a later host can still take completion
-      // away.
-      verdict = evidence.superseded() else panic("closing a rollout is a takeover")
-    }
-  }
-
-  if verdict.outcome == :abandoned and by_last_host(all, rollout, verdict.since) is some(at) {
-    evidence.takeover = min(evidence.takeover else at, at)
-    verdict = evidence.superseded() else panic("it has a takeover")
-  }
-
-  stragglers = stragglers.find(rollout, verdict.outcome, evidence, census)
+  finding = outcomes.judge(rollout, course.phases, waves, takeovers, scene)
+  stragglers = stragglers.find(rollout, waves, finding, census, log_end)
+  verdict = finding.verdict
   account = Account { rollout, waves, verdict, overlap: course.overlap(), stragglers }
 
   spec watched_to = max(rollout.began(), rollout.last_moment(log_end))
@@ -248,24 +220,6 @@ fn Account.of(
   }
 
   account
-}
-
-// A pool that goes back on a rollout reverses it, even if another rollout had begun to take over.
-// Returns the evidence for that, if it's so.
-fn pool_reversal(
-  rollout: Rollout,
-  evidence: Evidence,
-  takeovers: Takeovers,
-  limits: Limits,
-) -> Evidence? {
-  pool_at = try rollout.undoing_pool_at
-  takeover = takeovers.after(rollout, max(pool_at, evidence.last_step.at))
-  with_pool = Evidence { ..evidence, takeover, pool_at }
-  match outcomes.judge(with_pool, limits).outcome {
-    :reversed => with_pool
-    :partly_reversed if evidence.last_step.action.is_forward => with_pool
-    else => none
-  }
 }
 
 fn Routine.of(moves: [Move], all: [Rollout]) -> Routine {

@@ -1,38 +1,31 @@
 // Finds the hosts that a rollout, or its rollback, left behind.
 import ./census { Census, Stay }
 import ./messages { Release }
-import ./outcomes { Evidence, Outcome }
+import ./outcomes { Finding, Outcome }
 import ./rollouts { Rollout }
+import ./waves { Wave, is_only_trial }
 
 // A host's last stay on a release that it should have left.
 pub data Straggler { release: Release, stay: Stay }
 
 // Hosts aren't left behind by a rollout that's still going, or that has nobody left to move. Nor
 // are they by a trial that was superseded, since they weren't due to get it.
-fn unwanted_releases(rollout: Rollout, outcome: Outcome, is_only_trial: Bool) -> List<Release> {
+fn unwanted_releases(rollout: Rollout, outcome: Outcome, waves: [Wave]) -> List<Release> {
   match outcome {
-    :superseded if is_only_trial => []
+    :superseded if is_only_trial(waves) => []
     :unconfirmed | :superseded | :old_release_back | :paused => rollout.replaces
     :partly_reversed => [rollout.release]
     :complete | :reversed | :abandoned | :on_trial | :in_progress => []
   }
 }
 
-// Whether, after the rollout was closed, a host came up on a replaced release that no rollout had
-// brought back.
-pub fn has_latecomer(rollout: Rollout, census: Census, log_end: Moment) -> Bool {
-  closed_at = rollout.closed_at else return false
-  rollout.replaces.any(release => {
-    census.has_come_up(release, closed_at, rollout.last_moment_of(release, log_end))
-  })
-}
-
 // The hosts on those releases at the log's end or, if another rollout took over, at any time since.
 pub fn find(
   rollout: Rollout,
-  outcome: Outcome,
-  evidence: Evidence,
+  waves: [Wave],
+  finding: Finding,
   census: Census,
+  log_end: Moment,
 ) -> List<Straggler> {
   claim every end: Moment {
     if census.stays_end_by(end) {
@@ -40,9 +33,9 @@ pub fn find(
     }
   }
 
-  Evidence { takeover, is_only_trial, log_end, .. } = evidence
+  Finding { verdict, takeover } = finding
   var latest = Map<messages.Host, Straggler>()
-  for release in unwanted_releases(rollout, outcome, is_only_trial) {
+  for release in unwanted_releases(rollout, verdict.outcome, waves) {
     last = if release == rollout.release {
       rollout.last_moment(log_end)
     } else {

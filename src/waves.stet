@@ -81,6 +81,8 @@ fn Wave.is_small(self, limits: Limits) -> Bool {
   @on_old > 0 and limits.is_trial_sized(max(@swapped + @beside, @on_new), @on_new + @on_old)
 }
 
+pub fn is_only_trial(waves: [Wave]) -> Bool { waves.size == 1 and waves[0].is_trial }
+
 // A host in a short restart still counts for its side.
 fn has_hosts(side: [Release], census: Census, gaps: Gaps, at: Moment) -> Bool {
   census.count(side, at).held() > 0
