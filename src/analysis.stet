@@ -3,6 +3,7 @@ import ./census { Census, nobody_if_none_held }
 import ./course { Course, Overlap }
 import ./deaths { Death, Deaths }
 import ./gaps { Gaps }
+import ./grouping
 import ./history { Change }
 import ./limits { Limits }
 import ./messages { Host, Journal, Release }
@@ -103,7 +104,7 @@ pub fn analyze(journal: Journal, limits: Limits, to: Moment? = none) -> Analysis
   changes = history.up_to(whole.changes, end)
   census = Census.of(changes)
   moves = moves.find(whole.changes, census, journal.first_at(), limits, end)
-  all = rollouts.group(changes, moves, census, limits.window)
+  all = grouping.group(changes, moves, census, limits.window)
   prove every rollout in all {
     every at: Moment {
       every host: Host {

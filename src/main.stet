@@ -25,11 +25,11 @@ data Options {
     "--dead-after must be longer than --silence"
 
 type Command =
-  | rollouts(files: List<cli.File>, Grouping)           // describe each rollout
+  | rollouts(files: List<cli.File>, RolloutOptions)     // describe each rollout
   | at(time: Moment, files: List<cli.File>, AtOptions)  // show the releases running at one time
   | timeline(files: List<cli.File>, Period)             // show each change in the mix of releases
 
-data Grouping {
+data RolloutOptions {
   window: Wait = limits.usual.window,      // a stop and a start this close can be one replacement
   wave_gap: Wait = limits.usual.wave_gap,  // a lull this long ends a wave
   pause: Wait = limits.usual.pause,        // a lull this long is a pause
@@ -82,7 +82,7 @@ fn answer(options: Options) -> Text {
 
   Options { silence, dead_after, .. } = options
   match options.command {
-    :rollouts(files, Grouping { window, wave_gap, pause, trial, to }) => {
+    :rollouts(files, RolloutOptions { window, wave_gap, pause, trial, to }) => {
       journal = read_journal(files)
       if to is some(end) { check_overlaps_log(journal, journal.first_at(), end) }
       chosen = Limits { silence, window, wave_gap, pause, trial, dead_after }

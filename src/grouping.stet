@@ -1,0 +1,311 @@
+// Groups moves into rollouts.
+import ./census { Census, just_before }
+import ./gaps { Gaps }
+import ./history { Change }
+import ./influx { Influx }
+import ./leads { Arrival }
+import ./messages { Release }
+import ./moves { Move }
+import ./rollouts { Action, Loss, Rollout, returns_are_real }
+import ./tenures { Tenures }
+
+type Grouping {
+  window: Duration,
+  winners: Set<Arrival>,  // Those that went on to lead the fleet, until their first host joins.
+  influx: Influx,
+  tenures: Tenures,
+  gaps: Gaps,
+  rollouts: List<Rollout> = [],
+  latest: Map<Release, Int> = Map(),           // The position of the last rollout of each release.
+  replacers: Map<Release, List<Int>> = Map(),  // For each replaced release, who it would close.
+}
+  claim every rollout in @rollouts { rollout.steps.size > 0 }
+  claim returns_are_real(@rollouts)
+  claim every _, positions in @replacers {
+    every position in positions { position < @rollouts.size }
+  }
+
+fn Grouping.new(changes: [Change], moves: [Move], census: Census, window: Duration) -> Grouping {
+  Grouping {
+    window,
+    winners: leads.winning_arrivals(changes, census, window),
+    influx: Influx.of(moves),
+    tenures: census.tenures(window),
+    gaps: Gaps.of(moves, window),
+  }
+}
+
+spec fn Grouping.ends_by(self, end: Moment) -> Bool {
+  every rollout in @rollouts { rollout.ends_by(end) }
+}
+
+// The rollouts are the same, with the same steps and dates, whatever they replace.
+spec fn Grouping.has_dates_of(self, other: Grouping) -> Bool {
+  @rollouts.size == other.rollouts.size and every position, rollout in @rollouts {
+    rollout.release == other.rollouts[position].release
+      and identical(rollout.steps, other.rollouts[position].steps)
+      and rollout.closed_at == other.rollouts[position].closed_at
+      and rollout.undoing_pool_at == other.rollouts[position].undoing_pool_at
+  }
+}
+
+fn Grouping.add(edit self, census: Census, move: Move) {
+  // A restart neither begins a rollout nor changes one.
+  claim if move.kind is :restart(_) { identical(self, old self) }
+
+  // Nor does the stop of one that's still under way let growth pass for a rollout's beginning.
+  claim if move.is_mid_restart
+      and move.kind is :replace(_, to)
+      and (move.is_familiar or census.held([to], just_before(move.at)) > 0) {
+    @rollouts.size == old @rollouts.size
+  }
+
+  // Nor does a rollout begin when the fleet shrinks, or grows on a release that it already has.
+  claim if move.kind is :leave(_) { @rollouts.size == old @rollouts.size }
+  claim if move.kind is :join(_) and move.is_familiar { @rollouts.size == old @rollouts.size }
+  claim if move.kind is :join(release) and census.was_recently_held(release, move.at, @window) {
+    @rollouts.size == old @rollouts.size
+  }
+
+  claim every position, rollout in @rollouts {
+    if (old @rollouts).get(position) is some(was) {
+      rollout.release == was.release and rollout.steps.first() == was.steps.first()
+    } else {
+      rollout.is_begun_by(move, census)
+    }
+  }
+
+  claim every end: Moment {
+    if move.ends_by(end) and (old self).ends_by(end) { @ends_by(end) }
+  }
+
+  match move.kind {
+    :restart(_) => {}
+    :join(release) => @add_join(census, move, release)
+    :leave(release) => @add_leave(census, move, release)
+    :replace(from, to) => @add_replacement(census, move, from, to)
+  }
+}
+
+fn Grouping.add_leave(edit self, census: Census, move: Move, release: Release) {
+  position = @open(release) else return
+  if move.is_turnover or not @stands_beside(census, position, move.at) { return }
+  @rollouts[position].record(move, :withdrawn)
+  for to in @rollouts[position].replaces.filter(each => census.count([each], move.at).held() > 0) {
+    @note_going_back(census, move, release, to)
+  }
+}
+
+fn Grouping.add_replacement(edit self, census: Census, move: Move, from: Release, to: Release) {
+  if @undone_by(from, to) is some(undone) {
+    @rollouts[undone].record(move, :reverted)
+    return @note_going_back(census, move, from, to)
+  }
+
+  var continued = @under_way(census, to, move.at)
+  if continued is some(ongoing) and @comes_after(from, ongoing) { continued = none }
+
+  // A restart never begins a rollout, so the start has to be one that would by itself.
+  if continued is none and move.is_mid_restart and not @is_newcomer(census, move, to) { return }
+  if continued is some(ongoing) { @rollouts[ongoing].record(move, :replaced) }
+  position = continued else @begin(to, move, :replaced)
+  @note_replaced(position, from)
+  @note_loss(from, Loss { at: move.old_host_went_at(), rival: position })
+  if continued is none {
+    before = just_before(move.began)
+    spec begun = self
+    for release in @yet_to_displace(census, from, before) + @most_running(census, before) {
+      invariant @has_dates_of(begun)
+      invariant every end: Moment {
+        if move.ends_by(end) and (old self).ends_by(end) { @ends_by(end) }
+      }
+
+      if release != to { @note_replaced(position, release) }
+    }
+  }
+
+  if not @influx.is_pool(to, move.at, @window) { @rollouts[position].is_rolling = true }
+}
+
+// The releases that this one's rollout replaced, and that have more running hosts than it at `at`.
+// Whatever comes next is up against them too, as a trial's fix is against the rest of the fleet.
+fn Grouping.yet_to_displace(self, census: Census, release: Release, at: Moment) -> List<Release> {
+  position = @latest.get(release) else return []
+  running = census.count([release], at).running
+  @rollouts[position].replaces.filter(each => census.count([each], at).running > running)
+}
+
+// The releases with the most running hosts at `at`. A trial is up against them wherever it begins.
+fn Grouping.most_running(self, census: Census, at: Moment) -> List<Release> {
+  releases = @tenures.around(at).map(tenure => tenure.release)
+  most = releases.map(release => census.count([release], at).running).max() else return []
+  releases.filter(release => most > 0 and census.count([release], at).running == most)
+}
+
+// A host that replaces nobody is growth, unless it brings a new release to run beside the old, as a
+// canary or the second half of a blue-green pair does.
+fn Grouping.add_join(edit self, census: Census, move: Move, release: Release) {
+  if @under_way(census, release, move.at) is some(position) {
+    edit rollout = @rollouts[position]
+    is_step = not move.is_turnover and rollout.is_filling(census, move.at, @window)
+    if is_step { rollout.record(move, :added) }
+    return
+  }
+
+  if not @is_newcomer(census, move, release) { return }
+  _ = @winners.swap_remove(Arrival { release, at: move.at })
+  incumbent = census.incumbent(move.at) else return
+  if incumbent == release { return }
+  if @undone_by(from: incumbent, to: release) is some(undone) {
+    @rollouts[undone].undoing_pool_at = move.at
+    return @note_going_back(census, move, incumbent, release)
+  }
+
+  position = @begin(release, move, :added)
+  @note_replaced(position, incumbent)
+}
+
+// Whether a host that comes up brings a release that the fleet doesn't have.
+fn Grouping.is_newcomer(self, census: Census, move: Move, release: Release) -> Bool {
+  if census.was_recently_held(release, move.at, @window) or move.is_familiar { return false }
+
+  // A new host on a release that was replaced is a straggler from a stale image, unless that
+  // release goes on to lead the fleet.
+  not @replacers.has(release) or @winners.has(Arrival { release, at: move.at })
+}
+
+// Whether the rollout isn't rolling, and a host that leaves gives way to the old ones. It
+// doesn't if they're outnumbered, by this rollout's release or by a later one's.
+fn Grouping.stands_beside(self, census: Census, position: Int, at: Moment) -> Bool {
+  if @rollouts[position].is_rolling { return false }
+  old_hosts = census.count(@rollouts[position].replaces, at)
+  old_hosts.held() > 0 and @rollouts[position..].all(rival => {
+    hosts = census.count([rival.release], just_before(at))
+    hosts.running <= old_hosts.running and hosts.held() <= old_hosts.held()
+  })
+}
+
+// The position of the release's rollout, until it closes.
+fn Grouping.open(self, release: Release) -> Int? {
+  position = try @latest.get(release)
+  if @rollouts[position].closed_at is none { position } else { none }
+}
+
+// Going back just one release undoes a rollout, and doesn't begin one.
+fn Grouping.undone_by(self, from: Release, to: Release) -> Int? {
+  position = try @open(from)
+  if @rollouts[position].replaces.has(to) { position } else { none }
+}
+
+// Whether later rollouts led from the release of the one at `position` to this release. Leaving it
+// is then a way back, and no step of that rollout.
+fn Grouping.comes_after(self, release: Release, position: Int) -> Bool {
+  if @rollouts[position].replaces.has(release) { return false }
+  var successors = Set.of([@rollouts[position].release])
+  for later in @rollouts[position + 1..] {
+    if later.replaces.any(each => successors.has(each)) { successors.add(later.release) }
+  }
+
+  successors.has(release)
+}
+
+// Once a release has been out of the fleet for a while, bringing it back is a new attempt.
+fn Grouping.under_way(self, census: Census, release: Release, at: Moment) -> Int? {
+  position = try @open(release)
+  is_active = at - @rollouts[position].last_step().at <= @window
+  if is_active or census.was_recently_held(release, at, @window) { position } else { none }
+}
+
+// Begins a rollout with the move as its first step, and returns its position.
+fn Grouping.begin(edit self, release: Release, move: Move, action: Action) -> Int {
+  replacers = @replacers.swap_remove(release) else []
+  position = @rollouts.size
+  var rollout = Rollout { release, replaces: [], steps: [] }
+  rollout.record(move, action)
+  @rollouts.push(rollout)
+
+  if @latest.get(release) is some(attempt) {
+    @rollouts[attempt].retried_at = move.at
+    @close(attempt, move.at)
+  }
+
+  for replacer in replacers {
+    invariant @rollouts[position].release == release
+      and @rollouts[position].steps.first()?.at == move.at
+    invariant every end: Moment {
+      if move.ends_by(end) and (old self).ends_by(end) { @ends_by(end) }
+    }
+
+    @rollouts[replacer].brought_back[release] = move.at
+    @close(replacer, move.at)
+  }
+
+  @latest[release] = position
+  position
+}
+
+fn Grouping.close(edit self, position: Int, at: Moment) {
+  edit rollout = @rollouts[position]
+  if rollout.closed_at is none { rollout.closed_at = at }
+}
+
+fn Grouping.note_replaced(edit self, position: Int, release: Release) {
+  claim @has_dates_of(old self)
+
+  if @rollouts[position].replaces.has(release) { return }
+  @rollouts[position].replaces.push(release)
+  @replacers.get_or_insert(release, []).push(position)
+}
+
+fn Grouping.note_loss(edit self, release: Release, loss: Loss) {
+  claim @has_dates_of(old self)
+
+  edit rollout = @rollouts[@latest.get(release) else return]
+  if rollout.closed_at is some(closed_at) and closed_at <= loss.at { return }
+  if not (rollout.last_loss is some(last) and last.at > loss.at) { rollout.last_loss = loss }
+}
+
+// When hosts go back from one release to another, a rollout that's still going on against the first
+// is up against the second too. Otherwise it would look finished once they had all gone.
+fn Grouping.note_going_back(edit self, census: Census, move: Move, from: Release, to: Release) {
+  claim @has_dates_of(old self)
+
+  if not @replacers.has(from) { return }
+  for at in [just_before(move.began), move.at] {
+    for position in @going_on_against(census, from, at) {
+      if @rollouts[position].release != to { @note_replaced(position, to) }
+    }
+  }
+}
+
+// The positions of the rollouts that replace the release, and haven't ended by `at`. One has if its
+// own release has no hosts, or if this one has left the fleet since its last step.
+fn Grouping.going_on_against(self, census: Census, release: Release, at: Moment) -> List<Int> {
+  present = @tenures.around(at)
+  replaced = present.first_where(tenure => tenure.release == release) else return []
+  present.filter_map(tenure => @open(tenure.release)).filter(position => {
+    rollout = @rollouts[position]
+    rollout.replaces.has(release)
+      and replaced.from <= rollout.last_step().at
+      and (census.count([rollout.release], at).held() > 0
+        or not @gaps.around(rollout.release, at).is_empty())
+  })
+}
+
+// Returns the rollouts in the order in which they began.
+pub fn group(changes: [Change], moves: [Move], census: Census, window: Duration) -> List<Rollout> {
+  claim returns_are_real(result)
+  claim every rollout in result {
+    any move in moves { rollout.is_begun_by(move, census) }
+  }
+
+  claim every end: Moment {
+    if moves.all(move => move.ends_by(end)) {
+      every rollout in result { rollout.ends_by(end) }
+    }
+  }
+
+  var grouping = Grouping.new(changes, moves, census, window)
+  for move in moves { grouping.add(census, move) }
+  grouping.rollouts
+}
