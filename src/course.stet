@@ -60,7 +60,7 @@ pub fn Course.of(rollout: Rollout, census: Census, log_end: Moment, window: Dura
 
 // These end with the first phase in which a side has no hosts.
 fn phases_after_closing(rollout: Rollout, census: Census, log_end: Moment) -> List<Phase> {
-  closed_at = rollout.closed_at else return []
+  closed_at = rollout.closed_at() else return []
   var phases = phases_between(rollout, census, closed_at, log_end)
   if phases.find_where(phase => not phase.has_both_sides()) is some(parted) {
     phases.truncate(parted + 1)

@@ -43,7 +43,7 @@ fn expect_true_overlap(script: Str) {
       if has_both_sides(rollout, reported) { expected.known += 1m }
       if has_both_sides(rollout, held) {
         expected.possible += 1m
-      } else if rollout.closed_at is some(closed_at) and closed_at <= minute(minutes + 1) {
+      } else if rollout.closed_at() is some(closed_at) and closed_at <= minute(minutes + 1) {
         break
       }
     }

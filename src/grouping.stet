@@ -21,6 +21,7 @@ type Grouping {
 }
   claim every rollout in @rollouts { rollout.steps.size > 0 }
   claim returns_are_real(@rollouts)
+  claim every _, position in @latest { position < @rollouts.size }
   claim every _, positions in @replacers {
     every position in positions { position < @rollouts.size }
   }
@@ -44,8 +45,8 @@ spec fn Grouping.has_dates_of(self, other: Grouping) -> Bool {
   @rollouts.size == other.rollouts.size and every position, rollout in @rollouts {
     rollout.release == other.rollouts[position].release
       and identical(rollout.steps, other.rollouts[position].steps)
-      and rollout.closed_at == other.rollouts[position].closed_at
-      and rollout.undoing_pool_at == other.rollouts[position].undoing_pool_at
+      and identical(rollout.brought_back, other.rollouts[position].brought_back)
+      and rollout.winning_return_at == other.rollouts[position].winning_return_at
   }
 }
 
@@ -97,8 +98,8 @@ fn Grouping.add_leave(edit self, census: Census, move: Move, release: Release) {
 }
 
 fn Grouping.add_replacement(edit self, census: Census, move: Move, from: Release, to: Release) {
-  if @undone_by(from, to) is some(undone) {
-    @rollouts[undone].record(move, :reverted)
+  if @reverted_by(from, to) is some(reverted) {
+    @rollouts[reverted].record(move, :reverted)
     return @note_going_back(census, move, from, to)
   }
 
@@ -156,8 +157,8 @@ fn Grouping.add_join(edit self, census: Census, move: Move, release: Release) {
   _ = @winners.swap_remove(Arrival { release, at: move.at })
   incumbent = census.incumbent(move.at) else return
   if incumbent == release { return }
-  if @undone_by(from: incumbent, to: release) is some(undone) {
-    @rollouts[undone].undoing_pool_at = move.at
+  if @reverted_by(from: incumbent, to: release) is some(reverted) {
+    @rollouts[reverted].winning_return_at = move.at
     return @note_going_back(census, move, incumbent, release)
   }
 
@@ -188,11 +189,12 @@ fn Grouping.stands_beside(self, census: Census, position: Int, at: Moment) -> Bo
 // The position of the release's rollout, until it closes.
 fn Grouping.open(self, release: Release) -> Int? {
   position = try @latest.get(release)
-  if @rollouts[position].closed_at is none { position } else { none }
+  if @rollouts[position].closed_at() is none { position } else { none }
 }
 
-// Going back just one release undoes a rollout, and doesn't begin one.
-fn Grouping.undone_by(self, from: Release, to: Release) -> Int? {
+// The position of the rollout that a change from one release to the other goes back on. Going back
+// just one release doesn't begin a rollout.
+fn Grouping.reverted_by(self, from: Release, to: Release) -> Int? {
   position = try @open(from)
   if @rollouts[position].replaces.has(to) { position } else { none }
 }
@@ -216,37 +218,28 @@ fn Grouping.under_way(self, census: Census, release: Release, at: Moment) -> Int
   if is_active or census.was_recently_held(release, at, @window) { position } else { none }
 }
 
-// Begins a rollout with the move as its first step, and returns its position.
+// Begins a rollout with the move as its first step, and returns its position. That closes the
+// release's last rollout, and any that replaced it.
 fn Grouping.begin(edit self, release: Release, move: Move, action: Action) -> Int {
-  replacers = @replacers.swap_remove(release) else []
+  var closed = @replacers.swap_remove(release) else []
+  if @latest.get(release) is some(attempt) { closed.push(attempt) }
   position = @rollouts.size
   var rollout = Rollout { release, replaces: [], steps: [] }
   rollout.record(move, action)
   @rollouts.push(rollout)
 
-  if @latest.get(release) is some(attempt) {
-    @rollouts[attempt].retried_at = move.at
-    @close(attempt, move.at)
-  }
-
-  for replacer in replacers {
+  for earlier in closed {
     invariant @rollouts[position].release == release
       and @rollouts[position].steps.first()?.at == move.at
     invariant every end: Moment {
       if move.ends_by(end) and (old self).ends_by(end) { @ends_by(end) }
     }
 
-    @rollouts[replacer].brought_back[release] = move.at
-    @close(replacer, move.at)
+    @rollouts[earlier].brought_back[release] = move.at
   }
 
   @latest[release] = position
   position
-}
-
-fn Grouping.close(edit self, position: Int, at: Moment) {
-  edit rollout = @rollouts[position]
-  if rollout.closed_at is none { rollout.closed_at = at }
 }
 
 fn Grouping.note_replaced(edit self, position: Int, release: Release) {
@@ -261,7 +254,7 @@ fn Grouping.note_loss(edit self, release: Release, loss: Loss) {
   claim @has_dates_of(old self)
 
   edit rollout = @rollouts[@latest.get(release) else return]
-  if rollout.closed_at is some(closed_at) and closed_at <= loss.at { return }
+  if rollout.closed_at() is some(closed_at) and closed_at <= loss.at { return }
   if not (rollout.last_loss is some(last) and last.at > loss.at) { rollout.last_loss = loss }
 }
 

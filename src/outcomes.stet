@@ -71,11 +71,13 @@ pub fn judge(
   evidence = Evidence { phases, last_step, quiet_from, takeover, log_end }
 
   // 1. Its last step went back, and left its release no host. That settles it, whatever had begun.
-  if rollout.undone_at(census, log_end) is some(since) { return evidence.finding(:reversed, since) }
+  if rollout.emptied_by_step_back(census, log_end) is some(since) {
+    return evidence.finding(:reversed, since)
+  }
 
   // 2. New hosts brought a replaced release back, and took the lead. This comes before the rules
   // that heed a takeover, since a rollout that had begun by then doesn't hide the rollback.
-  if rollout.undoing_pool_at is some(returned_at) {
+  if rollout.winning_return_at is some(returned_at) {
     later_takeover = takeovers.after(rollout, max(returned_at, last_step.at))
     since_return = Evidence { ..evidence, takeover: later_takeover }
     if since_return.reversal(returned_at, limits.window) is some(finding) { return finding }
@@ -176,7 +178,7 @@ fn Evidence.new_side_gone(self, window: Duration) -> Verdict? {
 // Whether, after the rollout was closed, a host came up on a replaced release that no rollout had
 // brought back.
 fn has_latecomer(rollout: Rollout, census: Census, log_end: Moment) -> Bool {
-  closed_at = rollout.closed_at else return false
+  closed_at = rollout.closed_at() else return false
   rollout.replaces.any(release => {
     census.has_come_up(release, closed_at, rollout.last_moment_of(release, log_end))
   })

@@ -21,22 +21,24 @@ pub data Rollout {
   replaces: List<Release>,
   steps: List<Step>,         // In time order, and the first goes forward.
   is_rolling: Bool = false,  // It has replaced a host, other than by chance as a pool came up.
-  // When a later rollout began to bring back one of this one's releases. What those do from then on
-  // is that rollout's story.
-  closed_at: Moment? = none,
-  brought_back: Map<Release, Moment> = Map(),  // When that first happened to each replaced release.
-  retried_at: Moment? = none,                  // When the next rollout of its own release began.
-  // When a pool last came up on a replaced release, and went on to lead the fleet. That's no step.
-  undoing_pool_at: Moment? = none,
+  // For its own release and each that it replaces, when a later rollout of that first began. What
+  // the release does from then on is that rollout's story.
+  brought_back: Map<Release, Moment> = Map(),
+  // When new hosts last came up on a replaced release, which then went on to lead the fleet. That
+  // goes back on this rollout, but is no step of it.
+  winning_return_at: Moment? = none,
   last_loss: Loss? = none,  // The last of its hosts that another rollout replaced.
 }
 
 pub fn Rollout.began(self) -> Moment { @steps[0].at }
 pub fn Rollout.last_step(self) -> Step { @steps[@steps.size - 1] }
 
+// A rollout is closed as soon as any of its releases is brought back.
+pub fn Rollout.closed_at(self) -> Moment? { @brought_back.values().min() }
+
 // The last moment that belongs to this rollout's story.
 pub fn Rollout.last_moment(self, log_end: Moment) -> Moment {
-  if @closed_at is some(closed_at) { just_before(closed_at) } else { log_end }
+  if @closed_at() is some(closed_at) { just_before(closed_at) } else { log_end }
 }
 
 // The last moment before a later rollout brought back this replaced release.
@@ -46,20 +48,21 @@ pub fn Rollout.last_moment_of(self, release: Release, log_end: Moment) -> Moment
 
 // When its release went, if its last step went back and left that no live host, for good. Another
 // rollout may have begun by then, so this looks past any closing.
-pub fn Rollout.undone_at(self, census: Census, log_end: Moment) -> Moment? {
+pub fn Rollout.emptied_by_step_back(self, census: Census, log_end: Moment) -> Moment? {
   claim if @ends_by(log_end) and result is some(at) { at <= log_end }
 
   if @last_step().action.is_forward { return none }
   back = try @steps.filter(step => not step.action.is_forward).max_by(step => step.ended)
   gone = try census.gone_since(@release, back.ended)
-  last = if @retried_at is some(at) and at >= gone { just_before(at) } else { log_end }
+  retried_at = @brought_back.get(@release)
+  last = if retried_at is some(at) and at >= gone { just_before(at) } else { log_end }
   if census.has_come_up(@release, gone + 1us, last) { none } else { gone }
 }
 
 pub spec fn Rollout.ends_by(self, end: Moment) -> Bool {
   every step in @steps { step.at <= end and step.began <= end and step.ended <= end }
-    and (@closed_at else end) <= end
-    and (@undoing_pool_at else end) <= end
+    and every _, at in @brought_back { at <= end }
+    and (@winning_return_at else end) <= end
 }
 
 pub fn Rollout.record(edit self, move: Move, action: Action) {

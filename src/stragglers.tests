@@ -142,7 +142,7 @@ test "a host that changes release twice in one instant straggles on the one that
 
 // When a rollout that wasn't reversed first moved against this one's releases, after `since`.
 fn plain_takeover(all: [Account], rollout: Rollout, since: Moment) -> Moment? {
-  var times = [rollout.closed_at].filter_map(at => at)
+  var times = [rollout.closed_at()].filter_map(at => at)
   for account in all {
     other = account.rollout
     is_rival = other.replaces.any(each => each == rollout.release or rollout.replaces.has(each))
@@ -179,7 +179,7 @@ fn straggling(
   var moved_at = rollout.last_step().at
   if account.verdict.outcome == :partly_reversed {
     if rollout.last_step().action.is_forward {
-      moved_at = rollout.undoing_pool_at else panic("only a pool goes back without a step")
+      moved_at = rollout.winning_return_at else panic("only a pool goes back without a step")
     }
 
     watched = [(rollout.release, rollout.last_moment(journal.last_at()))]

@@ -52,7 +52,7 @@ pub fn Takeovers.after(self, rollout: Rollout, since: Moment) -> Moment? {
   }
 
   var times = List<Moment>()
-  if rollout.closed_at is some(closed_at) { times.push(closed_at) }
+  if rollout.closed_at() is some(closed_at) { times.push(closed_at) }
   for release in rollout.replaces + [rollout.release] {
     advances = @against.get(release) else continue
     next = advances.get(count_after(advances, since) - 1) else continue

@@ -58,7 +58,10 @@ test "a rollout is only superseded by one that wasn't reversed, or that took its
   accounts = analysis.analyze(journal, Limits { silence: each(5m, 24h) }).accounts
   for account in accounts {
     // Bringing back a release closes a rollout, however that turns out.
-    if account.verdict.outcome != :superseded or account.rollout.closed_at is not none { continue }
+    if account.verdict.outcome != :superseded or account.rollout.closed_at() is not none {
+      continue
+    }
+
     rivals = accounts.map(other => other.rollout)
     expect plain_log.last_hosts_takers(journal, rivals, account.rollout).size > 0
       or accounts.any(other => {

@@ -87,7 +87,9 @@ test "a rollout that the log leaves hanging is dated from the end of its waves" 
     if outcome is not :on_trial | :in_progress | :paused | :partly_reversed { continue }
     var ends = account.waves.map(wave => wave.ended)
     if outcome == :partly_reversed and account.rollout.last_step().action.is_forward {
-      ends.push(account.rollout.undoing_pool_at else panic("only a pool goes back without a step"))
+      ends.push(
+        account.rollout.winning_return_at else panic("only a pool goes back without a step")
+      )
     }
 
     expect since == ends.max()
