@@ -1,5 +1,5 @@
 // Puts the stages together: from a journal to an account of each rollout.
-import ./census { Census, nobody_if_none_held }
+import ./census { nobody_if_none_held }
 import ./course { Course, Overlap }
 import ./deaths { Death, Deaths }
 import ./gaps { Gaps }
@@ -12,6 +12,7 @@ import ./outcomes { Scene, Verdict }
 import ./rollouts { Rollout }
 import ./shutdowns { Shutdowns }
 import ./stragglers { Straggler }
+import ./survey { Survey }
 import ./takeovers { Takeovers }
 import ./waves { Wave }
 
@@ -102,9 +103,11 @@ pub fn analyze(journal: Journal, limits: Limits, to: Moment? = none) -> Analysis
   whole = history.replay(journal, limits.silence, limits.dead_after)
   end = min(to else journal.last_at(), journal.last_at())
   changes = history.up_to(whole.changes, end)
-  census = Census.of(changes)
-  moves = moves.find(whole.changes, census, journal.first_at(), limits, end)
-  all = grouping.group(changes, moves, census, limits.window)
+  survey = Survey.of(changes, limits.window)
+  census = survey.census
+  moves = moves.find(whole.changes, survey, journal.first_at(), limits, end)
+  gaps = Gaps.of(moves, limits.window)
+  all = grouping.group(moves, survey, gaps, limits.window)
   prove every rollout in all {
     every at: Moment {
       every host: Host {
@@ -117,7 +120,6 @@ pub fn analyze(journal: Journal, limits: Limits, to: Moment? = none) -> Analysis
     nobody_if_none_held(census, changes, [rollout.release], rollout.release, host, at)
   }
 
-  gaps = Gaps.of(moves, limits.window)
   shutdowns = Shutdowns.of(changes, moves)
   scene = Scene { rollouts: all, census, shutdowns, log_end: end, limits }
   accounts = accounts_for(scene, gaps, proof_only(changes))

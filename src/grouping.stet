@@ -1,20 +1,20 @@
 // Groups moves into rollouts.
 import ./census { Census, just_before }
 import ./gaps { Gaps }
-import ./history { Change }
 import ./influx { Influx }
 import ./leads { Arrival }
 import ./messages { Release }
 import ./moves { Move }
 import ./rollouts { Action, Loss, Rollout, returns_are_real }
+import ./survey { Survey }
 import ./tenures { Tenures }
 
 type Grouping {
   window: Duration,
   winners: Set<Arrival>,  // Those that went on to lead the fleet, until their first host joins.
   influx: Influx,
-  tenures: Tenures,
-  gaps: Gaps,
+  tenures: read Tenures,
+  gaps: read Gaps,
   rollouts: List<Rollout> = [],
   latest: Map<Release, Int> = Map(),           // The position of the last rollout of each release.
   replacers: Map<Release, List<Int>> = Map(),  // For each replaced release, who it would close.
@@ -26,13 +26,13 @@ type Grouping {
     every position in positions { position < @rollouts.size }
   }
 
-fn Grouping.new(changes: [Change], moves: [Move], census: Census, window: Duration) -> Grouping {
+fn Grouping.new(moves: [Move], survey: Survey, gaps: Gaps, window: Duration) -> Grouping {
   Grouping {
     window,
-    winners: leads.winning_arrivals(changes, census, window),
+    winners: survey.winners,
     influx: Influx.of(moves),
-    tenures: census.tenures(window),
-    gaps: Gaps.of(moves, window),
+    tenures: survey.tenures,
+    gaps,
   }
 }
 
@@ -286,10 +286,10 @@ fn Grouping.going_on_against(self, census: Census, release: Release, at: Moment)
 }
 
 // Returns the rollouts in the order in which they began.
-pub fn group(changes: [Change], moves: [Move], census: Census, window: Duration) -> List<Rollout> {
+pub fn group(moves: [Move], survey: Survey, gaps: Gaps, window: Duration) -> List<Rollout> {
   claim returns_are_real(result)
   claim every rollout in result {
-    any move in moves { rollout.is_begun_by(move, census) }
+    any move in moves { rollout.is_begun_by(move, survey.census) }
   }
 
   claim every end: Moment {
@@ -298,7 +298,7 @@ pub fn group(changes: [Change], moves: [Move], census: Census, window: Duration)
     }
   }
 
-  var grouping = Grouping.new(changes, moves, census, window)
-  for move in moves { grouping.add(census, move) }
+  var grouping = Grouping.new(moves, survey, gaps, window)
+  for move in moves { grouping.add(survey.census, move) }
   grouping.rollouts
 }

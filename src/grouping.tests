@@ -1,7 +1,7 @@
 import ./analysis { Routine }
 import ./limits { Limits }
 import ./plain_log { heard_on }
-import ./samples { journal_of, minute, minutes_of }
+import ./samples { journal_of, minutes_of }
 import ./stories { accounts_of, analysis_of }
 
 fn rollouts_of(script: Str, silence: Duration = 24h) -> List<Text> {
@@ -166,13 +166,14 @@ test "a rollout first replaces its host's release, commoner ones that that repla
 
   journal = journal_of(samples.continued(each(samples.openings + trials), lines))
   silence = each(5m, 24h)
-  changes = history.replay(journal, silence).changes
-  census = Census.of(changes)
-  all_moves = moves.find(changes, census, minute(0), Limits { silence })
-  var grouping = Grouping.new(changes, all_moves, census, 15m)
+  limits = Limits { silence }
+  survey = moves.survey_of(journal, limits)
+  all_moves = moves.moves_in(journal, limits)
+  gaps = Gaps.of(all_moves, limits.window)
+  var grouping = Grouping.new(all_moves, survey, gaps, limits.window)
   for move in all_moves {
     earlier = grouping.rollouts
-    grouping.add(census, move)
+    grouping.add(survey.census, move)
     begun = grouping.rollouts.get(earlier.size) else continue
     :replace(from, to) = move.kind else continue
     before_host = earlier.last_where(rollout => rollout.release == from)?.replaces else []

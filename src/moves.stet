@@ -1,10 +1,10 @@
 // Tells replacements apart from restarts, and from hosts that only join or leave.
 import ./census { Census }
 import ./history { Change, State }
-import ./leads
 import ./limits { Limits }
 import ./messages { Release }
 import ./pools { Pools }
+import ./survey { Survey }
 
 pub type Kind =
   | restart(Release)
@@ -276,10 +276,10 @@ fn Traffic.has_any(self, from: Release, to: Release, after: Moment, before: Mome
 // Returns the moves in time order. A host whose first message isn't a start, and comes within the
 // silence of the log's start, is taken to have been running already, and so didn't join.
 // Changes after `end` make no move, but can show what was running already, and who is restarting.
-// The census goes only up to `end`.
+// The survey goes only up to `end`.
 pub fn find(
   changes: [Change],
-  census: Census,
+  survey: Survey,
   log_start: Moment,
   limits: Limits,
   end: Moment? = none,
@@ -291,14 +291,13 @@ pub fn find(
 
   window = limits.window
   var moves = own_moves(changes, log_start, limits, end)
-  told = changes[..changes.partition_point(change => change.at <= (end else change.at))]
-  pools = Pools.of(moves, census, leads.winning_arrivals(told, census, window), limits)
+  pools = Pools.of(moves, survey, limits)
   var paired = Set<Int>(), explained = Set<Int>()
 
   // Close pairs go first, so that an autoscaler's earlier move can't steal half of a real swap.
   for reach in [window / 64, window / 16, window / 4, window] {
     traffic = Traffic.of(moves)
-    for (join, leave) in find_swaps(moves, paired, pools, census, reach) {
+    for (join, leave) in find_swaps(moves, paired, pools, survey.census, reach) {
       paired.extend([join, leave])
       (:join(to), :leave(from)) = (moves[join].kind, moves[leave].kind) else panic("not a swap")
       if from == to {

@@ -1,9 +1,16 @@
 import ./plain_log
 import ./samples { journal_of, minute, minutes_of }
 
+fn changes_in(journal: messages.Journal, limits: Limits) -> List<Change> {
+  history.replay(journal, limits.silence, limits.dead_after).changes
+}
+
+pub fn survey_of(journal: messages.Journal, limits: Limits) -> Survey {
+  Survey.of(changes_in(journal, limits), limits.window)
+}
+
 pub fn moves_in(journal: messages.Journal, limits: Limits = Limits {}) -> List<Move> {
-  changes = history.replay(journal, limits.silence, limits.dead_after).changes
-  find(changes, Census.of(changes), minute(0), limits)
+  find(changes_in(journal, limits), survey_of(journal, limits), journal.first_at(), limits)
 }
 
 // Hosts a and b are on v1 when the log begins.

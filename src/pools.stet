@@ -5,6 +5,7 @@ import ./leads { Arrival }
 import ./limits { Limits }
 import ./messages { Release }
 import ./moves { Move }
+import ./survey { Survey }
 import ./tenures { Tenure, Tenures }
 
 // For each release, the pools that came up against it, from when each was larger than a trial.
@@ -23,8 +24,8 @@ pub fn Pools.explain(self, census: Census, from: Release, to: Release, at: Momen
 // A host came up on a release. It has a `last` release if it changed from that in place.
 data Entry { at: Moment, last: Release? = none, is_familiar: Bool = false }
 
-// The moves are each host's own, and `winners` are the arrivals that went on to lead the fleet.
-pub fn Pools.of(moves: [Move], census: Census, winners: Set<Arrival>, limits: Limits) -> Pools {
+// The moves are each host's own.
+pub fn Pools.of(moves: [Move], survey: Survey, limits: Limits) -> Pools {
   var entries = Map<Release, List<Entry>>(), stops = Map<Release, List<Moment>>()
   for move in moves {
     Move { at, is_familiar, .. } = move
@@ -38,7 +39,7 @@ pub fn Pools.of(moves: [Move], census: Census, winners: Set<Arrival>, limits: Li
     }
   }
 
-  tenures = census.tenures(limits.window)
+  Survey { census, tenures, winners } = survey
   var found = Map<Release, List<Tenure>>(), seen = Set<Release>()
   for tenure in tenures.all {
     Tenure { release, from, .. } = tenure

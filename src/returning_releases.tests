@@ -1,7 +1,6 @@
 // Checks what's reported when new hosts bring back a replaced release, against a slow model.
 import server/scenarios
 import ./analysis
-import ./census { Census }
 import ./fleet { Fleet, is_held }
 import ./history
 import ./limits { Limits }
@@ -148,7 +147,7 @@ fn expected_return(journal: Journal, limits: Limits) -> Moment? {
   changes = history.replay(journal, limits.silence).changes
   fleets =
     List.filled_by(minutes_of(journal.last_at()) + 1, each => Fleet.at(changes, minute(each)))
-  moves.find(changes, Census.of(changes), minute(0), limits)
+  moves.moves_in(journal, limits)
     .first_where(move => {
       match move.kind {
         :replace(_, to) => to == v1
