@@ -97,35 +97,42 @@ fn Grouping.add_leave(edit self, census: Census, move: Move, release: Release) {
   }
 }
 
+// A replacement goes back on a rollout, or else continues one, or else begins one.
 fn Grouping.add_replacement(edit self, census: Census, move: Move, from: Release, to: Release) {
-  if @reverted_by(from, to) is some(reverted) {
-    @rollouts[reverted].record(move, :reverted)
+  if @reverted_by(from, to) is some(position) {
+    @rollouts[position].record(move, :reverted)
     return @note_going_back(census, move, from, to)
   }
 
-  var continued = @under_way(census, to, move.at)
-  if continued is some(ongoing) and @comes_after(from, ongoing) { continued = none }
-
-  // A restart never begins a rollout, so the start has to be one that would by itself.
-  if continued is none and move.is_mid_restart and not @is_newcomer(census, move, to) { return }
-  if continued is some(ongoing) { @rollouts[ongoing].record(move, :replaced) }
-  position = continued else @begin(to, move, :replaced)
-  @note_replaced(position, from)
-  @note_loss(from, Loss { at: move.old_host_went_at(), rival: position })
-  if continued is none {
-    before = just_before(move.began)
-    spec begun = self
-    for release in @yet_to_displace(census, from, before) + @most_running(census, before) {
-      invariant @has_dates_of(begun)
-      invariant every end: Moment {
-        if move.ends_by(end) and (old self).ends_by(end) { @ends_by(end) }
-      }
-
-      if release != to { @note_replaced(position, release) }
-    }
+  if @continued_by(census, from, to, move.at) is some(position) {
+    @rollouts[position].record(move, :replaced)
+    return @note_swap(position, move, from)
   }
 
-  if not @influx.is_pool(to, move.at, @window) { @rollouts[position].is_rolling = true }
+  // A restart never begins a rollout, so the start has to be one that would by itself.
+  if move.is_mid_restart and not @is_newcomer(census, move, to) { return }
+  position = @begin(to, move, :replaced)
+  @note_swap(position, move, from)
+  @note_rivals(census, position, from, just_before(move.began))
+}
+
+// The rollout at `position` has replaced a host that was on `from`.
+fn Grouping.note_swap(edit self, position: Int, move: Move, from: Release) {
+  claim @has_dates_of(old self)
+
+  @note_replaced(position, from)
+  @note_loss(from, Loss { at: move.old_host_went_at(), rival: position })
+  edit rollout = @rollouts[position]
+  if not @influx.is_pool(rollout.release, move.at, @window) { rollout.is_rolling = true }
+}
+
+// A rollout whose first host was on `from` is up against the rest of the fleet too, as it was `at`.
+fn Grouping.note_rivals(edit self, census: Census, position: Int, from: Release, at: Moment) {
+  claim @has_dates_of(old self)
+
+  for release in @yet_to_displace(census, from, at) + @most_running(census, at) {
+    if release != @rollouts[position].release { @note_replaced(position, release) }
+  }
 }
 
 // The releases that this one's rollout replaced, and that have more running hosts than it at `at`.
@@ -199,6 +206,12 @@ fn Grouping.reverted_by(self, from: Release, to: Release) -> Int? {
   if @rollouts[position].replaces.has(to) { position } else { none }
 }
 
+// The position of the rollout that a change from one release to the other is a step forward in.
+fn Grouping.continued_by(self, census: Census, from: Release, to: Release, at: Moment) -> Int? {
+  position = try @under_way(census, to, at)
+  if @comes_after(from, position) { none } else { position }
+}
+
 // Whether later rollouts led from the release of the one at `position` to this release. Leaving it
 // is then a way back, and no step of that rollout.
 fn Grouping.comes_after(self, release: Release, position: Int) -> Bool {
@@ -264,6 +277,9 @@ fn Grouping.note_going_back(edit self, census: Census, move: Move, from: Release
   claim @has_dates_of(old self)
 
   if not @replacers.has(from) { return }
+
+  // A rollout counts if it was going on at either end of the swap. Just before the swap catches one
+  // whose last host has gone since, even in this instant, and the start catches one that has begun.
   for at in [just_before(move.began), move.at] {
     for position in @going_on_against(census, from, at) {
       if @rollouts[position].release != to { @note_replaced(position, to) }
