@@ -3,11 +3,11 @@ import ./census { nobody_if_none_held }
 import ./course { Course, Overlap }
 import ./deaths { Death, Deaths }
 import ./gaps { Gaps }
-import ./grouping
+import ./grouping { Grouped, Routine }
 import ./history { Change }
 import ./limits { Limits }
 import ./messages { Host, Journal, Release }
-import ./moves { Move }
+import ./moves
 import ./outcomes { Scene, Verdict }
 import ./rollouts { Rollout }
 import ./shutdowns { Shutdowns }
@@ -28,9 +28,6 @@ pub data Account {
 pub fn Account.deaths(self, all: Deaths) -> List<Death> {
   all.between([@rollout.release] + @rollout.replaces, @waves[0].began, @verdict.since)
 }
-
-// The moves that were no part of a rollout.
-pub data Routine { restarts: Int, joined: Int, left: Int }
 
 pub data Analysis {
   end: Moment,  // When time ends. Nothing after it is told.
@@ -107,7 +104,7 @@ pub fn analyze(journal: Journal, limits: Limits, to: Moment? = none) -> Analysis
   census = survey.census
   moves = moves.find(whole.changes, survey, journal.first_at(), limits, end)
   gaps = Gaps.of(moves, limits.window)
-  all = grouping.group(moves, survey, gaps, limits.window)
+  Grouped { rollouts: all, routine } = grouping.group(moves, survey, gaps, limits.window)
   prove every rollout in all {
     every at: Moment {
       every host: Host {
@@ -125,7 +122,7 @@ pub fn analyze(journal: Journal, limits: Limits, to: Moment? = none) -> Analysis
   accounts = accounts_for(scene, gaps, proof_only(changes))
   deaths = limits.dead_after.map(_ => Deaths.of(changes))
   ignored_stops = whole.ignored_stops.count(at => at <= end)
-  Analysis { end, accounts, routine: Routine.of(moves, all), ignored_stops, deaths }
+  Analysis { end, accounts, routine, ignored_stops, deaths }
 }
 
 // The census is a true count of the changes, and nothing in the scene comes after the log's end.
@@ -223,18 +220,4 @@ fn Account.of(
   }
 
   account
-}
-
-fn Routine.of(moves: [Move], all: [Rollout]) -> Routine {
-  added = all.sum(rollout => rollout.steps.count(step => step.action == :added))
-  withdrawn = all.sum(rollout => rollout.steps.count(step => step.action == :withdrawn))
-
-  // A pair that's no step, because its stop is a restart's, is one host joining and one leaving.
-  swapped = all.sum(rollout => rollout.steps.count(step => step.action is :replaced | :reverted))
-  unused = moves.count(move => move.kind is :replace(_, _)) - swapped
-  Routine {
-    restarts: moves.count(move => move.kind is :restart(_)),
-    joined: moves.count(move => move.kind is :join(_)) + unused - added,
-    left: moves.count(move => move.kind is :leave(_)) + unused - withdrawn,
-  }
 }

@@ -2,7 +2,8 @@
 import json
 import time
 import server/scenarios { run_command }
-import ./analysis { Routine }
+import ./analysis
+import ./grouping { Routine }
 import ./limits { Limits }
 import ./main { lines_of, refusal, with_tool }
 import ./messages { Journal }

@@ -1,6 +1,7 @@
 // Checks what a presumed death does to rollouts, and how each command shows it.
 import server/scenarios
-import ./analysis { Analysis, Routine }
+import ./analysis { Analysis }
+import ./grouping { Routine }
 import ./limits { Limits }
 import ./main { lines_of, with_tool }
 import ./plain_log

@@ -9,6 +9,28 @@ import ./rollouts { Action, Loss, Rollout, returns_are_real }
 import ./survey { Survey }
 import ./tenures { Tenures }
 
+// The moves that were no part of a rollout.
+pub data Routine { restarts: Int = 0, joined: Int = 0, left: Int = 0 }
+
+fn Routine.add(edit self, move: Move) {
+  match move.kind {
+    :restart(_) => @restarts += 1
+    :join(_) => @joined += 1
+    :leave(_) => @left += 1
+    // This is only no step if its stop is a restart's, and then the two hosts just came and went.
+    :replace(_, _) => {
+      @joined += 1
+      @left += 1
+    }
+  }
+}
+
+// The rollouts are in the order in which they began.
+pub data Grouped { rollouts: List<Rollout>, routine: Routine }
+
+// What a move turned out to be.
+type Role = step | routine
+
 type Grouping {
   window: Duration,
   winners: Set<Arrival>,  // Those that went on to lead the fleet, until their first host joins.
@@ -50,9 +72,9 @@ spec fn Grouping.has_dates_of(self, other: Grouping) -> Bool {
   }
 }
 
-fn Grouping.add(edit self, census: Census, move: Move) {
+fn Grouping.add(edit self, census: Census, move: Move) -> Role {
   // A restart neither begins a rollout nor changes one.
-  claim if move.kind is :restart(_) { identical(self, old self) }
+  claim if move.kind is :restart(_) { result == :routine and identical(self, old self) }
 
   // Nor does the stop of one that's still under way let growth pass for a rollout's beginning.
   claim if move.is_mid_restart
@@ -81,39 +103,50 @@ fn Grouping.add(edit self, census: Census, move: Move) {
   }
 
   match move.kind {
-    :restart(_) => {}
+    :restart(_) => :routine
     :join(release) => @add_join(census, move, release)
     :leave(release) => @add_leave(census, move, release)
     :replace(from, to) => @add_replacement(census, move, from, to)
   }
 }
 
-fn Grouping.add_leave(edit self, census: Census, move: Move, release: Release) {
-  position = @open(release) else return
-  if move.is_turnover or not @stands_beside(census, position, move.at) { return }
+fn Grouping.add_leave(edit self, census: Census, move: Move, release: Release) -> Role {
+  position = @open(release) else return :routine
+  if move.is_turnover or not @stands_beside(census, position, move.at) { return :routine }
   @rollouts[position].record(move, :withdrawn)
   for to in @rollouts[position].replaces.filter(each => census.count([each], move.at).held() > 0) {
     @note_going_back(census, move, release, to)
   }
+
+  :step
 }
 
 // A replacement goes back on a rollout, or else continues one, or else begins one.
-fn Grouping.add_replacement(edit self, census: Census, move: Move, from: Release, to: Release) {
+fn Grouping.add_replacement(
+  edit self,
+  census: Census,
+  move: Move,
+  from: Release,
+  to: Release,
+) -> Role {
   if @reverted_by(from, to) is some(position) {
     @rollouts[position].record(move, :reverted)
-    return @note_going_back(census, move, from, to)
+    @note_going_back(census, move, from, to)
+    return :step
   }
 
   if @continued_by(census, from, to, move.at) is some(position) {
     @rollouts[position].record(move, :replaced)
-    return @note_swap(position, move, from)
+    @note_swap(position, move, from)
+    return :step
   }
 
   // A restart never begins a rollout, so the start has to be one that would by itself.
-  if move.is_mid_restart and not @is_newcomer(census, move, to) { return }
+  if move.is_mid_restart and not @is_newcomer(census, move, to) { return :routine }
   position = @begin(to, move, :replaced)
   @note_swap(position, move, from)
   @note_rivals(census, position, from, just_before(move.began))
+  :step
 }
 
 // The rollout at `position` has replaced a host that was on `from`.
@@ -152,25 +185,27 @@ fn Grouping.most_running(self, census: Census, at: Moment) -> List<Release> {
 
 // A host that replaces nobody is growth, unless it brings a new release to run beside the old, as a
 // canary or the second half of a blue-green pair does.
-fn Grouping.add_join(edit self, census: Census, move: Move, release: Release) {
+fn Grouping.add_join(edit self, census: Census, move: Move, release: Release) -> Role {
   if @under_way(census, release, move.at) is some(position) {
     edit rollout = @rollouts[position]
-    is_step = not move.is_turnover and rollout.is_filling(census, move.at, @window)
-    if is_step { rollout.record(move, :added) }
-    return
+    if move.is_turnover or not rollout.is_filling(census, move.at, @window) { return :routine }
+    rollout.record(move, :added)
+    return :step
   }
 
-  if not @is_newcomer(census, move, release) { return }
+  if not @is_newcomer(census, move, release) { return :routine }
   _ = @winners.swap_remove(Arrival { release, at: move.at })
-  incumbent = census.incumbent(move.at) else return
-  if incumbent == release { return }
+  incumbent = census.incumbent(move.at) else return :routine
+  if incumbent == release { return :routine }
   if @reverted_by(from: incumbent, to: release) is some(reverted) {
     @rollouts[reverted].winning_return_at = move.at
-    return @note_going_back(census, move, incumbent, release)
+    @note_going_back(census, move, incumbent, release)
+    return :routine
   }
 
   position = @begin(release, move, :added)
   @note_replaced(position, incumbent)
+  :step
 }
 
 // Whether a host that comes up brings a release that the fleet doesn't have.
@@ -301,20 +336,23 @@ fn Grouping.going_on_against(self, census: Census, release: Release, at: Moment)
   })
 }
 
-// Returns the rollouts in the order in which they began.
-pub fn group(moves: [Move], survey: Survey, gaps: Gaps, window: Duration) -> List<Rollout> {
-  claim returns_are_real(result)
-  claim every rollout in result {
+// Each move is either a step of one rollout, or routine.
+pub fn group(moves: [Move], survey: Survey, gaps: Gaps, window: Duration) -> Grouped {
+  claim returns_are_real(result.rollouts)
+  claim every rollout in result.rollouts {
     any move in moves { rollout.is_begun_by(move, survey.census) }
   }
 
   claim every end: Moment {
     if moves.all(move => move.ends_by(end)) {
-      every rollout in result { rollout.ends_by(end) }
+      every rollout in result.rollouts { rollout.ends_by(end) }
     }
   }
 
-  var grouping = Grouping.new(moves, survey, gaps, window)
-  for move in moves { grouping.add(survey.census, move) }
-  grouping.rollouts
+  var grouping = Grouping.new(moves, survey, gaps, window), routine = Routine {}
+  for move in moves {
+    if grouping.add(survey.census, move) == :routine { routine.add(move) }
+  }
+
+  Grouped { rollouts: grouping.rollouts, routine }
 }

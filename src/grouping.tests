@@ -1,4 +1,3 @@
-import ./analysis { Routine }
 import ./limits { Limits }
 import ./plain_log { heard_on }
 import ./samples { journal_of, minutes_of }
@@ -173,7 +172,7 @@ test "a rollout first replaces its host's release, commoner ones that that repla
   var grouping = Grouping.new(all_moves, survey, gaps, limits.window)
   for move in all_moves {
     earlier = grouping.rollouts
-    grouping.add(survey.census, move)
+    _ = grouping.add(survey.census, move)
     begun = grouping.rollouts.get(earlier.size) else continue
     :replace(from, to) = move.kind else continue
     before_host = earlier.last_where(rollout => rollout.release == from)?.replaces else []

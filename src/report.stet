@@ -2,8 +2,9 @@
 import json { Json }
 import time { Seconds, Timestamp, format_duration }
 import unicode
-import ./analysis { Account, Analysis, Routine }
+import ./analysis { Account, Analysis }
 import ./deaths { DeadHost, Deaths }
+import ./grouping { Routine }
 import ./messages { Journal }
 import ./outcomes { Outcome }
 
