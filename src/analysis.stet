@@ -102,7 +102,8 @@ pub fn analyze(journal: Journal, limits: Limits, to: Moment? = none) -> Analysis
   changes = history.up_to(whole.changes, end)
   survey = Survey.of(changes, limits.window)
   census = survey.census
-  moves = moves.find(whole.changes, survey, journal.first_at(), limits, end)
+  later = whole.changes[changes.size..]
+  moves = moves.find(changes, later, survey, journal.first_at(), limits)
   gaps = Gaps.of(moves, limits.window)
   Grouped { rollouts: all, routine } = grouping.group(moves, survey, gaps, limits.window)
   prove every rollout in all {

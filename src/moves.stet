@@ -2,7 +2,7 @@
 import ./census { Census }
 import ./history { Change, State }
 import ./limits { Limits }
-import ./messages { Release }
+import ./messages { Host, Release }
 import ./pools { Pools }
 import ./survey { Survey }
 
@@ -44,9 +44,20 @@ fn Move.arrived_after(self, other: Move) -> Bool {
 // that headcounts don't: who was running before they first reported, and the order in one instant.
 type Sightings { latest: Map<Release, Moment> }
 
-// Whether this is the first message of a host that was running before the log began.
-fn answers_roll_call(change: Change, roll_call_end: Moment) -> Bool {
-  change.before is none and not change.is_start and change.at <= roll_call_end
+// A host that was running before the log began is first heard from by a heartbeat or a stop. This
+// says whether the change is such a first report, and came in time.
+fn is_first_report(change: Change, by: Moment) -> Bool {
+  change.before is none and not change.is_start and change.at <= by
+}
+
+// By this time, each host that was running before the log began has had time to report. So a first
+// report up to now is no join, and a later one is.
+fn all_heard_by(log_start: Moment, limits: Limits) -> Moment { log_start + limits.silence }
+
+// A first report by this time also shows that its release was running before the report came. It's
+// sooner if the window is, since a host that reports after that may only have had its start lost.
+fn backdated_until(log_start: Moment, limits: Limits) -> Moment {
+  log_start + min(limits.silence, limits.window)
 }
 
 // If the move is a join, it's familiar wherever a host that had yet to report was on its release,
@@ -67,20 +78,22 @@ pub spec fn heeds_roll_call(
   }
 }
 
-spec fn Sightings.has_roll_call(self, changes: [Change], roll_call_end: Moment) -> Bool {
+spec fn Sightings.has_first_reports(self, changes: [Change], by: Moment) -> Bool {
   every change in changes {
-    if answers_roll_call(change, roll_call_end) {
+    if is_first_report(change, by) {
       @latest.get(change.after.release()) is some(seen) and seen >= change.at
     }
   }
 }
 
-fn Sightings.of_roll_call(changes: [Change], roll_call_end: Moment) -> Sightings {
-  claim result.has_roll_call(changes, roll_call_end)
+fn Sightings.of_first_reports(told: [Change], later: [Change], by: Moment) -> Sightings {
+  claim result.has_first_reports(told, by) and result.has_first_reports(later, by)
 
   var sightings = Sightings { latest: Map() }
-  for change in changes {
-    if answers_roll_call(change, roll_call_end) { sightings.add(change.after.release(), change.at) }
+  for changes in [told, later] {
+    for change in changes {
+      if is_first_report(change, by) { sightings.add(change.after.release(), change.at) }
+    }
   }
 
   sightings
@@ -106,93 +119,94 @@ fn comeback(last: Release, release: Release, follows_on: Bool) -> Kind {
   if follows_on { :replace(last, release) } else { :join(release) }
 }
 
+// When a host went down. A stop has the position of its leave among the moves. Nobody chose a
+// death, so that has no move.
+data Outage { since: Moment, leave: Int? }
+
 // The moves that each host makes by itself. A stop is a leave until the host's return explains it.
-// Nobody chose a death, so that's no move.
-fn own_moves(changes: [Change], log_start: Moment, limits: Limits, end: Moment?) -> List<Move> {
+fn own_moves(told: [Change], later: [Change], log_start: Moment, limits: Limits) -> List<Move> {
   require limits.window > 0s
-  claim every move in result { heeds_roll_call(move, changes, log_start, limits) }
-  claim if end is some(last) {
-    every move in result { move.ends_by(last) }
+  claim every move in result { heeds_roll_call(move, told + later, log_start, limits) }
+  claim every end: Moment {
+    if history.ends_by(told, end) {
+      every move in result { move.ends_by(end) }
+    }
   }
 
-  // A host that first reports after a window may only have had its start lost, so it's no sign
-  // that its release was running earlier.
-  Limits { silence, window, .. } = limits
-  roll_call_end = log_start + silence
-  early_end = log_start + min(silence, window)
-  var moves = List<Move?>(), leaves = Map<messages.Host, (Int, Moment)>()
-  var sightings = Sightings.of_roll_call(changes, early_end)
-  var arrivals = Map<messages.Host, Int>(), deaths = Map<messages.Host, Moment>()
-  for index, change in changes {
-    invariant sightings.has_roll_call(changes, early_end)
+  window = limits.window
+  backdated = backdated_until(log_start, limits)
+  var sightings = Sightings.of_first_reports(told, later, backdated), moves = List<Move?>()
+  var arrivals = Map<Host, Int>(), outages = Map<Host, Outage>()
+  for index, change in told {
+    invariant sightings.has_first_reports(told, backdated)
+      and sightings.has_first_reports(later, backdated)
     invariant every entry in moves {
-      if entry is some(move) { heeds_roll_call(move, changes, log_start, limits) }
+      if entry is some(move) { heeds_roll_call(move, told + later, log_start, limits) }
     }
 
-    invariant if end is some(last) {
-      every entry in moves {
-        if entry is some(move) { move.ends_by(last) }
+    invariant every end: Moment {
+      if history.ends_by(told, end) {
+        every entry in moves {
+          if entry is some(move) { move.ends_by(end) }
+        } and every _, outage in outages { outage.since <= end }
       }
-        and every _, leave in leaves { leave.1 <= last }
-        and every _, died_at in deaths { died_at <= last }
     }
 
-    at = change.at
-    if end is some(last) and at > last {
-      (position, _) = leaves.swap_remove(change.host) else continue
-      is_restart = change.before == State.stopped(change.after.release())
-      if is_restart and edit moves[position] is some(leave) { leave.is_mid_restart = true }
-      continue
-    }
-
+    Change { at, host, .. } = change
     match (change.before, change.after) {
       (_, :silent(_)) => {}
-      (_, :dead(_, _)) => deaths[change.host] = at
+      (_, :dead(_, _)) => outages[host] = Outage { since: at, leave: none }
       (_, :stopped(release)) => {
-        leaves[change.host] = (moves.size, at)
-        arrival = arrivals.get(change.host)
+        outages[host] = Outage { since: at, leave: moves.size }
+        arrival = arrivals.get(host)
         moves.push(Move { at, began: at, ended: at, kind: :leave(release), arrival })
       }
-      (none, :running(release)) => if not answers_roll_call(change, roll_call_end) {
-        arrivals[change.host] = index
+      (none, :running(release)) => if not is_first_report(change, all_heard_by(log_start, limits)) {
+        arrivals[host] = index
         moves.push(sightings.join(release, at, index, window))
       }
-      (some(:stopped(last)), :running(release)) => {
-        (position, stopped_at) = leaves[change.host]
-        kind = comeback(last, release, follows_on: at - stopped_at <= window)
-        if last != release or at - stopped_at > window { arrivals[change.host] = index }
+      (some(:stopped(last) | :dead(last, _)), :running(release)) => {
+        Outage { since, leave } = outages[host]
+        is_quick = at - since <= window
+        kind = comeback(last, release, follows_on: is_quick and leave is not none)
+        if last != release or not is_quick { arrivals[host] = index }
         if kind is :join(_) {
           moves.push(sightings.join(release, at, index, window))
         } else {
-          moves[position] = none
-          moves.push(Move { at, began: stopped_at, ended: at, kind })
+          if leave is some(position) { moves[position] = none }
+          moves.push(Move { at, began: since, ended: at, kind })
         }
       }
-      (some(:dead(last, _)), :running(release)) => {
-        died_at = deaths[change.host]
-        kind = comeback(last, release, follows_on: false)
-        if last != release or at - died_at > window { arrivals[change.host] = index }
-        if kind is :join(_) {
-          moves.push(sightings.join(release, at, index, window))
-        } else {
-          moves.push(Move { at, began: died_at, ended: at, kind })
+      (some(:running(last) | :silent(last)), :running(release)) => {
+        kind = comeback(last, release, follows_on: true)
+        if last != release { arrivals[host] = index }
+        if last != release or change.is_start {
+          moves.push(Move { at, began: at, ended: at, kind })
         }
-      }
-      (some(live), :running(release)) => if change.is_start or live.release() != release {
-        if live.release() != release { arrivals[change.host] = index }
-        moves.push(Move {
-          at,
-          began: at,
-          ended: at,
-          kind: comeback(live.release(), release, follows_on: true),
-        })
       }
     }
 
     if change.after is :running(release) { sightings.add(release, at) }
   }
 
+  for position in restarts_under_way(outages, later) {
+    if edit moves[position] is some(leave) { leave.is_mid_restart = true }
+  }
+
   moves.filter_map(move => move)
+}
+
+// The positions of the leaves whose hosts are next back on the same release, after time ends.
+// `outages` has each host's last before then.
+fn restarts_under_way(take outages: Map<Host, Outage>, later: [Change]) -> List<Int> {
+  var positions = List<Int>()
+  for change in later {
+    outage = outages.swap_remove(change.host) else continue
+    is_restart = change.before == State.stopped(change.after.release())
+    if is_restart and outage.leave is some(position) { positions.push(position) }
+  }
+
+  positions
 }
 
 // For each release, the positions of joins, or of leaves, that have no partner yet, oldest first.
@@ -273,24 +287,25 @@ fn Traffic.has_any(self, from: Release, to: Release, after: Moment, before: Mome
   times.get(times.partition_point(at => at <= after)) is some(next) and next < before
 }
 
-// Returns the moves in time order. A host whose first message isn't a start, and comes within the
-// silence of the log's start, is taken to have been running already, and so didn't join.
-// Changes after `end` make no move, but can show what was running already, and who is restarting.
-// The survey goes only up to `end`.
+// Returns the moves in time order. The changes up to the end of time are `told`, and the survey is
+// of those. The `later` ones make no move, but can show what was running already, and who is
+// restarting.
 pub fn find(
-  changes: [Change],
+  told: [Change],
+  later: [Change],
   survey: Survey,
   log_start: Moment,
   limits: Limits,
-  end: Moment? = none,
 ) -> List<Move> {
-  claim every move in result { heeds_roll_call(move, changes, log_start, limits) }
-  claim if end is some(last) {
-    every move in result { move.ends_by(last) }
+  claim every move in result { heeds_roll_call(move, told + later, log_start, limits) }
+  claim every end: Moment {
+    if history.ends_by(told, end) {
+      every move in result { move.ends_by(end) }
+    }
   }
 
   window = limits.window
-  var moves = own_moves(changes, log_start, limits, end)
+  var moves = own_moves(told, later, log_start, limits)
   pools = Pools.of(moves, survey, limits)
   var paired = Set<Int>(), explained = Set<Int>()
 
@@ -302,8 +317,7 @@ pub fn find(
       (:join(to), :leave(from)) = (moves[join].kind, moves[leave].kind) else panic("not a swap")
       if from == to {
         // Hosts that come and soon go again were tried and withdrawn, and nobody stood in for them.
-        is_brief =
-          moves[leave].arrival is some(came) and moves[leave].at - changes[came].at <= window
+        is_brief = moves[leave].arrival is some(came) and moves[leave].at - told[came].at <= window
         is_turnover = leave < join or not is_brief
         moves[join].is_turnover = is_turnover
         moves[leave].is_turnover = is_turnover

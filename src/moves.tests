@@ -10,7 +10,7 @@ pub fn survey_of(journal: messages.Journal, limits: Limits) -> Survey {
 }
 
 pub fn moves_in(journal: messages.Journal, limits: Limits = Limits {}) -> List<Move> {
-  find(changes_in(journal, limits), survey_of(journal, limits), journal.first_at(), limits)
+  find(changes_in(journal, limits), [], survey_of(journal, limits), journal.first_at(), limits)
 }
 
 // Hosts a and b are on v1 when the log begins.
