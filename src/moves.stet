@@ -1,8 +1,8 @@
 // Tells replacements apart from restarts, and from hosts that only join or leave.
-import ./census { Census }
 import ./history { Change, State }
 import ./limits { Limits }
 import ./messages { Host, Release }
+import ./pairing
 import ./pools { Pools }
 import ./survey { Survey }
 
@@ -36,7 +36,7 @@ pub fn Move.old_host_went_at(self) -> Moment {
   if @began < @at { @began } else { @ended }
 }
 
-fn Move.arrived_after(self, other: Move) -> Bool {
+pub fn Move.arrived_after(self, other: Move) -> Bool {
   @arrival is some(own) and other.arrival is some(theirs) and own > theirs
 }
 
@@ -209,84 +209,6 @@ fn restarts_under_way(take outages: Map<Host, Outage>, later: [Change]) -> List<
   positions
 }
 
-// For each release, the positions of joins, or of leaves, that have no partner yet, oldest first.
-type Waiting { by_release: Map<Release, Deque<Int>> = Map() }
-
-fn Waiting.add(edit self, position: Int, release: Release) {
-  @by_release.get_or_insert(release, Deque()).push_back(position)
-}
-
-// A partner on the same release comes first, so that routine host turnover in a mixed fleet isn't
-// taken for a rollout. Otherwise it's the oldest on a release that isn't barred.
-fn Waiting.take_partner(
-  edit self,
-  moves: [Move],
-  release: Release,
-  since: Moment,
-  is_barred: fn(Release) -> Bool,
-) -> Int? {
-  for _, edit queue in @by_release {
-    while queue.first() is some(oldest) and moves[oldest].at < since { _ = queue.pop_front() }
-  }
-
-  @by_release.retain((_, queue) => not queue.is_empty())
-  if edit @by_release.get(release) is some(own) { return own.pop_front() }
-  allowed = @by_release.keys().filter(other => not is_barred(other))
-  chosen = try allowed.min_by(other => @by_release[other][0])
-  @by_release[chosen].pop_front()
-}
-
-// Returns (join, leave) pairs of positions, for hosts that came and went at about the same time.
-fn find_swaps(
-  moves: [Move],
-  paired: Set<Int>,
-  pools: Pools,
-  census: Census,
-  window: Duration,
-) -> List<(Int, Int)> {
-  var joins = Waiting {}, leaves = Waiting {}, swaps = List<(Int, Int)>()
-  for position, move in moves {
-    if paired.has(position) { continue }
-    at = move.at
-    match move.kind {
-      :join(to) => {
-        partner =
-          leaves.take_partner(moves, to, at - window, from => pools.explain(census, from, to, at))
-        if partner is some(leave) { swaps.push((position, leave)) } else { joins.add(position, to) }
-      }
-      :leave(from) => {
-        partner =
-          joins.take_partner(moves, from, at - window, to => pools.explain(census, from, to, at))
-        if partner is some(join) {
-          swaps.push((join, position))
-        } else {
-          leaves.add(position, from)
-        }
-      }
-      :restart(_) | :replace(_, _) => {}
-    }
-  }
-
-  swaps
-}
-
-// The times of the replacements so far, in order, for each (from, to).
-type Traffic { times: Map<(Release, Release), List<Moment>> }
-
-fn Traffic.of(moves: [Move]) -> Traffic {
-  var times = Map<(Release, Release), List<Moment>>()
-  for move in moves {
-    if move.kind is :replace(from, to) { times.get_or_insert((from, to), []).push(move.at) }
-  }
-
-  Traffic { times }
-}
-
-fn Traffic.has_any(self, from: Release, to: Release, after: Moment, before: Moment) -> Bool {
-  times = @times.get((from, to)) else return false
-  times.get(times.partition_point(at => at <= after)) is some(next) and next < before
-}
-
 // Returns the moves in time order. The changes up to the end of time are `told`, and the survey is
 // of those. The `later` ones make no move, but can show what was running already, and who is
 // restarting.
@@ -304,51 +226,7 @@ pub fn find(
     }
   }
 
-  window = limits.window
-  var moves = own_moves(told, later, log_start, limits)
-  pools = Pools.of(moves, survey, limits)
-  var paired = Set<Int>(), explained = Set<Int>()
-
-  // Close pairs go first, so that an autoscaler's earlier move can't steal half of a real swap.
-  for reach in [window / 64, window / 16, window / 4, window] {
-    traffic = Traffic.of(moves)
-    for (join, leave) in find_swaps(moves, paired, pools, survey.census, reach) {
-      paired.extend([join, leave])
-      (:join(to), :leave(from)) = (moves[join].kind, moves[leave].kind) else panic("not a swap")
-      if from == to {
-        // Hosts that come and soon go again were tried and withdrawn, and nobody stood in for them.
-        is_brief = moves[leave].arrival is some(came) and moves[leave].at - told[came].at <= window
-        is_turnover = leave < join or not is_brief
-        moves[join].is_turnover = is_turnover
-        moves[leave].is_turnover = is_turnover
-        continue
-      }
-
-      at = moves[join].at
-      began = min(at, moves[leave].at)
-      ended = max(at, moves[leave].at)
-
-      // The pair is a coincidence if the old host wasn't there yet when the new one started, or if
-      // the fleet was moving the other way in between.
-      if moves[leave].arrived_after(moves[join]) { continue }
-      if traffic.has_any(from: to, to: from, after: began, before: ended) { continue }
-      moves[join] = Move {
-        at,
-        began,
-        ended,
-        kind: :replace(from, to),
-        is_familiar: moves[join].is_familiar,
-        is_mid_restart: moves[leave].is_mid_restart,
-      }
-
-      explained.add(leave)
-    }
-  }
-
-  var kept = List<Move>()
-  for position, move in moves {
-    if not explained.has(position) { kept.push(move) }
-  }
-
-  kept
+  own = own_moves(told, later, log_start, limits)
+  pools = Pools.of(own, survey, limits)
+  pairing.pair_up(own, told, pools, limits.window)
 }

@@ -9,15 +9,15 @@ import ./survey { Survey }
 import ./tenures { Tenure, Tenures }
 
 // For each release, the pools that came up against it, from when each was larger than a trial.
-pub type Pools { against: Map<Release, Tenures> }
+pub type Pools { census: read Census, against: Map<Release, Tenures> }
 
 // Whether a stop on `from` is explained by a pool, and so not by a start on another release, `to`.
 // Both have happened by `at`.
-pub fn Pools.explain(self, census: Census, from: Release, to: Release, at: Moment) -> Bool {
+pub fn Pools.explain(self, from: Release, to: Release, at: Moment) -> Bool {
   pools = @against.get(from) else return false
   pools.around(at).any(pool => {
     pool.release != to
-      and census.count([pool.release], at).running > census.count([from], at).running
+      and @census.count([pool.release], at).running > @census.count([from], at).running
   })
 }
 
@@ -26,6 +26,8 @@ data Entry { at: Moment, last: Release? = none, is_familiar: Bool = false }
 
 // The moves are each host's own.
 pub fn Pools.of(moves: [Move], survey: Survey, limits: Limits) -> Pools {
+  from survey
+
   var entries = Map<Release, List<Entry>>(), stops = Map<Release, List<Moment>>()
   for move in moves {
     Move { at, is_familiar, .. } = move
@@ -64,7 +66,10 @@ pub fn Pools.of(moves: [Move], survey: Survey, limits: Limits) -> Pools {
     }
   }
 
-  Pools { against: Map.of_pairs(found.map((release, pools) => (release, Tenures.of(pools)))) }
+  Pools {
+    census,
+    against: Map.of_pairs(found.map((release, pools) => (release, Tenures.of(pools)))),
+  }
 }
 
 // When hosts joined on a release, and when those on the one that it came against gave way to it.
