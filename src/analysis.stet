@@ -1,4 +1,15 @@
 // Puts the stages together: from a journal to an account of each rollout.
+//
+// 1. history replays the messages into changes of each host's state, which survey indexes.
+// 2. moves reads those as restarts, joins, leaves and replacements, with the help of pairing.
+// 3. grouping makes the moves into rollouts.
+// 4. course, waves, outcomes and stragglers tell each rollout's story.
+//
+// README.md calls any hosts that come up beside the old ones a pool. The code asks three questions
+// about such hosts, each by a rule of its own:
+// - Do they explain an old host's stop? See standbys.stet.
+// - Do they keep a rollout from being a rolling update? See influx.stet.
+// - Did they bring a replaced release back on purpose? See leads.stet.
 import ./census { nobody_if_none_held }
 import ./course { Course, Overlap }
 import ./deaths { Death, Deaths }

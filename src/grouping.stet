@@ -156,7 +156,7 @@ fn Grouping.note_swap(edit self, position: Int, move: Move, from: Release) {
   @note_replaced(position, from)
   @note_loss(from, Loss { at: move.old_host_went_at(), rival: position })
   edit rollout = @rollouts[position]
-  if not @influx.is_pool(rollout.release, move.at, @window) { rollout.is_rolling = true }
+  if not @influx.is_mostly_added(rollout.release, move.at, @window) { rollout.is_rolling = true }
 }
 
 // A rollout whose first host was on `from` is up against the rest of the fleet too, as it was `at`.

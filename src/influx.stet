@@ -1,4 +1,5 @@
-// Tells a pool that's coming up from a rolling update, by how most of a release's hosts arrive.
+// Answers whether a replacement makes its rollout a rolling update. It doesn't if most of the
+// release's hosts were added around then, and an old one only happened to stop.
 import ./messages { Release }
 import ./moves { Move }
 
@@ -20,7 +21,7 @@ pub fn Influx.of(moves: [Move]) -> Influx {
 }
 
 // Whether most of the hosts that came to the release within `window` of `at` replaced nobody.
-pub fn Influx.is_pool(self, release: Release, at: Moment, window: Duration) -> Bool {
+pub fn Influx.is_mostly_added(self, release: Release, at: Moment, window: Duration) -> Bool {
   count_near(@joins, release, at, window) > count_near(@replacements, release, at, window)
 }
 

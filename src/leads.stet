@@ -1,4 +1,5 @@
-// Finds the releases that came into the fleet, and went on to have more running hosts than any
+// Answers whether new hosts on a replaced release were meant, or came from a stale image. They were
+// meant if their arrival was a winning one: the release went on to have more running hosts than any
 // other.
 import ./census { Census }
 import ./history { Change }

@@ -3,7 +3,7 @@ import ./history { Change, State }
 import ./limits { Limits }
 import ./messages { Host, Release }
 import ./pairing
-import ./pools { Pools }
+import ./standbys { Standbys }
 import ./survey { Survey }
 
 pub type Kind =
@@ -227,6 +227,6 @@ pub fn find(
   }
 
   own = own_moves(told, later, log_start, limits)
-  pools = Pools.of(own, survey, limits)
-  pairing.pair_up(own, told, pools, limits.window)
+  standbys = Standbys.of(own, survey, limits)
+  pairing.pair_up(own, told, standbys, limits.window)
 }

@@ -2,20 +2,20 @@
 import ./history { Change }
 import ./messages { Release }
 import ./moves { Move }
-import ./pools { Pools }
+import ./standbys { Standbys }
 
 // Takes each host's own moves, and the changes that they came from. In the result, a join and a
 // leave that make a replacement are one move, and those that are turnover are marked.
 pub fn pair_up(
   take moves: List<Move>,
   changes: [Change],
-  pools: Pools,
+  standbys: Standbys,
   window: Duration,
 ) -> List<Move> {
   var paired = Set<Int>(), merged = Set<Int>()
   for reach in reaches(window) {
     traffic = Traffic.of(moves)
-    for pair in find_pairs(moves, paired, pools, reach) {
+    for pair in find_pairs(moves, paired, standbys, reach) {
       Pair { join, leave } = pair
       paired.extend([join, leave])
       match pair.meaning(moves, changes, traffic, window) {
@@ -87,14 +87,15 @@ fn Pair.meaning(
 }
 
 // The hosts that came and went within `reach` of each other, and aren't `paired` yet.
-fn find_pairs(moves: [Move], paired: Set<Int>, pools: Pools, reach: Duration) -> List<Pair> {
+fn find_pairs(moves: [Move], paired: Set<Int>, standbys: Standbys, reach: Duration) -> List<Pair> {
   var joins = Waiting {}, leaves = Waiting {}, pairs = List<Pair>()
   for position, move in moves {
     if paired.has(position) { continue }
     at = move.at
     match move.kind {
       :join(to) => {
-        partner = leaves.take_partner(moves, to, at - reach, from => pools.explain(from, to, at))
+        partner =
+          leaves.take_partner(moves, to, at - reach, from => standbys.explain_stop(from, to, at))
         if partner is some(leave) {
           pairs.push(Pair { join: position, leave })
         } else {
@@ -102,7 +103,8 @@ fn find_pairs(moves: [Move], paired: Set<Int>, pools: Pools, reach: Duration) ->
         }
       }
       :leave(from) => {
-        partner = joins.take_partner(moves, from, at - reach, to => pools.explain(from, to, at))
+        partner =
+          joins.take_partner(moves, from, at - reach, to => standbys.explain_stop(from, to, at))
         if partner is some(join) {
           pairs.push(Pair { join, leave: position })
         } else {

@@ -20,7 +20,7 @@ pub data Rollout {
   release: Release,
   replaces: List<Release>,
   steps: List<Step>,         // In time order, and the first goes forward.
-  is_rolling: Bool = false,  // It has replaced a host, other than by chance as a pool came up.
+  is_rolling: Bool = false,  // It has replaced a host, at a time when most weren't being added.
   // For its own release and each that it replaces, when a later rollout of that first began. What
   // the release does from then on is that rollout's story.
   brought_back: Map<Release, Moment> = Map(),

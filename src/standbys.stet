@@ -1,5 +1,6 @@
-// Finds the pools that came up against a release, so that its hosts' stops aren't put down to a
-// deploy that only follows them. This comes before hosts are paired, which it guides.
+// Answers whether a stop is already explained by hosts that were standing by to take over, so that
+// it isn't put down to a deploy that only follows them. A standby is a release whose hosts came up
+// beside another's, and outgrew a trial. This comes before hosts are paired, which it guides.
 import ./census { Census, just_before }
 import ./leads { Arrival }
 import ./limits { Limits }
@@ -8,16 +9,16 @@ import ./moves { Move }
 import ./survey { Survey }
 import ./tenures { Tenure, Tenures }
 
-// For each release, the pools that came up against it, from when each was larger than a trial.
-pub type Pools { census: read Census, against: Map<Release, Tenures> }
+// For each release, the standbys that came up against it, from when each was larger than a trial.
+pub type Standbys { census: read Census, against: Map<Release, Tenures> }
 
-// Whether a stop on `from` is explained by a pool, and so not by a start on another release, `to`.
-// Both have happened by `at`.
-pub fn Pools.explain(self, from: Release, to: Release, at: Moment) -> Bool {
-  pools = @against.get(from) else return false
-  pools.around(at).any(pool => {
-    pool.release != to
-      and @census.count([pool.release], at).running > @census.count([from], at).running
+// Whether a stop on `from` is explained by a standby, and so not by a start on another release,
+// `to`. Both have happened by `at`.
+pub fn Standbys.explain_stop(self, from: Release, to: Release, at: Moment) -> Bool {
+  standbys = @against.get(from) else return false
+  standbys.around(at).any(standby => {
+    standby.release != to
+      and @census.count([standby.release], at).running > @census.count([from], at).running
   })
 }
 
@@ -25,7 +26,7 @@ pub fn Pools.explain(self, from: Release, to: Release, at: Moment) -> Bool {
 data Entry { at: Moment, last: Release? = none, is_familiar: Bool = false }
 
 // The moves are each host's own.
-pub fn Pools.of(moves: [Move], survey: Survey, limits: Limits) -> Pools {
+pub fn Standbys.of(moves: [Move], survey: Survey, limits: Limits) -> Standbys {
   from survey
 
   var entries = Map<Release, List<Entry>>(), stops = Map<Release, List<Moment>>()
@@ -55,34 +56,34 @@ pub fn Pools.of(moves: [Move], survey: Survey, limits: Limits) -> Pools {
     if not (own.first() is some(first) and first.at == from and not first.is_familiar) { continue }
     rivals = tenures.around(just_before(from)).map(rival => rival.release)
     against = census.commonest(rivals, from) else continue
-    rise = Rise.of(release, against, own, stops.get_or_insert(against, []), limits.window)
-    grown_at = rise.outgrows_trial(census, limits) else continue
+    buildup = Buildup.of(release, against, own, stops.get_or_insert(against, []), limits.window)
+    grown_at = buildup.outgrows_trial(census, limits) else continue
 
     // A few hosts on a release that the fleet had before are from a stale image.
     is_stale =
-      is_return and not rise.matches(census) and not winners.has(Arrival { release, at: from })
+      is_return and not buildup.matches(census) and not winners.has(Arrival { release, at: from })
     if not is_stale {
       found.get_or_insert(against, []).push(Tenure { ..tenure, from: grown_at })
     }
   }
 
-  Pools {
+  Standbys {
     census,
-    against: Map.of_pairs(found.map((release, pools) => (release, Tenures.of(pools)))),
+    against: Map.of_pairs(found.map((release, each) => (release, Tenures.of(each)))),
   }
 }
 
 // When hosts joined on a release, and when those on the one that it came against gave way to it.
-type Rise { release: Release, against: Release, joins: List<Moment>, swaps: List<Moment> }
+type Buildup { release: Release, against: Release, joins: List<Moment>, swaps: List<Moment> }
 
 // Each host that joins takes the place of the first that's left of the `stops` within the window.
-fn Rise.of(
+fn Buildup.of(
   release: Release,
   against: Release,
   entries: [Entry],
   stops: [Moment],
   window: Duration,
-) -> Rise {
+) -> Buildup {
   joins = entries.filter(entry => entry.last is none).map(entry => entry.at)
   var swaps = entries.filter(entry => entry.last == against).map(entry => entry.at), next = 0
   for at in joins {
@@ -93,12 +94,12 @@ fn Rise.of(
     }
   }
 
-  Rise { release, against, joins, swaps: swaps.sorted() }
+  Buildup { release, against, joins, swaps: swaps.sorted() }
 }
 
 // When more than a trial's hosts first stood beside the old ones. It's none for a rolling update,
 // which replaces at least twice as many as it ever has beside them.
-fn Rise.outgrows_trial(self, census: Census, limits: Limits) -> Moment? {
+fn Buildup.outgrows_trial(self, census: Census, limits: Limits) -> Moment? {
   var grown_at: Moment? = none, most_beside = 0
   for at in @joins {
     // Once it outnumbers them, more hosts are only growth.
@@ -117,6 +118,6 @@ fn Rise.outgrows_trial(self, census: Census, limits: Limits) -> Moment? {
 }
 
 // Whether it grew to as many hosts as the old release had.
-fn Rise.matches(self, census: Census) -> Bool {
+fn Buildup.matches(self, census: Census) -> Bool {
   @joins.any(at => census.count([@release], at).held() >= census.count([@against], at).held())
 }

@@ -1,4 +1,4 @@
-// Checks which hosts keep a stop from pairing with another deploy's start.
+// Checks which pools are standbys, and so keep a stop from pairing with another deploy's start.
 import server/scenarios
 import ./main { lines_of, with_tool }
 import ./moves { moves_in, moves_of }
