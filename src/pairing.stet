@@ -4,6 +4,12 @@ import ./messages { Release }
 import ./moves { Move }
 import ./standbys { Standbys }
 
+pub spec fn is_replacement_or_among(move: Move, own: [Move]) -> Bool {
+  move.kind is :replace(_, _) or any was in own {
+    was.kind == move.kind and was.at == move.at and was.is_familiar == move.is_familiar
+  }
+}
+
 // Takes each host's own moves, and the changes that they came from. In the result, a join and a
 // leave that make a replacement are one move, and those that are turnover are marked.
 pub fn pair_up(
@@ -12,10 +18,30 @@ pub fn pair_up(
   standbys: Standbys,
   window: Duration,
 ) -> List<Move> {
+  // Pairing makes up no move but a replacement, and no date.
+  claim every move in result { is_replacement_or_among(move, old moves) }
+  claim every end: Moment {
+    if (old moves).all(move => move.ends_by(end)) {
+      every move in result { move.ends_by(end) }
+    }
+  }
+
   var paired = Set<Int>(), merged = Set<Int>()
   for reach in reaches(window) {
+    invariant every end: Moment {
+      if (old moves).all(move => move.ends_by(end)) {
+        every move in moves { move.ends_by(end) }
+      }
+    }
+
     traffic = Traffic.of(moves)
     for pair in find_pairs(moves, paired, standbys, reach) {
+      invariant every end: Moment {
+        if (old moves).all(move => move.ends_by(end)) {
+          every move in moves { move.ends_by(end) }
+        }
+      }
+
       Pair { join, leave } = pair
       paired.extend([join, leave])
       match pair.meaning(moves, changes, traffic, window) {
@@ -42,6 +68,8 @@ pub fn pair_up(
 fn reaches(window: Duration) -> [Duration; 4] { [window / 64, window / 16, window / 4, window] }
 
 fn without(moves: [Move], positions: Set<Int>) -> List<Move> {
+  claim every move in result { moves.has(move) }
+
   var kept = List<Move>()
   for position, move in moves {
     if not positions.has(position) { kept.push(move) }
