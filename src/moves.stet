@@ -140,6 +140,8 @@ fn own_moves(told: [Change], later: [Change], log_start: Moment, limits: Limits)
   for index, change in told {
     invariant sightings.has_first_reports(told, backdated)
       and sightings.has_first_reports(later, backdated)
+
+    // Those sightings are there from the first change, so every join heeds them.
     invariant every entry in moves {
       if entry is some(move) { heeds_roll_call(move, told + later, log_start, limits) }
     }

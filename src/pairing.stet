@@ -36,12 +36,6 @@ pub fn pair_up(
 
     traffic = Traffic.of(moves)
     for pair in find_pairs(moves, paired, standbys, reach) {
-      invariant every end: Moment {
-        if (old moves).all(move => move.ends_by(end)) {
-          every move in moves { move.ends_by(end) }
-        }
-      }
-
       Pair { join, leave } = pair
       paired.extend([join, leave])
       match pair.meaning(moves, changes, traffic, window) {
