@@ -244,3 +244,44 @@ test "the report shows the deaths that the log's own lines give" (lines: List<sa
     expect rollout.presumed_dead_hosts == expected.sorted_by(dead => dead.host[..])
   }
 }
+
+// When each host chose to leave its release, by the log's own lines. It stopped and didn't restart,
+// or it changed release while it was live.
+fn departures(journal: Journal, wait: Duration) -> List<Moment> {
+  dying = plain_log.dying_words(journal, wait)
+  var times = List<Moment>()
+  for position, said in journal.messages {
+    last = plain_log.last_words(journal.messages[..position]).get(said.host)
+    if last?.kind == :stop { continue }
+    if said.kind == :stop {
+      is_ignored = last is some(word) and word.release != said.release
+      next = journal.messages[position..].first_where(
+        later => later.host == said.host and later.kind != :stop
+      )
+      if not is_ignored and next?.release != said.release { times.push(said.at) }
+    } else if last is some(word) and word.release != said.release {
+      has_died = dying.has(word) and word.at < said.at
+      if not has_died { times.push(said.at) }
+    }
+  }
+
+  times
+}
+
+test "a death is no step, pairs with nothing and isn't a host that left" (
+  lines: List<samples.Line>,
+) {
+  script = samples.continued(each(samples.openings + samples.dying_pools), lines.first_items(20))
+  wait = each(6m, 20m)
+  found = stories.analysis_of(script, Limits { dead_after: wait })
+
+  // Each step that takes a host away has a departure of its own, and the rest are hosts that left.
+  var unclaimed = departures(journal_of(script), wait)
+  for step in found.accounts.flat_map(account => account.rollout.steps) {
+    if step.action == :added { continue }
+    went_at = if step.began < step.at { step.began } else { step.ended }
+    _ = unclaimed.remove(unclaimed.find(went_at) else panic("no host chose to go at {went_at}"))
+  }
+
+  expect found.routine.left == unclaimed.size
+}

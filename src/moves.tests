@@ -187,7 +187,7 @@ fn without_deaths(journal: messages.Journal, wait: Duration) -> messages.Journal
   journal_of(entries.join("; "))
 }
 
-test "deaths add no move, and only turn a dead host's change of release into a join" (
+test "where there are no pools, deaths add no move, and only turn a change of release into a join" (
   lines: List<samples.Line>,
 ) {
   journal = journal_of(samples.continued(each(samples.openings), lines.first_items(20)))
@@ -198,5 +198,19 @@ test "deaths add no move, and only turn a dead host's change of release into a j
   found = moves_in(journal, Limits { dead_after: wait, trial: 100 })
   expected = moves_in(without_deaths(journal, wait), Limits { trial: 100 })
   expect found.map(move => Move { ..move, arrival: none })
+    == expected.map(move => Move { ..move, arrival: none })
+}
+
+// A dead host is in no headcount, so the story without deaths is given the real one's survey.
+test "with the default limits too, deaths change the moves only through headcounts" (
+  lines: List<samples.Line>,
+) {
+  script = samples.continued(each(samples.openings + samples.dying_pools), lines.first_items(20))
+  journal = journal_of(script)
+  wait = each(6m, 20m)
+  limits = Limits { dead_after: wait }
+  deathless = changes_in(without_deaths(journal, wait), Limits {})
+  expected = find(deathless, [], survey_of(journal, limits), journal.first_at(), Limits {})
+  expect moves_in(journal, limits).map(move => Move { ..move, arrival: none })
     == expected.map(move => Move { ..move, arrival: none })
 }

@@ -94,6 +94,14 @@ pub const openings: List<Text> = [
   "0 a,b,c start v1; 10 a,b start v2; 30 a,b start v3; 50 a,b start v4; 70 a,b start v2",
 ]
 
+const dying_pool = "0 a,b,c heartbeat v1; 30 d start v2; 60 e start v2; 80 e heartbeat v2"
+
+// If its first host is presumed dead, this pool doesn't keep the old hosts' stops from pairing.
+pub const dying_pools: List<Text> = [
+  "{dying_pool}; 81 a,b,c stop v1",
+  "{dying_pool}; 81 a,b,c stop v1; 82 x start v9",
+]
+
 // The script, followed by the lines.
 pub fn continued(script: Str, lines: [Line]) -> Text {
   var whole = copy script, minutes = minutes_of(journal_of(script).last_at())
